@@ -1,0 +1,98 @@
+// Decides which permits count, and what each one would do.
+import time
+import ./map { Building }
+
+pub table ApplicationStatus | is_open: Bool {
+  pending                   | true
+  approved                  | true
+  denied                    | false
+  withdrawn                 | false
+  expired                   | false
+  completed                 | false
+}
+
+pub data Application { id: Text, title: Text, status: ApplicationStatus }
+
+pub type RevisionStatus = active | draft | superseded | rejected | withdrawn
+
+// One version of a permit's plans. It lists all of the work, and not just what has changed.
+pub data Revision {
+  permit: Text,
+  number: Int,
+  status: RevisionStatus,
+  work_starts: time.Date,
+  works: List<Work>,
+}
+
+pub type Work = build(Building)
+
+// An open application, with the one revision of it that counts.
+pub data Project { title: Text, revision: Revision }
+
+spec fn is_latest_active(revision: Revision, revisions: [Revision]) -> Bool {
+  revision.status is :active and every other in revisions {
+    if other.permit == revision.permit and other.status is :active {
+      other.number <= revision.number
+    }
+  }
+}
+
+// Returns a project for each open application that has an active revision.
+pub fn projects(applications: [Application], revisions: [Revision]) -> List<Project> {
+  // Only a permit's latest active revision counts, and only while the application is open.
+  claim every project in result {
+    revisions.has(project.revision) and is_latest_active(project.revision, revisions)
+  }
+
+  claim every project in result {
+    any application in applications {
+      application.id == project.revision.permit and application.status is :pending | :approved
+    }
+  }
+
+  // No open application with an active revision is overlooked.
+  claim every application in applications {
+    every revision in revisions {
+      if application.status is :pending | :approved
+          and revision.permit == application.id
+          and revision.status is :active {
+        any project in result { project.revision.permit == application.id }
+      }
+    }
+  }
+
+  latest = latest_active_positions(revisions)
+  var found = List<Project>()
+  for application in applications {
+    if application.status.is_open and latest.get(application.id) is some(at) {
+      found.push(Project { title: application.title, revision: revisions[at] })
+    }
+  }
+
+  found
+}
+
+// Returns where each permit's latest active revision is in the list.
+fn latest_active_positions(revisions: [Revision]) -> Map<Text, Size> {
+  claim every permit, at in result {
+    at < revisions.size
+      and revisions[at].permit == permit
+      and is_latest_active(revisions[at], revisions)
+  }
+
+  claim every revision in revisions {
+    revision.status is not :active or result.has(revision.permit)
+  }
+
+  var latest = Map<Text, Size>()
+  for at, revision in revisions {
+    if revision.status is not :active { continue }
+    if latest.get(revision.permit) is some(best) and revisions[best].number >= revision.number {
+      continue
+    }
+
+    latest[revision.permit] = at
+  }
+
+  latest
+}
