@@ -1,0 +1,116 @@
+// Casts sight lines from an eye, past buildings, to points on a painting. All positions are
+// measured from the painted wall.
+import ./map { Building, Millimeters, Outline, Point }
+import ./walls { Offset, Place, Sample, Wall }
+
+// The two servers' surveys won't agree exactly, so the outline of the painted building may stick
+// out this far in front of its own painting.
+pub const tolerance = 500
+
+pub data Eye { place: Place, height: Millimeters } where place.out > tolerance
+
+// Returns none unless the point is clearly in front of the wall.
+pub fn eye_at(wall: Wall, point: Point, height: Millimeters) -> Eye? {
+  place = wall.place(point)
+  if place.out > tolerance { Eye { place, height } } else { none }
+}
+
+// A building, as it stands in relation to one wall.
+pub type Block {
+  pub readonly corners: List<Place>,
+  pub readonly roof: Millimeters,
+  // What's this close to the wall is taken for the wall itself, and blocks nothing.
+  margin: Int,
+} where 0 <= margin <= tolerance
+
+pub fn Block.new(wall: Wall, building: Building) -> Block {
+  corners = footprint(wall, building.outline)
+  Block { corners, roof: building.height, margin: if is_screen(corners) { 0 } else { tolerance } }
+}
+
+fn footprint(wall: Wall, outline: Outline) -> List<Place> {
+  outline.map(corner => wall.place(corner))
+}
+
+// Whether this is something thin, such as a hoarding, that stands right in front of the wall. The
+// tolerance would swallow it whole.
+fn is_screen(corners: [Place]) -> Bool {
+  outs = corners.map(corner => corner.out)
+  front = outs.max() else return false
+  front <= tolerance and outs.all(out => out > -front)
+}
+
+// Whether the straight line from the eye to the sample passes through the block.
+pub fn Block.hides(self, eye: Eye, sample: Sample) -> Bool {
+  // A building that's behind the wall hides nothing, and nor does one that you look over.
+  claim if result {
+    any corner in @corners { corner.out > 0 }
+  }
+
+  claim if result { @roof > min(eye.height, sample.height) }
+
+  inside = stretch_inside(@corners, eye.place, sample.along, @margin) else return false
+
+  // The line is straight, so it's lowest at one end of the stretch or the other.
+  passes_below(eye, sample, inside.near, @roof) or passes_below(eye, sample, inside.far, @roof)
+}
+
+// Whether the sight line is lower than `roof` when it's `out` from the wall.
+fn passes_below(eye: Eye, sample: Sample, out: Offset, roof: Millimeters) -> Bool {
+  i128(eye.height - sample.height) * out < i128(roof - sample.height) * eye.place.out
+}
+
+// Two distances out from the wall.
+data Stretch { near: Offset, far: Offset }
+
+// Follows a line on the ground from `start` toward the wall's point `along`, until it's `end` out
+// from the wall. Returns the first and last places where it's inside the outline, if it ever is.
+fn stretch_inside(corners: [Place], start: Place, along: Offset, end: Offset) -> Stretch? {
+  require end < start.out
+  claim if result is some(inside) { end <= inside.near <= inside.far <= start.out }
+  claim if result is not none {
+    any corner in corners { corner.out > end }
+  }
+
+  // Coming from far away, the line goes in or out at each edge that it crosses.
+  var starts_inside = false, ends_inside = false
+  var crossed: Stretch? = none
+  var previous = try corners.last()
+  for corner in corners {
+    if crossing(previous, corner, start, along) is some(out) and out > end {
+      ends_inside = not ends_inside
+      if out > start.out {
+        starts_inside = not starts_inside
+      } else {
+        so_far = crossed else Stretch { near: out, far: out }
+        crossed = Stretch { near: min(so_far.near, out), far: max(so_far.far, out) }
+      }
+    }
+
+    previous = corner
+  }
+
+  edges = crossed
+    else return if starts_inside { Stretch { near: end, far: start.out } } else { none }
+  Stretch {
+    near: if ends_inside { end } else { edges.near },
+    far: if starts_inside { start.out } else { edges.far },
+  }
+}
+
+// Returns how far out from the wall the edge from a to b crosses the endless line through `start`
+// and the wall's point `along`. A corner that's exactly on the line always counts as being on the
+// same side of it, so no line slips between two edges, or between two buildings that touch.
+fn crossing(a: Place, b: Place, start: Place, along: Offset) -> Offset? {
+  claim if result is some(out) { min(a.out, b.out) <= out <= max(a.out, b.out) }
+
+  side_a = side_of_line(a, start, along)
+  side_b = side_of_line(b, start, along)
+  if (side_a > 0) == (side_b > 0) { return none }
+  Offset(a.out + i128(b.out - a.out) * side_a.abs() / (side_a.abs() + side_b.abs()))
+}
+
+// The sign says which side the place is on, and the size is in proportion to its distance.
+fn side_of_line(place: Place, start: Place, along: Offset) -> i128 {
+  i128(place.along - along) * start.out - i128(start.along - along) * place.out
+}
