@@ -1,0 +1,33 @@
+import ./fixtures { box, south_wall }
+import ./map { Building }
+import ./walls { Place }
+
+// Halfway between the eye and the wall, these each hide part of the painting's 40 columns of 20.
+fn left_half() -> Building { box((0, 5), (10, 10.01), 9) }
+fn middle_half() -> Building { box((3.75, 6.25), (10, 10.01), 9) }
+
+fn view(standing: [Building], planned: [Building]) -> View {
+  wall = south_wall()
+  measure(
+    wall.samples(),
+    standing.map(building => Block(wall, building)),
+    planned.map(building => Change(wall, :build(building))),
+    Eye { place: Place { along: 5_000, out: 20_000 }, height: 2_000 },
+  )
+}
+
+test "a new building takes the points that are behind it" {
+  expect view([], []) == View { in_sight: 800, lost: 0 }
+  expect view([], [left_half()]) == View { in_sight: 800, lost: 400 }
+  expect view([], [middle_half()]) == View { in_sight: 800, lost: 400 }
+}
+
+test "points that are already hidden aren't lost again" {
+  expect view([left_half()], [left_half()]) == View { in_sight: 400, lost: 0 }
+  expect view([left_half()], [middle_half()]) == View { in_sight: 400, lost: 200 }
+}
+
+test "a point that two projects block counts once" {
+  expect view([], [left_half(), left_half()]) == View { in_sight: 800, lost: 400 }
+  expect view([], [left_half(), middle_half()]) == View { in_sight: 800, lost: 600 }
+}
