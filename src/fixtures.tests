@@ -1,5 +1,9 @@
 // Shapes that several modules' tests share. Lengths are in meters, to keep the tests short.
+import time
 import ./map { Building, Millimeters, Outline, Point }
+import ./permits { Project, Revision, Work }
+import ./sight
+import ./threats { Mural, Spot }
 import ./walls { Wall }
 
 pub fn mm(meters: F64) -> Millimeters {
@@ -18,4 +22,23 @@ pub fn rectangle(along: (F64, F64), out: (F64, F64)) -> Outline {
 
 pub fn box(along: (F64, F64), out: (F64, F64), height: F64) -> Building {
   Building { outline: rectangle(along, out), height: mm(height) }
+}
+
+pub fn spot(name: Str, along: F64, out: F64) -> Spot {
+  eye = sight.eye_at(south_wall(), at(along, out), 2_000) else panic("a test's spots are in front")
+  Spot { name, eye }
+}
+
+// A mural on `south_wall`, which is seen from 20 m in front of its middle.
+pub fn heron() -> Mural {
+  Mural { id: "M1", title: "Heron", wall: south_wall(), spots: [spot("Square", 5, 20)] }
+}
+
+// A project that starts on this day of June 2027.
+pub fn project(permit: Str, works: [Work], day: Int = 1) -> Project {
+  work_starts = time.Date.of(2027, 6, day) else panic("June has 30 days")
+  Project {
+    title: "Work",
+    revision: Revision { permit, number: 1, status: :active, work_starts, works },
+  }
 }

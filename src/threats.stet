@@ -1,0 +1,65 @@
+// Works out which projects threaten one mural, and what each of its views would lose.
+import ./changes { Change }
+import ./map { Building }
+import ./permits { Project }
+import ./sight { Block, Eye }
+import ./views { View }
+import ./walls { Sample, Wall }
+
+pub data Spot { name: Text, eye: Eye }
+pub data Mural { id: Text, title: Text, wall: Wall, spots: List<Spot> }
+
+pub type Harm = hidden
+pub data Threat { project: Project, harm: Harm }
+pub data SpotView { spot: Text, view: View }
+
+pub data Assessment {
+  mural: Mural,
+  sample_count: Size,
+  threats: List<Threat>,
+  views: List<SpotView>,
+}
+
+// A mural's surroundings today.
+data Scene { samples: List<Sample>, standing: List<Block>, sights: List<Sight> }
+
+// The samples that one eye can see today.
+data Sight { eye: Eye, samples: List<Sample> }
+
+pub fn assess(mural: Mural, buildings: [Building], projects: [Project]) -> Assessment {
+  samples = mural.wall.samples()
+  standing = buildings.map(building => Block(mural.wall, building))
+  sights = mural.spots.map(spot => {
+    Sight { eye: spot.eye, samples: views.in_sight(samples, standing, spot.eye) }
+  })
+
+  scene = Scene { samples, standing, sights }
+
+  var threats = List<Threat>(), planned = List<Change>()
+  for project in projects {
+    own = project.revision.works.map(work => Change(mural.wall, work))
+    if scene.worst_harm(own) is some(harm) {
+      threats.push(Threat { project, harm })
+      planned.append(own)
+    }
+  }
+
+  Assessment {
+    mural,
+    sample_count: scene.samples.size,
+    threats,
+    views: mural.spots.map(spot => {
+      view = views.measure(scene.samples, scene.standing, planned, spot.eye)
+      SpotView { spot: spot.name, view }
+    }),
+  }
+}
+
+// Each project is judged alone, so two that block the same point are both named.
+fn Scene.worst_harm(self, planned: [Change]) -> Harm? {
+  if planned.any(change => @is_hidden_by(change)) { :hidden } else { none }
+}
+
+fn Scene.is_hidden_by(self, change: Change) -> Bool {
+  @sights.any(seen => seen.samples.any(sample => change.takes(seen.eye, sample)))
+}
