@@ -1,20 +1,53 @@
 // What one piece of a permit's work does to the points of one painting.
+import ./map { Millimeters }
 import ./permits { Work }
-import ./sight { Block, Eye }
-import ./walls { Sample, Wall }
+import ./sight { Block, Eye, tolerance }
+import ./walls { Place, Sample, Wall }
 
 // A piece of work, as it stands in relation to one wall.
-pub type Change = building(Block)
+pub type Change = demolition(List<Place>) | resurfacing(Surface) | building(Block)
+
+pub data Surface { left: Place, right: Place, bottom: Millimeters, top: Millimeters }
 
 pub fn Change.new(wall: Wall, work: Work) -> Change {
   match work {
+    :demolish(outline) => :demolition(sight.footprint(wall, outline))
+    :resurface(face) => {
+      (start, end) = (wall.place(face.start), wall.place(face.end))
+      (left, right) = if start.along <= end.along { (start, end) } else { (end, start) }
+      :resurfacing(Surface { left, right, bottom: face.bottom, top: face.top })
+    }
     :build(building) => :building(Block(wall, building))
+  }
+}
+
+pub fn Change.demolishes(self, sample: Sample) -> Bool {
+  self is :demolition(corners) and sight.encloses_wall(corners, sample)
+}
+
+pub fn Change.covers(self, sample: Sample) -> Bool {
+  match self {
+    :demolition(_) => false
+    :resurfacing(surface) => surface.has(sample)
+    :building(block) => block.walls_in(sample)
   }
 }
 
 // Whether the change would keep this eye from seeing the sample.
 pub fn Change.takes(self, eye: Eye, sample: Sample) -> Bool {
   match self {
+    :demolition(_) => @demolishes(sample)
+    :resurfacing(_) => @covers(sample)
     :building(block) => block.hides(eye, sample)
   }
+}
+
+fn Surface.has(self, sample: Sample) -> Bool {
+  run = @right.along - @left.along
+  slant = @right.out - @left.out
+  if slant.abs() >= run { return false }  // It's a wall around the corner.
+  if not @left.along <= sample.along <= @right.along { return false }
+
+  out = @left.out + i128(slant) * (sample.along - @left.along) / run
+  out.abs() <= tolerance and @bottom <= sample.height <= @top
 }

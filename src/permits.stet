@@ -1,6 +1,6 @@
 // Decides which permits count, and what each one would do.
 import time
-import ./map { Building }
+import ./map { Building, Millimeters, Outline, Point }
 
 pub table ApplicationStatus | is_open: Bool {
   pending                   | true
@@ -24,7 +24,13 @@ pub data Revision {
   works: List<Work>,
 }
 
-pub type Work = build(Building)
+pub type Work =
+  | demolish(Outline)  // Everything inside the outline comes down.
+  | resurface(Face)    // The face is clad, rendered or painted over.
+  | build(Building)
+
+// A part of a wall's surface. Its ends may come in either order.
+pub data Face { start: Point, end: Point, bottom: Millimeters, top: Millimeters }
 
 // An open application, with the one revision of it that counts.
 pub data Project { title: Text, revision: Revision }

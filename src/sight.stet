@@ -28,7 +28,7 @@ pub fn Block.new(wall: Wall, building: Building) -> Block {
   Block { corners, roof: building.height, margin: if is_screen(corners) { 0 } else { tolerance } }
 }
 
-fn footprint(wall: Wall, outline: Outline) -> List<Place> {
+pub fn footprint(wall: Wall, outline: Outline) -> List<Place> {
   outline.map(corner => wall.place(corner))
 }
 
@@ -53,6 +53,22 @@ pub fn Block.hides(self, eye: Eye, sample: Sample) -> Bool {
 
   // The line is straight, so it's lowest at one end of the stretch or the other.
   passes_below(eye, sample, inside.near, @roof) or passes_below(eye, sample, inside.far, @roof)
+}
+
+// A painting is walled in if a building stands this close in front of it.
+const walled_in_gap = 1_000
+
+pub fn Block.walls_in(self, sample: Sample) -> Bool {
+  close_up = Eye { place: Place { along: sample.along, out: walled_in_gap }, height: sample.height }
+  @hides(close_up, sample)
+}
+
+// Whether the wall that carries the sample is inside this footprint. A neighbor that only touches
+// the wall from the front doesn't count, since it's mostly on the wrong side of the paint.
+pub fn encloses_wall(corners: [Place], sample: Sample) -> Bool {
+  start = Place { along: sample.along, out: tolerance }
+  inside = stretch_inside(corners, start, sample.along, -tolerance) else return false
+  inside.near + inside.far <= 0
 }
 
 // Whether the sight line is lower than `roof` when it's `out` from the wall.

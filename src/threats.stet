@@ -9,7 +9,9 @@ import ./walls { Sample, Wall }
 pub data Spot { name: Text, eye: Eye }
 pub data Mural { id: Text, title: Text, wall: Wall, spots: List<Spot> }
 
-pub type Harm = hidden
+// The worst comes first.
+pub type Harm = demolished | covered | hidden
+
 pub data Threat { project: Project, harm: Harm }
 pub data SpotView { spot: Text, view: View }
 
@@ -57,7 +59,21 @@ pub fn assess(mural: Mural, buildings: [Building], projects: [Project]) -> Asses
 
 // Each project is judged alone, so two that block the same point are both named.
 fn Scene.worst_harm(self, planned: [Change]) -> Harm? {
-  if planned.any(change => @is_hidden_by(change)) { :hidden } else { none }
+  if planned.any(change => @is_demolished_by(change)) { return :demolished }
+  if planned.any(change => @is_covered_by(change)) { return :covered }
+  if planned.any(change => @is_hidden_by(change)) { return :hidden }
+  none
+}
+
+fn Scene.is_demolished_by(self, change: Change) -> Bool {
+  @samples.any(sample => change.demolishes(sample))
+}
+
+// A point that's already walled in can't be covered again.
+fn Scene.is_covered_by(self, change: Change) -> Bool {
+  @samples.any(sample => {
+    change.covers(sample) and not @standing.any(block => block.walls_in(sample))
+  })
 }
 
 fn Scene.is_hidden_by(self, change: Change) -> Bool {

@@ -1,4 +1,6 @@
-import ./fixtures { box, heron, project, spot }
+import ./fixtures { at, box, heron, mm, project, rectangle, spot }
+import ./map { Point }
+import ./permits { Face, Work }
 
 // Sums up an assessment, as in "a hidden; 400 of 800".
 fn outcome(standing: [Building], projects: [Project], mural: Mural = heron()) -> Text {
@@ -30,4 +32,63 @@ test "each spot has its own loss" {
   mural = Mural { ..heron(), spots: [spot("Square", 5, 20), spot("Bus stop", 30, 6)] }
   expect outcome([host()], [project("a", [:build(left_half())])], mural)
     == "a hidden; 400 of 800; 0 of 800"
+}
+
+// ## Work on the wall itself
+
+fn alone(work: Work, standing: [Building] = []) -> Text {
+  outcome(standing, [project("a", [work])])
+}
+
+fn resurface(start: Point, end: Point, top: F64 = 8.0) -> Work {
+  :resurface(Face { start, end, bottom: 0, top: mm(top) })
+}
+
+test "demolishing the painted building takes the painting, though the surveys differ" {
+  expect alone(:demolish(rectangle((0, 10), (-12, each(-0.45, 0.0, 0.45)))))
+    == "a demolished; 800 of 800"
+}
+
+test "a demolition may take a thin wall, a whole lot or one wing" {
+  expect alone(:demolish(rectangle((0, 10), (-0.2, 0)))) == "a demolished; 800 of 800"
+  expect alone(:demolish(rectangle((-50, 50), (-50, 50)))) == "a demolished; 800 of 800"
+  expect alone(:demolish(rectangle((0, 2.5), (-12, 0)))) == "a demolished; 200 of 800"
+}
+
+test "demolishing a neighbor leaves the painting alone" {
+  expect alone(:demolish(rectangle((0, 10), (each(-0.3, 0.0, 0.3), 9)))) == "0 of 800"
+  expect alone(:demolish(rectangle((10, 20), (-12, 0)))) == "0 of 800"
+  expect alone(:demolish(rectangle((0, 10), (-12, -0.6)))) == "0 of 800"
+}
+
+test "a demolition is reported even if nobody can see the painting, but no view loses anything" {
+  demolition = Work.demolish(host().outline)
+  expect alone(demolition, [box((-9, 19), (8, 12), 9)]) == "a demolished; 0 of 0"
+  expect outcome([], [project("a", [demolition])], Mural { ..heron(), spots: [] }) == "a demolished"
+}
+
+test "resurfacing covers the part of the painting that it reaches" {
+  expect alone(resurface(at(-5, 0.1), at(15, -0.1))) == "a covered; 800 of 800"
+  expect alone(resurface(at(5, 0), at(0, 0), top: 2.5)) == "a covered; 200 of 800"
+}
+
+test "resurfacing another wall of the building doesn't" {
+  expect alone(resurface(at(0, -12), at(10, -12))) == "0 of 800"
+  expect alone(resurface(at(0.125, 0), at(0.2, -12))) == "0 of 800"
+  expect alone(resurface(at(10, 0), at(20, 0))) == "0 of 800"
+}
+
+test "a building within a meter of the wall covers it, and one further off hides it" {
+  expect alone(:build(box((0, 10), (each(-0.2, 0.0, 0.99), 9), 9))) == "a covered; 800 of 800"
+  expect alone(:build(box((0, 10), (1.01, 9), 9))) == "a hidden; 800 of 800"
+}
+
+test "replacing a shed that stands against the wall is no new loss" {
+  shed = box((0, 10), (0, 3), 2)
+  expect outcome([shed], [project("a", [:demolish(shed.outline), :build(shed)])]) == "0 of 480"
+}
+
+test "a project is named once, for its worst harm" {
+  expect outcome([], [project("a", [:build(left_half()), :demolish(host().outline)])])
+    == "a demolished; 800 of 800"
 }
