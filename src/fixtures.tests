@@ -25,8 +25,9 @@ pub fn box(along: (F64, F64), out: (F64, F64), height: F64) -> Building {
 }
 
 pub fn spot(name: Str, along: F64, out: F64) -> Spot {
-  eye = sight.eye_at(south_wall(), at(along, out), 2_000) else panic("a test's spots are in front")
-  Spot { name, eye }
+  point = at(along, out)
+  eye = sight.eye_at(south_wall(), point, 2_000) else panic("a test's spots are in front")
+  Spot { name, point, eye }
 }
 
 // A mural on `south_wall`, which is seen from 20 m in front of its middle.

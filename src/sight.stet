@@ -56,7 +56,7 @@ pub fn Block.hides(self, eye: Eye, sample: Sample) -> Bool {
 }
 
 // A painting is walled in if a building stands this close in front of it.
-const walled_in_gap = 1_000
+pub const walled_in_gap = 1_000
 
 pub fn Block.walls_in(self, sample: Sample) -> Bool {
   close_up = Eye { place: Place { along: sample.along, out: walled_in_gap }, height: sample.height }

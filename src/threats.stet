@@ -1,12 +1,14 @@
 // Works out which projects threaten one mural, and what each of its views would lose.
 import ./changes { Change }
-import ./map { Building }
+import ./map { Building, Point }
 import ./permits { Project }
 import ./sight { Block, Eye }
 import ./views { View }
 import ./walls { Sample, Wall }
 
-pub data Spot { name: Text, eye: Eye }
+// `point` is on the map, and `eye` is the same place as measured from the wall.
+pub data Spot { name: Text, point: Point, eye: Eye }
+
 pub data Mural { id: Text, title: Text, wall: Wall, spots: List<Spot> }
 
 // The worst comes first.
