@@ -12,7 +12,11 @@ pub data Spot { name: Text, point: Point, eye: Eye }
 pub data Mural { id: Text, title: Text, wall: Wall, spots: List<Spot> }
 
 // The worst comes first.
-pub type Harm = demolished | covered | hidden
+pub table Harm | verb: Str {
+  demolished   | "demolishes"
+  covered      | "covers"
+  hidden       | "hides"
+}
 
 pub data Threat { project: Project, harm: Harm }
 pub data SpotView { spot: Text, view: View }

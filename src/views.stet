@@ -31,3 +31,18 @@ pub fn measure(samples: [Sample], standing: [Block], changes: [Change], eye: Eye
     lost: seen.count(sample => changes.any(change => change.takes(eye, sample))),
   }
 }
+
+// The share of today's view that would be lost, or none if there's no view to lose.
+pub fn View.percent_lost(self) -> Int? {
+  claim (result is none) == (@in_sight == 0)
+  claim if result is some(percent) { (percent * @in_sight - 100 * @lost).abs() < @in_sight }
+
+  // A loss is never rounded away, and a view that partly survives never reads as gone.
+  claim if result is some(percent) {
+    (percent == 0) == (@lost == 0) and (percent == 100) == (@lost == @in_sight)
+  }
+
+  if @in_sight == 0 { return none }
+  nearest = Int((i128(@lost) * 200 + @in_sight) / (2 * @in_sight))
+  if 0 < @lost < @in_sight { nearest.clamp(1, 99) } else { nearest }
+}

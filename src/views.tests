@@ -31,3 +31,15 @@ test "a point that two projects block counts once" {
   expect view([], [left_half(), left_half()]) == View { in_sight: 800, lost: 400 }
   expect view([], [left_half(), middle_half()]) == View { in_sight: 800, lost: 600 }
 }
+
+fn percent(lost: Size, in_sight: Size) -> Int? { View { in_sight, lost }.percent_lost() }
+
+test percent {
+  0, 0     => none
+  0, 800   => 0
+  1, 800   => 1
+  1, 3     => 33
+  2, 3     => 67
+  799, 800 => 99
+  800, 800 => 100
+}

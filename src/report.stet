@@ -1,0 +1,74 @@
+// Puts the threatened murals in order, and words what would happen to them.
+import printf
+import time
+import ./threats { Assessment, SpotView, Threat }
+
+// A threatened mural. `at` is its position among the assessments.
+data Listing { at: Size, first_work: time.Date }
+
+// Murals whose work starts on the same day stay in the register's order.
+fn listings(assessments: [Assessment]) -> List<Listing> {
+  var listed = List<Listing>()
+  for at, assessment in assessments {
+    first_work =
+      assessment.threats.map(threat => threat.project.revision.work_starts).min() else continue
+    listed.push(Listing { at, first_work })
+  }
+
+  listed.sort_by(listing => listing.first_work)
+  listed
+}
+
+pub fn report(assessments: [Assessment]) -> Text {
+  listed = listings(assessments)
+  var lines = List<Text>()
+  for listing in listed {
+    lines.append(describe(assessments[listing.at], listing.first_work))
+    lines.push("")
+  }
+
+  lines.push("Murals threatened: {listed.size} of {assessments.size}.")
+  printable(lines)
+}
+
+fn describe(assessment: Assessment, first_work: time.Date) -> List<Text> {
+  in_order = assessment.threats.sorted_by(threat => threat.project.revision.work_starts)
+  var lines: List<Text> = ["{first_work}  {assessment.mural.title} ({assessment.mural.id})"]
+  for threat in in_order { lines.push("  {describe_threat(threat)}") }
+  for seen in assessment.views {
+    lines.push("  {describe_view(seen, assessment.sample_count)}")
+  }
+
+  lines
+}
+
+fn describe_threat(threat: Threat) -> Text {
+  revision = threat.project.revision
+  permit = "Permit {revision.permit}, revision {revision.number}"
+  "{permit}, {threat.harm.verb} it from {revision.work_starts}: {threat.project.title}"
+}
+
+fn describe_view(seen: SpotView, sample_count: Size) -> Text {
+  view = seen.view
+  percent = view.percent_lost() else return "View from {seen.spot}: already hidden"
+  hidden = sample_count - view.in_sight
+  aside = if hidden > 0 { ", with {hidden} more already hidden" } else { "" }
+  "View from {seen.spot}: {percent}% lost ({view.lost} of {view.in_sight} points{aside})"
+}
+
+// A spot that sees none of its mural can never lose anything. That often means that the register
+// has put one of them inside a building, so it's worth a look.
+pub fn warnings(assessments: [Assessment]) -> List<Text> {
+  assessments.flat_map(assessment => {
+    assessment.views
+      .filter(seen => seen.view.in_sight == 0)
+      .map(seen => "mural {assessment.mural.id} can't be seen from {seen.spot} today")
+  })
+}
+
+// Names come from other servers, so they mustn't be able to add a line or steer the terminal.
+fn printable(lines: [Text]) -> Text {
+  var text = ""
+  for line in lines { text.add("{printf.replace_control_chars(line)}\n") }
+  text
+}
