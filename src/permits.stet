@@ -1,4 +1,5 @@
 // Decides which permits count, and what each one would do.
+import json { Json }
 import time
 import ./map { Building, Millimeters, Outline, Point }
 
@@ -12,6 +13,7 @@ pub table ApplicationStatus | is_open: Bool {
 }
 
 pub data Application { id: Text, title: Text, status: ApplicationStatus }
+pub Application is Json
 
 pub type RevisionStatus = active | draft | superseded | rejected | withdrawn
 
