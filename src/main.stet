@@ -1,1 +1,61 @@
-fn main() {}
+// murals
+//
+// Prints the murals that building permits would demolish, cover or hide. MURALS_URL is the mural
+// register's server, and PERMITS_URL is the permit office's.
+import cli
+import error
+import io
+import settings
+import system
+import tasks
+import web
+import ./office
+import ./paging
+import ./register
+import ./report
+import ./survey
+import ./threats { Assessment }
+
+// Lists the murals that building permits would demolish, cover or hide, by earliest work date.
+// Set MURALS_URL to the mural register's server, and PERMITS_URL to the permit office's.
+data Options is cli.Cli {}
+
+const server_failed: u8 = 1
+const bad_setting: u8 = 2
+const output_lost: u8 = 3
+
+fn connect() -> (web.Client, web.Client) {
+  murals_url = settings.url("MURALS_URL") else fail error.other("MURALS_URL isn't set")
+  permits_url = settings.url("PERMITS_URL") else fail error.other("PERMITS_URL isn't set")
+  (paging.client(murals_url), paging.client(permits_url))
+}
+
+fn assess_city(register_api: web.Client, office_api: web.Client) -> List<Assessment> {
+  (murals, (projects, buildings)) = tasks.all(
+    () => register.read_murals(register_api) catch e {
+      fail error.other("the mural register: {e}")
+    },
+    () => (office.read_projects(office_api), office.read_buildings(office_api)) catch e {
+      fail error.other("the permit office: {e}")
+    },
+  )
+  survey.survey(murals, buildings, projects)
+}
+
+fn main() -> u8 {
+  _ = cli.read<Options>("murals") catch e { return cli.report(e) }
+  (register_api, office_api) = connect() catch e { return io.report(bad_setting, "murals: {e}") }
+  assessments = assess_city(register_api, office_api) catch e {
+    return io.report(server_failed, "murals: {e}")
+  }
+
+  for warning in report.warnings(assessments) {
+    Log.line("murals: warning: {system.unquoted_line(warning)}")
+  }
+
+  io.with_stdout(add => add(report.report(assessments))) catch e {
+    return io.report(output_lost, "murals: the report is incomplete: {e}")
+  }
+
+  0
+}

@@ -1,0 +1,136 @@
+// These tests run the real main against fakes of both servers, which send the demo's records two at
+// a time.
+import json
+import server/scenarios {
+  Behavior, CommandResult, FakeResponse, PeerRequest, Peers, peer_address, run_command, set_peer,
+  set_peer_behavior,
+}
+
+with scenarios
+
+const murals: Str = embed "../demo/register/murals"
+const applications: Str = embed "../demo/office/applications"
+const revisions: Str = embed "../demo/office/revisions"
+const buildings: Str = embed "../demo/office/buildings"
+const demo_report: Str = embed "../demo/report.txt"
+
+shared type City {
+  // After this many calls for permits, P-103 is withdrawn and P-101's draft becomes active.
+  changes_after: Int = Int.max_value(),
+  permit_calls: Int = 0,
+  // This replaces the first text with the second in the mural register.
+  register_edit: (Text, Text)? = none,
+}
+
+City is Peers {
+  fn respond(edit self, request: PeerRequest) -> FakeResponse {
+    ["GET", list] = request.route else return FakeResponse { status: 404 }
+    expect (request.peer == "register") == (list == "murals")
+    if list is "applications" | "revisions" { @permit_calls += 1 }
+
+    has_changed = @permit_calls > @changes_after
+    records: Text = match list {
+      "murals" => if @register_edit is some((from, to)) { murals.replace(from, to) } else { murals }
+      "buildings" => buildings
+      "applications" if has_changed => applications
+        .replace(`"41"`, `"42"`)
+        .replace(`cannery", "status": "approved"`, `cannery", "status": "withdrawn"`)
+      "applications" => applications
+      "revisions" if has_changed => revisions.replace(`"41"`, `"42"`).replace("draft", "active")
+      "revisions" => revisions
+      else => return FakeResponse { status: 404 }
+    }
+
+    start = (request.query.get("cursor") else "0").to_int() else return FakeResponse { status: 400 }
+    FakeResponse { body: page_of(records, start) }
+  }
+}
+
+fn City.change_after(edit self, calls: Int) { @changes_after = @permit_calls + calls }
+fn City.edit_register(edit self, from: Str, to: Str) { @register_edit = (from, to) }
+
+with Peers = City {}
+
+data Page is json.Json { version: Text, total: Int, items: List<json.RawJson>, next: Text? }
+
+fn page_of(records: Str, start: Int) -> Text {
+  whole = json.try_decode<Page>(records) else panic("the demo's lists are JSON")
+  end = min(start + 2, whole.total)
+  next: Text? = if end < whole.total { "{end}" } else { none }
+  json.encode(Page { ..whole, items: copy whole.items[start..end], next })
+}
+
+fn with_city(scene: fn()) {
+  variables: [Str] = [
+    "MURALS_URL={peer_address("register")}",
+    "PERMITS_URL={peer_address("office")}",
+  ]
+  scenarios.run(main, autostart: false, settings: variables, scene)
+}
+
+test "it reports on the demo city" {
+  with_city(() => {
+    expect run_command("") == CommandResult { stdout: demo_report }
+  })
+}
+
+test "whenever the permits change, the report is wholly from after the change" {
+  with_city(() => {
+    Peers.change_after(each(0..7))  // The two lists take seven calls.
+    expect run_command("").stdout == """
+      2027-07-12  Marigolds (M-3)
+        Permit P-104, revision 1, covers it from 2027-07-12: Insulate the ground floor
+        View from School Gate: 38% lost (480 of 1280 points)
+
+      2027-09-06  The Heron (M-1)
+        Permit P-102, revision 1, hides it from 2027-09-06: Market hall
+        View from Market Square: 43% lost (1340 of 3100 points, with 100 more already hidden)
+        View from Mill Bridge: 0% lost (0 of 3112 points, with 88 more already hidden)
+
+      Murals threatened: 2 of 4.
+
+      """
+  })
+}
+
+test "whatever fails, it prints the whole report or none of it" {
+  with_city(() => {
+    set_peer(each("register", "office"), :flaky(30))
+    run = simulate(only: [], () => run_command(""))
+    expect (run.exit_code, run.stdout) == (0, demo_report) or (run.exit_code, run.stdout) == (1, "")
+  })
+}
+
+test "a list that can't be read is named, and there's no report" {
+  with_city(() => {
+    (peer, path, name) = each(
+      ("register", "/murals", "the mural register"),
+      ("office", "/applications", "the permit office"),
+      ("office", "/revisions", "the permit office"),
+      ("office", "/buildings", "the permit office"),
+    )
+    failure = each(Behavior { response: :status(503) }, Behavior { body: "<html>" })
+    set_peer_behavior(peer, Behavior { ..failure, path })
+    run = run_command("")
+    expect run.exit_code == 1 and run.stdout == "" and run.stderr.contains("murals: {name}: {path}")
+  })
+}
+
+test "a mural that's recorded inside its own building gets a warning" {
+  with_city(() => {
+    Peers.edit_register(`[600, 0], "right": [610, 0]`, `[600, 2], "right": [610, 2]`)
+    expect run_command("") == CommandResult {
+      stdout: demo_report,
+      stderr: "murals: warning: mural M-4 can't be seen from Elm Street today\n",
+    }
+  })
+}
+
+test "it needs both addresses, and takes no arguments" {
+  scenarios.run(main, autostart: false, settings: ["MURALS_URL=https://murals.example"], () => {
+    expect run_command("")
+      == CommandResult { exit_code: 2, stderr: "murals: PERMITS_URL isn't set\n" }
+    expect run_command("extra").exit_code == 2
+    expect run_command("--help").stdout.contains("PERMITS_URL")
+  })
+}
