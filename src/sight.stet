@@ -48,11 +48,17 @@ pub fn Block.hides(self, eye: Eye, sample: Sample) -> Bool {
   }
 
   claim if result { @roof > min(eye.height, sample.height) }
+  claim if result { @is_in_line(eye, sample.along) }
 
   inside = stretch_inside(@corners, eye.place, sample.along, @margin) else return false
 
   // The line is straight, so it's lowest at one end of the stretch or the other.
   passes_below(eye, sample, inside.near, @roof) or passes_below(eye, sample, inside.far, @roof)
+}
+
+// Whether the block is between the eye and a column of the painting, as seen from above.
+pub fn Block.is_in_line(self, eye: Eye, along: Offset) -> Bool {
+  stretch_inside(@corners, eye.place, along, @margin) is not none
 }
 
 // A painting is walled in if a building stands this close in front of it.

@@ -3,7 +3,7 @@ import ./changes { Change }
 import ./map { Building, Point }
 import ./permits { Project }
 import ./sight { Block, Eye }
-import ./views { View }
+import ./views { Sight, View }
 import ./walls { Sample, Wall }
 
 // `point` is on the map, and `eye` is the same place as measured from the wall.
@@ -31,16 +31,10 @@ pub data Assessment {
 // A mural's surroundings today.
 data Scene { samples: List<Sample>, standing: List<Block>, sights: List<Sight> }
 
-// The samples that one eye can see today.
-data Sight { eye: Eye, samples: List<Sample> }
-
 pub fn assess(mural: Mural, buildings: [Building], projects: [Project]) -> Assessment {
   samples = mural.wall.samples()
   standing = buildings.map(building => Block(mural.wall, building))
-  sights = mural.spots.map(spot => {
-    Sight { eye: spot.eye, samples: views.in_sight(samples, standing, spot.eye) }
-  })
-
+  sights = mural.spots.map(spot => Sight(spot.eye, samples, standing))
   scene = Scene { samples, standing, sights }
 
   var threats = List<Threat>(), planned = List<Change>()
@@ -56,9 +50,8 @@ pub fn assess(mural: Mural, buildings: [Building], projects: [Project]) -> Asses
     mural,
     sample_count: scene.samples.size,
     threats,
-    views: mural.spots.map(spot => {
-      view = views.measure(scene.samples, scene.standing, planned, spot.eye)
-      SpotView { spot: spot.name, view }
+    views: List.filled_by(mural.spots.size, at => {
+      SpotView { spot: mural.spots[at].name, view: scene.sights[at].view_after(planned) }
     }),
   }
 }
@@ -83,5 +76,5 @@ fn Scene.is_covered_by(self, change: Change) -> Bool {
 }
 
 fn Scene.is_hidden_by(self, change: Change) -> Bool {
-  @sights.any(seen => seen.samples.any(sample => change.takes(seen.eye, sample)))
+  @sights.any(seen => seen.is_harmed_by(change))
 }

@@ -1,7 +1,7 @@
 // Counts what can be seen of a painting from one spot, today and once the work is done.
 import ./changes { Change }
 import ./sight { Block, Eye }
-import ./walls { Sample }
+import ./walls { Offset, Sample }
 
 // How many of the painting's samples are in sight today, and how many of those would be lost.
 pub data View { in_sight: Size, lost: Size } where lost <= in_sight
@@ -10,25 +10,47 @@ pub spec fn is_hidden_today(standing: [Block], eye: Eye, sample: Sample) -> Bool
   any block in standing { block.hides(eye, sample) }
 }
 
-pub fn in_sight(samples: [Sample], standing: [Block], eye: Eye) -> List<Sample> {
-  claim result == samples.filter(sample => not is_hidden_today(standing, eye, sample))
+// The samples that one eye can see today.
+pub type Sight { pub readonly eye: Eye, pub readonly samples: List<Sample> }
 
-  samples.filter(sample => not standing.any(block => block.hides(eye, sample)))
+pub fn Sight.new(eye: Eye, samples: [Sample], standing: [Block]) -> Sight {
+  claim result.eye == eye
+  claim result.samples == samples.filter(sample => not is_hidden_today(standing, eye, sample))
+
+  // Samples come a column at a time, and few buildings are in line with any one column.
+  var seen = List<Sample>(), column: Offset? = none, in_line = List<Block>()
+  for at, sample in samples {
+    invariant seen == samples[..at].filter(done => not is_hidden_today(standing, eye, done))
+    invariant if column is some(along) {
+      in_line == standing.filter(block => block.is_in_line(eye, along))
+    }
+
+    if column != sample.along {
+      column = sample.along
+      in_line = standing.filter(block => block.is_in_line(eye, sample.along))
+    }
+
+    prove in_line.any(block => block.hides(eye, sample)) == is_hidden_today(standing, eye, sample)
+    if not in_line.any(block => block.hides(eye, sample)) { seen.push(sample) }
+  }
+
+  Sight { eye, samples: seen }
 }
 
-pub fn measure(samples: [Sample], standing: [Block], changes: [Change], eye: Eye) -> View {
-  claim result.in_sight == samples.count(sample => not is_hidden_today(standing, eye, sample))
+pub fn Sight.is_harmed_by(self, change: Change) -> Bool {
+  @samples.any(sample => change.takes(@eye, sample))
+}
 
-  // A point that's already hidden isn't a loss, and any other counts once, however many take it.
-  claim result.lost == samples.count(sample => {
-    not is_hidden_today(standing, eye, sample)
-      and any change in changes { change.takes(eye, sample) }
-  })
+pub fn Sight.view_after(self, changes: [Change]) -> View {
+  claim result.in_sight == @samples.size
 
-  seen = in_sight(samples, standing, eye)
+  // A point counts once, however many changes take it.
+  claim result.lost
+    == @samples.count(sample => any change in changes { change.takes(@eye, sample) })
+
   View {
-    in_sight: seen.size,
-    lost: seen.count(sample => changes.any(change => change.takes(eye, sample))),
+    in_sight: @samples.size,
+    lost: @samples.count(sample => changes.any(change => change.takes(@eye, sample))),
   }
 }
 

@@ -8,12 +8,9 @@ fn middle_half() -> Building { box((3.75, 6.25), (10, 10.01), 9) }
 
 fn view(standing: [Building], planned: [Building]) -> View {
   wall = south_wall()
-  measure(
-    wall.samples(),
-    standing.map(building => Block(wall, building)),
-    planned.map(building => Change(wall, :build(building))),
-    Eye { place: Place { along: 5_000, out: 20_000 }, height: 2_000 },
-  )
+  eye = Eye { place: Place { along: 5_000, out: 20_000 }, height: 2_000 }
+  today = Sight(eye, wall.samples(), standing.map(building => Block(wall, building)))
+  today.view_after(planned.map(building => Change(wall, :build(building))))
 }
 
 test "a new building takes the points that are behind it" {

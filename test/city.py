@@ -1,0 +1,100 @@
+#!/usr/bin/env python3
+# Runs the built program on a large city: 250,000 buildings, 25,000 permits and 2,500 murals. Set
+# SIDE to try another number of lots along each side, in hundreds.
+import datetime
+import http.server
+import json
+import os
+import subprocess
+import threading
+import time
+import urllib.parse
+
+SIDE = 100 * int(os.environ.get("SIDE", 5))
+PAGE = 1000
+LOTS = SIDE * SIDE
+
+
+def place(lot, east, north):
+    """Each lot is 40 m square. Its building is in the north half, and its yard is in the south."""
+    return [500_000 + 40 * (lot % SIDE) + east, 4_400_000 + 40 * (lot // SIDE) + north]
+
+
+def rectangle(lot, west, east, south, north):
+    return [place(lot, x, y) for x, y in [(west, south), (east, south), (east, north), (west, north)]]
+
+
+def work_starts(lot):
+    return str(datetime.date(2027, 2, 1) + datetime.timedelta(days=lot * 7919 % 701))
+
+
+def building(lot):
+    return {"id": f"B{lot}", "outline": rectangle(lot, 0, 20, 20, 35), "height": 12}
+
+
+def mural(n):
+    lot = 100 * n
+    spots = [("Yard", 10, 0), ("Corner", 30, 2), ("Hill", 300, -400)]
+    return {
+        "id": f"M{lot}", "title": "Mural", "left": place(lot, 0, 20), "right": place(lot, 20, 20),
+        "bottom": 0, "top": 10,
+        "spots": [{"name": name, "position": place(lot, x, y), "eye_height": 2 if y >= 0 else 300}
+                  for name, x, y in spots],
+    }
+
+
+def application(n):
+    return {"id": f"P{10 * n}", "title": "Yard works", "status": "approved"}
+
+
+def revision(n):
+    """The first revision would fill the yard. The second fills its west half, which hides half of the mural."""
+    lot, number = 10 * (n // 2), 1 + n % 2
+    work = {"kind": "build", "outline": rectangle(lot, 0, 20 // number, 5, 15), "height": 12}
+    return {"permit": f"P{lot}", "number": number, "status": "active", "work_starts": work_starts(lot),
+            "works": [work]}
+
+
+LISTS = {
+    "/murals": (LOTS // 100, mural),
+    "/applications": (LOTS // 10, application),
+    "/revisions": (LOTS // 5, revision),
+    "/buildings": (LOTS, building),
+}
+
+
+class City(http.server.BaseHTTPRequestHandler):
+    def do_GET(self):
+        url = urllib.parse.urlsplit(self.path)
+        total, item = LISTS[url.path]
+        start = int(url.query.removeprefix("cursor=") or 0)
+        end = min(start + PAGE, total)
+        page = {"version": "1", "total": total, "items": [item(n) for n in range(start, end)],
+                "next": str(end) if end < total else None}
+        body = json.dumps(page).encode()
+        self.send_response(200)
+        self.send_header("Content-Length", str(len(body)))
+        self.end_headers()
+        self.wfile.write(body)
+
+    def log_message(self, *_):
+        pass
+
+
+server = http.server.ThreadingHTTPServer(("127.0.0.1", int(os.environ["PORT"])), City)
+threading.Thread(target=server.serve_forever, daemon=True).start()
+
+url = f"http://127.0.0.1:{server.server_port}"
+began = time.monotonic()
+report = subprocess.run([os.environ["PROGRAM"]], env={**os.environ, "MURALS_URL": url, "PERMITS_URL": url},
+                        stdout=subprocess.PIPE, text=True, check=True).stdout
+print(f"{LOTS:,} buildings took {time.monotonic() - began:.1f} s")
+
+*listings, summary = report.split("\n\n")
+assert summary == f"Murals threatened: {LOTS // 100} of {LOTS // 100}.\n", summary
+for listing, lot in zip(listings, sorted(range(0, LOTS, 100), key=work_starts), strict=True):
+    assert listing.split("\n")[:3] == [
+        f"{work_starts(lot)}  Mural (M{lot})",
+        f"  Permit P{lot}, revision 2, hides it from {work_starts(lot)}: Yard works",
+        "  View from Yard: 50% lost (1600 of 3200 points)",
+    ], listing
