@@ -25,11 +25,12 @@ pub fn Change.demolishes(self, sample: Sample) -> Bool {
   self is :demolition(corners) and sight.encloses_wall(corners, sample)
 }
 
-pub fn Change.covers(self, sample: Sample) -> Bool {
+// A new building can't wall in a point that a standing one already does.
+pub fn Change.covers(self, sample: Sample, standing: [Block]) -> Bool {
   match self {
     :demolition(_) => false
     :resurfacing(surface) => surface.has(sample)
-    :building(block) => block.walls_in(sample)
+    :building(block) => block.walls_in(sample) and not standing.any(other => other.walls_in(sample))
   }
 }
 
@@ -37,7 +38,7 @@ pub fn Change.covers(self, sample: Sample) -> Bool {
 pub fn Change.takes(self, eye: Eye, sample: Sample) -> Bool {
   match self {
     :demolition(_) => @demolishes(sample)
-    :resurfacing(_) => @covers(sample)
+    :resurfacing(surface) => surface.has(sample)
     :building(block) => block.hides(eye, sample)
   }
 }

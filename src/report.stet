@@ -6,8 +6,26 @@ import ./threats { Assessment, SpotView, Threat }
 // A threatened mural. `at` is its position among the assessments.
 data Listing { at: Size, first_work: time.Date }
 
+spec fn is_earliest(date: time.Date, threats: [Threat]) -> Bool {
+  (any threat in threats { threat.project.revision.work_starts == date })
+    and every threat in threats { date <= threat.project.revision.work_starts }
+}
+
 // Murals whose work starts on the same day stay in the register's order.
 fn listings(assessments: [Assessment]) -> List<Listing> {
+  // Every threatened mural is listed, and no other.
+  claim every at, assessment in assessments {
+    assessment.threats.is_empty() != any listing in result { listing.at == at }
+  }
+
+  // Each is dated by its earliest work, and those dates are in order.
+  claim every listing in result {
+    listing.at < assessments.size
+      and is_earliest(listing.first_work, assessments[listing.at].threats)
+  }
+
+  claim every i in 1..result.size { result[i - 1].first_work <= result[i].first_work }
+
   var listed = List<Listing>()
   for at, assessment in assessments {
     first_work =

@@ -24,6 +24,10 @@ pub type Block {
 } where 0 <= margin <= tolerance
 
 pub fn Block.new(wall: Wall, building: Building) -> Block {
+  claim if any corner in result.corners { corner.out > 0 } {
+    any corner in building.outline { walls.is_in_front(wall, corner) }
+  }
+
   corners = footprint(wall, building.outline)
   Block { corners, roof: building.height, margin: if is_screen(corners) { 0 } else { tolerance } }
 }

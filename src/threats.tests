@@ -88,6 +88,13 @@ test "replacing a shed that stands against the wall is no new loss" {
   expect outcome([shed], [project("a", [:demolish(shed.outline), :build(shed)])]) == "0 of 480"
 }
 
+test "resurfacing is reported even where a shed stands close to the wall" {
+  shed = box((0, 10), (0.8, 3), 9)
+  along_the_gap = Mural { ..heron(), spots: [spot("Passage", 30, 0.6)] }
+  expect outcome([shed], [project("a", [resurface(at(0, 0), at(10, 0))])], along_the_gap)
+    == "a covered; 800 of 800"
+}
+
 test "a project is named once, for its worst harm" {
   expect outcome([], [project("a", [:build(left_half()), :demolish(host().outline)])])
     == "a demolished; 800 of 800"
