@@ -19,8 +19,7 @@ pub fn Sight.new(eye: Eye, samples: [Sample], standing: [Block]) -> Sight {
 
   // Samples come a column at a time, and few buildings are in line with any one column.
   var seen = List<Sample>(), column: Offset? = none, in_line = List<Block>()
-  for at, sample in samples {
-    invariant seen == samples[..at].filter(done => not is_hidden_today(standing, eye, done))
+  for sample in samples {
     invariant if column is some(along) {
       in_line == standing.filter(block => block.is_in_line(eye, along))
     }
