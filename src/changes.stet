@@ -2,7 +2,7 @@
 import ./map { Millimeters }
 import ./permits { Work }
 import ./sight { Block, Eye, tolerance }
-import ./walls { Place, Sample, Wall }
+import ./walls { Offset, Place, Sample, Wall }
 
 // A piece of work, as it stands in relation to one wall.
 pub type Change = demolition(List<Place>) | resurfacing(Surface) | building(Block)
@@ -41,6 +41,11 @@ pub fn Change.takes(self, eye: Eye, sample: Sample) -> Bool {
     :resurfacing(surface) => surface.has(sample)
     :building(block) => block.hides(eye, sample)
   }
+}
+
+// A quick test, which is false if the change can take nothing in this column of the painting.
+pub fn Change.is_in_line(self, eye: Eye, along: Offset) -> Bool {
+  if self is :building(block) { block.is_in_line(eye, along) } else { true }
 }
 
 fn Surface.has(self, sample: Sample) -> Bool {

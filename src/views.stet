@@ -37,7 +37,18 @@ pub fn Sight.new(eye: Eye, samples: [Sample], standing: [Block]) -> Sight {
 }
 
 pub fn Sight.is_harmed_by(self, change: Change) -> Bool {
-  @samples.any(sample => change.takes(@eye, sample))
+  claim result == any sample in @samples { change.takes(@eye, sample) }
+
+  var clear_column: Offset? = none
+  for sample in @samples {
+    invariant if clear_column is some(along) { not change.is_in_line(@eye, along) }
+
+    if clear_column == sample.along { continue }
+    if change.takes(@eye, sample) { return true }
+    if not change.is_in_line(@eye, sample.along) { clear_column = sample.along }
+  }
+
+  false
 }
 
 pub fn Sight.view_after(self, changes: [Change]) -> View {
@@ -47,9 +58,10 @@ pub fn Sight.view_after(self, changes: [Change]) -> View {
   claim result.lost
     == @samples.count(sample => any change in changes { change.takes(@eye, sample) })
 
+  harmful = changes.filter(change => @is_harmed_by(change))
   View {
     in_sight: @samples.size,
-    lost: @samples.count(sample => changes.any(change => change.takes(@eye, sample))),
+    lost: @samples.count(sample => harmful.any(change => change.takes(@eye, sample))),
   }
 }
 
