@@ -126,6 +126,17 @@ test "a mural that's recorded inside its own building gets a warning" {
   })
 }
 
+test "a warning can't steer the terminal" {
+  with_city(() => {
+    Peers.edit_register(
+      `"Mill Bridge", "position": [60, -30], "eye_height": 6`,
+      `"\u001b[2J\n", "position": [18, -9], "eye_height": 1`,
+    )
+    expect run_command("").stderr
+      == "murals: warning: mural M-1 can't be seen from \\x1b[2J\\x0a today\n"
+  })
+}
+
 test "it needs both addresses, and takes no arguments" {
   scenarios.run(main, autostart: false, settings: ["MURALS_URL=https://murals.example"], () => {
     expect run_command("")

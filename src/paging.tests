@@ -55,3 +55,11 @@ test "a list that changes is read again from the start, up to three times" {
   expect read_from(torn + torn + torn)
     == "its records changed during each of 3 attempts to read them"
 }
+
+test "a call that fails for a moment is made again" {
+  replies = [web.reply(each(429, 500, 503)), web.reply(200, page([1, 2, 3], none))]
+  with Http = web.FakeHttp { replies: copy replies } {
+    list = read_list<Int>(client("https://city.example"), "numbers", number => "{number}")
+    expect list.items == [1, 2, 3]
+  }
+}
