@@ -14,3 +14,18 @@
 4. A building behind the painted wall is never blamed for blocking the view.
 5. A mural that would be demolished, covered or hidden is never left out, and the one whose work starts first comes first.
 6. I never get a report that was made from part of the records, or from a mix of old and new permits.
+
+## Other rules
+- A permit's latest active revision is the active one with the highest number. A later draft, or one that's rejected or withdrawn, leaves it standing.
+- Denied, withdrawn, expired and completed applications don't count. A start date in the past does, since the work may be under way.
+- A painting is sampled at the centers of equal cells of at most 25 cm, with 20 to 1,000 of them each way. Work that touches no sample isn't seen.
+- The last half meter of a sight line is ignored, so that a building doesn't hide its own mural. But a thin screen that lies within that half meter, mostly in front of the wall, does block it.
+- A point is *demolished* if a demolition's outline comes within half a meter of it, and the part that's so close isn't mostly in front of the wall. So clearing a neighbor that touches the painting is no threat.
+- A point is *covered* if a resurfaced face is within half a meter of it, or if a new building stands within a meter in front of it and none does today. A new building that takes it from a view in any other way *hides* it.
+- A project is named once for each mural, for the worst of those three. Projects that block the same point are all named.
+- What's hidden today stays hidden for the count, even if the building in the way is due to come down.
+- Murals whose work starts on the same day keep the register's order.
+- If a spot sees none of its mural today, a warning goes to standard error, since the register may have put one of them inside a building.
+- One bad record stops the run. That includes a repeated id or revision number, an unknown status or kind, a revision with no application, and a spot that isn't over half a meter in front of its mural.
+- Positions and heights are rounded to millimeters, and have to be within 100,000 km of zero. A mural's ends can't be over 1,000 km apart, east or north.
+- A call gets 30 seconds, and up to four tries. A list that changes while it's being read gets three tries, a second apart.
