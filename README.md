@@ -4,7 +4,7 @@ Joins a city's mural register to its building permits, and lists the murals that
 ## Running it
 Build it with `stet build`, which writes tmp/main. MURALS_URL and PERMITS_URL say where the two servers are. To try it on the small city in demo/:
 
-    timeout 10 python3 -m http.server 8123 --bind 127.0.0.1 --directory demo 2>/dev/null &
+    timeout 10 python3 -m http.server 8123 --bind 127.0.0.1 --directory demo >/dev/null 2>&1 &
     sleep 1
     MURALS_URL=http://127.0.0.1:8123/register PERMITS_URL=http://127.0.0.1:8123/office tmp/main
 
@@ -54,9 +54,9 @@ A position is `[east, north]`, in meters on a flat grid that both servers share,
 Proved:
 - The revision that's picked for a permit is its highest-numbered active one. One is picked for every pending or approved application that has any, and for no other.
 - A view's loss is exactly the number of sample points that no nearby building hides today and that some nearby work takes. So a hidden point is never a new loss, and a point that two projects block counts once.
-- A project is only blamed for hiding a mural if it builds something with a corner in front of the wall. A building behind the wall isn't blamed for covering it either.
+- A project is only blamed for hiding a mural if it builds something with a corner in front of the wall. A project that only builds behind the wall is never named at all.
 - If any view loses a point, a project is named. Every mural with a named project is on the list that the report is written from, dated by the earliest of their starts, and that list is in date order.
-- A share is within one percentage point of the truth. It's 0% only if nothing is lost, and 100% only if everything is.
+- A percentage is within one point of the exact ratio of its two counts. It's 0% only if nothing is lost, and 100% only if everything is.
 
 Only tested:
 - Whether a given sight line meets a given building, and finding the buildings and work near a mural. Both are compared with a separate model, on random scenes.
