@@ -133,7 +133,11 @@ fn crossing(a: Place, b: Place, start: Place, along: Offset) -> Offset? {
   side_a = side_of_line(a, start, along)
   side_b = side_of_line(b, start, along)
   if (side_a > 0) == (side_b > 0) { return none }
-  Offset(a.out + i128(b.out - a.out) * side_a.abs() / (side_a.abs() + side_b.abs()))
+
+  // This rounds up, so that asking whether it's further out than a whole number gets the exact
+  // answer. On a view that grazes the wall, a millimeter out can be meters along the line.
+  nearer = (i128(a.out - b.out) * side_a.abs()).floor_div(side_a.abs() + side_b.abs())
+  Offset(a.out - nearer)
 }
 
 // The sign says which side the place is on, and the size is in proportion to its distance.

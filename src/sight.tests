@@ -58,6 +58,15 @@ test "an outline may repeat its first corner at the end" {
   expect hides(Building { outline: closed, height: 9_000 })
 }
 
+test "a building behind the viewer hides nothing, even on a view that grazes the wall" {
+  // This sight line moves one millimeter out from the wall in five meters.
+  eye = Eye { place: Place { along: 3_005_000, out: 600 }, height: 2_000 }
+  behind = box((3_008, 3_020), (-5, 5), 9)
+  outline = each(behind.outline, behind.outline.reversed())
+  block = Block(south_wall(), Building { ..behind, outline })
+  expect not block.hides(eye, Sample { along: 5_000, height: 2_000 })
+}
+
 test "a viewing spot has to be clearly in front of the wall" {
   expect eye_at(south_wall(), at(5, each(-3.0, 0.0, 0.5)), 1_600) is none
   expect eye_at(south_wall(), at(5, 0.501), 1_600) is not none
