@@ -1,6 +1,10 @@
+import math { pi, tau }
 import random
 import ./fixtures { box, heron, mm, project, rectangle, spot }
-import ./threats { Spot }
+import ./map { Outline }
+import ./model { Frame, Job, Painting, Solid, Vector }
+import ./permits { Face }
+import ./threats { Harm, Spot }
 import ./walls { Wall }
 
 fn blamed(mural: Mural, buildings: [Building], projects: [Project]) -> List<Text> {
@@ -29,127 +33,172 @@ test "a project with several works near the mural is named once" {
   expect blamed(heron(), [], projects) == ["a"]
 }
 
-// ## A plain model
-//
-// The model clips each sight line against boxes in three dimensions, in floating point. It has a
-// 5 m square painting on the plane y = 0, which faces toward y > 0. The program gets the same scene
-// turned and moved to somewhere else on the map.
+// ## Random towns, against the plain model
 
-data Vector { x: F64, y: F64, z: F64 }
-
-// A box that stands on the ground, turned by `angle` about its center.
-data ModelBox { x: F64, y: F64, half_width: F64, half_depth: F64, angle: F64, height: F64 }
-
-fn turned(x: F64, y: F64, angle: F64) -> (F64, F64) {
-  (x * angle.cos() - y * angle.sin(), x * angle.sin() + y * angle.cos())
-}
-
-// Whether the line meets the box, once that's been made `slack` larger on every side.
-fn ModelBox.meets(self, from: Vector, to: Vector, slack: F64) -> Bool {
-  a = turned(from.x - @x, from.y - @y, -@angle)
-  b = turned(to.x - @x, to.y - @y, -@angle)
-  var enters = 0.0, leaves = 1.0
-  for (start, end, half) in [
-    (a.0, b.0, @half_width),
-    (a.1, b.1, @half_depth),
-    (from.z, to.z, @height),
-  ] {
-    low = (-half - slack - start) / (end - start)
-    high = (half + slack - start) / (end - start)
-    enters = max(enters, min(low, high))
-    leaves = min(leaves, max(low, high))
-  }
-
-  enters <= leaves
-}
-
-// The last half meter of each sight line doesn't count.
-fn is_blocked(boxes: [ModelBox], eye: Vector, x: F64, z: F64, slack: F64) -> Bool {
-  share = 0.5 / eye.y
-  end = Vector { x: x + (eye.x - x) * share, y: 0.5, z: z + (eye.z - z) * share }
-  boxes.any(solid => solid.meets(eye, end, slack))
-}
-
-// Counts the points in sight and the points lost. A positive `slack` errs high, and a negative low.
-fn model_view(standing: [ModelBox], planned: [ModelBox], eye: Vector, slack: F64) -> (Int, Int) {
-  var in_sight = 0, lost = 0
-  for column in 0..20 {
-    for row in 0..20 {
-      (x, z) = (0.125 + 0.25 * F64(column), 0.125 + 0.25 * F64(row))
-      if is_blocked(standing, eye, x, z, -slack) { continue }
-      in_sight += 1
-      if is_blocked(planned, eye, x, z, slack) { lost += 1 }
-    }
-  }
-
-  (in_sight, lost)
-}
+// Each of `plans` is one project's work.
+data Town { paintings: List<Painting>, standing: List<Solid>, plans: List<List<Job>> }
 
 fn between(edit rng: random.Rng, low: F64, high: F64) -> F64 { low + (high - low) * rng.float() }
 
-fn random_box(edit rng: random.Rng) -> ModelBox {
-  ModelBox {
-    x: between(edit rng, -8, 13),
-    y: between(edit rng, -6, 20),
-    half_width: between(edit rng, 0.6, 4),
-    half_depth: between(edit rng, 0.6, 4),
-    angle: between(edit rng, 0, 7),
+fn random_vector(edit rng: random.Rng, x: (F64, F64), y: (F64, F64), z: (F64, F64)) -> Vector {
+  Vector {
+    x: between(edit rng, x.0, x.1),
+    y: between(edit rng, y.0, y.1),
+    z: between(edit rng, z.0, z.1),
+  }
+}
+
+fn random_painting(edit rng: random.Rng, site: Frame) -> Painting {
+  origin = site.to_town(random_vector(edit rng, (-15, 15), (-15, 15), (0, 0)))
+  Painting {
+    frame: Frame { origin, angle: between(edit rng, 0, tau) },
+    bottom: F64(rng.below(3)),
+    eyes: List.filled_by(rng.below(4), _ => random_vector(edit rng, (-10, 15), (2, 22), (1, 9))),
+  }
+}
+
+// It may stand anywhere around the wall. Or else it starts close to the wall and reaches out in
+// front or behind, and may be as thin as a hoarding.
+fn random_solid(edit rng: random.Rng, wall: Frame, is_close: Bool) -> Solid {
+  (origin, angle, max_depth) = if is_close {
+    (
+      random_vector(edit rng, (-1, 6), (-0.8, 1.2), (0, 0)),
+      pi * F64(rng.below(2)) + between(edit rng, -0.03, 0.03),
+      if rng.below(3) == 0 { 0.6 } else { 8.0 },
+    )
+  } else {
+    (random_vector(edit rng, (-8, 13), (-6, 22), (0, 0)), between(edit rng, 0, tau), 8.0)
+  }
+
+  Solid {
+    frame: Frame { origin: wall.to_town(origin), angle: wall.angle + angle },
+    wing_width: between(edit rng, 0.8, 3),
+    depths: List.filled_by(1 + rng.below(3), _ => between(edit rng, 0.05, max_depth)),
     height: between(edit rng, 0.5, 7),
   }
 }
 
-data Site { east: F64, north: F64, angle: F64 }
-
-fn Site.point(self, x: F64, y: F64) -> Point {
-  offset = turned(x, -y, @angle)
-  Point { x: mm(@east + offset.0), y: mm(@north + offset.1) }
+fn random_job(edit rng: random.Rng, wall: Frame) -> Job {
+  match rng.below(6) {
+    0 => :demolish(random_solid(edit rng, wall, is_close: rng.below(4) > 0))
+    1 => :resurface(
+      wall.to_town(random_vector(edit rng, (-3, 8), (-1.2, 1.2), (0, 3))),
+      wall.to_town(random_vector(edit rng, (-3, 8), (-1.2, 1.2), (3.1, 8))),
+    )
+    else => :build(random_solid(edit rng, wall, is_close: rng.below(4) == 0))
+  }
 }
 
-fn Site.building(self, solid: ModelBox) -> Building {
-  outline = [(-1.0, -1.0), (1.0, -1.0), (1.0, 1.0), (-1.0, 1.0)].map(((across, deep)) => {
-    corner = turned(across * solid.half_width, deep * solid.half_depth, solid.angle)
-    @point(solid.x + corner.0, solid.y + corner.1)
+// Two paintings stand close enough to share their neighbors, anywhere on the map.
+fn random_town(seed: u64) -> Town {
+  var rng = random.new(seed)
+  site = Frame { origin: random_vector(edit rng, (-9e7, 9e7), (-9e7, 9e7), (0, 0)), angle: 0 }
+  paintings = List.filled_by(2, _ => random_painting(edit rng, site))
+  Town {
+    paintings,
+    standing: List.filled_by(6, at => {
+      random_solid(edit rng, paintings[at % 2].frame, is_close: at < 2)
+    }),
+    plans: List.filled_by(8, _ => {
+      List.filled_by(1 + rng.below(2), _ => random_job(edit rng, paintings[rng.below(2)].frame))
+    }),
+  }
+}
+
+// The model's paintings face toward y > 0, so the map is its mirror image.
+fn on_map(point: Vector) -> Point { Point { x: mm(point.x), y: mm(-point.y) } }
+
+// About half of the outlines run each way.
+fn as_building(solid: Solid) -> Building {
+  outline = Outline(solid.corners().map(on_map))
+  height = mm(solid.height)
+  Building { outline: if height % 2 == 0 { outline } else { outline.reversed() }, height }
+}
+
+fn as_work(job: Job) -> Work {
+  match job {
+    :demolish(lot) => :demolish(as_building(lot).outline)
+    :resurface(low, high) => {
+      :resurface(Face { start: on_map(low), end: on_map(high), bottom: mm(low.z), top: mm(high.z) })
+    }
+    :build(solid) => :build(as_building(solid))
+  }
+}
+
+fn as_mural(painting: Painting) -> Mural {
+  // Just under 5 m, so that rounding can't add a column.
+  left = on_map(painting.frame.to_town(Vector { x: 0.001, y: 0 }))
+  right = on_map(painting.frame.to_town(Vector { x: 4.999, y: 0 }))
+  wall = Wall(left, right, mm(painting.bottom), mm(painting.bottom + 5.0))
+  spots = painting.eyes.map(eye => {
+    point = on_map(painting.frame.to_town(eye))
+    Spot {
+      name: "Eye",
+      point,
+      eye: sight.eye_at(wall, point, mm(eye.z)) else panic("it's in front"),
+    }
   })
 
-  Building { outline, height: mm(solid.height) }
+  Mural { ..heron(), wall, spots }
 }
 
-test "the counts agree with a plain model, to within what 5 mm of rounding can change" (seed: u64) {
-  var rng = random.new(seed)
-  site = Site {
-    east: between(edit rng, -9e7, 9e7),
-    north: between(edit rng, -9e7, 9e7),
-    angle: between(edit rng, 0, 7),
+fn Town.surveyed(self) -> List<Assessment> {
+  projects = List.filled_by(@plans.size, at => project("{at}", @plans[at].map(as_work)))
+  survey(@paintings.map(as_mural), @standing.map(as_building), projects)
+}
+
+// How bad each project is for the mural, from 0 for no harm up to 3 for a demolition.
+fn severity(harm: Harm?) -> Int {
+  if harm is some(named) { 3 - Int(named) } else { 0 }
+}
+
+// For each spot, this has the points in sight and the points lost. Then it has each project's
+// severity.
+fn Town.model_figures(self, painting: Painting, slack: F64) -> List<Int> {
+  sights = painting.eyes.map(eye => painting.in_sight(eye, @standing, slack))
+  jobs = @plans.flat_map(plan => plan)
+  var figures = List<Int>()
+  for at, eye in painting.eyes {
+    figures.extend([sights[at].size, painting.lost(eye, sights[at], jobs, slack)])
   }
 
-  eye = Vector {
-    x: between(edit rng, -10, 15),
-    y: between(edit rng, 2, 22),
-    z: between(edit rng, 1, 9),
+  figures + @plans.map(plan => severity(painting.harm(plan, @standing, sights, slack)))
+}
+
+fn Town.figures(self, found: Assessment) -> List<Int> {
+  found.views.flat_map(seen => [Int(seen.view.in_sight), Int(seen.view.lost)])
+    + List.filled_by(@plans.size, at => {
+      found.threats
+        .filter(threat => threat.project.revision.permit == "{at}")
+        .sum(threat => severity(threat.harm))
+    })
+}
+
+const rounding = 0.005
+
+test "a town's survey agrees with the model, to within 5 mm of rounding" (seed: u64) {
+  town = random_town(seed)
+  for at, found in town.surveyed() {
+    low = town.model_figures(town.paintings[at], -rounding)
+    high = town.model_figures(town.paintings[at], rounding)
+    figures = town.figures(found)
+    expect figures.size == low.size
+    for i, figure in figures { expect low[i] <= figure <= high[i] }
+  }
+}
+
+test "the towns have every kind of harm, and the slack seldom matters" {
+  var harms = Set<Harm>(), figures = 0, exact = 0
+  for seed in 0..8 {
+    town = random_town(u64(seed))
+    for found in town.surveyed() { harms.extend(found.threats.map(threat => threat.harm)) }
+
+    low = town.model_figures(town.paintings[0], -rounding)
+    high = town.model_figures(town.paintings[0], rounding)
+    figures += low.size
+    for i in 0..low.size { exact += Int(low[i] == high[i]) }
   }
 
-  standing = List.filled_by(3, _ => random_box(edit rng))
-  planned = List.filled_by(5, _ => random_box(edit rng))
-
-  // Just under 5 m, so that rounding can't add a column.
-  wall = Wall(site.point(0.001, 0), site.point(4.999, 0), 0, 5_000)
-  point = site.point(eye.x, eye.y)
-  spots: List<Spot> = [Spot { name: "Eye", point, eye: try sight.eye_at(wall, point, mm(eye.z)) }]
-  found = survey(
-    [Mural { ..heron(), wall, spots }],
-    standing.map(solid => site.building(solid)),
-    planned.map(solid => project("P", [:build(site.building(solid))])),
-  )[0]
-
-  view = found.views[0].view
-  low = model_view(standing, planned, eye, -0.005)
-  high = model_view(standing, planned, eye, 0.005)
-  expect low.0 <= view.in_sight <= high.0
-  expect low.1 <= view.lost <= high.1
-
-  // Each project takes its own points, whatever the others do.
-  blockers = planned.count(solid => model_view(standing, [solid], eye, -0.005).1 > 0)
-  expect found.threats.size >= blockers
-  expect found.threats.count(threat => threat.harm is :hidden)
-    <= planned.count(solid => model_view(standing, [solid], eye, 0.005).1 > 0)
+  expect harms.size == Harm.all.size
+  expect exact * 4 > figures * 3
 }
