@@ -21,8 +21,13 @@ pub type Wall {
   pub readonly right: Point,
   pub readonly bottom: Millimeters,
   pub readonly top: Millimeters,
-  length: Int,
+  pub readonly length: Int,
 } where length > 0, bottom < top
+  claim @length * @length <= squared_distance(@left, @right) < (@length + 1) * (@length + 1)
+
+pub spec fn squared_distance(a: Point, b: Point) -> Int {
+  (b.x - a.x) * (b.x - a.x) + (b.y - a.y) * (b.y - a.y)
+}
 
 pub table BadWall | message: LogLine {
   no_width        | "its left and right ends are in the same place"
@@ -31,6 +36,10 @@ pub table BadWall | message: LogLine {
 }
 
 pub fn Wall.new(left: Point, right: Point, bottom: Millimeters, top: Millimeters) -> Wall {
+  claim if succeeds {
+    result.left == left and result.right == right and result.bottom == bottom and result.top == top
+  }
+
   east = right.x - left.x
   north = right.y - left.y
   if east.abs() > max_length or north.abs() > max_length { fail BadWall.too_wide }
@@ -49,6 +58,8 @@ pub spec fn is_in_front(wall: Wall, point: Point) -> Bool {
 }
 
 pub fn Wall.place(self, point: Point) -> Place {
+  claim never panics
+
   // Rounding never brings a point from behind the wall to the front.
   claim if result.out > 0 { is_in_front(self, point) }
 
@@ -56,6 +67,11 @@ pub fn Wall.place(self, point: Point) -> Place {
   north = i128(@right.y - @left.y)
   x = point.x - @left.x
   y = point.y - @left.y
+  proof length_is_longest(self)
+  proof product_within(east, x, @length, 200_000_000_000)
+  proof product_within(east, y, @length, 200_000_000_000)
+  proof product_within(north, x, @length, 200_000_000_000)
+  proof product_within(north, y, @length, 200_000_000_000)
   Place {
     along: Offset((east * x + north * y) / @length),
     out: Offset((north * x - east * y) / @length),
@@ -64,10 +80,32 @@ pub fn Wall.place(self, point: Point) -> Place {
 
 // Cuts the painting into equal cells, and returns the center of each.
 pub fn Wall.samples(self) -> List<Sample> {
-  var samples = List<Sample>()
+  claim never panics
+  claim every sample in result {
+    0 <= sample.along <= @length and @bottom <= sample.height <= @top
+  }
+
+  // No part of the painting goes without a sample, unless it's over 250 m long or high.
+  claim every along in 0..=@length {
+    every height in @bottom..=@top {
+      if @length <= 250_000 and @top - @bottom <= 250_000 {
+        any sample in result {
+          (sample.along - along).abs() <= 125 and (sample.height - height).abs() <= 125
+        }
+      }
+    }
+  }
+
+  columns = cell_centers(0, @length)
   heights = cell_centers(@bottom, @top)
-  for along in cell_centers(0, @length) {
-    for height in heights { samples.push(Sample { along, height }) }
+  var samples = List<Sample>()
+  for column, along in columns {
+    invariant samples.size <= 1_000 * column
+    invariant every done in columns[..column] {
+      every height in heights { samples.has(Sample { along: Offset(done), height }) }
+    }
+
+    samples.append(heights.map(height => Sample { along, height }))
   }
 
   samples
@@ -80,6 +118,45 @@ const min_cells = 20
 const max_cells = 1_000
 
 fn cell_centers(start: Int, end: Int) -> List<Int> {
+  require -100_000_000_000 <= start < end <= 300_000_000_000
+  claim never panics
+  claim 20 <= result.size <= 1_000
+  claim every center in result { start <= center <= end }
+  claim every at in start..=end {
+    if end - start <= 250_000 {
+      any center in result { (center - at).abs() <= 125 }
+    }
+  }
+
   cells = (end - start).ceil_div(cell_size).clamp(min_cells, max_cells)
-  List.filled_by(cells, cell => start + (end - start) * (2 * cell + 1) / (2 * cells))
+  centers = List.filled_by(cells, cell => start + (end - start) * (2 * cell + 1) / (2 * cells))
+  prove every at in start..=end {
+    if end - start <= 250_000 {
+      any center in centers { (center - at).abs() <= 125 }
+    }
+  } by {
+    spec cell = min((at - start) * cells / (end - start), cells - 1)
+    prove 0 <= cell < cells
+    prove cell * (end - start) <= (at - start) * cells <= (cell + 1) * (end - start)
+    center_is_near(end - start, cells, cell, at - start)
+    prove (centers[cell] - at).abs() <= 125
+  }
+
+  centers
+}
+
+proof fn center_is_near(width: Int, cells: Int, cell: Int, at: Int) {
+  require 0 < width <= 250 * cells, 0 <= cell
+  require cell * width <= at * cells <= (cell + 1) * width
+  claim (width * (2 * cell + 1) / (2 * cells) - at).abs() <= 125
+}
+
+proof fn length_is_longest(wall: Wall) {
+  claim (wall.right.x - wall.left.x).abs() <= wall.length
+  claim (wall.right.y - wall.left.y).abs() <= wall.length
+}
+
+proof fn product_within(a: Int, b: Int, max_a: Int, max_b: Int) {
+  require a.abs() <= max_a, b.abs() <= max_b
+  claim (a * b).abs() <= max_a * max_b
 }
