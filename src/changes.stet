@@ -10,6 +10,8 @@ pub type Change = demolition(List<Place>) | resurfacing(Surface) | building(Bloc
 pub data Surface { left: Place, right: Place, bottom: Millimeters, top: Millimeters }
 
 pub fn Change.new(wall: Wall, work: Work) -> Change {
+  claim never panics
+
   match work {
     :demolish(outline) => :demolition(sight.footprint(wall, outline))
     :resurface(face) => {
@@ -48,7 +50,9 @@ pub fn Change.is_in_line(self, eye: Eye, along: Offset) -> Bool {
   if self is :building(block) { block.is_in_line(eye, along) } else { true }
 }
 
-fn Surface.has(self, sample: Sample) -> Bool {
+pub fn Surface.has(self, sample: Sample) -> Bool {
+  claim never panics
+
   run = @right.along - @left.along
   slant = @right.out - @left.out
   if slant.abs() >= run { return false }  // It's a wall around the corner.

@@ -24,6 +24,7 @@ pub type Block {
 } where 0 <= margin <= tolerance
 
 pub fn Block.new(wall: Wall, building: Building) -> Block {
+  claim never panics
   claim if any corner in result.corners { corner.out > 0 } {
     any corner in building.outline { walls.is_in_front(wall, corner) }
   }
@@ -46,6 +47,8 @@ fn is_screen(corners: [Place]) -> Bool {
 
 // Whether the straight line from the eye to the sample passes through the block.
 pub fn Block.hides(self, eye: Eye, sample: Sample) -> Bool {
+  claim never panics
+
   // A building that's behind the wall hides nothing, and nor does one that you look over.
   claim if result {
     any corner in @corners { corner.out > 0 }
@@ -76,6 +79,8 @@ pub fn Block.walls_in(self, sample: Sample) -> Bool {
 // Whether the wall that carries the sample is inside this footprint. A neighbor that only touches
 // the wall from the front doesn't count, since it's mostly on the wrong side of the paint.
 pub fn encloses_wall(corners: [Place], sample: Sample) -> Bool {
+  claim never panics
+
   start = Place { along: sample.along, out: tolerance }
   inside = stretch_inside(corners, start, sample.along, -tolerance) else return false
   inside.near + inside.far <= 0
@@ -93,6 +98,7 @@ data Stretch { near: Offset, far: Offset }
 // from the wall. Returns the first and last places where it's inside the outline, if it ever is.
 fn stretch_inside(corners: [Place], start: Place, along: Offset, end: Offset) -> Stretch? {
   require end < start.out
+  claim never panics
   claim if result is some(inside) { end <= inside.near <= inside.far <= start.out }
   claim if result is not none {
     any corner in corners { corner.out > end }
@@ -128,6 +134,7 @@ fn stretch_inside(corners: [Place], start: Place, along: Offset, end: Offset) ->
 // and the wall's point `along`. A corner that's exactly on the line always counts as being on the
 // same side of it, so no line slips between two edges, or between two buildings that touch.
 fn crossing(a: Place, b: Place, start: Place, along: Offset) -> Offset? {
+  claim never panics
   claim if result is some(out) { min(a.out, b.out) <= out <= max(a.out, b.out) }
 
   side_a = side_of_line(a, start, along)

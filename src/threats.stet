@@ -1,7 +1,8 @@
 // Works out which projects threaten one mural, and what each of its views would lose.
 import ./changes { Change }
 import ./map { Building, Point }
-import ./permits { Project }
+import ./permits { Project, Work }
+import ./rules { may_blame }
 import ./sight { Block, Eye }
 import ./views { Sight, View }
 import ./walls { Sample, Wall }
@@ -28,53 +29,30 @@ pub data Assessment {
   views: List<SpotView>,
 }
 
-// A mural's surroundings today.
-type Scene { samples: List<Sample>, standing: List<Block>, sights: List<Sight> }
-  claim every seen in @sights {
-    seen.samples
-      == @samples.filter(sample => not views.is_hidden_today(@standing, seen.eye, sample))
-  }
-
-// A point that's already hidden isn't a loss, and any other counts once, however many take it.
-pub spec fn points_lost(eye: Eye, samples: [Sample], standing: [Block], planned: [Change]) -> Int {
-  samples.count(sample => {
-    not views.is_hidden_today(standing, eye, sample)
-      and any change in planned { change.takes(eye, sample) }
-  })
+// A mural's surroundings today. `standing` has the same buildings, as measured from its wall.
+type Scene {
+  mural: read Mural,
+  buildings: [Building],
+  samples: List<Sample>,
+  standing: List<Block>,
+  sights: List<Sight>,
 }
-
-// To hide a mural, a project has to build something with a corner in front of the wall. Any other
-// harm takes that too, or else a demolition or a resurfacing.
-pub spec fn may_blame(project: Project, harm: Harm, wall: Wall) -> Bool {
-  any work in project.revision.works {
-    match work {
-      :build(building) => any corner in building.outline { walls.is_in_front(wall, corner) }
-      :demolish(_) | :resurface(_) => harm is not :hidden
-    }
+  claim @samples == @mural.wall.samples()
+  claim @standing.size == @buildings.size
+    and every at, building in @buildings { @standing[at] == Block(@mural.wall, building) }
+  claim @sights.size == @mural.spots.size and every at, spot in @mural.spots {
+    @sights[at].eye == spot.eye
+      and @sights[at].samples
+        == @samples.filter(sample => rules.is_in_sight(@mural.wall, @buildings, spot.eye, sample))
   }
-}
 
 pub fn assess(mural: Mural, buildings: [Building], projects: [Project]) -> Assessment {
-  claim every threat in result.threats { projects.has(threat.project) }
+  claim result.mural == mural
+  claim rules.has_right_views(result, buildings, projects)
+  claim rules.has_right_threats(result, buildings, projects)
 
   // A building behind the painted wall is never blamed for blocking the view.
   claim every threat in result.threats { may_blame(threat.project, threat.harm, mural.wall) }
-
-  // Each spot's loss is counted over all of the samples, buildings and projects.
-  claim result.views.size == mural.spots.size
-  claim every at, spot in mural.spots {
-    result.views[at].view.lost == points_lost(
-      spot.eye,
-      mural.wall.samples(),
-      blocks(mural.wall, buildings),
-      all_changes(mural.wall, projects),
-    )
-  }
-
-  // No view loses anything without a project being named, so the mural is in the report.
-  claim if result.threats.is_empty() {
-    every seen in result.views { seen.view.lost == 0 }
-  }
 
   scene = Scene(mural, buildings)
   planned = all_changes(mural.wall, projects)
@@ -82,82 +60,120 @@ pub fn assess(mural: Mural, buildings: [Building], projects: [Project]) -> Asses
     SpotView { spot: mural.spots[at].name, view: scene.view_after(at, planned) }
   })
 
-  threats = scene.threats(mural.wall, projects)
+  threats = scene.threats(projects)
   Assessment { mural, sample_count: scene.samples.size, threats, views: spot_views }
 }
 
 fn Scene.new(mural: Mural, buildings: [Building]) -> Scene {
-  claim result.sights.size == mural.spots.size
-  claim every at, spot in mural.spots { result.sights[at].eye == spot.eye }
-  claim result.samples == mural.wall.samples() and result.standing == blocks(mural.wall, buildings)
+  claim result.mural == mural and result.buildings == buildings
 
   samples = mural.wall.samples()
-  standing = blocks(mural.wall, buildings)
+  standing = buildings.map(building => Block(mural.wall, building))
   sights = mural.spots.map(spot => Sight(spot.eye, samples, standing))
-  Scene { samples, standing, sights }
+  prove every at, spot in mural.spots {
+    sights[at].samples
+      == samples.filter(sample => rules.is_in_sight(mural.wall, buildings, spot.eye, sample))
+  } by {
+    filter_same(
+      samples,
+      sample => not views.is_hidden_today(standing, spot.eye, sample),
+      sample => rules.is_in_sight(mural.wall, buildings, spot.eye, sample),
+    )
+  }
+
+  Scene { mural, buildings, samples, standing, sights }
 }
 
 fn Scene.view_after(self, at: Size, planned: [Change]) -> View {
   require at < @sights.size
-  claim result.lost == points_lost(@sights[at].eye, @samples, @standing, planned)
-  claim result.lost == 0 or any change in planned { @sights[at].is_harmed_by(change) }
+  spec eye = @mural.spots[at].eye
+  claim result.in_sight == rules.points_in_sight(@mural.wall, @buildings, eye)
+  claim result.lost == @samples.count(sample => {
+    rules.is_in_sight(@mural.wall, @buildings, eye, sample)
+      and any change in planned { change.takes(eye, sample) }
+  })
 
   @sights[at].view_after(planned)
 }
 
-fn blocks(wall: Wall, buildings: [Building]) -> List<Block> {
-  buildings.map(building => Block(wall, building))
-}
-
-fn changes_of(wall: Wall, project: Project) -> List<Change> {
-  project.revision.works.map(work => Change(wall, work))
-}
-
 fn all_changes(wall: Wall, projects: [Project]) -> List<Change> {
-  projects.flat_map(project => changes_of(wall, project))
-}
-
-// Each project is judged alone, so two that block the same point are both named.
-fn Scene.threats(self, wall: Wall, projects: [Project]) -> List<Threat> {
-  claim every threat in result { projects.has(threat.project) }
-  claim every threat in result { may_blame(threat.project, threat.harm, wall) }
-  claim every project in projects {
-    if @worst_harm(wall, project) is not none {
-      any threat in result { threat.project == project }
+  claim every eye: Eye {
+    every sample: Sample {
+      (any change in result { change.takes(eye, sample) })
+        == any project in projects { rules.takes(wall, project, eye, sample) }
     }
   }
 
+  projects.flat_map(project => project.revision.works.map(work => Change(wall, work)))
+}
+
+// Each project is judged alone, so two that block the same point are both named.
+fn Scene.threats(self, projects: [Project]) -> List<Threat> {
+  claim result.map(threat => threat.project)
+    == projects.filter(project => rules.worst_harm(@mural, @buildings, project) is not none)
+  claim every threat in result {
+    rules.worst_harm(@mural, @buildings, threat.project) == threat.harm
+  }
+
+  claim every threat in result { may_blame(threat.project, threat.harm, @mural.wall) }
+
   var threats = List<Threat>()
   for project in projects {
-    if @worst_harm(wall, project) is some(harm) { threats.push(Threat { project, harm }) }
+    if @worst_harm(project) is some(harm) { threats.push(Threat { project, harm }) }
   }
 
   threats
 }
 
-fn Scene.worst_harm(self, wall: Wall, project: Project) -> Harm? {
-  claim if result is some(harm) { may_blame(project, harm, wall) }
-  claim if result is none {
-    every change in changes_of(wall, project) {
-      every seen in @sights { not seen.is_harmed_by(change) }
-    }
-  }
+fn Scene.worst_harm(self, project: Project) -> Harm? {
+  claim result == rules.worst_harm(@mural, @buildings, project)
+  claim if result is some(harm) { may_blame(project, harm, @mural.wall) }
 
-  planned = changes_of(wall, project)
-  if planned.any(change => @is_demolished_by(change)) { return :demolished }
-  if planned.any(change => @is_covered_by(change)) { return :covered }
-  if planned.any(change => @is_hidden_by(change)) { return :hidden }
+  works = project.revision.works
+  if works.any(work => @is_demolished_by(work)) { return :demolished }
+  if works.any(work => @is_covered_by(work)) { return :covered }
+  if works.any(work => @is_hidden_by(work)) { return :hidden }
   none
 }
 
-fn Scene.is_demolished_by(self, change: Change) -> Bool {
+fn Scene.is_demolished_by(self, work: Work) -> Bool {
+  claim result == rules.demolishes(@mural.wall, work)
+
+  change = Change(@mural.wall, work)
   @samples.any(sample => change.demolishes(sample))
 }
 
-fn Scene.is_covered_by(self, change: Change) -> Bool {
+fn Scene.is_covered_by(self, work: Work) -> Bool {
+  claim result == rules.covers(@mural.wall, @buildings, work)
+
+  change = Change(@mural.wall, work)
+  prove every sample in @samples {
+    change.covers(sample, @standing) == rules.covers_point(@mural.wall, @buildings, work, sample)
+  } by {
+    prove @standing.any(block => block.walls_in(sample))
+      == rules.is_walled_in(@mural.wall, @buildings, sample)
+  }
+
   @samples.any(sample => change.covers(sample, @standing))
 }
 
-fn Scene.is_hidden_by(self, change: Change) -> Bool {
+fn Scene.is_hidden_by(self, work: Work) -> Bool {
+  claim result == (work is :build(_) and rules.takes_point_in_sight(@mural, @buildings, work))
+
+  change = Change(@mural.wall, work)
+  prove every at, spot in @mural.spots {
+    @sights[at].is_harmed_by(change) == rules.harms_view(@mural.wall, @buildings, work, spot.eye)
+  } by {
+    prove every sample in @sights[at].samples {
+      @samples.has(sample) and rules.is_in_sight(@mural.wall, @buildings, spot.eye, sample)
+    }
+
+    prove every sample in @samples {
+      if rules.is_in_sight(@mural.wall, @buildings, spot.eye, sample) {
+        @sights[at].samples.has(sample)
+      }
+    }
+  }
+
   change is :building(_) and @sights.any(seen => seen.is_harmed_by(change))
 }

@@ -1,0 +1,103 @@
+// What a mural's assessment has to say, stated one point and one building at a time. None of this
+// runs. The survey is proved against it, so it mustn't borrow the survey's shortcuts.
+import ./changes { Change }
+import ./map { Building }
+import ./permits { Project, Work }
+import ./sight { Block, Eye }
+import ./threats { Assessment, Harm, Mural }
+import ./walls { Sample, Wall }
+
+pub spec fn is_in_sight(wall: Wall, buildings: [Building], eye: Eye, sample: Sample) -> Bool {
+  every building in buildings { not Block(wall, building).hides(eye, sample) }
+}
+
+pub spec fn takes(wall: Wall, project: Project, eye: Eye, sample: Sample) -> Bool {
+  any work in project.revision.works { Change(wall, work).takes(eye, sample) }
+}
+
+pub spec fn points_in_sight(wall: Wall, buildings: [Building], eye: Eye) -> Int {
+  wall.samples().count(sample => is_in_sight(wall, buildings, eye, sample))
+}
+
+// A point that's already hidden isn't a loss, and any other counts once, however many take it.
+pub spec fn points_lost(wall: Wall, buildings: [Building], projects: [Project], eye: Eye) -> Int {
+  wall.samples().count(sample => {
+    is_in_sight(wall, buildings, eye, sample)
+      and any project in projects { takes(wall, project, eye, sample) }
+  })
+}
+
+// Each spot has a view, under its own name and in the register's order.
+pub spec fn has_right_views(found: Assessment, buildings: [Building], projects: [Project]) -> Bool {
+  wall = found.mural.wall
+  found.sample_count == wall.samples().size
+    and found.views.size == found.mural.spots.size
+    and every at, spot in found.mural.spots {
+      found.views[at].spot == spot.name
+        and found.views[at].view.in_sight == points_in_sight(wall, buildings, spot.eye)
+        and found.views[at].view.lost == points_lost(wall, buildings, projects, spot.eye)
+    }
+}
+
+// Work on the wall itself doesn't depend on the spots.
+pub spec fn demolishes(wall: Wall, work: Work) -> Bool {
+  any sample in wall.samples() { Change(wall, work).demolishes(sample) }
+}
+
+pub spec fn is_walled_in(wall: Wall, buildings: [Building], sample: Sample) -> Bool {
+  any building in buildings { Block(wall, building).walls_in(sample) }
+}
+
+pub spec fn covers_point(wall: Wall, buildings: [Building], work: Work, sample: Sample) -> Bool {
+  match Change(wall, work) {
+    :demolition(_) => false
+    :resurfacing(surface) => surface.has(sample)
+    :building(block) => block.walls_in(sample) and not is_walled_in(wall, buildings, sample)
+  }
+}
+
+pub spec fn covers(wall: Wall, buildings: [Building], work: Work) -> Bool {
+  any sample in wall.samples() { covers_point(wall, buildings, work, sample) }
+}
+
+pub spec fn harms_view(wall: Wall, buildings: [Building], work: Work, eye: Eye) -> Bool {
+  any sample in wall.samples() {
+    is_in_sight(wall, buildings, eye, sample) and Change(wall, work).takes(eye, sample)
+  }
+}
+
+pub spec fn takes_point_in_sight(mural: Mural, buildings: [Building], work: Work) -> Bool {
+  any spot in mural.spots { harms_view(mural.wall, buildings, work, spot.eye) }
+}
+
+pub spec fn worst_harm(mural: Mural, buildings: [Building], project: Project) -> Harm? {
+  works = project.revision.works
+  if any work in works { demolishes(mural.wall, work) } { return :demolished }
+  if any work in works { covers(mural.wall, buildings, work) } { return :covered }
+  if any work in works { takes_point_in_sight(mural, buildings, work) } { return :hidden }
+  none
+}
+
+// Each project that does any harm is named once, for its worst, and no other is named.
+pub spec fn has_right_threats(
+  found: Assessment,
+  buildings: [Building],
+  projects: [Project],
+) -> Bool {
+  found.threats.map(threat => threat.project)
+      == projects.filter(project => worst_harm(found.mural, buildings, project) is not none)
+    and every threat in found.threats {
+      worst_harm(found.mural, buildings, threat.project) == threat.harm
+    }
+}
+
+// To hide a mural, a project has to build something with a corner in front of the wall. Any other
+// harm takes that too, or else a demolition or a resurfacing.
+pub spec fn may_blame(project: Project, harm: Harm, wall: Wall) -> Bool {
+  any work in project.revision.works {
+    match work {
+      :build(building) => any corner in building.outline { walls.is_in_front(wall, corner) }
+      :demolish(_) | :resurface(_) => harm is not :hidden
+    }
+  }
+}
