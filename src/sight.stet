@@ -1,5 +1,8 @@
 // Casts sight lines from an eye, past buildings, to points on a painting. All positions are
 // measured from the painted wall.
+part proofs/sight
+
+import ./fences { Fence }
 import ./map { Building, Millimeters, Outline, Point }
 import ./walls { Offset, Place, Sample, Wall }
 
@@ -94,6 +97,19 @@ fn passes_below(eye: Eye, sample: Sample, out: Offset, roof: Millimeters) -> Boo
 // Two distances out from the wall.
 data Stretch { near: Offset, far: Offset }
 
+spec fn crosses_only(
+  corners: [Place],
+  start: Place,
+  along: Offset,
+  is_there: fn(Int) -> Bool,
+) -> Bool {
+  every a in corners {
+    every b in corners {
+      if crossing(a, b, start, along) is some(out) { is_there(out) }
+    }
+  }
+}
+
 // Follows a line on the ground from `start` toward the wall's point `along`, until it's `end` out
 // from the wall. Returns the first and last places where it's inside the outline, if it ever is.
 fn stretch_inside(corners: [Place], start: Place, along: Offset, end: Offset) -> Stretch? {
@@ -104,11 +120,28 @@ fn stretch_inside(corners: [Place], start: Place, along: Offset, end: Offset) ->
     any corner in corners { corner.out > end }
   }
 
+  // A line that only crosses the outline behind its start, or past its end, is never inside it.
+  claim if crosses_only(corners, start, along, out => out > start.out) { result is none }
+  claim if crosses_only(corners, start, along, out => out <= end) { result is none }
+
   // Coming from far away, the line goes in or out at each edge that it crosses.
   var starts_inside = false, ends_inside = false
   var crossed: Stretch? = none
   var previous = try corners.last()
   for corner in corners {
+    invariant corners.has(previous)
+    invariant if crosses_only(corners, start, along, out => out <= end) {
+      crossed is none and not starts_inside
+    }
+
+    // The outline is closed, so it crosses the line an even number of times.
+    invariant if crosses_only(corners, start, along, out => out > start.out) {
+      crossed is none
+        and starts_inside
+          == ((side_of_line(previous, start, along) > 0)
+            != (side_of_line(corners[corners.size - 1], start, along) > 0))
+    }
+
     if crossing(previous, corner, start, along) is some(out) and out > end {
       ends_inside = not ends_inside
       if out > start.out {
@@ -136,6 +169,16 @@ fn stretch_inside(corners: [Place], start: Place, along: Offset, end: Offset) ->
 fn crossing(a: Place, b: Place, start: Place, along: Offset) -> Offset? {
   claim never panics
   claim if result is some(out) { min(a.out, b.out) <= out <= max(a.out, b.out) }
+
+  // The crossing divides the edge in the ratio of its corners' distances from the line.
+  spec to_a = side_of_line(a, start, along)
+  spec to_b = side_of_line(b, start, along)
+  claim (result is none) == ((to_a > 0) == (to_b > 0))
+  claim if result is some(out) {
+    (out - 1) * (to_a.abs() + to_b.abs())
+      < a.out * to_b.abs() + b.out * to_a.abs()
+      <= out * (to_a.abs() + to_b.abs())
+  }
 
   side_a = side_of_line(a, start, along)
   side_b = side_of_line(b, start, along)

@@ -1,0 +1,151 @@
+// Why a building that's fenced off from a sight line never meets it.
+part of sight
+
+// This covers a building behind the viewer, behind the wall or off to one side.
+pub proof fn fenced_off_hides_nothing(fence: Fence, block: Block, eye: Eye, sample: Sample) {
+  require fence.keeps_out(block.corners)
+  require fence.keeps_in(eye.place.along, eye.place.out), fence.keeps_in(sample.along, 0)
+  claim not block.hides(eye, sample)
+
+  spec (at_eye, at_wall) =
+    (fence.measure(eye.place.along, eye.place.out), fence.measure(sample.along, 0))
+  mul_monotonic(at_eye, fence.limit, block.margin)
+  mul_monotonic(at_wall, fence.limit, eye.place.out - block.margin)
+  fenced_off_is_missed(fence, block.corners, eye.place, sample.along, block.margin)
+}
+
+pub proof fn fenced_off_walls_in_nothing(fence: Fence, block: Block, sample: Sample) {
+  require fence.keeps_out(block.corners), fence.surrounds(sample.along)
+  claim not block.walls_in(sample)
+
+  spec close_up = Eye {
+    place: Place { along: sample.along, out: walled_in_gap },
+    height: sample.height,
+  }
+
+  fenced_off_hides_nothing(fence, block, close_up, sample)
+}
+
+pub proof fn fenced_off_encloses_nothing(fence: Fence, corners: [Place], sample: Sample) {
+  require fence.keeps_out(corners), fence.surrounds(sample.along)
+  claim not encloses_wall(corners, sample)
+
+  spec start = Place { along: sample.along, out: tolerance }
+  fenced_off_is_missed(fence, corners, start, sample.along, -tolerance)
+}
+
+// How much the fence's measure grows along the line, from the wall to `start`.
+spec fn rise(fence: Fence, start: Place, along: Int) -> Int {
+  fence.measure(start.along, start.out) - fence.measure(along, 0)
+}
+
+// The fence keeps in the line from `start` to where it's `end` out from the wall.
+spec fn keeps_in_line(fence: Fence, start: Place, along: Int, end: Int) -> Bool {
+  0 < start.out
+    and end < start.out
+    and fence.keeps_in(start.along, start.out)
+    and rise(fence, start, along) * end <= (fence.limit - fence.measure(along, 0)) * start.out
+}
+
+// The endless line leaves the fence at one end at most, so that's where every edge crosses it.
+proof fn fenced_off_is_missed(
+  fence: Fence,
+  corners: [Place],
+  start: Place,
+  along: Offset,
+  end: Offset,
+) {
+  require fence.keeps_out(corners), keeps_in_line(fence, start, along, end)
+  claim stretch_inside(corners, start, along, end) is none
+
+  prove every a in corners {
+    every b in corners {
+      if crossing(a, b, start, along) is some(out) {
+        if rise(fence, start, along) > 0 { out > start.out } else { out <= end }
+      }
+    }
+  } by {
+    crossing_is_fenced_off(fence, a, b, start, along, end)
+  }
+}
+
+proof fn crossing_is_fenced_off(
+  fence: Fence,
+  a: Place,
+  b: Place,
+  start: Place,
+  along: Offset,
+  end: Offset,
+) {
+  require not fence.keeps_in(a.along, a.out), not fence.keeps_in(b.along, b.out)
+  require keeps_in_line(fence, start, along, end)
+  claim if crossing(a, b, start, along) is some(out) {
+    if rise(fence, start, along) > 0 { out > start.out } else { out <= end }
+  }
+
+  if crossing(a, b, start, along) is some(out) {
+    spec slope = rise(fence, start, along)
+    spec room = (fence.limit - fence.measure(along, 0)) * start.out
+    spec (side_a, side_b) = (side_of_line(a, start, along), side_of_line(b, start, along))
+    measure_from_line(fence, a, start, along)
+    measure_from_line(fence, b, start, along)
+    mul_monotonic(fence.measure(start.along, start.out), fence.limit, start.out)
+    prove slope * start.out <= room
+    blend_is_beyond(fence.per_along, slope, room, side_a, a.out, side_b, b.out)
+    beyond_an_end(
+      slope,
+      room,
+      side_a.abs() + side_b.abs(),
+      a.out * side_b.abs() + b.out * side_a.abs(),
+      out,
+      start.out,
+      end,
+    )
+  }
+}
+
+// The same test as the fence's, in terms of how far a place is to the side of the line.
+proof fn measure_from_line(fence: Fence, place: Place, start: Place, along: Offset) {
+  require not fence.keeps_in(place.along, place.out), start.out > 0
+  claim fence.per_along * side_of_line(place, start, along) + rise(fence, start, along) * place.out
+    > (fence.limit - fence.measure(along, 0)) * start.out
+
+  mul_monotonic(fence.limit + 1, fence.measure(place.along, place.out), start.out)
+}
+
+// Where an edge crosses the line, its corners' distances to the side cancel.
+proof fn blend_is_beyond(
+  per_side: Int,
+  slope: Int,
+  room: Int,
+  side_a: Int,
+  out_a: Int,
+  side_b: Int,
+  out_b: Int,
+) {
+  require (side_a > 0) != (side_b > 0)
+  require per_side * side_a + slope * out_a > room, per_side * side_b + slope * out_b > room
+  claim slope * (out_a * side_b.abs() + out_b * side_a.abs()) > room * (side_a.abs() + side_b.abs())
+
+  mul_monotonic(room + 1, per_side * side_a + slope * out_a, side_b.abs())
+  mul_monotonic(room + 1, per_side * side_b + slope * out_b, side_a.abs())
+}
+
+// `out` is `blend / weight`, rounded up.
+proof fn beyond_an_end(
+  slope: Int,
+  room: Int,
+  weight: Int,
+  blend: Int,
+  out: Int,
+  start: Int,
+  end: Int,
+) {
+  require weight > 0, (out - 1) * weight < blend <= out * weight
+  require slope * blend > room * weight, slope * start <= room, slope * end <= room
+  claim if slope > 0 { out > start } else { out <= end }
+
+  mul_monotonic(slope * start, room, weight)
+  mul_monotonic(slope * end, room, weight)
+  if slope > 0 { prove blend > start * weight } else { prove blend < end * weight }
+}
