@@ -1,4 +1,7 @@
 // What one piece of a permit's work does to the points of one painting.
+part proofs/changes
+
+import ./fences { Fence }
 import ./map { Millimeters }
 import ./permits { Work }
 import ./sight { Block, Eye, tolerance }

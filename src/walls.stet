@@ -151,12 +151,12 @@ proof fn center_is_near(width: Int, cells: Int, cell: Int, at: Int) {
   claim (width * (2 * cell + 1) / (2 * cells) - at).abs() <= 125
 }
 
-proof fn length_is_longest(wall: Wall) {
+pub proof fn length_is_longest(wall: Wall) {
   claim (wall.right.x - wall.left.x).abs() <= wall.length
   claim (wall.right.y - wall.left.y).abs() <= wall.length
 }
 
-proof fn product_within(a: Int, b: Int, max_a: Int, max_b: Int) {
+pub proof fn product_within(a: Int, b: Int, max_a: Int, max_b: Int) {
   require a.abs() <= max_a, b.abs() <= max_b
   claim (a * b).abs() <= max_a * max_b
 }

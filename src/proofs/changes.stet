@@ -1,0 +1,59 @@
+// Why work that's fenced off from a point of the painting leaves it alone.
+part of changes
+
+pub spec fn Change.is_kept_out(self, fence: Fence) -> Bool {
+  match self {
+    :demolition(corners) => fence.keeps_out(corners)
+    :resurfacing(surface) => fence.keeps_out([surface.left, surface.right])
+    :building(block) => fence.keeps_out(block.corners)
+  }
+}
+
+pub proof fn fenced_off_spares_wall(fence: Fence, change: Change, sample: Sample) {
+  require change.is_kept_out(fence), fence.surrounds(sample.along)
+  claim match change {
+    :demolition(_) => not change.demolishes(sample)
+    :resurfacing(surface) => not surface.has(sample)
+    :building(block) => not block.walls_in(sample)
+  }
+
+  match change {
+    :demolition(corners) => sight.fenced_off_encloses_nothing(fence, corners, sample)
+    :resurfacing(surface) => fenced_off_resurfaces_nothing(fence, surface, sample)
+    :building(block) => sight.fenced_off_walls_in_nothing(fence, block, sample)
+  }
+}
+
+pub proof fn fenced_off_takes_nothing(fence: Fence, change: Change, eye: Eye, sample: Sample) {
+  require change.is_kept_out(fence), fence.surrounds(sample.along)
+  require fence.keeps_in(eye.place.along, eye.place.out)
+  claim not change.takes(eye, sample)
+
+  fenced_off_spares_wall(fence, change, sample)
+  if change is :building(block) { sight.fenced_off_hides_nothing(fence, block, eye, sample) }
+}
+
+// The face is straight, so all of it is outside the fence if both of its ends are.
+proof fn fenced_off_resurfaces_nothing(fence: Fence, surface: Surface, sample: Sample) {
+  require not fence.keeps_in(surface.left.along, surface.left.out)
+  require not fence.keeps_in(surface.right.along, surface.right.out)
+  require fence.surrounds(sample.along)
+  claim not surface.has(sample)
+
+  if surface.has(sample) {
+    spec (left, right) = (surface.left, surface.right)
+    spec run = right.along - left.along
+    spec scaled_out = left.out * run + (right.out - left.out) * (sample.along - left.along)
+    prove -1_000 * run <= scaled_out <= 1_000 * run
+    mul_monotonic(fence.limit + 1, fence.measure(left.along, left.out), right.along - sample.along)
+    mul_monotonic(fence.limit + 1, fence.measure(right.along, right.out), sample.along - left.along)
+    prove fence.per_along * sample.along * run + fence.per_out * scaled_out > fence.limit * run
+    mul_monotonic(fence.measure(sample.along, 1_000), fence.limit, run)
+    mul_monotonic(fence.measure(sample.along, -1_000), fence.limit, run)
+    if fence.per_out >= 0 {
+      mul_monotonic(scaled_out, 1_000 * run, fence.per_out)
+    } else {
+      mul_monotonic(-1_000 * run, scaled_out, -fence.per_out)
+    }
+  }
+}
