@@ -87,7 +87,9 @@ pub fn Index.search(self, area: Bounds) -> List<Size> {
     any entry in @entries() { entry.item == item and entry.bounds.meets(area) }
   }
 
-  claim every i in 1..result.size { result[i - 1] < result[i] }
+  claim every i in 0..result.size {
+    every j in 0..i { result[j] < result[i] }
+  }
 
   var found = List<Size>()
   for at, strip in @strips {

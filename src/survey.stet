@@ -1,34 +1,119 @@
 // Joins the mural register to the permits, by where things are.
+part proofs/survey
+
+import ./changes { Change }
+import ./fences { Side }
 import ./map { Building, Point }
 import ./nearby { Bounds, Entry, Index, bounds_of }
 import ./permits { Project, Work }
-import ./sight
+import ./rules
+import ./sight { Block }
 import ./threats { Assessment, Mural }
 
 // Assesses each mural against the buildings and projects that are near enough to matter.
 pub fn survey(murals: [Mural], buildings: [Building], projects: [Project]) -> List<Assessment> {
-  standing = Index(List.filled_by(buildings.size, item => Entry {
-    item,
-    bounds: bounds_of(buildings[item].outline),
-  }))
+  // Every mural gets the answer that the whole city gives, so the search loses nothing.
+  claim result.size == murals.size
+  claim every at, found in result { found.mural == murals[at] }
+  claim every found in result { rules.has_right_views(found, buildings, projects) }
+  claim every found in result { rules.has_right_threats(found, buildings, projects) }
 
-  var works = List<Entry>()
-  for item, project in projects {
-    for work in project.revision.works { works.push(Entry { item, bounds: extent(work) }) }
+  // A building behind the painted wall is never blamed for blocking the view.
+  claim every found in result {
+    every threat in found.threats {
+      rules.may_blame(threat.project, threat.harm, found.mural.wall)
+    }
   }
 
-  planned = Index(works)
-  murals.map(mural => {
-    area = surroundings(mural)
-    threats.assess(
-      mural,
-      standing.search(area).map(item => buildings[item]),
-      planned.search(area).map(item => projects[item]),
-    )
+  city = City(buildings, projects)
+  murals.map(mural => city.assess(mural))
+}
+
+type City { buildings: [Building], projects: [Project], standing: Index, planned: Index }
+  claim every entry in @standing.entries() { entry.item < @buildings.size }
+  claim every entry in @planned.entries() { entry.item < @projects.size }
+  claim every item, building in @buildings {
+    is_entered(@standing.entries(), item, building.outline)
+  }
+  claim every item, project in @projects {
+    every work in project.revision.works { is_entered(@planned.entries(), item, corners_of(work)) }
+  }
+
+fn City.new(buildings: [Building], projects: [Project]) -> City {
+  claim result.buildings == buildings and result.projects == projects
+
+  City { buildings, projects, standing: index_buildings(buildings), planned: index_works(projects) }
+}
+
+fn index_buildings(buildings: [Building]) -> Index {
+  claim every entry in result.entries() { entry.item < buildings.size }
+  claim every item, building in buildings { is_entered(result.entries(), item, building.outline) }
+
+  entries = List.filled_by(buildings.size, item => Entry {
+    item,
+    bounds: bounds_of(buildings[item].outline),
   })
+
+  prove every item, building in buildings { is_entry_for(entries[item], item, building.outline) }
+  Index(entries)
+}
+
+fn index_works(projects: [Project]) -> Index {
+  claim every entry in result.entries() { entry.item < projects.size }
+  claim every item, project in projects {
+    every work in project.revision.works { is_entered(result.entries(), item, corners_of(work)) }
+  }
+
+  var entries = List<Entry>()
+  for item, project in projects {
+    invariant every entry in entries { entry.item < projects.size }
+    invariant every done in 0..item {
+      every work in projects[done].revision.works {
+        entries.has(Entry { item: done, bounds: extent(work) })
+      }
+    }
+
+    entries.append(project.revision.works.map(work => Entry { item, bounds: extent(work) }))
+  }
+
+  Index(entries)
+}
+
+fn City.assess(self, mural: Mural) -> Assessment {
+  claim result.mural == mural
+  claim rules.has_right_views(result, @buildings, @projects)
+  claim rules.has_right_threats(result, @buildings, @projects)
+  claim every threat in result.threats { rules.may_blame(threat.project, threat.harm, mural.wall) }
+
+  area = surroundings(mural)
+  buildings = @buildings_in(area)
+  projects = @projects_in(area)
+  found = threats.assess(mural, buildings, projects)
+  proof views_need_no_more(found, area, buildings, @buildings, projects, @projects)
+  proof threats_need_no_more(found, area, buildings, @buildings, projects, @projects)
+  found
+}
+
+fn City.buildings_in(self, area: Bounds) -> List<Building> {
+  claim has_buildings_in(result, @buildings, area)
+
+  items = @standing.search(area)
+  prove every item, building in @buildings { items.has(item) or is_outside(building.outline, area) }
+  items.map(item => @buildings[item])
+}
+
+fn City.projects_in(self, area: Bounds) -> List<Project> {
+  claim has_projects_in(result, @projects, area)
+
+  items = @planned.search(area)
+  prove every item, project in @projects { items.has(item) or is_all_outside(project, area) }
+  proof picks_keep_order(items, @projects, project => not is_all_outside(project, area))
+  items.map(item => @projects[item])
 }
 
 fn extent(work: Work) -> Bounds {
+  claim every point in corners_of(work) { nearby.has_point(result, point) }
+
   match work {
     :demolish(outline) => bounds_of(outline)
     :resurface(face) => bounds_of([face.start, face.end])
@@ -39,6 +124,8 @@ fn extent(work: Work) -> Bounds {
 // Every sight line lies between the wall and a spot. Work on the wall can be a little way off it,
 // and doubling that distance leaves room for rounding.
 fn surroundings(mural: Mural) -> Bounds {
+  claim surrounds(result, mural)
+
   var points = mural.spots.map(spot => spot.point)
   points.extend([mural.wall.left, mural.wall.right])
   bounds_of(points).grown(2 * sight.walled_in_gap)

@@ -11,6 +11,7 @@ import ./walls { Sample, Wall }
 pub data Spot { name: Text, point: Point, eye: Eye }
 
 pub data Mural { id: Text, title: Text, wall: Wall, spots: List<Spot> }
+  where every spot in spots { spot.eye.place == wall.place(spot.point) }
 
 // The worst comes first.
 pub table Harm | verb: Str {

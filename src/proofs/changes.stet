@@ -9,13 +9,17 @@ pub spec fn Change.is_kept_out(self, fence: Fence) -> Bool {
   }
 }
 
-pub proof fn fenced_off_spares_wall(fence: Fence, change: Change, sample: Sample) {
-  require change.is_kept_out(fence), fence.surrounds(sample.along)
-  claim match change {
-    :demolition(_) => not change.demolishes(sample)
+pub spec fn Change.spares_wall(self, sample: Sample) -> Bool {
+  match self {
+    :demolition(_) => not @demolishes(sample)
     :resurfacing(surface) => not surface.has(sample)
     :building(block) => not block.walls_in(sample)
   }
+}
+
+pub proof fn fenced_off_spares_wall(fence: Fence, change: Change, sample: Sample) {
+  require change.is_kept_out(fence), fence.surrounds(sample.along)
+  claim change.spares_wall(sample)
 
   match change {
     :demolition(corners) => sight.fenced_off_encloses_nothing(fence, corners, sample)

@@ -1,0 +1,315 @@
+// Why a mural's assessment is the same without what lies outside its surroundings.
+part of survey
+
+spec fn corners_of(work: Work) -> [Point] {
+  match work {
+    :demolish(outline) => outline
+    :resurface(face) => [face.start, face.end]
+    :build(building) => building.outline
+  }
+}
+
+spec fn is_entry_for(entry: Entry, item: Int, corners: [Point]) -> Bool {
+  entry.item == item and every corner in corners { nearby.has_point(entry.bounds, corner) }
+}
+
+spec fn is_entered(entries: [Entry], item: Int, corners: [Point]) -> Bool {
+  any entry in entries { is_entry_for(entry, item, corners) }
+}
+
+// How far the area reaches toward one side.
+spec fn edge(area: Bounds, side: Side) -> Int {
+  match side {
+    :west => -area.west
+    :south => -area.south
+    :east => area.east
+    :north => area.north
+  }
+}
+
+spec fn is_past(corners: [Point], area: Bounds, side: Side) -> Bool {
+  every corner in corners { side.reach(corner.x, corner.y) > edge(area, side) }
+}
+
+// A side of the area that all of the corners are past, if there is one.
+spec fn side_past(corners: [Point], area: Bounds) -> Side? {
+  if is_past(corners, area, :west) { return :west }
+  if is_past(corners, area, :south) { return :south }
+  if is_past(corners, area, :east) { return :east }
+  if is_past(corners, area, :north) { return :north }
+  none
+}
+
+spec fn is_outside(corners: [Point], area: Bounds) -> Bool { side_past(corners, area) is not none }
+
+spec fn is_all_outside(project: Project, area: Bounds) -> Bool {
+  every work in project.revision.works { is_outside(corners_of(work), area) }
+}
+
+spec fn is_well_inside(point: Point, area: Bounds) -> Bool {
+  area.west + 2_000 <= point.x <= area.east - 2_000
+    and area.south + 2_000 <= point.y <= area.north - 2_000
+}
+
+spec fn surrounds(area: Bounds, mural: Mural) -> Bool {
+  is_well_inside(mural.wall.left, area)
+    and is_well_inside(mural.wall.right, area)
+    and every spot in mural.spots { is_well_inside(spot.point, area) }
+}
+
+spec fn has_buildings_in(near: [Building], buildings: [Building], area: Bounds) -> Bool {
+  (every building in near { buildings.has(building) })
+    and every building in buildings { near.has(building) or is_outside(building.outline, area) }
+}
+
+spec fn has_projects_in(near: [Project], projects: [Project], area: Bounds) -> Bool {
+  near.filter(project => not is_all_outside(project, area))
+    == projects.filter(project => not is_all_outside(project, area))
+}
+
+// ## One piece of work
+
+// A fence half a meter inside the area's edge has the mural on one side, and the work on the other.
+proof fn outside_work_is_harmless(mural: Mural, area: Bounds, work: Work) {
+  require surrounds(area, mural), is_outside(corners_of(work), area)
+
+  spec change = Change(mural.wall, work)
+  claim every sample in mural.wall.samples() { change.spares_wall(sample) }
+  claim every sample in mural.wall.samples() {
+    every spot in mural.spots { not change.takes(spot.eye, sample) }
+  }
+
+  if side_past(corners_of(work), area) is some(side) {
+    spec limit = edge(area, side) - 500
+    spec fence = fences.fence_at(mural.wall, side, limit)
+    prove every corner in corners_of(work) {
+      not fence.keeps_in(mural.wall.place(corner).along, mural.wall.place(corner).out)
+    } by {
+      fences.point_keeps_its_side(mural.wall, side, limit, corner)
+    }
+
+    prove change.is_kept_out(fence) by { cases work }
+    prove every spot in mural.spots {
+      fence.keeps_in(spot.eye.place.along, spot.eye.place.out)
+    } by {
+      fences.point_keeps_its_side(mural.wall, side, limit, spot.point)
+    }
+
+    prove every sample in mural.wall.samples() {
+      change.spares_wall(sample)
+        and every spot in mural.spots { not change.takes(spot.eye, sample) }
+    } by {
+      fences.wall_is_surrounded(mural.wall, side, limit, sample.along)
+      changes.fenced_off_spares_wall(fence, change, sample)
+      prove every spot in mural.spots { not change.takes(spot.eye, sample) } by {
+        changes.fenced_off_takes_nothing(fence, change, spot.eye, sample)
+      }
+    }
+  }
+}
+
+// ## All of the buildings and projects
+
+// Today's view of the painting is the same with either list of buildings.
+spec fn look_alike(mural: Mural, near: [Building], buildings: [Building]) -> Bool {
+  every sample in mural.wall.samples() {
+    rules.is_walled_in(mural.wall, near, sample)
+        == rules.is_walled_in(mural.wall, buildings, sample)
+      and every spot in mural.spots {
+        rules.is_in_sight(mural.wall, near, spot.eye, sample)
+          == rules.is_in_sight(mural.wall, buildings, spot.eye, sample)
+      }
+  }
+}
+
+proof fn near_buildings_suffice(
+  mural: Mural,
+  area: Bounds,
+  near: [Building],
+  buildings: [Building],
+) {
+  require surrounds(area, mural), has_buildings_in(near, buildings, area)
+  claim look_alike(mural, near, buildings)
+
+  prove every building in buildings {
+    if not near.has(building) {
+      every sample in mural.wall.samples() {
+        not Block(mural.wall, building).walls_in(sample)
+          and every spot in mural.spots { not Block(mural.wall, building).hides(spot.eye, sample) }
+      }
+    }
+  } by {
+    outside_work_is_harmless(mural, area, :build(building))
+  }
+}
+
+proof fn views_need_no_more(
+  found: Assessment,
+  area: Bounds,
+  near: [Building],
+  buildings: [Building],
+  near_projects: [Project],
+  projects: [Project],
+) {
+  require surrounds(area, found.mural)
+  require has_buildings_in(near, buildings, area), has_projects_in(near_projects, projects, area)
+  require rules.has_right_views(found, near, near_projects)
+  claim rules.has_right_views(found, buildings, projects)
+
+  spec wall = found.mural.wall
+  near_buildings_suffice(found.mural, area, near, buildings)
+  prove every spot in found.mural.spots {
+    rules.points_in_sight(wall, near, spot.eye) == rules.points_in_sight(wall, buildings, spot.eye)
+      and rules.points_lost(wall, near, near_projects, spot.eye)
+        == rules.points_lost(wall, buildings, projects, spot.eye)
+  } by {
+    prove every sample in wall.samples() {
+      (any project in near_projects { rules.takes(wall, project, spot.eye, sample) })
+        == any project in projects { rules.takes(wall, project, spot.eye, sample) }
+    } by {
+      prove every project: Project {
+        if is_all_outside(project, area) { not rules.takes(wall, project, spot.eye, sample) }
+      } by {
+        outside_project_is_harmless(found.mural, area, buildings, project)
+      }
+
+      same_finds(
+        near_projects,
+        projects,
+        project => not is_all_outside(project, area),
+        project => rules.takes(wall, project, spot.eye, sample),
+      )
+    }
+  }
+}
+
+proof fn outside_project_is_harmless(
+  mural: Mural,
+  area: Bounds,
+  buildings: [Building],
+  project: Project,
+) {
+  require surrounds(area, mural), is_all_outside(project, area)
+  claim rules.worst_harm(mural, buildings, project) is none
+  claim every spot in mural.spots {
+    every sample in mural.wall.samples() { not rules.takes(mural.wall, project, spot.eye, sample) }
+  }
+
+  prove every work in project.revision.works {
+    not rules.demolishes(mural.wall, work)
+      and not rules.covers(mural.wall, buildings, work)
+      and every spot in mural.spots {
+        every sample in mural.wall.samples() {
+          not Change(mural.wall, work).takes(spot.eye, sample)
+        }
+      }
+  } by {
+    outside_work_is_harmless(mural, area, work)
+  }
+}
+
+proof fn same_harm(mural: Mural, near: [Building], buildings: [Building], project: Project) {
+  require look_alike(mural, near, buildings)
+  claim rules.worst_harm(mural, near, project) == rules.worst_harm(mural, buildings, project)
+
+  prove every work in project.revision.works {
+    rules.covers(mural.wall, near, work) == rules.covers(mural.wall, buildings, work)
+  }
+
+  prove every work in project.revision.works {
+    every spot in mural.spots {
+      rules.harms_view(mural.wall, near, work, spot.eye)
+        == rules.harms_view(mural.wall, buildings, work, spot.eye)
+    }
+  }
+}
+
+proof fn threats_need_no_more(
+  found: Assessment,
+  area: Bounds,
+  near: [Building],
+  buildings: [Building],
+  near_projects: [Project],
+  projects: [Project],
+) {
+  require surrounds(area, found.mural)
+  require has_buildings_in(near, buildings, area), has_projects_in(near_projects, projects, area)
+  require rules.has_right_threats(found, near, near_projects)
+  claim rules.has_right_threats(found, buildings, projects)
+
+  spec mural = found.mural
+  near_buildings_suffice(mural, area, near, buildings)
+  prove every project: Project {
+    rules.worst_harm(mural, near, project) == rules.worst_harm(mural, buildings, project)
+  } by {
+    same_harm(mural, near, buildings, project)
+  }
+
+  prove every project: Project {
+    if is_all_outside(project, area) { rules.worst_harm(mural, buildings, project) is none }
+  } by {
+    outside_project_is_harmless(mural, area, buildings, project)
+  }
+
+  filter_same(
+    near_projects,
+    project => rules.worst_harm(mural, near, project) is not none,
+    project => rules.worst_harm(mural, buildings, project) is not none,
+  )
+  same_finds(
+    near_projects,
+    projects,
+    project => not is_all_outside(project, area),
+    project => rules.worst_harm(mural, buildings, project) is not none,
+  )
+}
+
+// ## Lists
+
+// Lists that agree on a wide filter agree on a narrower one.
+proof fn same_finds(
+  a: [Project],
+  b: [Project],
+  wide: fn(Project) -> Bool,
+  narrow: fn(Project) -> Bool,
+) {
+  require a.filter(wide) == b.filter(wide)
+  require every project in a { wide(project) or not narrow(project) }
+  require every project in b { wide(project) or not narrow(project) }
+  claim a.filter(narrow) == b.filter(narrow)
+  claim (any project in a { narrow(project) }) == any project in b { narrow(project) }
+
+  filter_twice(a, wide, narrow)
+  filter_twice(b, wide, narrow)
+}
+
+proof fn filter_twice(projects: [Project], wide: fn(Project) -> Bool, narrow: fn(Project) -> Bool) {
+  require every project in projects { wide(project) or not narrow(project) }
+  claim projects.filter(wide).filter(narrow) == projects.filter(narrow)
+}
+
+// Picking by rising positions leaves a filter alone, if all that it wants are picked.
+proof fn picks_keep_order(items: [Size], projects: [Project], is_wanted: fn(Project) -> Bool) {
+  require every item in items { item < projects.size }
+  require every i in 0..items.size {
+    every j in 0..i { items[j] < items[i] }
+  }
+
+  require every item, project in projects { items.has(item) or not is_wanted(project) }
+  claim items.map(item => projects[item]).filter(is_wanted) == projects.filter(is_wanted)
+  decreases items.size
+
+  if items.last() is some(last) {
+    spec rest = items[..items.size - 1]
+    picks_keep_order(rest, projects[..last], is_wanted)
+    prove items.map(item => projects[item])
+      == rest.map(item => projects[..last][item]) + [projects[last]]
+    prove projects == projects[..last] + [projects[last]] + projects[last + 1..]
+    filter_none(projects[last + 1..], is_wanted)
+    filter_join(projects[..last] + [projects[last]], projects[last + 1..], is_wanted)
+    filter_join(projects[..last], [projects[last]], is_wanted)
+    filter_join(rest.map(item => projects[..last][item]), [projects[last]], is_wanted)
+  } else {
+    filter_none(projects, is_wanted)
+  }
+}
