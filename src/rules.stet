@@ -101,3 +101,96 @@ pub spec fn may_blame(project: Project, harm: Harm, wall: Wall) -> Bool {
     }
   }
 }
+
+// ## What must never happen
+//
+// These are worded from the mural program's side, and follow from the rules above.
+
+spec fn is_named(project: Project, found: Assessment) -> Bool {
+  any threat in found.threats { threat.project == project }
+}
+
+pub proof fn no_threat_is_missed(found: Assessment, buildings: [Building], projects: [Project]) {
+  require has_right_views(found, buildings, projects), has_right_threats(found, buildings, projects)
+
+  spec wall = found.mural.wall
+
+  // Every project that takes a point from a view is named, even if another takes it too.
+  claim every project in projects {
+    every spot in found.mural.spots {
+      every sample in wall.samples() {
+        if is_in_sight(wall, buildings, spot.eye, sample)
+            and takes(wall, project, spot.eye, sample) {
+          is_named(project, found)
+        }
+      }
+    }
+  }
+
+  // So is work on the wall itself, whether or not anyone can see it.
+  claim every project in projects {
+    if any work in project.revision.works {
+      demolishes(wall, work) or covers(wall, buildings, work)
+    } {
+      is_named(project, found)
+    }
+  }
+
+  // No view loses anything while its mural stays off the report.
+  claim if found.threats.is_empty() {
+    every seen in found.views { seen.view.lost == 0 }
+  }
+
+  prove every project in projects {
+    if worst_harm(found.mural, buildings, project) is not none { is_named(project, found) }
+  }
+}
+
+pub proof fn no_false_alarm(found: Assessment, buildings: [Building], projects: [Project]) {
+  require has_right_views(found, buildings, projects), has_right_threats(found, buildings, projects)
+  claim every threat in found.threats { projects.has(threat.project) }
+
+  // If a project is named for hiding a mural, one of the views shows a loss.
+  claim every threat in found.threats {
+    if threat.harm is :hidden {
+      any seen in found.views { seen.view.lost > 0 }
+    }
+  }
+
+  spec wall = found.mural.wall
+  prove every project in projects {
+    every work in project.revision.works {
+      every at, spot in found.mural.spots {
+        if harms_view(wall, buildings, work, spot.eye) { found.views[at].view.lost > 0 }
+      }
+    }
+  } by {
+    harm_is_counted(wall, buildings, projects, project, work, spot.eye)
+  }
+}
+
+// This holds of each building, whatever else its project does.
+pub proof fn behind_the_wall_is_harmless(mural: Mural, buildings: [Building], new: Building) {
+  require every corner in new.outline { not walls.is_in_front(mural.wall, corner) }
+  claim not takes_point_in_sight(mural, buildings, :build(new))
+  claim not covers(mural.wall, buildings, :build(new))
+}
+
+proof fn harm_is_counted(
+  wall: Wall,
+  buildings: [Building],
+  projects: [Project],
+  project: Project,
+  work: Work,
+  eye: Eye,
+) {
+  require projects.has(project), project.revision.works.has(work)
+  claim if harms_view(wall, buildings, work, eye) {
+    points_lost(wall, buildings, projects, eye) > 0
+  }
+
+  count_range(wall.samples(), sample => {
+    is_in_sight(wall, buildings, eye, sample)
+      and any other in projects { takes(wall, other, eye, sample) }
+  })
+}

@@ -60,6 +60,15 @@ pub fn Block.hides(self, eye: Eye, sample: Sample) -> Bool {
   claim if result { @roof > min(eye.height, sample.height) }
   claim if result { @is_in_line(eye, sample.along) }
 
+  // Nobody sees through the side of a building.
+  claim every at in 0..@corners.size {
+    if edge_crossing(@corners, at, eye.place, sample.along) is some(out)
+        and tolerance < out <= eye.place.out
+        and sample.height * (eye.place.out - out) + eye.height * out < @roof * eye.place.out {
+      result
+    }
+  }
+
   inside = stretch_inside(@corners, eye.place, sample.along, @margin) else return false
 
   // The line is straight, so it's lowest at one end of the stretch or the other.
@@ -97,6 +106,12 @@ fn passes_below(eye: Eye, sample: Sample, out: Offset, roof: Millimeters) -> Boo
 // Two distances out from the wall.
 data Stretch { near: Offset, far: Offset }
 
+// Where the edge that ends at this corner crosses the line.
+spec fn edge_crossing(corners: [Place], at: Int, start: Place, along: Offset) -> Offset? {
+  if not 0 <= at < corners.size { return none }
+  crossing(corners[if at == 0 { corners.size - 1 } else { at - 1 }], corners[at], start, along)
+}
+
 spec fn crosses_only(
   corners: [Place],
   start: Place,
@@ -120,6 +135,12 @@ fn stretch_inside(corners: [Place], start: Place, along: Offset, end: Offset) ->
     any corner in corners { corner.out > end }
   }
 
+  claim every at in 0..corners.size {
+    if edge_crossing(corners, at, start, along) is some(out) and end < out <= start.out {
+      result is some(inside) and inside.near <= out <= inside.far
+    }
+  }
+
   // A line that only crosses the outline behind its start, or past its end, is never inside it.
   claim if crosses_only(corners, start, along, out => out > start.out) { result is none }
   claim if crosses_only(corners, start, along, out => out <= end) { result is none }
@@ -128,8 +149,14 @@ fn stretch_inside(corners: [Place], start: Place, along: Offset, end: Offset) ->
   var starts_inside = false, ends_inside = false
   var crossed: Stretch? = none
   var previous = try corners.last()
-  for corner in corners {
-    invariant corners.has(previous)
+  for at, corner in corners {
+    invariant previous == corners[if at == 0 { corners.size - 1 } else { at - 1 }]
+    invariant every done in 0..at {
+      if edge_crossing(corners, done, start, along) is some(out) and end < out <= start.out {
+        crossed is some(so_far) and so_far.near <= out <= so_far.far
+      }
+    }
+
     invariant if crosses_only(corners, start, along, out => out <= end) {
       crossed is none and not starts_inside
     }

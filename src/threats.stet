@@ -165,16 +165,17 @@ fn Scene.is_hidden_by(self, work: Work) -> Bool {
   prove every at, spot in @mural.spots {
     @sights[at].is_harmed_by(change) == rules.harms_view(@mural.wall, @buildings, work, spot.eye)
   } by {
-    prove every sample in @sights[at].samples {
-      @samples.has(sample) and rules.is_in_sight(@mural.wall, @buildings, spot.eye, sample)
-    }
-
-    prove every sample in @samples {
-      if rules.is_in_sight(@mural.wall, @buildings, spot.eye, sample) {
-        @sights[at].samples.has(sample)
-      }
-    }
+    any_after_filter(
+      @samples,
+      sample => rules.is_in_sight(@mural.wall, @buildings, spot.eye, sample),
+      sample => change.takes(spot.eye, sample),
+    )
   }
 
   change is :building(_) and @sights.any(seen => seen.is_harmed_by(change))
+}
+
+proof fn any_after_filter(samples: [Sample], keep: fn(Sample) -> Bool, test: fn(Sample) -> Bool) {
+  claim (any sample in samples.filter(keep) { test(sample) })
+    == any sample in samples { keep(sample) and test(sample) }
 }
