@@ -13,6 +13,7 @@ import ./office
 import ./paging
 import ./register
 import ./report
+import ./rules
 import ./survey
 import ./threats { Assessment }
 
@@ -31,6 +32,21 @@ fn connect() -> (web.Client, web.Client) {
 }
 
 fn assess_city(register_api: web.Client, office_api: web.Client) -> List<Assessment> {
+  // The assessments come from all three of the lists that were read.
+  claim if succeeds {
+    any register.read_murals(_) returned murals {
+      any office.read_projects(_) returned projects {
+        any office.read_buildings(_) returned buildings {
+          result.size == murals.size and every at, found in result {
+            found.mural == murals[at]
+              and rules.has_right_views(found, buildings, projects)
+              and rules.has_right_threats(found, buildings, projects)
+          }
+        }
+      }
+    }
+  }
+
   (murals, (projects, buildings)) = tasks.all(
     () => register.read_murals(register_api) catch e {
       fail error.other("the mural register: {e}")
@@ -43,6 +59,12 @@ fn assess_city(register_api: web.Client, office_api: web.Client) -> List<Assessm
 }
 
 fn main() -> u8 {
+  // It prints the whole report on the records that it read, or else says that it didn't.
+  claim if assess_city failed _ { result == server_failed and io.printed() == "" }
+  claim if result == 0 and assess_city called {
+    any assess_city(_, _) returned assessments { io.printed() == report.report(assessments) }
+  }
+
   _ = cli.read<Options>("murals") catch e { return cli.report(e) }
   (register_api, office_api) = connect() catch e { return io.report(bad_setting, "murals: {e}") }
   assessments = assess_city(register_api, office_api) catch e {

@@ -29,6 +29,11 @@ data BuildRecord { outline: Ring, height: Meters }
 data BuildingRecord is Json { id: Text, outline: Ring, height: Meters }
 
 pub fn read_projects(api: web.Client) -> List<Project> {
+  // The projects come from the last reading alone.
+  claim if succeeds {
+    last read_permits returned lists and result == permits.projects(lists.0, lists.1)
+  }
+
   (applications, revisions) = paging.until_steady(() => read_permits(api))
 
   known = Set.of(applications.map(application => application.id))
@@ -41,6 +46,16 @@ pub fn read_projects(api: web.Client) -> List<Project> {
 
 // The two lists share a version, so that old applications are never paired with new revisions.
 fn read_permits(api: web.Client) -> (List<Application>, List<Revision>) {
+  claim if succeeds {
+    any paging.read_list<Application>(_, _, _) returned applications {
+      any paging.read_list<RevisionRecord>(_, _, _) returned revisions {
+        applications.version == revisions.version
+          and result.0 == applications.items
+          and result.1 == revisions.items.map(record => record.to_revision())
+      }
+    }
+  }
+
   applications = paging.read_list<Application>(api, "applications", application => application.id)
   revisions = paging.read_list<RevisionRecord>(api, "revisions", revision => {
     "{revision.permit} revision {revision.number}"
@@ -51,6 +66,10 @@ fn read_permits(api: web.Client) -> (List<Application>, List<Revision>) {
 }
 
 pub fn read_buildings(api: web.Client) -> List<Building> {
+  claim if succeeds {
+    last paging.read_list<BuildingRecord> returned list and result.size == list.items.size
+  }
+
   list = paging.until_steady(() => {
     paging.read_list<BuildingRecord>(api, "buildings", building => building.id)
   })

@@ -20,24 +20,51 @@ pub data Snapshot<T> { version: Text, items: List<T> }
 // The server's records changed while they were being read.
 pub data Changed {}
 
+spec fn has_all<T: Exact>(whole: [T], part: [T]) -> Bool {
+  every item in part {
+    any kept in whole { identical(kept, item) }
+  }
+}
+
 // `key` names an item, and no two may have the same name.
 pub fn read_list<T: Json + Owned>(api: web.Client, list: Str, key: fn(T) -> Text) -> Snapshot<T> {
+  // No page is skipped, and all are of one version.
+  claim if succeeds { read_page never failed }
+  claim if succeeds {
+    every read_page<T>(_, name, _) returned page { name == list and page.version == result.version }
+  }
+
+  // Every page's items are kept, and there are as many as the first page promised.
+  claim if succeeds {
+    every read_page<T>(_, _, _) returned page { has_all(result.items, page.items) }
+  }
+
+  claim if succeeds {
+    any read_page<T>(_, _, cursor) returned page {
+      cursor is none and page.total == result.items.size
+    }
+  }
+
   var page = read_page<T>(api, list, none)
   version = copy page.version
   total = page.total
   var items = List<T>(), seen = Set<Text>()
   loop {
+    invariant every read_page<T>(_, _, _) returned earlier {
+      identical(earlier, page) or (earlier.version == version and has_all(items, earlier.items))
+    }
+
     if page.version != version { fail Changed {} }
 
     // Each page has to add new items, up to the total, so a server can't keep this going forever.
     is_empty = page.items.is_empty()
-    for item in take page.items {
+    for item in page.items {
       name = key(item)
       if seen.has(name) { fail error.other("/{list} has {name} twice") }
       seen.add(name)
-      items.push(item)
     }
 
+    items.append(take page.items)
     if items.size > total {
       fail error.other("/{list} has more than its total of {total} items")
     }

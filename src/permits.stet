@@ -45,6 +45,10 @@ spec fn is_latest_active(revision: Revision, revisions: [Revision]) -> Bool {
   }
 }
 
+spec fn has_active(permit: Text, revisions: [Revision]) -> Bool {
+  any revision in revisions { revision.permit == permit and revision.status is :active }
+}
+
 // Returns a project for each open application that has an active revision.
 pub fn projects(applications: [Application], revisions: [Revision]) -> List<Project> {
   // Only a permit's latest active revision counts, and only while the application is open.
@@ -68,6 +72,15 @@ pub fn projects(applications: [Application], revisions: [Revision]) -> List<Proj
       }
     }
   }
+
+  // Each is there once, so it's never judged by two of its revisions.
+  claim result.map(project => (project.revision.permit, project.title))
+    == applications
+      .filter(
+        application => application.status is :pending | :approved
+          and has_active(application.id, revisions)
+      )
+      .map(application => (application.id, application.title))
 
   latest = latest_active_positions(revisions)
   var found = List<Project>()

@@ -21,6 +21,10 @@ data MuralRecord is Json {
 data SpotRecord { name: Text, position: Position, eye_height: Meters }
 
 pub fn read_murals(api: web.Client) -> List<Mural> {
+  claim if succeeds {
+    last paging.read_list<MuralRecord> returned list and result.size == list.items.size
+  }
+
   list = paging.until_steady(() => paging.read_list<MuralRecord>(api, "murals", mural => mural.id))
   list.items.map(record => record.to_mural())
 }

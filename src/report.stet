@@ -26,8 +26,19 @@ fn listings(assessments: [Assessment]) -> List<Listing> {
 
   claim every i in 1..result.size { result[i - 1].first_work <= result[i].first_work }
 
+  // None is listed twice, and a tie keeps the register's order.
+  claim result.size == assessments.count(assessment => not assessment.threats.is_empty())
+  claim every i in 1..result.size {
+    if result[i - 1].first_work == result[i].first_work { result[i - 1].at < result[i].at }
+  }
+
   var listed = List<Listing>()
   for at, assessment in assessments {
+    invariant every listing in listed { listing.at < at }
+    invariant every j in 0..listed.size {
+      every i in 0..j { listed[i].at < listed[j].at }
+    }
+
     first_work =
       assessment.threats.map(threat => threat.project.revision.work_starts).min() else continue
     listed.push(Listing { at, first_work })
