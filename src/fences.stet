@@ -61,15 +61,15 @@ pub proof fn point_keeps_its_side(wall: Wall, side: Side, limit: Int, point: Poi
   spec scale = walls.squared_distance(wall.left, wall.right)
   spec measure = fence_at(wall, side, limit).measure(place.along, place.out)
   prove measure
-      == scale * side.reach(x, y)
-        + side.reach(east, north) * along_error
-        + side.reach(north, -east) * out_error by {
-    cases side
-  }
+    == scale * side.reach(x, y)
+      + side.reach(east, north) * along_error
+      + side.reach(north, -east) * out_error
 
   walls.length_is_longest(wall)
   walls.product_within(side.reach(east, north), along_error, wall.length, wall.length)
   walls.product_within(side.reach(north, -east), out_error, wall.length, wall.length)
+
+  // Each of the place's two numbers is off by less than a millimeter.
   prove (measure - scale * side.reach(x, y)).abs() <= 2 * scale
   spec room = limit - side.reach(wall.left.x, wall.left.y)
   if side.reach(x, y) <= room - 2 { mul_monotonic(side.reach(x, y) + 2, room, scale) }
@@ -86,9 +86,6 @@ pub proof fn wall_is_surrounded(wall: Wall, side: Side, limit: Int, along: Int) 
   spec room = limit - side.reach(wall.left.x, wall.left.y)
   spec (forward, sideways) = (side.reach(east, north), side.reach(north, -east))
   walls.length_is_longest(wall)
-  prove forward <= room - 1_000 and sideways.abs() <= wall.length
-  mul_monotonic(forward, room - 1_000, along)
-  mul_monotonic(along, wall.length, room - 1_000)
   mul_monotonic(forward * along + 1_000 * sideways.abs(), wall.length * room, wall.length)
   mul_monotonic(wall.length * wall.length, walls.squared_distance(wall.left, wall.right), room)
 }

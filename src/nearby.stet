@@ -69,11 +69,7 @@ pub fn Index.new(take entries: List<Entry>) -> Index {
   })
 
   spec chunks = entries.chunks(entries.size.isqrt() + 1).remaining()
-  prove strips.size == chunks.size
-  prove every i in 0..strips.size { strips[i].entries == chunks[i] }
   proof flat_map_same(strips, strip => strip.entries, chunks, chunk => chunk)
-  prove chunks.flat_map(chunk => chunk) == entries
-  prove strips.flat_map(strip => strip.entries) == entries
   Index { strips }
 }
 
@@ -93,6 +89,7 @@ pub fn Index.search(self, area: Bounds) -> List<Size> {
 
   var found = List<Size>()
   for at, strip in @strips {
+    // A strip's bounds hold all of its entries, so skipping it loses none that meets the area.
     invariant every done in @strips[..at] {
       every entry in done.entries { not entry.bounds.meets(area) or found.has(entry.item) }
     }

@@ -188,9 +188,4 @@ proof fn harm_is_counted(
   claim if harms_view(wall, buildings, work, eye) {
     points_lost(wall, buildings, projects, eye) > 0
   }
-
-  count_range(wall.samples(), sample => {
-    is_in_sight(wall, buildings, eye, sample)
-      and any other in projects { takes(wall, other, eye, sample) }
-  })
 }

@@ -54,7 +54,6 @@ fn index_buildings(buildings: [Building]) -> Index {
     bounds: bounds_of(buildings[item].outline),
   })
 
-  prove every item, building in buildings { is_entry_for(entries[item], item, building.outline) }
   Index(entries)
 }
 
@@ -66,7 +65,6 @@ fn index_works(projects: [Project]) -> Index {
 
   var entries = List<Entry>()
   for item, project in projects {
-    invariant every entry in entries { entry.item < projects.size }
     invariant every done in 0..item {
       every work in projects[done].revision.works {
         entries.has(Entry { item: done, bounds: extent(work) })
@@ -98,7 +96,6 @@ fn City.buildings_in(self, area: Bounds) -> List<Building> {
   claim has_buildings_in(result, @buildings, area)
 
   items = @standing.search(area)
-  prove every item, building in @buildings { items.has(item) or is_outside(building.outline, area) }
   items.map(item => @buildings[item])
 }
 
@@ -106,7 +103,6 @@ fn City.projects_in(self, area: Bounds) -> List<Project> {
   claim has_projects_in(result, @projects, area)
 
   items = @planned.search(area)
-  prove every item, project in @projects { items.has(item) or is_all_outside(project, area) }
   proof picks_keep_order(items, @projects, project => not is_all_outside(project, area))
   items.map(item => @projects[item])
 }

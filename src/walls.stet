@@ -67,7 +67,6 @@ pub fn Wall.place(self, point: Point) -> Place {
   north = i128(@right.y - @left.y)
   x = point.x - @left.x
   y = point.y - @left.y
-  proof length_is_longest(self)
   proof product_within(east, x, @length, 200_000_000_000)
   proof product_within(east, y, @length, 200_000_000_000)
   proof product_within(north, x, @length, 200_000_000_000)
@@ -100,7 +99,6 @@ pub fn Wall.samples(self) -> List<Sample> {
   heights = cell_centers(@bottom, @top)
   var samples = List<Sample>()
   for column, along in columns {
-    invariant samples.size <= 1_000 * column
     invariant every done in columns[..column] {
       every height in heights { samples.has(Sample { along: Offset(done), height }) }
     }
@@ -136,19 +134,11 @@ fn cell_centers(start: Int, end: Int) -> List<Int> {
     }
   } by {
     spec cell = min((at - start) * cells / (end - start), cells - 1)
-    prove 0 <= cell < cells
     prove cell * (end - start) <= (at - start) * cells <= (cell + 1) * (end - start)
-    center_is_near(end - start, cells, cell, at - start)
     prove (centers[cell] - at).abs() <= 125
   }
 
   centers
-}
-
-proof fn center_is_near(width: Int, cells: Int, cell: Int, at: Int) {
-  require 0 < width <= 250 * cells, 0 <= cell
-  require cell * width <= at * cells <= (cell + 1) * width
-  claim (width * (2 * cell + 1) / (2 * cells) - at).abs() <= 125
 }
 
 pub proof fn length_is_longest(wall: Wall) {

@@ -52,11 +52,13 @@ proof fn fenced_off_resurfaces_nothing(fence: Fence, surface: Surface, sample: S
     mul_monotonic(fence.limit + 1, fence.measure(left.along, left.out), right.along - sample.along)
     mul_monotonic(fence.limit + 1, fence.measure(right.along, right.out), sample.along - left.along)
     prove fence.per_along * sample.along * run + fence.per_out * scaled_out > fence.limit * run
-    mul_monotonic(fence.measure(sample.along, 1_000), fence.limit, run)
-    mul_monotonic(fence.measure(sample.along, -1_000), fence.limit, run)
+
+    // But that point of the face is within a meter of the wall, and so inside the fence.
     if fence.per_out >= 0 {
+      mul_monotonic(fence.measure(sample.along, 1_000), fence.limit, run)
       mul_monotonic(scaled_out, 1_000 * run, fence.per_out)
     } else {
+      mul_monotonic(fence.measure(sample.along, -1_000), fence.limit, run)
       mul_monotonic(-1_000 * run, scaled_out, -fence.per_out)
     }
   }

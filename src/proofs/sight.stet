@@ -7,10 +7,6 @@ pub proof fn fenced_off_hides_nothing(fence: Fence, block: Block, eye: Eye, samp
   require fence.keeps_in(eye.place.along, eye.place.out), fence.keeps_in(sample.along, 0)
   claim not block.hides(eye, sample)
 
-  spec (at_eye, at_wall) =
-    (fence.measure(eye.place.along, eye.place.out), fence.measure(sample.along, 0))
-  mul_monotonic(at_eye, fence.limit, block.margin)
-  mul_monotonic(at_wall, fence.limit, eye.place.out - block.margin)
   fenced_off_is_missed(fence, block.corners, eye.place, sample.along, block.margin)
 }
 
@@ -87,10 +83,9 @@ proof fn crossing_is_fenced_off(
     spec slope = rise(fence, start, along)
     spec room = (fence.limit - fence.measure(along, 0)) * start.out
     spec (side_a, side_b) = (side_of_line(a, start, along), side_of_line(b, start, along))
+
     measure_from_line(fence, a, start, along)
-    measure_from_line(fence, b, start, along)
-    mul_monotonic(fence.measure(start.along, start.out), fence.limit, start.out)
-    prove slope * start.out <= room
+    measure_from_line(fence, b, start, along)  // Both corners are outside, so the crossing is too.
     blend_is_beyond(fence.per_along, slope, room, side_a, a.out, side_b, b.out)
     beyond_an_end(
       slope,
@@ -109,8 +104,6 @@ proof fn measure_from_line(fence: Fence, place: Place, start: Place, along: Offs
   require not fence.keeps_in(place.along, place.out), start.out > 0
   claim fence.per_along * side_of_line(place, start, along) + rise(fence, start, along) * place.out
     > (fence.limit - fence.measure(along, 0)) * start.out
-
-  mul_monotonic(fence.limit + 1, fence.measure(place.along, place.out), start.out)
 }
 
 // Where an edge crosses the line, its corners' distances to the side cancel.
@@ -126,9 +119,6 @@ proof fn blend_is_beyond(
   require (side_a > 0) != (side_b > 0)
   require per_side * side_a + slope * out_a > room, per_side * side_b + slope * out_b > room
   claim slope * (out_a * side_b.abs() + out_b * side_a.abs()) > room * (side_a.abs() + side_b.abs())
-
-  mul_monotonic(room + 1, per_side * side_a + slope * out_a, side_b.abs())
-  mul_monotonic(room + 1, per_side * side_b + slope * out_b, side_a.abs())
 }
 
 // `out` is `blend / weight`, rounded up.
@@ -145,7 +135,5 @@ proof fn beyond_an_end(
   require slope * blend > room * weight, slope * start <= room, slope * end <= room
   claim if slope > 0 { out > start } else { out <= end }
 
-  mul_monotonic(slope * start, room, weight)
   mul_monotonic(slope * end, room, weight)
-  if slope > 0 { prove blend > start * weight } else { prove blend < end * weight }
 }

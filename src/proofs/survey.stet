@@ -213,10 +213,6 @@ proof fn same_harm(mural: Mural, near: [Building], buildings: [Building], projec
   claim rules.worst_harm(mural, near, project) == rules.worst_harm(mural, buildings, project)
 
   prove every work in project.revision.works {
-    rules.covers(mural.wall, near, work) == rules.covers(mural.wall, buildings, work)
-  }
-
-  prove every work in project.revision.works {
     every spot in mural.spots {
       rules.harms_view(mural.wall, near, work, spot.eye)
         == rules.harms_view(mural.wall, buildings, work, spot.eye)
@@ -306,7 +302,6 @@ proof fn picks_keep_order(items: [Size], projects: [Project], is_wanted: fn(Proj
       == rest.map(item => projects[..last][item]) + [projects[last]]
     prove projects == projects[..last] + [projects[last]] + projects[last + 1..]
     filter_none(projects[last + 1..], is_wanted)
-    filter_join(projects[..last] + [projects[last]], projects[last + 1..], is_wanted)
     filter_join(projects[..last], [projects[last]], is_wanted)
     filter_join(rest.map(item => projects[..last][item]), [projects[last]], is_wanted)
   } else {
