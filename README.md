@@ -51,17 +51,25 @@ Each list is read by `GET`, a page at a time. A page may have up to 16 MiB, and 
 A position is `[east, north]`, in meters on a flat grid that both servers share, such as UTM. An outline is three or more positions. All heights, including an eye's, are meters above one shared level. `left` and `right` are a painting's ends as someone who faces it sees them. A building is solid from the ground to a flat roof, so one with several heights or an inner court is sent in parts.
 
 ## What's proved, and what's tested
+src/rules.stet states what a mural's assessment has to say. The survey is proved against it for every mural, over all of the city's buildings and projects, so the search for what's nearby never changes an answer. Positions in these proofs are measured from the painted wall, in whole millimeters.
+
 Proved:
-- The revision that's picked for a permit is its highest-numbered active one. One is picked for every pending or approved application that has any, and for no other.
-- A view's loss is exactly the number of sample points that no nearby building hides today and that some nearby work takes. So a hidden point is never a new loss, and a point that two projects block counts once.
-- A project is only blamed for hiding a mural if it builds something with a corner in front of the wall. A project that only builds behind the wall is never named at all.
-- If any view loses a point, a project is named. Every mural with a named project is on the list that the report is written from, dated by the earliest of their starts, and that list is in date order.
+- Each pending or approved application that has an active revision counts once, by its highest-numbered active one. No other application counts.
+- A view's points in sight are exactly the sample points that no building hides today. Its loss is exactly those of them that some work takes. So a hidden point is never a new loss, and a point that two projects block counts once.
+- A project is named if it demolishes or covers a sample point, whether or not a spot sees the wall, or if it takes a point that a spot sees today. It's named once, for the worst of those, and no other project is named.
+- A building with no corner in front of the wall neither hides nor covers the painting. Nor does a building block a sight line if a straight line on the ground separates the two, as when it's behind the viewer.
+- A sight line is blocked if it crosses a side of a building below the roof, between the eye and half a meter from the wall.
+- Every part of a painting is within 12.5 cm of a sample point each way, unless the painting is over 250 m long or high.
+- The list that the report is written from has every mural with a named project once, and no other. Each is dated by the earliest of their starts, they're in date order, and ties keep the register's order.
 - A percentage is within one point of the exact ratio of its two counts. It's 0% only if nothing is lost, and 100% only if everything is.
+- A list is only accepted with every item of the pages that were read, as many as its first page promised, and all of one version. The applications and revisions that are used share theirs.
+- If reading fails, nothing goes to standard output and the exit code is 1. If a survey exits with 0, what it printed is the report on the lists that it read.
 
-Only tested:
-- Whether a given sight line meets a given building, and finding the buildings and work near a mural. Both are compared with a separate model, on random scenes.
-- Where the sample points are, and telling that the wall itself is demolished or covered.
-- Reading the servers, including paging, retries and permits that change during a run, and the report's wording.
-- Speed: a made-up city of 250,000 buildings, 25,000 permits and 2,500 threatened murals takes about 15 seconds.
+Those proofs stop in three places, and what lies beyond is only tested:
+- **What one building or work does to one point.** The rules ask the program's own code whether a point is hidden, covered or demolished, and only the facts above are proved of that. It's compared with a separate model on random towns, which have concave outlines, hoardings, every kind of work, and two murals with up to three spots each.
+- **Before the records are in hand.** That's asking for the right pages, retrying, starting again when a list changes, accepting a good list, refusing a repeated id, and turning each record's JSON into millimeters. The program also has to take a server's word for `version` and `total`.
+- **Wording.** That's turning the list of murals, with their threats and views, into the report's lines, and the warnings.
 
-The ranges of numbers are checked at run time, as they're read.
+Speed is tested too. A made-up city of 250,000 buildings, 25,000 permits and 2,500 threatened murals takes about 15 seconds.
+
+Two things are checked at run time, as records are read: the ranges of numbers, and that each spot's eye is measured from its own mural's wall.
