@@ -56,6 +56,12 @@ test "a list that changes is read again from the start, up to three times" {
     == "its records changed during each of 3 attempts to read them"
 }
 
+test "a list whose total changes is read again, even if its version is the same" {
+  whole = page([1, 2, 3], none)
+  expect read_from([page([1], "a", total: 2), page([2], none), whole]) == "[1, 2, 3]"
+  expect read_from([page([1], "a", total: 1), page([], "b"), whole]) == "[1, 2, 3]"
+}
+
 test "a call that fails for a moment is made again" {
   replies = [web.reply(each(429, 500, 503)), web.reply(200, page([1, 2, 3], none))]
   with Http = web.FakeHttp { replies: copy replies } {
