@@ -34,15 +34,16 @@ pub fn read_list<T: Json + Owned>(api: web.Client, list: Str, key: fn(T) -> Text
     every read_page<T>(_, name, _) returned page { name == list and page.version == result.version }
   }
 
-  // Every page's items are kept, and there are as many as the first page promised.
+  // Every page's items are kept, and there are as many as every page says.
   claim if succeeds {
-    every read_page<T>(_, _, _) returned page { has_all(result.items, page.items) }
+    every read_page<T>(_, _, _) returned page {
+      has_all(result.items, page.items) and page.total == result.items.size
+    }
   }
 
+  // The first page is among them.
   claim if succeeds {
-    any read_page<T>(_, _, cursor) returned page {
-      cursor is none and page.total == result.items.size
-    }
+    any read_page<T>(_, _, cursor) returned _ { cursor is none }
   }
 
   var page = read_page<T>(api, list, none)
