@@ -28,4 +28,4 @@
 - If a spot sees none of its mural today, a warning goes to standard error, since the register may have put one of them inside a building.
 - One bad record stops the run. That includes a repeated id or revision number, an unknown status or kind, a revision with no application, and a spot that isn't over half a meter in front of its mural.
 - Positions and heights are rounded to millimeters, and have to be within 100,000 km of zero. A mural's ends can't be over 1,000 km apart, east or north.
-- A call gets 30 seconds, and up to four tries. A list that changes while it's being read gets three tries, a second apart.
+- A call gets 30 seconds, and up to four tries. A list whose `version` or `total` changes while it's being read gets three tries, a second apart.

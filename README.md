@@ -62,7 +62,7 @@ Proved:
 - Every part of a painting is within 12.5 cm of a sample point each way, unless the painting is over 250 m long or high.
 - The list that the report is written from has every mural with a named project once, and no other. Each is dated by the earliest of their starts, they're in date order, and ties keep the register's order.
 - A percentage is within one point of the exact ratio of its two counts. It's 0% only if nothing is lost, and 100% only if everything is.
-- A list is only accepted with every item of the pages that were read, as many as its first page promised, and all of one version. The applications and revisions that are used share theirs.
+- A list is only accepted with every item of the pages that were read, as many as each of those pages promised, and all of one version. The applications and revisions that are used share theirs.
 - If reading fails, nothing goes to standard output and the exit code is 1. If a survey exits with 0, what it printed is the report on the lists that it read.
 
 Those proofs stop in three places, and what lies beyond is only tested:

@@ -52,10 +52,11 @@ pub fn read_list<T: Json + Owned>(api: web.Client, list: Str, key: fn(T) -> Text
   var items = List<T>(), seen = Set<Text>()
   loop {
     invariant every read_page<T>(_, _, _) returned earlier {
-      identical(earlier, page) or (earlier.version == version and has_all(items, earlier.items))
+      identical(earlier, page)
+        or (earlier.version == version and earlier.total == total and has_all(items, earlier.items))
     }
 
-    if page.version != version { fail Changed {} }
+    if page.version != version or page.total != total { fail Changed {} }
 
     // Each page has to add new items, up to the total, so a server can't keep this going forever.
     is_empty = page.items.is_empty()
