@@ -55,6 +55,18 @@ test "a demolition may take a thin wall, a whole lot or one wing" {
   expect alone(:demolish(rectangle((0, 2.5), (-12, 0)))) == "a demolished; 200 of 800"
 }
 
+test "clearing a lot takes a painting on its boundary wall" {
+  boundary_wall = box((0, 10), (-0.3, 0), 5)
+  expect alone(:demolish(rectangle((-5, 15), (-0.3, 30))), [boundary_wall])
+    == "a demolished; 800 of 800"
+}
+
+test "a thin wall that the surveys put in front of its painting still carries it" {
+  garden_wall = box((0, 10), (-0.1, 0.2), 5)
+  expect alone(:demolish(garden_wall.outline), [garden_wall]) == "a demolished; 800 of 800"
+  expect alone(:build(left_half()), [garden_wall]) == "a hidden; 400 of 800"
+}
+
 test "demolishing a neighbor leaves the painting alone" {
   expect alone(:demolish(rectangle((0, 10), (each(-0.3, 0.0, 0.3), 9)))) == "0 of 800"
   expect alone(:demolish(rectangle((10, 20), (-12, 0)))) == "0 of 800"
