@@ -67,6 +67,29 @@ test "a thin wall that the surveys put in front of its painting still carries it
   expect alone(:build(left_half()), [garden_wall]) == "a hidden; 400 of 800"
 }
 
+// In millimeters.
+type Thickness = Int where 1 <= it <= 1_500
+type SurveyError = Int where -500 < it <= 500
+
+test "a painting stands and falls with its wall, however thick it is and however it's surveyed" (
+  thickness: Thickness,
+  error: SurveyError,
+) {
+  (back, face) = (F64(error - thickness) / 1000.0, F64(error) / 1000.0)
+  wall = box((-1, 11), (back, face), 5)
+  expect alone(:build(left_half()), [wall]) == "a hidden; 400 of 800"
+
+  for depths in [(back, face), (back, 30.0), (-30.0, face), (-30.0, 30.0)] {
+    expect alone(:demolish(rectangle((-1, 11), depths)), [wall]) == "a demolished; 800 of 800"
+  }
+
+  // Clearing the yard, or taking down what leans on the wall, leaves the painting.
+  for depths in [(face, 30.0), (face.abs(), face.abs() + 0.1)] {
+    cleared = box((-1, 11), depths, 0)
+    expect alone(:demolish(cleared.outline), [cleared, wall]) == "0 of 800"
+  }
+}
+
 test "demolishing a neighbor leaves the painting alone" {
   expect alone(:demolish(rectangle((0, 10), (each(-0.3, 0.0, 0.3), 9)))) == "0 of 800"
   expect alone(:demolish(rectangle((10, 20), (-12, 0)))) == "0 of 800"
