@@ -19,8 +19,10 @@
 - A permit's latest active revision is the active one with the highest number. A later draft, or one that's rejected or withdrawn, leaves it standing.
 - Denied, withdrawn, expired and completed applications don't count. A start date in the past does, since the work may be under way.
 - A painting is sampled at the centers of equal cells of at most 25 cm, with 20 to 1,000 of them each way. Work that touches no sample isn't seen.
-- The last half meter of a sight line is ignored, so that a building doesn't hide its own mural. But a thin screen that lies within that half meter, mostly in front of the wall, does block it.
-- A point is *demolished* if a demolition's outline comes within half a meter of it, and the part that's so close isn't mostly in front of the wall. So clearing a neighbor that touches the painting is no threat.
+- The wall that carries a point is the rearmost standing building that ends within half a meter of it.
+- An outline *has the wall in it* if it comes within half a meter straight in front of a point or behind it, and that part of it isn't mostly in front. It also does if that part takes in the middle of a thin wall that carries the point.
+- The last half meter of a sight line is ignored, so that a building doesn't hide its own mural. But a thin screen that lies within that half meter, mostly in front of the wall, does block it, unless it has the wall in it.
+- A point is *demolished* if a demolition's outline has the wall in it. So clearing a neighbor that touches the painting is no threat, and clearing a lot along with its boundary wall is.
 - A point is *covered* if a resurfaced face is within half a meter of it, or if a new building stands within a meter in front of it and none does today. A new building that takes it from a view in any other way *hides* it.
 - A project is named once for each mural, for the worst of those three. Projects that block the same point are all named.
 - What's hidden today stays hidden for the count, even if the building in the way is due to come down.

@@ -5,7 +5,7 @@ import ./fences { Fence }
 import ./map { Millimeters }
 import ./permits { Work }
 import ./sight { Block, Eye, tolerance }
-import ./walls { Offset, Place, Sample, Wall }
+import ./walls { Column, Place, Sample, Wall }
 
 // A piece of work, as it stands in relation to one wall.
 pub type Change = demolition(List<Place>) | resurfacing(Surface) | building(Block)
@@ -27,7 +27,7 @@ pub fn Change.new(wall: Wall, work: Work) -> Change {
 }
 
 pub fn Change.demolishes(self, sample: Sample) -> Bool {
-  self is :demolition(corners) and sight.encloses_wall(corners, sample)
+  self is :demolition(corners) and sight.encloses_wall(corners, sample.column())
 }
 
 // A new building can't wall in a point that a standing one already does.
@@ -49,8 +49,8 @@ pub fn Change.takes(self, eye: Eye, sample: Sample) -> Bool {
 }
 
 // A quick test, which is false if the change can take nothing in this column of the painting.
-pub fn Change.is_in_line(self, eye: Eye, along: Offset) -> Bool {
-  if self is :building(block) { block.is_in_line(eye, along) } else { true }
+pub fn Change.is_in_line(self, eye: Eye, column: Column) -> Bool {
+  if self is :building(block) { block.is_in_line(eye, column) } else { true }
 }
 
 pub fn Surface.has(self, sample: Sample) -> Bool {

@@ -74,21 +74,64 @@ pub type Job = demolish(Solid) | resurface(low: Vector, high: Vector) | build(So
 // and its points are measured in that frame.
 pub data Painting { frame: Frame, bottom: F64, eyes: List<Vector> }
 
-fn Painting.points(self) -> List<Vector> {
-  List.filled_by(400, at => Vector {
-    x: 0.125 + 0.25 * F64(at / 20),
-    y: 0,
-    z: @bottom + 0.125 + 0.25 * F64(at % 20),
-  })
+// A range of distances out from the paint.
+data Depths { back: F64, front: F64 }
+
+// A point of the painting. The middle of the wall that carries it is somewhere in `wall_middle`.
+pub data Dot { at: Vector, wall_middle: Depths }
+
+fn Painting.dots(self, standing: [Solid], slack: F64) -> List<Dot> {
+  var dots = List<Dot>()
+  for column in 0..20 {
+    x = 0.125 + 0.25 * F64(column)
+    wall_middle = @wall_middle(standing, x, slack.abs())
+    for row in 0..20 {
+      dots.push(Dot { at: Vector { x, y: 0, z: @bottom + 0.125 + 0.25 * F64(row) }, wall_middle })
+    }
+  }
+
+  dots
+}
+
+// The part of a solid that's straight in front of `x` or behind it, up to `reach` each way.
+fn Painting.section(self, solid: Solid, x: F64, reach: F64, slack: F64) -> Depths? {
+  (front, back) = (Vector { x, y: reach }, Vector { x, y: -reach })
+  span = try solid.span(@frame.to_town(front), @frame.to_town(back), slack)
+  Depths { back: reach * (1.0 - 2.0 * span.leaves), front: reach * (1.0 - 2.0 * span.enters) }
+}
+
+// Whether the solid is there half a meter in front of `x`.
+fn Painting.goes_past(self, solid: Solid, x: F64, slack: F64) -> Bool {
+  solid.span(@frame.to_town(Vector { x, y: 0.501 }), @frame.to_town(Vector { x, y: 0.5 }), slack)
+    is not none
+}
+
+// The painted wall is the rearmost solid that ends within half a meter of the paint.
+fn Painting.wall_middle(self, standing: [Solid], x: F64, slack: F64) -> Depths {
+  var middle = Depths { back: F64.infinity(), front: F64.infinity() }
+  for solid in standing {
+    most = @section(solid, x, 0.5 + slack, slack) else continue
+    least = @section(solid, x, 0.5 - slack, -slack)
+    if @goes_past(solid, x, -slack) { continue }
+
+    furthest_back = (most.back + (least?.front else most.back)) / 2.0
+    middle.back = min(middle.back, if most.back <= -0.5 { -0.5 } else { furthest_back })
+    if least is some(sure) and most.front < 0.5 {
+      middle.front = min(middle.front, (sure.back + most.front) / 2.0)
+    }
+  }
+
+  middle
 }
 
 // The last half meter of a sight line doesn't count, unless what's there is a thin screen.
-fn Painting.is_blocked(self, solid: Solid, eye: Vector, point: Vector, slack: F64) -> Bool {
-  if solid.span(@frame.to_town(eye), @frame.to_town(point), slack) is not some(span) {
+fn Painting.is_blocked(self, solid: Solid, eye: Vector, dot: Dot, slack: F64) -> Bool {
+  if solid.span(@frame.to_town(eye), @frame.to_town(dot.at), slack) is not some(span) {
     return false
   }
 
-  eye.y * (1.0 - span.enters) > 0.5 - slack or @is_screen(solid, slack)
+  eye.y * (1.0 - span.enters) > 0.5 - slack
+    or (@is_screen(solid, slack) and not @has_wall(solid, dot, -slack))
 }
 
 fn Painting.is_screen(self, solid: Solid, slack: F64) -> Bool {
@@ -97,17 +140,23 @@ fn Painting.is_screen(self, solid: Solid, slack: F64) -> Bool {
   front < 0.5 + slack and front + back > -2.0 * slack
 }
 
-fn Painting.is_walled_in(self, solid: Solid, point: Vector, slack: F64) -> Bool {
-  @is_blocked(solid, Vector { ..point, y: 1 }, point, slack)
+fn Painting.is_walled_in(self, solid: Solid, dot: Dot, slack: F64) -> Bool {
+  @is_blocked(solid, Vector { ..dot.at, y: 1 }, dot, slack)
 }
 
 // The outline comes within half a meter, and the part that's so close isn't mostly in front.
-fn Painting.is_demolished(self, lot: Solid, point: Vector, slack: F64) -> Bool {
-  front = @frame.to_town(Vector { x: point.x, y: 0.5 })
-  back = @frame.to_town(Vector { x: point.x, y: -0.5 })
-  span = lot.span(front, back, slack) else return false
-  enters = lot.span(front, back, -slack)?.enters else span.leaves
-  enters + span.leaves >= 1.0
+// Or else that part has the painted wall's middle in it.
+fn Painting.has_wall(self, solid: Solid, dot: Dot, slack: F64) -> Bool {
+  part = @section(solid, dot.at.x, 0.5, slack) else return false
+  front = @section(solid, dot.at.x, 0.5, -slack)?.front else part.back
+  if part.back + front <= 0.0 { return true }
+
+  middle = dot.wall_middle
+  if slack > 0.0 {
+    part.back <= middle.front and middle.back <= part.front
+  } else {
+    part.back <= middle.back and middle.front <= part.front
+  }
 }
 
 // The face is within half a meter, and runs more along the wall than away from it.
@@ -119,20 +168,21 @@ fn Painting.is_resurfaced(self, low: Vector, high: Vector, point: Vector, slack:
     and a.z - slack <= point.z <= b.z + slack
 }
 
-fn Painting.is_taken(self, job: Job, eye: Vector, point: Vector, slack: F64) -> Bool {
+fn Painting.is_taken(self, job: Job, eye: Vector, dot: Dot, slack: F64) -> Bool {
   match job {
-    :demolish(lot) => @is_demolished(lot, point, slack)
-    :resurface(low, high) => @is_resurfaced(low, high, point, slack)
-    :build(solid) => @is_blocked(solid, eye, point, slack)
+    :demolish(lot) => @has_wall(lot, dot, slack)
+    :resurface(low, high) => @is_resurfaced(low, high, dot.at, slack)
+    :build(solid) => @is_blocked(solid, eye, dot, slack)
   }
 }
 
-pub fn Painting.in_sight(self, eye: Vector, standing: [Solid], slack: F64) -> List<Vector> {
-  @points().filter(point => not standing.any(solid => @is_blocked(solid, eye, point, -slack)))
+pub fn Painting.in_sight(self, eye: Vector, standing: [Solid], slack: F64) -> List<Dot> {
+  @dots(standing, slack)
+    .filter(dot => not standing.any(solid => @is_blocked(solid, eye, dot, -slack)))
 }
 
-pub fn Painting.lost(self, eye: Vector, in_sight: [Vector], jobs: [Job], slack: F64) -> Int {
-  in_sight.count(point => jobs.any(job => @is_taken(job, eye, point, slack)))
+pub fn Painting.lost(self, eye: Vector, in_sight: [Dot], jobs: [Job], slack: F64) -> Int {
+  in_sight.count(dot => jobs.any(job => @is_taken(job, eye, dot, slack)))
 }
 
 // `sights` has the points that each eye can see today.
@@ -140,17 +190,19 @@ pub fn Painting.harm(
   self,
   jobs: [Job],
   standing: [Solid],
-  sights: [List<Vector>],
+  sights: [List<Dot>],
   slack: F64,
 ) -> Harm? {
   var harms = List<Harm>()
-  for point in @points() {
+  for dot in @dots(standing, slack) {
     for job in jobs {
       match job {
-        :demolish(lot) => if @is_demolished(lot, point, slack) { return :demolished }
-        :resurface(low, high) => if @is_resurfaced(low, high, point, slack) { harms.push(:covered) }
-        :build(solid) => if @is_walled_in(solid, point, slack)
-            and not standing.any(other => @is_walled_in(other, point, -slack)) {
+        :demolish(lot) => if @has_wall(lot, dot, slack) { return :demolished }
+        :resurface(low, high) => if @is_resurfaced(low, high, dot.at, slack) {
+          harms.push(:covered)
+        }
+        :build(solid) => if @is_walled_in(solid, dot, slack)
+            and not standing.any(other => @is_walled_in(other, dot, -slack)) {
           harms.push(:covered)
         }
       }

@@ -5,7 +5,30 @@ import ./map { Building }
 import ./permits { Project, Work }
 import ./sight { Block, Eye }
 import ./threats { Assessment, Harm, Mural }
-import ./walls { Sample, Wall }
+import ./walls { Offset, Sample, Wall }
+
+// The wall that carries a column is the rearmost building that could.
+pub spec fn wall_middle(wall: Wall, buildings: [Building], along: Offset) -> Offset? {
+  claim if result is some(middle) {
+    any building in buildings { Block(wall, building).middle(along) == middle }
+  }
+
+  claim every building in buildings {
+    if Block(wall, building).middle(along) is some(middle) {
+      result is some(rearmost) and rearmost <= middle
+    }
+  }
+
+  buildings.filter_map(building => Block(wall, building).middle(along)).min()
+}
+
+// The painting's sample points, each on the wall that carries it today.
+pub spec fn samples(wall: Wall, buildings: [Building]) -> [Sample] {
+  claim every sample in result { 0 <= sample.along <= wall.length }
+
+  wall.samples()
+    .map(sample => Sample { ..sample, wall_middle: wall_middle(wall, buildings, sample.along) })
+}
 
 pub spec fn is_in_sight(wall: Wall, buildings: [Building], eye: Eye, sample: Sample) -> Bool {
   every building in buildings { not Block(wall, building).hides(eye, sample) }
@@ -16,12 +39,12 @@ pub spec fn takes(wall: Wall, project: Project, eye: Eye, sample: Sample) -> Boo
 }
 
 pub spec fn points_in_sight(wall: Wall, buildings: [Building], eye: Eye) -> Int {
-  wall.samples().count(sample => is_in_sight(wall, buildings, eye, sample))
+  samples(wall, buildings).count(sample => is_in_sight(wall, buildings, eye, sample))
 }
 
 // A point that's already hidden isn't a loss, and any other counts once, however many take it.
 pub spec fn points_lost(wall: Wall, buildings: [Building], projects: [Project], eye: Eye) -> Int {
-  wall.samples().count(sample => {
+  samples(wall, buildings).count(sample => {
     is_in_sight(wall, buildings, eye, sample)
       and any project in projects { takes(wall, project, eye, sample) }
   })
@@ -30,7 +53,7 @@ pub spec fn points_lost(wall: Wall, buildings: [Building], projects: [Project], 
 // Each spot has a view, under its own name and in the register's order.
 pub spec fn has_right_views(found: Assessment, buildings: [Building], projects: [Project]) -> Bool {
   wall = found.mural.wall
-  found.sample_count == wall.samples().size
+  found.sample_count == samples(wall, buildings).size
     and found.views.size == found.mural.spots.size
     and every at, spot in found.mural.spots {
       found.views[at].spot == spot.name
@@ -40,8 +63,8 @@ pub spec fn has_right_views(found: Assessment, buildings: [Building], projects: 
 }
 
 // Work on the wall itself doesn't depend on the spots.
-pub spec fn demolishes(wall: Wall, work: Work) -> Bool {
-  any sample in wall.samples() { Change(wall, work).demolishes(sample) }
+pub spec fn demolishes(wall: Wall, buildings: [Building], work: Work) -> Bool {
+  any sample in samples(wall, buildings) { Change(wall, work).demolishes(sample) }
 }
 
 pub spec fn is_walled_in(wall: Wall, buildings: [Building], sample: Sample) -> Bool {
@@ -57,11 +80,11 @@ pub spec fn covers_point(wall: Wall, buildings: [Building], work: Work, sample: 
 }
 
 pub spec fn covers(wall: Wall, buildings: [Building], work: Work) -> Bool {
-  any sample in wall.samples() { covers_point(wall, buildings, work, sample) }
+  any sample in samples(wall, buildings) { covers_point(wall, buildings, work, sample) }
 }
 
 pub spec fn harms_view(wall: Wall, buildings: [Building], work: Work, eye: Eye) -> Bool {
-  any sample in wall.samples() {
+  any sample in samples(wall, buildings) {
     is_in_sight(wall, buildings, eye, sample) and Change(wall, work).takes(eye, sample)
   }
 }
@@ -72,7 +95,7 @@ pub spec fn takes_point_in_sight(mural: Mural, buildings: [Building], work: Work
 
 pub spec fn worst_harm(mural: Mural, buildings: [Building], project: Project) -> Harm? {
   works = project.revision.works
-  if any work in works { demolishes(mural.wall, work) } { return :demolished }
+  if any work in works { demolishes(mural.wall, buildings, work) } { return :demolished }
   if any work in works { covers(mural.wall, buildings, work) } { return :covered }
   if any work in works { takes_point_in_sight(mural, buildings, work) } { return :hidden }
   none
@@ -118,7 +141,7 @@ pub proof fn no_threat_is_missed(found: Assessment, buildings: [Building], proje
   // Every project that takes a point from a view is named, even if another takes it too.
   claim every project in projects {
     every spot in found.mural.spots {
-      every sample in wall.samples() {
+      every sample in samples(wall, buildings) {
         if is_in_sight(wall, buildings, spot.eye, sample)
             and takes(wall, project, spot.eye, sample) {
           is_named(project, found)
@@ -130,7 +153,7 @@ pub proof fn no_threat_is_missed(found: Assessment, buildings: [Building], proje
   // So is work on the wall itself, whether or not anyone can see it.
   claim every project in projects {
     if any work in project.revision.works {
-      demolishes(wall, work) or covers(wall, buildings, work)
+      demolishes(wall, buildings, work) or covers(wall, buildings, work)
     } {
       is_named(project, found)
     }

@@ -4,7 +4,7 @@ part proofs/sight
 
 import ./fences { Fence }
 import ./map { Building, Millimeters, Outline, Point }
-import ./walls { Offset, Place, Sample, Wall }
+import ./walls { Column, Offset, Place, Sample, Wall }
 
 // The two servers' surveys won't agree exactly, so the outline of the painted building may stick
 // out this far in front of its own painting.
@@ -22,9 +22,8 @@ pub fn eye_at(wall: Wall, point: Point, height: Millimeters) -> Eye? {
 pub type Block {
   pub readonly corners: List<Place>,
   pub readonly roof: Millimeters,
-  // What's this close to the wall is taken for the wall itself, and blocks nothing.
-  margin: Int,
-} where 0 <= margin <= tolerance
+  is_screen: Bool,
+}
 
 pub fn Block.new(wall: Wall, building: Building) -> Block {
   claim never panics
@@ -33,7 +32,7 @@ pub fn Block.new(wall: Wall, building: Building) -> Block {
   }
 
   corners = footprint(wall, building.outline)
-  Block { corners, roof: building.height, margin: if is_screen(corners) { 0 } else { tolerance } }
+  Block { corners, roof: building.height, is_screen: is_screen(corners) }
 }
 
 pub fn footprint(wall: Wall, outline: Outline) -> List<Place> {
@@ -48,6 +47,14 @@ fn is_screen(corners: [Place]) -> Bool {
   front <= tolerance and outs.all(out => out > -front)
 }
 
+// What's this close to the wall is taken for the wall itself, and blocks no view of the column.
+fn Block.margin(self, column: Column) -> Offset {
+  claim never panics
+  claim 0 <= result <= tolerance
+
+  if @is_screen and not encloses_wall(@corners, column) { 0 } else { tolerance }
+}
+
 // Whether the straight line from the eye to the sample passes through the block.
 pub fn Block.hides(self, eye: Eye, sample: Sample) -> Bool {
   claim never panics
@@ -58,7 +65,7 @@ pub fn Block.hides(self, eye: Eye, sample: Sample) -> Bool {
   }
 
   claim if result { @roof > min(eye.height, sample.height) }
-  claim if result { @is_in_line(eye, sample.along) }
+  claim if result { @is_in_line(eye, sample.column()) }
 
   // Nobody sees through the side of a building.
   claim every at in 0..@corners.size {
@@ -69,15 +76,19 @@ pub fn Block.hides(self, eye: Eye, sample: Sample) -> Bool {
     }
   }
 
-  inside = stretch_inside(@corners, eye.place, sample.along, @margin) else return false
+  inside = @stretch_in_line(eye, sample.column()) else return false
 
   // The line is straight, so it's lowest at one end of the stretch or the other.
   passes_below(eye, sample, inside.near, @roof) or passes_below(eye, sample, inside.far, @roof)
 }
 
 // Whether the block is between the eye and a column of the painting, as seen from above.
-pub fn Block.is_in_line(self, eye: Eye, along: Offset) -> Bool {
-  stretch_inside(@corners, eye.place, along, @margin) is not none
+pub fn Block.is_in_line(self, eye: Eye, column: Column) -> Bool {
+  @stretch_in_line(eye, column) is not none
+}
+
+fn Block.stretch_in_line(self, eye: Eye, column: Column) -> Stretch? {
+  stretch_inside(@corners, eye.place, column.along, @margin(column))
 }
 
 // A painting is walled in if a building stands this close in front of it.
@@ -88,14 +99,31 @@ pub fn Block.walls_in(self, sample: Sample) -> Bool {
   @hides(close_up, sample)
 }
 
-// Whether the wall that carries the sample is inside this footprint. A neighbor that only touches
-// the wall from the front doesn't count, since it's mostly on the wrong side of the paint.
-pub fn encloses_wall(corners: [Place], sample: Sample) -> Bool {
+// Whether the wall that carries the column is inside this footprint. A neighbor that only touches
+// the wall from the front doesn't count, since it's mostly on the wrong side of the paint. But a
+// thin wall may be mostly on that side too, so it's known by its middle.
+pub fn encloses_wall(corners: [Place], column: Column) -> Bool {
   claim never panics
 
-  start = Place { along: sample.along, out: tolerance }
-  inside = stretch_inside(corners, start, sample.along, -tolerance) else return false
-  inside.near + inside.far <= 0
+  inside = cross_section(corners, column.along) else return false
+  inside.near + min(inside.far, tolerance) <= 0
+    or (column.wall_middle is some(middle) and inside.near <= middle <= inside.far)
+}
+
+// An `out` that's well inside the block, if it could be the wall that carries this column. For that
+// it has to end within the tolerance.
+pub fn Block.middle(self, along: Offset) -> Offset? {
+  claim never panics
+
+  inside = try cross_section(@corners, along)
+  if inside.far > tolerance { return none }
+  if inside.near == -tolerance { inside.near } else { (inside.near + inside.far).floor_div(2) }
+}
+
+// The part of a footprint that's straight in front of a column or behind it, within the tolerance.
+// If the footprint goes on past that in front, `far` is over the tolerance.
+fn cross_section(corners: [Place], along: Offset) -> Stretch? {
+  stretch_inside(corners, Place { along, out: tolerance + 1 }, along, -tolerance)
 }
 
 // Whether the sight line is lower than `roof` when it's `out` from the wall.

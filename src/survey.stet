@@ -9,6 +9,7 @@ import ./permits { Project, Work }
 import ./rules
 import ./sight { Block }
 import ./threats { Assessment, Mural }
+import ./walls { Sample }
 
 // Assesses each mural against the buildings and projects that are near enough to matter.
 pub fn survey(murals: [Mural], buildings: [Building], projects: [Project]) -> List<Assessment> {

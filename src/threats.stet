@@ -5,7 +5,7 @@ import ./permits { Project, Work }
 import ./rules { may_blame }
 import ./sight { Block, Eye }
 import ./views { Sight, View }
-import ./walls { Sample, Wall }
+import ./walls { Offset, Sample, Wall }
 
 // `point` is on the map, and `eye` is the same place as measured from the wall.
 pub data Spot { name: Text, point: Point, eye: Eye }
@@ -38,7 +38,7 @@ type Scene {
   standing: List<Block>,
   sights: List<Sight>,
 }
-  claim @samples == @mural.wall.samples()
+  claim @samples == rules.samples(@mural.wall, @buildings)
   claim @standing.size == @buildings.size
     and every at, building in @buildings { @standing[at] == Block(@mural.wall, building) }
   claim @sights.size == @mural.spots.size and every at, spot in @mural.spots {
@@ -68,8 +68,13 @@ pub fn assess(mural: Mural, buildings: [Building], projects: [Project]) -> Asses
 fn Scene.new(mural: Mural, buildings: [Building]) -> Scene {
   claim result.mural == mural and result.buildings == buildings
 
-  samples = mural.wall.samples()
   standing = buildings.map(building => Block(mural.wall, building))
+  samples = with_wall_middles(mural.wall.samples(), standing)
+  prove every along: Offset {
+    rearmost_middle(standing, along) == rules.wall_middle(mural.wall, buildings, along)
+  }
+
+  prove samples == rules.samples(mural.wall, buildings)
   sights = mural.spots.map(spot => Sight(spot.eye, samples, standing))
   prove every at, spot in mural.spots {
     sights[at].samples
@@ -83,6 +88,42 @@ fn Scene.new(mural: Mural, buildings: [Building]) -> Scene {
   }
 
   Scene { mural, buildings, samples, standing, sights }
+}
+
+// Finds the wall behind each sample. They come a column at a time, so it looks once for each
+// column.
+fn with_wall_middles(samples: [Sample], standing: [Block]) -> List<Sample> {
+  claim result == samples.map(sample => Sample {
+    ..sample,
+    wall_middle: rearmost_middle(standing, sample.along),
+  })
+
+  var found = List<Sample>(), along: Offset? = none, wall_middle: Offset? = none
+  for sample in samples {
+    invariant if along is some(current) { wall_middle == rearmost_middle(standing, current) }
+
+    if along != sample.along {
+      along = sample.along
+      wall_middle = rearmost_middle(standing, sample.along)
+    }
+
+    found.push(Sample { ..sample, wall_middle })
+  }
+
+  found
+}
+
+fn rearmost_middle(standing: [Block], along: Offset) -> Offset? {
+  claim never panics
+  claim if result is some(middle) {
+    any block in standing { block.middle(along) == middle }
+  }
+
+  claim every block in standing {
+    if block.middle(along) is some(middle) { result is some(rearmost) and rearmost <= middle }
+  }
+
+  standing.filter_map(block => block.middle(along)).min()
 }
 
 fn Scene.view_after(self, at: Size, planned: [Change]) -> View {
@@ -138,7 +179,7 @@ fn Scene.worst_harm(self, project: Project) -> Harm? {
 }
 
 fn Scene.is_demolished_by(self, work: Work) -> Bool {
-  claim result == rules.demolishes(@mural.wall, work)
+  claim result == rules.demolishes(@mural.wall, @buildings, work)
 
   change = Change(@mural.wall, work)
   @samples.any(sample => change.demolishes(sample))

@@ -1,7 +1,7 @@
 // Counts what can be seen of a painting from one spot, today and once the work is done.
 import ./changes { Change }
 import ./sight { Block, Eye }
-import ./walls { Offset, Sample }
+import ./walls { Column, Sample }
 
 // How many of the painting's samples are in sight today, and how many of those would be lost.
 pub data View { in_sight: Size, lost: Size } where lost <= in_sight
@@ -18,15 +18,15 @@ pub fn Sight.new(eye: Eye, samples: [Sample], standing: [Block]) -> Sight {
   claim result.samples == samples.filter(sample => not is_hidden_today(standing, eye, sample))
 
   // Samples come a column at a time, and few buildings are in line with any one column.
-  var seen = List<Sample>(), column: Offset? = none, in_line = List<Block>()
+  var seen = List<Sample>(), column: Column? = none, in_line = List<Block>()
   for sample in samples {
-    invariant if column is some(along) {
-      in_line == standing.filter(block => block.is_in_line(eye, along))
+    invariant if column is some(current) {
+      in_line == standing.filter(block => block.is_in_line(eye, current))
     }
 
-    if column != sample.along {
-      column = sample.along
-      in_line = standing.filter(block => block.is_in_line(eye, sample.along))
+    if column != sample.column() {
+      column = sample.column()
+      in_line = standing.filter(block => block.is_in_line(eye, sample.column()))
     }
 
     prove in_line.any(block => block.hides(eye, sample)) == is_hidden_today(standing, eye, sample)
@@ -39,13 +39,13 @@ pub fn Sight.new(eye: Eye, samples: [Sample], standing: [Block]) -> Sight {
 pub fn Sight.is_harmed_by(self, change: Change) -> Bool {
   claim result == any sample in @samples { change.takes(@eye, sample) }
 
-  var clear_column: Offset? = none
+  var clear_column: Column? = none
   for sample in @samples {
-    invariant if clear_column is some(along) { not change.is_in_line(@eye, along) }
+    invariant if clear_column is some(current) { not change.is_in_line(@eye, current) }
 
-    if clear_column == sample.along { continue }
+    if clear_column == sample.column() { continue }
     if change.takes(@eye, sample) { return true }
-    if not change.is_in_line(@eye, sample.along) { clear_column = sample.along }
+    if not change.is_in_line(@eye, sample.column()) { clear_column = sample.column() }
   }
 
   false

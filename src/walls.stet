@@ -9,8 +9,14 @@ pub type Offset = Int where -500_000_000_000 <= it <= 500_000_000_000
 // positive in front of the painting and negative behind it.
 pub data Place { along: Offset, out: Offset }
 
-// A sample point on the painting.
-pub data Sample { along: Offset, height: Millimeters }
+// A sample point on the painting. `wall_middle` is an `out` that's well inside the wall that
+// carries it, if the standing buildings show one.
+pub data Sample { along: Offset, height: Millimeters, wall_middle: Offset? = none }
+
+// What the samples that are above one another have in common.
+pub data Column { along: Offset, wall_middle: Offset? }
+
+pub fn Sample.column(self) -> Column { Column { along: @along, wall_middle: @wall_middle } }
 
 // Squaring anything much longer would overflow.
 const max_length = 1_000_000_000

@@ -13,7 +13,7 @@ pub spec fn Change.spares_wall(self, sample: Sample) -> Bool {
   match self {
     :demolition(_) => not @demolishes(sample)
     :resurfacing(surface) => not surface.has(sample)
-    :building(block) => not block.walls_in(sample)
+    :building(block) => not block.walls_in(sample) and block.middle(sample.along) is none
   }
 }
 
@@ -24,7 +24,10 @@ pub proof fn fenced_off_spares_wall(fence: Fence, change: Change, sample: Sample
   match change {
     :demolition(corners) => sight.fenced_off_encloses_nothing(fence, corners, sample)
     :resurfacing(surface) => fenced_off_resurfaces_nothing(fence, surface, sample)
-    :building(block) => sight.fenced_off_walls_in_nothing(fence, block, sample)
+    :building(block) => {
+      sight.fenced_off_walls_in_nothing(fence, block, sample)
+      sight.fenced_off_carries_nothing(fence, block, sample.along)
+    }
   }
 }
 

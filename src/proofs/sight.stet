@@ -7,7 +7,7 @@ pub proof fn fenced_off_hides_nothing(fence: Fence, block: Block, eye: Eye, samp
   require fence.keeps_in(eye.place.along, eye.place.out), fence.keeps_in(sample.along, 0)
   claim not block.hides(eye, sample)
 
-  fenced_off_is_missed(fence, block.corners, eye.place, sample.along, block.margin)
+  fenced_off_is_missed(fence, block.corners, eye.place, sample.along, block.margin(sample.column()))
 }
 
 pub proof fn fenced_off_walls_in_nothing(fence: Fence, block: Block, sample: Sample) {
@@ -24,10 +24,23 @@ pub proof fn fenced_off_walls_in_nothing(fence: Fence, block: Block, sample: Sam
 
 pub proof fn fenced_off_encloses_nothing(fence: Fence, corners: [Place], sample: Sample) {
   require fence.keeps_out(corners), fence.surrounds(sample.along)
-  claim not encloses_wall(corners, sample)
+  claim not encloses_wall(corners, sample.column())
 
-  spec start = Place { along: sample.along, out: tolerance }
-  fenced_off_is_missed(fence, corners, start, sample.along, -tolerance)
+  fenced_off_has_no_section(fence, corners, sample.along)
+}
+
+pub proof fn fenced_off_carries_nothing(fence: Fence, block: Block, along: Offset) {
+  require fence.keeps_out(block.corners), fence.surrounds(along)
+  claim block.middle(along) is none
+
+  fenced_off_has_no_section(fence, block.corners, along)
+}
+
+proof fn fenced_off_has_no_section(fence: Fence, corners: [Place], along: Offset) {
+  require fence.keeps_out(corners), fence.surrounds(along)
+  claim cross_section(corners, along) is none
+
+  fenced_off_is_missed(fence, corners, Place { along, out: tolerance + 1 }, along, -tolerance)
 }
 
 // How much the fence's measure grows along the line, from the wall to `start`.

@@ -70,14 +70,13 @@ spec fn has_projects_in(near: [Project], projects: [Project], area: Bounds) -> B
 // ## One piece of work
 
 // A fence half a meter inside the area's edge has the mural on one side, and the work on the other.
-proof fn outside_work_is_harmless(mural: Mural, area: Bounds, work: Work) {
+proof fn outside_work_is_harmless(mural: Mural, area: Bounds, work: Work, sample: Sample) {
   require surrounds(area, mural), is_outside(corners_of(work), area)
+  require 0 <= sample.along <= mural.wall.length
 
   spec change = Change(mural.wall, work)
-  claim every sample in mural.wall.samples() { change.spares_wall(sample) }
-  claim every sample in mural.wall.samples() {
-    every spot in mural.spots { not change.takes(spot.eye, sample) }
-  }
+  claim change.spares_wall(sample)
+  claim every spot in mural.spots { not change.takes(spot.eye, sample) }
 
   if side_past(corners_of(work), area) is some(side) {
     spec limit = edge(area, side) - 500
@@ -95,15 +94,10 @@ proof fn outside_work_is_harmless(mural: Mural, area: Bounds, work: Work) {
       fences.point_keeps_its_side(mural.wall, side, limit, spot.point)
     }
 
-    prove every sample in mural.wall.samples() {
-      change.spares_wall(sample)
-        and every spot in mural.spots { not change.takes(spot.eye, sample) }
-    } by {
-      fences.wall_is_surrounded(mural.wall, side, limit, sample.along)
-      changes.fenced_off_spares_wall(fence, change, sample)
-      prove every spot in mural.spots { not change.takes(spot.eye, sample) } by {
-        changes.fenced_off_takes_nothing(fence, change, spot.eye, sample)
-      }
+    fences.wall_is_surrounded(mural.wall, side, limit, sample.along)
+    changes.fenced_off_spares_wall(fence, change, sample)
+    prove every spot in mural.spots { not change.takes(spot.eye, sample) } by {
+      changes.fenced_off_takes_nothing(fence, change, spot.eye, sample)
     }
   }
 }
@@ -112,14 +106,15 @@ proof fn outside_work_is_harmless(mural: Mural, area: Bounds, work: Work) {
 
 // Today's view of the painting is the same with either list of buildings.
 spec fn look_alike(mural: Mural, near: [Building], buildings: [Building]) -> Bool {
-  every sample in mural.wall.samples() {
-    rules.is_walled_in(mural.wall, near, sample)
-        == rules.is_walled_in(mural.wall, buildings, sample)
-      and every spot in mural.spots {
-        rules.is_in_sight(mural.wall, near, spot.eye, sample)
-          == rules.is_in_sight(mural.wall, buildings, spot.eye, sample)
-      }
-  }
+  rules.samples(mural.wall, near) == rules.samples(mural.wall, buildings)
+    and every sample in rules.samples(mural.wall, buildings) {
+      rules.is_walled_in(mural.wall, near, sample)
+          == rules.is_walled_in(mural.wall, buildings, sample)
+        and every spot in mural.spots {
+          rules.is_in_sight(mural.wall, near, spot.eye, sample)
+            == rules.is_in_sight(mural.wall, buildings, spot.eye, sample)
+        }
+    }
 }
 
 proof fn near_buildings_suffice(
@@ -131,15 +126,41 @@ proof fn near_buildings_suffice(
   require surrounds(area, mural), has_buildings_in(near, buildings, area)
   claim look_alike(mural, near, buildings)
 
+  prove every sample in mural.wall.samples() {
+    rules.wall_middle(mural.wall, near, sample.along)
+      == rules.wall_middle(mural.wall, buildings, sample.along)
+  } by {
+    same_wall_middle(mural, area, near, buildings, sample)
+  }
+
   prove every building in buildings {
-    if not near.has(building) {
-      every sample in mural.wall.samples() {
+    every sample in rules.samples(mural.wall, buildings) {
+      if not near.has(building) {
         not Block(mural.wall, building).walls_in(sample)
           and every spot in mural.spots { not Block(mural.wall, building).hides(spot.eye, sample) }
       }
     }
   } by {
-    outside_work_is_harmless(mural, area, :build(building))
+    outside_work_is_harmless(mural, area, :build(building), sample)
+  }
+}
+
+proof fn same_wall_middle(
+  mural: Mural,
+  area: Bounds,
+  near: [Building],
+  buildings: [Building],
+  sample: Sample,
+) {
+  require surrounds(area, mural), has_buildings_in(near, buildings, area)
+  require 0 <= sample.along <= mural.wall.length
+  claim rules.wall_middle(mural.wall, near, sample.along)
+    == rules.wall_middle(mural.wall, buildings, sample.along)
+
+  prove every building in buildings {
+    if not near.has(building) { Block(mural.wall, building).middle(sample.along) is none }
+  } by {
+    outside_work_is_harmless(mural, area, :build(building), sample)
   }
 }
 
@@ -163,7 +184,7 @@ proof fn views_need_no_more(
       and rules.points_lost(wall, near, near_projects, spot.eye)
         == rules.points_lost(wall, buildings, projects, spot.eye)
   } by {
-    prove every sample in wall.samples() {
+    prove every sample in rules.samples(wall, buildings) {
       (any project in near_projects { rules.takes(wall, project, spot.eye, sample) })
         == any project in projects { rules.takes(wall, project, spot.eye, sample) }
     } by {
@@ -192,19 +213,18 @@ proof fn outside_project_is_harmless(
   require surrounds(area, mural), is_all_outside(project, area)
   claim rules.worst_harm(mural, buildings, project) is none
   claim every spot in mural.spots {
-    every sample in mural.wall.samples() { not rules.takes(mural.wall, project, spot.eye, sample) }
+    every sample in rules.samples(mural.wall, buildings) {
+      not rules.takes(mural.wall, project, spot.eye, sample)
+    }
   }
 
   prove every work in project.revision.works {
-    not rules.demolishes(mural.wall, work)
-      and not rules.covers(mural.wall, buildings, work)
-      and every spot in mural.spots {
-        every sample in mural.wall.samples() {
-          not Change(mural.wall, work).takes(spot.eye, sample)
-        }
-      }
+    every sample in rules.samples(mural.wall, buildings) {
+      Change(mural.wall, work).spares_wall(sample)
+        and every spot in mural.spots { not Change(mural.wall, work).takes(spot.eye, sample) }
+    }
   } by {
-    outside_work_is_harmless(mural, area, work)
+    outside_work_is_harmless(mural, area, work, sample)
   }
 }
 
