@@ -118,6 +118,25 @@ test "a building within a meter of the wall covers it, and one further off hides
   expect alone(:build(box((0, 10), (1.01, 9), 9))) == "a hidden; 800 of 800"
 }
 
+test "a hoarding covers the painting, though it turns a corner or drifts away from the wall" {
+  outline = each(
+    [at(-1, 0.1), at(11.9, 0.1), at(11.9, -6), at(12, -6), at(12, 0.2), at(-1, 0.2)],
+    [at(-1, 0.1), at(15, 0.1), at(15, 3), at(14.9, 3), at(14.9, 0.2), at(-1, 0.2)],
+    [at(-1, 0.1), at(29, 0.35), at(59, 0.6), at(59, 0.7), at(29, 0.45), at(-1, 0.2)],
+  )
+  expect alone(:build(Building { outline, height: 9_000 }), [host()]) == "a covered; 800 of 800"
+}
+
+test "what an extension covers is gone from a view along the pavement too" {
+  mural = Mural { ..heron(), spots: [spot("Pavement", 30, 3)] }
+  extension = box((0, 5), (0, 9), 9)
+  expect outcome([host()], [project("a", [:build(extension)])], mural) == "a covered; 400 of 800"
+
+  // Once it's built, those points are no new loss.
+  kiosk = project("a", [:build(box((20, 22), (1, 9), 9))])
+  expect outcome([host(), extension], [kiosk], mural) == "a hidden; 400 of 400"
+}
+
 test "replacing a shed that stands against the wall is no new loss" {
   shed = box((0, 10), (0, 3), 2)
   expect outcome([shed], [project("a", [:demolish(shed.outline), :build(shed)])]) == "0 of 480"
