@@ -67,10 +67,13 @@ pub fn Block.hides(self, eye: Eye, sample: Sample) -> Bool {
   claim if result { @roof > min(eye.height, sample.height) }
   claim if result { @is_in_line(eye, sample.column()) }
 
-  // Nobody sees through the side of a building.
+  // Nobody sees through the side of a building. Only one that reaches behind the wall, or is the
+  // wall, is let off within the tolerance.
+  spec is_all_in_front = not encloses_wall(@corners, sample.column())
+    and every corner in @corners { corner.out >= 0 }
   claim every at in 0..@corners.size {
     if edge_crossing(@corners, at, eye.place, sample.along) is some(out)
-        and tolerance < out <= eye.place.out
+        and (if is_all_in_front { 0 } else { tolerance }) < out <= eye.place.out
         and sample.height * (eye.place.out - out) + eye.height * out < @roof * eye.place.out {
       result
     }

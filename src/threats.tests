@@ -137,6 +137,59 @@ test "what an extension covers is gone from a view along the pavement too" {
   expect outcome([host(), extension], [kiosk], mural) == "a hidden; 400 of 400"
 }
 
+type Gap = Int where 0 <= it <= 900    // In millimeters.
+type Bend = Int where -20 <= it <= 20  // In meters.
+
+test "a screen covers the painting, wherever its two ends go on to" (
+  gap: Gap,
+  thickness: Thickness,
+  left: Bend,
+  right: Bend,
+) {
+  path = [(-3.0, F64(left)), (-1.0, 0.0), (11.0, 0.0), (13.0, F64(right))]
+  back = path.map(((along, out)) => at(along, out + F64(gap) / 1000.0))
+  front = path.map(((along, out)) => at(along, out + F64(gap + thickness) / 1000.0))
+  screen = Building { outline: back + front.reversed(), height: 9_000 }
+  expect alone(:build(screen), [host()]) == "a covered; 800 of 800"
+  expect alone(:build(left_half()), [host(), screen]) == "0 of 0"
+}
+
+type Reach = Int where 1 <= it <= 9  // In meters.
+
+test "an extension takes just the points behind it, from every spot on its open side" (
+  width: Reach,
+  depth: Reach,
+  error: SurveyError,
+  beyond: Reach,
+  out: Reach,
+) {
+  face = F64(error) / 1000.0
+  painted = box((0, 10), (-12, face), 9)
+  wing = box((0, F64(width)), (face, F64(depth)), 9)
+  both = [at(0, -12), at(10, -12), at(10, face), at(F64(width), face)] + wing.outline[2..]
+  extension = each(wing, Building { outline: both, height: 9_000 })
+
+  mural = Mural { ..heron(), spots: [spot("Pavement", F64(10 + 5 * beyond), F64(out))] }
+  expect outcome([painted], [project("a", [:build(extension)])], mural)
+    == "a covered; {80 * width} of 800"
+  expect outcome([painted, extension], [], mural) == "0 of {800 - 80 * width}"
+}
+
+type Corner = Int where 45 <= it <= 135   // In degrees.
+type Along = Int where 0 <= it <= 10_000  // In millimeters.
+
+test "a building behind the wall isn't blamed for a corner that the surveys put in front" (
+  angle: Corner,
+  tip: Along,
+  error: SurveyError,
+) {
+  (along, out, turn) = (F64(tip) / 1000.0, F64(error) / 1000.0, F64(angle).to_radians())
+  rear = at(along + 20.0 * turn.cos(), out - 20.0 * turn.sin())
+  tower = Building { outline: [at(along, out), at(along + 40.0, out), rear], height: 90_000 }
+  mural = Mural { ..heron(), spots: [spot("Pavement", each(-30.0, 5.0, 40.0), 2)] }
+  expect outcome([], [project("a", [:build(tower)])], mural) == "0 of 800"
+}
+
 test "replacing a shed that stands against the wall is no new loss" {
   shed = box((0, 10), (0, 3), 2)
   expect outcome([shed], [project("a", [:demolish(shed.outline), :build(shed)])]) == "0 of 480"
