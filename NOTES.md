@@ -21,7 +21,10 @@
 - A painting is sampled at the centers of equal cells of at most 25 cm, with 20 to 1,000 of them each way. Work that touches no sample isn't seen.
 - The wall that carries a point is the rearmost standing building that ends within half a meter of it.
 - An outline *has the wall in it* if it comes within half a meter straight in front of a point or behind it, and that part of it isn't mostly in front. It also does if that part takes in the middle of a thin wall that carries the point.
-- The last half meter of a sight line is ignored, so that a building doesn't hide its own mural. But a thin screen that lies within that half meter, mostly in front of the wall, does block it, unless it has the wall in it.
+- What's within half a meter of the wall's line blocks no view if it may be the painted building, or one in line with that. It does block a view of a point if:
+  - the building reaches past that half meter straight in front of the point; or
+  - it doesn't have the wall in it, and either lies mostly in front of the wall's line and less than half a meter behind it, or runs along the front of the point for a meter to one side, as a hoarding does.
+- Such a building hides what's within half a meter straight behind it from every spot, since the gap may be a surveying error.
 - A point is *demolished* if a demolition's outline has the wall in it. So clearing a neighbor that touches the painting is no threat, and clearing a lot along with its boundary wall is.
 - A point is *covered* if a resurfaced face is within half a meter of it, or if a new building stands within a meter in front of it and none does today. A new building that takes it from a view in any other way *hides* it.
 - A project is named once for each mural, for the worst of those three. Projects that block the same point are all named.

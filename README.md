@@ -57,8 +57,8 @@ Proved:
 - Each pending or approved application that has an active revision counts once, by its highest-numbered active one. No other application counts.
 - A view's points in sight are exactly the sample points that no building hides today. Its loss is exactly those of them that some work takes. So a hidden point is never a new loss, and a point that two projects block counts once.
 - A project is named if it demolishes or covers a sample point, whether or not a spot sees the wall, or if it takes a point that a spot sees today. It's named once, for the worst of those, and no other project is named.
-- A building with no corner in front of the wall neither hides nor covers the painting. Nor does a building block a sight line if a straight line on the ground separates the two, as when it's behind the viewer.
-- A sight line is blocked if it crosses a side of a building below the roof, between the eye and half a meter from the wall.
+- A building with no corner in front of the wall neither hides nor covers the painting. Nor does a building hide a point if a straight line on the ground separates it from both the sight line and the half meter in front of that point, as when it's behind the viewer.
+- A sight line is blocked if it crosses a side of a building below the roof, between the eye and half a meter from the wall. If the building is all in front of the wall, and isn't the wall itself, that holds right up to the paint.
 - Every part of a painting is within 12.5 cm of a sample point each way, unless the painting is over 250 m long or high.
 - The list that the report is written from has every mural with a named project once, and no other. Each is dated by the earliest of their starts, they're in date order, and ties keep the register's order.
 - A percentage is within one point of the exact ratio of its two counts. It's 0% only if nothing is lost, and 100% only if everything is.

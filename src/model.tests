@@ -124,20 +124,36 @@ fn Painting.wall_middle(self, standing: [Solid], x: F64, slack: F64) -> Depths {
   middle
 }
 
-// The last half meter of a sight line doesn't count, unless what's there is a thin screen.
+// Within half a meter of the wall, a solid blocks all that's straight behind it too. But none of
+// that half meter counts for what may be the wall, or in line with it.
 fn Painting.is_blocked(self, solid: Solid, eye: Vector, dot: Dot, slack: F64) -> Bool {
-  if solid.span(@frame.to_town(eye), @frame.to_town(dot.at), slack) is not some(span) {
-    return false
-  }
+  target = @frame.to_town(dot.at)
+  span = solid.span(@frame.to_town(eye), target, slack)
+  if span is some(inside) and eye.y * (1.0 - inside.enters) > 0.5 - slack { return true }
 
-  eye.y * (1.0 - span.enters) > 0.5 - slack
-    or (@is_screen(solid, slack) and not @has_wall(solid, dot, -slack))
+  close_up = @frame.to_town(Vector { ..dot.at, y: 0.5 })
+  if span is none and solid.span(close_up, target, slack) is none { return false }
+  if @goes_past(solid, dot.at.x, slack) { return true }
+
+  not @has_wall(solid, dot, -slack)
+    and (@stands_in_front(solid, slack) or @is_screen(solid, dot.at.x, slack))
 }
 
-fn Painting.is_screen(self, solid: Solid, slack: F64) -> Bool {
+fn Painting.stands_in_front(self, solid: Solid, slack: F64) -> Bool {
   outs = solid.corners().map(corner => @frame.from_town(corner).y).sorted()
   (back, front) = (outs[0], outs[outs.size - 1])
-  front < 0.5 + slack and front + back > -2.0 * slack
+  back > -0.5 - slack and front + back > -2.0 * slack
+}
+
+// It's mostly in front of the paint here, and also a meter to one side.
+fn Painting.is_screen(self, solid: Solid, x: F64, slack: F64) -> Bool {
+  @overhangs(solid, x, slack) and [x - 1.0, x + 1.0].any(beside => @overhangs(solid, beside, slack))
+}
+
+fn Painting.overhangs(self, solid: Solid, x: F64, slack: F64) -> Bool {
+  part = @section(solid, x, 0.5, slack) else return false
+  back = @section(solid, x, 0.5, -slack)?.back else part.front
+  back + part.front > 0.0
 }
 
 fn Painting.is_walled_in(self, solid: Solid, dot: Dot, slack: F64) -> Bool {

@@ -19,11 +19,7 @@ pub fn eye_at(wall: Wall, point: Point, height: Millimeters) -> Eye? {
 }
 
 // A building, as it stands in relation to one wall.
-pub type Block {
-  pub readonly corners: List<Place>,
-  pub readonly roof: Millimeters,
-  is_screen: Bool,
-}
+pub type Block { pub readonly corners: List<Place>, pub readonly roof: Millimeters }
 
 pub fn Block.new(wall: Wall, building: Building) -> Block {
   claim never panics
@@ -31,28 +27,43 @@ pub fn Block.new(wall: Wall, building: Building) -> Block {
     any corner in building.outline { walls.is_in_front(wall, corner) }
   }
 
-  corners = footprint(wall, building.outline)
-  Block { corners, roof: building.height, is_screen: is_screen(corners) }
+  Block { corners: footprint(wall, building.outline), roof: building.height }
 }
 
 pub fn footprint(wall: Wall, outline: Outline) -> List<Place> {
   outline.map(corner => wall.place(corner))
 }
 
-// Whether this is something thin, such as a hoarding, that stands right in front of the wall. The
-// tolerance would swallow it whole.
-fn is_screen(corners: [Place]) -> Bool {
-  outs = corners.map(corner => corner.out)
-  front = outs.max() else return false
-  front <= tolerance and outs.all(out => out > -front)
+// Whether the block's part within the tolerance may be the painted wall, or a wall in line with it.
+fn Block.may_be_wall(self, column: Column) -> Bool {
+  claim never panics
+
+  if cross_section(@corners, column.along) is some(inside) and inside.far > tolerance {
+    return false
+  }
+
+  encloses_wall(@corners, column) or not (@stands_in_front() or @is_screen_at(column.along))
 }
 
-// What's this close to the wall is taken for the wall itself, and blocks no view of the column.
-fn Block.margin(self, column: Column) -> Offset {
-  claim never panics
-  claim 0 <= result <= tolerance
+// Whether it's mostly in front of the wall's line, and less than the tolerance behind it.
+fn Block.stands_in_front(self) -> Bool {
+  outs = @corners.map(corner => corner.out)
+  front = outs.max() else return false
+  outs.all(out => out > -min(front, tolerance))
+}
 
-  if @is_screen and not encloses_wall(@corners, column) { 0 } else { tolerance }
+// A corner of 45 degrees or more that pokes through the wall overhangs it by less than this.
+const shortest_screen = 2 * tolerance
+
+// Whether this part of it runs along the front of the wall, as a hoarding does.
+fn Block.is_screen_at(self, along: Offset) -> Bool {
+  @overhangs(along) and (@overhangs(along - shortest_screen) or @overhangs(along + shortest_screen))
+}
+
+fn Block.overhangs(self, along: Int) -> Bool {
+  Offset.of(along) is some(at)
+    and cross_section(@corners, at) is some(inside)
+    and not inside.is_mostly_behind()
 }
 
 // Whether the straight line from the eye to the sample passes through the block.
@@ -90,8 +101,21 @@ pub fn Block.is_in_line(self, eye: Eye, column: Column) -> Bool {
   @stretch_in_line(eye, column) is not none
 }
 
+// The part of the way from the eye to the column that the block takes up.
 fn Block.stretch_in_line(self, eye: Eye, column: Column) -> Stretch? {
-  stretch_inside(@corners, eye.place, column.along, @margin(column))
+  along = column.along
+  var inside = stretch_inside(@corners, eye.place, along, 0)
+
+  // A gap that's within the tolerance may not be there at all, so nobody sees along it.
+  if stretch_inside(@corners, Place { along, out: tolerance }, along, 0) is not none {
+    inside = Stretch { near: 0, far: inside?.far else 0 }
+  }
+
+  if inside is some(found) and found.near <= tolerance and @may_be_wall(column) {
+    return stretch_inside(@corners, eye.place, along, tolerance)
+  }
+
+  inside
 }
 
 // A painting is walled in if a building stands this close in front of it.
@@ -109,7 +133,7 @@ pub fn encloses_wall(corners: [Place], column: Column) -> Bool {
   claim never panics
 
   inside = cross_section(corners, column.along) else return false
-  inside.near + min(inside.far, tolerance) <= 0
+  inside.is_mostly_behind()
     or (column.wall_middle is some(middle) and inside.near <= middle <= inside.far)
 }
 
@@ -136,6 +160,9 @@ fn passes_below(eye: Eye, sample: Sample, out: Offset, roof: Millimeters) -> Boo
 
 // Two distances out from the wall.
 data Stretch { near: Offset, far: Offset }
+
+// This only looks as far as the tolerance.
+fn Stretch.is_mostly_behind(self) -> Bool { @near + min(@far, tolerance) <= 0 }
 
 // Where the edge that ends at this corner crosses the line.
 spec fn edge_crossing(corners: [Place], at: Int, start: Place, along: Offset) -> Offset? {

@@ -73,5 +73,5 @@ test "a viewing spot has to be clearly in front of the wall" {
 }
 
 test "the arithmetic has room for the whole map" (corners: List<Place>, eye: Eye, sample: Sample) {
-  _ = Block { corners, roof: 100_000_000_000, is_screen: each(false, true) }.hides(eye, sample)
+  _ = Block { corners, roof: 100_000_000_000 }.hides(eye, sample)
 }

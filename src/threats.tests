@@ -137,6 +137,13 @@ test "what an extension covers is gone from a view along the pavement too" {
   expect outcome([host(), extension], [kiosk], mural) == "a hidden; 400 of 400"
 }
 
+test "nobody sees along a gap that's only the surveys' disagreement" {
+  face = each(0.003, 0.3)
+  mural = Mural { ..heron(), spots: [spot("Pavement", 45, 1)] }
+  extension = project("a", [:build(box((0, 1), (face, 1), 9))])
+  expect outcome([box((0, 10), (-12, face), 9)], [extension], mural) == "a covered; 80 of 800"
+}
+
 type Gap = Int where 0 <= it <= 900    // In millimeters.
 type Bend = Int where -20 <= it <= 20  // In meters.
 

@@ -5,9 +5,17 @@ part of sight
 pub proof fn fenced_off_hides_nothing(fence: Fence, block: Block, eye: Eye, sample: Sample) {
   require fence.keeps_out(block.corners)
   require fence.keeps_in(eye.place.along, eye.place.out), fence.keeps_in(sample.along, 0)
+  require fence.keeps_in(sample.along, tolerance)
   claim not block.hides(eye, sample)
 
-  fenced_off_is_missed(fence, block.corners, eye.place, sample.along, block.margin(sample.column()))
+  fenced_off_is_missed(fence, block.corners, eye.place, sample.along, 0)
+  fenced_off_is_missed(
+    fence,
+    block.corners,
+    Place { along: sample.along, out: tolerance },
+    sample.along,
+    0,
+  )
 }
 
 pub proof fn fenced_off_walls_in_nothing(fence: Fence, block: Block, sample: Sample) {
