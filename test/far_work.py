@@ -54,6 +54,10 @@ def demolish(x, y):
     return {"kind": "demolish", "outline": shelter(x, y)}
 
 
+def resurface(x, y):
+    return {"kind": "resurface", "start": [x, y], "end": [x + 4, y], "bottom": 0, "top": 3}
+
+
 def build(x, y):
     return {"kind": "build", "outline": shelter(x, y), "height": 3}
 
@@ -63,3 +67,26 @@ street = range(0, 50_000, 100)
 murals = [mural(x, 20, 10, [x + 10, -20]) for x in street]
 renewal = [work(x + 8, -10) for x in street for work in (demolish, build)]
 assert run(murals, [renewal]) == "Murals threatened: 500 of 500."
+
+
+def seconds(murals, plans):
+    """The processor time of a run that finds nothing."""
+    began = os.times().children_user
+    assert run(murals, plans) == f"Murals threatened: 0 of {len(murals)}."
+    return os.times().children_user - began
+
+
+# Work that's off a painting and its views costs little beside the painting itself, whatever its kind, on
+# whichever side it lies and however it comes to be looked at.
+murals = [mural(x, 100, 40, [x + 50, -20]) for x in range(10)]
+nearby = build(50, 3)
+alone = seconds(murals, [[nearby]])
+for work in (demolish, resurface, build):
+    for x, y in [(-500, 0), (500, 0), (50, 500), (50, -500)]:
+        taken = seconds(murals, [[nearby] + [work(x, y)] * 1000])
+        assert taken < 5 * alone + 0.5, f"{work.__name__} at {x}, {y} took {taken:.1f} s, against {alone:.1f} s"
+
+    # The search's box around a long view takes in much that's nowhere near it.
+    seen_from_afar = [mural(x, 100, 40, [2000, -2000]) for x in range(10)]
+    taken = seconds(seen_from_afar, [[work(1500, -100)]] * 300)
+    assert taken < 5 * alone + 0.5, f"{work.__name__} beside a long view took {taken:.1f} s, against {alone:.1f} s"
