@@ -53,6 +53,56 @@ pub fn Change.is_in_line(self, eye: Eye, column: Column) -> Bool {
   if self is :building(block) { block.is_in_line(eye, column) } else { true }
 }
 
+// Whether the change could take any of the painting from this eye.
+pub fn Change.may_take(self, wall: Wall, eye: Eye) -> Bool {
+  claim every sample: Sample {
+    if not result and 0 <= sample.along <= wall.length { not @takes(eye, sample) }
+  }
+
+  not if self is :building(_) { @is_clear_of(wall, eye.place) } else { @is_clear_of(wall) }
+}
+
+// A quicker test still, for the whole painting. It's true if a straight line on the ground has the
+// change on one side, and the painting and the way to `viewer` on the other.
+pub fn Change.is_clear_of(self, wall: Wall, viewer: Place = Place { along: 0, out: 0 }) -> Bool {
+  claim if result { @spares(wall, viewer) }
+
+  // It tries the four sides of a box, and the two edges of the view.
+  @is_beyond(wall, viewer, 0, -1)
+    or @is_beyond(wall, viewer, 0, 1)
+    or @is_beyond(wall, viewer, -1, 0)
+    or @is_beyond(wall, viewer, 1, 0)
+    or @is_beyond(wall, viewer, -viewer.out, viewer.along)
+    or @is_beyond(wall, viewer, viewer.out, wall.length - viewer.along)
+}
+
+// Whether all of the change is further in this direction than the viewer, and than the ground
+// within a meter of the painting.
+fn Change.is_beyond(self, wall: Wall, viewer: Place, per_along: Int, per_out: Int) -> Bool {
+  claim if result { @spares(wall, viewer) }
+
+  limit = max(
+    max(i128(per_along) * wall.length, 0) + i128(per_out).abs() * sight.walled_in_gap,
+    measure(viewer, per_along, per_out),
+  )
+  is_beyond = match self {
+    :demolition(corners) => corners.all(corner => measure(corner, per_along, per_out) > limit)
+    :resurfacing(surface) =>
+      [surface.left, surface.right].all(end => measure(end, per_along, per_out) > limit)
+    :building(block) => block.corners.all(corner => measure(corner, per_along, per_out) > limit)
+  }
+
+  if is_beyond {
+    proof fenced_off_spares(Fence { per_along, per_out, limit }, self, wall, viewer)
+  }
+
+  is_beyond
+}
+
+fn measure(place: Place, per_along: Int, per_out: Int) -> i128 {
+  i128(per_along) * place.along + i128(per_out) * place.out
+}
+
 pub fn Surface.has(self, sample: Sample) -> Bool {
   claim never panics
 

@@ -40,6 +40,6 @@ pub fn project(permit: Str, works: [Work], day: Int = 1) -> Project {
   work_starts = time.Date.of(2027, 6, day) else panic("June has 30 days")
   Project {
     title: "Work",
-    revision: Revision { permit, number: 1, status: :active, work_starts, works },
+    revision: Frozen.of(Revision { permit, number: 1, status: :active, work_starts, works }),
   }
 }

@@ -34,8 +34,9 @@ pub type Work =
 // A part of a wall's surface. Its ends may come in either order.
 pub data Face { start: Point, end: Point, bottom: Millimeters, top: Millimeters }
 
-// An open application, with the one revision of it that counts.
-pub data Project { title: Text, revision: Revision }
+// An open application, with the one revision of it that counts. Every mural that it threatens
+// shares that revision, which may have thousands of works.
+pub data Project { title: Text, revision: Frozen<Revision> }
 
 spec fn is_latest_active(revision: Revision, revisions: [Revision]) -> Bool {
   revision.status is :active and every other in revisions {
@@ -53,7 +54,7 @@ spec fn has_active(permit: Text, revisions: [Revision]) -> Bool {
 pub fn projects(applications: [Application], revisions: [Revision]) -> List<Project> {
   // Only a permit's latest active revision counts, and only while the application is open.
   claim every project in result {
-    revisions.has(project.revision) and is_latest_active(project.revision, revisions)
+    revisions.has(project.revision.value) and is_latest_active(project.revision.value, revisions)
   }
 
   claim every project in result {
@@ -86,7 +87,7 @@ pub fn projects(applications: [Application], revisions: [Revision]) -> List<Proj
   var found = List<Project>()
   for application in applications {
     if application.status.is_open and latest.get(application.id) is some(at) {
-      found.push(Project { title: application.title, revision: revisions[at] })
+      found.push(Project { title: application.title, revision: Frozen.of(revisions[at]) })
     }
   }
 

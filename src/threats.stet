@@ -135,7 +135,8 @@ fn Scene.view_after(self, at: Size, planned: [Change]) -> View {
       and any change in planned { change.takes(eye, sample) }
   })
 
-  @sights[at].view_after(planned)
+  seen = @sights[at]
+  seen.view_after(planned.filter(change => change.may_take(@mural.wall, seen.eye)))
 }
 
 fn all_changes(wall: Wall, projects: [Project]) -> List<Change> {
@@ -182,7 +183,7 @@ fn Scene.is_demolished_by(self, work: Work) -> Bool {
   claim result == rules.demolishes(@mural.wall, @buildings, work)
 
   change = Change(@mural.wall, work)
-  @samples.any(sample => change.demolishes(sample))
+  not change.is_clear_of(@mural.wall) and @samples.any(sample => change.demolishes(sample))
 }
 
 fn Scene.is_covered_by(self, work: Work) -> Bool {
@@ -196,7 +197,7 @@ fn Scene.is_covered_by(self, work: Work) -> Bool {
       == rules.is_walled_in(@mural.wall, @buildings, sample)
   }
 
-  @samples.any(sample => change.covers(sample, @standing))
+  not change.is_clear_of(@mural.wall) and @samples.any(sample => change.covers(sample, @standing))
 }
 
 fn Scene.is_hidden_by(self, work: Work) -> Bool {
@@ -213,7 +214,8 @@ fn Scene.is_hidden_by(self, work: Work) -> Bool {
     )
   }
 
-  change is :building(_) and @sights.any(seen => seen.is_harmed_by(change))
+  change is :building(_)
+    and @sights.any(seen => change.may_take(@mural.wall, seen.eye) and seen.is_harmed_by(change))
 }
 
 proof fn any_after_filter(samples: [Sample], keep: fn(Sample) -> Bool, test: fn(Sample) -> Bool) {

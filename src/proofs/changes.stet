@@ -17,6 +17,36 @@ pub spec fn Change.spares_wall(self, sample: Sample) -> Bool {
   }
 }
 
+// The change does nothing to any point of the painting, or to a view of one from `viewer`.
+pub spec fn Change.spares(self, wall: Wall, viewer: Place) -> Bool {
+  every sample: Sample {
+    if 0 <= sample.along <= wall.length {
+      @spares_wall(sample) and every eye: Eye { eye.place != viewer or not @takes(eye, sample) }
+    }
+  }
+}
+
+proof fn fenced_off_spares(fence: Fence, change: Change, wall: Wall, viewer: Place) {
+  require change.is_kept_out(fence), fence.keeps_in(viewer.along, viewer.out)
+  require fence.surrounds(0), fence.surrounds(wall.length)
+  claim change.spares(wall, viewer)
+
+  prove every sample: Sample {
+    if 0 <= sample.along <= wall.length {
+      change.spares_wall(sample)
+        and every eye: Eye { eye.place != viewer or not change.takes(eye, sample) }
+    }
+  } by {
+    prove fence.surrounds(sample.along)
+    fenced_off_spares_wall(fence, change, sample)
+    prove every eye: Eye {
+      if eye.place == viewer { not change.takes(eye, sample) }
+    } by {
+      fenced_off_takes_nothing(fence, change, eye, sample)
+    }
+  }
+}
+
 pub proof fn fenced_off_spares_wall(fence: Fence, change: Change, sample: Sample) {
   require change.is_kept_out(fence), fence.surrounds(sample.along)
   claim change.spares_wall(sample)
