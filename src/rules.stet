@@ -164,8 +164,20 @@ pub proof fn no_threat_is_missed(found: Assessment, buildings: [Building], proje
     every seen in found.views { seen.view.lost == 0 }
   }
 
+  filter_keeps(projects, project => worst_harm(found.mural, buildings, project) is not none)
   prove every project in projects {
     if worst_harm(found.mural, buildings, project) is not none { is_named(project, found) }
+  }
+
+  prove every spot in found.mural.spots {
+    if found.threats.is_empty() { points_lost(wall, buildings, projects, spot.eye) == 0 }
+  } by {
+    prove every sample in samples(wall, buildings) {
+      every project in projects {
+        not (is_in_sight(wall, buildings, spot.eye, sample)
+          and takes(wall, project, spot.eye, sample))
+      }
+    }
   }
 }
 
@@ -180,6 +192,7 @@ pub proof fn no_false_alarm(found: Assessment, buildings: [Building], projects: 
     }
   }
 
+  filter_keeps(projects, project => worst_harm(found.mural, buildings, project) is not none)
   spec wall = found.mural.wall
   prove every project in projects {
     every work in project.revision.works {
@@ -210,5 +223,19 @@ proof fn harm_is_counted(
   require projects.has(project), project.revision.works.has(work)
   claim if harms_view(wall, buildings, work, eye) {
     points_lost(wall, buildings, projects, eye) > 0
+  }
+}
+
+// The prover's own version of this doesn't go through for a type that holds a Frozen.
+proof fn filter_keeps(projects: [Project], keep: fn(Project) -> Bool) {
+  claim every project in projects.filter(keep) { projects.has(project) }
+  claim every project in projects { projects.filter(keep).has(project) or not keep(project) }
+  decreases projects.size
+
+  if projects.last() is some(last) {
+    spec rest = projects[..projects.size - 1]
+    filter_keeps(rest, keep)
+    filter_join(rest, [last], keep)
+    prove projects == rest + [last]
   }
 }

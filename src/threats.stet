@@ -58,7 +58,9 @@ pub fn assess(mural: Mural, buildings: [Building], projects: [Project]) -> Asses
   scene = Scene(mural, buildings)
   planned = all_changes(mural.wall, projects)
   spot_views = List.filled_by(mural.spots.size, at => {
-    SpotView { spot: mural.spots[at].name, view: scene.view_after(at, planned) }
+    view = scene.view_after(at, planned)
+    prove view.lost == rules.points_lost(mural.wall, buildings, projects, mural.spots[at].eye)
+    SpotView { spot: mural.spots[at].name, view }
   })
 
   threats = scene.threats(projects)
