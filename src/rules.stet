@@ -235,7 +235,5 @@ proof fn filter_keeps(projects: [Project], keep: fn(Project) -> Bool) {
   if projects.last() is some(last) {
     spec rest = projects[..projects.size - 1]
     filter_keeps(rest, keep)
-    filter_join(rest, [last], keep)
-    prove projects == rest + [last]
   }
 }

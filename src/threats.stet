@@ -72,11 +72,6 @@ fn Scene.new(mural: Mural, buildings: [Building]) -> Scene {
 
   standing = buildings.map(building => Block(mural.wall, building))
   samples = with_wall_middles(mural.wall.samples(), standing)
-  prove every along: Offset {
-    rearmost_middle(standing, along) == rules.wall_middle(mural.wall, buildings, along)
-  }
-
-  prove samples == rules.samples(mural.wall, buildings)
   sights = mural.spots.map(spot => Sight(spot.eye, samples, standing))
   prove every at, spot in mural.spots {
     sights[at].samples
@@ -194,9 +189,6 @@ fn Scene.is_covered_by(self, work: Work) -> Bool {
   change = Change(@mural.wall, work)
   prove every sample in @samples {
     change.covers(sample, @standing) == rules.covers_point(@mural.wall, @buildings, work, sample)
-  } by {
-    prove @standing.any(block => block.walls_in(sample))
-      == rules.is_walled_in(@mural.wall, @buildings, sample)
   }
 
   not change.is_clear_of(@mural.wall) and @samples.any(sample => change.covers(sample, @standing))

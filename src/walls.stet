@@ -140,7 +140,6 @@ fn cell_centers(start: Int, end: Int) -> List<Int> {
     }
   } by {
     spec cell = min((at - start) * cells / (end - start), cells - 1)
-    prove cell * (end - start) <= (at - start) * cells <= (cell + 1) * (end - start)
     prove (centers[cell] - at).abs() <= 125
   }
 

@@ -37,6 +37,7 @@ proof fn fenced_off_spares(fence: Fence, change: Change, wall: Wall, viewer: Pla
         and every eye: Eye { eye.place != viewer or not change.takes(eye, sample) }
     }
   } by {
+    // The fence is straight, so it surrounds every column between the painting's two ends.
     prove fence.surrounds(sample.along)
     fenced_off_spares_wall(fence, change, sample)
     prove every eye: Eye {
@@ -56,6 +57,8 @@ pub proof fn fenced_off_spares_wall(fence: Fence, change: Change, sample: Sample
     :resurfacing(surface) => fenced_off_resurfaces_nothing(fence, surface, sample)
     :building(block) => {
       sight.fenced_off_walls_in_nothing(fence, block, sample)
+
+      // Nor can it be the painted wall, if it's standing today.
       sight.fenced_off_carries_nothing(fence, block, sample.along)
     }
   }
@@ -81,9 +84,10 @@ proof fn fenced_off_resurfaces_nothing(fence: Fence, surface: Surface, sample: S
     spec (left, right) = (surface.left, surface.right)
     spec run = right.along - left.along
     spec scaled_out = left.out * run + (right.out - left.out) * (sample.along - left.along)
-    prove -1_000 * run <= scaled_out <= 1_000 * run
     mul_monotonic(fence.limit + 1, fence.measure(left.along, left.out), right.along - sample.along)
     mul_monotonic(fence.limit + 1, fence.measure(right.along, right.out), sample.along - left.along)
+
+    // The point of the face that's in front of the sample is outside the fence.
     prove fence.per_along * sample.along * run + fence.per_out * scaled_out > fence.limit * run
 
     // But that point of the face is within a meter of the wall, and so inside the fence.

@@ -155,6 +155,4 @@ proof fn beyond_an_end(
   require weight > 0, (out - 1) * weight < blend <= out * weight
   require slope * blend > room * weight, slope * start <= room, slope * end <= room
   claim if slope > 0 { out > start } else { out <= end }
-
-  mul_monotonic(slope * end, room, weight)
 }

@@ -322,9 +322,5 @@ proof fn picks_keep_order(items: [Size], projects: [Project], is_wanted: fn(Proj
       == rest.map(item => projects[..last][item]) + [projects[last]]
     prove projects == projects[..last] + [projects[last]] + projects[last + 1..]
     filter_none(projects[last + 1..], is_wanted)
-    filter_join(projects[..last], [projects[last]], is_wanted)
-    filter_join(rest.map(item => projects[..last][item]), [projects[last]], is_wanted)
-  } else {
-    filter_none(projects, is_wanted)
   }
 }
