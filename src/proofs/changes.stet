@@ -91,6 +91,7 @@ proof fn fenced_off_resurfaces_nothing(fence: Fence, surface: Surface, sample: S
     prove fence.per_along * sample.along * run + fence.per_out * scaled_out > fence.limit * run
 
     // But that point of the face is within a meter of the wall, and so inside the fence.
+    prove -1_000 * run <= scaled_out <= 1_000 * run
     if fence.per_out >= 0 {
       mul_monotonic(fence.measure(sample.along, 1_000), fence.limit, run)
       mul_monotonic(scaled_out, 1_000 * run, fence.per_out)
