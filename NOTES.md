@@ -5,7 +5,11 @@
 - **Is work on a wall that nobody can see a threat?** We say yes, since the paint is gone either way. The mural is listed, but its hidden points add nothing to any view's loss.
 - **What is "the share of a view" a share of?** We take the points that can be seen from that spot today, and not the whole painting.
 - **Does a permit count before it's approved?** We say yes, since that's when the mural program can still object.
-- **How closely do the two servers' positions agree?** We allow half a meter between a painting and the outline of its own building.
+- **How closely do the two servers' positions agree?** We allow half a meter between a painting and the outline of its own building. That has two costs. Resurfacing the back of a thin wall is reported as covering its front. And if a narrow wing is part of the painted building's own outline, a view that only clips it within that half meter isn't blocked, so a small mural beside it can be missed.
+- **Does /buildings list freestanding walls?** We assume so. If a thin painted wall is missing from it, clearing the lot in front along with that wall isn't reported, and a hoarding that stands there is taken for the wall.
+- **Should a mural with no viewing spots be refused, or get a warning?** It gets neither. It can be demolished or covered, but never hidden, even by a tower two meters away.
+- **Can a spot be on a building's outline, as at a window or a door?** We take it to be inside, so it sees nothing and gets a warning. A new building that blocks its real view isn't reported.
+- **Is it a threat to replace a building that hides a mural today?** We say no, as SPEC.md's rule on hidden points implies, even if the new one is larger.
 
 ## Rules that must always hold
 1. Only a permit's latest active revision counts.
@@ -33,4 +37,4 @@
 - If a spot sees none of its mural today, a warning goes to standard error, since the register may have put one of them inside a building.
 - One bad record stops the run. That includes a repeated id or revision number, an unknown status or kind, a revision with no application, and a spot that isn't over half a meter in front of its mural.
 - Positions and heights are rounded to millimeters, and have to be within 100,000 km of zero. A mural's ends can't be over 1,000 km apart, east or north.
-- A call gets 30 seconds, and up to four tries. A list whose `version` or `total` changes while it's being read gets three tries, a second apart.
+- A call gets 30 seconds, and up to four tries. If the server asks for a wait between them, that can take minutes. A list whose `version` or `total` changes while it's being read gets three tries, a second apart.

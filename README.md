@@ -40,7 +40,7 @@ Each list is read by `GET`, a page at a time. A page may have up to 16 MiB, and 
 | MURALS_URL | /murals | `id`, `title`, `left`, `right`, `bottom`, `top`, and `spots`, each with `name`, `position` and `eye_height` |
 | PERMITS_URL | /applications | `id`, `title`, and `status`: pending, approved, denied, withdrawn, expired or completed |
 | PERMITS_URL | /revisions | `permit` (an application's id), `number`, `work_starts` (as 2027-03-15), `works`, and `status`: active, draft, superseded, rejected or withdrawn |
-| PERMITS_URL | /buildings | `id`, `outline` and `height`, for what stands today |
+| PERMITS_URL | /buildings | `id`, `outline` and `height`, for what stands today, including freestanding walls |
 
 | A work's `kind` | It has |
 |-|-|
@@ -66,10 +66,10 @@ Proved:
 - If reading fails, nothing goes to standard output and the exit code is 1. If a survey exits with 0, what it printed is the report on the lists that it read.
 
 Those proofs stop in three places, and what lies beyond is only tested:
-- **What one building or work does to one point.** The rules ask the program's own code whether a point is hidden, covered or demolished, and only the facts above are proved of that. It's compared with a separate model on random towns, which have concave outlines, hoardings, every kind of work, and two murals with up to three spots each.
+- **What one building or work does to one point.** The rules ask the program's own code whether a point is hidden, covered or demolished, and whether a building is the painted wall itself. Only the facts above are proved of that. It's compared with a separate model on random towns, which have concave outlines, hoardings, every kind of work, and two murals with up to three spots each. That model follows the same rules, so other tests draw thin walls, screens and extensions, with surveying errors, and check what would really be lost.
 - **Before the records are in hand.** That's asking for the right pages, retrying, starting again when a list changes, accepting a good list, refusing a repeated id, and turning each record's JSON into millimeters. The program also has to take a server's word for `version` and `total`.
 - **Wording.** That's turning the list of murals, with their threats and views, into the report's lines, and the warnings.
 
-Speed is tested too. A made-up city of 250,000 buildings, 25,000 permits and 2,500 threatened murals takes about 15 seconds.
+Speed is tested too. A made-up city of 250,000 buildings, 25,000 permits and 2,500 threatened murals takes about 12 seconds. Work that's far from a mural adds little, even in a permit that also has work beside it.
 
 Two things are checked at run time, as records are read: the ranges of numbers, and that each spot's eye is measured from its own mural's wall.
