@@ -24,9 +24,9 @@ pub fn box(along: (F64, F64), out: (F64, F64), height: F64) -> Building {
   Building { outline: rectangle(along, out), height: mm(height) }
 }
 
-pub fn spot(name: Str, along: F64, out: F64) -> Spot {
+pub fn spot(name: Str, along: F64, out: F64, eye_height: F64 = 2.0) -> Spot {
   point = at(along, out)
-  eye = sight.eye_at(south_wall(), point, 2_000) else panic("a test's spots are in front")
+  eye = sight.eye_at(south_wall(), point, mm(eye_height)) else panic("a test's spots are in front")
   Spot { name, point, eye }
 }
 
@@ -35,9 +35,9 @@ pub fn heron() -> Mural {
   Mural { id: "M1", title: "Heron", wall: south_wall(), spots: [spot("Square", 5, 20)] }
 }
 
-// A project that starts on this day of June 2027.
-pub fn project(permit: Str, works: [Work], day: Int = 1) -> Project {
-  work_starts = time.Date.of(2027, 6, day) else panic("June has 30 days")
+// A project that starts on this day of 2027.
+pub fn project(permit: Str, works: [Work], day: Int = 1, month: Int = 6) -> Project {
+  work_starts = time.Date.of(2027, month, day) else panic("a test's dates exist")
   Project {
     title: "Work",
     revision: Frozen.of(Revision { permit, number: 1, status: :active, work_starts, works }),

@@ -1,10 +1,15 @@
-// These tests run the real main against fakes of both servers, which send the demo's records two at
-// a time.
+// These tests run the real main against fakes of both servers, which send their records two at a
+// time. Those are the demo's, unless a test gives them a town of its own.
 import json
 import server/scenarios {
   Behavior, CommandResult, FakeResponse, PeerRequest, Peers, peer_address, run_command, set_peer,
   set_peer_behavior,
 }
+import ./fixtures { at, box, heron, project, spot }
+import ./map { Building }
+import ./permits { Face, Project, Work }
+import ./records
+import ./threats { Mural, Spot }
 
 with scenarios
 
@@ -20,6 +25,8 @@ shared type City {
   permit_calls: Int = 0,
   // This replaces the first text with the second in the mural register.
   register_edit: (Text, Text)? = none,
+  // These are sent in place of the demo's lists.
+  lists: Map<Text, Text> = Map(),
 }
 
 City is Peers {
@@ -29,7 +36,8 @@ City is Peers {
     if list is "applications" | "revisions" { @permit_calls += 1 }
 
     has_changed = @permit_calls > @changes_after
-    records: Text = match list {
+    whole: Text = match list {
+      _ if @lists.get(list) is some(own) => own
       "murals" => if @register_edit is some((from, to)) { murals.replace(from, to) } else { murals }
       "buildings" => buildings
       "applications" if has_changed => applications
@@ -42,19 +50,20 @@ City is Peers {
     }
 
     start = (request.query.get("cursor") else "0").to_int() else return FakeResponse { status: 400 }
-    FakeResponse { body: page_of(records, start) }
+    FakeResponse { body: page_of(whole, start) }
   }
 }
 
 fn City.change_after(edit self, calls: Int) { @changes_after = @permit_calls + calls }
 fn City.edit_register(edit self, from: Str, to: Str) { @register_edit = (from, to) }
+fn City.set_list(edit self, name: Str, list: Str) { @lists[name] = list }
 
 with Peers = City {}
 
 data Page is json.Json { version: Text, total: Int, items: List<json.RawJson>, next: Text? }
 
-fn page_of(records: Str, start: Int) -> Text {
-  whole = json.try_decode<Page>(records) else panic("the demo's lists are JSON")
+fn page_of(list: Str, start: Int) -> Text {
+  whole = json.try_decode<Page>(list) else panic("the lists are JSON")
   end = min(start + 2, whole.total)
   next: Text? = if end < whole.total { "{end}" } else { none }
   json.encode(Page { ..whole, items: copy whole.items[start..end], next })
@@ -143,5 +152,72 @@ test "it needs both addresses, and takes no arguments" {
       == CommandResult { exit_code: 2, stderr: "murals: PERMITS_URL isn't set\n" }
     expect run_command("extra").exit_code == 2
     expect run_command("--help").stdout.contains("PERMITS_URL")
+  })
+}
+
+// ## Small towns, with one mural
+
+fn street() -> Spot { spot("Street", 5, 20, eye_height: 1.6) }
+fn host() -> Building { box((0, 10), (-12, 0), 8) }
+
+fn seen_from(spots: [Spot]) -> Mural { Mural { ..heron(), id: "M", spots } }
+
+fn permit(work: Work) -> Project { project("P0", [work], month: 5) }
+
+fn run_town(
+  projects: [Project],
+  standing: [Building] = [host()],
+  mural: Mural = seen_from([street()]),
+) -> CommandResult {
+  Peers.set_list("murals", records.murals([mural]))
+  Peers.set_list("buildings", records.buildings(standing))
+  Peers.set_list("applications", records.applications(projects))
+  Peers.set_list("revisions", records.revisions(projects))
+  run_command("")
+}
+
+const unlisted: Str = "Murals threatened: 0 of 1.\n"
+
+// The report, if P0 is the one threat.
+fn listed(verb: Str, views: [Str]) -> Text {
+  "2027-05-01  Heron (M)\n  Permit P0, revision 1, {verb} it from 2027-05-01: Work\n"
+    + views.map(view => "  View from {view}\n").join("")
+    + "\nMurals threatened: 1 of 1.\n"
+}
+
+fn warned(warnings: [Str]) -> Text {
+  warnings.map(warning => "murals: warning: {warning}\n").join("")
+}
+
+// The host, enlarged to the right and with a wing there. Its painted face is `out` from the mural.
+fn winged(out: F64 = 0.0) -> Building {
+  corners = [(0, -12), (0, 0), (11, 0), (11, 3), (14, 3), (14, 0), (20, 0), (20, -12)]
+  Building { outline: corners.map(corner => at(F64(corner.0), F64(corner.1) + out)), height: 8_000 }
+}
+
+fn with_pavement(along: F64) -> Mural {
+  seen_from([street(), spot("Pavement", along, 2, eye_height: 1.6)])
+}
+
+test "a new wing in the painted building's outline hides the mural from that side" {
+  with_city(() => {
+    views: [Str] = ["Street: 0% lost (0 of 800 points)", "Pavement: 100% lost (800 of 800 points)"]
+    expect run_town([permit(:build(winged()))], mural: with_pavement(60))
+      == CommandResult { stdout: listed("hides", views) }
+    expect run_town([permit(:build(winged(out: 0.3)))], mural: with_pavement(-50))
+      == CommandResult { stdout: unlisted }
+  })
+}
+
+test "what a standing wing hides is no new loss" {
+  with_city(() => {
+    cladding = permit(:resurface(Face { start: at(0, 0), end: at(10, 0), bottom: 0, top: 8_000 }))
+    expect run_town([cladding], [winged()], with_pavement(60)) == CommandResult {
+      stdout: listed("covers", [
+        "Street: 100% lost (800 of 800 points)",
+        "Pavement: already hidden",
+      ]),
+      stderr: warned(["mural M can't be seen from Pavement today"]),
+    }
   })
 }
