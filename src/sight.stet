@@ -164,10 +164,16 @@ data Stretch { near: Offset, far: Offset }
 // This only looks as far as the tolerance.
 fn Stretch.is_mostly_behind(self) -> Bool { @near + min(@far, tolerance) <= 0 }
 
+spec fn corner_before(corners: [Place], at: Int) -> Place {
+  require 0 <= at < corners.size
+
+  corners[if at == 0 { corners.size - 1 } else { at - 1 }]
+}
+
 // Where the edge that ends at this corner crosses the line.
 spec fn edge_crossing(corners: [Place], at: Int, start: Place, along: Offset) -> Offset? {
   if not 0 <= at < corners.size { return none }
-  crossing(corners[if at == 0 { corners.size - 1 } else { at - 1 }], corners[at], start, along)
+  crossing(corner_before(corners, at), corners[at], start, along)
 }
 
 spec fn crosses_only(

@@ -1,5 +1,5 @@
 import ./fixtures { at, box, heron, mm, project, rectangle, spot }
-import ./map { Point }
+import ./map { Outline, Point }
 import ./permits { Face, Work }
 
 // Sums up an assessment, as in "a hidden; 400 of 800".
@@ -180,6 +180,74 @@ test "an extension takes just the points behind it, from every spot on its open 
   expect outcome([painted], [project("a", [:build(extension)])], mural)
     == "a covered; {80 * width} of 800"
   expect outcome([painted, extension], [], mural) == "0 of {800 - 80 * width}"
+}
+
+// In millimeters.
+type Span = Int where 1 <= it <= 9_000
+type Lean = Int where -2_000 <= it <= 2_000
+
+// A wing that's beside the painting, in the three ways that it could be filed: alone, in the
+// painted building's outline, and in a neighbor's. The facade is `face` out from the painting.
+fn filings(wing: [Point], face: F64, height: F64) -> List<Building> {
+  outlines: [Outline] = [
+    copy wing,
+    [at(0, -12), at(0, face)] + wing + [at(40, face), at(40, -12)],
+    [at(10, -12), at(10, face)] + wing + [at(40, face), at(40, -12)],
+  ]
+  outlines.map(outline => Building { outline, height: mm(height) })
+}
+
+// Swaps the painting's left and right.
+fn mirrored(building: Building) -> Building {
+  outline = building.outline.map(corner => Point { ..corner, x: 10_000 - corner.x })
+  Building { ..building, outline }
+}
+
+test "a tall wing hides the painting from beyond it, and not from its open side, however it's filed" (
+  gap: Span,
+  width: Span,
+  depth: Span,
+  lean: Lean,
+  error: SurveyError,
+  far: Reach,
+) {
+  (foot, face) = (12.0 + F64(gap) / 1000.0, F64(error) / 1000.0)
+  (tip, across, out) = (foot + F64(lean) / 1000.0, F64(width) / 1000.0, 0.501 + F64(depth) / 1000.0)
+  wing = [at(foot, face), at(tip, out), at(tip + across, out), at(foot + across, face)]
+
+  // Both spots are closer to the wall's line than the wing's tip is.
+  aside = 30.0 * F64(far)
+  mural = Mural {
+    ..heron(),
+    spots: [5.0 + aside, 5.0 - aside].map(along => spot("", along, 0.501)),
+  }
+
+  painted = box((0, 10), (-12, face), 9)
+  for filed in filings(wing, face, height: 9) {
+    expect outcome([painted], [project("a", [:build(filed)])], mural)
+      == "a hidden; 800 of 800; 0 of 800"
+    expect outcome([painted, mirrored(filed)], [], mural) == "0 of 800; 0 of 0"
+  }
+}
+
+test "a wing of any height takes as much of a view, however it's filed" (
+  gap: Span,
+  width: Span,
+  depth: Span,
+  height: Span,
+  error: SurveyError,
+  far: Reach,
+  out: Reach,
+) {
+  (foot, face) = (10.0 + F64(gap) / 1000.0, F64(error) / 1000.0)
+  wing = rectangle((foot, foot + F64(width) / 1000.0), (face, 0.5 + F64(depth) / 1000.0))
+  mural = Mural { ..heron(), spots: [spot("Pavement", F64(30 * far), F64(out))] }
+  outcomes = filings([wing[0], wing[3], wing[2], wing[1]], face, F64(height) / 1000.0)
+    .map(filed => {
+      outcome([box((0, 10), (-12, face), 9)], [project("a", [:build(filed)])], mural)
+    })
+
+  expect outcomes[1] == outcomes[0] and outcomes[2] == outcomes[0]
 }
 
 type Corner = Int where 45 <= it <= 135   // In degrees.

@@ -1,5 +1,26 @@
-// Why a building that's fenced off from a sight line never meets it.
+// Why a wing always blocks a sight line, and a building that's fenced off from one never does.
 part of sight
+
+// A wing's side runs from its foot, which is no more than half a meter in front of the wall's line,
+// to a tip that's further out than that and than the sight line. If it's between the point and the
+// eye, and taller than both, nobody sees past it. It makes no difference what else is in its
+// outline, so the wing may be filed alone or with the painted building.
+pub proof fn wing_blocks_the_view(block: Block, at: Size, eye: Eye, sample: Sample) {
+  require at < block.corners.size, block.roof > max(eye.height, sample.height)
+
+  spec ends = (corner_before(block.corners, at), block.corners[at])
+  claim if is_wing_side(ends.0, ends.1, eye, sample) or is_wing_side(ends.1, ends.0, eye, sample) {
+    block.hides(eye, sample)
+  }
+}
+
+spec fn is_wing_side(foot: Place, tip: Place, eye: Eye, sample: Sample) -> Bool {
+  (left, right) = (min(sample.along, eye.place.along), max(sample.along, eye.place.along))
+  left < foot.along < right
+    and left < tip.along < right
+    and foot.out <= 500 < tip.out
+    and tip.out * (right - left) > eye.place.out * (tip.along - sample.along).abs()
+}
 
 // This covers a building behind the viewer, behind the wall or off to one side.
 pub proof fn fenced_off_hides_nothing(fence: Fence, block: Block, eye: Eye, sample: Sample) {
