@@ -5,7 +5,7 @@
 - **Is work on a wall that nobody can see a threat?** We say yes, since the paint is gone either way. The mural is listed, but its hidden points add nothing to any view's loss.
 - **What is "the share of a view" a share of?** We take the points that can be seen from that spot today, and not the whole painting.
 - **Does a permit count before it's approved?** We say yes, since that's when the mural program can still object.
-- **How closely do the two servers' positions agree?** We allow half a meter between a painting and the outline of its own building. That has two costs. Resurfacing the back of a thin wall is reported as covering its front. And if a narrow wing is part of the painted building's own outline, a view that only clips it within that half meter isn't blocked, so a small mural beside it can be missed.
+- **How closely do the two servers' positions agree?** We allow half a meter between a painting and the outline of its own building. So resurfacing the back of a thin wall is reported as covering its front.
 - **Does /buildings list freestanding walls?** We assume so. If a thin painted wall is missing from it, clearing the lot in front along with that wall isn't reported, and a hoarding that stands there is taken for the wall.
 - **Should a mural with no viewing spots be refused, or get a warning?** It gets neither. It can be demolished or covered, but never hidden, even by a tower two meters away.
 - **Can a spot be on a building's outline, as at a window or a door?** We take it to be inside, so it sees nothing and gets a warning. A new building that blocks its real view isn't reported.
@@ -18,6 +18,7 @@
 4. A building behind the painted wall is never blamed for blocking the view.
 5. A mural that would be demolished, covered or hidden is never left out, and the one whose work starts first comes first.
 6. I never get a report that was made from part of the records, or from a mix of old and new permits.
+7. A wing blocks a view whether it's filed alone or in the painted building's outline.
 
 ## Other rules
 - A permit's latest active revision is the active one with the highest number. A later draft, or one that's rejected or withdrawn, leaves it standing.
@@ -25,7 +26,8 @@
 - A painting is sampled at the centers of equal cells of at most 25 cm, with 20 to 1,000 of them each way. Work that touches no sample isn't seen.
 - The wall that carries a point is the rearmost standing building that ends within half a meter of it.
 - An outline *has the wall in it* if it comes within half a meter straight in front of a point or behind it, and that part of it isn't mostly in front. It also does if that part takes in the middle of a thin wall that carries the point.
-- What's within half a meter of the wall's line blocks no view if it may be the painted building, or one in line with that. It does block a view of a point if:
+- Wherever an outline, standing or planned, reaches from within half a meter of the wall's line to further in front than that, it's a *wing*. That part blocks sight lines right up to the line, even if it seems to stop short of it, since the gap may be a surveying error.
+- Whatever else is within half a meter of the wall's line blocks no view if it may be the painted building, or one in line with that. It does block a view of a point if:
   - the building reaches past that half meter straight in front of the point; or
   - it doesn't have the wall in it, and either lies mostly in front of the wall's line and less than half a meter behind it, or runs along the front of the point for a meter to one side, as a hoarding does.
 - Such a building hides what's within half a meter straight behind it from every spot, since the gap may be a surveying error.

@@ -59,6 +59,7 @@ Proved:
 - A project is named if it demolishes or covers a sample point, whether or not a spot sees the wall, or if it takes a point that a spot sees today. It's named once, for the worst of those, and no other project is named.
 - A building with no corner in front of the wall neither hides nor covers the painting. Nor does a building hide a point if a straight line on the ground separates it from both the sight line and the half meter in front of that point, as when it's behind the viewer.
 - A sight line is blocked if it crosses a side of a building below the roof, between the eye and half a meter from the wall. If the building is all in front of the wall, and isn't the wall itself, that holds right up to the paint.
+- Nobody sees past a wing's side that's between a point and the eye, is taller than both, and runs from within half a meter of the wall's line to beyond that and the sight line. That holds whatever else is in the wing's outline.
 - Every part of a painting is within 12.5 cm of a sample point each way, unless the painting is over 250 m long or high.
 - The list that the report is written from has every mural with a named project once, and no other. Each is dated by the earliest of their starts, they're in date order, and ties keep the register's order.
 - A percentage is within one point of the exact ratio of its two counts. It's 0% only if nothing is lost, and 100% only if everything is.
@@ -66,7 +67,7 @@ Proved:
 - If reading fails, nothing goes to standard output and the exit code is 1. If a survey exits with 0, what it printed is the report on the lists that it read.
 
 Those proofs stop in three places, and what lies beyond is only tested:
-- **What one building or work does to one point.** The rules ask the program's own code whether a point is hidden, covered or demolished, and whether a building is the painted wall itself. Only the facts above are proved of that. It's compared with a separate model on random towns, which have concave outlines, hoardings, every kind of work, and two murals with up to three spots each. That model follows the same rules, so other tests draw thin walls, screens and extensions, with surveying errors, and check what would really be lost.
+- **What one building or work does to one point.** The rules ask the program's own code whether a point is hidden, covered or demolished, and whether a building is the painted wall itself. Only the facts above are proved of that. It's compared with a separate model on random towns, which have concave outlines, hoardings, every kind of work, and two murals with up to three spots each. That model follows the same rules, so other tests draw thin walls, screens, extensions and wings, with surveying errors, and check what would really be lost.
 - **Before the records are in hand.** That's asking for the right pages, retrying, starting again when a list changes, accepting a good list, refusing a repeated id, and turning each record's JSON into millimeters. The program also has to take a server's word for `version` and `total`.
 - **Wording.** That's turning the list of murals, with their threats and views, into the report's lines, and the warnings.
 

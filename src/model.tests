@@ -124,12 +124,22 @@ fn Painting.wall_middle(self, standing: [Solid], x: F64, slack: F64) -> Depths {
   middle
 }
 
-// Within half a meter of the wall, a solid blocks all that's straight behind it too. But none of
-// that half meter counts for what may be the wall, or in line with it.
+// Whether the sight line's last half meter passes where the solid reaches further out than that.
+fn Painting.is_behind_wing(self, solid: Solid, eye: Vector, dot: Dot, slack: F64) -> Bool {
+  share = 0.5 / eye.y
+  x = dot.at.x + (eye.x - dot.at.x) * share
+  z = dot.at.z + (eye.z - dot.at.z) * share
+  (from, to) = (Vector { x, y: 0.501, z }, Vector { ..dot.at, y: 0.5 })
+  solid.span(@frame.to_town(from), @frame.to_town(to), slack) is not none
+}
+
+// Within half a meter of the wall, a solid blocks all that's straight behind it too. But apart from
+// its wings, none of that half meter counts for what may be the wall, or in line with it.
 fn Painting.is_blocked(self, solid: Solid, eye: Vector, dot: Dot, slack: F64) -> Bool {
   target = @frame.to_town(dot.at)
   span = solid.span(@frame.to_town(eye), target, slack)
   if span is some(inside) and eye.y * (1.0 - inside.enters) > 0.5 - slack { return true }
+  if @is_behind_wing(solid, eye, dot, slack) { return true }
 
   close_up = @frame.to_town(Vector { ..dot.at, y: 0.5 })
   if span is none and solid.span(close_up, target, slack) is none { return false }

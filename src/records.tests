@@ -29,11 +29,14 @@ pub fn murals(register: [Mural]) -> Text {
     ("right", position(mural.wall.right)),
     ("bottom", meters(mural.wall.bottom)),
     ("top", meters(mural.wall.top)),
-    ("spots", array(mural.spots.map(spot => object([
-      ("name", quoted(spot.name)),
-      ("position", position(spot.point)),
-      ("eye_height", meters(spot.eye.height)),
-    ])))),
+    (
+      "spots",
+      array(mural.spots.map(spot => object([
+        ("name", quoted(spot.name)),
+        ("position", position(spot.point)),
+        ("eye_height", meters(spot.eye.height)),
+      ]))),
+    ),
   ])))
 }
 
@@ -65,10 +68,8 @@ pub fn revisions(projects: [Project]) -> Text {
 
 fn work_record(work: Work) -> Text {
   match work {
-    :demolish(outline) => object([
-      ("kind", quoted("demolish")),
-      ("outline", array(outline.map(position))),
-    ])
+    :demolish(outline) =>
+      object([("kind", quoted("demolish")), ("outline", array(outline.map(position)))])
     :resurface(face) => object([
       ("kind", quoted("resurface")),
       ("start", position(face.start)),

@@ -103,6 +103,19 @@ pub fn Block.is_in_line(self, eye: Eye, column: Column) -> Bool {
 
 // The part of the way from the eye to the column that the block takes up.
 fn Block.stretch_in_line(self, eye: Eye, column: Column) -> Stretch? {
+  claim never panics
+  claim if result is some(inside) { 0 <= inside.near <= inside.far <= eye.place.out }
+  claim if result is not none {
+    any corner in @corners { corner.out > 0 }
+  }
+
+  claim every at in 0..@corners.size {
+    if edge_crossing(@corners, at, eye.place, column.along) is some(out)
+        and (if @may_be_wall(column) { tolerance } else { 0 }) < out <= eye.place.out {
+      result is some(inside) and inside.near <= out <= inside.far
+    }
+  }
+
   along = column.along
   var inside = stretch_inside(@corners, eye.place, along, 0)
 
@@ -112,10 +125,60 @@ fn Block.stretch_in_line(self, eye: Eye, column: Column) -> Stretch? {
   }
 
   if inside is some(found) and found.near <= tolerance and @may_be_wall(column) {
-    return stretch_inside(@corners, eye.place, along, tolerance)
+    inside = stretch_inside(@corners, eye.place, along, tolerance)
   }
 
-  inside
+  joined(inside, stretch_in_wings(@corners, eye, along))
+}
+
+// The first and last places where the sight line crosses a wing's side, within the tolerance. A
+// wing gets no allowance, whatever else is in its outline.
+fn stretch_in_wings(corners: [Place], eye: Eye, along: Offset) -> Stretch? {
+  claim never panics
+  claim if result is some(inside) { 0 <= inside.near <= inside.far <= tolerance }
+  claim if result is not none {
+    any corner in corners { corner.out > tolerance }
+  }
+
+  claim (result is none) == every at in 0..corners.size {
+    wing_crossing(corner_before(corners, at), corners[at], eye, along) is none
+  }
+
+  var crossed: Stretch? = none
+  var previous = try corners.last()
+  for at, corner in corners {
+    invariant previous == corners[if at == 0 { corners.size - 1 } else { at - 1 }]
+
+    if wing_crossing(previous, corner, eye, along) is some(out) {
+      crossed = joined(crossed, Stretch { near: out, far: out })
+    }
+
+    previous = corner
+  }
+
+  crossed
+}
+
+// Where an outline reaches past the tolerance, it blocks sight lines right up to the wall's line.
+// So an edge that passes the tolerance is taken to run straight back from there, as a wing's side.
+// Returns how far out from the wall the sight line crosses that side.
+fn wing_crossing(a: Place, b: Place, eye: Eye, along: Offset) -> Offset? {
+  claim never panics
+  claim if result is some(out) { 0 <= out <= tolerance and max(a.out, b.out) > tolerance }
+
+  if (a.out > tolerance) == (b.out > tolerance) { return none }
+
+  // From the column, these are the distances along the wall to the side and to the eye, each times
+  // the sum of the weights.
+  (weight_a, weight_b) = (i128(b.out - tolerance).abs(), i128(a.out - tolerance).abs())
+  to_side = weight_a * (a.along - along) + weight_b * (b.along - along)
+  to_eye = (weight_a + weight_b) * (eye.place.along - along)
+
+  // As in `crossing`, a side that's exactly on the column is to its left, and this rounds up.
+  if to_eye == 0 or (to_side > 0) != (to_eye > 0) { return none }
+  scaled_out = to_side.abs() * eye.place.out
+  if scaled_out > to_eye.abs() * tolerance { return none }
+  Offset(-(-scaled_out).floor_div(to_eye.abs()))
 }
 
 // A painting is walled in if a building stands this close in front of it.
@@ -160,6 +223,12 @@ fn passes_below(eye: Eye, sample: Sample, out: Offset, roof: Millimeters) -> Boo
 
 // Two distances out from the wall.
 data Stretch { near: Offset, far: Offset }
+
+fn joined(a: Stretch?, b: Stretch?) -> Stretch? {
+  first = a else return b
+  second = b else return a
+  Stretch { near: min(first.near, second.near), far: max(first.far, second.far) }
+}
 
 // This only looks as far as the tolerance.
 fn Stretch.is_mostly_behind(self) -> Bool { @near + min(@far, tolerance) <= 0 }
@@ -238,8 +307,7 @@ fn stretch_inside(corners: [Place], start: Place, along: Offset, end: Offset) ->
       if out > start.out {
         starts_inside = not starts_inside
       } else {
-        so_far = crossed else Stretch { near: out, far: out }
-        crossed = Stretch { near: min(so_far.near, out), far: max(so_far.far, out) }
+        crossed = joined(crossed, Stretch { near: out, far: out })
       }
     }
 

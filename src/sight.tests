@@ -46,6 +46,22 @@ test "you can see into a courtyard, but not through its wings" {
   expect Block(south_wall(), courtyard).hides(from_the_side, Sample { along: 5_000, height: 2_000 })
 }
 
+test "a facade keeps its allowance, though its building goes on round the far side of a yard" {
+  outline = [
+    at(-5, -9),
+    at(-5, 0.3),
+    at(25, 0.3),
+    at(25, 30),
+    at(-5, 30),
+    at(-5, 39),
+    at(29, 39),
+    at(29, -9),
+  ]
+  in_the_yard = Eye { place: Place { along: 24_000, out: 600 }, height: 2_000 }
+  block = Block(south_wall(), Building { outline, height: 9_000 })
+  expect not block.hides(in_the_yard, Sample { along: 5_000, height: 2_000 })
+}
+
 test "no line slips through a corner, or between buildings that touch" {
   diamond = [at(5, 5), at(7, 7), at(5, 9), at(3, 7)]
   expect hides(Building { outline: diamond, height: 9_000 })

@@ -12,6 +12,12 @@ pub proof fn wing_blocks_the_view(block: Block, at: Size, eye: Eye, sample: Samp
   claim if is_wing_side(ends.0, ends.1, eye, sample) or is_wing_side(ends.1, ends.0, eye, sample) {
     block.hides(eye, sample)
   }
+
+  if is_wing_side(ends.0, ends.1, eye, sample) or is_wing_side(ends.1, ends.0, eye, sample) {
+    wing_side_is_crossed(ends.0, ends.1, eye, sample)
+    prove block.stretch_in_line(eye, sample.column()) is some(inside)
+      and 0 <= inside.near <= eye.place.out
+  }
 }
 
 spec fn is_wing_side(foot: Place, tip: Place, eye: Eye, sample: Sample) -> Bool {
@@ -20,6 +26,83 @@ spec fn is_wing_side(foot: Place, tip: Place, eye: Eye, sample: Sample) -> Bool 
     and left < tip.along < right
     and foot.out <= 500 < tip.out
     and tip.out * (right - left) > eye.place.out * (tip.along - sample.along).abs()
+}
+
+// The sight line meets the side within the tolerance, or else between there and the eye.
+proof fn wing_side_is_crossed(a: Place, b: Place, eye: Eye, sample: Sample) {
+  require is_wing_side(a, b, eye, sample) or is_wing_side(b, a, eye, sample)
+  claim wing_crossing(a, b, eye, sample.along) is not none
+    or (crossing(a, b, eye.place, sample.along) is some(out) and tolerance < out <= eye.place.out)
+
+  if wing_crossing(a, b, eye, sample.along) is none {
+    wing_is_passed_by(a, b, eye, sample.along)
+    spec (foot, tip) = if a.out < b.out { (a, b) } else { (b, a) }
+    spec (to_foot, to_tip) = ((foot.along - sample.along).abs(), (tip.along - sample.along).abs())
+    spec to_eye = (eye.place.along - sample.along).abs()
+    side_is_crossed_further_out(to_foot, foot.out, to_tip, tip.out, to_eye, eye.place.out)
+
+    spec behind = to_foot * eye.place.out - to_eye * foot.out
+    spec ahead = to_eye * tip.out - to_tip * eye.place.out
+    spec sides =
+      (side_of_line(foot, eye.place, sample.along), side_of_line(tip, eye.place, sample.along))
+    prove sides == (behind, -ahead) or sides == (-behind, ahead)
+    crossing_is_between(foot, tip, eye.place, sample.along, behind, ahead)
+  }
+}
+
+// The edge is on the eye's side of the column, so it's only missed by being further off than the
+// sight line is at the tolerance.
+proof fn wing_is_passed_by(a: Place, b: Place, eye: Eye, along: Offset) {
+  require (a.out > tolerance) != (b.out > tolerance), wing_crossing(a, b, eye, along) is none
+  require (along < a.along and along < b.along and along < eye.place.along)
+    or (along > a.along and along > b.along and along > eye.place.along)
+  claim (
+    (b.out - 500).abs() * (a.along - along).abs() + (a.out - 500).abs() * (b.along - along).abs()
+  ) * eye.place.out > (a.out - b.out).abs() * (eye.place.along - along).abs() * 500
+}
+
+// Rounding up keeps a crossing between two whole numbers, whichever way the edge runs.
+proof fn crossing_is_between(
+  a: Place,
+  b: Place,
+  start: Place,
+  along: Offset,
+  to_a: Int,
+  to_b: Int,
+) {
+  spec sides = (side_of_line(a, start, along), side_of_line(b, start, along))
+
+  require to_a > 0, to_b > 0, sides == (to_a, -to_b) or sides == (-to_a, to_b)
+  require 500 * (to_a + to_b) < a.out * to_b + b.out * to_a <= start.out * (to_a + to_b)
+
+  claim crossing(a, b, start, along) is some(out) and 500 < out <= start.out
+  claim crossing(b, a, start, along) is some(out) and 500 < out <= start.out
+}
+
+// Distances along the wall are from the column, toward the eye.
+proof fn side_is_crossed_further_out(
+  to_foot: Int,
+  foot_out: Int,
+  to_tip: Int,
+  tip_out: Int,
+  to_eye: Int,
+  eye_out: Int,
+) {
+  require 0 < to_foot < to_eye, 0 < to_tip < to_eye, foot_out <= 500 < tip_out, eye_out > 0
+  require tip_out * to_eye > eye_out * to_tip
+  require ((tip_out - 500) * to_foot + (500 - foot_out) * to_tip) * eye_out
+    > (tip_out - foot_out) * to_eye * 500
+
+  spec behind = to_foot * eye_out - to_eye * foot_out
+  spec ahead = to_eye * tip_out - to_tip * eye_out
+  spec blend = foot_out * ahead + tip_out * behind
+  claim behind > 0 and 500 * (behind + ahead) < blend <= eye_out * (behind + ahead)
+
+  prove (tip_out - 500) * behind > (500 - foot_out) * ahead
+  prove behind > 0
+  prove blend * to_eye == eye_out * (to_foot * ahead + to_tip * behind)
+  prove to_foot * ahead + to_tip * behind <= to_eye * (behind + ahead)
+  mul_monotonic(to_foot * ahead + to_tip * behind, to_eye * (behind + ahead), eye_out)
 }
 
 // This covers a building behind the viewer, behind the wall or off to one side.
@@ -37,6 +120,38 @@ pub proof fn fenced_off_hides_nothing(fence: Fence, block: Block, eye: Eye, samp
     sample.along,
     0,
   )
+  prove every a in block.corners {
+    every b in block.corners { wing_crossing(a, b, eye, sample.along) is none }
+  } by {
+    fenced_off_is_no_wing(fence, a, b, eye, sample.along)
+  }
+}
+
+// The edge passes the tolerance outside the fence, and both the column and the sight line do so
+// inside it. So it isn't between them.
+proof fn fenced_off_is_no_wing(fence: Fence, a: Place, b: Place, eye: Eye, along: Offset) {
+  require not fence.keeps_in(a.along, a.out), not fence.keeps_in(b.along, b.out)
+  require fence.keeps_in(eye.place.along, eye.place.out)
+  require fence.keeps_in(along, 0), fence.keeps_in(along, tolerance)
+  claim wing_crossing(a, b, eye, along) is none
+
+  if (a.out > tolerance) != (b.out > tolerance) {
+    spec (weight_a, weight_b) = ((b.out - tolerance).abs(), (a.out - tolerance).abs())
+    spec weight = weight_a + weight_b
+    spec aside = weight_a * (a.along - along) + weight_b * (b.along - along)
+    spec across = eye.place.along - along
+    spec room = fence.limit - fence.measure(along, tolerance)
+    prove weight_a * a.out + weight_b * b.out == weight * tolerance
+    prove fence.per_along * aside > room * weight
+    prove fence.per_along * across * tolerance <= room * eye.place.out
+    beyond_both_ends(fence.per_along, room, aside, weight, across * tolerance, eye.place.out)
+  }
+}
+
+proof fn beyond_both_ends(slope: Int, room: Int, aside: Int, weight: Int, end: Int, scale: Int) {
+  require room >= 0, weight > 0, scale > 0
+  require slope * aside > room * weight, slope * end <= room * scale
+  claim (aside > 0) != (end > 0) or aside.abs() * scale > weight * end.abs()
 }
 
 pub proof fn fenced_off_walls_in_nothing(fence: Fence, block: Block, sample: Sample) {
