@@ -5,7 +5,7 @@ import server/scenarios {
   Behavior, CommandResult, FakeResponse, PeerRequest, Peers, peer_address, run_command, set_peer,
   set_peer_behavior,
 }
-import ./fixtures { at, box, heron, project, spot }
+import ./fixtures { at, box, heron, project, rectangle, spot }
 import ./map { Building }
 import ./permits { Face, Project, Work }
 import ./records
@@ -219,5 +219,16 @@ test "what a standing wing hides is no new loss" {
       ]),
       stderr: warned(["mural M can't be seen from Pavement today"]),
     }
+  })
+}
+
+// The lot in front is cleared, as far as `back` out from the mural.
+fn clearing(back: F64) -> Project { permit(:demolish(rectangle((-5, 15), (back, 30)))) }
+
+test "a painting inside a cleared lot is demolished, though its wall isn't listed" {
+  with_city(() => {
+    expect run_town([clearing(-0.3)], standing: []).stdout
+      == listed("demolishes", ["Street: 100% lost (800 of 800 points)"])
+    expect run_town([clearing(-0.3)]).stdout == unlisted
   })
 }
