@@ -90,6 +90,39 @@ test "a painting stands and falls with its wall, however thick it is and however
   }
 }
 
+// How far the back of a lot is from the paint, in millimeters.
+table Setback   | out: Int {
+  well_behind   | -499
+  just_behind   | -1
+  on_the_line   | 0
+  just_in_front | 1
+}
+
+test "with no wall listed, a cleared lot takes just the points that are inside it" (
+  setbacks: [Setback; 27],
+  is_reversed: Bool,
+) {
+  // The lot's back goes in steps of 37.5 cm, so some points are on a step's side.
+  var outline: List<Point> = [at(10.125, 30), at(0, 30)]
+  for step, setback in setbacks {
+    outline.extend([step, step + 1].map(end => Point { x: 375 * end, y: -setback.out }))
+  }
+
+  inside = List.filled_by(40, column => 125 + 250 * column).count(along => {
+    [along - 1, along + 1].all(beside => setbacks[beside / 375].out < 0)
+  })
+
+  lot = Work.demolish(if is_reversed { outline.reversed() } else { outline })
+  expect alone(lot) == if inside > 0 { "a demolished; {20 * inside} of 800" } else { "0 of 800" }
+  expect alone(lot, [host()]) == "0 of 800"
+}
+
+test "a lot that goes round both sides of an unlisted wall leaves it standing" {
+  behind = [at(-5, -0.3), at(-5, -0.1), at(12, -0.1)]
+  in_front = [at(12, 0.1), at(-5, 0.1), at(-5, 30), at(15, 30), at(15, -0.3)]
+  expect alone(:demolish(behind[..] + in_front)) == "0 of 800"
+}
+
 test "demolishing a neighbor leaves the painting alone" {
   expect alone(:demolish(rectangle((0, 10), (each(-0.3, 0.0, 0.3), 9)))) == "0 of 800"
   expect alone(:demolish(rectangle((10, 20), (-12, 0)))) == "0 of 800"
