@@ -6,7 +6,7 @@
 - **What is "the share of a view" a share of?** We take the points that can be seen from that spot today, and not the whole painting.
 - **Does a permit count before it's approved?** We say yes, since that's when the mural program can still object.
 - **How closely do the two servers' positions agree?** We allow half a meter between a painting and the outline of its own building. So resurfacing the back of a thin wall is reported as covering its front.
-- **Does /buildings list freestanding walls?** We assume so. If a thin painted wall is missing from it, clearing the lot in front along with that wall isn't reported, and a hoarding that stands there is taken for the wall.
+- **Does /buildings list freestanding walls?** We assume so. If a thin painted wall is missing from it, a hoarding that stands there is taken for the wall.
 - **Should a mural with no viewing spots be refused, or get a warning?** It gets neither. It can be demolished or covered, but never hidden, even by a tower two meters away.
 - **Can a spot be on a building's outline, as at a window or a door?** We take it to be inside, so it sees nothing and gets a warning. A new building that blocks its real view isn't reported.
 - **Is it a threat to replace a building that hides a mural today?** We say no, as SPEC.md's rule on hidden points implies, even if the new one is larger.
@@ -31,7 +31,7 @@
   - the building reaches past that half meter straight in front of the point; or
   - it doesn't have the wall in it, and either lies mostly in front of the wall's line and less than half a meter behind it, or runs along the front of the point for a meter to one side, as a hoarding does.
 - Such a building hides what's within half a meter straight behind it from every spot, since the gap may be a surveying error.
-- A point is *demolished* if a demolition's outline has the wall in it. So clearing a neighbor that touches the painting is no threat, and clearing a lot along with its boundary wall is.
+- A point is *demolished* if a demolition's outline has the wall in it. So clearing a neighbor that touches the painting is no threat, and clearing a lot along with its boundary wall is. A point that no standing building carries is also demolished if it's inside the outline, and not just on its edge.
 - A point is *covered* if a resurfaced face is within half a meter of it, or if a new building stands within a meter in front of it and none does today. A new building that takes it from a view in any other way *hides* it.
 - A project is named once for each mural, for the worst of those three. Projects that block the same point are all named.
 - What's hidden today stays hidden for the count, even if the building in the way is due to come down.

@@ -26,8 +26,11 @@ pub fn Change.new(wall: Wall, work: Work) -> Change {
   }
 }
 
+// If no standing building carries the point, there's only the paint's own position to go by.
 pub fn Change.demolishes(self, sample: Sample) -> Bool {
-  self is :demolition(corners) and sight.encloses_wall(corners, sample.column())
+  :demolition(corners) = self else return false
+  sight.encloses_wall(corners, sample.column())
+    or (sample.wall_middle is none and sight.encloses_paint(corners, sample.along))
 }
 
 // A new building can't wall in a point that a standing one already does.

@@ -185,6 +185,13 @@ fn Painting.has_wall(self, solid: Solid, dot: Dot, slack: F64) -> Bool {
   }
 }
 
+// A point that nothing carries also comes down if it's inside the lot.
+fn Painting.is_demolished(self, lot: Solid, dot: Dot, slack: F64) -> Bool {
+  carrier = if slack > 0.0 { dot.wall_middle.front } else { dot.wall_middle.back }
+  @has_wall(lot, dot, slack)
+    or (carrier == F64.infinity() and @section(lot, dot.at.x, 0.0001, slack) is not none)
+}
+
 // The face is within half a meter, and runs more along the wall than away from it.
 fn Painting.is_resurfaced(self, low: Vector, high: Vector, point: Vector, slack: F64) -> Bool {
   (a, b) = (@frame.from_town(low), @frame.from_town(high))
@@ -196,7 +203,7 @@ fn Painting.is_resurfaced(self, low: Vector, high: Vector, point: Vector, slack:
 
 fn Painting.is_taken(self, job: Job, eye: Vector, dot: Dot, slack: F64) -> Bool {
   match job {
-    :demolish(lot) => @has_wall(lot, dot, slack)
+    :demolish(lot) => @is_demolished(lot, dot, slack)
     :resurface(low, high) => @is_resurfaced(low, high, dot.at, slack)
     :build(solid) => @is_blocked(solid, eye, dot, slack)
   }
@@ -223,7 +230,7 @@ pub fn Painting.harm(
   for dot in @dots(standing, slack) {
     for job in jobs {
       match job {
-        :demolish(lot) => if @has_wall(lot, dot, slack) { return :demolished }
+        :demolish(lot) => if @is_demolished(lot, dot, slack) { return :demolished }
         :resurface(low, high) => if @is_resurfaced(low, high, dot.at, slack) {
           harms.push(:covered)
         }

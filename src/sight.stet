@@ -200,6 +200,32 @@ pub fn encloses_wall(corners: [Place], column: Column) -> Bool {
     or (column.wall_middle is some(middle) and inside.near <= middle <= inside.far)
 }
 
+// Whether the wall's point `along` is inside this footprint, and not just on its edge.
+pub fn encloses_paint(corners: [Place], along: Offset) -> Bool {
+  claim never panics
+
+  inside = stretch_inside(corners, Place { along, out: 1 }, along, 0) else return false
+  inside.near == 0 and not is_on_edge(corners, along)
+}
+
+fn is_on_edge(corners: [Place], along: Offset) -> Bool {
+  claim never panics
+
+  var previous = corners.last() else return false
+  for corner in corners {
+    // The two corners are in line with the point, and aren't on the same side of it.
+    if side_of_line(previous, corner, along) == 0
+        and i128(previous.along - along) * (corner.along - along)
+          <= -i128(previous.out) * corner.out {
+      return true
+    }
+
+    previous = corner
+  }
+
+  false
+}
+
 // An `out` that's well inside the block, if it could be the wall that carries this column. For that
 // it has to end within the tolerance.
 pub fn Block.middle(self, along: Offset) -> Offset? {

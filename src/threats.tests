@@ -124,7 +124,8 @@ test "a lot that goes round both sides of an unlisted wall leaves it standing" {
 }
 
 test "demolishing a neighbor leaves the painting alone" {
-  expect alone(:demolish(rectangle((0, 10), (each(-0.3, 0.0, 0.3), 9)))) == "0 of 800"
+  expect alone(:demolish(rectangle((0, 10), (each(0.0, 0.3), 9)))) == "0 of 800"
+  expect alone(:demolish(rectangle((0, 10), (each(-0.3, 0.0, 0.3), 9))), [host()]) == "0 of 800"
   expect alone(:demolish(rectangle((10, 20), (-12, 0)))) == "0 of 800"
   expect alone(:demolish(rectangle((0, 10), (-12, -0.6)))) == "0 of 800"
 }
