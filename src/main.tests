@@ -227,8 +227,35 @@ fn clearing(back: F64) -> Project { permit(:demolish(rectangle((-5, 15), (back, 
 
 test "a painting inside a cleared lot is demolished, though its wall isn't listed" {
   with_city(() => {
-    expect run_town([clearing(-0.3)], standing: []).stdout
-      == listed("demolishes", ["Street: 100% lost (800 of 800 points)"])
-    expect run_town([clearing(-0.3)]).stdout == unlisted
+    expect run_town([clearing(-0.3)], standing: []) == CommandResult {
+      stdout: listed("demolishes", ["Street: 100% lost (800 of 800 points)"]),
+      stderr: warned(["mural M is on no standing wall"]),
+    }
+  })
+}
+
+test "a demolition that may or may not take the painted wall gets a warning" {
+  with_city(() => {
+    doubt = CommandResult {
+      stdout: unlisted,
+      stderr: warned(["permit P0 has a demolition within half a meter of mural M"]),
+    }
+
+    expect run_town([clearing(-0.3)]) == doubt
+
+    (wall, shed) = (box((0, 10), (-0.25, 0), 5), box((0, 10), (-5, -0.25), 3))
+    expect run_town([clearing(-0.25)], [wall, shed]) == doubt
+  })
+}
+
+fn tower() -> Work { :build(box((-5, 15), (8, 12), 20)) }
+
+test "a mural with no spots and no wall gets a warning for each" {
+  with_city(() => {
+    expect run_town([permit(tower())], [box((0, 10), (-12, -0.7), 8)], seen_from([]))
+      == CommandResult {
+        stdout: unlisted,
+        stderr: warned(["mural M has no viewing spots", "mural M is on no standing wall"]),
+      }
   })
 }
