@@ -1,4 +1,7 @@
-import ./fixtures { box, heron, project, spot }
+import ./fixtures { box, heron, project, rectangle, spot }
+import ./map { Building }
+import ./permits { Work }
+import ./survey { survey }
 import ./threats { Mural, assess }
 
 fn hidden_on(id: Str, days: [Int]) -> Assessment {
@@ -50,4 +53,94 @@ test "with no threats there's just the count" {
 test "a name can't add a line or steer the terminal" {
   text = report([hidden_on("a\nb\u{1b}[2J", [1])])
   expect text.starts_with("2027-06-01  Heron (a\u{fffd}b\u{fffd}[2J)\n")
+}
+
+// ## Warnings
+
+// Two distances out from the paint, in millimeters.
+data Depths { back: Near, front: Near } where back < front
+type Near = Int where -1_200 <= it <= 1_200
+
+fn Depths.slab(self) -> Building {
+  box((-1, 11), (F64(@back) / 1000.0, F64(@front) / 1000.0), 5)
+}
+
+test "whatever stands there, a demolition within half a meter is named or warned of, just once" (
+  standing: List<Depths>,
+  plans: List<List<Depths>>,
+  also_builds: Bool,
+) {
+  other_work = if also_builds { [Work.build(box((0, 10), (5, 9), 9))][..] } else { [] }
+
+  // The permits' numbers run backward, so that they aren't in the applications' order.
+  projects = List.filled_by(plans.size, at => {
+    project("P{plans.size - at}", other_work + plans[at].map(lot => :demolish(lot.slab().outline)))
+  })
+
+  assessments = survey([heron()], standing.map(building => building.slab()), projects)
+  text = report(assessments)
+  var doubts = List<Text>()
+  for at, plan in plans {
+    permit = projects[at].revision.permit
+    is_close = plan.any(lot => lot.back <= 500 and lot.front >= -500)
+    if text.contains("Permit {permit}, revision 1, demolishes it") {
+      expect is_close
+    } else if is_close {
+      doubts.push("permit {permit} has a demolition within half a meter of mural M1")
+    }
+  }
+
+  expect warnings(assessments).filter(warning => warning.starts_with("permit")) == doubts
+}
+
+test "half a meter from the paint is close, and next door isn't" {
+  (along, out, count) = each(
+    ((0.0, 10.0), (0.5, 9.0), 1),
+    ((0.0, 10.0), (0.501, 9.0), 0),
+    ((0.0, 10.0), (-9.0, -0.5), 1),
+    ((0.0, 10.0), (-9.0, -0.501), 0),
+    ((9.8, 20.0), (0.1, 9.0), 1),
+    ((10.0, 20.0), (-9.0, 9.0), 0),
+  )
+  demolition = project("P", [:demolish(rectangle(along, out))])
+  expect warnings(survey([heron()], [box((0, 10), (-12, 0), 8)], [demolition])).size == count
+}
+
+type Columns = Int where 0 <= it <= 40
+
+test "a mural only goes without a warning if it has a spot, and a wall under some of it" (
+  wall: Depths,
+  carried: Columns,
+  has_spot: Bool,
+  is_listed: Bool,
+) {
+  // The wall is too low to hide the painting, and stands at its last few columns.
+  outline =
+    rectangle((10.0 - 0.25 * F64(carried), 11), (F64(wall.back) / 1000.0, F64(wall.front) / 1000.0))
+  mural = if has_spot { heron() } else { Mural { ..heron(), spots: [] } }
+  extension = project("P", if is_listed { [:build(box((0, 10), (0.9, 9), 9))] } else { [] })
+
+  var expected = List<Text>()
+  if not has_spot { expected.push("mural M1 has no viewing spots") }
+  if carried == 0 or not -500 < wall.front <= 500 {
+    expected.push("mural M1 is on no standing wall")
+  }
+
+  expect warnings(survey([mural], [Building { outline, height: 1_000 }], [extension])) == expected
+}
+
+test "warnings come a mural at a time, in the register's order" {
+  murals = [Mural { ..heron(), id: "Z", spots: [] }, Mural { ..heron(), id: "A" }]
+  clearing = Work.demolish(rectangle((0, 10), (0.2, 30)))
+  projects = [project("P2", [clearing], day: 9), project("P1", [clearing], day: 1)]
+  expect warnings(survey(murals, [box((-9, 19), (8, 12), 9)], projects)) == [
+    "mural Z has no viewing spots",
+    "mural Z is on no standing wall",
+    "permit P2 has a demolition within half a meter of mural Z",
+    "permit P1 has a demolition within half a meter of mural Z",
+    "mural A can't be seen from Square today",
+    "mural A is on no standing wall",
+    "permit P2 has a demolition within half a meter of mural A",
+    "permit P1 has a demolition within half a meter of mural A",
+  ]
 }
