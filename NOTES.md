@@ -7,7 +7,6 @@
 - **Does a permit count before it's approved?** We say yes, since that's when the mural program can still object.
 - **How closely do the two servers' positions agree?** We allow half a meter between a painting and the outline of its own building. So resurfacing the back of a thin wall is reported as covering its front.
 - **Does /buildings list freestanding walls?** We assume so. If a thin painted wall is missing from it, a hoarding that stands there is taken for the wall.
-- **Should a mural with no viewing spots be refused, or get a warning?** It gets neither. It can be demolished or covered, but never hidden, even by a tower two meters away.
 - **Can a spot be on a building's outline, as at a window or a door?** We take it to be inside, so it sees nothing and gets a warning. A new building that blocks its real view isn't reported.
 - **Is it a threat to replace a building that hides a mural today?** We say no, as SPEC.md's rule on hidden points implies, even if the new one is larger.
 
@@ -19,6 +18,7 @@
 5. A mural that would be demolished, covered or hidden is never left out, and the one whose work starts first comes first.
 6. I never get a report that was made from part of the records, or from a mix of old and new permits.
 7. A wing blocks a view whether it's filed alone or in the painted building's outline.
+8. A demolition within half a meter of a painting, straight in front or behind, always gets its permit either named as demolishing it or warned of.
 
 ## Other rules
 - A permit's latest active revision is the active one with the highest number. A later draft, or one that's rejected or withdrawn, leaves it standing.
@@ -36,7 +36,6 @@
 - A project is named once for each mural, for the worst of those three. Projects that block the same point are all named.
 - What's hidden today stays hidden for the count, even if the building in the way is due to come down.
 - Murals whose work starts on the same day keep the register's order.
-- If a spot sees none of its mural today, a warning goes to standard error, since the register may have put one of them inside a building.
 - One bad record stops the run. That includes a repeated id or revision number, an unknown status or kind, a revision with no application, and a spot that isn't over half a meter in front of its mural.
 - Positions and heights are rounded to millimeters, and have to be within 100,000 km of zero. A mural's ends can't be over 1,000 km apart, east or north.
 - A call gets 30 seconds, and up to four tries. If the server asks for a wait between them, that can take minutes. A list whose `version` or `total` changes while it's being read gets three tries, a second apart.

@@ -28,6 +28,18 @@ It prints:
 
 It exits with 0 after a report, whether or not anything is threatened. It exits with 1, and prints no report, if a server fails or sends records that make no sense. A bad setting gives 2, and a report that couldn't be written gives 3. NOTES.md has the finer rules, such as what counts as covered.
 
+## Warnings
+A mural that the records aren't enough to judge may only seem safe, so it's worth a visit. Warnings about it go to standard error, after `murals: warning: `, whether or not it's listed. They change neither the report nor the exit code. Murals keep the register's order, and each one's warnings come in this order:
+
+| Warning | What it means |
+|-|-|
+| `mural M can't be seen from S today` | Standing buildings hide all of it from that spot, so that view can't lose anything. The register may have put the mural or the spot inside a building. |
+| `mural M has no viewing spots` | It can be reported as demolished or covered, but never as hidden, even by a tower. |
+| `mural M is on no standing wall` | Nothing in /buildings ends within half a meter of any of its points. Its wall isn't listed, or one of the two is in the wrong place, so work on that wall may be misjudged. |
+| `permit P has a demolition within half a meter of mural M` | The demolition comes that close, straight in front of a point or behind it, but the permit isn't named as demolishing the mural. It's given once for each permit, in the applications' order. |
+
+The records can't always tell a thin wall from what touches it. The two servers may differ by half a meter, so a painted garden wall with a shed behind it looks the same as a painted shed with a hoarding in front. That's why a close demolition is always either named or warned of.
+
 ## What the servers send
 Each list is read by `GET`, a page at a time. A page may have up to 16 MiB, and unknown fields are ignored.
 
@@ -57,6 +69,7 @@ Proved:
 - Each pending or approved application that has an active revision counts once, by its highest-numbered active one. No other application counts.
 - A view's points in sight are exactly the sample points that no building hides today. Its loss is exactly those of them that some work takes. So a hidden point is never a new loss, and a point that two projects block counts once.
 - A project is named if it demolishes or covers a sample point, whether or not a spot sees the wall, or if it takes a point that a spot sees today. It's named once, for the worst of those, and no other project is named.
+- A project that demolishes something within half a meter of a sample point, straight in front or behind, is either named as demolishing the mural or put on the list that the warnings are written from. That list has no other project. A mural is marked as on no standing wall just if no building carries any of its points.
 - A building with no corner in front of the wall neither hides nor covers the painting. Nor does a building hide a point if a straight line on the ground separates it from both the sight line and the half meter in front of that point, as when it's behind the viewer.
 - A sight line is blocked if it crosses a side of a building below the roof, between the eye and half a meter from the wall. If the building is all in front of the wall, and isn't the wall itself, that holds right up to the paint.
 - Nobody sees past a wing's side that's between a point and the eye, is taller than both, and runs from within half a meter of the wall's line to beyond that and the sight line. That holds whatever else is in the wing's outline.
@@ -67,7 +80,7 @@ Proved:
 - If reading fails, nothing goes to standard output and the exit code is 1. If a survey exits with 0, what it printed is the report on the lists that it read.
 
 Those proofs stop in three places, and what lies beyond is only tested:
-- **What one building or work does to one point.** The rules ask the program's own code whether a point is hidden, covered or demolished, and whether a building is the painted wall itself. Only the facts above are proved of that. It's compared with a separate model on random towns, which have concave outlines, hoardings, every kind of work, and two murals with up to three spots each. That model follows the same rules, so other tests draw thin walls, screens, extensions and wings, with surveying errors, and check what would really be lost.
+- **What one building or work does to one point.** The rules ask the program's own code whether a point is hidden, covered or demolished, whether a demolition is close to it, and whether a building is the painted wall itself. Only the facts above are proved of that. It's compared with a separate model on random towns, which have concave outlines, hoardings, every kind of work, and two murals with up to three spots each. That model follows the same rules, so other tests draw thin walls, screens, extensions and wings, with surveying errors, and check what would really be lost.
 - **Before the records are in hand.** That's asking for the right pages, retrying, starting again when a list changes, accepting a good list, refusing a repeated id, and turning each record's JSON into millimeters. The program also has to take a server's word for `version` and `total`.
 - **Wording.** That's turning the list of murals, with their threats and views, into the report's lines, and the warnings.
 

@@ -33,6 +33,10 @@ pub fn Change.demolishes(self, sample: Sample) -> Bool {
     or (sample.wall_middle is none and sight.encloses_paint(corners, sample.along))
 }
 
+pub fn Change.demolishes_near(self, sample: Sample) -> Bool {
+  self is :demolition(corners) and sight.comes_close(corners, sample.along)
+}
+
 // A new building can't wall in a point that a standing one already does.
 pub fn Change.covers(self, sample: Sample, standing: [Block]) -> Bool {
   match self {

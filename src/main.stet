@@ -41,6 +41,7 @@ fn assess_city(register_api: web.Client, office_api: web.Client) -> List<Assessm
             found.mural == murals[at]
               and rules.has_right_views(found, buildings, projects)
               and rules.has_right_threats(found, buildings, projects)
+              and rules.has_right_doubts(found, buildings, projects)
           }
         }
       }

@@ -130,7 +130,10 @@ test "a mural that's recorded inside its own building gets a warning" {
     Peers.edit_register(`[600, 0], "right": [610, 0]`, `[600, 2], "right": [610, 2]`)
     expect run_command("") == CommandResult {
       stdout: demo_report,
-      stderr: "murals: warning: mural M-4 can't be seen from Elm Street today\n",
+      stderr: warned([
+        "mural M-4 can't be seen from Elm Street today",
+        "mural M-4 is on no standing wall",
+      ]),
     }
   })
 }

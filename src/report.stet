@@ -85,14 +85,24 @@ fn describe_view(seen: SpotView, sample_count: Size) -> Text {
   "View from {seen.spot}: {percent}% lost ({view.lost} of {view.in_sight} points{aside})"
 }
 
-// A spot that sees none of its mural can never lose anything. That often means that the register
-// has put one of them inside a building, so it's worth a look.
-pub fn warnings(assessments: [Assessment]) -> List<Text> {
-  assessments.flat_map(assessment => {
-    assessment.views
-      .filter(seen => seen.view.in_sight == 0)
-      .map(seen => "mural {assessment.mural.id} can't be seen from {seen.spot} today")
-  })
+// Says which murals the records aren't enough to judge, so that someone can go and look.
+pub fn warnings(assessments: [Assessment]) -> List<Text> { assessments.flat_map(warnings_about) }
+
+fn warnings_about(assessment: Assessment) -> List<Text> {
+  mural = "mural {assessment.mural.id}"
+
+  // A spot that sees none of its mural can never lose anything. That often means that the register
+  // has put one of them inside a building.
+  var lines = assessment.views
+    .filter(seen => seen.view.in_sight == 0)
+    .map(seen => "{mural} can't be seen from {seen.spot} today")
+  if assessment.mural.spots.is_empty() { lines.push("{mural} has no viewing spots") }
+  if not assessment.is_on_standing_wall { lines.push("{mural} is on no standing wall") }
+  for project in assessment.close_calls {
+    lines.push("permit {project.revision.permit} has a demolition within half a meter of {mural}")
+  }
+
+  lines
 }
 
 // Names come from other servers, so they mustn't be able to add a line or steer the terminal.

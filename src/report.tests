@@ -42,7 +42,8 @@ test "a listing has each threat by date, and the loss from each spot" {
     Murals threatened: 1 of 1.
 
     """
-  expect warnings([assessment]) == ["mural M1 can't be seen from Alley today"]
+  expect warnings([assessment])
+    == ["mural M1 can't be seen from Alley today", "mural M1 is on no standing wall"]
 }
 
 test "with no threats there's just the count" {

@@ -114,6 +114,27 @@ pub spec fn has_right_threats(
     }
 }
 
+pub spec fn demolishes_near(wall: Wall, buildings: [Building], work: Work) -> Bool {
+  any sample in samples(wall, buildings) { Change(wall, work).demolishes_near(sample) }
+}
+
+pub spec fn is_close_call(mural: Mural, buildings: [Building], project: Project) -> Bool {
+  (any work in project.revision.works { demolishes_near(mural.wall, buildings, work) })
+    and worst_harm(mural, buildings, project) != :demolished
+}
+
+// What the records leave in doubt. Each close call is there once, in the projects' order.
+pub spec fn has_right_doubts(
+  found: Assessment,
+  buildings: [Building],
+  projects: [Project],
+) -> Bool {
+  found.is_on_standing_wall
+      == (any sample in samples(found.mural.wall, buildings) { sample.wall_middle is not none })
+    and found.close_calls
+      == projects.filter(project => is_close_call(found.mural, buildings, project))
+}
+
 // To hide a mural, a project has to build something with a corner in front of the wall. Any other
 // harm takes that too, or else a demolition or a resurfacing.
 pub spec fn may_blame(project: Project, harm: Harm, wall: Wall) -> Bool {
@@ -205,6 +226,27 @@ pub proof fn no_false_alarm(found: Assessment, buildings: [Building], projects: 
   }
 }
 
+// A project that demolishes something within half a meter of a point is either named as demolishing
+// the mural, or warned of.
+pub proof fn no_close_demolition_goes_unsaid(
+  found: Assessment,
+  buildings: [Building],
+  projects: [Project],
+  project: Project,
+) {
+  require has_right_threats(found, buildings, projects),
+    has_right_doubts(found, buildings, projects)
+  require projects.has(project)
+  require any work in project.revision.works { demolishes_near(found.mural.wall, buildings, work) }
+  claim found.close_calls.has(project)
+    != any threat in found.threats { threat.project == project and threat.harm is :demolished }
+
+  filter_keeps(projects, other => worst_harm(found.mural, buildings, other) is not none)
+  filter_keeps(projects, other => is_close_call(found.mural, buildings, other))
+  prove found.close_calls.has(project) == is_close_call(found.mural, buildings, project)
+  prove if worst_harm(found.mural, buildings, project) is not none { is_named(project, found) }
+}
+
 // This holds of each building, whatever else its project does.
 pub proof fn behind_the_wall_is_harmless(mural: Mural, buildings: [Building], new: Building) {
   require every corner in new.outline { not walls.is_in_front(mural.wall, corner) }
@@ -228,7 +270,7 @@ proof fn harm_is_counted(
 
 // The prover's own version of this doesn't go through for a type that holds a Frozen.
 proof fn filter_keeps(projects: [Project], keep: fn(Project) -> Bool) {
-  claim every project in projects.filter(keep) { projects.has(project) }
+  claim every project in projects.filter(keep) { projects.has(project) and keep(project) }
   claim every project in projects { projects.filter(keep).has(project) or not keep(project) }
   decreases projects.size
 

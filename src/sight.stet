@@ -226,6 +226,19 @@ fn is_on_edge(corners: [Place], along: Offset) -> Bool {
   false
 }
 
+// Whether any of the footprint is within the tolerance, straight in front of a column or behind it.
+pub fn comes_close(corners: [Place], along: Offset) -> Bool {
+  claim never panics
+  claim every at in 0..corners.size {
+    if edge_crossing(corners, at, Place { along, out: 500 }, along) is some(out)
+        and out.abs() <= 500 {
+      result
+    }
+  }
+
+  stretch_inside(corners, Place { along, out: tolerance }, along, -tolerance - 1) is not none
+}
+
 // An `out` that's well inside the block, if it could be the wall that carries this column. For that
 // it has to end within the tolerance.
 pub fn Block.middle(self, along: Offset) -> Offset? {

@@ -18,6 +18,7 @@ pub fn survey(murals: [Mural], buildings: [Building], projects: [Project]) -> Li
   claim every at, found in result { found.mural == murals[at] }
   claim every found in result { rules.has_right_views(found, buildings, projects) }
   claim every found in result { rules.has_right_threats(found, buildings, projects) }
+  claim every found in result { rules.has_right_doubts(found, buildings, projects) }
 
   // A building behind the painted wall is never blamed for blocking the view.
   claim every found in result {
@@ -82,6 +83,7 @@ fn City.assess(self, mural: Mural) -> Assessment {
   claim result.mural == mural
   claim rules.has_right_views(result, @buildings, @projects)
   claim rules.has_right_threats(result, @buildings, @projects)
+  claim rules.has_right_doubts(result, @buildings, @projects)
   claim every threat in result.threats { rules.may_blame(threat.project, threat.harm, mural.wall) }
 
   area = surroundings(mural)
@@ -90,6 +92,7 @@ fn City.assess(self, mural: Mural) -> Assessment {
   found = threats.assess(mural, buildings, projects)
   proof views_need_no_more(found, area, buildings, @buildings, projects, @projects)
   proof threats_need_no_more(found, area, buildings, @buildings, projects, @projects)
+  proof doubts_need_no_more(found, area, buildings, @buildings, projects, @projects)
   found
 }
 

@@ -28,6 +28,9 @@ pub data Assessment {
   sample_count: Size,
   threats: List<Threat>,
   views: List<SpotView>,
+  is_on_standing_wall: Bool,
+  // These demolish something so close that the records may be wrong to say that the mural stays.
+  close_calls: List<Project>,
 }
 
 // A mural's surroundings today. `standing` has the same buildings, as measured from its wall.
@@ -51,6 +54,7 @@ pub fn assess(mural: Mural, buildings: [Building], projects: [Project]) -> Asses
   claim result.mural == mural
   claim rules.has_right_views(result, buildings, projects)
   claim rules.has_right_threats(result, buildings, projects)
+  claim rules.has_right_doubts(result, buildings, projects)
 
   // A building behind the painted wall is never blamed for blocking the view.
   claim every threat in result.threats { may_blame(threat.project, threat.harm, mural.wall) }
@@ -63,8 +67,14 @@ pub fn assess(mural: Mural, buildings: [Building], projects: [Project]) -> Asses
     SpotView { spot: mural.spots[at].name, view }
   })
 
-  threats = scene.threats(projects)
-  Assessment { mural, sample_count: scene.samples.size, threats, views: spot_views }
+  Assessment {
+    mural,
+    sample_count: scene.samples.size,
+    threats: scene.threats(projects),
+    views: spot_views,
+    is_on_standing_wall: scene.samples.any(sample => sample.wall_middle is not none),
+    close_calls: projects.filter(project => scene.is_close_call(project)),
+  }
 }
 
 fn Scene.new(mural: Mural, buildings: [Building]) -> Scene {
@@ -181,6 +191,21 @@ fn Scene.is_demolished_by(self, work: Work) -> Bool {
 
   change = Change(@mural.wall, work)
   not change.is_clear_of(@mural.wall) and @samples.any(sample => change.demolishes(sample))
+}
+
+fn Scene.is_close_call(self, project: Project) -> Bool {
+  claim result == rules.is_close_call(@mural, @buildings, project)
+
+  works = project.revision.works
+  works.any(work => @is_near_demolition(work)) and not works.any(work => @is_demolished_by(work))
+}
+
+fn Scene.is_near_demolition(self, work: Work) -> Bool {
+  claim result == rules.demolishes_near(@mural.wall, @buildings, work)
+
+  if work is not :demolish(_) { return false }
+  change = Change(@mural.wall, work)
+  not change.is_clear_of(@mural.wall) and @samples.any(sample => change.demolishes_near(sample))
 }
 
 fn Scene.is_covered_by(self, work: Work) -> Bool {

@@ -170,9 +170,17 @@ pub proof fn fenced_off_encloses_nothing(fence: Fence, corners: [Place], sample:
   require fence.keeps_out(corners), fence.surrounds(sample.along)
   claim not encloses_wall(corners, sample.column())
   claim not encloses_paint(corners, sample.along)
+  claim not comes_close(corners, sample.along)
 
   fenced_off_has_no_section(fence, corners, sample.along)
   fenced_off_is_missed(fence, corners, Place { along: sample.along, out: 1 }, sample.along, 0)
+  fenced_off_is_missed(
+    fence,
+    corners,
+    Place { along: sample.along, out: tolerance },
+    sample.along,
+    -tolerance - 1,
+  )
 }
 
 pub proof fn fenced_off_carries_nothing(fence: Fence, block: Block, along: Offset) {

@@ -212,6 +212,7 @@ proof fn outside_project_is_harmless(
 ) {
   require surrounds(area, mural), is_all_outside(project, area)
   claim rules.worst_harm(mural, buildings, project) is none
+  claim not rules.is_close_call(mural, buildings, project)
   claim every spot in mural.spots {
     every sample in rules.samples(mural.wall, buildings) {
       not rules.takes(mural.wall, project, spot.eye, sample)
@@ -277,6 +278,46 @@ proof fn threats_need_no_more(
     projects,
     project => not is_all_outside(project, area),
     project => rules.worst_harm(mural, buildings, project) is not none,
+  )
+}
+
+proof fn doubts_need_no_more(
+  found: Assessment,
+  area: Bounds,
+  near: [Building],
+  buildings: [Building],
+  near_projects: [Project],
+  projects: [Project],
+) {
+  require surrounds(area, found.mural)
+  require has_buildings_in(near, buildings, area), has_projects_in(near_projects, projects, area)
+  require rules.has_right_doubts(found, near, near_projects)
+  claim rules.has_right_doubts(found, buildings, projects)
+
+  spec mural = found.mural
+  near_buildings_suffice(mural, area, near, buildings)
+  prove every project: Project {
+    rules.is_close_call(mural, near, project) == rules.is_close_call(mural, buildings, project)
+  } by {
+    same_harm(mural, near, buildings, project)
+  }
+
+  prove every project: Project {
+    if is_all_outside(project, area) { not rules.is_close_call(mural, buildings, project) }
+  } by {
+    outside_project_is_harmless(mural, area, buildings, project)
+  }
+
+  filter_same(
+    near_projects,
+    project => rules.is_close_call(mural, near, project),
+    project => rules.is_close_call(mural, buildings, project),
+  )
+  same_finds(
+    near_projects,
+    projects,
+    project => not is_all_outside(project, area),
+    project => rules.is_close_call(mural, buildings, project),
   )
 }
 
