@@ -25,8 +25,11 @@ pub fn box(along: (F64, F64), out: (F64, F64), height: F64) -> Building {
 }
 
 pub fn spot(name: Str, along: F64, out: F64, eye_height: F64 = 2.0) -> Spot {
-  point = at(along, out)
-  eye = sight.eye_at(south_wall(), point, mm(eye_height)) else panic("a test's spots are in front")
+  spot_at(south_wall(), name, at(along, out), mm(eye_height))
+}
+
+pub fn spot_at(wall: Wall, name: Str, point: Point, eye_height: Millimeters) -> Spot {
+  eye = sight.eye_at(wall, point, eye_height) else panic("a test's spots are in front")
   Spot { name, point, eye }
 }
 

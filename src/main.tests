@@ -5,11 +5,12 @@ import server/scenarios {
   Behavior, CommandResult, FakeResponse, PeerRequest, Peers, peer_address, run_command, set_peer,
   set_peer_behavior,
 }
-import ./fixtures { at, box, heron, project, rectangle, spot }
-import ./map { Building }
+import ./fixtures { at, box, heron, project, rectangle, spot, spot_at }
+import ./map { Building, Point }
 import ./permits { Face, Project, Work }
 import ./records
 import ./threats { Mural, Spot }
+import ./walls { Wall }
 
 with scenarios
 
@@ -260,5 +261,40 @@ test "a mural with no spots and no wall gets a warning for each" {
         stdout: unlisted,
         stderr: warned(["mural M has no viewing spots", "mural M is on no standing wall"]),
       }
+  })
+}
+
+fn hidden_from_street() -> CommandResult {
+  CommandResult { stdout: listed("hides", ["Street: 100% lost (800 of 800 points)"]) }
+}
+
+fn moved(point: Point) -> Point {
+  Point { x: point.x + 500_000_123, y: point.y + 5_400_000_237 }
+}
+
+fn moved_building(building: Building) -> Building {
+  Building { ..building, outline: building.outline.map(moved) }
+}
+
+test "a centimeter still tells hidden from covered, far out on a national grid" {
+  with_city(() => {
+    wall = Wall(moved(at(0, 0)), moved(at(10, 0)), 0, 5_000)
+    mural = Mural {
+      ..seen_from([]),
+      wall,
+      spots: [spot_at(wall, "Street", moved(at(5, 20)), 1_600)],
+    }
+
+    work = Work.build(moved_building(box((0, 10), (1.01, 3), 8)))
+    expect run_town([permit(work)], [moved_building(host())], mural) == hidden_from_street()
+  })
+}
+
+test "heights may be below the shared level" {
+  with_city(() => {
+    wall = Wall(at(0, 0), at(10, 0), -10_000, -5_000)
+    mural = Mural { ..seen_from([spot("Street", 5, 20, eye_height: -8.4)]), wall }
+    standing = [box((0, 10), (-12, 0), -2), box((-5, 15), (14, 16), -9)]
+    expect run_town([permit(tower())], standing, mural) == hidden_from_street()
   })
 }

@@ -1,4 +1,5 @@
 import ./fixtures { at, box, project, rectangle }
+import ./records
 
 fn list(version: Str, items: [Str]) -> Text {
   json.object()
@@ -71,5 +72,21 @@ test "buildings are read" {
   building = `{"id": "B1", "outline": [[0, -5], [10, -5], [10, -9], [0, -9]], "height": 7.5}`
   with Http = web.FakeHttp { replies: [web.reply(200, list("1", [building]))] } {
     expect read_buildings(paging.client("https://permits.example")) == [box((0, 10), (5, 9), 7.5)]
+  }
+}
+
+test "any buildings are read just as they were sent" (standing: List<Building>) {
+  with Http = web.FakeHttp { replies: [web.reply(200, records.buildings(standing))] } {
+    expect read_buildings(paging.client("https://permits.example")) == standing
+  }
+}
+
+test "any works are read just as they were sent, unless a face is upside down" (works: List<Work>) {
+  sent = [project("P1", works)]
+  bodies = [records.applications(sent), records.revisions(sent)]
+  if works.any(work => work is :resurface(face) and face.top <= face.bottom) {
+    expect read_from(bodies) fails _
+  } else {
+    expect read_from(bodies) == sent
   }
 }
