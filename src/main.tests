@@ -298,3 +298,22 @@ test "heights may be below the shared level" {
     expect run_town([permit(tower())], standing, mural) == hidden_from_street()
   })
 }
+
+test "a mural's fourth spot counts, and so does an outline's tenth corner" {
+  with_city(() => {
+    close_up =
+      [("A", 2.0), ("B", 5.0), ("C", 8.0)].map(((name, along)) => spot(name, along, 5, 1.6))
+    far_end = [(30, 8), (30, 12), (28, 12), (28, 13), (26, 13), (26, 12)]
+    corners = far_end[..] + [(5, 12), (-5, 12), (-5, 8), (5, 8)]
+    outline = corners.map(corner => at(F64(corner.0), F64(corner.1)))
+    work = Work.build(Building { outline, height: 20_000 })
+    expect run_town([permit(work)], mural: seen_from(close_up + [street()])) == CommandResult {
+      stdout: listed("hides", [
+        "A: 0% lost (0 of 800 points)",
+        "B: 0% lost (0 of 800 points)",
+        "C: 0% lost (0 of 800 points)",
+        "Street: 100% lost (800 of 800 points)",
+      ]),
+    }
+  })
+}

@@ -30,6 +30,15 @@ pub fn read_murals(api: web.Client) -> List<Mural> {
 }
 
 fn MuralRecord.to_mural(self) -> Mural {
+  // Every spot counts, however many there are.
+  claim if succeeds {
+    result.spots.size == @spots.size and every at, spot in @spots {
+      result.spots[at].name == spot.name
+        and result.spots[at].point == point(spot.position)
+        and result.spots[at].eye.height == length(spot.eye_height)
+    }
+  }
+
   wall = Wall(point(@left), point(@right), length(@bottom), length(@top)) catch problem {
     fail error.other("mural {@id}: {problem.message}")
   }

@@ -16,4 +16,9 @@ pub fn point(position: Position) -> Point {
   Point { x: length(position[0]), y: length(position[1]) }
 }
 
-pub fn outline(ring: Ring) -> Outline { ring.map(point) }
+pub fn outline(ring: Ring) -> Outline {
+  // Every corner counts, however many there are.
+  claim result.size == ring.size and every at, corner in ring { result[at] == point(corner) }
+
+  ring.map(point)
+}
