@@ -74,7 +74,7 @@ Proved:
 - A sight line is blocked if it crosses a side of a building below the roof, between the eye and half a meter from the wall. If the building is all in front of the wall, and isn't the wall itself, that holds right up to the paint.
 - Nobody sees past a wing's side that's between a point and the eye, is taller than both, and runs from within half a meter of the wall's line to beyond that and the sight line. That holds whatever else is in the wing's outline.
 - Every part of a painting is within 12.5 cm of a sample point each way, unless the painting is over 250 m long or high.
-- The list that the report is written from has every mural with a named project once, and no other. Each is dated by the earliest of their starts, they're in date order, and ties keep the register's order.
+- The list that the report is written from has every mural with a named project once, and no other. Each is dated by the earliest of their starts, they're in date order, and ties keep the register's order. Each of those murals has a line for every project that's named.
 - A percentage is within one point of the exact ratio of its two counts. It's 0% only if nothing is lost, and 100% only if everything is.
 - Every corner of an outline, and every spot of a mural, is kept when its record is turned into millimeters.
 - A list is only accepted with every item of the pages that were read, as many as each of those pages promised, and all of one version. The applications and revisions that are used share theirs.
@@ -83,7 +83,7 @@ Proved:
 Those proofs stop in three places, and what lies beyond is only tested:
 - **What one building or work does to one point.** The rules ask the program's own code whether a point is hidden, covered or demolished, whether a demolition is close to it, and whether a building is the painted wall itself. Only the facts above are proved of that. It's compared with a separate model on random towns, which have concave outlines, hoardings, every kind of work, and two murals with up to three spots each. That model follows the same rules, so other tests draw thin walls, screens, extensions and wings, with surveying errors, and check what would really be lost.
 - **Before the records are in hand.** That's asking for the right pages, retrying, starting again when a list changes, accepting a good list, refusing a repeated id, and turning each record's JSON into millimeters, for which drawn records are written out and read back. The program also has to take a server's word for `version` and `total`.
-- **Wording.** That's turning the list of murals, with their threats and views, into the report's lines, and the warnings.
+- **Wording.** That's what each line says, putting the lines in order and joining them into the report, and writing the warnings.
 
 Speed is tested too. A made-up city of 250,000 buildings, 25,000 permits and 2,500 threatened murals takes about 12 seconds. Work that's far from a mural adds little, even in a permit that also has work beside it.
 

@@ -317,3 +317,23 @@ test "a mural's fourth spot counts, and so does an outline's tenth corner" {
     }
   })
 }
+
+test "all four permits that hide a mural are printed, by date" {
+  with_city(() => {
+    starts = [("P0", 7), ("P1", 5), ("P2", 8), ("P3", 6)]
+    projects = starts.map(((id, month)) => project(id, [tower()], month: month))
+    expect run_town(projects) == CommandResult {
+      stdout: """
+        2027-05-01  Heron (M)
+          Permit P1, revision 1, hides it from 2027-05-01: Work
+          Permit P3, revision 1, hides it from 2027-06-01: Work
+          Permit P0, revision 1, hides it from 2027-07-01: Work
+          Permit P2, revision 1, hides it from 2027-08-01: Work
+          View from Street: 100% lost (800 of 800 points)
+
+        Murals threatened: 1 of 1.
+
+        """,
+    }
+  })
+}

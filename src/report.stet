@@ -61,6 +61,10 @@ pub fn report(assessments: [Assessment]) -> Text {
 }
 
 fn describe(assessment: Assessment, first_work: time.Date) -> List<Text> {
+  // Under the heading, every threat and every view has a line.
+  claim result.size == 1 + assessment.threats.size + assessment.views.size
+  claim every threat in assessment.threats { result.has("  {describe_threat(threat)}") }
+
   in_order = assessment.threats.sorted_by(threat => threat.project.revision.work_starts)
   var lines: List<Text> = ["{first_work}  {assessment.mural.title} ({assessment.mural.id})"]
   for threat in in_order { lines.push("  {describe_threat(threat)}") }

@@ -46,6 +46,20 @@ test "a listing has each threat by date, and the loss from each spot" {
     == ["mural M1 can't be seen from Alley today", "mural M1 is on no standing wall"]
 }
 
+type Day = Int where 1 <= it <= 30
+
+test "every permit that threatens any mural is printed under it, by date" (
+  murals: List<List<Day>>,
+) {
+  text = report(List.filled_by(murals.size, at => hidden_on("M{at}", murals[at])))
+  for at, days in murals {
+    first = days.min() else continue
+    lines = ["2027-06-{first.zero_pad(2)}  Heron (M{at})"][..] + days.sorted()
+      .map(day => "  Permit P{day}, revision 1, hides it from 2027-06-{day.zero_pad(2)}: Work")
+    expect text.contains("{lines.join("\n")}\n  View from Square")
+  }
+}
+
 test "with no threats there's just the count" {
   expect report([]) == "Murals threatened: 0 of 0.\n"
   expect report([hidden_on("safe", [])]) == "Murals threatened: 0 of 1.\n"
