@@ -1,14 +1,8 @@
 # Notes
 
 ## Open questions
-- **What do the two servers send?** SPEC.md names no API, so README.md defines one. Positions are meters on one flat grid, and not latitude and longitude.
-- **Is work on a wall that nobody can see a threat?** We say yes, since the paint is gone either way. The mural is listed, but its hidden points add nothing to any view's loss.
-- **What is "the share of a view" a share of?** We take the points that can be seen from that spot today, and not the whole painting.
-- **Does a permit count before it's approved?** We say yes, since that's when the mural program can still object.
-- **How closely do the two servers' positions agree?** We allow half a meter between a painting and the outline of its own building. So resurfacing the back of a thin wall is reported as covering its front.
-- **Does /buildings list freestanding walls?** We assume so. If a thin painted wall is missing from it, a hoarding that stands there is taken for the wall.
-- **Can a spot be on a building's outline, as at a window or a door?** We take it to be inside, so it sees nothing and gets a warning. A new building that blocks its real view isn't reported.
-- **Is it a threat to replace a building that hides a mural today?** We say no, as SPEC.md's rule on hidden points implies, even if the new one is larger.
+- **Should a demolition that's in line with no sample point get a warning?** We say no, and take rule 8 to be about the painting's points, as every other rule is. So a neighbor that overlaps its last few centimeters gets none. But nor does a fence under 25 cm thick that meets the wall between two points.
+- **Does a wing that stops just short of the wall's line close that gap?** We say yes, up to half a meter, or rule 7 would fail whenever the surveys differ. So a real passage that narrow, behind a kiosk beside the painting, counts as blocked too.
 
 ## Rules that must always hold
 1. Only a permit's latest active revision counts.
@@ -21,20 +15,25 @@
 8. A demolition within half a meter of a painting, straight in front or behind, always gets its permit either named as demolishing it or warned of.
 
 ## Other rules
+- A permit counts before it's approved, since that's when the mural program can still object.
 - A permit's latest active revision is the active one with the highest number. A later draft, or one that's rejected or withdrawn, leaves it standing.
 - Denied, withdrawn, expired and completed applications don't count. A start date in the past does, since the work may be under way.
 - A painting is sampled at the centers of equal cells of at most 25 cm, with 20 to 1,000 of them each way. Work that touches no sample isn't seen.
-- The wall that carries a point is the rearmost standing building that ends within half a meter of it.
+- The share that a view loses is a share of the points that can be seen from that spot today, and not of the whole painting.
+- Work on a wall that nobody can see is still a threat. The mural is listed, but its hidden points add nothing to any view's loss.
+- The two servers' positions may differ by half a meter. So resurfacing the back of a thin wall is reported as covering its front.
+- The wall that carries a point is the rearmost standing building that ends within half a meter of it. One that ends exactly half a meter behind it is too far. If a thin painted wall is missing from /buildings, a hoarding that stands there is taken for the wall.
 - An outline *has the wall in it* if it comes within half a meter straight in front of a point or behind it, and that part of it isn't mostly in front. It also does if that part takes in the middle of a thin wall that carries the point.
 - Wherever an outline, standing or planned, reaches from within half a meter of the wall's line to further in front than that, it's a *wing*. That part blocks sight lines right up to the line, even if it seems to stop short of it, since the gap may be a surveying error.
 - Whatever else is within half a meter of the wall's line blocks no view if it may be the painted building, or one in line with that. It does block a view of a point if:
   - the building reaches past that half meter straight in front of the point; or
   - it doesn't have the wall in it, and either lies mostly in front of the wall's line and less than half a meter behind it, or runs along the front of the point for a meter to one side, as a hoarding does.
-- Such a building hides what's within half a meter straight behind it from every spot, since the gap may be a surveying error.
+- A building that does so hides what's within half a meter straight behind it from every spot, since the gap may be a surveying error.
 - A point is *demolished* if a demolition's outline has the wall in it. So clearing a neighbor that touches the painting is no threat, and clearing a lot along with its boundary wall is. A point that no standing building carries is also demolished if it's inside the outline, and not just on its edge.
 - A point is *covered* if a resurfaced face is within half a meter of it, or if a new building stands within a meter in front of it and none does today. A new building that takes it from a view in any other way *hides* it.
 - A project is named once for each mural, for the worst of those three. Projects that block the same point are all named.
-- What's hidden today stays hidden for the count, even if the building in the way is due to come down.
+- What's hidden today stays hidden for the count, even if the building in the way is due to come down. So replacing that building is no threat, even with a larger one.
+- A spot that's on a building's outline, as at a window or a door, is taken to be inside it. So it sees nothing and gets a warning, and a new building that blocks its real view isn't reported.
 - Murals whose work starts on the same day keep the register's order.
 - One bad record stops the run. That includes a repeated id or revision number, an unknown status or kind, a revision with no application, and a spot that isn't over half a meter in front of its mural.
 - Positions and heights are rounded to millimeters, and have to be within 100,000 km of zero. A mural's ends can't be over 1,000 km apart, east or north.
