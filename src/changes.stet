@@ -26,15 +26,15 @@ pub fn Change.new(wall: Wall, work: Work) -> Change {
   }
 }
 
-// If no standing building carries the point, there's only the paint's own position to go by.
-pub fn Change.demolishes(self, sample: Sample) -> Bool {
+// If no standing building carries the column, there's only the paint's own position to go by.
+pub fn Change.demolishes(self, column: Column) -> Bool {
   :demolition(corners) = self else return false
-  sight.encloses_wall(corners, sample.column())
-    or (sample.wall_middle is none and sight.encloses_paint(corners, sample.along))
+  sight.encloses_wall(corners, column)
+    or (column.wall_middle is none and sight.encloses_paint(corners, column.along))
 }
 
-pub fn Change.demolishes_near(self, sample: Sample) -> Bool {
-  self is :demolition(corners) and sight.comes_close(corners, sample.along)
+pub fn Change.demolishes_near(self, column: Column) -> Bool {
+  self is :demolition(corners) and sight.comes_close(corners, column.along)
 }
 
 // A new building can't wall in a point that a standing one already does.
@@ -49,7 +49,7 @@ pub fn Change.covers(self, sample: Sample, standing: [Block]) -> Bool {
 // Whether the change would keep this eye from seeing the sample.
 pub fn Change.takes(self, eye: Eye, sample: Sample) -> Bool {
   match self {
-    :demolition(_) => @demolishes(sample)
+    :demolition(_) => @demolishes(sample.column())
     :resurfacing(surface) => surface.has(sample)
     :building(block) => block.hides(eye, sample)
   }
@@ -57,7 +57,11 @@ pub fn Change.takes(self, eye: Eye, sample: Sample) -> Bool {
 
 // A quick test, which is false if the change can take nothing in this column of the painting.
 pub fn Change.is_in_line(self, eye: Eye, column: Column) -> Bool {
-  if self is :building(block) { block.is_in_line(eye, column) } else { true }
+  match self {
+    :demolition(_) => @demolishes(column)
+    :resurfacing(_) => true
+    :building(block) => block.is_in_line(eye, column)
+  }
 }
 
 // Whether the change could take any of the painting from this eye.

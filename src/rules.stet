@@ -64,7 +64,7 @@ pub spec fn has_right_views(found: Assessment, buildings: [Building], projects: 
 
 // Work on the wall itself doesn't depend on the spots.
 pub spec fn demolishes(wall: Wall, buildings: [Building], work: Work) -> Bool {
-  any sample in samples(wall, buildings) { Change(wall, work).demolishes(sample) }
+  any sample in samples(wall, buildings) { Change(wall, work).demolishes(sample.column()) }
 }
 
 pub spec fn is_walled_in(wall: Wall, buildings: [Building], sample: Sample) -> Bool {
@@ -115,7 +115,7 @@ pub spec fn has_right_threats(
 }
 
 pub spec fn demolishes_near(wall: Wall, buildings: [Building], work: Work) -> Bool {
-  any sample in samples(wall, buildings) { Change(wall, work).demolishes_near(sample) }
+  any sample in samples(wall, buildings) { Change(wall, work).demolishes_near(sample.column()) }
 }
 
 pub spec fn is_close_call(mural: Mural, buildings: [Building], project: Project) -> Bool {

@@ -5,7 +5,7 @@ import ./permits { Project, Work }
 import ./rules { may_blame }
 import ./sight { Block, Eye }
 import ./views { Sight, View }
-import ./walls { Offset, Sample, Wall }
+import ./walls { Column, Offset, Sample, Wall }
 
 // `point` is on the map, and `eye` is the same place as measured from the wall.
 pub data Spot { name: Text, point: Point, eye: Eye }
@@ -38,10 +38,12 @@ type Scene {
   mural: read Mural,
   buildings: [Building],
   samples: List<Sample>,
+  columns: List<Column>,
   standing: List<Block>,
   sights: List<Sight>,
 }
   claim @samples == rules.samples(@mural.wall, @buildings)
+  claim are_columns_of(@columns, @samples)
   claim @standing.size == @buildings.size
     and every at, building in @buildings { @standing[at] == Block(@mural.wall, building) }
   claim @sights.size == @mural.spots.size and every at, spot in @mural.spots {
@@ -94,7 +96,27 @@ fn Scene.new(mural: Mural, buildings: [Building]) -> Scene {
     )
   }
 
-  Scene { mural, buildings, samples, standing, sights }
+  Scene { mural, buildings, samples, columns: columns_of(samples), standing, sights }
+}
+
+spec fn are_columns_of(columns: [Column], samples: [Sample]) -> Bool {
+  (every sample in samples { columns.has(sample.column()) }) and every column in columns {
+    any sample in samples { sample.column() == column }
+  }
+}
+
+// A demolition takes all of a column or none of it, so it needn't be tried on every sample.
+fn columns_of(samples: [Sample]) -> List<Column> {
+  claim are_columns_of(result, samples)
+
+  var columns = List<Column>()
+  for at, sample in samples {
+    invariant are_columns_of(columns, samples[..at])
+
+    if columns.last() != sample.column() { columns.push(sample.column()) }
+  }
+
+  columns
 }
 
 // Finds the wall behind each sample. They come a column at a time, so it looks once for each
@@ -190,7 +212,7 @@ fn Scene.is_demolished_by(self, work: Work) -> Bool {
   claim result == rules.demolishes(@mural.wall, @buildings, work)
 
   change = Change(@mural.wall, work)
-  not change.is_clear_of(@mural.wall) and @samples.any(sample => change.demolishes(sample))
+  not change.is_clear_of(@mural.wall) and @columns.any(column => change.demolishes(column))
 }
 
 fn Scene.is_close_call(self, project: Project) -> Bool {
@@ -205,7 +227,7 @@ fn Scene.is_near_demolition(self, work: Work) -> Bool {
 
   if work is not :demolish(_) { return false }
   change = Change(@mural.wall, work)
-  not change.is_clear_of(@mural.wall) and @samples.any(sample => change.demolishes_near(sample))
+  not change.is_clear_of(@mural.wall) and @columns.any(column => change.demolishes_near(column))
 }
 
 fn Scene.is_covered_by(self, work: Work) -> Bool {

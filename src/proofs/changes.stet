@@ -11,7 +11,7 @@ pub spec fn Change.is_kept_out(self, fence: Fence) -> Bool {
 
 pub spec fn Change.spares_wall(self, sample: Sample) -> Bool {
   match self {
-    :demolition(_) => not @demolishes(sample) and not @demolishes_near(sample)
+    :demolition(_) => not @demolishes(sample.column()) and not @demolishes_near(sample.column())
     :resurfacing(surface) => not surface.has(sample)
     :building(block) => not block.walls_in(sample) and block.middle(sample.along) is none
   }
