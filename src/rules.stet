@@ -244,7 +244,6 @@ pub proof fn no_close_demolition_goes_unsaid(
   filter_keeps(projects, other => worst_harm(found.mural, buildings, other) is not none)
   filter_keeps(projects, other => is_close_call(found.mural, buildings, other))
   prove found.close_calls.has(project) == is_close_call(found.mural, buildings, project)
-  prove if worst_harm(found.mural, buildings, project) is not none { is_named(project, found) }
 }
 
 // This holds of each building, whatever else its project does.

@@ -110,9 +110,7 @@ fn columns_of(samples: [Sample]) -> List<Column> {
   claim are_columns_of(result, samples)
 
   var columns = List<Column>()
-  for at, sample in samples {
-    invariant are_columns_of(columns, samples[..at])
-
+  for sample in samples {
     if columns.last() != sample.column() { columns.push(sample.column()) }
   }
 

@@ -43,6 +43,7 @@ proof fn fenced_off_spares(fence: Fence, change: Change, wall: Wall, viewer: Pla
     prove every eye: Eye {
       if eye.place == viewer { not change.takes(eye, sample) }
     } by {
+      // The viewer is inside the fence too.
       fenced_off_takes_nothing(fence, change, eye, sample)
     }
   }
@@ -94,7 +95,7 @@ proof fn fenced_off_resurfaces_nothing(fence: Fence, surface: Surface, sample: S
     prove -1_000 * run <= scaled_out <= 1_000 * run
     if fence.per_out >= 0 {
       mul_monotonic(fence.measure(sample.along, 1_000), fence.limit, run)
-      mul_monotonic(scaled_out, 1_000 * run, fence.per_out)
+      mul_monotonic(scaled_out, 1_000 * run, fence.per_out)  // It's at most a meter in front.
     } else {
       mul_monotonic(fence.measure(sample.along, -1_000), fence.limit, run)
       mul_monotonic(-1_000 * run, scaled_out, -fence.per_out)

@@ -41,11 +41,9 @@ proof fn wing_side_is_crossed(a: Place, b: Place, eye: Eye, sample: Sample) {
     spec to_eye = (eye.place.along - sample.along).abs()
     side_is_crossed_further_out(to_foot, foot.out, to_tip, tip.out, to_eye, eye.place.out)
 
+    // The foot is behind the sight line, and the tip is ahead of it.
     spec behind = to_foot * eye.place.out - to_eye * foot.out
     spec ahead = to_eye * tip.out - to_tip * eye.place.out
-    spec sides =
-      (side_of_line(foot, eye.place, sample.along), side_of_line(tip, eye.place, sample.along))
-    prove sides == (behind, -ahead) or sides == (-behind, ahead)
     crossing_is_between(foot, tip, eye.place, sample.along, behind, ahead)
   }
 }
@@ -98,11 +96,8 @@ proof fn side_is_crossed_further_out(
   spec blend = foot_out * ahead + tip_out * behind
   claim behind > 0 and 500 * (behind + ahead) < blend <= eye_out * (behind + ahead)
 
-  prove (tip_out - 500) * behind > (500 - foot_out) * ahead
   prove behind > 0
-  prove blend * to_eye == eye_out * (to_foot * ahead + to_tip * behind)
   prove to_foot * ahead + to_tip * behind <= to_eye * (behind + ahead)
-  mul_monotonic(to_foot * ahead + to_tip * behind, to_eye * (behind + ahead), eye_out)
 }
 
 // This covers a building behind the viewer, behind the wall or off to one side.
@@ -143,7 +138,6 @@ proof fn fenced_off_is_no_wing(fence: Fence, a: Place, b: Place, eye: Eye, along
     spec room = fence.limit - fence.measure(along, tolerance)
     prove weight_a * a.out + weight_b * b.out == weight * tolerance
     prove fence.per_along * aside > room * weight
-    prove fence.per_along * across * tolerance <= room * eye.place.out
     beyond_both_ends(fence.per_along, room, aside, weight, across * tolerance, eye.place.out)
   }
 }

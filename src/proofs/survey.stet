@@ -297,12 +297,6 @@ proof fn doubts_need_no_more(
   spec mural = found.mural
   near_buildings_suffice(mural, area, near, buildings)
   prove every project: Project {
-    rules.is_close_call(mural, near, project) == rules.is_close_call(mural, buildings, project)
-  } by {
-    same_harm(mural, near, buildings, project)
-  }
-
-  prove every project: Project {
     if is_all_outside(project, area) { not rules.is_close_call(mural, buildings, project) }
   } by {
     outside_project_is_harmless(mural, area, buildings, project)
