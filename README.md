@@ -72,16 +72,16 @@ Proved:
 - A project that demolishes something within half a meter of a sample point, straight in front or behind, is either named as demolishing the mural or put on the list that the warnings are written from. That list has no other project. A mural is marked as on no standing wall just if no building carries any of its points.
 - A building with no corner in front of the wall neither hides nor covers the painting. Nor does a building hide a point if a straight line on the ground separates it from both the sight line and the half meter in front of that point, as when it's behind the viewer.
 - A sight line is blocked if it crosses a side of a building below the roof, between the eye and half a meter from the wall. If the building is all in front of the wall, and isn't the wall itself, that holds right up to the paint.
-- Nobody sees past a wing's side that's between a point and the eye, is taller than both, and runs from within half a meter of the wall's line to beyond that and the sight line. That holds whatever else is in the wing's outline.
+- Nobody sees past a wing's side that's between a point and the eye along the wall, is taller than both, and runs from within half a meter of the wall's line to beyond that and the sight line. That holds whatever else is in the wing's outline.
 - Every part of a painting is within 12.5 cm of a sample point each way, unless the painting is over 250 m long or high.
-- The list that the report is written from has every mural with a named project once, and no other. Each is dated by the earliest of their starts, they're in date order, and ties keep the register's order. Each of those murals has a line for every project that's named.
+- The list that the report is written from has every mural with a named project once, and no other. Each is dated by the earliest of their starts, they're in date order, and ties keep the register's order. The lines that are made for a mural have one for every project that's named.
 - A percentage is within one point of the exact ratio of its two counts. It's 0% only if nothing is lost, and 100% only if everything is.
-- Every corner of an outline, and every spot of a mural, is kept when its record is turned into millimeters.
+- Turning an outline into millimeters keeps every corner, and turning a record into a mural keeps every spot.
 - A list is only accepted with every item of the pages that were read, as many as each of those pages promised, and all of one version. The applications and revisions that are used share theirs.
 - If reading fails, nothing goes to standard output and the exit code is 1. If a survey exits with 0, what it printed is the report on the lists that it read.
 
 Those proofs stop in three places, and what lies beyond is only tested:
-- **What one building or work does to one point.** The rules ask the program's own code whether a point is hidden, covered or demolished, whether a demolition is close to it, and whether a building is the painted wall itself. Only the facts above are proved of that. It's compared with a separate model on random towns, which have concave outlines, hoardings, every kind of work, and two murals with up to three spots each. That model follows the same rules, so other tests draw thin walls, screens, extensions and wings, with surveying errors, and check what would really be lost.
+- **What one building or work does to one point.** The rules ask the program's own code whether a point is hidden, covered or demolished, whether a demolition is close to it, and whether a building is the painted wall itself. Only the facts above are proved of that. It's compared with a separate model on random towns, which have concave outlines, hoardings, every kind of work, and two murals with up to three spots each. That model follows the same rules, and leaves out the warnings. So other tests draw thin walls, screens, extensions, wings and cleared lots, with surveying errors, and check what would really be lost or in doubt.
 - **Before the records are in hand.** That's asking for the right pages, retrying, starting again when a list changes, accepting a good list, refusing a repeated id, and turning each record's JSON into millimeters, for which drawn records are written out and read back. The program also has to take a server's word for `version` and `total`.
 - **Wording.** That's what each line says, putting the lines in order and joining them into the report, and writing the warnings.
 
