@@ -1,8 +1,7 @@
 # Notes
 
 ## Open questions
-- **Should a demolition that's in line with no sample point get a warning?** We say no, and take rule 8 to be about the painting's points, as every other rule is. So a neighbor that overlaps its last few centimeters gets none. But nor does a fence under 25 cm thick that meets the wall between two points.
-- **Does a wing that stops just short of the wall's line close that gap?** We say yes, up to half a meter, or rule 7 would fail whenever the surveys differ. So a real passage that narrow, behind a kiosk beside the painting, counts as blocked too.
+None.
 
 ## Rules that must always hold
 1. Only a permit's latest active revision counts.
@@ -12,7 +11,10 @@
 5. A mural that would be demolished, covered or hidden is never left out, and the one whose work starts first comes first.
 6. I never get a report that was made from part of the records, or from a mix of old and new permits.
 7. A wing blocks a view whether it's filed alone or in the painted building's outline.
-8. A demolition within half a meter of a painting, straight in front or behind, always gets its permit either named as demolishing it or warned of.
+8. A demolition within half a meter of a painting's sample point, straight in front or behind, always gets its permit either named as demolishing the mural or warned of.
+9. What stopping a permit, or every pending one, is said to save is exactly how much less that view would lose if those applications were withdrawn.
+10. A view's loss by date only grows, and ends at the loss on the view's own line.
+11. With the lines that `--breakdown` adds taken out, the output is exactly the plain report.
 
 ## Other rules
 - A permit counts before it's approved, since that's when the mural program can still object.
@@ -24,17 +26,21 @@
 - The two servers' positions may differ by half a meter. So resurfacing the back of a thin wall is reported as covering its front.
 - The wall that carries a point is the rearmost standing building that ends within half a meter of it. One that ends exactly half a meter behind it is too far. If a thin painted wall is missing from /buildings, a hoarding that stands there is taken for the wall.
 - An outline *has the wall in it* if it comes within half a meter straight in front of a point or behind it, and that part of it isn't mostly in front. It also does if that part takes in the middle of a thin wall that carries the point.
-- Wherever an outline, standing or planned, reaches from within half a meter of the wall's line to further in front than that, it's a *wing*. That part blocks sight lines right up to the line, even if it seems to stop short of it, since the gap may be a surveying error.
+- Wherever an outline, standing or planned, reaches from within half a meter of the wall's line to further in front than that, it's a *wing*. That part blocks sight lines right up to the line, even if it seems to stop short of it, since the gap may be a surveying error. The cost is that a real passage that narrow, behind a kiosk beside the painting, counts as blocked too.
 - Whatever else is within half a meter of the wall's line blocks no view if it may be the painted building, or one in line with that. It does block a view of a point if:
   - the building reaches past that half meter straight in front of the point; or
   - it doesn't have the wall in it, and either lies mostly in front of the wall's line and less than half a meter behind it, or runs along the front of the point for a meter to one side, as a hoarding does.
 - A building that does so hides what's within half a meter straight behind it from every spot, since the gap may be a surveying error.
 - A point is *demolished* if a demolition's outline has the wall in it. So clearing a neighbor that touches the painting is no threat, and clearing a lot along with its boundary wall is. A point that no standing building carries is also demolished if it's inside the outline, and not just on its edge.
+- A close demolition is judged at the sample points, as every other rule is. The cost is that one in line with no point gets no warning, such as a neighbor that overlaps the painting's last few centimeters, or a fence under 25 cm thick that meets the wall between two points.
 - A point is *covered* if a resurfaced face is within half a meter of it, or if a new building stands within a meter in front of it and none does today. A new building that takes it from a view in any other way *hides* it.
 - A project is named once for each mural, for the worst of those three. Projects that block the same point are all named.
 - What's hidden today stays hidden for the count, even if the building in the way is due to come down. So replacing that building is no threat, even with a larger one.
 - A spot that's on a building's outline, as at a window or a door, is taken to be inside it. So it sees nothing and gets a warning, and a new building that blocks its real view isn't reported.
 - Murals whose work starts on the same day keep the register's order.
+- In the breakdown, all of a permit's work counts from its start date. A date only gets a line if the view's loss grows on it, so a view's first date can be later than its mural's.
+- Stopping a permit stops all of its work, and no earlier revision comes back. It saves no point that another permit takes, however late that other starts.
+- A pending permit is to be objected to if it's named for any mural, even if stopping it saves nothing or no spot sees its harm. One that's only warned of isn't. Those that start on the same day keep the applications' order.
 - One bad record stops the run. That includes a repeated id or revision number, an unknown status or kind, a revision with no application, and a spot that isn't over half a meter in front of its mural.
 - Positions and heights are rounded to millimeters, and have to be within 100,000 km of zero. A mural's ends can't be over 1,000 km apart, east or north.
 - A call gets 30 seconds, and up to four tries. If the server asks for a wait between them, that can take minutes. A list whose `version` or `total` changes while it's being read gets three tries, a second apart.
