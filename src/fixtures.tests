@@ -38,11 +38,14 @@ pub fn heron() -> Mural {
   Mural { id: "M1", title: "Heron", wall: south_wall(), spots: [spot("Square", 5, 20)] }
 }
 
-// A project that starts on this day of 2027.
+// An approved project that starts on this day of 2027.
 pub fn project(permit: Str, works: [Work], day: Int = 1, month: Int = 6) -> Project {
   work_starts = time.Date.of(2027, month, day) else panic("a test's dates exist")
   Project {
     title: "Work",
+    status: :approved,
     revision: Frozen.of(Revision { permit, number: 1, status: :active, work_starts, works }),
   }
 }
+
+pub fn pending(approved: Project) -> Project { Project { ..approved, status: :pending } }

@@ -1,4 +1,4 @@
-import ./fixtures { at, box, project, rectangle }
+import ./fixtures { at, box, pending, project, rectangle }
 import ./records
 
 fn list(version: Str, items: [Str]) -> Text {
@@ -37,7 +37,8 @@ test "each kind of work is read" {
     :resurface(Face { start: at(1, 0), end: at(2, 0), bottom: 3_000, top: 4_000 }),
     :build(box((0, 10), (5, 9), 7.5)),
   ]
-  expect read_from([list("1", [application]), list("1", [revision])]) == [project("P1", works)]
+  expect read_from([list("1", [application]), list("1", [revision])])
+    == [pending(project("P1", works))]
 }
 
 test "if the permits change between the two lists, both are read again" {

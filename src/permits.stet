@@ -12,6 +12,8 @@ pub table ApplicationStatus | is_open: Bool {
   completed                 | false
 }
 
+pub type OpenStatus = ApplicationStatus where it is :pending | :approved
+
 pub data Application { id: Text, title: Text, status: ApplicationStatus }
 pub Application is Json
 
@@ -36,7 +38,7 @@ pub data Face { start: Point, end: Point, bottom: Millimeters, top: Millimeters 
 
 // An open application, with the one revision of it that counts. Every mural that it threatens
 // shares that revision, which may have thousands of works.
-pub data Project { title: Text, revision: Frozen<Revision> }
+pub data Project { title: Text, status: OpenStatus, revision: Frozen<Revision> }
 
 spec fn is_latest_active(revision: Revision, revisions: [Revision]) -> Bool {
   revision.status is :active and every other in revisions {
@@ -75,19 +77,23 @@ pub fn projects(applications: [Application], revisions: [Revision]) -> List<Proj
   }
 
   // Each is there once, so it's never judged by two of its revisions.
-  claim result.map(project => (project.revision.permit, project.title))
+  claim result.map(project => (project.revision.permit, project.title, project.status))
     == applications
       .filter(
         application => application.status is :pending | :approved
           and has_active(application.id, revisions)
       )
-      .map(application => (application.id, application.title))
+      .map(application => (application.id, application.title, application.status))
 
   latest = latest_active_positions(revisions)
   var found = List<Project>()
   for application in applications {
     if application.status.is_open and latest.get(application.id) is some(at) {
-      found.push(Project { title: application.title, revision: Frozen.of(revisions[at]) })
+      found.push(Project {
+        title: application.title,
+        status: application.status,
+        revision: Frozen.of(revisions[at]),
+      })
     }
   }
 

@@ -33,3 +33,10 @@ test "a closed application doesn't count" {
   closed = application("a", each(:denied, :withdrawn, :expired, :completed))
   expect counted([closed], [revision("a", 1, :active)]).is_empty()
 }
+
+test "a project keeps its own application's status" {
+  applications = [application("a", :pending), application("b", :denied), application("c")]
+  revisions = ["c", "b", "a"].map(permit => revision(permit, 1, :active))
+  expect projects(applications, revisions).map(project => project.status.name)
+    == ["pending", "approved"]
+}

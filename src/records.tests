@@ -52,7 +52,7 @@ pub fn applications(projects: [Project]) -> Text {
   list(projects.map(project => object([
     ("id", quoted(project.revision.permit)),
     ("title", quoted(project.title)),
-    ("status", quoted("approved")),
+    ("status", quoted(project.status.name)),
   ])))
 }
 
