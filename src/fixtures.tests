@@ -1,7 +1,7 @@
 // Shapes that several modules' tests share. Lengths are in meters, to keep the tests short.
 import time
 import ./map { Building, Millimeters, Outline, Point }
-import ./permits { Project, Revision, Work }
+import ./permits { Face, Project, Revision, Work }
 import ./sight
 import ./threats { Mural, Spot }
 import ./walls { Wall }
@@ -22,6 +22,11 @@ pub fn rectangle(along: (F64, F64), out: (F64, F64)) -> Outline {
 
 pub fn box(along: (F64, F64), out: (F64, F64), height: F64) -> Building {
   Building { outline: rectangle(along, out), height: mm(height) }
+}
+
+// Resurfaces this stretch of `south_wall`'s line.
+pub fn cladding(from: F64, to: F64, bottom: F64 = 0.0, top: F64 = 8.0) -> Work {
+  :resurface(Face { start: at(from, 0.0), end: at(to, 0.0), bottom: mm(bottom), top: mm(top) })
 }
 
 pub fn spot(name: Str, along: F64, out: F64, eye_height: F64 = 2.0) -> Spot {

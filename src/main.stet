@@ -1,4 +1,4 @@
-// murals
+// murals [--breakdown]
 //
 // Prints the murals that building permits would demolish, cover or hide. MURALS_URL is the mural
 // register's server, and PERMITS_URL is the permit office's.
@@ -11,6 +11,7 @@ import tasks
 import web
 import ./office
 import ./paging
+import ./permits { Project }
 import ./register
 import ./report
 import ./rules
@@ -19,7 +20,9 @@ import ./threats { Assessment }
 
 // Lists the murals that building permits would demolish, cover or hide, by earliest work date.
 // Set MURALS_URL to the mural register's server, and PERMITS_URL to the permit office's.
-data Options is cli.Cli {}
+data Options is cli.Cli {
+  breakdown: Bool,  // add what's lost when, and which pending permits to object to
+}
 
 const server_failed: u8 = 1
 const bad_setting: u8 = 2
@@ -31,18 +34,23 @@ fn connect() -> (web.Client, web.Client) {
   (paging.client(murals_url), paging.client(permits_url))
 }
 
-fn assess_city(register_api: web.Client, office_api: web.Client) -> List<Assessment> {
+// The projects are in the applications' order.
+data Findings { assessments: List<Assessment>, projects: List<Project> }
+
+fn assess_city(register_api: web.Client, office_api: web.Client) -> Findings {
   // The assessments come from all three of the lists that were read.
   claim if succeeds {
     any register.read_murals(_) returned murals {
       any office.read_projects(_) returned projects {
         any office.read_buildings(_) returned buildings {
-          result.size == murals.size and every at, found in result {
-            found.mural == murals[at]
-              and rules.has_right_views(found, buildings, projects)
-              and rules.has_right_threats(found, buildings, projects)
-              and rules.has_right_doubts(found, buildings, projects)
-          }
+          result.projects == projects
+            and result.assessments.size == murals.size
+            and every at, found in result.assessments {
+              found.mural == murals[at]
+                and rules.has_right_views(found, buildings, projects)
+                and rules.has_right_threats(found, buildings, projects)
+                and rules.has_right_doubts(found, buildings, projects)
+            }
         }
       }
     }
@@ -56,27 +64,32 @@ fn assess_city(register_api: web.Client, office_api: web.Client) -> List<Assessm
       fail error.other("the permit office: {e}")
     },
   )
-  survey.survey(murals, buildings, projects)
+  Findings { assessments: survey.survey(murals, buildings, projects), projects }
+}
+
+fn Findings.output(self, options: Options) -> Text {
+  text = report.report(@assessments)
+  if options.breakdown { text + report.objections(@assessments, @projects) } else { text }
 }
 
 fn main() -> u8 {
   // It prints the whole report on the records that it read, or else says that it didn't.
   claim if assess_city failed _ { result == server_failed and io.printed() == "" }
-  claim if result == 0 and assess_city called {
-    any assess_city(_, _) returned assessments { io.printed() == report.report(assessments) }
+  claim result != 0 or not assess_city called or any assess_city(_, _) returned findings {
+    any cli.read<Options>(_) returned options { io.printed() == findings.output(options) }
   }
 
-  _ = cli.read<Options>("murals") catch e { return cli.report(e) }
+  options = cli.read<Options>("murals") catch e { return cli.report(e) }
   (register_api, office_api) = connect() catch e { return io.report(bad_setting, "murals: {e}") }
-  assessments = assess_city(register_api, office_api) catch e {
+  findings = assess_city(register_api, office_api) catch e {
     return io.report(server_failed, "murals: {e}")
   }
 
-  for warning in report.warnings(assessments) {
+  for warning in report.warnings(findings.assessments) {
     Log.line("murals: warning: {system.unquoted_line(warning)}")
   }
 
-  io.with_stdout(add => add(report.report(assessments))) catch e {
+  io.with_stdout(add => add(findings.output(options))) catch e {
     return io.report(output_lost, "murals: the report is incomplete: {e}")
   }
 

@@ -121,7 +121,7 @@ test "a list that can't be read is named, and there's no report" {
     )
     failure = each(Behavior { response: :status(503) }, Behavior { body: "<html>" })
     set_peer_behavior(peer, Behavior { ..failure, path })
-    run = run_command("")
+    run = run_command(each("", "--breakdown"))
     expect run.exit_code == 1 and run.stdout == "" and run.stderr.contains("murals: {name}: {path}")
   })
 }
@@ -335,5 +335,26 @@ test "all four permits that hide a mural are printed, by date" {
 
         """,
     }
+  })
+}
+
+// ## The breakdown
+
+test "the help mentions the breakdown" {
+  with_city(() => { expect run_command("--help").stdout.contains("--breakdown") })
+}
+
+test "the demo city's breakdown ends with the permits to object to" {
+  with_city(() => {
+    expect run_command("--breakdown").stdout.ends_with("""
+      Murals threatened: 3 of 4.
+
+      Pending permits to object to: 2.
+      2027-07-12  Permit P-104, revision 1: Insulate the ground floor
+        covers Marigolds (M-3); no other threat
+      2027-09-06  Permit P-102, revision 1: Market hall
+        hides The Heron (M-1); other threats: 1 approved, 0 pending
+
+      """)
   })
 }

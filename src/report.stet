@@ -1,6 +1,7 @@
 // Puts the threatened murals in order, and words what would happen to them.
 import printf
 import time
+import ./permits { Project }
 import ./threats { Assessment, SpotView, Threat }
 
 // A threatened mural. `at` is its position among the assessments.
@@ -87,6 +88,45 @@ fn describe_view(seen: SpotView, sample_count: Size) -> Text {
   hidden = sample_count - view.in_sight
   aside = if hidden > 0 { ", with {hidden} more already hidden" } else { "" }
   "View from {seen.spot}: {percent}% lost ({view.lost} of {view.in_sight} points{aside})"
+}
+
+// This follows the report. `projects` are all of the city's, in the applications' order.
+pub fn objections(assessments: [Assessment], projects: [Project]) -> Text {
+  harms = pending_harms(assessments)
+  targets = projects
+    .filter(project => harms.has(project.revision.permit))
+    .sorted_by(project => project.revision.work_starts)
+
+  var lines: List<Text> = ["", "Pending permits to object to: {targets.size}."]
+  for project in targets {
+    revision = project.revision
+    permit = "Permit {revision.permit}, revision {revision.number}"
+    lines.push("{revision.work_starts}  {permit}: {project.title}")
+    lines.extend(harms.get(revision.permit) else panic("a target does some harm"))
+  }
+
+  printable(lines)
+}
+
+// Each pending permit has a line for each mural that it's named for, in the report's order.
+fn pending_harms(assessments: [Assessment]) -> Map<Text, List<Text>> {
+  var harms = Map<Text, List<Text>>()
+  for listing in listings(assessments) {
+    Assessment { mural, threats, .. } = assessments[listing.at]
+    pending = threats.filter(threat => threat.project.status is :pending)
+    others = if threats.size == 1 {
+      "no other threat"
+    } else {
+      "other threats: {threats.size - pending.size} approved, {pending.size - 1} pending"
+    }
+
+    for threat in pending {
+      line = "  {threat.harm.verb} {mural.title} ({mural.id}); {others}"
+      harms.get_or_insert(threat.project.revision.permit, []).push(line)
+    }
+  }
+
+  harms
 }
 
 // Says which murals the records aren't enough to judge, so that someone can go and look.

@@ -1,8 +1,9 @@
-import ./fixtures { box, heron, project, rectangle, spot }
+import ./fixtures { box, cladding, heron, pending, project, rectangle, spot }
 import ./map { Building }
 import ./permits { Work }
 import ./survey { survey }
 import ./threats { Mural, assess }
+import ./walls { Wall }
 
 fn hidden_on(id: Str, days: [Int]) -> Assessment {
   projects = days.map(day => project("P{day}", [:build(box((0, 10), (5, 9), 9))], day))
@@ -158,4 +159,69 @@ test "warnings come a mural at a time, in the register's order" {
     "permit P2 has a demolition within half a meter of mural A",
     "permit P1 has a demolition within half a meter of mural A",
   ]
+}
+
+// ## The permits to object to
+
+// Each mural is 10 m long, and the next starts 10 m after it. None has a spot.
+fn along_the_street(count: Size) -> List<Mural> {
+  List.filled_by(count, n => {
+    start = 20.0 * F64(n)
+    wall = Wall(fixtures.at(start, 0), fixtures.at(start + 10.0, 0), 0, 1_000)
+    Mural { id: "M{n}", title: "Heron", wall, spots: [] }
+  })
+}
+
+type Site = Int where 0 <= it <= 2
+data Plan { day: Int where 1 <= it <= 3, is_pending: Bool, clads: List<Site> }
+
+test "each pending permit that's named is listed once, with its murals and their other threats" (
+  plans: List<Plan>,
+) {
+  // The permits' numbers run backward, so that they aren't in the applications' order.
+  projects = List.filled_by(plans.size, n => {
+    works = plans[n].clads.map(site => cladding(20.0 * F64(site), 20.0 * F64(site) + 5.0))
+    approved = project("P{plans.size - n}", works, plans[n].day)
+    if plans[n].is_pending { pending(approved) } else { approved }
+  })
+
+  assessments = survey(along_the_street(3), [], projects)
+  headings = report(assessments).lines().filter(line => line.starts_with("2027"))
+  sites = headings.map(line => Site(line[line.size - 2] - '0'))
+  var count = 0, expected = ""
+  for day in 1..=3 {
+    for n, plan in plans {
+      if plan.day != day or not plan.is_pending or plan.clads.is_empty() { continue }
+      count += 1
+      expected.add("2027-06-0{day}  Permit P{plans.size - n}, revision 1: Work\n")
+      for site in sites.filter(site => plan.clads.has(site)) {
+        others = (plans[..n] + plans[n + 1..]).filter(other => other.clads.has(site))
+        approved = others.count(other => not other.is_pending)
+        counts = "other threats: {approved} approved, {others.size - approved} pending"
+        ending = if others.is_empty() { "no other threat" } else { counts }
+        expected.add("  covers Heron (M{site}); {ending}\n")
+      }
+    }
+  }
+
+  expect objections(assessments, projects) == "\nPending permits to object to: {count}.\n{expected}"
+}
+
+test "a pending permit that's only warned of isn't one to object to" {
+  projects = [pending(project("P", [:demolish(rectangle((0, 10), (0.2, 9)))]))]
+  assessments = survey([heron()], [box((0, 10), (-12, 0), 8)], projects)
+  expect warnings(assessments).size == 1
+  expect objections(assessments, projects) == "\nPending permits to object to: 0.\n"
+}
+
+test "a name in an objection can't add a line or steer the terminal" {
+  projects = [Project { ..pending(project("P\n", [cladding(0, 5)])), title: "a\u{1b}[2J" }]
+  assessments = survey([Mural { ..heron(), id: "M\r", title: "b\nc" }], [], projects)
+  expect objections(assessments, projects) == """
+
+    Pending permits to object to: 1.
+    2027-06-01  Permit P\u{fffd}, revision 1: a\u{fffd}[2J
+      covers b\u{fffd}c (M\u{fffd}); no other threat
+
+    """
 }
