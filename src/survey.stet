@@ -12,7 +12,12 @@ import ./threats { Assessment, Mural }
 import ./walls { Sample }
 
 // Assesses each mural against the buildings and projects that are near enough to matter.
-pub fn survey(murals: [Mural], buildings: [Building], projects: [Project]) -> List<Assessment> {
+pub fn survey(
+  murals: [Mural],
+  buildings: [Building],
+  projects: [Project],
+  with_breakdown: Bool = false,
+) -> List<Assessment> {
   // Every mural gets the answer that the whole city gives, so the search loses nothing.
   claim result.size == murals.size
   claim every at, found in result { found.mural == murals[at] }
@@ -28,7 +33,7 @@ pub fn survey(murals: [Mural], buildings: [Building], projects: [Project]) -> Li
   }
 
   city = City(buildings, projects)
-  murals.map(mural => city.assess(mural))
+  murals.map(mural => city.assess(mural, with_breakdown))
 }
 
 type City { buildings: [Building], projects: [Project], standing: Index, planned: Index }
@@ -79,7 +84,7 @@ fn index_works(projects: [Project]) -> Index {
   Index(entries)
 }
 
-fn City.assess(self, mural: Mural) -> Assessment {
+fn City.assess(self, mural: Mural, with_breakdown: Bool) -> Assessment {
   claim result.mural == mural
   claim rules.has_right_views(result, @buildings, @projects)
   claim rules.has_right_threats(result, @buildings, @projects)
@@ -89,7 +94,7 @@ fn City.assess(self, mural: Mural) -> Assessment {
   area = surroundings(mural)
   buildings = @buildings_in(area)
   projects = @projects_in(area)
-  found = threats.assess(mural, buildings, projects)
+  found = threats.assess(mural, buildings, projects, with_breakdown)
   proof views_need_no_more(found, area, buildings, @buildings, projects, @projects)
   proof threats_need_no_more(found, area, buildings, @buildings, projects, @projects)
   proof doubts_need_no_more(found, area, buildings, @buildings, projects, @projects)

@@ -1,6 +1,8 @@
 import math { pi, tau }
 import random
-import ./fixtures { box, heron, mm, project, rectangle, spot }
+import time
+import ./breakdown { Breakdown, DatedLoss, Taker }
+import ./fixtures { box, heron, mm, pending, project, rectangle, spot }
 import ./map { Outline }
 import ./model { Frame, Job, Painting, Solid, Vector }
 import ./permits { Face }
@@ -201,4 +203,54 @@ test "the towns have every kind of harm, and the slack seldom matters" {
 
   expect harms.size == Harm.all.size
   expect exact * 4 > figures * 3
+}
+
+// ## The breakdown, against surveys with permits left out
+
+type Day = Int where 1 <= it <= 4
+data Filing { day: Day, is_pending: Bool }
+
+test "a breakdown says what a plain survey would, if the other permits were withdrawn" (
+  seed: u64,
+  filings: [Filing; 8],
+) {
+  town = random_town(seed)
+  standing = town.standing.map(as_building)
+  projects = List.filled_by(filings.size, at => {
+    approved = project("{at}", town.plans[at].map(as_work), filings[at].day)
+    if filings[at].is_pending { pending(approved) } else { approved }
+  })
+
+  for found in survey(town.paintings.map(as_mural), standing, projects, with_breakdown: true) {
+    for at, seen in found.views {
+      mural = Mural { ..found.mural, spots: [found.mural.spots[at]] }
+      expect seen.breakdown == by_withdrawing(mural, standing, projects)
+    }
+  }
+}
+
+fn lost(mural: Mural, standing: [Building], projects: [Project]) -> Size {
+  survey([mural], standing, projects)[0].views[0].view.lost
+}
+
+// The breakdown of a mural's one view, with a survey for each figure.
+fn by_withdrawing(mural: Mural, standing: [Building], projects: [Project]) -> Breakdown {
+  var by_date = List<DatedLoss>()
+  for day in 1..=4 {
+    date = time.Date { year: 2027, month: 6, day }
+    so_far = lost(mural, standing, projects.filter(other => other.revision.work_starts <= date))
+    if so_far > (by_date.last()?.lost else 0) { by_date.push(DatedLoss { date, lost: so_far }) }
+  }
+
+  whole = lost(mural, standing, projects)
+  var takers = List<Taker>()
+  for one in projects {
+    takes = lost(mural, standing, [one])
+    if takes == 0 { continue }
+    rest = projects.filter(other => other.revision.permit != one.revision.permit)
+    takers.push(Taker { project: one, takes, saves: whole - lost(mural, standing, rest) })
+  }
+
+  approved = projects.filter(other => other.status is :approved)
+  Breakdown { by_date, takers, pending_saves: whole - lost(mural, standing, approved) }
 }

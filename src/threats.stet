@@ -1,4 +1,5 @@
 // Works out which projects threaten one mural, and what each of its views would lose.
+import ./breakdown { Breakdown }
 import ./changes { Change }
 import ./map { Building, Point }
 import ./permits { Project, Work }
@@ -21,7 +22,9 @@ pub table Harm | verb: Str {
 }
 
 pub data Threat { project: Project, harm: Harm }
-pub data SpotView { spot: Text, view: View }
+
+// A view only has a breakdown if one was asked for.
+pub data SpotView { spot: Text, view: View, breakdown: Breakdown? }
 
 pub data Assessment {
   mural: Mural,
@@ -52,7 +55,12 @@ type Scene {
         == @samples.filter(sample => rules.is_in_sight(@mural.wall, @buildings, spot.eye, sample))
   }
 
-pub fn assess(mural: Mural, buildings: [Building], projects: [Project]) -> Assessment {
+pub fn assess(
+  mural: Mural,
+  buildings: [Building],
+  projects: [Project],
+  with_breakdown: Bool = false,
+) -> Assessment {
   claim result.mural == mural
   claim rules.has_right_views(result, buildings, projects)
   claim rules.has_right_threats(result, buildings, projects)
@@ -63,16 +71,18 @@ pub fn assess(mural: Mural, buildings: [Building], projects: [Project]) -> Asses
 
   scene = Scene(mural, buildings)
   planned = all_changes(mural.wall, projects)
+  threats = scene.threats(projects)
   spot_views = List.filled_by(mural.spots.size, at => {
     view = scene.view_after(at, planned)
     prove view.lost == rules.points_lost(mural.wall, buildings, projects, mural.spots[at].eye)
-    SpotView { spot: mural.spots[at].name, view }
+    breakdown: Breakdown? = if with_breakdown { scene.breakdown(at, threats) } else { none }
+    SpotView { spot: mural.spots[at].name, view, breakdown }
   })
 
   Assessment {
     mural,
     sample_count: scene.samples.size,
-    threats: scene.threats(projects),
+    threats,
     views: spot_views,
     is_on_standing_wall: scene.samples.any(sample => sample.wall_middle is not none),
     close_calls: projects.filter(project => scene.is_close_call(project)),
@@ -164,6 +174,13 @@ fn Scene.view_after(self, at: Size, planned: [Change]) -> View {
 
   seen = @sights[at]
   seen.view_after(planned.filter(change => change.may_take(@mural.wall, seen.eye)))
+}
+
+// No project takes a point without being named, so the threats are all that it needs.
+fn Scene.breakdown(self, at: Size, threats: [Threat]) -> Breakdown {
+  require at < @sights.size
+
+  Breakdown(@mural.wall, @sights[at], threats.map(threat => threat.project))
 }
 
 fn all_changes(wall: Wall, projects: [Project]) -> List<Change> {
