@@ -37,7 +37,7 @@ fn connect() -> (web.Client, web.Client) {
 // The projects are in the applications' order.
 data Findings { assessments: List<Assessment>, projects: List<Project> }
 
-fn assess_city(register_api: web.Client, office_api: web.Client) -> Findings {
+fn assess_city(register_api: web.Client, office_api: web.Client, options: Options) -> Findings {
   // The assessments come from all three of the lists that were read.
   claim if succeeds {
     any register.read_murals(_) returned murals {
@@ -64,7 +64,7 @@ fn assess_city(register_api: web.Client, office_api: web.Client) -> Findings {
       fail error.other("the permit office: {e}")
     },
   )
-  Findings { assessments: survey.survey(murals, buildings, projects), projects }
+  Findings { assessments: survey.survey(murals, buildings, projects, options.breakdown), projects }
 }
 
 fn Findings.output(self, options: Options) -> Text {
@@ -75,13 +75,15 @@ fn Findings.output(self, options: Options) -> Text {
 fn main() -> u8 {
   // It prints the whole report on the records that it read, or else says that it didn't.
   claim if assess_city failed _ { result == server_failed and io.printed() == "" }
-  claim result != 0 or not assess_city called or any assess_city(_, _) returned findings {
-    any cli.read<Options>(_) returned options { io.printed() == findings.output(options) }
+  claim if result == 0 and assess_city called {
+    any assess_city(_, _, options) returned findings { io.printed() == findings.output(options) }
   }
+
+  claim before assess_city(_, _, options) { cli.read<Options> returned options }
 
   options = cli.read<Options>("murals") catch e { return cli.report(e) }
   (register_api, office_api) = connect() catch e { return io.report(bad_setting, "murals: {e}") }
-  findings = assess_city(register_api, office_api) catch e {
+  findings = assess_city(register_api, office_api, options) catch e {
     return io.report(server_failed, "murals: {e}")
   }
 

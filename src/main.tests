@@ -5,9 +5,10 @@ import server/scenarios {
   Behavior, CommandResult, FakeResponse, PeerRequest, Peers, peer_address, run_command, set_peer,
   set_peer_behavior,
 }
-import ./fixtures { at, box, heron, project, rectangle, spot, spot_at }
+import time
+import ./fixtures { at, box, cladding, heron, pending, project, rectangle, spot, spot_at }
 import ./map { Building, Point }
-import ./permits { Face, Project, Work }
+import ./permits { Face, Project, Revision, Work }
 import ./records
 import ./threats { Mural, Spot }
 import ./walls { Wall }
@@ -19,6 +20,7 @@ const applications: Str = embed "../demo/office/applications"
 const revisions: Str = embed "../demo/office/revisions"
 const buildings: Str = embed "../demo/office/buildings"
 const demo_report: Str = embed "../demo/report.txt"
+const demo_breakdown: Str = embed "../demo/breakdown.txt"
 
 shared type City {
   // After this many calls for permits, P-103 is withdrawn and P-101's draft becomes active.
@@ -173,11 +175,15 @@ fn run_town(
   standing: [Building] = [host()],
   mural: Mural = seen_from([street()]),
 ) -> CommandResult {
-  Peers.set_list("murals", records.murals([mural]))
+  set_town([mural], standing, projects)
+  run_command("")
+}
+
+fn set_town(register: [Mural], standing: [Building], projects: [Project]) {
+  Peers.set_list("murals", records.murals(register))
   Peers.set_list("buildings", records.buildings(standing))
   Peers.set_list("applications", records.applications(projects))
   Peers.set_list("revisions", records.revisions(projects))
-  run_command("")
 }
 
 const unlisted: Str = "Murals threatened: 0 of 1.\n"
@@ -344,17 +350,268 @@ test "the help mentions the breakdown" {
   with_city(() => { expect run_command("--help").stdout.contains("--breakdown") })
 }
 
-test "the demo city's breakdown ends with the permits to object to" {
+test "it breaks down the demo city's losses" {
   with_city(() => {
-    expect run_command("--breakdown").stdout.ends_with("""
-      Murals threatened: 3 of 4.
+    expect run_command("--breakdown") == CommandResult { stdout: demo_breakdown }
+  })
+}
 
-      Pending permits to object to: 2.
-      2027-07-12  Permit P-104, revision 1: Insulate the ground floor
-        covers Marigolds (M-3); no other threat
-      2027-09-06  Permit P-102, revision 1: Market hall
-        hides The Heron (M-1); other threats: 1 approved, 0 pending
+fn mural_m(spots: [Spot] = [street()]) -> Mural { Mural { ..seen_from(spots), title: "Mural M" } }
 
-      """)
+// Permit Pn, which is approved.
+fn filed(n: Int, starts: Str, works: [Work], number: Int = 1) -> Project {
+  work_starts = time.Date.parse(starts) else panic("a test's dates exist")
+  revision = Revision { permit: "P{n}", number, status: :active, work_starts, works }
+  Project { title: "Work {n}", status: :approved, revision: Frozen.of(revision) }
+}
+
+fn break_down(
+  projects: [Project],
+  standing: [Building] = [host()],
+  register: [Mural] = [mural_m()],
+) -> CommandResult {
+  set_town(register, standing, projects)
+  run_breakdown()
+}
+
+// This also checks that the option does nothing but add its lines.
+fn run_breakdown() -> CommandResult {
+  run = run_command("--breakdown")
+  (listings, _) = run.stdout.cut_text("\nPending permits to object to")
+  kept = listings.lines().filter(line => not line.starts_with("    "))
+  expect run_command("") == CommandResult { ..run, stdout: "{kept.join("\n")}\n" }
+  run
+}
+
+test "a small patch and a later demolition each have their own date" {
+  with_city(() => {
+    patch = filed(0, "2027-02-01", [cladding(0, 1, top: 1)])
+    demolition = filed(1, "2029-01-01", [:demolish(host().outline)])
+    both = """
+      2027-02-01  Mural M (M)
+        Permit P0, revision 1, covers it from 2027-02-01: Work 0
+        Permit P1, revision 1, demolishes it from 2029-01-01: Work 1
+        View from Street: 100% lost (800 of 800 points)
+          Lost by 2027-02-01: 2% (16 of 800)
+          Lost by 2029-01-01: 100% (800 of 800)
+          Permit P0 (approved) takes 2% (16 of 800), and stopping it saves 0% (0 of 800)
+      """
+    expect break_down([patch, pending(demolition)]) == CommandResult {
+      stdout: """
+        {both}
+            Permit P1 (pending) takes 100% (800 of 800), and stopping it saves 98% (784 of 800)
+            Stopping every pending permit saves 98% (784 of 800)
+
+        Murals threatened: 1 of 1.
+
+        Pending permits to object to: 1.
+        2029-01-01  Permit P1, revision 1: Work 1
+          demolishes Mural M (M); other threats: 1 approved, 0 pending
+
+        """,
+    }
+
+    expect break_down([patch, demolition]) == CommandResult {
+      stdout: """
+        {both}
+            Permit P1 (approved) takes 100% (800 of 800), and stopping it saves 98% (784 of 800)
+
+        Murals threatened: 1 of 1.
+
+        Pending permits to object to: 0.
+
+        """,
+    }
+  })
+}
+
+test "of two towers, stopping either saves nothing, and stopping both saves everything" {
+  with_city(() => {
+    expect break_down([0, 1].map(n => pending(filed(n, "2027-05-01", [tower()]))))
+      == CommandResult {
+        stdout: """
+          2027-05-01  Mural M (M)
+            Permit P0, revision 1, hides it from 2027-05-01: Work 0
+            Permit P1, revision 1, hides it from 2027-05-01: Work 1
+            View from Street: 100% lost (800 of 800 points)
+              Lost by 2027-05-01: 100% (800 of 800)
+              Permit P0 (pending) takes 100% (800 of 800), and stopping it saves 0% (0 of 800)
+              Permit P1 (pending) takes 100% (800 of 800), and stopping it saves 0% (0 of 800)
+              Stopping every pending permit saves 100% (800 of 800)
+
+          Murals threatened: 1 of 1.
+
+          Pending permits to object to: 2.
+          2027-05-01  Permit P0, revision 1: Work 0
+            hides Mural M (M); other threats: 0 approved, 1 pending
+          2027-05-01  Permit P1, revision 1: Work 1
+            hides Mural M (M); other threats: 0 approved, 1 pending
+
+          """,
+      }
+  })
+}
+
+test "overlapping permits come by date, and a date has a line only if the loss grows" {
+  with_city(() => {
+    projects = [
+      pending(filed(0, "2027-09-01", [cladding(0, 1)])),
+      pending(filed(1, "2027-05-01", [cladding(5, 9)])),
+      filed(2, "2027-03-01", [cladding(0, 4)]),
+      pending(filed(3, "2027-05-01", [cladding(3, 7)])),
+    ]
+    expect break_down(projects) == CommandResult {
+      stdout: """
+        2027-03-01  Mural M (M)
+          Permit P2, revision 1, covers it from 2027-03-01: Work 2
+          Permit P1, revision 1, covers it from 2027-05-01: Work 1
+          Permit P3, revision 1, covers it from 2027-05-01: Work 3
+          Permit P0, revision 1, covers it from 2027-09-01: Work 0
+          View from Street: 90% lost (720 of 800 points)
+            Lost by 2027-03-01: 40% (320 of 800)
+            Lost by 2027-05-01: 90% (720 of 800)
+            Permit P2 (approved) takes 40% (320 of 800), and stopping it saves 20% (160 of 800)
+            Permit P1 (pending) takes 40% (320 of 800), and stopping it saves 20% (160 of 800)
+            Permit P3 (pending) takes 40% (320 of 800), and stopping it saves 10% (80 of 800)
+            Permit P0 (pending) takes 10% (80 of 800), and stopping it saves 0% (0 of 800)
+            Stopping every pending permit saves 50% (400 of 800)
+
+        Murals threatened: 1 of 1.
+
+        Pending permits to object to: 3.
+        2027-05-01  Permit P1, revision 1: Work 1
+          covers Mural M (M); other threats: 1 approved, 2 pending
+        2027-05-01  Permit P3, revision 1: Work 3
+          covers Mural M (M); other threats: 1 approved, 2 pending
+        2027-09-01  Permit P0, revision 1: Work 0
+          covers Mural M (M); other threats: 1 approved, 2 pending
+
+        """,
+    }
+  })
+}
+
+test "stopping a permit stops all of its work, and brings back no earlier revision" {
+  with_city(() => {
+    earlier = pending(filed(0, "2027-02-01", [tower()]))
+    latest = pending(filed(0, "2027-05-01", [cladding(0, 4), cladding(2, 5)], number: 2))
+    denied = filed(1, "2027-05-01", [tower()])
+    set_town([mural_m()], [host()], [earlier, latest, denied])
+    Peers.set_list(
+      "applications",
+      records.applications([latest, denied]).replace("approved", "denied"),
+    )
+    expect run_breakdown() == CommandResult {
+      stdout: """
+        2027-05-01  Mural M (M)
+          Permit P0, revision 2, covers it from 2027-05-01: Work 0
+          View from Street: 50% lost (400 of 800 points)
+            Lost by 2027-05-01: 50% (400 of 800)
+            Permit P0 (pending) takes 50% (400 of 800), and stopping it saves 50% (400 of 800)
+            Stopping every pending permit saves 50% (400 of 800)
+
+        Murals threatened: 1 of 1.
+
+        Pending permits to object to: 1.
+        2027-05-01  Permit P0, revision 2: Work 0
+          covers Mural M (M); no other threat
+
+        """,
+    }
+  })
+}
+
+test "a permit whose harm no spot sees is under no view, but is still one to object to" {
+  with_city(() => {
+    projects = [
+      pending(filed(0, "2027-03-01", [cladding(0, 5)])),
+      filed(1, "2027-05-01", [cladding(2.5, 7.5)]),
+    ]
+    mural = mural_m([street(), spot("Yard", 2, 11, eye_height: 1.6)])
+    expect break_down(projects, [host(), box((-5, 5), (10, 12), 20)], [mural]) == CommandResult {
+      stdout: """
+        2027-03-01  Mural M (M)
+          Permit P0, revision 1, covers it from 2027-03-01: Work 0
+          Permit P1, revision 1, covers it from 2027-05-01: Work 1
+          View from Street: 50% lost (200 of 400 points, with 400 more already hidden)
+            Lost by 2027-05-01: 50% (200 of 400)
+            Permit P1 (approved) takes 50% (200 of 400), and stopping it saves 50% (200 of 400)
+          View from Yard: already hidden
+
+        Murals threatened: 1 of 1.
+
+        Pending permits to object to: 1.
+        2027-03-01  Permit P0, revision 1: Work 0
+          covers Mural M (M); other threats: 1 approved, 0 pending
+
+        """,
+      stderr: warned(["mural M can't be seen from Yard today"]),
+    }
+  })
+}
+
+test "one point is never rounded away, whether it's left or saved" {
+  with_city(() => {
+    projects = [
+      filed(0, "2027-05-01", [cladding(0.25, 10), cladding(0, 0.25, bottom: 0.25)]),
+      pending(filed(1, "2027-06-01", [tower()])),
+    ]
+    expect break_down(projects) == CommandResult {
+      stdout: """
+        2027-05-01  Mural M (M)
+          Permit P0, revision 1, covers it from 2027-05-01: Work 0
+          Permit P1, revision 1, hides it from 2027-06-01: Work 1
+          View from Street: 100% lost (800 of 800 points)
+            Lost by 2027-05-01: 99% (799 of 800)
+            Lost by 2027-06-01: 100% (800 of 800)
+            Permit P0 (approved) takes 99% (799 of 800), and stopping it saves 0% (0 of 800)
+            Permit P1 (pending) takes 100% (800 of 800), and stopping it saves 1% (1 of 800)
+            Stopping every pending permit saves 1% (1 of 800)
+
+        Murals threatened: 1 of 1.
+
+        Pending permits to object to: 1.
+        2027-06-01  Permit P1, revision 1: Work 1
+          hides Mural M (M); other threats: 1 approved, 0 pending
+
+        """,
+    }
+  })
+}
+
+test "a permit's murals come in the report's order, each with its own other threats" {
+  with_city(() => {
+    terrace = box((0, 30), (-12, 0), 8)
+    wall = Wall(at(20, 0), at(30, 0), 0, 5_000)
+    register = [mural_m(), Mural { id: "N", title: "Mural N", wall, spots: [] }]
+    projects = [
+      pending(filed(0, "2027-06-01", [:demolish(terrace.outline)])),
+      pending(filed(1, "2027-04-01", [cladding(20, 22)])),
+    ]
+    expect break_down(projects, [terrace], register) == CommandResult {
+      stdout: """
+        2027-04-01  Mural N (N)
+          Permit P1, revision 1, covers it from 2027-04-01: Work 1
+          Permit P0, revision 1, demolishes it from 2027-06-01: Work 0
+
+        2027-06-01  Mural M (M)
+          Permit P0, revision 1, demolishes it from 2027-06-01: Work 0
+          View from Street: 100% lost (800 of 800 points)
+            Lost by 2027-06-01: 100% (800 of 800)
+            Permit P0 (pending) takes 100% (800 of 800), and stopping it saves 100% (800 of 800)
+            Stopping every pending permit saves 100% (800 of 800)
+
+        Murals threatened: 2 of 2.
+
+        Pending permits to object to: 2.
+        2027-04-01  Permit P1, revision 1: Work 1
+          covers Mural N (N); other threats: 0 approved, 1 pending
+        2027-06-01  Permit P0, revision 1: Work 0
+          demolishes Mural N (N); other threats: 0 approved, 1 pending
+          demolishes Mural M (M); no other threat
+
+        """,
+      stderr: warned(["mural N has no viewing spots"]),
+    }
   })
 }

@@ -3,6 +3,7 @@ import printf
 import time
 import ./permits { Project }
 import ./threats { Assessment, SpotView, Threat }
+import ./views { View }
 
 // A threatened mural. `at` is its position among the assessments.
 data Listing { at: Size, first_work: time.Date }
@@ -62,8 +63,9 @@ pub fn report(assessments: [Assessment]) -> Text {
 }
 
 fn describe(assessment: Assessment, first_work: time.Date) -> List<Text> {
-  // Under the heading, every threat and every view has a line.
-  claim result.size == 1 + assessment.threats.size + assessment.views.size
+  // Under the heading, every threat and every view has a line, and only a breakdown adds more.
+  claim result.size
+    == 1 + assessment.threats.size + assessment.views.size + assessment.views.sum(breakdown_size)
   claim every threat in assessment.threats { result.has("  {describe_threat(threat)}") }
 
   in_order = assessment.threats.sorted_by(threat => threat.project.revision.work_starts)
@@ -71,6 +73,7 @@ fn describe(assessment: Assessment, first_work: time.Date) -> List<Text> {
   for threat in in_order { lines.push("  {describe_threat(threat)}") }
   for seen in assessment.views {
     lines.push("  {describe_view(seen, assessment.sample_count)}")
+    lines.append(describe_breakdown(seen))
   }
 
   lines
@@ -88,6 +91,38 @@ fn describe_view(seen: SpotView, sample_count: Size) -> Text {
   hidden = sample_count - view.in_sight
   aside = if hidden > 0 { ", with {hidden} more already hidden" } else { "" }
   "View from {seen.spot}: {percent}% lost ({view.lost} of {view.in_sight} points{aside})"
+}
+
+spec fn breakdown_size(seen: SpotView) -> Int {
+  found = seen.breakdown else return 0
+  found.by_date.size
+    + found.takers.size
+    + Int(any taker in found.takers { taker.project.status is :pending })
+}
+
+fn describe_breakdown(seen: SpotView) -> List<Text> {
+  claim result.size == breakdown_size(seen)
+
+  found = seen.breakdown else return []
+  var lines = found.by_date.map(step => "    Lost by {step.date}: {share(step.lost, seen.view)}")
+  for taker in found.takers.sorted_by(taker => taker.project.revision.work_starts) {
+    permit = "Permit {taker.project.revision.permit} ({taker.project.status.name})"
+    (takes, saves) = (share(taker.takes, seen.view), share(taker.saves, seen.view))
+    lines.push("    {permit} takes {takes}, and stopping it saves {saves}")
+  }
+
+  if found.takers.any(taker => taker.project.status is :pending) {
+    lines.push("    Stopping every pending permit saves {share(found.pending_saves, seen.view)}")
+  }
+
+  lines
+}
+
+// Some of the points that a view has today, rounded as its loss is.
+fn share(points: Size, view: View) -> Text {
+  percent = View { ..view, lost: points }.percent_lost()
+    else panic("a view that loses a point has one in sight")
+  "{percent}% ({points} of {view.in_sight})"
 }
 
 // This follows the report. `projects` are all of the city's, in the applications' order.

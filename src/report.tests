@@ -161,6 +161,13 @@ test "warnings come a mural at a time, in the register's order" {
   ]
 }
 
+// ## The breakdown
+
+test "a permit's id can't add a line to the breakdown" {
+  assessment = assess(heron(), [], [project("P\n", [cladding(0, 5)])], with_breakdown: true)
+  expect report([assessment]).contains("\n    Permit P\u{fffd} (approved) takes 50% (400 of 800)")
+}
+
 // ## The permits to object to
 
 // Each mural is 10 m long, and the next starts 10 m after it. None has a spot.

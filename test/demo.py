@@ -13,14 +13,17 @@ server = http.server.ThreadingHTTPServer(("127.0.0.1", int(os.environ["PORT"])),
 threading.Thread(target=server.serve_forever, daemon=True).start()
 
 
-def run(office="office", stdout=subprocess.PIPE):
+def run(office="office", stdout=subprocess.PIPE, options=()):
     url = f"http://127.0.0.1:{server.server_port}"
     settings = {"MURALS_URL": f"{url}/register", "PERMITS_URL": f"{url}/{office}"}
-    done = subprocess.run([os.environ["PROGRAM"]], env={**os.environ, **settings}, stdout=stdout, text=True)
+    done = subprocess.run([os.environ["PROGRAM"], *options], env={**os.environ, **settings}, stdout=stdout,
+                          text=True)
     return done.returncode, done.stdout
 
 
 assert run() == (0, (demo / "report.txt").read_text())
+assert run(options=["--breakdown"]) == (0, (demo / "breakdown.txt").read_text())
 assert run(office="missing") == (1, "")
 with open("/dev/full", "w") as full_disk:
     assert run(stdout=full_disk) == (3, None)
+    assert run(stdout=full_disk, options=["--breakdown"]) == (3, None)
