@@ -52,7 +52,7 @@ fn points_taken(wall: Wall, sight: Sight, project: Project) -> List<Bool> {
   changes = project.revision.works
     .map(work => Change(wall, work))
     .filter(change => change.may_take(wall, sight.eye))
-  sight.samples.map(sample => changes.any(change => change.takes(sight.eye, sample)))
+  sight.taken_by(changes)
 }
 
 // What becomes of a point if the project at this position takes it too.

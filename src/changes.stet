@@ -4,7 +4,7 @@ part proofs/changes
 import ./fences { Fence }
 import ./map { Millimeters }
 import ./permits { Work }
-import ./sight { Block, Eye, tolerance }
+import ./sight { Block, Eye, Shadow, tolerance }
 import ./walls { Column, Place, Sample, Wall }
 
 // A piece of work, as it stands in relation to one wall.
@@ -52,6 +52,33 @@ pub fn Change.takes(self, eye: Eye, sample: Sample) -> Bool {
     :demolition(_) => @demolishes(sample.column())
     :resurfacing(surface) => surface.has(sample)
     :building(block) => block.hides(eye, sample)
+  }
+}
+
+// The part of one column that a change takes from one eye.
+pub type Portion = whole | band(bottom: Millimeters, top: Millimeters) | shaded(Shadow)
+
+pub fn Change.portion(self, eye: Eye, column: Column) -> Portion? {
+  claim every sample: Sample {
+    if sample.column() == column {
+      @takes(eye, sample) == (result is some(portion) and portion.has(eye, sample))
+    }
+  }
+
+  match self {
+    :demolition(_) if @demolishes(column) => :whole
+    :resurfacing(surface) if surface.has(Sample { along: column.along, height: surface.bottom }) =>
+      :band(surface.bottom, surface.top)
+    :building(block) if block.shadow(eye, column) is some(shadow) => :shaded(shadow)
+    else => none
+  }
+}
+
+pub fn Portion.has(self, eye: Eye, sample: Sample) -> Bool {
+  match self {
+    :whole => true
+    :band(bottom, top) => bottom <= sample.height <= top
+    :shaded(shadow) => shadow.has(eye, sample)
   }
 }
 

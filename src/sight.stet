@@ -90,10 +90,19 @@ pub fn Block.hides(self, eye: Eye, sample: Sample) -> Bool {
     }
   }
 
-  inside = @stretch_in_line(eye, sample.column()) else return false
+  @shadow(eye, sample.column()) is some(shadow) and shadow.has(eye, sample)
+}
 
+// What a block hides of one column. Finding it is the costly part, and serves for every height.
+pub type Shadow { inside: Stretch, roof: Millimeters }
+
+pub fn Block.shadow(self, eye: Eye, column: Column) -> Shadow? {
+  Shadow { inside: try @stretch_in_line(eye, column), roof: @roof }
+}
+
+pub fn Shadow.has(self, eye: Eye, sample: Sample) -> Bool {
   // The line is straight, so it's lowest at one end of the stretch or the other.
-  passes_below(eye, sample, inside.near, @roof) or passes_below(eye, sample, inside.far, @roof)
+  passes_below(eye, sample, @inside.near, @roof) or passes_below(eye, sample, @inside.far, @roof)
 }
 
 // Whether the block is between the eye and a column of the painting, as seen from above.

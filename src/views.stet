@@ -1,5 +1,5 @@
 // Counts what can be seen of a painting from one spot, today and once the work is done.
-import ./changes { Change }
+import ./changes { Change, Portion }
 import ./sight { Block, Eye }
 import ./walls { Column, Sample }
 
@@ -49,6 +49,26 @@ pub fn Sight.is_harmed_by(self, change: Change) -> Bool {
   }
 
   false
+}
+
+// Whether the changes take each of the samples. Each change is tried once for each column.
+pub fn Sight.taken_by(self, changes: [Change]) -> List<Bool> {
+  claim result.size == @samples.size
+  claim every at, sample in @samples {
+    result[at] == any change in changes { change.takes(@eye, sample) }
+  }
+
+  var taken = List<Bool>(), column: Column? = none, portions = List<Portion>()
+  for sample in @samples {
+    if column != sample.column() {
+      column = sample.column()
+      portions = changes.filter_map(change => change.portion(@eye, sample.column()))
+    }
+
+    taken.push(portions.any(portion => portion.has(@eye, sample)))
+  }
+
+  taken
 }
 
 pub fn Sight.view_after(self, changes: [Change]) -> View {

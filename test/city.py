@@ -44,7 +44,7 @@ def mural(n):
 
 
 def application(n):
-    return {"id": f"P{10 * n}", "title": "Yard works", "status": "approved"}
+    return {"id": f"P{10 * n}", "title": "Yard works", "status": "pending" if n % 20 == 0 else "approved"}
 
 
 def revision(n):
@@ -84,12 +84,17 @@ class City(http.server.BaseHTTPRequestHandler):
 server = http.server.ThreadingHTTPServer(("127.0.0.1", int(os.environ["PORT"])), City)
 threading.Thread(target=server.serve_forever, daemon=True).start()
 
-url = f"http://127.0.0.1:{server.server_port}"
-began = time.monotonic()
-report = subprocess.run([os.environ["PROGRAM"]], env={**os.environ, "MURALS_URL": url, "PERMITS_URL": url},
-                        stdout=subprocess.PIPE, text=True, check=True).stdout
-print(f"{LOTS:,} buildings took {time.monotonic() - began:.1f} s")
 
+def run(*options):
+    url = f"http://127.0.0.1:{server.server_port}"
+    began = time.monotonic()
+    done = subprocess.run([os.environ["PROGRAM"], *options], env={**os.environ, "MURALS_URL": url, "PERMITS_URL": url},
+                          stdout=subprocess.PIPE, text=True, check=True)
+    print(f"{LOTS:,} buildings took {time.monotonic() - began:.1f} s", *options)
+    return done.stdout
+
+
+report = run()
 *listings, summary = report.split("\n\n")
 assert summary == f"Murals threatened: {LOTS // 100} of {LOTS // 100}.\n", summary
 for listing, lot in zip(listings, sorted(range(0, LOTS, 100), key=work_starts), strict=True):
@@ -98,3 +103,11 @@ for listing, lot in zip(listings, sorted(range(0, LOTS, 100), key=work_starts), 
         f"  Permit P{lot}, revision 2, hides it from {work_starts(lot)}: Yard works",
         "  View from Yard: 50% lost (1600 of 3200 points)",
     ], listing
+
+# The breakdown only adds lines. Every other mural's permit is pending.
+listings, objections = run("--breakdown").split("\nPending permits to object to: ")
+assert "".join(line for line in listings.splitlines(keepends=True) if not line.startswith("    ")) == report
+assert listings.count("takes 50% (1600 of 3200), and stopping it saves 50% (1600 of 3200)\n") == LOTS // 100
+assert objections == f"{LOTS // 200}.\n" + "".join(
+    f"{work_starts(lot)}  Permit P{lot}, revision 2: Yard works\n  hides Mural (M{lot}); no other threat\n"
+    for lot in sorted(range(0, LOTS, 200), key=work_starts))
