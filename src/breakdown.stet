@@ -1,9 +1,13 @@
 // Breaks one view's loss down by date and by permit.
+part proofs/breakdown
+
 import time
 import ./changes { Change }
 import ./permits { Project }
+import ./rules
 import ./views { Sight }
-import ./walls { Wall }
+import ./sight { Eye }
+import ./walls { Sample, Wall }
 
 // Every count is of points that are in sight today.
 pub data Breakdown {
@@ -24,14 +28,28 @@ pub data Taker { project: Project, takes: Size, saves: Size }
 data Loss { date: time.Date, sole_taker: Size?, is_all_pending: Bool }
 
 // Each project is tried on each point just once, so hundreds of them don't take long.
-pub fn Breakdown.new(wall: Wall, sight: Sight, projects: [Project]) -> Breakdown {
-  var losses = List<Loss?>.filled(sight.samples.size, none), takes = List<Size>()
+pub fn Breakdown.new(wall: Wall, seen: Sight, projects: [Project]) -> Breakdown {
+  proved require every point in seen.samples { 0 <= point.along <= wall.length }
+  claim rules.is_breakdown(result, wall, projects, seen.eye, seen.samples)
+
+  var losses = List<Loss?>.filled(seen.samples.size, none), takes = List<Size>()
   for at, project in projects {
-    taken = points_taken(wall, sight, project)
-    takes.push(taken.count(is_taken => is_taken))
-    for point, edit loss in losses {
-      if taken[point] { loss = with_taker(loss, at, project) }
+    invariant are_losses(losses, wall, projects[..at], seen.eye, seen.samples)
+    invariant takes.size == at and every done in 0..at {
+      takes[done] == seen.samples.count(point => rules.takes(wall, projects[done], seen.eye, point))
     }
+
+    taken = points_taken(wall, seen, project)
+    takes.push(taken.count(is_taken => is_taken))
+    spec before = losses
+    add_taker(edit losses, taken, at, project)
+    proof losses_after(before, losses, taken, wall, projects, at, seen.eye, seen.samples)
+    proof counts_match(
+      taken,
+      is_taken => is_taken,
+      seen.samples,
+      point => rules.takes(wall, project, seen.eye, point),
+    )
   }
 
   takers = List.filled_by(projects.size, at => Taker {
@@ -40,19 +58,44 @@ pub fn Breakdown.new(wall: Wall, sight: Sight, projects: [Project]) -> Breakdown
     saves: losses.count(loss => loss is some(found) and found.sole_taker == at),
   })
 
-  Breakdown {
+  whole = Breakdown {
     by_date: by_date(losses),
     takers: takers.filter(taker => taker.takes > 0),
     pending_saves: losses.count(loss => loss is some(found) and found.is_all_pending),
   }
+
+  proof dates_are_right(whole.by_date, losses, wall, projects, seen.eye, seen.samples)
+  proof takers_are_right(takers, losses, wall, projects, seen.eye, seen.samples)
+  proof counts_match(
+    losses,
+    loss => loss is some(found) and found.is_all_pending,
+    seen.samples,
+    point => rules.is_lost_to_pending(wall, projects, seen.eye, point),
+  )
+  whole
 }
 
 // Whether the project takes each of the points in sight.
-fn points_taken(wall: Wall, sight: Sight, project: Project) -> List<Bool> {
+fn points_taken(wall: Wall, seen: Sight, project: Project) -> List<Bool> {
+  proved require every point in seen.samples { 0 <= point.along <= wall.length }
+  claim result.size == seen.samples.size
+  claim every at, point in seen.samples {
+    result[at] == rules.takes(wall, project, seen.eye, point)
+  }
+
   changes = project.revision.works
     .map(work => Change(wall, work))
-    .filter(change => change.may_take(wall, sight.eye))
-  sight.taken_by(changes)
+    .filter(change => change.may_take(wall, seen.eye))
+  seen.taken_by(changes)
+}
+
+fn add_taker(edit losses: List<Loss?>, taken: [Bool], at: Size, project: Project) {
+  require taken.size == losses.size
+  claim is_taker_added(old losses, losses, taken, at, project)
+
+  for point, edit loss in losses {
+    if taken[point] { loss = with_taker(loss, at, project) }
+  }
 }
 
 // What becomes of a point if the project at this position takes it too.
@@ -68,11 +111,20 @@ fn with_taker(so_far: Loss?, at: Size, project: Project) -> Loss {
 }
 
 fn by_date(losses: [Loss?]) -> List<DatedLoss> {
+  claim are_dates_of(result, losses)
+
   var dates = losses.filter_map(loss => loss?.date)
   dates.sort()
   dates.dedup()
-  dates.map(date => DatedLoss {
+  prove every loss in losses {
+    if loss is some(found) { dates.has(found.date) }
+  }
+
+  steps = dates.map(date => DatedLoss {
     date,
     lost: losses.count(loss => loss is some(found) and found.date <= date),
   })
+
+  prove every at, date in dates { steps[at].date == date }
+  steps
 }

@@ -1,5 +1,7 @@
 // What a mural's assessment has to say, stated one point and one building at a time. None of this
 // runs. The survey is proved against it, so it mustn't borrow the survey's shortcuts.
+import time
+import ./breakdown { Breakdown, DatedLoss, Taker }
 import ./changes { Change }
 import ./map { Building }
 import ./permits { Project, Work }
@@ -144,6 +146,91 @@ pub spec fn may_blame(project: Project, harm: Harm, wall: Wall) -> Bool {
       :demolish(_) | :resurface(_) => harm is not :hidden
     }
   }
+}
+
+// ## A view's breakdown
+
+pub spec fn is_lost_by(
+  wall: Wall,
+  projects: [Project],
+  eye: Eye,
+  point: Sample,
+  date: time.Date,
+) -> Bool {
+  any project in projects {
+    project.revision.work_starts <= date and takes(wall, project, eye, point)
+  }
+}
+
+pub spec fn is_lost_on(
+  wall: Wall,
+  projects: [Project],
+  eye: Eye,
+  point: Sample,
+  date: time.Date,
+) -> Bool {
+  is_lost_by(wall, projects, eye, point, date) and every project in projects {
+    date <= project.revision.work_starts or not takes(wall, project, eye, point)
+  }
+}
+
+pub spec fn is_lost_to_pending(wall: Wall, projects: [Project], eye: Eye, point: Sample) -> Bool {
+  (any project in projects { takes(wall, project, eye, point) }) and every project in projects {
+    project.status is :pending or not takes(wall, project, eye, point)
+  }
+}
+
+pub spec fn taker_count(wall: Wall, projects: [Project], eye: Eye, point: Sample) -> Int {
+  projects.count(project => takes(wall, project, eye, point))
+}
+
+// Each date on which a point is first lost comes once, in order, with all that's lost by then.
+// `points` are those that the eye sees today.
+pub spec fn has_right_dates(
+  by_date: [DatedLoss],
+  wall: Wall,
+  projects: [Project],
+  eye: Eye,
+  points: [Sample],
+) -> Bool {
+  (every i in 1..by_date.size { by_date[i - 1].date < by_date[i].date })
+    and (every date: time.Date {
+      (any step in by_date { step.date == date })
+        == any point in points { is_lost_on(wall, projects, eye, point, date) }
+    })
+    and every step in by_date {
+      step.lost == points.count(point => is_lost_by(wall, projects, eye, point, step.date))
+    }
+}
+
+// Each project that takes a point comes once. Stopping it saves those that no other takes.
+pub spec fn has_right_takers(
+  takers: [Taker],
+  wall: Wall,
+  projects: [Project],
+  eye: Eye,
+  points: [Sample],
+) -> Bool {
+  takers.map(taker => taker.project)
+      == projects.filter(project => any point in points { takes(wall, project, eye, point) })
+    and every taker in takers {
+      taker.takes == points.count(point => takes(wall, taker.project, eye, point))
+        and taker.saves == points.count(point => {
+          takes(wall, taker.project, eye, point) and taker_count(wall, projects, eye, point) == 1
+        })
+    }
+}
+
+pub spec fn is_breakdown(
+  found: Breakdown,
+  wall: Wall,
+  projects: [Project],
+  eye: Eye,
+  points: [Sample],
+) -> Bool {
+  has_right_dates(found.by_date, wall, projects, eye, points)
+    and has_right_takers(found.takers, wall, projects, eye, points)
+    and found.pending_saves == points.count(point => is_lost_to_pending(wall, projects, eye, point))
 }
 
 // ## What must never happen

@@ -59,12 +59,22 @@ pub fn Sight.taken_by(self, changes: [Change]) -> List<Bool> {
   }
 
   var taken = List<Bool>(), column: Column? = none, portions = List<Portion>()
-  for sample in @samples {
+  for at, sample in @samples {
+    invariant if column is some(current) {
+      portions == changes.filter_map(change => change.portion(@eye, current))
+    }
+
+    invariant taken.size == at and every done in 0..at {
+      taken[done] == any change in changes { change.takes(@eye, @samples[done]) }
+    }
+
     if column != sample.column() {
       column = sample.column()
       portions = changes.filter_map(change => change.portion(@eye, sample.column()))
     }
 
+    prove portions.any(portion => portion.has(@eye, sample))
+      == any change in changes { change.takes(@eye, sample) }
     taken.push(portions.any(portion => portion.has(@eye, sample)))
   }
 
