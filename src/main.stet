@@ -50,6 +50,7 @@ fn assess_city(register_api: web.Client, office_api: web.Client, options: Option
                 and rules.has_right_views(found, buildings, projects)
                 and rules.has_right_threats(found, buildings, projects)
                 and rules.has_right_doubts(found, buildings, projects)
+                and rules.has_right_breakdowns(found, buildings, options.breakdown)
             }
         }
       }

@@ -6,7 +6,7 @@ import ./changes { Change }
 import ./map { Building }
 import ./permits { Project, Work }
 import ./sight { Block, Eye }
-import ./threats { Assessment, Harm, Mural }
+import ./threats { Assessment, Harm, Mural, Threat }
 import ./walls { Offset, Sample, Wall }
 
 // The wall that carries a column is the rearmost building that could.
@@ -231,6 +231,30 @@ pub spec fn is_breakdown(
   has_right_dates(found.by_date, wall, projects, eye, points)
     and has_right_takers(found.takers, wall, projects, eye, points)
     and found.pending_saves == points.count(point => is_lost_to_pending(wall, projects, eye, point))
+}
+
+pub spec fn seen_today(wall: Wall, buildings: [Building], eye: Eye) -> [Sample] {
+  samples(wall, buildings).filter(sample => is_in_sight(wall, buildings, eye, sample))
+}
+
+pub spec fn named(threats: [Threat]) -> [Project] { threats.map(threat => threat.project) }
+
+// Each view has a breakdown among the projects that are named, just if that was asked for.
+pub spec fn has_right_breakdowns(found: Assessment, buildings: [Building], is_asked: Bool) -> Bool {
+  wall = found.mural.wall
+  found.views.size == found.mural.spots.size and every at, spot in found.mural.spots {
+    match found.views[at].breakdown {
+      none => not is_asked
+      some(parts) => is_asked
+        and is_breakdown(
+          parts,
+          wall,
+          named(found.threats),
+          spot.eye,
+          seen_today(wall, buildings, spot.eye),
+        )
+    }
+  }
 }
 
 // ## What must never happen

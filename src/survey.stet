@@ -24,6 +24,7 @@ pub fn survey(
   claim every found in result { rules.has_right_views(found, buildings, projects) }
   claim every found in result { rules.has_right_threats(found, buildings, projects) }
   claim every found in result { rules.has_right_doubts(found, buildings, projects) }
+  claim every found in result { rules.has_right_breakdowns(found, buildings, with_breakdown) }
 
   // A building behind the painted wall is never blamed for blocking the view.
   claim every found in result {
@@ -89,6 +90,7 @@ fn City.assess(self, mural: Mural, with_breakdown: Bool) -> Assessment {
   claim rules.has_right_views(result, @buildings, @projects)
   claim rules.has_right_threats(result, @buildings, @projects)
   claim rules.has_right_doubts(result, @buildings, @projects)
+  claim rules.has_right_breakdowns(result, @buildings, with_breakdown)
   claim every threat in result.threats { rules.may_blame(threat.project, threat.harm, mural.wall) }
 
   area = surroundings(mural)
@@ -98,6 +100,7 @@ fn City.assess(self, mural: Mural, with_breakdown: Bool) -> Assessment {
   proof views_need_no_more(found, area, buildings, @buildings, projects, @projects)
   proof threats_need_no_more(found, area, buildings, @buildings, projects, @projects)
   proof doubts_need_no_more(found, area, buildings, @buildings, projects, @projects)
+  proof breakdowns_need_no_more(found, area, buildings, @buildings, with_breakdown)
   found
 }
 

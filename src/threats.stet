@@ -65,6 +65,7 @@ pub fn assess(
   claim rules.has_right_views(result, buildings, projects)
   claim rules.has_right_threats(result, buildings, projects)
   claim rules.has_right_doubts(result, buildings, projects)
+  claim rules.has_right_breakdowns(result, buildings, with_breakdown)
 
   // A building behind the painted wall is never blamed for blocking the view.
   claim every threat in result.threats { may_blame(threat.project, threat.harm, mural.wall) }
@@ -179,6 +180,9 @@ fn Scene.view_after(self, at: Size, planned: [Change]) -> View {
 // No project takes a point without being named, so the threats are all that it needs.
 fn Scene.breakdown(self, at: Size, threats: [Threat]) -> Breakdown {
   require at < @sights.size
+  spec eye = @mural.spots[at].eye
+  spec points = rules.seen_today(@mural.wall, @buildings, eye)
+  claim rules.is_breakdown(result, @mural.wall, rules.named(threats), eye, points)
 
   Breakdown(@mural.wall, @sights[at], threats.map(threat => threat.project))
 }

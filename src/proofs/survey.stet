@@ -315,6 +315,30 @@ proof fn doubts_need_no_more(
   )
 }
 
+proof fn breakdowns_need_no_more(
+  found: Assessment,
+  area: Bounds,
+  near: [Building],
+  buildings: [Building],
+  is_asked: Bool,
+) {
+  require surrounds(area, found.mural), has_buildings_in(near, buildings, area)
+  require rules.has_right_breakdowns(found, near, is_asked)
+  claim rules.has_right_breakdowns(found, buildings, is_asked)
+
+  spec wall = found.mural.wall
+  near_buildings_suffice(found.mural, area, near, buildings)
+  prove every spot in found.mural.spots {
+    rules.seen_today(wall, near, spot.eye) == rules.seen_today(wall, buildings, spot.eye)
+  } by {
+    filter_same(
+      rules.samples(wall, buildings),
+      sample => rules.is_in_sight(wall, near, spot.eye, sample),
+      sample => rules.is_in_sight(wall, buildings, spot.eye, sample),
+    )
+  }
+}
+
 // ## Lists
 
 // Lists that agree on a wide filter agree on a narrower one.
