@@ -1,5 +1,7 @@
 // What a mural's assessment has to say, stated one point and one building at a time. None of this
 // runs. The survey is proved against it, so it mustn't borrow the survey's shortcuts.
+part proofs/rules
+
 import time
 import ./breakdown { Breakdown, DatedLoss, Taker }
 import ./changes { Change }
@@ -355,6 +357,81 @@ pub proof fn no_close_demolition_goes_unsaid(
   filter_keeps(projects, other => worst_harm(found.mural, buildings, other) is not none)
   filter_keeps(projects, other => is_close_call(found.mural, buildings, other))
   prove found.close_calls.has(project) == is_close_call(found.mural, buildings, project)
+}
+
+// `parts` is the breakdown of the view at this position, in a right assessment.
+spec fn is_broken_down(
+  found: Assessment,
+  buildings: [Building],
+  projects: [Project],
+  at: Size,
+  parts: Breakdown,
+) -> Bool {
+  has_right_views(found, buildings, projects)
+    and has_right_threats(found, buildings, projects)
+    and has_right_breakdowns(found, buildings, true)
+    and at < found.views.size
+    and found.views[at].breakdown == parts
+}
+
+// What stopping is said to save is how much less the view would lose without those projects.
+pub proof fn savings_are_real(
+  found: Assessment,
+  buildings: [Building],
+  projects: [Project],
+  at: Size,
+  parts: Breakdown,
+) {
+  require is_broken_down(found, buildings, projects, at, parts)
+
+  spec (wall, eye, lost) = (found.mural.wall, found.mural.spots[at].eye, found.views[at].view.lost)
+  claim parts.pending_saves
+    == lost
+      - points_lost(wall, buildings, projects.filter(project => project.status is :approved), eye)
+  claim every taker in parts.takers {
+    every n, project in projects {
+      if project == taker.project {
+        taker.saves == lost - points_lost(wall, buildings, projects[..n] + projects[n + 1..], eye)
+      }
+    }
+  }
+
+  // The projects that are listed are those that would cost the view something alone.
+  claim parts.takers.map(taker => taker.project)
+    == projects.filter(project => points_lost(wall, buildings, [project], eye) > 0)
+  claim every taker in parts.takers {
+    taker.takes == points_lost(wall, buildings, [taker.project], eye)
+  }
+
+  unnamed_take_nothing(found, buildings, projects, at, parts)
+  stopping_pending(wall, buildings, projects, eye)
+  stopping_each(parts.takers, wall, buildings, projects, eye)
+  taking_alone(parts.takers, wall, buildings, projects, eye)
+}
+
+// A view's loss by date only grows, and ends at the view's whole loss.
+pub proof fn loss_by_date_adds_up(
+  found: Assessment,
+  buildings: [Building],
+  projects: [Project],
+  at: Size,
+  parts: Breakdown,
+) {
+  require is_broken_down(found, buildings, projects, at, parts)
+
+  spec (wall, eye, steps) = (found.mural.wall, found.mural.spots[at].eye, parts.by_date)
+  claim every step in steps { step.lost > 0 }
+  claim every i in 1..steps.size {
+    steps[i - 1].date < steps[i].date and steps[i - 1].lost < steps[i].lost
+  }
+
+  claim found.views[at].view.lost == if steps.last() is some(last) { last.lost } else { 0 }
+
+  spec points = seen_today(wall, buildings, eye)
+  unnamed_take_nothing(found, buildings, projects, at, parts)
+  lost_among_seen(wall, buildings, projects, eye)
+  dates_grow(steps, wall, projects, eye, points)
+  dates_end_at_whole(steps, wall, projects, eye, points)
 }
 
 // This holds of each building, whatever else its project does.

@@ -354,13 +354,8 @@ proof fn same_finds(
   claim a.filter(narrow) == b.filter(narrow)
   claim (any project in a { narrow(project) }) == any project in b { narrow(project) }
 
-  filter_twice(a, wide, narrow)
-  filter_twice(b, wide, narrow)
-}
-
-proof fn filter_twice(projects: [Project], wide: fn(Project) -> Bool, narrow: fn(Project) -> Bool) {
-  require every project in projects { wide(project) or not narrow(project) }
-  claim projects.filter(wide).filter(narrow) == projects.filter(narrow)
+  rules.filter_twice(a, wide, narrow)
+  rules.filter_twice(b, wide, narrow)
 }
 
 // Picking by rising positions leaves a filter alone, if all that it wants are picked.

@@ -1,0 +1,303 @@
+// Why a right breakdown says what would happen with fewer projects.
+part of rules
+
+spec fn is_taken(wall: Wall, projects: [Project], eye: Eye, point: Sample) -> Bool {
+  any project in projects { takes(wall, project, eye, point) }
+}
+
+proof fn lost_among_seen(wall: Wall, buildings: [Building], projects: [Project], eye: Eye) {
+  claim points_lost(wall, buildings, projects, eye)
+    == seen_today(wall, buildings, eye).count(point => is_taken(wall, projects, eye, point))
+}
+
+// A breakdown among the projects that are named is one among all of them.
+proof fn unnamed_take_nothing(
+  found: Assessment,
+  buildings: [Building],
+  projects: [Project],
+  at: Size,
+  parts: Breakdown,
+) {
+  require is_broken_down(found, buildings, projects, at, parts)
+
+  spec (wall, eye) = (found.mural.wall, found.mural.spots[at].eye)
+  spec points = seen_today(wall, buildings, eye)
+  claim is_breakdown(parts, wall, projects, eye, points)
+
+  prove every project in projects {
+    every point in points {
+      not takes(wall, project, eye, point)
+        or worst_harm(found.mural, buildings, project) is not none
+    }
+  }
+
+  same_breakdown(
+    parts,
+    wall,
+    projects,
+    eye,
+    points,
+    project => worst_harm(found.mural, buildings, project) is not none,
+  )
+}
+
+proof fn same_breakdown(
+  parts: Breakdown,
+  wall: Wall,
+  projects: [Project],
+  eye: Eye,
+  points: [Sample],
+  keep: fn(Project) -> Bool,
+) {
+  require every project in projects {
+    every point in points { not takes(wall, project, eye, point) or keep(project) }
+  }
+
+  require is_breakdown(parts, wall, projects.filter(keep), eye, points)
+  claim is_breakdown(parts, wall, projects, eye, points)
+
+  spec kept = projects.filter(keep)
+  filter_keeps(projects, keep)
+  prove every point in points {
+    taker_count(wall, kept, eye, point) == taker_count(wall, projects, eye, point)
+  } by {
+    filter_twice(projects, keep, project => takes(wall, project, eye, point))
+  }
+
+  prove every point in points {
+    is_lost_to_pending(wall, kept, eye, point) == is_lost_to_pending(wall, projects, eye, point)
+  }
+
+  prove every date: time.Date {
+    every point in points {
+      is_lost_by(wall, kept, eye, point, date) == is_lost_by(wall, projects, eye, point, date)
+        and is_lost_on(wall, kept, eye, point, date) == is_lost_on(wall, projects, eye, point, date)
+    }
+  }
+
+  filter_twice(projects, keep, project => any point in points { takes(wall, project, eye, point) })
+}
+
+// ## Stopping projects
+
+proof fn stopping_pending(wall: Wall, buildings: [Building], projects: [Project], eye: Eye) {
+  spec approved = projects.filter(project => project.status is :approved)
+  spec points = seen_today(wall, buildings, eye)
+  claim points.count(point => is_lost_to_pending(wall, projects, eye, point))
+    == points_lost(wall, buildings, projects, eye) - points_lost(wall, buildings, approved, eye)
+
+  filter_keeps(projects, project => project.status is :approved)
+  lost_among_seen(wall, buildings, projects, eye)
+  lost_among_seen(wall, buildings, approved, eye)
+  count_splits(
+    points,
+    point => is_taken(wall, projects, eye, point),
+    point => is_taken(wall, approved, eye, point),
+    point => is_lost_to_pending(wall, projects, eye, point),
+  )
+}
+
+proof fn stopping_each(
+  takers: [Taker],
+  wall: Wall,
+  buildings: [Building],
+  projects: [Project],
+  eye: Eye,
+) {
+  require has_right_takers(takers, wall, projects, eye, seen_today(wall, buildings, eye))
+
+  spec lost = points_lost(wall, buildings, projects, eye)
+  claim every taker in takers {
+    every n, project in projects {
+      if project == taker.project {
+        taker.saves == lost - points_lost(wall, buildings, projects[..n] + projects[n + 1..], eye)
+      }
+    }
+  } by {
+    stopping_one(
+      wall,
+      buildings,
+      projects,
+      eye,
+      n,
+      taker.project,
+      projects[..n] + projects[n + 1..],
+    )
+  }
+}
+
+spec fn is_without(rest: [Project], projects: [Project], project: Project, n: Int) -> Bool {
+  0 <= n < projects.size and project == projects[n] and rest == projects[..n] + projects[n + 1..]
+}
+
+proof fn stopping_one(
+  wall: Wall,
+  buildings: [Building],
+  projects: [Project],
+  eye: Eye,
+  n: Int,
+  project: Project,
+  rest: [Project],
+) {
+  require is_without(rest, projects, project, n)
+
+  spec points = seen_today(wall, buildings, eye)
+  claim points.count(
+    point => takes(wall, project, eye, point) and taker_count(wall, projects, eye, point) == 1
+  ) == points_lost(wall, buildings, projects, eye) - points_lost(wall, buildings, rest, eye)
+
+  prove projects == projects[..n] + [project] + projects[n + 1..]
+  prove every point in points {
+    taker_count(wall, projects, eye, point)
+      == taker_count(wall, rest, eye, point) + Int(takes(wall, project, eye, point))
+  }
+
+  lost_among_seen(wall, buildings, projects, eye)
+  lost_among_seen(wall, buildings, rest, eye)
+  count_splits(
+    points,
+    point => is_taken(wall, projects, eye, point),
+    point => is_taken(wall, rest, eye, point),
+    point => takes(wall, project, eye, point) and taker_count(wall, projects, eye, point) == 1,
+  )
+}
+
+proof fn taking_alone(
+  takers: [Taker],
+  wall: Wall,
+  buildings: [Building],
+  projects: [Project],
+  eye: Eye,
+) {
+  require has_right_takers(takers, wall, projects, eye, seen_today(wall, buildings, eye))
+  claim takers.map(taker => taker.project)
+    == projects.filter(project => points_lost(wall, buildings, [project], eye) > 0)
+  claim every taker in takers {
+    taker.takes == points_lost(wall, buildings, [taker.project], eye)
+  } by {
+    lost_alone(wall, buildings, taker.project, eye)
+  }
+
+  spec points = seen_today(wall, buildings, eye)
+  prove every project in projects {
+    (any point in points { takes(wall, project, eye, point) })
+      == (points_lost(wall, buildings, [project], eye) > 0)
+  } by {
+    lost_alone(wall, buildings, project, eye)
+  }
+
+  filter_same(
+    projects,
+    project => any point in points { takes(wall, project, eye, point) },
+    project => points_lost(wall, buildings, [project], eye) > 0,
+  )
+}
+
+proof fn lost_alone(wall: Wall, buildings: [Building], project: Project, eye: Eye) {
+  claim points_lost(wall, buildings, [project], eye)
+    == seen_today(wall, buildings, eye).count(point => takes(wall, project, eye, point))
+
+  lost_among_seen(wall, buildings, [project], eye)
+}
+
+// ## Dates
+
+proof fn dates_grow(
+  steps: [DatedLoss],
+  wall: Wall,
+  projects: [Project],
+  eye: Eye,
+  points: [Sample],
+) {
+  require has_right_dates(steps, wall, projects, eye, points)
+  claim every step in steps { step.lost > 0 }
+  claim every i in 1..steps.size { steps[i - 1].lost < steps[i].lost }
+
+  prove every step in steps {
+    any point in points { is_lost_on(wall, projects, eye, point, step.date) }
+  }
+
+  prove every i in 1..steps.size { steps[i - 1].lost < steps[i].lost } by {
+    spec (earlier, later) = (steps[i - 1].date, steps[i].date)
+    count_grows(
+      points,
+      point => is_lost_by(wall, projects, eye, point, earlier),
+      point => is_lost_by(wall, projects, eye, point, later),
+    )
+  }
+}
+
+proof fn dates_end_at_whole(
+  steps: [DatedLoss],
+  wall: Wall,
+  projects: [Project],
+  eye: Eye,
+  points: [Sample],
+) {
+  require has_right_dates(steps, wall, projects, eye, points)
+  claim points.count(point => is_taken(wall, projects, eye, point))
+    == if steps.last() is some(last) { last.lost } else { 0 }
+
+  prove every step in steps { step.date <= steps[steps.size - 1].date } by { last_is_latest(steps) }
+  prove every point in points {
+    if is_taken(wall, projects, eye, point) {
+      steps.last() is some(last) and is_lost_by(wall, projects, eye, point, last.date)
+    }
+  } by {
+    if first_taken(wall, projects, eye, point) is some(date) {
+      prove is_lost_on(wall, projects, eye, point, date)
+      prove any step in steps { step.date == date }
+    }
+  }
+}
+
+spec fn first_taken(wall: Wall, projects: [Project], eye: Eye, point: Sample) -> time.Date? {
+  claim (result is none) != is_taken(wall, projects, eye, point)
+  claim if result is some(date) { is_lost_on(wall, projects, eye, point, date) }
+
+  last = projects.last() else return none
+  so_far = first_taken(wall, projects[..projects.size - 1], eye, point)
+  if not takes(wall, last, eye, point) { return so_far }
+  if so_far is some(date) and date <= last.revision.work_starts {
+    date
+  } else {
+    last.revision.work_starts
+  }
+}
+
+proof fn last_is_latest(steps: [DatedLoss]) {
+  require every i in 1..steps.size { steps[i - 1].date < steps[i].date }
+  claim every step in steps { step.date <= steps[steps.size - 1].date }
+  decreases steps.size
+
+  if steps.size > 1 { last_is_latest(steps[..steps.size - 1]) }
+}
+
+// ## Lists
+
+proof fn count_splits(
+  points: [Sample],
+  whole: fn(Sample) -> Bool,
+  a: fn(Sample) -> Bool,
+  b: fn(Sample) -> Bool,
+) {
+  require every point in points { Int(whole(point)) == Int(a(point)) + Int(b(point)) }
+  claim points.count(whole) == points.count(a) + points.count(b)
+}
+
+proof fn count_grows(points: [Sample], narrow: fn(Sample) -> Bool, wide: fn(Sample) -> Bool) {
+  require every point in points { wide(point) or not narrow(point) }
+  require any point in points { wide(point) and not narrow(point) }
+  claim points.count(narrow) < points.count(wide)
+
+  count_splits(points, wide, narrow, point => wide(point) and not narrow(point))
+}
+
+pub proof fn filter_twice(
+  projects: [Project],
+  wide: fn(Project) -> Bool,
+  narrow: fn(Project) -> Bool,
+) {
+  require every project in projects { wide(project) or not narrow(project) }
+  claim projects.filter(wide).filter(narrow) == projects.filter(narrow)
+}
