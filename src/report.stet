@@ -128,10 +128,7 @@ fn share(points: Size, view: View) -> Text {
 // This follows the report. `projects` are all of the city's, in the applications' order.
 pub fn objections(assessments: [Assessment], projects: [Project]) -> Text {
   harms = pending_harms(assessments)
-  targets = projects
-    .filter(project => harms.has(project.revision.permit))
-    .sorted_by(project => project.revision.work_starts)
-
+  targets = to_object_to(projects, harms)
   var lines: List<Text> = ["", "Pending permits to object to: {targets.size}."]
   for project in targets {
     revision = project.revision
@@ -143,10 +140,38 @@ pub fn objections(assessments: [Assessment], projects: [Project]) -> Text {
   printable(lines)
 }
 
+fn to_object_to(projects: [Project], harms: Map<Text, List<Text>>) -> List<Project> {
+  claim is_permutation(result, projects.filter(project => harms.has(project.revision.permit)))
+  claim every i in 1..result.size {
+    result[i - 1].revision.work_starts <= result[i].revision.work_starts
+  }
+
+  projects
+    .filter(project => harms.has(project.revision.permit))
+    .sorted_by(project => project.revision.work_starts)
+}
+
+spec fn is_pending_threat(permit: Text, assessment: Assessment) -> Bool {
+  any threat in assessment.threats {
+    threat.project.revision.permit == permit and threat.project.status is :pending
+  }
+}
+
 // Each pending permit has a line for each mural that it's named for, in the report's order.
 fn pending_harms(assessments: [Assessment]) -> Map<Text, List<Text>> {
+  // No pending permit that threatens a mural is left out, and there's no other.
+  claim every permit: Text {
+    result.has(permit) == any assessment in assessments { is_pending_threat(permit, assessment) }
+  }
+
   var harms = Map<Text, List<Text>>()
-  for listing in listings(assessments) {
+  listed = listings(assessments)
+  for n, listing in listed {
+    invariant every permit: Text {
+      harms.has(permit)
+        == any done in listed[..n] { is_pending_threat(permit, assessments[done.at]) }
+    }
+
     Assessment { mural, threats, .. } = assessments[listing.at]
     pending = threats.filter(threat => threat.project.status is :pending)
     others = if threats.size == 1 {
@@ -155,7 +180,14 @@ fn pending_harms(assessments: [Assessment]) -> Map<Text, List<Text>> {
       "other threats: {threats.size - pending.size} approved, {pending.size - 1} pending"
     }
 
-    for threat in pending {
+    spec before = harms
+    for i, threat in pending {
+      invariant every permit: Text {
+        harms.has(permit)
+          == (before.has(permit)
+            or any done in pending[..i] { done.project.revision.permit == permit })
+      }
+
       line = "  {threat.harm.verb} {mural.title} ({mural.id}); {others}"
       harms.get_or_insert(threat.project.revision.permit, []).push(line)
     }
