@@ -6,6 +6,7 @@ import ./fixtures { box, heron, mm, pending, project, rectangle, spot }
 import ./map { Outline }
 import ./model { Frame, Job, Painting, Solid, Vector }
 import ./permits { Face }
+import ./report { report, warnings }
 import ./threats { Harm, Spot }
 import ./walls { Wall }
 
@@ -210,17 +211,20 @@ test "the towns have every kind of harm, and the slack seldom matters" {
 type Day = Int where 1 <= it <= 4
 data Filing { day: Day, is_pending: Bool }
 
+fn Town.filed(self, filings: [Filing; 8]) -> List<Project> {
+  List.filled_by(filings.size, at => {
+    approved = project("{at}", @plans[at].map(as_work), filings[at].day)
+    if filings[at].is_pending { pending(approved) } else { approved }
+  })
+}
+
 test "a breakdown says what a plain survey would, if the other permits were withdrawn" (
   seed: u64,
   filings: [Filing; 8],
 ) {
   town = random_town(seed)
   standing = town.standing.map(as_building)
-  projects = List.filled_by(filings.size, at => {
-    approved = project("{at}", town.plans[at].map(as_work), filings[at].day)
-    if filings[at].is_pending { pending(approved) } else { approved }
-  })
-
+  projects = town.filed(filings)
   for found in survey(town.paintings.map(as_mural), standing, projects, with_breakdown: true) {
     for at, seen in found.views {
       mural = Mural { ..found.mural, spots: [found.mural.spots[at]] }
@@ -253,4 +257,17 @@ fn by_withdrawing(mural: Mural, standing: [Building], projects: [Project]) -> Br
 
   approved = projects.filter(other => other.status is :approved)
   Breakdown { by_date, takers, pending_saves: whole - lost(mural, standing, approved) }
+}
+
+test "a breakdown only adds lines to the report, and changes no warning" (
+  seed: u64,
+  filings: [Filing; 8],
+) {
+  town = random_town(seed)
+  (murals, standing) = (town.paintings.map(as_mural), town.standing.map(as_building))
+  plain = survey(murals, standing, town.filed(filings))
+  broken_down = survey(murals, standing, town.filed(filings), with_breakdown: true)
+  expect report(broken_down).lines().filter(line => not line.starts_with("    "))
+    == report(plain).lines()
+  expect warnings(broken_down) == warnings(plain)
 }
