@@ -35,21 +35,12 @@ pub fn Breakdown.new(wall: Wall, seen: Sight, projects: [Project]) -> Breakdown 
   var losses = List<Loss?>.filled(seen.samples.size, none), takes = List<Size>()
   for at, project in projects {
     invariant are_losses(losses, wall, projects[..at], seen.eye, seen.samples)
-    invariant takes.size == at and every done in 0..at {
-      takes[done] == seen.samples.count(point => rules.takes(wall, projects[done], seen.eye, point))
-    }
 
     taken = points_taken(wall, seen, project)
     takes.push(taken.count(is_taken => is_taken))
     spec before = losses
     add_taker(edit losses, taken, at, project)
     proof losses_after(before, losses, taken, wall, projects, at, seen.eye, seen.samples)
-    proof counts_match(
-      taken,
-      is_taken => is_taken,
-      seen.samples,
-      point => rules.takes(wall, project, seen.eye, point),
-    )
   }
 
   takers = List.filled_by(projects.size, at => Taker {

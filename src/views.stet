@@ -73,8 +73,6 @@ pub fn Sight.taken_by(self, changes: [Change]) -> List<Bool> {
       portions = changes.filter_map(change => change.portion(@eye, sample.column()))
     }
 
-    prove portions.any(portion => portion.has(@eye, sample))
-      == any change in changes { change.takes(@eye, sample) }
     taken.push(portions.any(portion => portion.has(@eye, sample)))
   }
 

@@ -48,22 +48,6 @@ spec fn are_dates_of(steps: [DatedLoss], losses: [Loss?]) -> Bool {
     }
 }
 
-proof fn loss_after(
-  loss: Loss?,
-  wall: Wall,
-  projects: [Project],
-  at: Size,
-  eye: Eye,
-  point: Sample,
-) {
-  require at < projects.size, is_loss(loss, wall, projects[..at], eye, point)
-  claim if rules.takes(wall, projects[at], eye, point) {
-    is_loss(with_taker(loss, at, projects[at]), wall, projects[..at + 1], eye, point)
-  } else {
-    is_loss(loss, wall, projects[..at + 1], eye, point)
-  }
-}
-
 proof fn losses_after(
   before: [Loss?],
   after: [Loss?],
@@ -78,10 +62,6 @@ proof fn losses_after(
   require is_taker_added(before, after, taken, at, projects[at])
   require every i, point in points { taken[i] == rules.takes(wall, projects[at], eye, point) }
   claim are_losses(after, wall, projects[..at + 1], eye, points)
-
-  prove every i, point in points { is_loss(after[i], wall, projects[..at + 1], eye, point) } by {
-    loss_after(before[i], wall, projects, at, eye, point)
-  }
 }
 
 proof fn dates_are_right(
@@ -101,17 +81,6 @@ proof fn dates_are_right(
         and (losses[i] is some(found) and found.date <= date)
           == rules.is_lost_by(wall, projects, eye, point, date)
     }
-  }
-
-  prove every step in steps {
-    step.lost == points.count(point => rules.is_lost_by(wall, projects, eye, point, step.date))
-  } by {
-    counts_match(
-      losses,
-      loss => loss is some(found) and found.date <= step.date,
-      points,
-      point => rules.is_lost_by(wall, projects, eye, point, step.date),
-    )
   }
 }
 

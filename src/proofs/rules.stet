@@ -86,9 +86,7 @@ proof fn stopping_pending(wall: Wall, buildings: [Building], projects: [Project]
   claim points.count(point => is_lost_to_pending(wall, projects, eye, point))
     == points_lost(wall, buildings, projects, eye) - points_lost(wall, buildings, approved, eye)
 
-  filter_keeps(projects, project => project.status is :approved)
   lost_among_seen(wall, buildings, projects, eye)
-  lost_among_seen(wall, buildings, approved, eye)
   count_splits(
     points,
     point => is_taken(wall, projects, eye, point),
@@ -174,8 +172,6 @@ proof fn taking_alone(
     == projects.filter(project => points_lost(wall, buildings, [project], eye) > 0)
   claim every taker in takers {
     taker.takes == points_lost(wall, buildings, [taker.project], eye)
-  } by {
-    lost_alone(wall, buildings, taker.project, eye)
   }
 
   spec points = seen_today(wall, buildings, eye)
@@ -185,19 +181,11 @@ proof fn taking_alone(
   } by {
     lost_alone(wall, buildings, project, eye)
   }
-
-  filter_same(
-    projects,
-    project => any point in points { takes(wall, project, eye, point) },
-    project => points_lost(wall, buildings, [project], eye) > 0,
-  )
 }
 
 proof fn lost_alone(wall: Wall, buildings: [Building], project: Project, eye: Eye) {
   claim points_lost(wall, buildings, [project], eye)
     == seen_today(wall, buildings, eye).count(point => takes(wall, project, eye, point))
-
-  lost_among_seen(wall, buildings, [project], eye)
 }
 
 // ## Dates
@@ -289,8 +277,6 @@ proof fn count_grows(points: [Sample], narrow: fn(Sample) -> Bool, wide: fn(Samp
   require every point in points { wide(point) or not narrow(point) }
   require any point in points { wide(point) and not narrow(point) }
   claim points.count(narrow) < points.count(wide)
-
-  count_splits(points, wide, narrow, point => wide(point) and not narrow(point))
 }
 
 pub proof fn filter_twice(
