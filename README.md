@@ -28,6 +28,53 @@ It prints:
 
 It exits with 0 after a report, whether or not anything is threatened. It exits with 1, and prints no report, if a server fails or sends records that make no sense. A bad setting gives 2, and a report that couldn't be written gives 3. NOTES.md has the finer rules, such as what counts as covered.
 
+## The breakdown
+`tmp/main --breakdown` adds what's lost when, and which permits are worth an objection. The rest of the report, the warnings and the exit codes stay the same. For the demo, it prints:
+
+    2027-03-15  Night Shift (M-2)
+      Permit P-103, revision 1, demolishes it from 2027-03-15: Clear the old cannery
+      View from Dock Road: 100% lost (1152 of 1152 points)
+        Lost by 2027-03-15: 100% (1152 of 1152)
+        Permit P-103 (approved) takes 100% (1152 of 1152), and stopping it saves 100% (1152 of 1152)
+
+    2027-05-03  The Heron (M-1)
+      Permit P-101, revision 2, hides it from 2027-05-03: Flats on the car park
+      Permit P-102, revision 1, hides it from 2027-09-06: Market hall
+      View from Market Square: 72% lost (2220 of 3100 points, with 100 more already hidden)
+        Lost by 2027-05-03: 52% (1600 of 3100)
+        Lost by 2027-09-06: 72% (2220 of 3100)
+        Permit P-101 (approved) takes 52% (1600 of 3100), and stopping it saves 28% (880 of 3100)
+        Permit P-102 (pending) takes 43% (1340 of 3100), and stopping it saves 20% (620 of 3100)
+        Stopping every pending permit saves 20% (620 of 3100)
+      View from Mill Bridge: 0% lost (0 of 3112 points, with 88 more already hidden)
+
+    2027-07-12  Marigolds (M-3)
+      Permit P-104, revision 1, covers it from 2027-07-12: Insulate the ground floor
+      View from School Gate: 38% lost (480 of 1280 points)
+        Lost by 2027-07-12: 38% (480 of 1280)
+        Permit P-104 (pending) takes 38% (480 of 1280), and stopping it saves 38% (480 of 1280)
+        Stopping every pending permit saves 38% (480 of 1280)
+
+    Murals threatened: 3 of 4.
+
+    Pending permits to object to: 2.
+    2027-07-12  Permit P-104, revision 1: Insulate the ground floor
+      covers Marigolds (M-3); no other threat
+    2027-09-06  Permit P-102, revision 1: Market hall
+      hides The Heron (M-1); other threats: 1 approved, 0 pending
+
+A view that loses something gets up to three kinds of line. Each share is out of the points that its spot sees today.
+
+| Line | What it counts |
+|-|-|
+| `Lost by DATE` | The loss from all work that starts on or before that date. There's a line for each date on which it grows. |
+| `Permit ID (STATUS) takes …, and stopping it saves …` | It *takes* what the view would lose if it were the only permit. Stopping it *saves* the points that no other permit takes, however late that other starts. |
+| `Stopping every pending permit saves` | The lost points that no approved permit takes. It's there if a pending permit takes any of this view. |
+
+**The savings needn't add up to the loss,** because a point that two permits take isn't saved by stopping either one. The flats and the market hall both hide 720 of The Heron's points. So stopping the flats saves 880, and stopping the hall saves 620, but the loss is 880 + 620 + 720 = 2220. For the same reason, stopping every pending permit can save more than the sum of their own savings. If two of them each hide a whole view, stopping either saves nothing, and stopping both saves it all.
+
+The list at the end has every pending permit that's named for a mural, by start date, even if stopping it saves nothing or no spot sees its harm. Under each are its murals, with how many other permits are named for them.
+
 ## Warnings
 A mural that the records aren't enough to judge may only seem safe, so it's worth a visit. Warnings about it go to standard error, after `murals: warning: `, whether or not it's listed. They change neither the report nor the exit code. Murals keep the register's order, and each one's warnings come in this order:
 
@@ -66,7 +113,7 @@ A position is `[east, north]`, in meters on a flat grid that both servers share,
 src/rules.stet states what a mural's assessment has to say. The survey is proved against it for every mural, over all of the city's buildings and projects, so the search for what's nearby never changes an answer. Positions in these proofs are measured from the painted wall, in whole millimeters.
 
 Proved:
-- Each pending or approved application that has an active revision counts once, by its highest-numbered active one. No other application counts.
+- Each pending or approved application that has an active revision counts once, by its highest-numbered active one and with its own status. No other application counts.
 - A view's points in sight are exactly the sample points that no building hides today. Its loss is exactly those of them that some work takes. So a hidden point is never a new loss, and a point that two projects block counts once.
 - A project is named if it demolishes or covers a sample point, whether or not a spot sees the wall, or if it takes a point that a spot sees today. It's named once, for the worst of those, and no other project is named.
 - A project that demolishes something within half a meter of a sample point, straight in front or behind, is either named as demolishing the mural or put on the list that the warnings are written from. That list has no other project. A mural is marked as on no standing wall just if no building carries any of its points.
@@ -75,6 +122,9 @@ Proved:
 - Nobody sees past a wing's side that's between a point and the eye along the wall, is taller than both, and runs from within half a meter of the wall's line to beyond that and the sight line. That holds whatever else is in the wing's outline.
 - Every part of a painting is within 12.5 cm of a sample point each way, unless the painting is over 250 m long or high.
 - The list that the report is written from has every mural with a named project once, and no other. Each is dated by the earliest of their starts, they're in date order, and ties keep the register's order. The lines that are made for a mural have one for every project that's named.
+- In a view's breakdown, what stopping a permit saves is exactly how much less the view would lose without that project. So it is for every pending one together. The permits that it has are just those that would cost the view something alone, and that's what each is said to take.
+- A breakdown has each date on which a point is first lost, in order, with all that's lost by then. That loss only grows, and ends at the view's whole loss. Asking for a breakdown changes none of the counts or threats above.
+- The list to object to has just the pending permits that are named for a mural, in date order.
 - A percentage is within one point of the exact ratio of its two counts. It's 0% only if nothing is lost, and 100% only if everything is.
 - Turning an outline into millimeters keeps every corner, and turning a record into a mural keeps every spot.
 - A list is only accepted with every item of the pages that were read, as many as each of those pages promised, and all of one version. The applications and revisions that are used share theirs.
@@ -83,8 +133,8 @@ Proved:
 Those proofs stop in three places, and what lies beyond is only tested:
 - **What one building or work does to one point.** The rules ask the program's own code whether a point is hidden, covered or demolished, whether a demolition is close to it, and whether a building is the painted wall itself. Only the facts above are proved of that. It's compared with a separate model on random towns, which have concave outlines, hoardings, every kind of work, and two murals with up to three spots each. That model follows the same rules, and leaves out the warnings. So other tests draw thin walls, screens, extensions, wings and cleared lots, with surveying errors, and check what would really be lost or in doubt.
 - **Before the records are in hand.** That's asking for the right pages, retrying, starting again when a list changes, accepting a good list, refusing a repeated id, and turning each record's JSON into millimeters, for which drawn records are written out and read back. The program also has to take a server's word for `version` and `total`.
-- **Wording.** That's what each line says, putting the lines in order and joining them into the report, and writing the warnings.
+- **Wording.** That's what each line says, putting the lines in order and joining them into the report, and writing the warnings. It includes that `--breakdown` only adds lines, and, in the list to object to, the order of ties and each permit's murals and other threats.
 
-Speed is tested too. A made-up city of 250,000 buildings, 25,000 permits and 2,500 threatened murals takes about 12 seconds. Work that's far from a mural adds little, even in a permit that also has work beside it.
+Speed is tested too. A made-up city of 250,000 buildings, 25,000 permits and 2,500 threatened murals takes about 12 seconds, with or without `--breakdown`. The breakdown of a view with a million points and 300 permits takes about 2. Work that's far from a mural adds little, even in a permit that also has work beside it.
 
 Two things are checked at run time, as records are read: the ranges of numbers, and that each spot's eye is measured from its own mural's wall.
