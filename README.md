@@ -122,9 +122,9 @@ Proved:
 - Nobody sees past a wing's side that's between a point and the eye along the wall, is taller than both, and runs from within half a meter of the wall's line to beyond that and the sight line. That holds whatever else is in the wing's outline.
 - Every part of a painting is within 12.5 cm of a sample point each way, unless the painting is over 250 m long or high.
 - The list that the report is written from has every mural with a named project once, and no other. Each is dated by the earliest of their starts, they're in date order, and ties keep the register's order. The lines that are made for a mural have one for every project that's named.
-- In a view's breakdown, what stopping a permit saves is exactly how much less the view would lose without that project. So it is for every pending one together. The permits that it has are just those that would cost the view something alone, and that's what each is said to take.
+- In a view's breakdown, what stopping a permit saves is exactly how much less the view would lose without that project. The same goes for stopping every pending one. The breakdown's permits are just those that would cost the view something alone, and that's what each is said to take.
 - A breakdown has each date on which a point is first lost, in order, with all that's lost by then. That loss only grows, and ends at the view's whole loss. Asking for a breakdown changes none of the counts or threats above.
-- The list to object to has just the pending permits that are named for a mural, in date order.
+- The permits that are gathered for objections are just the pending ones that are named for a mural. Sorting them by date loses none.
 - A percentage is within one point of the exact ratio of its two counts. It's 0% only if nothing is lost, and 100% only if everything is.
 - Turning an outline into millimeters keeps every corner, and turning a record into a mural keeps every spot.
 - A list is only accepted with every item of the pages that were read, as many as each of those pages promised, and all of one version. The applications and revisions that are used share theirs.

@@ -5,8 +5,8 @@ import time
 import ./changes { Change }
 import ./permits { Project }
 import ./rules
-import ./views { Sight }
 import ./sight { Eye }
+import ./views { Sight }
 import ./walls { Sample, Wall }
 
 // Every count is of points that are in sight today.
