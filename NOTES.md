@@ -1,20 +1,22 @@
 # Notes
 
 ## Open questions
-None.
+- Should `--until` ever fall back on an earlier revision? Its ticket says to skip every revision whose work starts after DATE. If a permit's latest active revision is one of those, and an older active one starts by DATE, that could be read as letting the older one count. Rule 1 forbids it, so the whole permit is left out. In the demo, `--until 2027-04-01` doesn't name P-101, whose revision 2 moved its start from February to May.
 
 ## Rules that must always hold
-1. Only a permit's latest active revision counts.
+1. Only a permit's latest active revision counts. `--until` never brings back an earlier one.
 2. A point that's already hidden is never counted as a new loss.
 3. A point that two projects block counts once.
 4. A building behind the painted wall is never blamed for blocking the view.
-5. A mural that would be demolished, covered or hidden is never left out, and the one whose work starts first comes first.
+5. A mural that would be demolished, covered or hidden is never left out, unless all of that work starts after the `--until` date. The one whose work starts first comes first.
 6. I never get a report that was made from part of the records, or from a mix of old and new permits.
 7. A wing blocks a view whether it's filed alone or in the painted building's outline.
-8. A demolition within half a meter of a painting's sample point, straight in front or behind, always gets its permit either named as demolishing the mural or warned of.
-9. What stopping a permit, or every pending one, is said to save is exactly how much less that view would lose if those applications were withdrawn.
+8. A demolition within half a meter of a painting's sample point, straight in front or behind, always gets its permit either named as demolishing the mural or warned of, unless it starts after the `--until` date.
+9. What stopping a permit, or every pending one, is said to save is exactly how much less that view would lose if those applications were withdrawn. With `--until`, that's its loss by that date.
 10. A view's loss by date only grows, and ends at the loss on the view's own line.
-11. With the lines that `--breakdown` adds taken out, the output is exactly the plain report.
+11. With the lines that `--breakdown` adds taken out, the output is exactly the plain report, for the same `--until` date if there is one.
+12. No work that starts after the `--until` date is named, counted or warned of.
+13. If no work starts after the `--until` date, the output is the same as without the option, but for the date in the count's line.
 
 ## Other rules
 - A permit counts before it's approved, since that's when the mural program can still object.
@@ -39,7 +41,7 @@ None.
 - A spot that's on a building's outline, as at a window or a door, is taken to be inside it. So it sees nothing and gets a warning, and a new building that blocks its real view isn't reported.
 - Murals whose work starts on the same day keep the register's order.
 - In the breakdown, all of a permit's work counts from its start date. A date only gets a line if the view's loss grows on it, so a view's first date can be later than its mural's.
-- Stopping a permit stops all of its work, and no earlier revision comes back. It saves no point that another permit takes, however late that other starts.
+- Stopping a permit stops all of its work, and no earlier revision comes back. It saves no point that another permit takes, however late that other starts, unless `--until` leaves that other out.
 - A pending permit is to be objected to if it's named for any mural, even if stopping it saves nothing or no spot sees its harm. One that's only warned of isn't. Those that start on the same day keep the applications' order.
 - One bad record stops the run. That includes a repeated id or revision number, an unknown status or kind, a revision with no application, and a spot that isn't over half a meter in front of its mural.
 - Positions and heights are rounded to millimeters, and have to be within 100,000 km of zero. A mural's ends can't be over 1,000 km apart, east or north.
