@@ -43,6 +43,7 @@
 - In the breakdown, all of a permit's work counts from its start date. A date only gets a line if the view's loss grows on it, so a view's first date can be later than its mural's.
 - Stopping a permit stops all of its work, and no earlier revision comes back. It saves no point that another permit takes, however late that other starts, unless `--until` leaves that other out.
 - A pending permit is to be objected to if it's named for any mural, even if stopping it saves nothing or no spot sees its harm. One that's only warned of isn't. Those that start on the same day keep the applications' order.
+- If `--until` is given twice, only the last is read.
 - One bad record stops the run. That includes a repeated id or revision number, an unknown status or kind, a revision with no application, and a spot that isn't over half a meter in front of its mural.
 - Positions and heights are rounded to millimeters, and have to be within 100,000 km of zero. A mural's ends can't be over 1,000 km apart, east or north.
 - A call gets 30 seconds, and up to four tries. If the server asks for a wait between them, that can take minutes. A list whose `version` or `total` changes while it's being read gets three tries, a second apart.

@@ -1,4 +1,4 @@
-// murals [--breakdown]
+// murals [--breakdown] [--until DATE]
 //
 // Prints the murals that building permits would demolish, cover or hide. MURALS_URL is the mural
 // register's server, and PERMITS_URL is the permit office's.
@@ -8,6 +8,7 @@ import io
 import settings
 import system
 import tasks
+import time
 import web
 import ./office
 import ./paging
@@ -20,9 +21,12 @@ import ./threats { Assessment }
 
 // Lists the murals that building permits would demolish, cover or hide, by earliest work date.
 // Set MURALS_URL to the mural register's server, and PERMITS_URL to the permit office's.
-data Options is cli.Cli {
-  breakdown: Bool,  // add what's lost when, and which pending permits to object to
+data Options {
+  breakdown: Bool,    // add what's lost when, and which pending permits to object to
+  until: time.Date?,  // leave out work that starts after DATE, written as 2027-06-30
 }
+
+Options is cli.Cli { until as "--until DATE" }
 
 const server_failed: u8 = 1
 const bad_setting: u8 = 2
@@ -34,15 +38,16 @@ fn connect() -> (web.Client, web.Client) {
   (paging.client(murals_url), paging.client(permits_url))
 }
 
-// The projects are in the applications' order.
+// The projects are those that were assessed, in the applications' order.
 data Findings { assessments: List<Assessment>, projects: List<Project> }
 
 fn assess_city(register_api: web.Client, office_api: web.Client, options: Options) -> Findings {
   // The assessments come from all three of the lists that were read.
   claim if succeeds {
     any register.read_murals(_) returned murals {
-      any office.read_projects(_) returned projects {
+      any office.read_projects(_) returned all_projects {
         any office.read_buildings(_) returned buildings {
+          projects = permits.starting_by(all_projects, options.until)
           result.projects == projects
             and result.assessments.size == murals.size
             and every at, found in result.assessments {
@@ -57,7 +62,7 @@ fn assess_city(register_api: web.Client, office_api: web.Client, options: Option
     }
   }
 
-  (murals, (projects, buildings)) = tasks.all(
+  (murals, (all_projects, buildings)) = tasks.all(
     () => register.read_murals(register_api) catch e {
       fail error.other("the mural register: {e}")
     },
@@ -65,11 +70,12 @@ fn assess_city(register_api: web.Client, office_api: web.Client, options: Option
       fail error.other("the permit office: {e}")
     },
   )
+  projects = permits.starting_by(all_projects, options.until)
   Findings { assessments: survey.survey(murals, buildings, projects, options.breakdown), projects }
 }
 
 fn Findings.output(self, options: Options) -> Text {
-  text = report.report(@assessments)
+  text = report.report(@assessments, options.until)
   if options.breakdown { text + report.objections(@assessments, @projects) } else { text }
 }
 

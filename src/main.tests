@@ -21,6 +21,7 @@ const revisions: Str = embed "../demo/office/revisions"
 const buildings: Str = embed "../demo/office/buildings"
 const demo_report: Str = embed "../demo/report.txt"
 const demo_breakdown: Str = embed "../demo/breakdown.txt"
+const demo_until: Str = embed "../demo/until.txt"
 
 shared type City {
   // After this many calls for permits, P-103 is withdrawn and P-101's draft becomes active.
@@ -612,6 +613,180 @@ test "a permit's murals come in the report's order, each with its own other thre
 
         """,
       stderr: warned(["mural N has no viewing spots"]),
+    }
+  })
+}
+
+// ## Looking only as far as a date
+
+test "the help mentions --until" {
+  with_city(() => { expect run_command("--help").stdout.contains("--until DATE") })
+}
+
+test "it reports on the demo city as far as the end of June" {
+  with_city(() => {
+    expect run_command("--until 2027-06-30") == CommandResult { stdout: demo_until }
+  })
+}
+
+test "work that starts on the date counts, and the next day's doesn't" {
+  with_city(() => {
+    set_town(
+      [mural_m()],
+      [host()],
+      [
+        filed(0, "2027-05-01", [cladding(0, 4)]),
+        filed(1, "2027-05-02", [:demolish(host().outline)]),
+      ],
+    )
+    expect run_command("--until 2027-04-30")
+      == CommandResult { stdout: "Murals threatened by 2027-04-30: 0 of 1.\n" }
+    expect run_command("--until 2027-05-01") == CommandResult {
+      stdout: """
+        2027-05-01  Mural M (M)
+          Permit P0, revision 1, covers it from 2027-05-01: Work 0
+          View from Street: 40% lost (320 of 800 points)
+
+        Murals threatened by 2027-05-01: 1 of 1.
+
+        """,
+    }
+
+    expect run_command("--until 2027-05-02") == CommandResult {
+      stdout: """
+        2027-05-01  Mural M (M)
+          Permit P0, revision 1, covers it from 2027-05-01: Work 0
+          Permit P1, revision 1, demolishes it from 2027-05-02: Work 1
+          View from Street: 100% lost (800 of 800 points)
+
+        Murals threatened by 2027-05-02: 1 of 1.
+
+        """,
+    }
+  })
+}
+
+test "savings and objections come from the work that starts by the date" {
+  with_city(() => {
+    set_town(
+      [mural_m()],
+      [host()],
+      [
+        pending(filed(0, "2027-03-01", [cladding(0, 5)])),
+        filed(1, "2027-04-01", [cladding(4, 6)]),
+        pending(filed(2, "2028-03-01", [tower()])),
+      ],
+    )
+    options = each("--until 2028-02-29 --breakdown", "--breakdown --until 2028-02-29")
+    expect run_command(options) == CommandResult {
+      stdout: """
+        2027-03-01  Mural M (M)
+          Permit P0, revision 1, covers it from 2027-03-01: Work 0
+          Permit P1, revision 1, covers it from 2027-04-01: Work 1
+          View from Street: 60% lost (480 of 800 points)
+            Lost by 2027-03-01: 50% (400 of 800)
+            Lost by 2027-04-01: 60% (480 of 800)
+            Permit P0 (pending) takes 50% (400 of 800), and stopping it saves 40% (320 of 800)
+            Permit P1 (approved) takes 20% (160 of 800), and stopping it saves 10% (80 of 800)
+            Stopping every pending permit saves 40% (320 of 800)
+
+        Murals threatened by 2028-02-29: 1 of 1.
+
+        Pending permits to object to: 1.
+        2027-03-01  Permit P0, revision 1: Work 0
+          covers Mural M (M); other threats: 1 approved, 0 pending
+
+        """,
+    }
+  })
+}
+
+test "a later demolition gets no warning, but the mural's own warnings stay" {
+  with_city(() => {
+    demolition = filed(0, "2027-05-01", [:demolish(rectangle((0, 10), (0.3, 5)))])
+    set_town([mural_m([])], [host()], [demolition])
+    expect run_command("--until 2027-04-30") == CommandResult {
+      stdout: "Murals threatened by 2027-04-30: 0 of 1.\n",
+      stderr: warned(["mural M has no viewing spots"]),
+    }
+
+    expect run_command("--until 2027-05-01") == CommandResult {
+      stdout: "Murals threatened by 2027-05-01: 0 of 1.\n",
+      stderr: warned([
+        "mural M has no viewing spots",
+        "permit P0 has a demolition within half a meter of mural M",
+      ]),
+    }
+
+    set_town([mural_m()], [box((-5, 15), (8, 12), 20)], [demolition])
+    expect run_command("--until 2027-04-30").stderr
+      == warned(["mural M can't be seen from Street today", "mural M is on no standing wall"])
+  })
+}
+
+test "the date may be in the past" {
+  with_city(() => {
+    set_town([mural_m()], [host()], [filed(0, "2020-01-01", [tower()])])
+    expect run_command("--until 2020-06-30") == CommandResult {
+      stdout: """
+        2020-01-01  Mural M (M)
+          Permit P0, revision 1, hides it from 2020-01-01: Work 0
+          View from Street: 100% lost (800 of 800 points)
+
+        Murals threatened by 2020-06-30: 1 of 1.
+
+        """,
+    }
+  })
+}
+
+test "a permit whose work was put off doesn't fall back on its earlier revision" {
+  with_city(() => {
+    // P-101's revision 1 is still active, and would hide The Heron from 2027-02-01.
+    expect run_command("--until 2027-04-01") == CommandResult {
+      stdout: """
+        2027-03-15  Night Shift (M-2)
+          Permit P-103, revision 1, demolishes it from 2027-03-15: Clear the old cannery
+          View from Dock Road: 100% lost (1152 of 1152 points)
+
+        Murals threatened by 2027-04-01: 1 of 4.
+
+        """,
+    }
+  })
+}
+
+test "a date that's missing or isn't real is a bad setting, and no server is asked" {
+  with_city(() => {
+    date = each("", "2027-02-29", "2027-6-30", "30/06/2027", "tomorrow", "20270630", "--breakdown")
+    run = run_command("--until {date}")
+    expect run.exit_code == 2 and run.stdout == "" and run.stderr.contains("--until")
+    expect Peers.respond.calls.is_empty()
+
+    expect run_command("--until 2028-02-29").exit_code == 0
+    expect not Peers.respond.calls.is_empty()
+  })
+}
+
+test "of two dates, the last is used" {
+  with_city(() => {
+    expect run_command("--until 2030-01-01 --until 2027-06-30").stdout == demo_until
+  })
+}
+
+test "a bad record stops the run, however late its work starts" {
+  with_city(() => {
+    projects = [filed(0, "2030-01-01", [tower()])]
+    set_town([mural_m()], [host()], projects)
+    Peers.set_list("revisions", records.revisions(projects).replace("build", "excavate"))
+    run = run_command("--until 2027-06-30")
+    expect run.exit_code == 1 and run.stdout == "" and run.stderr.contains("works[0]")
+
+    set_town([mural_m()], [host()], projects)
+    Peers.set_list("applications", records.applications([]))
+    expect run_command("--until 2027-06-30") == CommandResult {
+      exit_code: 1,
+      stderr: "murals: the permit office: permit P0 has a revision but no application\n",
     }
   })
 }

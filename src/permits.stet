@@ -100,6 +100,13 @@ pub fn projects(applications: [Application], revisions: [Revision]) -> List<Proj
   found
 }
 
+// Leaves out the projects that start after `until`, if there is one. This takes projects and not
+// revisions, so that a permit whose work was put off doesn't fall back on its earlier plans.
+pub fn starting_by(candidates: [Project], until: time.Date?) -> List<Project> {
+  last_day = until else return candidates
+  candidates.filter(project => project.revision.work_starts <= last_day)
+}
+
 // Returns where each permit's latest active revision is in the list.
 fn latest_active_positions(revisions: [Revision]) -> Map<Text, Size> {
   claim every permit, at in result {

@@ -50,7 +50,8 @@ fn listings(assessments: [Assessment]) -> List<Listing> {
   listed
 }
 
-pub fn report(assessments: [Assessment]) -> Text {
+// `until` is the date after which work was left out of the assessments, if any was given.
+pub fn report(assessments: [Assessment], until: time.Date? = none) -> Text {
   listed = listings(assessments)
   var lines = List<Text>()
   for listing in listed {
@@ -58,7 +59,8 @@ pub fn report(assessments: [Assessment]) -> Text {
     lines.push("")
   }
 
-  lines.push("Murals threatened: {listed.size} of {assessments.size}.")
+  by_date = if until is some(date) { " by {date}" } else { "" }
+  lines.push("Murals threatened{by_date}: {listed.size} of {assessments.size}.")
   printable(lines)
 }
 
@@ -125,7 +127,7 @@ fn share(points: Size, view: View) -> Text {
   "{percent}% ({points} of {view.in_sight})"
 }
 
-// This follows the report. `projects` are all of the city's, in the applications' order.
+// This follows the report. `projects` are all that were assessed, in the applications' order.
 pub fn objections(assessments: [Assessment], projects: [Project]) -> Text {
   harms = pending_harms(assessments)
   targets = to_object_to(projects, harms)
