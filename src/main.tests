@@ -790,3 +790,60 @@ test "a bad record stops the run, however late its work starts" {
     }
   })
 }
+
+type Day = Int where 1 <= it <= 4
+type Along = Int where 0 <= it <= 7
+type Plan = clad(Along) | build_tower | demolish_host | clear_lot
+data Filing { day: Day, plan: Plan }
+
+// `replaced` is the permit's first revision, which is still active.
+data Permit { is_pending: Bool, replaced: Filing?, latest: Filing }
+
+fn Permit.revised(self, n: Int, filing: Filing, number: Int) -> Project {
+  work = match filing.plan {
+    :clad(from) => cladding(F64(from), F64(from + 3))
+    :build_tower => tower()
+    :demolish_host => Work.demolish(host().outline)
+    :clear_lot => Work.demolish(rectangle((0, 10), (0.3, 5)))
+  }
+
+  approved = filed(n, "2027-05-0{filing.day}", [work], number)
+  if @is_pending { pending(approved) } else { approved }
+}
+
+test "a date gives what the whole report would, if the later permits had never been filed" (
+  town: [Permit; 4],
+  last_day: Day,
+  with_breakdown: Bool,
+) {
+  var latest = List<Project>(), replaced = List<Project>(), in_time = List<Project>()
+  for n, one in town {
+    latest.push(one.revised(n, one.latest, 2))
+    if one.replaced is some(first) { replaced.push(one.revised(n, first, 1)) }
+    if one.latest.day <= last_day { in_time.push(latest[n]) }
+  }
+
+  (date, options) = ("2027-05-0{last_day}", if with_breakdown { "--breakdown" } else { "" })
+  with_city(() => {
+    set_town([mural_m()], [host()], in_time)
+    whole = run_command(options)
+    expect whole.exit_code == 0
+
+    set_town([mural_m()], [host()], latest)
+    Peers.set_list("revisions", records.revisions(replaced + latest))
+    expect run_command("--until {date} {options}") == CommandResult {
+      ..whole,
+      stdout: whole.stdout.replace("Murals threatened:", "Murals threatened by {date}:"),
+    }
+  })
+}
+
+test "if no work starts after the date, only the count's line changes" {
+  with_city(() => {
+    date = each("2027-09-06", "9999-12-31")  // The demo's last work starts on the first of these.
+    (options, whole) = each(("", demo_report), ("--breakdown", demo_breakdown))
+    expect run_command("--until {date} {options}") == CommandResult {
+      stdout: whole.replace("Murals threatened:", "Murals threatened by {date}:"),
+    }
+  })
+}

@@ -5,6 +5,7 @@ import datetime
 import http.server
 import json
 import os
+import re
 import subprocess
 import threading
 import time
@@ -111,3 +112,14 @@ assert listings.count("takes 50% (1600 of 3200), and stopping it saves 50% (1600
 assert objections == f"{LOTS // 200}.\n" + "".join(
     f"{work_starts(lot)}  Permit P{lot}, revision 2: Yard works\n  hides Mural (M{lot}); no other threat\n"
     for lot in sorted(range(0, LOTS, 200), key=work_starts))
+
+# A date keeps just the listings and the objections that are due by then. Each mural has one permit.
+UNTIL = "2027-12-31"
+due = [listing for listing in listings.split("\n\n")[:-1] if listing[:10] <= UNTIL]
+targets = [lines for lines in re.findall(r"(?m)^.*\n  hides .*\n", objections) if lines[:10] <= UNTIL]
+assert 0 < len(targets) < len(due) < LOTS // 100
+assert run("--until", UNTIL, "--breakdown") == "\n\n".join([
+    *due,
+    f"Murals threatened by {UNTIL}: {len(due)} of {LOTS // 100}.",
+    f"Pending permits to object to: {len(targets)}.\n" + "".join(targets),
+])

@@ -23,6 +23,7 @@ def run(office="office", stdout=subprocess.PIPE, options=()):
 
 assert run() == (0, (demo / "report.txt").read_text())
 assert run(options=["--breakdown"]) == (0, (demo / "breakdown.txt").read_text())
+assert run(options=["--until", "2027-06-30"]) == (0, (demo / "until.txt").read_text())
 assert run(office="missing") == (1, "")
 with open("/dev/full", "w") as full_disk:
     assert run(stdout=full_disk) == (3, None)
