@@ -42,7 +42,7 @@ fn connect() -> (web.Client, web.Client) {
 data Findings { assessments: List<Assessment>, projects: List<Project> }
 
 fn assess_city(register_api: web.Client, office_api: web.Client, options: Options) -> Findings {
-  // The assessments come from all three of the lists that were read.
+  // The assessments come from all three of the lists that were read, less any later work.
   claim if succeeds {
     any register.read_murals(_) returned murals {
       any office.read_projects(_) returned all_projects {
@@ -60,6 +60,12 @@ fn assess_city(register_api: web.Client, office_api: web.Client, options: Option
         }
       }
     }
+  }
+
+  // No work that starts after the date is named, warned of or objected to.
+  claim if succeeds and options.until is some(last_day) {
+    (every project in result.projects { project.revision.work_starts <= last_day })
+      and every found in result.assessments { rules.has_nothing_after(found, last_day) }
   }
 
   (murals, (all_projects, buildings)) = tasks.all(

@@ -100,9 +100,21 @@ pub fn projects(applications: [Application], revisions: [Revision]) -> List<Proj
   found
 }
 
+spec fn is_after(date: time.Date, until: time.Date?) -> Bool {
+  until is some(last_day) and date > last_day
+}
+
 // Leaves out the projects that start after `until`, if there is one. This takes projects and not
 // revisions, so that a permit whose work was put off doesn't fall back on its earlier plans.
 pub fn starting_by(candidates: [Project], until: time.Date?) -> List<Project> {
+  // Just the later ones go, and the rest keep their order and their revisions.
+  claim result == candidates.filter(project => not is_after(project.revision.work_starts, until))
+
+  // If none is later, the date changes nothing.
+  claim if every project in candidates { not is_after(project.revision.work_starts, until) } {
+    result == candidates
+  }
+
   last_day = until else return candidates
   candidates.filter(project => project.revision.work_starts <= last_day)
 }

@@ -466,3 +466,11 @@ proof fn filter_keeps(projects: [Project], keep: fn(Project) -> Bool) {
     filter_keeps(rest, keep)
   }
 }
+
+// ## Looking only as far as a date
+
+// Every project that's named or is in doubt starts by `last_day`.
+pub spec fn has_nothing_after(found: Assessment, last_day: time.Date) -> Bool {
+  (every threat in found.threats { threat.project.revision.work_starts <= last_day })
+    and every project in found.close_calls { project.revision.work_starts <= last_day }
+}
