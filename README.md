@@ -68,12 +68,34 @@ A view that loses something gets up to three kinds of line. Each share is out of
 | Line | What it counts |
 |-|-|
 | `Lost by DATE` | The loss from all work that starts on or before that date. There's a line for each date on which it grows. |
-| `Permit ID (STATUS) takes …, and stopping it saves …` | It *takes* what the view would lose if it were the only permit. Stopping it *saves* the points that no other permit takes, however late that other starts. |
+| `Permit ID (STATUS) takes …, and stopping it saves …` | It *takes* what the view would lose if it were the only permit. Stopping it *saves* the points that no other permit takes, however late that other starts, unless `--until` leaves it out. |
 | `Stopping every pending permit saves` | The lost points that no approved permit takes. It's there if a pending permit takes any of this view. |
 
 **The savings needn't add up to the loss,** because a point that two permits take isn't saved by stopping either one. The flats and the market hall both hide 720 of The Heron's points. So stopping the flats saves 880, and stopping the hall saves 620, but the loss is 880 + 620 + 720 = 2220. For the same reason, stopping every pending permit can save more than the sum of their own savings. If two of them each hide a whole view, stopping either saves nothing, and stopping both saves it all.
 
 The list at the end has every pending permit that's named for a mural, by start date, even if stopping it saves nothing or no spot sees its harm. Under each are its murals, with how many other permits are named for them.
+
+## Only as far as a date
+`tmp/main --until 2027-06-30` leaves out all work that starts after that date. Work that starts on it still counts, and so does work that's under way. The date may be in the past. For the demo, it prints:
+
+    2027-03-15  Night Shift (M-2)
+      Permit P-103, revision 1, demolishes it from 2027-03-15: Clear the old cannery
+      View from Dock Road: 100% lost (1152 of 1152 points)
+
+    2027-05-03  The Heron (M-1)
+      Permit P-101, revision 2, hides it from 2027-05-03: Flats on the car park
+      View from Market Square: 52% lost (1600 of 3100 points, with 100 more already hidden)
+      View from Mill Bridge: 0% lost (0 of 3112 points, with 88 more already hidden)
+
+    Murals threatened by 2027-06-30: 2 of 4.
+
+**This isn't the whole report,** so the count's line gives the date. Its second number is still the whole register. The murals, their permits, each view's loss and the warnings about close demolitions all come from the work that's left. So Marigolds, whose work starts in July, isn't listed. The other three warnings don't depend on permits, and stay.
+
+A permit goes by its latest active revision. If that starts after the date, the permit is left out, even if an earlier revision would have started sooner.
+
+With `--breakdown`, in either order, the added lines and the permits to object to come from that same work. So a saving is what's saved by the date, and later work may still take those points.
+
+A date that's missing, or isn't a real date in that form, is a bad setting, and no server is asked. All records are still read, and a bad one stops the run whatever its date.
 
 ## Warnings
 A mural that the records aren't enough to judge may only seem safe, so it's worth a visit. Warnings about it go to standard error, after `murals: warning: `, whether or not it's listed. They change neither the report nor the exit code. Murals keep the register's order, and each one's warnings come in this order:
@@ -85,7 +107,7 @@ A mural that the records aren't enough to judge may only seem safe, so it's wort
 | `mural M is on no standing wall` | Nothing in /buildings ends within half a meter of any of its points. Its wall isn't listed, or one of the two is in the wrong place, so work on that wall may be misjudged. |
 | `permit P has a demolition within half a meter of mural M` | The demolition comes that close, straight in front of a point or behind it, but the permit isn't named as demolishing the mural. It's given once for each permit, in the applications' order. |
 
-The records can't always tell a thin wall from what touches it. The two servers may differ by half a meter, so a painted garden wall with a shed behind it looks the same as a painted shed with a hoarding in front. That's why a close demolition is always either named or warned of.
+The records can't always tell a thin wall from what touches it. The two servers may differ by half a meter, so a painted garden wall with a shed behind it looks the same as a painted shed with a hoarding in front. That's why a close demolition is always either named or warned of, unless `--until` leaves it out.
 
 ## What the servers send
 Each list is read by `GET`, a page at a time. A page may have up to 16 MiB, and unknown fields are ignored.
@@ -114,6 +136,7 @@ src/rules.stet states what a mural's assessment has to say. The survey is proved
 
 Proved:
 - Each pending or approved application that has an active revision counts once, by its highest-numbered active one and with its own status. No other application counts.
+- `--until` then leaves out just the projects that start after its date, and everything below is about the ones that are left. So no later work is named as a threat, counted in a loss or put on the list that the warnings are written from, and no earlier revision comes back. If nothing starts after the date, the same projects are surveyed as without it.
 - A view's points in sight are exactly the sample points that no building hides today. Its loss is exactly those of them that some work takes. So a hidden point is never a new loss, and a point that two projects block counts once.
 - A project is named if it demolishes or covers a sample point, whether or not a spot sees the wall, or if it takes a point that a spot sees today. It's named once, for the worst of those, and no other project is named.
 - A project that demolishes something within half a meter of a sample point, straight in front or behind, is either named as demolishing the mural or put on the list that the warnings are written from. That list has no other project. A mural is marked as on no standing wall just if no building carries any of its points.
@@ -132,9 +155,9 @@ Proved:
 
 Those proofs stop in three places, and what lies beyond is only tested:
 - **What one building or work does to one point.** The rules ask the program's own code whether a point is hidden, covered or demolished, whether a demolition is close to it, and whether a building is the painted wall itself. Only the facts above are proved of that. It's compared with a separate model on random towns, which have concave outlines, hoardings, every kind of work, and two murals with up to three spots each. That model follows the same rules, and leaves out the warnings. So other tests draw thin walls, screens, extensions, wings and cleared lots, with surveying errors, and check what would really be lost or in doubt.
-- **Before the records are in hand.** That's asking for the right pages, retrying, starting again when a list changes, accepting a good list, refusing a repeated id, and turning each record's JSON into millimeters, for which drawn records are written out and read back. The program also has to take a server's word for `version` and `total`.
-- **Wording.** That's what each line says, putting the lines in order and joining them into the report, and writing the warnings. It includes that `--breakdown` only adds lines, and, in the list to object to, the order of ties and each permit's murals and other threats.
+- **Before the records are in hand.** That's reading the options, asking for the right pages, retrying, starting again when a list changes, accepting a good list, refusing a repeated id, and turning each record's JSON into millimeters, for which drawn records are written out and read back. The program also has to take a server's word for `version` and `total`.
+- **Wording.** That's what each line says, putting the lines in order and joining them into the report, and writing the warnings. It includes that `--breakdown` only adds lines, and, in the list to object to, the order of ties and each permit's murals and other threats. It also includes that `--until` changes only the count's line if no work is later.
 
-Speed is tested too. A made-up city of 250,000 buildings, 25,000 permits and 2,500 threatened murals takes about 12 seconds, with or without `--breakdown`. The breakdown of a view with a million points and 300 permits takes about 2. Work that's far from a mural adds little, even in a permit that also has work beside it.
+Speed is tested too. A made-up city of 250,000 buildings, 25,000 permits and 2,500 threatened murals takes about 12 seconds, with or without `--breakdown` or `--until`. The breakdown of a view with a million points and 300 permits takes about 2. Work that's far from a mural adds little, even in a permit that also has work beside it.
 
 Two things are checked at run time, as records are read: the ranges of numbers, and that each spot's eye is measured from its own mural's wall.
