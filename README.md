@@ -132,32 +132,46 @@ Each list is read by `GET`, a page at a time. A page may have up to 16 MiB, and 
 A position is `[east, north]`, in meters on a flat grid that both servers share, such as UTM. An outline is three or more positions. All heights, including an eye's, are meters above one shared level. `left` and `right` are a painting's ends as someone who faces it sees them. A building is solid from the ground to a flat roof, so one with several heights or an inner court is sent in parts.
 
 ## What's proved, and what's tested
-src/rules.stet states what a mural's assessment has to say. The survey is proved against it for every mural, over all of the city's buildings and projects, so the search for what's nearby never changes an answer. Positions in these proofs are measured from the painted wall, in whole millimeters.
+The proofs show that the survey counts, names and sorts rightly, given what each building or work does to each sample point. **Whether it really hides, covers or demolishes that point is mostly only tested,** and REVIEWS.md has cases close to the wall where it's wrong.
 
-Proved:
+src/rules.stet states what a mural's assessment has to say. The survey is proved against it for every mural, over all of the city's buildings and projects, so the search for what's nearby never changes an answer. A *project* is a permit that counts, with the work of its latest active revision.
+
+### Proved
+Which permits count:
 - Each pending or approved application that has an active revision counts once, by its highest-numbered active one and with its own status. No other application counts.
-- `--until` then leaves out just the projects that start after its date, and everything below is about the ones that are left. So no later work is named as a threat, counted in a loss or put on the list that the warnings are written from, and no earlier revision comes back. If nothing starts after the date, the same projects are surveyed as without it.
-- A view's points in sight are exactly the sample points that no building hides today. Its loss is exactly those of them that some work takes. So a hidden point is never a new loss, and a point that two projects block counts once.
-- A project is named if it demolishes or covers a sample point, whether or not a spot sees the wall, or if it takes a point that a spot sees today. It's named once, for the worst of those, and no other project is named.
-- A project that demolishes something within half a meter of a sample point, straight in front or behind, is either named as demolishing the mural or put on the list that the warnings are written from. That list has no other project. A mural is marked as on no standing wall just if no building carries any of its points.
-- A building with no corner in front of the wall neither hides nor covers the painting. Nor does a building hide a point if a straight line on the ground separates it from both the sight line and the half meter in front of that point, as when it's behind the viewer.
-- A sight line is blocked if it crosses a side of a building below the roof, between the eye and half a meter from the wall. If the building is all in front of the wall, and isn't the wall itself, that holds right up to the paint.
-- Nobody sees past a wing's side that's between a point and the eye along the wall, is taller than both, and runs from within half a meter of the wall's line to beyond that and the sight line. That holds whatever else is in the wing's outline.
+- `--until` leaves out just the projects that start after its date, and no earlier revision comes back. Everything below is about the projects that are left, so no later work is named, counted in a loss or picked for a warning. If nothing starts after the date, the same projects are surveyed as without it.
+
+What's lost, and who's named:
 - Every part of a painting is within 12.5 cm of a sample point each way, unless the painting is over 250 m long or high.
-- The list that the report is written from has every mural with a named project once, and no other. Each is dated by the earliest of their starts, they're in date order, and ties keep the register's order. The lines that are made for a mural have one for every project that's named.
-- In a view's breakdown, what stopping a permit saves is exactly how much less the view would lose without that project. The same goes for stopping every pending one. The breakdown's permits are just those that would cost the view something alone, and that's what each is said to take.
+- A view's points in sight are exactly the sample points that no building hides today. Its loss is exactly those of them that some work takes. So a point that's found to be hidden is never a new loss, and a point that two projects block counts once.
+- A project is named if it demolishes or covers a sample point, whether or not a spot sees the wall, or if it hides a point that a spot sees today. It's named once, for the worst of those, and no other project is named.
+- A demolition that's found to be close to a sample point gets its project either named as demolishing the mural or picked for a warning. No other project is picked.
+- A mural is marked as on no standing wall just if no building is found to carry any of its points.
+
+What blocks a view. Here the *wall's line* is where the register puts the painting, which may be half a meter from where the permit office has its wall:
+- A building with no corner in front of the wall's line neither hides nor covers the painting. That's the part of "a building behind the wall is never blamed" that's proved. It doesn't cover one that a surveying error puts in front of the line.
+- A building doesn't hide a point if a straight line on the ground separates it from both the sight line and the half meter in front of that point, as when it's behind the viewer.
+- A sight line is blocked if it crosses a building's side below the roof, more than half a meter in front of the wall's line. That holds right up to the line if the building is all in front of it, and isn't taken for the painted wall.
+- A wing that stands between a point and the eye, and is taller than both, hides that point, whatever else is in its outline. That's proved for a wing with a straight side that starts within half a meter of the wall's line, and reaches out past both that half meter and the sight line.
+
+The report:
+- The list that the report is written from has every mural with a named project once, and no other. Each is dated by the earliest of their starts, they're in date order, and ties keep the register's order. A line is made for every project that's named.
+- A percentage is within one point of the exact ratio of its two counts. It's 0% only if nothing is lost, and 100% only if everything is.
+- In a view's breakdown, what stopping a permit saves is exactly how much less the view would lose without it. The same goes for stopping every pending one. The breakdown's permits are just those that would cost the view something alone, and that's what each is said to take.
 - A breakdown has each date on which a point is first lost, in order, with all that's lost by then. That loss only grows, and ends at the view's whole loss. Asking for a breakdown changes none of the counts or threats above.
 - The permits that are gathered for objections are just the pending ones that are named for a mural. Sorting them by date loses none.
-- A percentage is within one point of the exact ratio of its two counts. It's 0% only if nothing is lost, and 100% only if everything is.
-- Turning an outline into millimeters keeps every corner, and turning a record into a mural keeps every spot.
+
+Reading:
 - A list is only accepted with every item of the pages that were read, as many as each of those pages promised, and all of one version. The applications and revisions that are used share theirs.
+- Turning an outline into millimeters keeps every corner, and turning a record into a mural keeps every spot.
 - If reading fails, nothing goes to standard output and the exit code is 1. If a survey exits with 0, what it printed is the report on the lists that it read.
 
-Those proofs stop in three places, and what lies beyond is only tested:
-- **What one building or work does to one point.** The rules ask the program's own code whether a point is hidden, covered or demolished, whether a demolition is close to it, and whether a building is the painted wall itself. Only the facts above are proved of that. It's compared with a separate model on random towns, which have concave outlines, hoardings, every kind of work, and two murals with up to three spots each. That model follows the same rules, and leaves out the warnings. So other tests draw thin walls, screens, extensions, wings and cleared lots, with surveying errors, and check what would really be lost or in doubt.
-- **Before the records are in hand.** That's reading the options, asking for the right pages, retrying, starting again when a list changes, accepting a good list, refusing a repeated id, and turning each record's JSON into millimeters, for which drawn records are written out and read back. The program also has to take a server's word for `version` and `total`.
-- **Wording.** That's what each line says, putting the lines in order and joining them into the report, and writing the warnings. It includes that `--breakdown` only adds lines, and, in the list to object to, the order of ties and each permit's murals and other threats. It also includes that `--until` changes only the count's line if no work is later.
-
-Speed is tested too. A made-up city of 250,000 buildings, 25,000 permits and 2,500 threatened murals takes about 12 seconds, with or without `--breakdown` or `--until`. The breakdown of a view with a million points and 300 permits takes about 2. Work that's far from a mural adds little, even in a permit that also has work beside it.
+### Only tested
+- **What one building or work does to one point,** beyond the four facts on what blocks a view. That's whether the point is hidden, covered or demolished, and which building carries it. It's also whether a demolition is close, which is only proved to be found where its outline crosses the line straight through the point, within half a meter. So it isn't proved that clearing a whole lot around a mural is noticed.
+  - The code is compared with a separate model on random towns, which have concave outlines, hoardings, every kind of work, and two murals with up to three spots each. That model follows the same rules, and leaves out the warnings.
+  - Other tests check what would really be lost or in doubt. They draw thin walls, extensions, wings and cleared lots with surveying errors, and screens without.
+- **Getting the records.** That's reading the options, asking for the right pages, retrying, starting again when a list changes, accepting a good list and refusing a repeated id. It's also reading each record's dates, statuses, works and numbers as they were sent, for which drawn records are written out and read back. The program has to take a server's word for `version` and `total`.
+- **Wording.** That's what each line says, putting the lines in order and joining them into the report, and writing the warnings. It includes that `--breakdown` only adds lines, and that `--until` changes only the count's line if no work is later. In the list to object to, it includes the order of ties, and each permit's murals and other threats.
+- **Speed.** A made-up city of 250,000 buildings, 25,000 permits and 2,500 threatened murals takes about 12 seconds, with or without `--breakdown` or `--until`. The breakdown of a view with a million points and 300 permits takes about 2 in its test, but about 25 if each is a new building that hides a little. Work that's far from a mural adds little, even in a permit that also has work beside it.
 
 Two things are checked at run time, as records are read: the ranges of numbers, and that each spot's eye is measured from its own mural's wall.
