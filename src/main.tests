@@ -345,6 +345,38 @@ test "all four permits that hide a mural are printed, by date" {
   })
 }
 
+// ## Close to the painted wall
+
+// P0 is the one threat, and takes this much of the view from the street.
+fn taken(verb: Str, share: Str = "100% lost (800 of 800 points)") -> CommandResult {
+  CommandResult { stdout: listed(verb, ["Street: {share}"]) }
+}
+
+fn only_warned(warnings: [Str]) -> CommandResult {
+  CommandResult { stdout: unlisted, stderr: warned(warnings) }
+}
+
+// The host, with the middle of its front this far out from the mural.
+fn bowed(out: F64) -> Building {
+  outline = [at(0, 0), at(3, out), at(7, out), at(10, 0), at(10, -12), at(0, -12)]
+  Building { outline, height: 8_000 }
+}
+
+test "a mural that's only partly on a standing wall gets a warning" {
+  with_city(() => {
+    partly = only_warned(["mural M is only partly on a standing wall"])
+    expect run_town([permit(:build(box((3.5, 6.5), (4, 6), 8)))], [bowed(0.7)]) == partly
+    expect run_town([permit(:demolish(bowed(-0.7).outline))], [bowed(-0.7)]) == CommandResult {
+      ..taken("demolishes", "45% lost (360 of 800 points)"),
+      stderr: partly.stderr,
+    }
+
+    (set_back, side_fence) = (box((0, 10), (-12, -1), 8), box((9.8, 10), (-1, 0.3), 2))
+    expect run_town([permit(:demolish(set_back.outline))], [set_back, side_fence]) == partly
+    expect run_town([], [box((0.4, 10.4), (-12, 0), 8)]) == CommandResult { stdout: unlisted }
+  })
+}
+
 // ## The breakdown
 
 test "the help mentions the breakdown" {
