@@ -124,25 +124,38 @@ test "half a meter from the paint is close, and next door isn't" {
 
 type Columns = Int where 0 <= it <= 40
 
-test "a mural only goes without a warning if it has a spot, and a wall under some of it" (
+test "a mural only goes without a warning if it has a spot, and a wall under all but its ends" (
   wall: Depths,
-  carried: Columns,
+  gap_start: Columns,
+  gap_size: Columns,
   has_spot: Bool,
   is_listed: Bool,
 ) {
-  // The wall is too low to hide the painting, and stands at its last few columns.
-  outline =
-    rectangle((10.0 - 0.25 * F64(carried), 11), (F64(wall.back) / 1000.0, F64(wall.front) / 1000.0))
+  // The wall is too low to hide the painting, and has a gap at some of its 40 columns.
+  gap_end = min(gap_start + gap_size, 40)
+  depths = (F64(wall.back) / 1000.0, F64(wall.front) / 1000.0)
+  standing =
+    [(-1.0, 0.25 * F64(gap_start)), (0.25 * F64(gap_end), 11.0)].map(along => box(along, depths, 1))
   mural = if has_spot { heron() } else { Mural { ..heron(), spots: [] } }
   extension = project("P", if is_listed { [:build(box((0, 10), (0.9, 9), 9))] } else { [] })
 
   var expected = List<Text>()
   if not has_spot { expected.push("mural M1 has no viewing spots") }
-  if carried == 0 or not -500 < wall.front <= 500 {
+  if gap_end - gap_start == 40 or not -500 < wall.front <= 500 {
     expected.push("mural M1 is on no standing wall")
+  } else if max(gap_start, 2) < min(gap_end, 38) {
+    expected.push("mural M1 is only partly on a standing wall")
   }
 
-  expect warnings(survey([mural], [Building { outline, height: 1_000 }], [extension])) == expected
+  expect warnings(survey([mural], standing, [extension])) == expected
+}
+
+test "a point that's just half a meter from the painting's end needs no wall" {
+  // The third column from each end is 500 mm from it on the first, and just over on the second.
+  (length, count) = each((4.0, 0), (4.012, 1))
+  mural = Mural { ..heron(), wall: Wall(fixtures.at(0, 0), fixtures.at(length, 0), 0, 5_000) }
+  along = each((0.6, 9.0), (-9.0, length - 0.6))
+  expect warnings(survey([mural], [box(along, (-12, 0), 8)], [])).size == count
 }
 
 test "warnings come a mural at a time, in the register's order" {
