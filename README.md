@@ -89,7 +89,7 @@ The list at the end has every pending permit that's named for a mural, by start 
 
     Murals threatened by 2027-06-30: 2 of 4.
 
-**This isn't the whole report,** so the count's line gives the date. Its second number is still the whole register. The murals, their permits, each view's loss and the warnings about close demolitions all come from the work that's left. So Marigolds, whose work starts in July, isn't listed. The other three warnings don't depend on permits, and stay.
+**This isn't the whole report,** so the count's line gives the date. Its second number is still the whole register. The murals, their permits, each view's loss and the warnings about close demolitions all come from the work that's left. So Marigolds, whose work starts in July, isn't listed. The other warnings don't depend on permits, and stay.
 
 A permit goes by its latest active revision. If that starts after the date, the permit is left out, even if an earlier revision would have started sooner.
 
@@ -105,6 +105,7 @@ A mural that the records aren't enough to judge may only seem safe, so it's wort
 | `mural M can't be seen from S today` | Standing buildings hide all of it from that spot, so that view can't lose anything. The register may have put the mural or the spot inside a building. |
 | `mural M has no viewing spots` | It can be reported as demolished or covered, but never as hidden, even by a tower. |
 | `mural M is on no standing wall` | Nothing in /buildings ends within half a meter of any of its points. Its wall isn't listed, or one of the two is in the wrong place, so work on that wall may be misjudged. |
+| `mural M is only partly on a standing wall` | A building carries some of its points, but none carries another that's over half a meter from both of its ends. The wall may be curved, or the two may be out of line, so threats to that part may be missed. |
 | `permit P has a demolition within half a meter of mural M` | The demolition comes that close, straight in front of a point or behind it, but the permit isn't named as demolishing the mural. It's given once for each permit, in the applications' order. |
 
 The records can't always tell a thin wall from what touches it. The two servers may differ by half a meter, so a painted garden wall with a shed behind it looks the same as a painted shed with a hoarding in front. That's why a close demolition is always either named or warned of, unless `--until` leaves it out.
@@ -129,7 +130,7 @@ Each list is read by `GET`, a page at a time. A page may have up to 16 MiB, and 
 | resurface | `start`, `end`, `bottom` and `top`, of a face that's clad or painted over |
 | build | `outline` and `height` |
 
-A position is `[east, north]`, in meters on a flat grid that both servers share, such as UTM. An outline is three or more positions. All heights, including an eye's, are meters above one shared level. `left` and `right` are a painting's ends as someone who faces it sees them. A building is solid from the ground to a flat roof, so one with several heights or an inner court is sent in parts.
+A position is `[east, north]`, in meters on a flat grid that both servers share, such as UTM. An outline is three or more positions. All heights, including an eye's, are meters above one shared level. `left` and `right` are a painting's ends as someone who faces it sees them. A painting is taken to be flat between them, so register a curved one in flat pieces. A building is solid from the ground to a flat roof, so one with several heights or an inner court is sent in parts.
 
 ## What's proved, and what's tested
 The proofs show that the survey counts, names and sorts rightly, given what each building or work does to each sample point. **Whether it really hides, covers or demolishes that point is mostly only tested,** and REVIEWS.md has cases close to the wall where it's wrong.
@@ -146,7 +147,7 @@ What's lost, and who's named:
 - A view's points in sight are exactly the sample points that no building hides today. Its loss is exactly those of them that some work takes. So a point that's found to be hidden is never a new loss, and a point that two projects block counts once.
 - A project is named if it demolishes or covers a sample point, whether or not a spot sees the wall, or if it hides a point that a spot sees today. It's named once, for the worst of those, and no other project is named.
 - A demolition that's found to be close to a sample point gets its project either named as demolishing the mural or picked for a warning. No other project is picked.
-- A mural is marked as on no standing wall just if no building is found to carry any of its points.
+- A mural is marked as on no standing wall just if no building is found to carry any of its points. It's marked as only partly on one just if some point is found to be carried, and another isn't that's over half a meter from both ends.
 
 What blocks a view. Here the *wall's line* is where the register puts the painting, which may be half a meter from where the permit office has its wall:
 - A building with no corner in front of the wall's line neither hides nor covers the painting. That's the part of "a building behind the wall is never blamed" that's proved. It doesn't cover one that a surveying error puts in front of the line.

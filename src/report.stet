@@ -210,7 +210,12 @@ fn warnings_about(assessment: Assessment) -> List<Text> {
     .filter(seen => seen.view.in_sight == 0)
     .map(seen => "{mural} can't be seen from {seen.spot} today")
   if assessment.mural.spots.is_empty() { lines.push("{mural} has no viewing spots") }
-  if not assessment.is_on_standing_wall { lines.push("{mural} is on no standing wall") }
+  match assessment.support {
+    :whole => {}
+    :partial => lines.push("{mural} is only partly on a standing wall")
+    :missing => lines.push("{mural} is on no standing wall")
+  }
+
   for project in assessment.close_calls {
     lines.push("permit {project.revision.permit} has a demolition within half a meter of {mural}")
   }

@@ -8,7 +8,7 @@ import ./changes { Change }
 import ./map { Building }
 import ./permits { Project, Work }
 import ./sight { Block, Eye }
-import ./threats { Assessment, Harm, Mural, Threat }
+import ./threats { Assessment, Harm, Mural, Support, Threat }
 import ./walls { Offset, Sample, Wall }
 
 // The wall that carries a column is the rearmost building that could.
@@ -127,14 +127,26 @@ pub spec fn is_close_call(mural: Mural, buildings: [Building], project: Project)
     and worst_harm(mural, buildings, project) != :demolished
 }
 
+// A point needs no wall if it's within half a meter of one of the painting's ends.
+pub spec fn support(wall: Wall, buildings: [Building]) -> Support {
+  points = samples(wall, buildings)
+  if every point in points { point.wall_middle is none } { return :missing }
+  if every point in points {
+    point.wall_middle is not none or min(point.along, wall.length - point.along) <= 500
+  } {
+    :whole
+  } else {
+    :partial
+  }
+}
+
 // What the records leave in doubt. Each close call is there once, in the projects' order.
 pub spec fn has_right_doubts(
   found: Assessment,
   buildings: [Building],
   projects: [Project],
 ) -> Bool {
-  found.is_on_standing_wall
-      == (any sample in samples(found.mural.wall, buildings) { sample.wall_middle is not none })
+  found.support == support(found.mural.wall, buildings)
     and found.close_calls
       == projects.filter(project => is_close_call(found.mural, buildings, project))
 }

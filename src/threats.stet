@@ -4,7 +4,7 @@ import ./changes { Change }
 import ./map { Building, Point }
 import ./permits { Project, Work }
 import ./rules { may_blame }
-import ./sight { Block, Eye }
+import ./sight { Block, Eye, tolerance }
 import ./views { Sight, View }
 import ./walls { Column, Offset, Sample, Wall }
 
@@ -26,12 +26,15 @@ pub data Threat { project: Project, harm: Harm }
 // A view only has a breakdown if one was asked for.
 pub data SpotView { spot: Text, view: View, breakdown: Breakdown? }
 
+// How much of the painting the standing buildings carry. `whole` allows for a gap at either end.
+pub type Support = whole | partial | missing
+
 pub data Assessment {
   mural: Mural,
   sample_count: Size,
   threats: List<Threat>,
   views: List<SpotView>,
-  is_on_standing_wall: Bool,
+  support: Support,
   // These demolish something so close that the records may be wrong to say that the mural stays.
   close_calls: List<Project>,
 }
@@ -85,7 +88,7 @@ pub fn assess(
     sample_count: scene.samples.size,
     threats,
     views: spot_views,
-    is_on_standing_wall: scene.samples.any(sample => sample.wall_middle is not none),
+    support: scene.support(),
     close_calls: projects.filter(project => scene.is_close_call(project)),
   }
 }
@@ -162,6 +165,19 @@ fn rearmost_middle(standing: [Block], along: Offset) -> Offset? {
   }
 
   standing.filter_map(block => block.middle(along)).min()
+}
+
+fn Scene.support(self) -> Support {
+  claim result == rules.support(@mural.wall, @buildings)
+
+  if @columns.all(column => column.wall_middle is none) { return :missing }
+
+  // The servers may differ along the wall too, so the painting's ends may seem to overhang it.
+  has_gap = @columns.any(column => {
+    column.wall_middle is none and tolerance < column.along < @mural.wall.length - tolerance
+  })
+
+  if has_gap { :partial } else { :whole }
 }
 
 fn Scene.view_after(self, at: Size, planned: [Change]) -> View {
