@@ -377,6 +377,34 @@ test "a mural that's only partly on a standing wall gets a warning" {
   })
 }
 
+fn high_up() -> Mural {
+  Mural { ..seen_from([street()]), wall: Wall(at(0, 0), at(10, 0), 6_000, 11_000) }
+}
+
+const close_demolition: Str = "permit P0 has a demolition within half a meter of mural M"
+
+test "a garden wall doesn't carry a painting that's far above it" {
+  with_city(() => {
+    (building, garden_wall) = (box((0, 10), (-12, -1), 15), box((0, 10), (-0.2, 0), 1))
+    no_wall = only_warned(["mural M is on no standing wall"])
+    expect run_town([permit(:demolish(building.outline))], [building, garden_wall], high_up())
+      == no_wall
+    expect run_town([permit(:demolish(garden_wall.outline))], [building, garden_wall], high_up())
+      == CommandResult { ..taken("demolishes"), stderr: no_wall.stderr }
+  })
+}
+
+test "a shed's demolition isn't blamed for a painting that's on the wall above it" {
+  with_city(() => {
+    (wall, shed) = (box((0, 10), (-0.2, 0), 12), box((0, 10), (-5, -0.2), 3))
+    expect run_town([permit(:demolish(shed.outline))], [wall, shed], high_up())
+      == only_warned([close_demolition])
+    expect run_town([permit(:demolish(rectangle((0, 10), (-5, 0))))], [wall, shed], high_up())
+      == taken("demolishes")
+    expect run_town([permit(:demolish(host().outline))], [host()], high_up()) == taken("demolishes")
+  })
+}
+
 // ## The breakdown
 
 test "the help mentions the breakdown" {
