@@ -90,6 +90,69 @@ test "a painting stands and falls with its wall, however thick it is and however
   }
 }
 
+// The painting runs from 6 m up to 11 m.
+fn high_up() -> Mural {
+  Mural { ..heron(), wall: Wall(at(0, 0), at(10, 0), 6_000, 11_000) }
+}
+
+// It runs past both ends of the painting. Its depths and its height are in millimeters.
+fn slab(back: Int, front: Int, height: Int) -> Building {
+  box((-1, 11), (F64(back) / 1000.0, F64(front) / 1000.0), F64(height) / 1000.0)
+}
+
+type Low = Int where 0 <= it < 5_500
+type Tall = Int where 5_500 <= it <= 12_000
+
+test "a high painting falls with its own wall, and not with the low ones on either side" (
+  thickness: Thickness,
+  error: SurveyError,
+  height: Tall,
+  behind: List<(Thickness, Low)>,
+  in_front: List<(Thickness, Low)>,
+) {
+  var back = error - thickness, front = Int(error), lows = List<Building>()
+  wall = slab(back, front, height)
+  for (depth, roof) in behind.first_items(3) {
+    lows.push(slab(back - depth, back, roof))
+    back -= depth
+  }
+
+  for (depth, roof) in in_front.first_items(3) {
+    lows.push(slab(front, front + depth, roof))
+    front += depth
+  }
+
+  expect assess(high_up(), lows, []).support == :missing
+  expect assess(high_up(), lows + [wall], []).support == :whole
+
+  lots = [wall, slab(back, error, 0), slab(error - thickness, front, 0)][..] + lows
+  projects = List.filled_by(lots.size, n => project("{n}", [:demolish(lots[n].outline)]))
+  expect assess(high_up(), lows + [wall], projects).threats.map(threat => threat.project)
+    == projects[..3]
+}
+
+type Close = Int where -700 <= it <= 700  // In millimeters.
+
+test "with only low walls there, a demolition is judged as if they reached the painting" (
+  walls: List<(Close, Thickness)>,
+  lot: (Close, Thickness),
+  roof: Low,
+) {
+  demolition = [project("a", [:demolish(slab(lot.0, lot.0 + lot.1, 0).outline)])]
+  threats = [Int(roof), 12_000].map(height => {
+    standing = walls.map(((front, thickness)) => slab(front - thickness, front, height))
+    assess(high_up(), standing, demolition).threats
+  })
+
+  expect threats[0] == threats[1]
+}
+
+test "a demolition that takes the painted face along with a low wall takes the painting" {
+  (building, garden_wall) = (slab(-12_000, -200, 12_000), slab(-200, 0, 1_000))
+  strip = project("a", [:demolish(slab(-400, 0, 0).outline)])
+  expect outcome([building, garden_wall], [strip], high_up()) == "a demolished; 800 of 800"
+}
+
 // How far the back of a lot is from the paint, in millimeters.
 table Setback   | out: Int {
   well_behind   | -499
