@@ -26,14 +26,15 @@
 - The share that a view loses is a share of the points that can be seen from that spot today, and not of the whole painting.
 - Work on a wall that nobody can see is still a threat. The mural is listed, but its hidden points add nothing to any view's loss.
 - The two servers' positions may differ by half a meter. So resurfacing the back of a thin wall is reported as covering its front.
-- The wall that carries a point is the rearmost standing building that ends within half a meter of it. One that ends exactly half a meter behind it is too far. If a thin painted wall is missing from /buildings, a hoarding that stands there is taken for the wall.
+- The wall that carries a point is the rearmost standing building that ends within half a meter of it. One that ends exactly half a meter behind it is too far. One whose roof is over half a meter below the painting's bottom is a *low wall*, and carries none of it. If a thin painted wall is missing from /buildings, a hoarding that stands there is taken for the wall.
 - An outline *has the wall in it* if it comes within half a meter straight in front of a point or behind it, and that part of it isn't mostly in front. It also does if that part takes in the middle of a thin wall that carries the point.
 - Wherever an outline, standing or planned, reaches from within half a meter of the wall's line to further in front than that, it's a *wing*. That part blocks sight lines right up to the line, even if it seems to stop short of it, since the gap may be a surveying error. The cost is that a real passage that narrow, behind a kiosk beside the painting, counts as blocked too.
 - Whatever else is within half a meter of the wall's line blocks no view if it may be the painted building, or one in line with that. It does block a view of a point if:
   - the building reaches past that half meter straight in front of the point; or
   - it doesn't have the wall in it, and either lies mostly in front of the wall's line and less than half a meter behind it, or runs along the front of the point for a meter to one side, as a hoarding does.
 - A building that does so hides what's within half a meter straight behind it from every spot, since the gap may be a surveying error.
-- A point is *demolished* if a demolition's outline has the wall in it. So clearing a neighbor that touches the painting is no threat, and clearing a lot along with its boundary wall is. A point that no standing building carries is also demolished if it's inside the outline, and not just on its edge.
+- A point is *demolished* if a demolition's outline has the wall in it. So clearing a neighbor that touches the painting is no threat, and clearing a lot along with its boundary wall is. Where nothing carries the point, the rearmost low wall is taken for the wall, since an unlisted one may stand there. With no low wall either, the point is also demolished if it's inside the outline, and not just on its edge.
+- Where a building carries a point, a demolition that takes in a low wall there, and none of the front half of the carrying one, doesn't demolish it. What lies between two low walls counts as a low wall too.
 - A close demolition is judged at the sample points, as every other rule is. The cost is that one in line with no point gets no warning, such as a neighbor that overlaps the painting's last few centimeters, or a fence under 25 cm thick that meets the wall between two points.
 - A point is *covered* if a resurfaced face is within half a meter of it, or if a new building stands within a meter in front of it and none does today. A new building that takes it from a view in any other way *hides* it.
 - A project is named once for each mural, for the worst of those three. Projects that block the same point are all named.

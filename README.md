@@ -104,7 +104,7 @@ A mural that the records aren't enough to judge may only seem safe, so it's wort
 |-|-|
 | `mural M can't be seen from S today` | Standing buildings hide all of it from that spot, so that view can't lose anything. The register may have put the mural or the spot inside a building. |
 | `mural M has no viewing spots` | It can be reported as demolished or covered, but never as hidden, even by a tower. |
-| `mural M is on no standing wall` | Nothing in /buildings ends within half a meter of any of its points. Its wall isn't listed, or one of the two is in the wrong place, so work on that wall may be misjudged. |
+| `mural M is on no standing wall` | Nothing in /buildings ends within half a meter of any of its points, leaving out what's over half a meter below the painting. Its wall isn't listed, or one of the two is in the wrong place, so work on that wall may be misjudged. |
 | `mural M is only partly on a standing wall` | A building carries some of its points, but none carries another that's over half a meter from both of its ends. The wall may be curved, or the two may be out of line, so threats to that part may be missed. |
 | `permit P has a demolition within half a meter of mural M` | The demolition comes that close, straight in front of a point or behind it, but the permit isn't named as demolishing the mural. It's given once for each permit, in the applications' order. |
 

@@ -26,11 +26,15 @@ pub fn Change.new(wall: Wall, work: Work) -> Change {
   }
 }
 
-// If no standing building carries the column, there's only the paint's own position to go by.
 pub fn Change.demolishes(self, column: Column) -> Bool {
   :demolition(corners) = self else return false
-  sight.encloses_wall(corners, column)
-    or (column.wall_middle is none and sight.encloses_paint(corners, column.along))
+  if sight.encloses_only_low_wall(corners, column) { return false }
+
+  // If nothing carries the column, it may be on an unlisted wall where a low one stands. Without
+  // that either, there's only the paint's own position to go by.
+  middle = column.backing.carrier?.middle else column.backing.low_walls?.rearmost
+  sight.encloses_wall(corners, column.along, middle)
+    or (middle is none and sight.encloses_paint(corners, column.along))
 }
 
 pub fn Change.demolishes_near(self, column: Column) -> Bool {

@@ -78,15 +78,36 @@ pub data Painting { frame: Frame, bottom: F64, eyes: List<Vector> }
 data Depths { back: F64, front: F64 }
 
 // A point of the painting. The middle of the wall that carries it is somewhere in `wall_middle`.
-pub data Dot { at: Vector, wall_middle: Depths }
+// `any_middle` is the same with the low walls counted too.
+pub data Dot {
+  at: Vector,
+  wall_middle: Depths,
+  any_middle: Depths,
+  carriers: List<Ending>,
+  low_walls: List<Ending>,
+}
+
+// A solid that may end within half a meter of a point, with where its middle and its face may be.
+data Ending { is_sure: Bool, middle: Depths, face: Depths }
 
 fn Painting.dots(self, standing: [Solid], slack: F64) -> List<Dot> {
   var dots = List<Dot>()
   for column in 0..20 {
     x = 0.125 + 0.25 * F64(column)
-    wall_middle = @wall_middle(standing, x, slack.abs())
+
+    // Heights are rounded to millimeters, so this needs no slack.
+    (tall, low) = (
+      standing.filter(solid => (1000.0 * (@bottom - solid.height)).round() <= 500.0),
+      standing.filter(solid => (1000.0 * (@bottom - solid.height)).round() > 500.0),
+    )
+    tall_walls = tall.filter_map(solid => @ending(solid, x, slack.abs()))
+    low_walls = low.filter_map(solid => @ending(solid, x, slack.abs()))
+    (wall_middle, any_middle) =
+      (rearmost_middle(tall_walls), rearmost_middle(tall_walls + low_walls))
+    carriers = tall_walls.filter(ending => ending.middle.back <= wall_middle.front)
     for row in 0..20 {
-      dots.push(Dot { at: Vector { x, y: 0, z: @bottom + 0.125 + 0.25 * F64(row) }, wall_middle })
+      at = Vector { x, y: 0, z: @bottom + 0.125 + 0.25 * F64(row) }
+      dots.push(Dot { at, wall_middle, any_middle, carriers, low_walls })
     }
   }
 
@@ -106,22 +127,27 @@ fn Painting.goes_past(self, solid: Solid, x: F64, slack: F64) -> Bool {
     is not none
 }
 
-// The painted wall is the rearmost solid that ends within half a meter of the paint.
-fn Painting.wall_middle(self, standing: [Solid], x: F64, slack: F64) -> Depths {
-  var middle = Depths { back: F64.infinity(), front: F64.infinity() }
-  for solid in standing {
-    most = @section(solid, x, 0.5 + slack, slack) else continue
-    least = @section(solid, x, 0.5 - slack, -slack)
-    if @goes_past(solid, x, -slack) { continue }
+fn Painting.ending(self, solid: Solid, x: F64, slack: F64) -> Ending? {
+  most = try @section(solid, x, 0.5 + slack, slack)
+  least = @section(solid, x, 0.5 - slack, -slack)
+  if @goes_past(solid, x, -slack) { return none }
 
-    furthest_back = (most.back + (least?.front else most.back)) / 2.0
-    middle.back = min(middle.back, if most.back <= -0.5 { -0.5 } else { furthest_back })
-    if least is some(sure) and most.front < 0.5 {
-      middle.front = min(middle.front, (sure.back + most.front) / 2.0)
-    }
+  face = Depths { back: least?.front else most.back, front: most.front }
+  middle = Depths {
+    back: if most.back <= -0.5 { -0.5 } else { (most.back + face.back) / 2.0 },
+    front: ((least?.back else most.front) + most.front) / 2.0,
   }
 
-  middle
+  Ending { is_sure: least is not none and most.front < 0.5, middle, face }
+}
+
+// The painted wall is the rearmost solid that ends within half a meter of the paint.
+fn rearmost_middle(endings: [Ending]) -> Depths {
+  Depths {
+    back: endings.map(ending => ending.middle.back).min() else F64.infinity(),
+    front: endings.filter(ending => ending.is_sure).map(ending => ending.middle.front).min()
+      else F64.infinity(),
+  }
 }
 
 // Whether the sight line's last half meter passes where the solid reaches further out than that.
@@ -145,7 +171,7 @@ fn Painting.is_blocked(self, solid: Solid, eye: Vector, dot: Dot, slack: F64) ->
   if span is none and solid.span(close_up, target, slack) is none { return false }
   if @goes_past(solid, dot.at.x, slack) { return true }
 
-  not @has_wall(solid, dot, -slack)
+  not @has_wall(solid, dot.at.x, dot.wall_middle, -slack)
     and (@stands_in_front(solid, slack) or @is_screen(solid, dot.at.x, slack))
 }
 
@@ -172,24 +198,60 @@ fn Painting.is_walled_in(self, solid: Solid, dot: Dot, slack: F64) -> Bool {
 
 // The outline comes within half a meter, and the part that's so close isn't mostly in front.
 // Or else that part has the painted wall's middle in it.
-fn Painting.has_wall(self, solid: Solid, dot: Dot, slack: F64) -> Bool {
-  part = @section(solid, dot.at.x, 0.5, slack) else return false
-  front = @section(solid, dot.at.x, 0.5, -slack)?.front else part.back
-  if part.back + front <= 0.0 { return true }
+fn Painting.has_wall(self, solid: Solid, x: F64, middle: Depths, slack: F64) -> Bool {
+  part = @section(solid, x, 0.5, slack) else return false
+  front = @section(solid, x, 0.5, -slack)?.front else part.back
+  part.back + front <= 0.0 or part.has(middle, slack)
+}
 
-  middle = dot.wall_middle
+// Whether this takes in a place that's somewhere in the given range.
+fn Depths.has(self, place: Depths, slack: F64) -> Bool {
   if slack > 0.0 {
-    part.back <= middle.front and middle.back <= part.front
+    @back <= place.front and place.back <= @front
   } else {
-    part.back <= middle.back and middle.front <= part.front
+    @back <= place.back and place.front <= @front
   }
 }
 
-// A point that nothing carries also comes down if it's inside the lot.
+// A positive slack errs toward yes.
+fn is_found(middle: Depths, slack: F64) -> Bool {
+  (if slack > 0.0 { middle.back } else { middle.front }) < F64.infinity()
+}
+
+// Where nothing carries a point, a low wall will do. With neither, it also comes down if it's
+// inside the lot.
 fn Painting.is_demolished(self, lot: Solid, dot: Dot, slack: F64) -> Bool {
-  carrier = if slack > 0.0 { dot.wall_middle.front } else { dot.wall_middle.back }
-  @has_wall(lot, dot, slack)
-    or (carrier == F64.infinity() and @section(lot, dot.at.x, 0.0001, slack) is not none)
+  x = dot.at.x
+  if_carried = @has_wall(lot, x, dot.wall_middle, slack)
+    and not (@has_low_wall(lot, dot, -slack) and not @has_carrier(lot, dot, slack))
+  if_not = @has_wall(lot, x, dot.any_middle, slack)
+    or (not is_found(dot.any_middle, -slack) and @section(lot, x, 0.0001, slack) is not none)
+  if is_found(dot.wall_middle, -1) { return if_carried }
+  if not is_found(dot.wall_middle, 1) { return if_not }
+  if slack > 0.0 { if_carried or if_not } else { if_carried and if_not }
+}
+
+// The lot takes in a low wall's middle, or lies between two.
+fn Painting.has_low_wall(self, lot: Solid, dot: Dot, slack: F64) -> Bool {
+  part = @section(lot, dot.at.x, 0.5, slack) else return false
+  middles = dot.low_walls.filter(low => low.is_sure or slack > 0.0).map(low => if slack > 0.0 {
+    low.middle
+  } else {
+    Depths { back: low.middle.front, front: low.middle.back }
+  })
+
+  middles.any(middle => middle.back <= part.front)
+    and middles.any(middle => part.back <= middle.front)
+}
+
+// The lot takes some of the front half of the wall that carries the point.
+fn Painting.has_carrier(self, lot: Solid, dot: Dot, slack: F64) -> Bool {
+  part = @section(lot, dot.at.x, 0.5, slack) else return false
+  if slack > 0.0 {
+    dot.carriers.any(wall => part.front >= wall.middle.back and part.back <= wall.face.front)
+  } else {
+    dot.carriers.all(wall => part.front > wall.middle.front and part.back < wall.face.back + slack)
+  }
 }
 
 // The face is within half a meter, and runs more along the wall than away from it.

@@ -9,29 +9,48 @@ import ./map { Building }
 import ./permits { Project, Work }
 import ./sight { Block, Eye }
 import ./threats { Assessment, Harm, Mural, Support, Threat }
-import ./walls { Offset, Sample, Wall }
+import ./walls { Backing, LowWalls, Offset, Sample, Wall }
 
 // The wall that carries a column is the rearmost building that could.
-pub spec fn wall_middle(wall: Wall, buildings: [Building], along: Offset) -> Offset? {
-  claim if result is some(middle) {
-    any building in buildings { Block(wall, building).middle(along) == middle }
-  }
-
-  claim every building in buildings {
-    if Block(wall, building).middle(along) is some(middle) {
-      result is some(rearmost) and rearmost <= middle
+pub spec fn is_backing(found: Backing, wall: Wall, standing: [Block], along: Offset) -> Bool {
+  (if found.carrier is some(carrier) {
+    any block in standing { block.carrier(wall, along) == carrier }
+  })
+    and (if found.low_walls is some(low) {
+      (any block in standing { block.low_middle(wall, along) == low.rearmost })
+        and any block in standing { block.low_middle(wall, along) == low.foremost }
+    })
+    and (every block in standing {
+      if block.carrier(wall, along) is some(other) {
+        found.carrier is some(carrier) and carrier <= other
+      }
+    })
+    and every block in standing {
+      if block.low_middle(wall, along) is some(middle) {
+        found.low_walls is some(low) and low.rearmost <= middle <= low.foremost
+      }
     }
-  }
+}
 
-  buildings.filter_map(building => Block(wall, building).middle(along)).min()
+pub spec fn backing(wall: Wall, buildings: [Building], along: Offset) -> Backing {
+  claim is_backing(result, wall, buildings.map(building => Block(wall, building)), along)
+
+  lows = buildings.filter_map(building => Block(wall, building).low_middle(wall, along))
+  Backing {
+    carrier: buildings.filter_map(building => Block(wall, building).carrier(wall, along)).min(),
+    low_walls: if lows.min() is some(rearmost) and lows.max() is some(foremost) {
+      LowWalls { rearmost, foremost }
+    } else {
+      none
+    },
+  }
 }
 
 // The painting's sample points, each on the wall that carries it today.
 pub spec fn samples(wall: Wall, buildings: [Building]) -> [Sample] {
   claim every sample in result { 0 <= sample.along <= wall.length }
 
-  wall.samples()
-    .map(sample => Sample { ..sample, wall_middle: wall_middle(wall, buildings, sample.along) })
+  wall.samples().map(sample => Sample { ..sample, backing: backing(wall, buildings, sample.along) })
 }
 
 pub spec fn is_in_sight(wall: Wall, buildings: [Building], eye: Eye, sample: Sample) -> Bool {
@@ -130,9 +149,9 @@ pub spec fn is_close_call(mural: Mural, buildings: [Building], project: Project)
 // A point needs no wall if it's within half a meter of one of the painting's ends.
 pub spec fn support(wall: Wall, buildings: [Building]) -> Support {
   points = samples(wall, buildings)
-  if every point in points { point.wall_middle is none } { return :missing }
+  if every point in points { point.backing.carrier is none } { return :missing }
   if every point in points {
-    point.wall_middle is not none or min(point.along, wall.length - point.along) <= 500
+    point.backing.carrier is not none or min(point.along, wall.length - point.along) <= 500
   } {
     :whole
   } else {

@@ -4,11 +4,14 @@ part proofs/sight
 
 import ./fences { Fence }
 import ./map { Building, Millimeters, Outline, Point }
-import ./walls { Column, Offset, Place, Sample, Wall }
+import ./walls { Backing, Carrier, Column, Offset, Place, Sample, Wall }
 
 // The two servers' surveys won't agree exactly, so the outline of the painted building may stick
 // out this far in front of its own painting.
 pub const tolerance = 500
+
+// Rounding to millimeters can put two sides that touch this far into each other, or apart.
+const rounding = 5
 
 pub data Eye { place: Place, height: Millimeters } where place.out > tolerance
 
@@ -42,7 +45,8 @@ fn Block.may_be_wall(self, column: Column) -> Bool {
     return false
   }
 
-  encloses_wall(@corners, column) or not (@stands_in_front() or @is_screen_at(column.along))
+  encloses_wall(@corners, column.along, column.backing.carrier?.middle)
+    or not (@stands_in_front() or @is_screen_at(column.along))
 }
 
 // Whether it's mostly in front of the wall's line, and less than the tolerance behind it.
@@ -80,7 +84,7 @@ pub fn Block.hides(self, eye: Eye, sample: Sample) -> Bool {
 
   // Nobody sees through the side of a building. Only one that reaches behind the wall, or is the
   // wall, is let off within the tolerance.
-  spec is_all_in_front = not encloses_wall(@corners, sample.column())
+  spec is_all_in_front = not encloses_wall(@corners, sample.along, sample.backing.carrier?.middle)
     and every corner in @corners { corner.out >= 0 }
   claim every at in 0..@corners.size {
     if edge_crossing(@corners, at, eye.place, sample.along) is some(out)
@@ -201,12 +205,24 @@ pub fn Block.walls_in(self, sample: Sample) -> Bool {
 // Whether the wall that carries the column is inside this footprint. A neighbor that only touches
 // the wall from the front doesn't count, since it's mostly on the wrong side of the paint. But a
 // thin wall may be mostly on that side too, so it's known by its middle.
-pub fn encloses_wall(corners: [Place], column: Column) -> Bool {
+pub fn encloses_wall(corners: [Place], along: Offset, wall_middle: Offset?) -> Bool {
   claim never panics
 
+  inside = cross_section(corners, along) else return false
+  inside.is_mostly_behind() or (wall_middle is some(middle) and inside.near <= middle <= inside.far)
+}
+
+// Whether the footprint takes in a low wall, and misses the front half of the one that carries the
+// column.
+pub fn encloses_only_low_wall(corners: [Place], column: Column) -> Bool {
+  claim never panics
+
+  Backing { carrier: some(carrier), low_walls: some(low), .. } = column.backing else return false
   inside = cross_section(corners, column.along) else return false
-  inside.is_mostly_behind()
-    or (column.wall_middle is some(middle) and inside.near <= middle <= inside.far)
+  has_low_wall = inside.near <= low.foremost and low.rearmost <= inside.far
+  has_carrier = inside.far > carrier.middle
+    and (inside.near <= carrier.middle or inside.near < carrier.face - rounding)
+  has_low_wall and not has_carrier
 }
 
 // Whether the wall's point `along` is inside this footprint, and not just on its edge.
@@ -248,14 +264,29 @@ pub fn comes_close(corners: [Place], along: Offset) -> Bool {
   stretch_inside(corners, Place { along, out: tolerance }, along, -tolerance - 1) is not none
 }
 
-// An `out` that's well inside the block, if it could be the wall that carries this column. For that
-// it has to end within the tolerance.
-pub fn Block.middle(self, along: Offset) -> Offset? {
+// The block, if it could be the wall that carries this column.
+pub fn Block.carrier(self, wall: Wall, along: Offset) -> Carrier? {
   claim never panics
 
+  if @is_low(wall) { return none }
+  inside = try @wall_section(along)
+  Carrier { middle: inside.middle(), face: inside.far }
+}
+
+// The block's middle, if only its height keeps it from carrying this column.
+pub fn Block.low_middle(self, wall: Wall, along: Offset) -> Offset? {
+  claim never panics
+
+  if not @is_low(wall) { return none }
+  (try @wall_section(along)).middle()
+}
+
+fn Block.is_low(self, wall: Wall) -> Bool { @roof < wall.bottom - tolerance }
+
+// The block's cross section, if it ends within the tolerance.
+fn Block.wall_section(self, along: Offset) -> Stretch? {
   inside = try cross_section(@corners, along)
-  if inside.far > tolerance { return none }
-  if inside.near == -tolerance { inside.near } else { (inside.near + inside.far).floor_div(2) }
+  if inside.far > tolerance { none } else { inside }
 }
 
 // The part of a footprint that's straight in front of a column or behind it, within the tolerance.
@@ -280,6 +311,11 @@ fn joined(a: Stretch?, b: Stretch?) -> Stretch? {
 
 // This only looks as far as the tolerance.
 fn Stretch.is_mostly_behind(self) -> Bool { @near + min(@far, tolerance) <= 0 }
+
+// An `out` that's well inside a cross section, which may go on behind the tolerance.
+fn Stretch.middle(self) -> Offset {
+  if @near == -tolerance { @near } else { (@near + @far).floor_div(2) }
+}
 
 spec fn corner_before(corners: [Place], at: Int) -> Place {
   require 0 <= at < corners.size

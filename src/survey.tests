@@ -81,13 +81,27 @@ fn random_solid(edit rng: random.Rng, wall: Frame, is_close: Bool) -> Solid {
   }
 }
 
+// A thin wall that runs along the painting, just in front of it or behind. It's often a low one.
+fn random_layer(edit rng: random.Rng, wall: Frame) -> Solid {
+  origin = wall.to_town(random_vector(edit rng, (-3, 1), (-0.7, 0.3), (0, 0)))
+  tallest = if rng.below(2) == 0 { 1.5 } else { 7.0 }
+  Solid {
+    frame: Frame { origin, angle: wall.angle + between(edit rng, -0.04, 0.04) },
+    wing_width: between(edit rng, 3, 9),
+    depths: [between(edit rng, 0.05, 0.4)],
+    height: between(edit rng, 0, tallest),
+  }
+}
+
 fn random_job(edit rng: random.Rng, wall: Frame) -> Job {
-  match rng.below(6) {
+  match rng.below(8) {
     0 => :demolish(random_solid(edit rng, wall, is_close: rng.below(4) > 0))
     1 => :resurface(
       wall.to_town(random_vector(edit rng, (-3, 8), (-1.2, 1.2), (0, 3))),
       wall.to_town(random_vector(edit rng, (-3, 8), (-1.2, 1.2), (3.1, 8))),
     )
+    2 => :demolish(random_layer(edit rng, wall))
+    3 => :build(random_layer(edit rng, wall))
     else => :build(random_solid(edit rng, wall, is_close: rng.below(4) == 0))
   }
 }
@@ -101,7 +115,7 @@ fn random_town(seed: u64) -> Town {
     paintings,
     standing: List.filled_by(6, at => {
       random_solid(edit rng, paintings[at % 2].frame, is_close: at < 2)
-    }),
+    }) + List.filled_by(rng.below(4), _ => random_layer(edit rng, paintings[0].frame)),
     plans: List.filled_by(8, _ => {
       List.filled_by(1 + rng.below(2), _ => random_job(edit rng, paintings[rng.below(2)].frame))
     }),

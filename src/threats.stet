@@ -6,7 +6,7 @@ import ./permits { Project, Work }
 import ./rules { may_blame }
 import ./sight { Block, Eye, tolerance }
 import ./views { Sight, View }
-import ./walls { Column, Offset, Sample, Wall }
+import ./walls { Backing, Column, LowWalls, Offset, Sample, Wall }
 
 // `point` is on the map, and `eye` is the same place as measured from the wall.
 pub data Spot { name: Text, point: Point, eye: Eye }
@@ -97,7 +97,7 @@ fn Scene.new(mural: Mural, buildings: [Building]) -> Scene {
   claim result.mural == mural and result.buildings == buildings
 
   standing = buildings.map(building => Block(mural.wall, building))
-  samples = with_wall_middles(mural.wall.samples(), standing)
+  samples = with_backing(mural.wall, mural.wall.samples(), standing)
   sights = mural.spots.map(spot => Sight(spot.eye, samples, standing))
   prove every at, spot in mural.spots {
     sights[at].samples
@@ -131,50 +131,49 @@ fn columns_of(samples: [Sample]) -> List<Column> {
   columns
 }
 
-// Finds the wall behind each sample. They come a column at a time, so it looks once for each
-// column.
-fn with_wall_middles(samples: [Sample], standing: [Block]) -> List<Sample> {
-  claim result == samples.map(sample => Sample {
-    ..sample,
-    wall_middle: rearmost_middle(standing, sample.along),
-  })
+// Finds the walls at each sample. They come a column at a time, so it looks once for each column.
+fn with_backing(wall: Wall, samples: [Sample], standing: [Block]) -> List<Sample> {
+  claim result
+    == samples.map(sample => Sample { ..sample, backing: backing_at(wall, standing, sample.along) })
 
-  var found = List<Sample>(), along: Offset? = none, wall_middle: Offset? = none
+  var found = List<Sample>(), along: Offset? = none, backing = Backing {}
   for sample in samples {
-    invariant if along is some(current) { wall_middle == rearmost_middle(standing, current) }
+    invariant if along is some(current) { backing == backing_at(wall, standing, current) }
 
     if along != sample.along {
       along = sample.along
-      wall_middle = rearmost_middle(standing, sample.along)
+      backing = backing_at(wall, standing, sample.along)
     }
 
-    found.push(Sample { ..sample, wall_middle })
+    found.push(Sample { ..sample, backing })
   }
 
   found
 }
 
-fn rearmost_middle(standing: [Block], along: Offset) -> Offset? {
+fn backing_at(wall: Wall, standing: [Block], along: Offset) -> Backing {
   claim never panics
-  claim if result is some(middle) {
-    any block in standing { block.middle(along) == middle }
-  }
+  claim rules.is_backing(result, wall, standing, along)
 
-  claim every block in standing {
-    if block.middle(along) is some(middle) { result is some(rearmost) and rearmost <= middle }
+  lows = standing.filter_map(block => block.low_middle(wall, along))
+  Backing {
+    carrier: standing.filter_map(block => block.carrier(wall, along)).min(),
+    low_walls: if lows.min() is some(rearmost) and lows.max() is some(foremost) {
+      LowWalls { rearmost, foremost }
+    } else {
+      none
+    },
   }
-
-  standing.filter_map(block => block.middle(along)).min()
 }
 
 fn Scene.support(self) -> Support {
   claim result == rules.support(@mural.wall, @buildings)
 
-  if @columns.all(column => column.wall_middle is none) { return :missing }
+  if @columns.all(column => column.backing.carrier is none) { return :missing }
 
   // The servers may differ along the wall too, so the painting's ends may seem to overhang it.
   has_gap = @columns.any(column => {
-    column.wall_middle is none and tolerance < column.along < @mural.wall.length - tolerance
+    column.backing.carrier is none and tolerance < column.along < @mural.wall.length - tolerance
   })
 
   if has_gap { :partial } else { :whole }

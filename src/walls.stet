@@ -9,14 +9,24 @@ pub type Offset = Int where -500_000_000_000 <= it <= 500_000_000_000
 // positive in front of the painting and negative behind it.
 pub data Place { along: Offset, out: Offset }
 
-// A sample point on the painting. `wall_middle` is an `out` that's well inside the wall that
-// carries it, if the standing buildings show one.
-pub data Sample { along: Offset, height: Millimeters, wall_middle: Offset? = none }
+// A sample point on the painting.
+pub data Sample { along: Offset, height: Millimeters, backing: Backing = Backing {} }
 
 // What the samples that are above one another have in common.
-pub data Column { along: Offset, wall_middle: Offset? }
+pub data Column { along: Offset, backing: Backing }
 
-pub fn Sample.column(self) -> Column { Column { along: @along, wall_middle: @wall_middle } }
+pub fn Sample.column(self) -> Column { Column { along: @along, backing: @backing } }
+
+// The standing walls that end close to a column, straight in front of it or behind it.
+pub data Backing { carrier: Carrier? = none, low_walls: LowWalls? = none }
+
+// A wall that could carry a column. `middle` is an `out` that's well inside it, and `face` is the
+// `out` where it ends. The rearmost comes first.
+pub data Carrier { middle: Offset, face: Offset }
+pub Carrier is Ordered
+
+// The middles of the walls that are too low to carry the painting.
+pub data LowWalls { rearmost: Offset, foremost: Offset }
 
 // Squaring anything much longer would overflow.
 const max_length = 1_000_000_000

@@ -13,7 +13,7 @@ pub spec fn Change.spares_wall(self, sample: Sample) -> Bool {
   match self {
     :demolition(_) => not @demolishes(sample.column()) and not @demolishes_near(sample.column())
     :resurfacing(surface) => not surface.has(sample)
-    :building(block) => not block.walls_in(sample) and block.middle(sample.along) is none
+    :building(block) => not block.walls_in(sample) and block.is_off_wall(sample.along)
   }
 }
 

@@ -162,7 +162,7 @@ pub proof fn fenced_off_walls_in_nothing(fence: Fence, block: Block, sample: Sam
 
 pub proof fn fenced_off_encloses_nothing(fence: Fence, corners: [Place], sample: Sample) {
   require fence.keeps_out(corners), fence.surrounds(sample.along)
-  claim not encloses_wall(corners, sample.column())
+  claim every middle: Offset? { not encloses_wall(corners, sample.along, middle) }
   claim not encloses_paint(corners, sample.along)
   claim not comes_close(corners, sample.along)
 
@@ -177,9 +177,12 @@ pub proof fn fenced_off_encloses_nothing(fence: Fence, corners: [Place], sample:
   )
 }
 
+// It neither carries the column nor counts as a low wall there.
+pub spec fn Block.is_off_wall(self, along: Offset) -> Bool { @wall_section(along) is none }
+
 pub proof fn fenced_off_carries_nothing(fence: Fence, block: Block, along: Offset) {
   require fence.keeps_out(block.corners), fence.surrounds(along)
-  claim block.middle(along) is none
+  claim block.is_off_wall(along)
 
   fenced_off_has_no_section(fence, block.corners, along)
 }

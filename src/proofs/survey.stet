@@ -127,10 +127,10 @@ proof fn near_buildings_suffice(
   claim look_alike(mural, near, buildings)
 
   prove every sample in mural.wall.samples() {
-    rules.wall_middle(mural.wall, near, sample.along)
-      == rules.wall_middle(mural.wall, buildings, sample.along)
+    rules.backing(mural.wall, near, sample.along)
+      == rules.backing(mural.wall, buildings, sample.along)
   } by {
-    same_wall_middle(mural, area, near, buildings, sample)
+    same_backing(mural, area, near, buildings, sample)
   }
 
   prove every building in buildings {
@@ -145,7 +145,7 @@ proof fn near_buildings_suffice(
   }
 }
 
-proof fn same_wall_middle(
+proof fn same_backing(
   mural: Mural,
   area: Bounds,
   near: [Building],
@@ -154,11 +154,11 @@ proof fn same_wall_middle(
 ) {
   require surrounds(area, mural), has_buildings_in(near, buildings, area)
   require 0 <= sample.along <= mural.wall.length
-  claim rules.wall_middle(mural.wall, near, sample.along)
-    == rules.wall_middle(mural.wall, buildings, sample.along)
+  claim rules.backing(mural.wall, near, sample.along)
+    == rules.backing(mural.wall, buildings, sample.along)
 
   prove every building in buildings {
-    if not near.has(building) { Block(mural.wall, building).middle(sample.along) is none }
+    if not near.has(building) { Block(mural.wall, building).is_off_wall(sample.along) }
   } by {
     outside_work_is_harmless(mural, area, :build(building), sample)
   }
