@@ -405,6 +405,30 @@ test "a shed's demolition isn't blamed for a painting that's on the wall above i
   })
 }
 
+test "work on the building under a small mosaic gets a warning, if the servers differ along the wall" {
+  with_city(() => {
+    wall = Wall(at(0, 0), at(0.4, 0), 1_000, 1_400)
+    mosaic = Mural { ..seen_from([]), wall, spots: [spot_at(wall, "Street", at(0.2, 5), 1_600)] }
+    (building, neighbor) = (box((0.4, 10.4), (-12, 0), 8), box((-9.6, 0.4), (-12, 0), 8))
+    projects = [permit(cladding(0.4, 10.4)), project("P1", [:demolish(building.outline)], month: 5)]
+    expect run_town(projects, [building, neighbor], mosaic) == only_warned([
+      "permit P1 has a demolition within half a meter of mural M",
+      "permit P0 has a resurfacing within half a meter of mural M",
+    ])
+    expect run_command("--until 2027-04-30")
+      == CommandResult { stdout: "Murals threatened by 2027-04-30: 0 of 1.\n" }
+  })
+}
+
+test "clearing a neighbor that touches the painting gets a warning, and work further off doesn't" {
+  with_city(() => {
+    expect run_town([permit(:demolish(rectangle((10, 20), (-12, 0))))])
+      == only_warned([close_demolition])
+    expect run_town([permit(:demolish(rectangle((10.5, 20), (-12, 0))))]) == only_warned([])
+    expect run_town([permit(cladding(0, 10, bottom: 6))]) == only_warned([])
+  })
+}
+
 // ## The breakdown
 
 test "the help mentions the breakdown" {
