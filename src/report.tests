@@ -1,6 +1,6 @@
 import ./fixtures { box, cladding, heron, pending, project, rectangle, spot }
-import ./map { Building }
-import ./permits { Work }
+import ./map { Building, Point }
+import ./permits { Face, Work }
 import ./survey { survey }
 import ./threats { Mural, assess }
 import ./walls { Wall }
@@ -109,17 +109,124 @@ test "whatever stands there, a demolition within half a meter is named or warned
   expect warnings(assessments).filter(warning => warning.starts_with("permit")) == doubts
 }
 
-test "half a meter from the paint is close, and next door isn't" {
+test "half a meter from a point is close, and any further isn't" {
   (along, out, count) = each(
     ((0.0, 10.0), (0.5, 9.0), 1),
     ((0.0, 10.0), (0.501, 9.0), 0),
     ((0.0, 10.0), (-9.0, -0.5), 1),
     ((0.0, 10.0), (-9.0, -0.501), 0),
     ((9.8, 20.0), (0.1, 9.0), 1),
-    ((10.0, 20.0), (-9.0, 9.0), 0),
+    ((10.0, 20.0), (-9.0, 9.0), 1),
+    ((10.375, 20.0), (-9.0, 9.0), 1),
+    ((10.376, 20.0), (-9.0, 9.0), 0),
+    ((-10.0, 0.125), (0.3, 5.0), 1),
   )
   demolition = project("P", [:demolish(rectangle(along, out))])
   expect warnings(survey([heron()], [box((0, 10), (-12, 0), 8)], [demolition])).size == count
+}
+
+// A painting that's 40 cm square, and work around it. These are in millimeters.
+fn mosaic() -> Mural {
+  Mural {
+    ..heron(),
+    wall: Wall(Point { x: 0, y: 0 }, Point { x: 400, y: 0 }, 1_000, 1_400),
+    spots: [],
+  }
+}
+
+type Around = Int where -1_500 <= it <= 1_900
+data Corner { x: Around, y: Around }
+
+data Heights { bottom: Int where 0 <= it <= 2_400, top: Int where 0 <= it <= 2_400 }
+  where bottom < top
+
+fn Corner.point(self) -> Point { Point { x: @x, y: @y } }
+
+// How far it is on the ground from the wall's point x to the nearest part of a side.
+fn distance(x: Int, a: Corner, b: Corner) -> F64 {
+  (east, north) = (F64(b.x - a.x), F64(b.y - a.y))
+  share = if a == b {
+    0.0
+  } else {
+    ((F64(x - a.x) * east - F64(a.y) * north) / (east * east + north * north)).clamp(0, 1)
+  }
+
+  (F64(a.x - x) + share * east).hypot(F64(a.y) + share * north)
+}
+
+// Half a meter, with room for the floats' own rounding.
+const reach = 500.000_000_1
+
+test "a demolition within half a meter of a point, in any direction, is named or warned of" (
+  corners: [Corner; 3],
+  standing: List<Depths>,
+) {
+  gap = mosaic().wall
+      .samples()
+      .map(sample => {
+        sides = List.filled_by(3, n => (corners[n], corners[(n + 1) % 3]))
+        turns =
+          sides.map(((a, b)) => ((a.x - sample.along) * b.y - (b.x - sample.along) * a.y).sign())
+        if turns.sum().abs() == 3 { return 0.0 }
+        sides.map(((a, b)) => distance(sample.along, a, b)).min()
+          else panic("there are three sides")
+      })
+      .min()
+    else panic("there are samples")
+
+  demolition = project("P", [:demolish(corners.map(corner => corner.point()))])
+  assessments = survey([mosaic()], standing.map(building => building.slab()), [demolition])
+  mentions = Int(report(assessments).contains("demolishes it")) + warnings(assessments)
+    .count(line => line == "permit P has a demolition within half a meter of mural M1")
+
+  // A side that's straight behind a point is measured to the millimeter.
+  if gap <= reach { expect mentions == 1 }
+  if gap >= 501.0 { expect mentions == 0 }
+}
+
+test "a resurfacing within half a meter of a point, heights included, is named or warned of" (
+  faces: List<(Corner, Corner, Heights)>,
+  also_builds: Bool,
+) {
+  var works = List<Work>(), is_close = false
+  for (start, end, heights) in faces.first_items(3) {
+    works.push(:resurface(Face {
+      start: start.point(),
+      end: end.point(),
+      bottom: heights.bottom,
+      top: heights.top,
+    }))
+
+    for sample in mosaic().wall.samples() {
+      rise = sample.height.clamp(heights.bottom, heights.top) - sample.height
+      if distance(sample.along, start, end).hypot(F64(rise)) <= reach { is_close = true }
+    }
+  }
+
+  // A permit that's named for its other work needs no warning.
+  if also_builds { works.push(:build(box((0, 10), (0.9, 9), 9))) }
+  assessments = survey([mosaic()], [], [project("P", works)])
+  var expected = List<Text>()
+  if is_close and not report(assessments).contains("Permit P") {
+    expected.push("permit P has a resurfacing within half a meter of mural M1")
+  }
+
+  expect warnings(assessments).filter(line => line.starts_with("permit")) == expected
+}
+
+test "half a meter is measured straight to the work, and not one axis at a time" {
+  // The last point is 9.875 m along and 4.875 m up.
+  (nudge, count) = each((0.0, 1), (0.001, 0))
+  face = Face {
+    start: fixtures.at(10.175, 0),
+    end: fixtures.at(20, 0),
+    bottom: fixtures.mm(5.275 + nudge),
+    top: 8_000,
+  }
+
+  work = each(Work.resurface(face), Work.demolish(rectangle((10.175, 20), (0.4 + nudge, 9))))
+  expect warnings(survey([heron()], [box((0, 10), (-12, 0), 8)], [project("P", [work])])).size
+    == count
 }
 
 type Columns = Int where 0 <= it <= 40
@@ -160,17 +267,21 @@ test "a point that's just half a meter from the painting's end needs no wall" {
 
 test "warnings come a mural at a time, in the register's order" {
   murals = [Mural { ..heron(), id: "Z", spots: [] }, Mural { ..heron(), id: "A" }]
-  clearing = Work.demolish(rectangle((0, 10), (0.2, 30)))
-  projects = [project("P2", [clearing], day: 9), project("P1", [clearing], day: 1)]
+  works = [cladding(10, 20), Work.demolish(rectangle((0, 10), (0.2, 30)))]
+  projects = [project("P2", works, day: 9), project("P1", works, day: 1)]
   expect warnings(survey(murals, [box((-9, 19), (8, 12), 9)], projects)) == [
     "mural Z has no viewing spots",
     "mural Z is on no standing wall",
     "permit P2 has a demolition within half a meter of mural Z",
     "permit P1 has a demolition within half a meter of mural Z",
+    "permit P2 has a resurfacing within half a meter of mural Z",
+    "permit P1 has a resurfacing within half a meter of mural Z",
     "mural A can't be seen from Square today",
     "mural A is on no standing wall",
     "permit P2 has a demolition within half a meter of mural A",
     "permit P1 has a demolition within half a meter of mural A",
+    "permit P2 has a resurfacing within half a meter of mural A",
+    "permit P1 has a resurfacing within half a meter of mural A",
   ]
 }
 
