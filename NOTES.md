@@ -11,7 +11,7 @@
 5. A mural that would be demolished, covered or hidden is never left out, unless all of that work starts after the `--until` date. The one whose work starts first comes first.
 6. I never get a report that was made from part of the records, or from a mix of old and new permits.
 7. A wing blocks a view whether it's filed alone or in the painted building's outline.
-8. A demolition within half a meter of a painting's sample point, straight in front or behind, always gets its permit either named as demolishing the mural or warned of, unless it starts after the `--until` date.
+8. A demolition or resurfacing within half a meter of a painting's sample point, in any direction, always gets its permit either named or warned of, unless it starts after the `--until` date. For a demolition, that's named as demolishing the mural.
 9. What stopping a permit, or every pending one, is said to save is exactly how much less that view would lose if those applications were withdrawn. With `--until`, that's its loss by that date.
 10. A view's loss by date only grows, and ends at the loss on the view's own line.
 11. With the lines that `--breakdown` adds taken out, the output is exactly the plain report, for the same `--until` date if there is one.
@@ -33,9 +33,9 @@
   - the building reaches past that half meter straight in front of the point; or
   - it doesn't have the wall in it, and either lies mostly in front of the wall's line and less than half a meter behind it, or runs along the front of the point for a meter to one side, as a hoarding does.
 - A building that does so hides what's within half a meter straight behind it from every spot, since the gap may be a surveying error.
-- A point is *demolished* if a demolition's outline has the wall in it. So clearing a neighbor that touches the painting is no threat, and clearing a lot along with its boundary wall is. Where nothing carries the point, the rearmost low wall is taken for the wall, since an unlisted one may stand there. With no low wall either, the point is also demolished if it's inside the outline, and not just on its edge.
+- A point is *demolished* if a demolition's outline has the wall in it. So clearing a neighbor that touches the painting is only warned of, and clearing a lot along with its boundary wall is a threat. Where nothing carries the point, the rearmost low wall is taken for the wall, since an unlisted one may stand there. With no low wall either, the point is also demolished if it's inside the outline, and not just on its edge.
 - Where a building carries a point, a demolition that takes in a low wall there, and none of the front half of the carrying one, doesn't demolish it. What lies between two low walls counts as a low wall too.
-- A close demolition is judged at the sample points, as every other rule is. The cost is that one in line with no point gets no warning, such as a neighbor that overlaps the painting's last few centimeters, or a fence under 25 cm thick that meets the wall between two points.
+- Close work is judged at the sample points, as every other rule is, and in a straight line. So a face that's 40 cm to one side of a point and 40 cm above it isn't close.
 - A point is *covered* if a resurfaced face is within half a meter of it, or if a new building stands within a meter in front of it and none does today. A new building that takes it from a view in any other way *hides* it.
 - A project is named once for each mural, for the worst of those three. Projects that block the same point are all named.
 - What's hidden today stays hidden for the count, even if the building in the way is due to come down. So replacing that building is no threat, even with a larger one.

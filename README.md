@@ -89,7 +89,7 @@ The list at the end has every pending permit that's named for a mural, by start 
 
     Murals threatened by 2027-06-30: 2 of 4.
 
-**This isn't the whole report,** so the count's line gives the date. Its second number is still the whole register. The murals, their permits, each view's loss and the warnings about close demolitions all come from the work that's left. So Marigolds, whose work starts in July, isn't listed. The other warnings don't depend on permits, and stay.
+**This isn't the whole report,** so the count's line gives the date. Its second number is still the whole register. The murals, their permits, each view's loss and the warnings about close work all come from the work that's left. So Marigolds, whose work starts in July, isn't listed. The other warnings don't depend on permits, and stay.
 
 A permit goes by its latest active revision. If that starts after the date, the permit is left out, even if an earlier revision would have started sooner.
 
@@ -106,9 +106,10 @@ A mural that the records aren't enough to judge may only seem safe, so it's wort
 | `mural M has no viewing spots` | It can be reported as demolished or covered, but never as hidden, even by a tower. |
 | `mural M is on no standing wall` | Nothing in /buildings ends within half a meter of any of its points, leaving out what's over half a meter below the painting. Its wall isn't listed, or one of the two is in the wrong place, so work on that wall may be misjudged. |
 | `mural M is only partly on a standing wall` | A building carries some of its points, but none carries another that's over half a meter from both of its ends. The wall may be curved, or the two may be out of line, so threats to that part may be missed. |
-| `permit P has a demolition within half a meter of mural M` | The demolition comes that close, straight in front of a point or behind it, but the permit isn't named as demolishing the mural. It's given once for each permit, in the applications' order. |
+| `permit P has a demolition within half a meter of mural M` | The demolition's outline comes that close to a point, in any direction on the ground, but the permit isn't named as demolishing the mural. It's given once for each permit, in the applications' order. |
+| `permit P has a resurfacing within half a meter of mural M` | A resurfaced face comes that close to a point, heights included, but the permit isn't named for the mural at all. It's given in the same way. |
 
-The records can't always tell a thin wall from what touches it. The two servers may differ by half a meter, so a painted garden wall with a shed behind it looks the same as a painted shed with a hoarding in front. That's why a close demolition is always either named or warned of, unless `--until` leaves it out.
+The records can't always tell a thin wall from what touches it. The two servers may differ by half a meter, so a painted garden wall with a shed behind it looks the same as a painted shed with a hoarding in front. That's why a close demolition or resurfacing is always either named or warned of, unless `--until` leaves it out.
 
 ## What the servers send
 Each list is read by `GET`, a page at a time. A page may have up to 16 MiB, and unknown fields are ignored.
@@ -146,7 +147,7 @@ What's lost, and who's named:
 - Every part of a painting is within 12.5 cm of a sample point each way, unless the painting is over 250 m long or high.
 - A view's points in sight are exactly the sample points that no building hides today. Its loss is exactly those of them that some work takes. So a point that's found to be hidden is never a new loss, and a point that two projects block counts once.
 - A project is named if it demolishes or covers a sample point, whether or not a spot sees the wall, or if it hides a point that a spot sees today. It's named once, for the worst of those, and no other project is named.
-- A demolition that's found to be close to a sample point gets its project either named as demolishing the mural or picked for a warning. No other project is picked.
+- A demolition that's found to be close to a sample point gets its project either named as demolishing the mural or picked for a warning. A resurfacing that's found to be close gets its project either named or picked for one. No other project is picked.
 - A mural is marked as on no standing wall just if no building is found to carry any of its points. It's marked as only partly on one just if some point is found to be carried, and another isn't that's over half a meter from both ends.
 
 What blocks a view. Here the *wall's line* is where the register puts the painting, which may be half a meter from where the permit office has its wall:

@@ -41,6 +41,10 @@ pub fn Change.demolishes_near(self, column: Column) -> Bool {
   self is :demolition(corners) and sight.comes_close(corners, column.along)
 }
 
+pub fn Change.resurfaces_near(self, sample: Sample) -> Bool {
+  self is :resurfacing(surface) and surface.comes_close(sample)
+}
+
 // A new building can't wall in a point that a standing one already does.
 pub fn Change.covers(self, sample: Sample, standing: [Block]) -> Bool {
   match self {
@@ -119,12 +123,13 @@ pub fn Change.is_clear_of(self, wall: Wall, viewer: Place = Place { along: 0, ou
 }
 
 // Whether all of the change is further in this direction than the viewer, and than the ground
-// within a meter of the painting.
+// a meter in front of the painting, behind it and past each end.
 fn Change.is_beyond(self, wall: Wall, viewer: Place, per_along: Int, per_out: Int) -> Bool {
   claim if result { @spares(wall, viewer) }
 
   limit = max(
-    max(i128(per_along) * wall.length, 0) + i128(per_out).abs() * sight.walled_in_gap,
+    max(i128(per_along) * wall.length, 0)
+      + max(i128(per_along).abs(), i128(per_out).abs()) * sight.walled_in_gap,
     measure(viewer, per_along, per_out),
   )
   is_beyond = match self {
@@ -155,4 +160,11 @@ pub fn Surface.has(self, sample: Sample) -> Bool {
 
   out = @left.out + i128(slant) * (sample.along - @left.along) / run
   out.abs() <= tolerance and @bottom <= sample.height <= @top
+}
+
+fn Surface.comes_close(self, sample: Sample) -> Bool {
+  claim never panics
+
+  rise = max(max(@bottom - sample.height, sample.height - @top), 0)
+  sight.side_comes_close(@left, @right, sample.along, rise)
 }

@@ -14,9 +14,13 @@ pub spec fn Fence.keeps_out(self, places: [Place]) -> Bool {
   every place in places { not @keeps_in(place.along, place.out) }
 }
 
-// It keeps in the ground within a meter of this column of the painting, in front and behind.
+// It keeps in the ground a meter from this column of the painting: in front, behind and to each
+// side.
 pub spec fn Fence.surrounds(self, along: Int) -> Bool {
-  @keeps_in(along, 1_000) and @keeps_in(along, -1_000)
+  @keeps_in(along, 1_000)
+    and @keeps_in(along, -1_000)
+    and @keeps_in(along - 1_000, 0)
+    and @keeps_in(along + 1_000, 0)
 }
 
 // ## Fences that run north or east

@@ -216,8 +216,12 @@ fn warnings_about(assessment: Assessment) -> List<Text> {
     :missing => lines.push("{mural} is on no standing wall")
   }
 
-  for project in assessment.close_calls {
+  for project in assessment.close_demolitions {
     lines.push("permit {project.revision.permit} has a demolition within half a meter of {mural}")
+  }
+
+  for project in assessment.close_resurfacings {
+    lines.push("permit {project.revision.permit} has a resurfacing within half a meter of {mural}")
   }
 
   lines

@@ -141,9 +141,18 @@ pub spec fn demolishes_near(wall: Wall, buildings: [Building], work: Work) -> Bo
   any sample in samples(wall, buildings) { Change(wall, work).demolishes_near(sample.column()) }
 }
 
-pub spec fn is_close_call(mural: Mural, buildings: [Building], project: Project) -> Bool {
+pub spec fn is_close_demolition(mural: Mural, buildings: [Building], project: Project) -> Bool {
   (any work in project.revision.works { demolishes_near(mural.wall, buildings, work) })
     and worst_harm(mural, buildings, project) != :demolished
+}
+
+pub spec fn resurfaces_near(wall: Wall, buildings: [Building], work: Work) -> Bool {
+  any sample in samples(wall, buildings) { Change(wall, work).resurfaces_near(sample) }
+}
+
+pub spec fn is_close_resurfacing(mural: Mural, buildings: [Building], project: Project) -> Bool {
+  (any work in project.revision.works { resurfaces_near(mural.wall, buildings, work) })
+    and worst_harm(mural, buildings, project) is none
 }
 
 // A point needs no wall if it's within half a meter of one of the painting's ends.
@@ -166,8 +175,10 @@ pub spec fn has_right_doubts(
   projects: [Project],
 ) -> Bool {
   found.support == support(found.mural.wall, buildings)
-    and found.close_calls
-      == projects.filter(project => is_close_call(found.mural, buildings, project))
+    and found.close_demolitions
+      == projects.filter(project => is_close_demolition(found.mural, buildings, project))
+    and found.close_resurfacings
+      == projects.filter(project => is_close_resurfacing(found.mural, buildings, project))
 }
 
 // To hide a mural, a project has to build something with a corner in front of the wall. Any other
@@ -382,12 +393,31 @@ pub proof fn no_close_demolition_goes_unsaid(
     has_right_doubts(found, buildings, projects)
   require projects.has(project)
   require any work in project.revision.works { demolishes_near(found.mural.wall, buildings, work) }
-  claim found.close_calls.has(project)
+  claim found.close_demolitions.has(project)
     != any threat in found.threats { threat.project == project and threat.harm is :demolished }
 
   filter_keeps(projects, other => worst_harm(found.mural, buildings, other) is not none)
-  filter_keeps(projects, other => is_close_call(found.mural, buildings, other))
-  prove found.close_calls.has(project) == is_close_call(found.mural, buildings, project)
+  filter_keeps(projects, other => is_close_demolition(found.mural, buildings, other))
+  prove found.close_demolitions.has(project) == is_close_demolition(found.mural, buildings, project)
+}
+
+// A project that resurfaces something within half a meter of a point is either named, or warned of.
+pub proof fn no_close_resurfacing_goes_unsaid(
+  found: Assessment,
+  buildings: [Building],
+  projects: [Project],
+  project: Project,
+) {
+  require has_right_threats(found, buildings, projects),
+    has_right_doubts(found, buildings, projects)
+  require projects.has(project)
+  require any work in project.revision.works { resurfaces_near(found.mural.wall, buildings, work) }
+  claim found.close_resurfacings.has(project) != is_named(project, found)
+
+  filter_keeps(projects, other => worst_harm(found.mural, buildings, other) is not none)
+  filter_keeps(projects, other => is_close_resurfacing(found.mural, buildings, other))
+  prove found.close_resurfacings.has(project)
+    == is_close_resurfacing(found.mural, buildings, project)
 }
 
 // `parts` is the breakdown of the view at this position, in a right assessment.
@@ -503,5 +533,6 @@ proof fn filter_keeps(projects: [Project], keep: fn(Project) -> Bool) {
 // Every project that's named or is in doubt starts by `last_day`.
 pub spec fn has_nothing_after(found: Assessment, last_day: time.Date) -> Bool {
   (every threat in found.threats { threat.project.revision.work_starts <= last_day })
-    and every project in found.close_calls { project.revision.work_starts <= last_day }
+    and (every project in found.close_demolitions { project.revision.work_starts <= last_day })
+    and every project in found.close_resurfacings { project.revision.work_starts <= last_day }
 }

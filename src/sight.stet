@@ -251,7 +251,7 @@ fn is_on_edge(corners: [Place], along: Offset) -> Bool {
   false
 }
 
-// Whether any of the footprint is within the tolerance, straight in front of a column or behind it.
+// Whether any of the footprint is within the tolerance of a column, in any direction on the ground.
 pub fn comes_close(corners: [Place], along: Offset) -> Bool {
   claim never panics
   claim every at in 0..corners.size {
@@ -261,7 +261,41 @@ pub fn comes_close(corners: [Place], along: Offset) -> Bool {
     }
   }
 
+  claim every at in 0..corners.size {
+    if side_comes_close(corner_before(corners, at), corners[at], along) { result }
+  }
+
+  var previous = corners.last() else return false
+  for at, corner in corners {
+    invariant previous == corners[if at == 0 { corners.size - 1 } else { at - 1 }]
+
+    if side_comes_close(previous, corner, along) { return true }
+    previous = corner
+  }
+
+  // The column may be deep inside it.
   stretch_inside(corners, Place { along, out: tolerance }, along, -tolerance - 1) is not none
+}
+
+// Whether the line from a to b comes within the tolerance of the wall's point `along`, if it's
+// `rise` above or below that point.
+pub fn side_comes_close(a: Place, b: Place, along: Offset, rise: Offset = 0) -> Bool {
+  claim never panics
+
+  // This is the square of the distance that's left on the ground.
+  room = tolerance * tolerance - i128(rise) * rise
+  if room < 0 { return false }
+
+  // The nearest part is one of its ends, or else is square on to the point.
+  (to_a, to_b) = (i128(a.along - along), i128(b.along - along))
+  (run, slant) = (to_b - to_a, i128(b.out - a.out))
+  if to_a * run + a.out * slant >= 0 { return to_a * to_a + i128(a.out) * a.out <= room }
+  if to_b * run + b.out * slant <= 0 { return to_b * to_b + i128(b.out) * b.out <= room }
+
+  // This is the distance times the line's length. The first test keeps its square from overflowing.
+  aside = (to_a * slant - a.out * run).abs()
+  aside <= tolerance * (run.abs() + slant.abs())
+    and aside * aside <= room * (run * run + slant * slant)
 }
 
 // The block, if it could be the wall that carries this column.

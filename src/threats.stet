@@ -36,7 +36,9 @@ pub data Assessment {
   views: List<SpotView>,
   support: Support,
   // These demolish something so close that the records may be wrong to say that the mural stays.
-  close_calls: List<Project>,
+  close_demolitions: List<Project>,
+  // These resurface something that close, and aren't among the threats.
+  close_resurfacings: List<Project>,
 }
 
 // A mural's surroundings today. `standing` has the same buildings, as measured from its wall.
@@ -89,7 +91,8 @@ pub fn assess(
     threats,
     views: spot_views,
     support: scene.support(),
-    close_calls: projects.filter(project => scene.is_close_call(project)),
+    close_demolitions: projects.filter(project => scene.is_close_demolition(project)),
+    close_resurfacings: projects.filter(project => scene.is_close_resurfacing(project)),
   }
 }
 
@@ -249,8 +252,8 @@ fn Scene.is_demolished_by(self, work: Work) -> Bool {
   not change.is_clear_of(@mural.wall) and @columns.any(column => change.demolishes(column))
 }
 
-fn Scene.is_close_call(self, project: Project) -> Bool {
-  claim result == rules.is_close_call(@mural, @buildings, project)
+fn Scene.is_close_demolition(self, project: Project) -> Bool {
+  claim result == rules.is_close_demolition(@mural, @buildings, project)
 
   works = project.revision.works
   works.any(work => @is_near_demolition(work)) and not works.any(work => @is_demolished_by(work))
@@ -262,6 +265,20 @@ fn Scene.is_near_demolition(self, work: Work) -> Bool {
   if work is not :demolish(_) { return false }
   change = Change(@mural.wall, work)
   not change.is_clear_of(@mural.wall) and @columns.any(column => change.demolishes_near(column))
+}
+
+fn Scene.is_close_resurfacing(self, project: Project) -> Bool {
+  claim result == rules.is_close_resurfacing(@mural, @buildings, project)
+
+  project.revision.works.any(work => @is_near_resurfacing(work)) and @worst_harm(project) is none
+}
+
+fn Scene.is_near_resurfacing(self, work: Work) -> Bool {
+  claim result == rules.resurfaces_near(@mural.wall, @buildings, work)
+
+  if work is not :resurface(_) { return false }
+  change = Change(@mural.wall, work)
+  not change.is_clear_of(@mural.wall) and @samples.any(sample => change.resurfaces_near(sample))
 }
 
 fn Scene.is_covered_by(self, work: Work) -> Bool {

@@ -12,7 +12,7 @@ pub spec fn Change.is_kept_out(self, fence: Fence) -> Bool {
 pub spec fn Change.spares_wall(self, sample: Sample) -> Bool {
   match self {
     :demolition(_) => not @demolishes(sample.column()) and not @demolishes_near(sample.column())
-    :resurfacing(surface) => not surface.has(sample)
+    :resurfacing(surface) => not surface.has(sample) and not surface.comes_close(sample)
     :building(block) => not block.walls_in(sample) and block.is_off_wall(sample.along)
   }
 }

@@ -212,7 +212,7 @@ proof fn outside_project_is_harmless(
 ) {
   require surrounds(area, mural), is_all_outside(project, area)
   claim rules.worst_harm(mural, buildings, project) is none
-  claim not rules.is_close_call(mural, buildings, project)
+  claim not rules.is_close_demolition(mural, buildings, project)
   claim every spot in mural.spots {
     every sample in rules.samples(mural.wall, buildings) {
       not rules.takes(mural.wall, project, spot.eye, sample)
@@ -297,21 +297,21 @@ proof fn doubts_need_no_more(
   spec mural = found.mural
   near_buildings_suffice(mural, area, near, buildings)
   prove every project: Project {
-    if is_all_outside(project, area) { not rules.is_close_call(mural, buildings, project) }
+    if is_all_outside(project, area) { not rules.is_close_demolition(mural, buildings, project) }
   } by {
     outside_project_is_harmless(mural, area, buildings, project)
   }
 
   filter_same(
     near_projects,
-    project => rules.is_close_call(mural, near, project),
-    project => rules.is_close_call(mural, buildings, project),
+    project => rules.is_close_demolition(mural, near, project),
+    project => rules.is_close_demolition(mural, buildings, project),
   )
   same_finds(
     near_projects,
     projects,
     project => not is_all_outside(project, area),
-    project => rules.is_close_call(mural, buildings, project),
+    project => rules.is_close_demolition(mural, buildings, project),
   )
 }
 
