@@ -429,6 +429,33 @@ test "clearing a neighbor that touches the painting gets a warning, and work fur
   })
 }
 
+// The host, with its face this far out from the mural.
+fn host_at(face: F64) -> Building { box((0, 10), (-12, face), 8) }
+
+test "a wall that's built against the painted face covers it, though the servers differ" {
+  with_city(() => {
+    expect run_town([permit(:build(box((0, 10), (-0.1, 0.1), 6)))], [host_at(-0.1)])
+      == taken("covers")
+    expect run_town([permit(:build(box((0, 10), (-0.4, 0.4), 6)))], [host_at(-0.4)])
+      == taken("covers")
+    expect run_town([permit(:build(box((0, 5), (-0.4, -0.2), 6)))], [host_at(-0.4)])
+      == taken("covers", "50% lost (400 of 800 points)")
+  })
+}
+
+test "added stories, a standing wall and a raised one keep their allowance" {
+  with_city(() => {
+    expect run_town([permit(:build(box((0, 10), (-12, 0.1), 20)))], [host_at(-0.1)])
+      == only_warned([])
+    expect run_town([permit(tower())], [host_at(-0.1), box((0, 10), (-0.1, 0.1), 6)])
+      == taken("hides")
+
+    (wall, shed) = (box((0, 10), (-0.25, 0), 5), box((0, 10), (-5, -0.25), 3))
+    expect run_town([permit(:build(Building { ..wall, height: 7_000 }))], [wall, shed])
+      == only_warned([])
+  })
+}
+
 // ## The breakdown
 
 test "the help mentions the breakdown" {
