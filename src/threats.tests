@@ -1,4 +1,4 @@
-import ./fixtures { at, box, heron, mm, project, rectangle, spot }
+import ./fixtures { at, box, heron, mm, project, rectangle, spot, spot_at }
 import ./map { Outline, Point }
 import ./permits { Face, Work }
 
@@ -278,6 +278,86 @@ test "an extension takes just the points behind it, from every spot on its open 
     == "a covered; {80 * width} of 800"
   expect outcome([painted, extension], [], mural) == "0 of {800 - 80 * width}"
 }
+
+// ## New buildings, against the painted face
+
+// How the two servers see one site. The register puts the painting's ends these distances behind
+// the wall's real face, in millimeters, and the whole site is turned by some degrees.
+data Survey { left: EndError, right: EndError, turn: Int where 0 <= it < 360 }
+type EndError = Int where -495 <= it <= 495  // Turning the site rounds every position.
+
+// This takes a point that's measured from the real face.
+fn Survey.turned(self, point: Point) -> Point {
+  (angle, x, y) = (F64(@turn).to_radians(), F64(point.x) / 1000.0, F64(point.y) / 1000.0)
+  Point { x: mm(x * angle.cos() - y * angle.sin()), y: mm(x * angle.sin() + y * angle.cos()) }
+}
+
+fn Survey.building(self, real: Building) -> Building {
+  Building { ..real, outline: real.outline.map(corner => @turned(corner)) }
+}
+
+// The painting is just under 10 m long, so that no error adds a column. Each spot is an along and
+// an out.
+fn Survey.mural(self, spots: [(F64, F64)]) -> Mural {
+  (left, right) = (Point { x: 50, y: @left }, Point { x: 9_950, y: @right })
+  wall = Wall(@turned(left), @turned(right), 0, 5_000)
+  Mural {
+    ..heron(),
+    wall,
+    spots: spots.map(((along, out)) => spot_at(wall, "", @turned(at(along, out)), 2_000)),
+  }
+}
+
+fn Survey.outcome(
+  self,
+  standing: [Building],
+  new: Building,
+  spots: [(F64, F64)] = [(5, 20)],
+) -> Text {
+  work = project("a", [:build(@building(new))])
+  outcome(standing.map(building => @building(building)), [work], @mural(spots))
+}
+
+type Rows = Int where 1 <= it <= 20
+type Sheet = Int where 10 <= it <= 1_500  // A thickness in millimeters, which outlasts rounding.
+
+test "a new wall against the painted face covers just what's behind it, however it's surveyed" (
+  survey: Survey,
+  painted: Sheet,
+  new: Sheet,
+  rows: Rows,
+) {
+  wall = slab(-painted, 0, 5_000)
+  screen = box((-3, 14), (0, F64(new) / 1000.0), 0.25 * F64(rows))
+
+  // From this far off, no sight line dips below the roof on its way to a point that's above it.
+  expect survey.outcome([wall], screen, [(5, 200)]) == "a covered; {40 * rows} of 800"
+
+  // Raising the painted wall itself covers nothing.
+  expect survey.outcome([wall], Building { ..wall, height: 9_000 }) == "0 of 800"
+}
+
+test "an outline that takes in the painted building keeps its allowance, wherever the face is" (
+  error: SurveyError,
+  front: SurveyError,
+) {
+  expect alone(:build(slab(-12_000, front, 20_000)), [slab(-12_000, error, 8_000)]) == "0 of 800"
+  expect alone(:build(slab(-12_000, 500, 20_000)), [slab(-12_000, -499, 8_000)]) == "0 of 800"
+}
+
+test "a low wall in front of the face doesn't excuse a new one that reaches the painting" {
+  (building, garden_wall) = (slab(-12_000, -100, 15_000), slab(-100, 100, 1_000))
+  raised = project("a", [:build(Building { ..garden_wall, height: 12_000 })])
+  expect outcome([building, garden_wall], [raised], high_up()) == "a covered; 800 of 800"
+}
+
+test "a new wall beside the painting isn't let off if it's all in front of the face" {
+  mural = Mural { ..heron(), spots: [spot("Pavement", 60, 2)] }
+  kiosk = project("a", [:build(box((11, 14), (-0.4, 0.4), 9))])
+  expect outcome([box((0, 20), (-12, -0.4), 9)], [kiosk], mural) == "a hidden; 800 of 800"
+}
+
+// ## Wings
 
 // In millimeters.
 type Span = Int where 1 <= it <= 9_000
