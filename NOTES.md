@@ -17,6 +17,7 @@
 11. With the lines that `--breakdown` adds taken out, the output is exactly the plain report, for the same `--until` date if there is one.
 12. No work that starts after the `--until` date is named, counted or warned of.
 13. If no work starts after the `--until` date, the output is the same as without the option, but for the date in the count's line.
+14. A new wall that's built against the face of the painted building is named for the points that it covers, even if the servers differ by up to half a meter.
 
 ## Other rules
 - A permit counts before it's approved, since that's when the mural program can still object.
@@ -32,6 +33,7 @@
 - Whatever else is within half a meter of the wall's line blocks no view if it may be the painted building, or one in line with that. It does block a view of a point if:
   - the building reaches past that half meter straight in front of the point; or
   - it doesn't have the wall in it, and either lies mostly in front of the wall's line and less than half a meter behind it, or runs along the front of the point for a meter to one side, as a hoarding does.
+- A new building is never taken for the painted wall if what it has straight in line with a point, within half a meter, is wholly in front of every wall that could carry that point. If it has nothing there, that goes by its whole outline. Low walls don't count, and an overlap of up to 5 mm counts as touching, for rounding. It covers the point even if it's behind the register's line.
 - A building that does so hides what's within half a meter straight behind it from every spot, since the gap may be a surveying error.
 - A point is *demolished* if a demolition's outline has the wall in it. So clearing a neighbor that touches the painting is only warned of, and clearing a lot along with its boundary wall is a threat. Where nothing carries the point, the rearmost low wall is taken for the wall, since an unlisted one may stand there. With no low wall either, the point is also demolished if it's inside the outline, and not just on its edge.
 - Where a building carries a point, a demolition that takes in a low wall there, and none of the front half of the carrying one, doesn't demolish it. What lies between two low walls counts as a low wall too.

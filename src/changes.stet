@@ -50,7 +50,8 @@ pub fn Change.covers(self, sample: Sample, standing: [Block]) -> Bool {
   match self {
     :demolition(_) => false
     :resurfacing(surface) => surface.has(sample)
-    :building(block) => block.walls_in(sample) and not standing.any(other => other.walls_in(sample))
+    :building(block) => block.walls_in(sample, :planned)
+      and not standing.any(other => other.walls_in(sample, :standing))
   }
 }
 
@@ -59,7 +60,7 @@ pub fn Change.takes(self, eye: Eye, sample: Sample) -> Bool {
   match self {
     :demolition(_) => @demolishes(sample.column())
     :resurfacing(surface) => surface.has(sample)
-    :building(block) => block.hides(eye, sample)
+    :building(block) => block.hides(eye, sample, :planned)
   }
 }
 
@@ -77,7 +78,7 @@ pub fn Change.portion(self, eye: Eye, column: Column) -> Portion? {
     :demolition(_) if @demolishes(column) => :whole
     :resurfacing(surface) if surface.has(Sample { along: column.along, height: surface.bottom }) =>
       :band(surface.bottom, surface.top)
-    :building(block) if block.shadow(eye, column) is some(shadow) => :shaded(shadow)
+    :building(block) if block.shadow(eye, column, :planned) is some(shadow) => :shaded(shadow)
     else => none
   }
 }
@@ -95,7 +96,7 @@ pub fn Change.is_in_line(self, eye: Eye, column: Column) -> Bool {
   match self {
     :demolition(_) => @demolishes(column)
     :resurfacing(_) => true
-    :building(block) => block.is_in_line(eye, column)
+    :building(block) => block.is_in_line(eye, column, :planned)
   }
 }
 

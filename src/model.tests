@@ -84,6 +84,7 @@ pub data Dot {
   wall_middle: Depths,
   any_middle: Depths,
   carriers: List<Ending>,
+  tall_walls: List<Ending>,
   low_walls: List<Ending>,
 }
 
@@ -107,7 +108,7 @@ fn Painting.dots(self, standing: [Solid], slack: F64) -> List<Dot> {
     carriers = tall_walls.filter(ending => ending.middle.back <= wall_middle.front)
     for row in 0..20 {
       at = Vector { x, y: 0, z: @bottom + 0.125 + 0.25 * F64(row) }
-      dots.push(Dot { at, wall_middle, any_middle, carriers, low_walls })
+      dots.push(Dot { at, wall_middle, any_middle, carriers, tall_walls, low_walls })
     }
   }
 
@@ -196,6 +197,32 @@ fn Painting.is_walled_in(self, solid: Solid, dot: Dot, slack: F64) -> Bool {
   @is_blocked(solid, Vector { ..dot.at, y: 1 }, dot, slack)
 }
 
+// A new solid that's in front of every wall at the point gets no allowance.
+fn Painting.would_be_blocked(self, solid: Solid, eye: Vector, dot: Dot, slack: F64) -> Bool {
+  if @is_blocked(solid, eye, dot, slack) { return true }
+
+  var is_in_front =
+    solid.corners().all(corner => dot.is_behind(@frame.from_town(corner).y + slack, slack))
+  if @section(solid, dot.at.x, 0.505, slack) is some(part) {
+    back = @section(solid, dot.at.x, 0.505, -slack)?.back else part.front
+    is_in_front = is_in_front or dot.is_behind(back, slack)
+    if is_in_front and part.back <= 0.5 + slack and dot.at.z < solid.height + slack { return true }
+  }
+
+  is_in_front and solid.span(@frame.to_town(eye), @frame.to_town(dot.at), slack) is not none
+}
+
+// Whether some wall could carry the point, and none that could ends further out than `y`. The
+// program lets them overlap by 5 mm.
+fn Dot.is_behind(self, y: F64, slack: F64) -> Bool {
+  if slack > 0.0 {
+    @tall_walls.any(wall => wall.face.back <= y + 0.005)
+      and @tall_walls.all(wall => not wall.is_sure or wall.face.back <= y + 0.005)
+  } else {
+    @tall_walls.any(wall => wall.is_sure) and @tall_walls.all(wall => wall.face.front <= y + 0.005)
+  }
+}
+
 // The outline comes within half a meter, and the part that's so close isn't mostly in front.
 // Or else that part has the painted wall's middle in it.
 fn Painting.has_wall(self, solid: Solid, x: F64, middle: Depths, slack: F64) -> Bool {
@@ -267,7 +294,7 @@ fn Painting.is_taken(self, job: Job, eye: Vector, dot: Dot, slack: F64) -> Bool 
   match job {
     :demolish(lot) => @is_demolished(lot, dot, slack)
     :resurface(low, high) => @is_resurfaced(low, high, dot.at, slack)
-    :build(solid) => @is_blocked(solid, eye, dot, slack)
+    :build(solid) => @would_be_blocked(solid, eye, dot, slack)
   }
 }
 
@@ -296,7 +323,7 @@ pub fn Painting.harm(
         :resurface(low, high) => if @is_resurfaced(low, high, dot.at, slack) {
           harms.push(:covered)
         }
-        :build(solid) => if @is_walled_in(solid, dot, slack)
+        :build(solid) => if @would_be_blocked(solid, Vector { ..dot.at, y: 1 }, dot, slack)
             and not standing.any(other => @is_walled_in(other, dot, -slack)) {
           harms.push(:covered)
         }

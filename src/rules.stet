@@ -16,13 +16,19 @@ pub spec fn is_backing(found: Backing, wall: Wall, standing: [Block], along: Off
   (if found.carrier is some(carrier) {
     any block in standing { block.carrier(wall, along) == carrier }
   })
+    and (if found.foremost_face is some(face) {
+      any block in standing { block.carrier(wall, along)?.face == face }
+    })
     and (if found.low_walls is some(low) {
       (any block in standing { block.low_middle(wall, along) == low.rearmost })
         and any block in standing { block.low_middle(wall, along) == low.foremost }
     })
     and (every block in standing {
       if block.carrier(wall, along) is some(other) {
-        found.carrier is some(carrier) and carrier <= other
+        found.carrier is some(carrier)
+          and carrier <= other
+          and found.foremost_face is some(face)
+          and other.face <= face
       }
     })
     and every block in standing {
@@ -35,9 +41,11 @@ pub spec fn is_backing(found: Backing, wall: Wall, standing: [Block], along: Off
 pub spec fn backing(wall: Wall, buildings: [Building], along: Offset) -> Backing {
   claim is_backing(result, wall, buildings.map(building => Block(wall, building)), along)
 
+  carriers = buildings.filter_map(building => Block(wall, building).carrier(wall, along))
   lows = buildings.filter_map(building => Block(wall, building).low_middle(wall, along))
   Backing {
-    carrier: buildings.filter_map(building => Block(wall, building).carrier(wall, along)).min(),
+    carrier: carriers.min(),
+    foremost_face: carriers.map(carrier => carrier.face).max(),
     low_walls: if lows.min() is some(rearmost) and lows.max() is some(foremost) {
       LowWalls { rearmost, foremost }
     } else {
@@ -54,7 +62,7 @@ pub spec fn samples(wall: Wall, buildings: [Building]) -> [Sample] {
 }
 
 pub spec fn is_in_sight(wall: Wall, buildings: [Building], eye: Eye, sample: Sample) -> Bool {
-  every building in buildings { not Block(wall, building).hides(eye, sample) }
+  every building in buildings { not Block(wall, building).hides(eye, sample, :standing) }
 }
 
 pub spec fn takes(wall: Wall, project: Project, eye: Eye, sample: Sample) -> Bool {
@@ -91,14 +99,15 @@ pub spec fn demolishes(wall: Wall, buildings: [Building], work: Work) -> Bool {
 }
 
 pub spec fn is_walled_in(wall: Wall, buildings: [Building], sample: Sample) -> Bool {
-  any building in buildings { Block(wall, building).walls_in(sample) }
+  any building in buildings { Block(wall, building).walls_in(sample, :standing) }
 }
 
 pub spec fn covers_point(wall: Wall, buildings: [Building], work: Work, sample: Sample) -> Bool {
   match Change(wall, work) {
     :demolition(_) => false
     :resurfacing(surface) => surface.has(sample)
-    :building(block) => block.walls_in(sample) and not is_walled_in(wall, buildings, sample)
+    :building(block) =>
+      block.walls_in(sample, :planned) and not is_walled_in(wall, buildings, sample)
   }
 }
 

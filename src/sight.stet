@@ -37,16 +37,50 @@ pub fn footprint(wall: Wall, outline: Outline) -> List<Place> {
   outline.map(corner => wall.place(corner))
 }
 
+// A planned building is judged by the faces of the walls that stand today. A standing one can't be,
+// since the records can't tell a hoarding from a thin painted wall.
+pub type Age = standing | planned
+
 // Whether the block's part within the tolerance may be the painted wall, or a wall in line with it.
-fn Block.may_be_wall(self, column: Column) -> Bool {
+fn Block.may_be_wall(self, column: Column, age: Age) -> Bool {
   claim never panics
 
   if cross_section(@corners, column.along) is some(inside) and inside.far > tolerance {
     return false
   }
 
+  if age is :planned and @is_before_walls(column) { return false }
   encloses_wall(@corners, column.along, column.backing.carrier?.middle)
     or not (@stands_in_front() or @is_screen_at(column.along))
+}
+
+// Whether what it has in line with the column is wholly in front of every wall that could carry
+// that. If it has nothing there, this goes by all of it.
+fn Block.is_before_walls(self, column: Column) -> Bool {
+  claim never panics
+
+  if @close_part(column.along) is some(inside) { return inside.is_before_walls(column) }
+  outs = @corners.map(corner => corner.out)
+  outs.min() is some(near)
+    and outs.max() is some(far)
+    and Stretch { near, far }.is_before_walls(column)
+}
+
+// Whether it stands in the half meter straight in front of the column, or is new and stands between
+// the wall's line and the painted face.
+fn Block.is_right_over(self, column: Column, age: Age) -> Bool {
+  claim never panics
+
+  along = column.along
+  inside = @close_part(along) else return false
+  (age is :planned and inside.is_before_walls(column))
+    or stretch_inside(@corners, Place { along, out: tolerance }, along, 0) is not none
+}
+
+// This looks a little further back than any wall's face can be, to see whether the block stops
+// there.
+fn Block.close_part(self, along: Offset) -> Stretch? {
+  stretch_inside(@corners, Place { along, out: tolerance }, along, -tolerance - rounding)
 }
 
 // Whether it's mostly in front of the wall's line, and less than the tolerance behind it.
@@ -70,17 +104,22 @@ fn Block.overhangs(self, along: Int) -> Bool {
     and not inside.is_mostly_behind()
 }
 
+// It has a corner in front of the wall's line or, if it's new, of the foremost face.
+pub spec fn Block.reaches_in_front(self, column: Column, age: Age) -> Bool {
+  any corner in @corners {
+    corner.out > 0
+      or (age is :planned and column.backing.foremost_face is some(face) and corner.out > face)
+  }
+}
+
 // Whether the straight line from the eye to the sample passes through the block.
-pub fn Block.hides(self, eye: Eye, sample: Sample) -> Bool {
+pub fn Block.hides(self, eye: Eye, sample: Sample, age: Age) -> Bool {
   claim never panics
 
   // A building that's behind the wall hides nothing, and nor does one that you look over.
-  claim if result {
-    any corner in @corners { corner.out > 0 }
-  }
-
+  claim if result { @reaches_in_front(sample.column(), age) }
   claim if result { @roof > min(eye.height, sample.height) }
-  claim if result { @is_in_line(eye, sample.column()) }
+  claim if result { @is_in_line(eye, sample.column(), age) }
 
   // Nobody sees through the side of a building. Only one that reaches behind the wall, or is the
   // wall, is let off within the tolerance.
@@ -94,14 +133,14 @@ pub fn Block.hides(self, eye: Eye, sample: Sample) -> Bool {
     }
   }
 
-  @shadow(eye, sample.column()) is some(shadow) and shadow.has(eye, sample)
+  @shadow(eye, sample.column(), age) is some(shadow) and shadow.has(eye, sample)
 }
 
 // What a block hides of one column. Finding it is the costly part, and serves for every height.
 pub type Shadow { inside: Stretch, roof: Millimeters }
 
-pub fn Block.shadow(self, eye: Eye, column: Column) -> Shadow? {
-  Shadow { inside: try @stretch_in_line(eye, column), roof: @roof }
+pub fn Block.shadow(self, eye: Eye, column: Column, age: Age) -> Shadow? {
+  Shadow { inside: try @stretch_in_line(eye, column, age), roof: @roof }
 }
 
 pub fn Shadow.has(self, eye: Eye, sample: Sample) -> Bool {
@@ -110,21 +149,18 @@ pub fn Shadow.has(self, eye: Eye, sample: Sample) -> Bool {
 }
 
 // Whether the block is between the eye and a column of the painting, as seen from above.
-pub fn Block.is_in_line(self, eye: Eye, column: Column) -> Bool {
-  @stretch_in_line(eye, column) is not none
+pub fn Block.is_in_line(self, eye: Eye, column: Column, age: Age) -> Bool {
+  @stretch_in_line(eye, column, age) is not none
 }
 
 // The part of the way from the eye to the column that the block takes up.
-fn Block.stretch_in_line(self, eye: Eye, column: Column) -> Stretch? {
+fn Block.stretch_in_line(self, eye: Eye, column: Column, age: Age) -> Stretch? {
   claim never panics
   claim if result is some(inside) { 0 <= inside.near <= inside.far <= eye.place.out }
-  claim if result is not none {
-    any corner in @corners { corner.out > 0 }
-  }
-
+  claim if result is not none { @reaches_in_front(column, age) }
   claim every at in 0..@corners.size {
     if edge_crossing(@corners, at, eye.place, column.along) is some(out)
-        and (if @may_be_wall(column) { tolerance } else { 0 }) < out <= eye.place.out {
+        and (if @may_be_wall(column, age) { tolerance } else { 0 }) < out <= eye.place.out {
       result is some(inside) and inside.near <= out <= inside.far
     }
   }
@@ -133,11 +169,9 @@ fn Block.stretch_in_line(self, eye: Eye, column: Column) -> Stretch? {
   var inside = stretch_inside(@corners, eye.place, along, 0)
 
   // A gap that's within the tolerance may not be there at all, so nobody sees along it.
-  if stretch_inside(@corners, Place { along, out: tolerance }, along, 0) is not none {
-    inside = Stretch { near: 0, far: inside?.far else 0 }
-  }
+  if @is_right_over(column, age) { inside = Stretch { near: 0, far: inside?.far else 0 } }
 
-  if inside is some(found) and found.near <= tolerance and @may_be_wall(column) {
+  if inside is some(found) and found.near <= tolerance and @may_be_wall(column, age) {
     inside = stretch_inside(@corners, eye.place, along, tolerance)
   }
 
@@ -197,9 +231,9 @@ fn wing_crossing(a: Place, b: Place, eye: Eye, along: Offset) -> Offset? {
 // A painting is walled in if a building stands this close in front of it.
 pub const walled_in_gap = 1_000
 
-pub fn Block.walls_in(self, sample: Sample) -> Bool {
+pub fn Block.walls_in(self, sample: Sample, age: Age) -> Bool {
   close_up = Eye { place: Place { along: sample.along, out: walled_in_gap }, height: sample.height }
-  @hides(close_up, sample)
+  @hides(close_up, sample, age)
 }
 
 // Whether the wall that carries the column is inside this footprint. A neighbor that only touches
@@ -345,6 +379,11 @@ fn joined(a: Stretch?, b: Stretch?) -> Stretch? {
 
 // This only looks as far as the tolerance.
 fn Stretch.is_mostly_behind(self) -> Bool { @near + min(@far, tolerance) <= 0 }
+
+// It may touch the foremost face.
+fn Stretch.is_before_walls(self, column: Column) -> Bool {
+  column.backing.foremost_face is some(face) and @near >= face - rounding and @far > face
+}
 
 // An `out` that's well inside a cross section, which may go on behind the tolerance.
 fn Stretch.middle(self) -> Offset {

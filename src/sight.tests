@@ -3,7 +3,8 @@ import ./fixtures { at, box, mm, south_wall }
 // Looks from 20 m in front of the painting's middle, at a point above the middle.
 fn hides(building: Building, eye_height: F64 = 2.0, sample_height: F64 = 2.0) -> Bool {
   eye = Eye { place: Place { along: 5_000, out: 20_000 }, height: mm(eye_height) }
-  Block(south_wall(), building).hides(eye, Sample { along: 5_000, height: mm(sample_height) })
+  Block(south_wall(), building)
+    .hides(eye, Sample { along: 5_000, height: mm(sample_height) }, each(Age.all))
 }
 
 test "only a building between the eye and the wall hides the painting" {
@@ -43,7 +44,8 @@ test "you can see into a courtyard, but not through its wings" {
   expect not hides(courtyard)
 
   from_the_side = Eye { place: Place { along: 30_000, out: 20_000 }, height: 2_000 }
-  expect Block(south_wall(), courtyard).hides(from_the_side, Sample { along: 5_000, height: 2_000 })
+  expect Block(south_wall(), courtyard)
+    .hides(from_the_side, Sample { along: 5_000, height: 2_000 }, each(Age.all))
 }
 
 test "a facade keeps its allowance, though its building goes on round the far side of a yard" {
@@ -59,7 +61,7 @@ test "a facade keeps its allowance, though its building goes on round the far si
   ]
   in_the_yard = Eye { place: Place { along: 24_000, out: 600 }, height: 2_000 }
   block = Block(south_wall(), Building { outline, height: 9_000 })
-  expect not block.hides(in_the_yard, Sample { along: 5_000, height: 2_000 })
+  expect not block.hides(in_the_yard, Sample { along: 5_000, height: 2_000 }, each(Age.all))
 }
 
 test "no line slips through a corner, or between buildings that touch" {
@@ -80,7 +82,7 @@ test "a building behind the viewer hides nothing, even on a view that grazes the
   behind = box((3_008, 3_020), (-5, 5), 9)
   outline = each(behind.outline, behind.outline.reversed())
   block = Block(south_wall(), Building { ..behind, outline })
-  expect not block.hides(eye, Sample { along: 5_000, height: 2_000 })
+  expect not block.hides(eye, Sample { along: 5_000, height: 2_000 }, each(Age.all))
 }
 
 type Near = Int where -3 <= it <= 3  // With so few places, the point is often on an edge.
@@ -103,5 +105,5 @@ test "a viewing spot has to be clearly in front of the wall" {
 }
 
 test "the arithmetic has room for the whole map" (corners: List<Place>, eye: Eye, sample: Sample) {
-  _ = Block { corners, roof: 100_000_000_000 }.hides(eye, sample)
+  _ = Block { corners, roof: 100_000_000_000 }.hides(eye, sample, each(Age.all))
 }

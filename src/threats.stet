@@ -158,9 +158,11 @@ fn backing_at(wall: Wall, standing: [Block], along: Offset) -> Backing {
   claim never panics
   claim rules.is_backing(result, wall, standing, along)
 
+  carriers = standing.filter_map(block => block.carrier(wall, along))
   lows = standing.filter_map(block => block.low_middle(wall, along))
   Backing {
-    carrier: standing.filter_map(block => block.carrier(wall, along)).min(),
+    carrier: carriers.min(),
+    foremost_face: carriers.map(carrier => carrier.face).max(),
     low_walls: if lows.min() is some(rearmost) and lows.max() is some(foremost) {
       LowWalls { rearmost, foremost }
     } else {

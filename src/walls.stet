@@ -17,8 +17,14 @@ pub data Column { along: Offset, backing: Backing }
 
 pub fn Sample.column(self) -> Column { Column { along: @along, backing: @backing } }
 
-// The standing walls that end close to a column, straight in front of it or behind it.
-pub data Backing { carrier: Carrier? = none, low_walls: LowWalls? = none }
+// The standing walls that end close to a column, straight in front of it or behind it. Of those
+// that could carry it, `carrier` is the rearmost, and `foremost_face` is the `out` where the last
+// one ends.
+pub data Backing {
+  carrier: Carrier? = none,
+  foremost_face: Offset? = none,
+  low_walls: LowWalls? = none,
+}
 
 // A wall that could carry a column. `middle` is an `out` that's well inside it, and `face` is the
 // `out` where it ends. The rearmost comes first.

@@ -13,8 +13,15 @@ pub spec fn Change.spares_wall(self, sample: Sample) -> Bool {
   match self {
     :demolition(_) => not @demolishes(sample.column()) and not @demolishes_near(sample.column())
     :resurfacing(surface) => not surface.has(sample) and not surface.comes_close(sample)
-    :building(block) => not block.walls_in(sample) and block.is_off_wall(sample.along)
+    :building(block) => not block.walls_in(sample, :planned)
+      and not block.walls_in(sample, :standing)
+      and block.is_off_wall(sample.along)
   }
+}
+
+// A building wouldn't hide the point if it were standing today either.
+pub spec fn Change.spares_view(self, eye: Eye, sample: Sample) -> Bool {
+  not @takes(eye, sample) and not (self is :building(block) and block.hides(eye, sample, :standing))
 }
 
 // The change does nothing to any point of the painting, or to a view of one from `viewer`.
@@ -68,10 +75,13 @@ pub proof fn fenced_off_spares_wall(fence: Fence, change: Change, sample: Sample
 pub proof fn fenced_off_takes_nothing(fence: Fence, change: Change, eye: Eye, sample: Sample) {
   require change.is_kept_out(fence), fence.surrounds(sample.along)
   require fence.keeps_in(eye.place.along, eye.place.out)
-  claim not change.takes(eye, sample)
+  claim change.spares_view(eye, sample)
 
   fenced_off_spares_wall(fence, change, sample)
-  if change is :building(block) { sight.fenced_off_hides_nothing(fence, block, eye, sample) }
+  if change is :building(block) {
+    sight.fenced_off_hides_nothing(fence, block, eye, sample, :standing)
+    sight.fenced_off_hides_nothing(fence, block, eye, sample, :planned)
+  }
 }
 
 // The face is straight, so all of it is outside the fence if both of its ends are.

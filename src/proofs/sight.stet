@@ -5,17 +5,17 @@ part of sight
 // to a tip that's further out than that and than the sight line. If it's between the point and the
 // eye, and taller than both, nobody sees past it. It makes no difference what else is in its
 // outline, so the wing may be filed alone or with the painted building.
-pub proof fn wing_blocks_the_view(block: Block, at: Size, eye: Eye, sample: Sample) {
+pub proof fn wing_blocks_the_view(block: Block, at: Size, eye: Eye, sample: Sample, age: Age) {
   require at < block.corners.size, block.roof > max(eye.height, sample.height)
 
   spec ends = (corner_before(block.corners, at), block.corners[at])
   claim if is_wing_side(ends.0, ends.1, eye, sample) or is_wing_side(ends.1, ends.0, eye, sample) {
-    block.hides(eye, sample)
+    block.hides(eye, sample, age)
   }
 
   if is_wing_side(ends.0, ends.1, eye, sample) or is_wing_side(ends.1, ends.0, eye, sample) {
     wing_side_is_crossed(ends.0, ends.1, eye, sample)
-    prove block.stretch_in_line(eye, sample.column()) is some(inside)
+    prove block.stretch_in_line(eye, sample.column(), age) is some(inside)
       and 0 <= inside.near <= eye.place.out
   }
 }
@@ -101,20 +101,28 @@ proof fn side_is_crossed_further_out(
 }
 
 // This covers a building behind the viewer, behind the wall or off to one side.
-pub proof fn fenced_off_hides_nothing(fence: Fence, block: Block, eye: Eye, sample: Sample) {
+pub proof fn fenced_off_hides_nothing(
+  fence: Fence,
+  block: Block,
+  eye: Eye,
+  sample: Sample,
+  age: Age,
+) {
   require fence.keeps_out(block.corners)
   require fence.keeps_in(eye.place.along, eye.place.out), fence.keeps_in(sample.along, 0)
   require fence.keeps_in(sample.along, tolerance)
-  claim not block.hides(eye, sample)
 
+  // The painted face may be behind the wall's line, and a new building may stand against that.
+  require age is :standing or fence.surrounds(sample.along)
+  claim not block.hides(eye, sample, age)
+
+  spec close_up = Place { along: sample.along, out: tolerance }
   fenced_off_is_missed(fence, block.corners, eye.place, sample.along, 0)
-  fenced_off_is_missed(
-    fence,
-    block.corners,
-    Place { along: sample.along, out: tolerance },
-    sample.along,
-    0,
-  )
+  fenced_off_is_missed(fence, block.corners, close_up, sample.along, 0)
+  if age is :planned {
+    fenced_off_is_missed(fence, block.corners, close_up, sample.along, -tolerance - rounding)
+  }
+
   prove every a in block.corners {
     every b in block.corners { wing_crossing(a, b, eye, sample.along) is none }
   } by {
@@ -150,14 +158,15 @@ proof fn beyond_both_ends(slope: Int, room: Int, aside: Int, weight: Int, end: I
 
 pub proof fn fenced_off_walls_in_nothing(fence: Fence, block: Block, sample: Sample) {
   require fence.keeps_out(block.corners), fence.surrounds(sample.along)
-  claim not block.walls_in(sample)
+  claim not block.walls_in(sample, :standing) and not block.walls_in(sample, :planned)
 
   spec close_up = Eye {
     place: Place { along: sample.along, out: walled_in_gap },
     height: sample.height,
   }
 
-  fenced_off_hides_nothing(fence, block, close_up, sample)
+  fenced_off_hides_nothing(fence, block, close_up, sample, :standing)
+  fenced_off_hides_nothing(fence, block, close_up, sample, :planned)
 }
 
 pub proof fn fenced_off_encloses_nothing(fence: Fence, corners: [Place], sample: Sample) {

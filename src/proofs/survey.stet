@@ -76,7 +76,7 @@ proof fn outside_work_is_harmless(mural: Mural, area: Bounds, work: Work, sample
 
   spec change = Change(mural.wall, work)
   claim change.spares_wall(sample)
-  claim every spot in mural.spots { not change.takes(spot.eye, sample) }
+  claim every spot in mural.spots { change.spares_view(spot.eye, sample) }
 
   if side_past(corners_of(work), area) is some(side) {
     spec limit = edge(area, side) - 500
@@ -96,7 +96,7 @@ proof fn outside_work_is_harmless(mural: Mural, area: Bounds, work: Work, sample
 
     fences.wall_is_surrounded(mural.wall, side, limit, sample.along)
     changes.fenced_off_spares_wall(fence, change, sample)
-    prove every spot in mural.spots { not change.takes(spot.eye, sample) } by {
+    prove every spot in mural.spots { change.spares_view(spot.eye, sample) } by {
       changes.fenced_off_takes_nothing(fence, change, spot.eye, sample)
     }
   }
@@ -136,8 +136,9 @@ proof fn near_buildings_suffice(
   prove every building in buildings {
     every sample in rules.samples(mural.wall, buildings) {
       if not near.has(building) {
-        not Block(mural.wall, building).walls_in(sample)
-          and every spot in mural.spots { not Block(mural.wall, building).hides(spot.eye, sample) }
+        not Block(mural.wall, building).walls_in(sample, :standing) and every spot in mural.spots {
+          not Block(mural.wall, building).hides(spot.eye, sample, :standing)
+        }
       }
     }
   } by {
