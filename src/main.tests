@@ -456,6 +456,16 @@ test "added stories, a standing wall and a raised one keep their allowance" {
   })
 }
 
+test "a fence behind the painted wall isn't blamed, though it's in front of the register's line" {
+  with_city(() => {
+    wall = box((0, 10), (0.1, 0.3), 5)
+    expect run_town([permit(:build(box((0, 10), (0, 0.1), 6)))], [wall]) == only_warned([])
+    expect run_town([permit(:build(box((-20, 30), (0, 0.1), 6)))], [wall], with_pavement(60))
+      == only_warned([])
+    expect run_town([permit(:build(box((0, 10), (0.3, 0.4), 6)))], [wall]) == taken("covers")
+  })
+}
+
 // ## The breakdown
 
 test "the help mentions the breakdown" {
