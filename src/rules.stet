@@ -190,13 +190,23 @@ pub spec fn has_right_doubts(
       == projects.filter(project => is_close_resurfacing(found.mural, buildings, project))
 }
 
-// To hide a mural, a project has to build something with a corner in front of the wall. Any other
-// harm takes that too, or else a demolition or a resurfacing.
-pub spec fn may_blame(project: Project, harm: Harm, wall: Wall) -> Bool {
-  any work in project.revision.works {
+// Where a building carries the point, this goes by that building's face.
+pub spec fn is_in_front(building: Building, wall: Wall, sample: Sample) -> Bool {
+  any corner in building.outline {
+    match sample.backing.carrier {
+      some(carrier) => wall.place(corner).out > carrier.face
+      none => walls.is_in_front(wall, corner)
+    }
+  }
+}
+
+// To hide a mural, a project has to build something with a corner in front of the painted wall. Any
+// other harm takes that too, or else a demolition or a resurfacing.
+pub spec fn may_blame(threat: Threat, wall: Wall, buildings: [Building]) -> Bool {
+  any work in threat.project.revision.works {
     match work {
-      :build(building) => any corner in building.outline { walls.is_in_front(wall, corner) }
-      :demolish(_) | :resurface(_) => harm is not :hidden
+      :build(new) => any sample in samples(wall, buildings) { is_in_front(new, wall, sample) }
+      :demolish(_) | :resurface(_) => threat.harm is not :hidden
     }
   }
 }
@@ -504,11 +514,16 @@ pub proof fn loss_by_date_adds_up(
   dates_end_at_whole(steps, wall, projects, eye, points)
 }
 
-// This holds of each building, whatever else its project does.
-pub proof fn behind_the_wall_is_harmless(mural: Mural, buildings: [Building], new: Building) {
-  require every corner in new.outline { not walls.is_in_front(mural.wall, corner) }
-  claim not takes_point_in_sight(mural, buildings, :build(new))
-  claim not covers(mural.wall, buildings, :build(new))
+// This holds of each building and each point, whatever else its project does.
+pub proof fn behind_the_wall_is_harmless(wall: Wall, buildings: [Building], new: Building, sample: Sample) {
+  require not is_in_front(new, wall, sample)
+  claim every eye: Eye { not Change(wall, :build(new)).takes(eye, sample) }
+  claim not covers_point(wall, buildings, :build(new), sample)
+}
+
+pub proof fn nothing_behind_is_blamed(found: Assessment, buildings: [Building], projects: [Project]) {
+  require has_right_threats(found, buildings, projects)
+  claim every threat in found.threats { may_blame(threat, found.mural.wall, buildings) }
 }
 
 proof fn harm_is_counted(

@@ -29,7 +29,7 @@ pub fn survey(
   // A building behind the painted wall is never blamed for blocking the view.
   claim every found in result {
     every threat in found.threats {
-      rules.may_blame(threat.project, threat.harm, found.mural.wall)
+      rules.may_blame(threat, found.mural.wall, buildings)
     }
   }
 
@@ -91,7 +91,7 @@ fn City.assess(self, mural: Mural, with_breakdown: Bool) -> Assessment {
   claim rules.has_right_threats(result, @buildings, @projects)
   claim rules.has_right_doubts(result, @buildings, @projects)
   claim rules.has_right_breakdowns(result, @buildings, with_breakdown)
-  claim every threat in result.threats { rules.may_blame(threat.project, threat.harm, mural.wall) }
+  claim every threat in result.threats { rules.may_blame(threat, mural.wall, @buildings) }
 
   area = surroundings(mural)
   buildings = @buildings_in(area)
@@ -101,6 +101,7 @@ fn City.assess(self, mural: Mural, with_breakdown: Bool) -> Assessment {
   proof threats_need_no_more(found, area, buildings, @buildings, projects, @projects)
   proof doubts_need_no_more(found, area, buildings, @buildings, projects, @projects)
   proof breakdowns_need_no_more(found, area, buildings, @buildings, with_breakdown)
+  proof rules.nothing_behind_is_blamed(found, @buildings, @projects)
   found
 }
 

@@ -3,7 +3,7 @@ import ./breakdown { Breakdown }
 import ./changes { Change }
 import ./map { Building, Point }
 import ./permits { Project, Work }
-import ./rules { may_blame }
+import ./rules
 import ./sight { Block, Eye, tolerance }
 import ./views { Sight, View }
 import ./walls { Backing, Column, LowWalls, Offset, Sample, Wall }
@@ -71,9 +71,6 @@ pub fn assess(
   claim rules.has_right_threats(result, buildings, projects)
   claim rules.has_right_doubts(result, buildings, projects)
   claim rules.has_right_breakdowns(result, buildings, with_breakdown)
-
-  // A building behind the painted wall is never blamed for blocking the view.
-  claim every threat in result.threats { may_blame(threat.project, threat.harm, mural.wall) }
 
   scene = Scene(mural, buildings)
   planned = all_changes(mural.wall, projects)
@@ -226,8 +223,6 @@ fn Scene.threats(self, projects: [Project]) -> List<Threat> {
     rules.worst_harm(@mural, @buildings, threat.project) == threat.harm
   }
 
-  claim every threat in result { may_blame(threat.project, threat.harm, @mural.wall) }
-
   var threats = List<Threat>()
   for project in projects {
     if @worst_harm(project) is some(harm) { threats.push(Threat { project, harm }) }
@@ -238,7 +233,6 @@ fn Scene.threats(self, projects: [Project]) -> List<Threat> {
 
 fn Scene.worst_harm(self, project: Project) -> Harm? {
   claim result == rules.worst_harm(@mural, @buildings, project)
-  claim if result is some(harm) { may_blame(project, harm, @mural.wall) }
 
   works = project.revision.works
   if works.any(work => @is_demolished_by(work)) { return :demolished }

@@ -345,6 +345,38 @@ test "an outline that takes in the painted building keeps its allowance, whereve
   expect alone(:build(slab(-12_000, 500, 20_000)), [slab(-12_000, -499, 8_000)]) == "0 of 800"
 }
 
+type Overrun = Int where 0 <= it <= 20  // In meters.
+
+test "nothing that's built behind the painted face is blamed, however it's surveyed" (
+  survey: Survey,
+  painted: Sheet,
+  new: Sheet,
+  gap: Gap,
+  left: Overrun,
+  right: Overrun,
+) {
+  back = -F64(painted + gap) / 1000.0
+  fence = box((-F64(left), 10.0 + F64(right)), (back - F64(new) / 1000.0, back), 9)
+  in_line = box((11, 14), (-F64(new) / 1000.0, 0), 9)
+  spots = [(5.0, 20.0), (60.0, 8.0), (-50.0, 8.0), (15.0, 1.6)]
+  for building in [fence, in_line] {
+    expect survey.outcome([slab(-painted, 0, 5_000)], building, spots)
+      == "0 of 800; 0 of 800; 0 of 800; 0 of 800"
+  }
+}
+
+test "a tower takes the points on a chamfered corner too, though it's behind that corner's own line" {
+  outline = [at(0, -12), at(0, 0), at(9.6, 0), at(10, -0.4), at(10, -12)]
+  mural = Mural { ..heron(), spots: [spot("Pavement", -40, 10)] }
+  tower = project("a", [:build(box((-30, -20), (1, 12), 20))])
+  expect outcome([Building { outline, height: 8_000 }], [tower], mural) == "a hidden; 800 of 800"
+}
+
+test "where nothing carries the painting, behind the wall goes by the register's line" {
+  expect alone(:build(box((0, 10), (0, 0.1), 6))) == "a covered; 800 of 800"
+  expect alone(:build(box((0, 10), (-0.4, -0.2), 6))) == "0 of 800"
+}
+
 test "a low wall in front of the face doesn't excuse a new one that reaches the painting" {
   (building, garden_wall) = (slab(-12_000, -100, 15_000), slab(-100, 100, 1_000))
   raised = project("a", [:build(Building { ..garden_wall, height: 12_000 })])
