@@ -7,7 +7,7 @@
 1. Only a permit's latest active revision counts. `--until` never brings back an earlier one.
 2. A point that's already hidden is never counted as a new loss.
 3. A point that two projects block counts once.
-4. A building behind the painted wall is never blamed for blocking the view.
+4. A building behind the painted wall is never blamed. Where a building carries a point, that goes by its face, and elsewhere by the register's line.
 5. A mural that would be demolished, covered or hidden is never left out, unless all of that work starts after the `--until` date. The one whose work starts first comes first.
 6. I never get a report that was made from part of the records, or from a mix of old and new permits.
 7. A wing blocks a view whether it's filed alone or in the painted building's outline.
@@ -33,6 +33,7 @@
 - Whatever else is within half a meter of the wall's line blocks no view if it may be the painted building, or one in line with that. It does block a view of a point if:
   - the building reaches past that half meter straight in front of the point; or
   - it doesn't have the wall in it, and either lies mostly in front of the wall's line and less than half a meter behind it, or runs along the front of the point for a meter to one side, as a hoarding does.
+- A new building is *behind the face* at a point if no corner is over 5 mm further out than the face is there, and none makes a wing. If the face is askew, it also is if no corner is over 5 mm in front of the face's own line, so long as that line passes within half a meter of both of the painting's ends. None of the rules below then blames it for that point, unless it's a thin sheet against the face.
 - A new building is never taken for the painted wall if what it has straight in line with a point, within half a meter, is wholly in front of every wall that could carry that point. If it has nothing there, that goes by its whole outline. Low walls don't count, and an overlap of up to 5 mm counts as touching, for rounding. It covers the point even if it's behind the register's line.
 - A building that does so hides what's within half a meter straight behind it from every spot, since the gap may be a surveying error.
 - A point is *demolished* if a demolition's outline has the wall in it. So clearing a neighbor that touches the painting is only warned of, and clearing a lot along with its boundary wall is a threat. Where nothing carries the point, the rearmost low wall is taken for the wall, since an unlisted one may stand there. With no low wall either, the point is also demolished if it's inside the outline, and not just on its edge.

@@ -89,7 +89,7 @@ pub data Dot {
 }
 
 // A solid that may end within half a meter of a point, with where its middle and its face may be.
-data Ending { is_sure: Bool, middle: Depths, face: Depths }
+data Ending { is_sure: Bool, middle: Depths, face: Depths, corners: List<Vector> }
 
 fn Painting.dots(self, standing: [Solid], slack: F64) -> List<Dot> {
   var dots = List<Dot>()
@@ -139,7 +139,8 @@ fn Painting.ending(self, solid: Solid, x: F64, slack: F64) -> Ending? {
     front: ((least?.back else most.front) + most.front) / 2.0,
   }
 
-  Ending { is_sure: least is not none and most.front < 0.5, middle, face }
+  corners = solid.corners().map(corner => @frame.from_town(corner))
+  Ending { is_sure: least is not none and most.front < 0.5, middle, face, corners }
 }
 
 // The painted wall is the rearmost solid that ends within half a meter of the paint.
@@ -197,8 +198,12 @@ fn Painting.is_walled_in(self, solid: Solid, dot: Dot, slack: F64) -> Bool {
   @is_blocked(solid, Vector { ..dot.at, y: 1 }, dot, slack)
 }
 
-// A new solid that's in front of every wall at the point gets no allowance.
 fn Painting.would_be_blocked(self, solid: Solid, eye: Vector, dot: Dot, slack: F64) -> Bool {
+  @would_be_in_the_way(solid, eye, dot, slack) and not @is_behind_face(solid, dot, -slack)
+}
+
+// A new solid that's in front of every wall at the point gets no allowance.
+fn Painting.would_be_in_the_way(self, solid: Solid, eye: Vector, dot: Dot, slack: F64) -> Bool {
   if @is_blocked(solid, eye, dot, slack) { return true }
 
   var is_in_front =
@@ -210,6 +215,45 @@ fn Painting.would_be_blocked(self, solid: Solid, eye: Vector, dot: Dot, slack: F
   }
 
   is_in_front and solid.span(@frame.to_town(eye), @frame.to_town(dot.at), slack) is not none
+}
+
+// A positive slack errs toward yes.
+fn Painting.is_behind_face(self, solid: Solid, dot: Dot, slack: F64) -> Bool {
+  corners = solid.corners().map(corner => @frame.from_town(corner))
+  behind = dot.carriers.count(carrier => carrier.is_in_front_of(corners, dot.at.x, slack))
+  if slack > 0.0 {
+    behind > 0
+  } else {
+    is_found(dot.wall_middle, slack) and behind == dot.carriers.size
+  }
+}
+
+// The face runs along the painting, or along its own side if that passes both of the painting's
+// ends.
+fn Ending.is_in_front_of(self, others: [Vector], x: F64, slack: F64) -> Bool {
+  face = if slack > 0.0 { @face.front } else { @face.back }
+  if others.all(other => other.y <= min(face + 0.005, 0.5) + slack) { return true }
+
+  for at, a in @corners {
+    b = @corners[(at + 1) % @corners.size]
+    is_face = min(a.x, b.x) - slack <= x <= max(a.x, b.x) + slack
+      and beyond(a, b, Vector { x, y: if slack > 0.0 { @face.back } else { @face.front } }, slack)
+        <= 0.015
+      and [0.0, 5.0].all(
+        end => beyond(a, b, Vector { x: end, y: -0.505 }, slack) <= 0.0
+          and beyond(a, b, Vector { x: end, y: 0.505 }, -slack) >= 0.0
+      )
+    if is_face and others.all(other => beyond(a, b, other, slack) <= 0.005) { return true }
+  }
+
+  false
+}
+
+// How far the point is in front of the line through a and b, less the slack. That grows with
+// distance.
+fn beyond(a: Vector, b: Vector, point: Vector, slack: F64) -> F64 {
+  share = (point.x - a.x) / (b.x - a.x)
+  point.y - (a.y + share * (b.y - a.y)) - slack * (share.abs() + (1.0 - share).abs())
 }
 
 // Whether some wall could carry the point, and none that could ends further out than `y`. The

@@ -515,13 +515,22 @@ pub proof fn loss_by_date_adds_up(
 }
 
 // This holds of each building and each point, whatever else its project does.
-pub proof fn behind_the_wall_is_harmless(wall: Wall, buildings: [Building], new: Building, sample: Sample) {
+pub proof fn behind_the_wall_is_harmless(
+  wall: Wall,
+  buildings: [Building],
+  new: Building,
+  sample: Sample,
+) {
   require not is_in_front(new, wall, sample)
   claim every eye: Eye { not Change(wall, :build(new)).takes(eye, sample) }
   claim not covers_point(wall, buildings, :build(new), sample)
 }
 
-pub proof fn nothing_behind_is_blamed(found: Assessment, buildings: [Building], projects: [Project]) {
+pub proof fn nothing_behind_is_blamed(
+  found: Assessment,
+  buildings: [Building],
+  projects: [Project],
+) {
   require has_right_threats(found, buildings, projects)
   claim every threat in found.threats { may_blame(threat, found.mural.wall, buildings) }
 }

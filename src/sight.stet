@@ -66,6 +66,24 @@ fn Block.is_before_walls(self, column: Column) -> Bool {
     and Stretch { near, far }.is_before_walls(column)
 }
 
+// Whether no part of it is in front of the face of the wall that carries the column.
+fn Block.is_behind_face(self, column: Column) -> Bool {
+  claim never panics
+
+  Carrier { face, tilt, .. } = column.backing.carrier else return false
+  if @corners.all(corner => corner.out <= face) { return true }
+
+  // Rounding doesn't excuse a wing, unless the face's own line runs out that far.
+  is_flush = @corners.all(corner => corner.out <= min(face + rounding, tolerance))
+    or (tilt != 0
+      and @corners.all(
+        corner => corner.out <= face + drift(tilt, corner.along - column.along) + rounding
+      ))
+
+  // What stands against the face is in front of it, however thin it is.
+  is_flush and not (@close_part(column.along) is some(inside) and inside.is_before_walls(column))
+}
+
 // Whether it stands in the half meter straight in front of the column, or is new and stands between
 // the wall's line and the painted face.
 fn Block.is_right_over(self, column: Column, age: Age) -> Bool {
@@ -104,12 +122,16 @@ fn Block.overhangs(self, along: Int) -> Bool {
     and not inside.is_mostly_behind()
 }
 
-// It has a corner in front of the wall's line or, if it's new, of the foremost face.
+// It has a corner in front of the painted wall. For a new building, that goes by the face of the
+// wall that carries the column, if one does.
 pub spec fn Block.reaches_in_front(self, column: Column, age: Age) -> Bool {
-  any corner in @corners {
-    corner.out > 0
-      or (age is :planned and column.backing.foremost_face is some(face) and corner.out > face)
-  }
+  line = if age is :planned and column.backing.carrier is some(carrier) { carrier.face } else { 0 }
+  any corner in @corners { corner.out > line }
+}
+
+// A new building that's behind the painted wall is let off, even where it crosses a sight line.
+fn Block.is_let_off(self, column: Column, age: Age) -> Bool {
+  age is :planned and @is_behind_face(column)
 }
 
 // Whether the straight line from the eye to the sample passes through the block.
@@ -126,7 +148,8 @@ pub fn Block.hides(self, eye: Eye, sample: Sample, age: Age) -> Bool {
   spec is_all_in_front = not encloses_wall(@corners, sample.along, sample.backing.carrier?.middle)
     and every corner in @corners { corner.out >= 0 }
   claim every at in 0..@corners.size {
-    if edge_crossing(@corners, at, eye.place, sample.along) is some(out)
+    if not @is_let_off(sample.column(), age)
+        and edge_crossing(@corners, at, eye.place, sample.along) is some(out)
         and (if is_all_in_front { 0 } else { tolerance }) < out <= eye.place.out
         and sample.height * (eye.place.out - out) + eye.height * out < @roof * eye.place.out {
       result
@@ -159,11 +182,14 @@ fn Block.stretch_in_line(self, eye: Eye, column: Column, age: Age) -> Stretch? {
   claim if result is some(inside) { 0 <= inside.near <= inside.far <= eye.place.out }
   claim if result is not none { @reaches_in_front(column, age) }
   claim every at in 0..@corners.size {
-    if edge_crossing(@corners, at, eye.place, column.along) is some(out)
+    if not @is_let_off(column, age)
+        and edge_crossing(@corners, at, eye.place, column.along) is some(out)
         and (if @may_be_wall(column, age) { tolerance } else { 0 }) < out <= eye.place.out {
       result is some(inside) and inside.near <= out <= inside.far
     }
   }
+
+  if @is_let_off(column, age) { return none }
 
   along = column.along
   var inside = stretch_inside(@corners, eye.place, along, 0)
@@ -338,8 +364,32 @@ pub fn Block.carrier(self, wall: Wall, along: Offset) -> Carrier? {
 
   if @is_low(wall) { return none }
   inside = try @wall_section(along)
-  Carrier { middle: inside.middle(), face: inside.far }
+  Carrier { middle: inside.middle(), face: inside.far, tilt: @tilt(wall, along, inside.far) }
 }
+
+const kilometer = 1_000_000
+
+// The tilt of the side that's `face` out at this column. A side whose line misses one of the
+// painting's ends, as a bay's does, isn't the painted face. That's then taken to be untilted.
+fn Block.tilt(self, wall: Wall, along: Offset, face: Offset) -> Int {
+  claim never panics
+
+  var previous = @corners.last() else return 0
+  for corner in @corners {
+    if crossing(previous, corner, Place { along, out: tolerance + 1 }, along) == face {
+      tilt = (corner.out - previous.out) * kilometer / (corner.along - previous.along)
+      ends = [0, wall.length].map(end => face + drift(tilt, end - along))
+      if ends.all(out => out.abs() <= tolerance + rounding) { return tilt }
+    }
+
+    previous = corner
+  }
+
+  0
+}
+
+// How far a tilted face moves out, in this distance along the painting.
+fn drift(tilt: Int, distance: Int) -> i128 { i128(tilt) * distance / kilometer }
 
 // The block's middle, if only its height keeps it from carrying this column.
 pub fn Block.low_middle(self, wall: Wall, along: Offset) -> Offset? {

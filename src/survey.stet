@@ -28,9 +28,7 @@ pub fn survey(
 
   // A building behind the painted wall is never blamed for blocking the view.
   claim every found in result {
-    every threat in found.threats {
-      rules.may_blame(threat, found.mural.wall, buildings)
-    }
+    every threat in found.threats { rules.may_blame(threat, found.mural.wall, buildings) }
   }
 
   city = City(buildings, projects)

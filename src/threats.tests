@@ -359,10 +359,9 @@ test "nothing that's built behind the painted face is blamed, however it's surve
   fence = box((-F64(left), 10.0 + F64(right)), (back - F64(new) / 1000.0, back), 9)
   in_line = box((11, 14), (-F64(new) / 1000.0, 0), 9)
   spots = [(5.0, 20.0), (60.0, 8.0), (-50.0, 8.0), (15.0, 1.6)]
-  for building in [fence, in_line] {
-    expect survey.outcome([slab(-painted, 0, 5_000)], building, spots)
-      == "0 of 800; 0 of 800; 0 of 800; 0 of 800"
-  }
+  wall = slab(-painted, 0, 5_000)
+  today = outcome([survey.building(wall)], [], survey.mural(spots))
+  for building in [fence, in_line] { expect survey.outcome([wall], building, spots) == today }
 }
 
 test "a tower takes the points on a chamfered corner too, though it's behind that corner's own line" {

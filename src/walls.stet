@@ -24,11 +24,12 @@ pub data Backing {
   carrier: Carrier? = none,
   foremost_face: Offset? = none,
   low_walls: LowWalls? = none,
-}
+} where (carrier is none) == (foremost_face is none)
 
 // A wall that could carry a column. `middle` is an `out` that's well inside it, and `face` is the
-// `out` where it ends. The rearmost comes first.
-pub data Carrier { middle: Offset, face: Offset }
+// `out` where it ends. The face moves out by `tilt` millimeters in each kilometer along the
+// painting, if the servers differ on which way the wall runs. The rearmost comes first.
+pub data Carrier { middle: Offset, face: Offset, tilt: Int }
 pub Carrier is Ordered
 
 // The middles of the walls that are too low to carry the painting.

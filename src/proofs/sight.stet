@@ -4,9 +4,11 @@ part of sight
 // A wing's side runs from its foot, which is no more than half a meter in front of the wall's line,
 // to a tip that's further out than that and than the sight line. If it's between the point and the
 // eye, and taller than both, nobody sees past it. It makes no difference what else is in its
-// outline, so the wing may be filed alone or with the painted building.
+// outline, so the wing may be filed alone or with the painted building. It mustn't be a new
+// building that's wholly behind the painted face.
 pub proof fn wing_blocks_the_view(block: Block, at: Size, eye: Eye, sample: Sample, age: Age) {
   require at < block.corners.size, block.roof > max(eye.height, sample.height)
+  require not block.is_let_off(sample.column(), age)
 
   spec ends = (corner_before(block.corners, at), block.corners[at])
   claim if is_wing_side(ends.0, ends.1, eye, sample) or is_wing_side(ends.1, ends.0, eye, sample) {
