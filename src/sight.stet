@@ -4,7 +4,7 @@ part proofs/sight
 
 import ./fences { Fence }
 import ./map { Building, Millimeters, Outline, Point }
-import ./walls { Backing, Carrier, Column, Offset, Place, Sample, Wall }
+import ./walls { Backing, Carrier, Column, Depth, Offset, Place, Sample, Wall }
 
 // The two servers' surveys won't agree exactly, so the outline of the painted building may stick
 // out this far in front of its own painting.
@@ -265,7 +265,7 @@ pub fn Block.walls_in(self, sample: Sample, age: Age) -> Bool {
 // Whether the wall that carries the column is inside this footprint. A neighbor that only touches
 // the wall from the front doesn't count, since it's mostly on the wrong side of the paint. But a
 // thin wall may be mostly on that side too, so it's known by its middle.
-pub fn encloses_wall(corners: [Place], along: Offset, wall_middle: Offset?) -> Bool {
+pub fn encloses_wall(corners: [Place], along: Offset, wall_middle: Depth?) -> Bool {
   claim never panics
 
   inside = cross_section(corners, along) else return false
@@ -364,14 +364,18 @@ pub fn Block.carrier(self, wall: Wall, along: Offset) -> Carrier? {
 
   if @is_low(wall) { return none }
   inside = try @wall_section(along)
-  Carrier { middle: inside.middle(), face: inside.far, tilt: @tilt(wall, along, inside.far) }
+  Carrier {
+    middle: Depth(inside.middle()),
+    face: Depth(inside.far),
+    tilt: @tilt(wall, along, inside.far),
+  }
 }
 
 const kilometer = 1_000_000
 
 // The tilt of the side that's `face` out at this column. A side whose line misses one of the
 // painting's ends, as a bay's does, isn't the painted face. That's then taken to be untilted.
-fn Block.tilt(self, wall: Wall, along: Offset, face: Offset) -> Int {
+fn Block.tilt(self, wall: Wall, along: Offset, face: Offset) -> i32 {
   claim never panics
 
   var previous = @corners.last() else return 0
@@ -379,7 +383,7 @@ fn Block.tilt(self, wall: Wall, along: Offset, face: Offset) -> Int {
     if crossing(previous, corner, Place { along, out: tolerance + 1 }, along) == face {
       tilt = (corner.out - previous.out) * kilometer / (corner.along - previous.along)
       ends = [0, wall.length].map(end => face + drift(tilt, end - along))
-      if ends.all(out => out.abs() <= tolerance + rounding) { return tilt }
+      if ends.all(out => out.abs() <= tolerance + rounding) { return i32(tilt) }
     }
 
     previous = corner
@@ -392,11 +396,11 @@ fn Block.tilt(self, wall: Wall, along: Offset, face: Offset) -> Int {
 fn drift(tilt: Int, distance: Int) -> i128 { i128(tilt) * distance / kilometer }
 
 // The block's middle, if only its height keeps it from carrying this column.
-pub fn Block.low_middle(self, wall: Wall, along: Offset) -> Offset? {
+pub fn Block.low_middle(self, wall: Wall, along: Offset) -> Depth? {
   claim never panics
 
   if not @is_low(wall) { return none }
-  (try @wall_section(along)).middle()
+  Depth((try @wall_section(along)).middle())
 }
 
 fn Block.is_low(self, wall: Wall) -> Bool { @roof < wall.bottom - tolerance }
@@ -532,7 +536,8 @@ fn stretch_inside(corners: [Place], start: Place, along: Offset, end: Offset) ->
 // Returns how far out from the wall the edge from a to b crosses the endless line through `start`
 // and the wall's point `along`. A corner that's exactly on the line always counts as being on the
 // same side of it, so no line slips between two edges, or between two buildings that touch.
-fn crossing(a: Place, b: Place, start: Place, along: Offset) -> Offset? {
+// Most of a run's time is spent here, and it's a quarter slower if this isn't inlined.
+inline fn crossing(a: Place, b: Place, start: Place, along: Offset) -> Offset? {
   claim never panics
   claim if result is some(out) { min(a.out, b.out) <= out <= max(a.out, b.out) }
 

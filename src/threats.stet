@@ -89,7 +89,7 @@ pub fn assess(
     views: spot_views,
     support: scene.support(),
     close_demolitions: projects.filter(project => scene.is_close_demolition(project)),
-    close_resurfacings: projects.filter(project => scene.is_close_resurfacing(project)),
+    close_resurfacings: scene.close_resurfacings(projects, threats),
   }
 }
 
@@ -263,10 +263,17 @@ fn Scene.is_near_demolition(self, work: Work) -> Bool {
   not change.is_clear_of(@mural.wall) and @columns.any(column => change.demolishes_near(column))
 }
 
-fn Scene.is_close_resurfacing(self, project: Project) -> Bool {
-  claim result == rules.is_close_resurfacing(@mural, @buildings, project)
+// `threats` say which of the projects are named, which would be slow to work out again.
+fn Scene.close_resurfacings(self, projects: [Project], threats: [Threat]) -> List<Project> {
+  proved require rules.named(threats)
+    == projects.filter(project => rules.worst_harm(@mural, @buildings, project) is not none)
+  claim result
+    == projects.filter(project => rules.is_close_resurfacing(@mural, @buildings, project))
 
-  project.revision.works.any(work => @is_near_resurfacing(work)) and @worst_harm(project) is none
+  projects.filter(project => {
+    not threats.any(threat => threat.project == project)
+      and project.revision.works.any(work => @is_near_resurfacing(work))
+  })
 }
 
 fn Scene.is_near_resurfacing(self, work: Work) -> Bool {

@@ -17,23 +17,26 @@ pub data Column { along: Offset, backing: Backing }
 
 pub fn Sample.column(self) -> Column { Column { along: @along, backing: @backing } }
 
+// An `out` that's within half a meter. It's narrow because a painting may have a million samples.
+pub type Depth = i16 where -500 <= it <= 500
+
 // The standing walls that end close to a column, straight in front of it or behind it. Of those
 // that could carry it, `carrier` is the rearmost, and `foremost_face` is the `out` where the last
 // one ends.
 pub data Backing {
   carrier: Carrier? = none,
-  foremost_face: Offset? = none,
+  foremost_face: Depth? = none,
   low_walls: LowWalls? = none,
 } where (carrier is none) == (foremost_face is none)
 
 // A wall that could carry a column. `middle` is an `out` that's well inside it, and `face` is the
 // `out` where it ends. The face moves out by `tilt` millimeters in each kilometer along the
 // painting, if the servers differ on which way the wall runs. The rearmost comes first.
-pub data Carrier { middle: Offset, face: Offset, tilt: Int }
+pub data Carrier { middle: Depth, face: Depth, tilt: i32 }
 pub Carrier is Ordered
 
 // The middles of the walls that are too low to carry the painting.
-pub data LowWalls { rearmost: Offset, foremost: Offset }
+pub data LowWalls { rearmost: Depth, foremost: Depth }
 
 // Squaring anything much longer would overflow.
 const max_length = 1_000_000_000

@@ -173,7 +173,7 @@ pub proof fn fenced_off_walls_in_nothing(fence: Fence, block: Block, sample: Sam
 
 pub proof fn fenced_off_encloses_nothing(fence: Fence, corners: [Place], sample: Sample) {
   require fence.keeps_out(corners), fence.surrounds(sample.along)
-  claim every middle: Offset? { not encloses_wall(corners, sample.along, middle) }
+  claim every middle: Depth? { not encloses_wall(corners, sample.along, middle) }
   claim not encloses_paint(corners, sample.along)
   claim not comes_close(corners, sample.along)
 
