@@ -5,7 +5,7 @@ import ./fences { Fence }
 import ./map { Millimeters }
 import ./permits { Work }
 import ./sight { Block, Eye, Shadow, tolerance }
-import ./walls { Column, Place, Sample, Wall }
+import ./walls { Column, Offset, Place, Sample, Wall }
 
 // A piece of work, as it stands in relation to one wall.
 pub type Change = demolition(List<Place>) | resurfacing(Surface) | building(Block)
@@ -166,6 +166,10 @@ pub fn Surface.has(self, sample: Sample) -> Bool {
 fn Surface.comes_close(self, sample: Sample) -> Bool {
   claim never panics
 
-  rise = max(max(@bottom - sample.height, sample.height - @top), 0)
-  sight.side_comes_close(@left, @right, sample.along, rise)
+  sight.side_comes_close(@left, @right, sample.along, @rise(sample))
+}
+
+// How far the face is above or below the sample.
+fn Surface.rise(self, sample: Sample) -> Offset {
+  max(max(@bottom - sample.height, sample.height - @top), 0)
 }

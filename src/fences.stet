@@ -91,5 +91,6 @@ pub proof fn wall_is_surrounded(wall: Wall, side: Side, limit: Int, along: Int) 
   spec (forward, sideways) = (side.reach(east, north), side.reach(north, -east))
   walls.length_is_longest(wall)
   mul_monotonic(forward * along + 1_000 * sideways.abs(), wall.length * room, wall.length)
+  mul_monotonic(forward * along + 1_000 * forward.abs(), wall.length * room, wall.length)
   mul_monotonic(wall.length * wall.length, walls.squared_distance(wall.left, wall.right), room)
 }

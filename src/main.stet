@@ -77,7 +77,14 @@ fn assess_city(register_api: web.Client, office_api: web.Client, options: Option
     },
   )
   projects = permits.starting_by(all_projects, options.until)
-  Findings { assessments: survey.survey(murals, buildings, projects, options.breakdown), projects }
+  assessments = survey.survey(murals, buildings, projects, options.breakdown)
+  if options.until is some(last_day) {
+    prove every found in assessments { rules.has_nothing_after(found, last_day) } by {
+      rules.later_work_is_unsaid(found, buildings, projects, last_day)
+    }
+  }
+
+  Findings { assessments, projects }
 }
 
 fn Findings.output(self, options: Options) -> Text {

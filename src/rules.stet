@@ -533,6 +533,22 @@ pub proof fn nothing_behind_is_blamed(
 ) {
   require has_right_threats(found, buildings, projects)
   claim every threat in found.threats { may_blame(threat, found.mural.wall, buildings) }
+
+  spec wall = found.mural.wall
+  prove every threat in found.threats { may_blame(threat, wall, buildings) } by {
+    prove every work in threat.project.revision.works {
+      every sample in samples(wall, buildings) {
+        if work is :build(new) and not is_in_front(new, wall, sample) {
+          not covers_point(wall, buildings, work, sample)
+            and every eye: Eye { not Change(wall, work).takes(eye, sample) }
+        }
+      }
+    } by {
+      if work is :build(new) and not is_in_front(new, wall, sample) {
+        behind_the_wall_is_harmless(wall, buildings, new, sample)
+      }
+    }
+  }
 }
 
 proof fn harm_is_counted(
@@ -550,7 +566,7 @@ proof fn harm_is_counted(
 }
 
 // The prover's own version of this doesn't go through for a type that holds a Frozen.
-proof fn filter_keeps(projects: [Project], keep: fn(Project) -> Bool) {
+pub proof fn filter_keeps(projects: [Project], keep: fn(Project) -> Bool) {
   claim every project in projects.filter(keep) { projects.has(project) and keep(project) }
   claim every project in projects { projects.filter(keep).has(project) or not keep(project) }
   decreases projects.size
@@ -568,4 +584,20 @@ pub spec fn has_nothing_after(found: Assessment, last_day: time.Date) -> Bool {
   (every threat in found.threats { threat.project.revision.work_starts <= last_day })
     and (every project in found.close_demolitions { project.revision.work_starts <= last_day })
     and every project in found.close_resurfacings { project.revision.work_starts <= last_day }
+}
+
+pub proof fn later_work_is_unsaid(
+  found: Assessment,
+  buildings: [Building],
+  projects: [Project],
+  last_day: time.Date,
+) {
+  require has_right_threats(found, buildings, projects),
+    has_right_doubts(found, buildings, projects)
+  require every project in projects { project.revision.work_starts <= last_day }
+  claim has_nothing_after(found, last_day)
+
+  filter_keeps(projects, project => worst_harm(found.mural, buildings, project) is not none)
+  filter_keeps(projects, project => is_close_demolition(found.mural, buildings, project))
+  filter_keeps(projects, project => is_close_resurfacing(found.mural, buildings, project))
 }

@@ -325,6 +325,12 @@ pub fn comes_close(corners: [Place], along: Offset) -> Bool {
     if side_comes_close(corner_before(corners, at), corners[at], along) { result }
   }
 
+  claim if result and stretch_inside(corners, Place { along, out: 500 }, along, -501) is none {
+    any a in corners {
+      any b in corners { side_comes_close(a, b, along) }
+    }
+  }
+
   var previous = corners.last() else return false
   for at, corner in corners {
     invariant previous == corners[if at == 0 { corners.size - 1 } else { at - 1 }]

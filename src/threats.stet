@@ -98,6 +98,19 @@ fn Scene.new(mural: Mural, buildings: [Building]) -> Scene {
 
   standing = buildings.map(building => Block(mural.wall, building))
   samples = with_backing(mural.wall, mural.wall.samples(), standing)
+  prove every sample in mural.wall.samples() {
+    backing_at(mural.wall, standing, sample.along)
+      == rules.backing(mural.wall, buildings, sample.along)
+  } by {
+    rules.backing_is_unique(
+      backing_at(mural.wall, standing, sample.along),
+      rules.backing(mural.wall, buildings, sample.along),
+      mural.wall,
+      standing,
+      sample.along,
+    )
+  }
+
   sights = mural.spots.map(spot => Sight(spot.eye, samples, standing))
   prove every at, spot in mural.spots {
     sights[at].samples
@@ -269,6 +282,15 @@ fn Scene.close_resurfacings(self, projects: [Project], threats: [Threat]) -> Lis
     == projects.filter(project => rules.worst_harm(@mural, @buildings, project) is not none)
   claim result
     == projects.filter(project => rules.is_close_resurfacing(@mural, @buildings, project))
+
+  proof rules.filter_keeps(
+    projects,
+    project => rules.worst_harm(@mural, @buildings, project) is not none,
+  )
+  prove every project in projects {
+    (any threat in threats { threat.project == project })
+      == (rules.worst_harm(@mural, @buildings, project) is not none)
+  }
 
   projects.filter(project => {
     not threats.any(threat => threat.project == project)

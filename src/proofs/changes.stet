@@ -62,7 +62,16 @@ pub proof fn fenced_off_spares_wall(fence: Fence, change: Change, sample: Sample
 
   match change {
     :demolition(corners) => sight.fenced_off_encloses_nothing(fence, corners, sample)
-    :resurfacing(surface) => fenced_off_resurfaces_nothing(fence, surface, sample)
+    :resurfacing(surface) => {
+      fenced_off_resurfaces_nothing(fence, surface, sample)
+      sight.fenced_off_side_is_far(
+        fence,
+        surface.left,
+        surface.right,
+        sample.along,
+        surface.rise(sample),
+      )
+    }
     :building(block) => {
       sight.fenced_off_walls_in_nothing(fence, block, sample)
 
@@ -111,4 +120,29 @@ proof fn fenced_off_resurfaces_nothing(fence: Fence, surface: Surface, sample: S
       mul_monotonic(-1_000 * run, scaled_out, -fence.per_out)
     }
   }
+}
+
+// No part of a face is overlooked. The weights pick any place between its ends, at any of its
+// heights.
+pub proof fn close_face_is_found(
+  surface: Surface,
+  sample: Sample,
+  weight_left: Int,
+  weight_right: Int,
+  height: Int,
+) {
+  spec (left, right, weight) = (surface.left, surface.right, weight_left + weight_right)
+  spec x = weight_left * (left.along - sample.along) + weight_right * (right.along - sample.along)
+  spec y = weight_left * left.out + weight_right * right.out
+  spec z = height - sample.height
+
+  require weight_left >= 0, weight_right >= 0, weight > 0, surface.bottom <= height <= surface.top
+  require x * x + y * y <= (500 * 500 - z * z) * weight * weight
+
+  claim Change.resurfacing(surface).resurfaces_near(sample)
+
+  spec rise = surface.rise(sample)
+  walls.product_within(rise, rise, z.abs(), z.abs())
+  mul_monotonic(500 * 500 - z * z, 500 * 500 - rise * rise, weight * weight)
+  sight.close_side_is_found(left, right, sample.along, rise, weight_left, weight_right)
 }

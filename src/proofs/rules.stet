@@ -1,6 +1,17 @@
 // Why a right breakdown says what would happen with fewer projects.
 part of rules
 
+pub proof fn backing_is_unique(
+  a: Backing,
+  b: Backing,
+  wall: Wall,
+  standing: [Block],
+  along: Offset,
+) {
+  require is_backing(a, wall, standing, along), is_backing(b, wall, standing, along)
+  claim a == b
+}
+
 spec fn is_taken(wall: Wall, projects: [Project], eye: Eye, point: Sample) -> Bool {
   any project in projects { takes(wall, project, eye, point) }
 }

@@ -186,6 +186,154 @@ pub proof fn fenced_off_encloses_nothing(fence: Fence, corners: [Place], sample:
     sample.along,
     -tolerance - 1,
   )
+  prove every a in corners {
+    every b in corners { not side_comes_close(a, b, sample.along) }
+  } by {
+    fenced_off_side_is_far(fence, a, b, sample.along, 0)
+  }
+}
+
+// The side's nearest point is outside the fence, and all that's within the tolerance is inside it.
+pub proof fn fenced_off_side_is_far(fence: Fence, a: Place, b: Place, along: Offset, rise: Offset) {
+  require not fence.keeps_in(a.along, a.out), not fence.keeps_in(b.along, b.out)
+  require fence.surrounds(along)
+  claim not side_comes_close(a, b, along, rise)
+
+  spec room = fence.limit - fence.measure(along, 0)
+  spec (to_a, to_b) = (a.along - along, b.along - along)
+  spec (run, slant) = (to_b - to_a, b.out - a.out)
+  end_is_far(fence.per_along, fence.per_out, room, to_a, a.out)
+  end_is_far(fence.per_along, fence.per_out, room, to_b, b.out)
+  if to_a * run + a.out * slant < 0 < to_b * run + b.out * slant {
+    middle_is_far(fence.per_along, fence.per_out, room, to_a, a.out, run, slant)
+  }
+}
+
+proof fn end_is_far(per_x: Int, per_y: Int, room: Int, x: Int, y: Int) {
+  require 1_000 * per_x.abs() <= room, 1_000 * per_y.abs() <= room, per_x * x + per_y * y > room
+  claim x * x + y * y > 500 * 500
+
+  beyond_diamond(per_x, per_y, room, x, y, 1)
+}
+
+proof fn middle_is_far(per_x: Int, per_y: Int, room: Int, x: Int, y: Int, run: Int, slant: Int) {
+  spec (weight_a, weight_b) = ((x + run) * run + (y + slant) * slant, -(x * run + y * slant))
+
+  require 1_000 * per_x.abs() <= room, 1_000 * per_y.abs() <= room, weight_a > 0, weight_b > 0
+  require per_x * x + per_y * y > room, per_x * (x + run) + per_y * (y + slant) > room
+
+  claim (x * slant - y * run).abs() > 500 * (run.abs() + slant.abs())
+
+  // The weights blend the two ends into the point that's square on to the column.
+  spec aside = x * slant - y * run
+  spec weight = run * run + slant * slant
+  mul_monotonic(room + 1, per_x * x + per_y * y, weight_a)
+  mul_monotonic(room + 1, per_x * (x + run) + per_y * (y + slant), weight_b)
+  prove per_x * (slant * aside) + per_y * (-run * aside) > room * weight
+  beyond_diamond(per_x, per_y, room, slant * aside, -run * aside, weight)
+  longer_than_both(aside, run, slant)
+}
+
+proof fn longer_than_both(aside: Int, run: Int, slant: Int) {
+  require (slant * aside).abs() + (-run * aside).abs() > 1_000 * (run * run + slant * slant)
+  claim aside.abs() > 500 * (run.abs() + slant.abs())
+
+  spec sum = run.abs() + slant.abs()
+  prove aside.abs() * sum > 500 * sum * sum
+}
+
+// The fence keeps in the diamond whose corners are a meter from the column. x and y are scaled.
+proof fn beyond_diamond(per_x: Int, per_y: Int, room: Int, x: Int, y: Int, scale: Int) {
+  require 1_000 * per_x.abs() <= room, 1_000 * per_y.abs() <= room, scale > 0
+  require per_x * x + per_y * y > room * scale
+  claim x.abs() + y.abs() > 1_000 * scale
+
+  walls.product_within(1_000 * per_x, x, room, x.abs())
+  walls.product_within(1_000 * per_y, y, room, y.abs())
+}
+
+// No part of a side is overlooked. The weights pick any point between its two ends.
+pub proof fn close_side_is_found(
+  a: Place,
+  b: Place,
+  along: Offset,
+  rise: Offset,
+  weight_a: Int,
+  weight_b: Int,
+) {
+  spec weight = weight_a + weight_b
+  spec x = weight_a * (a.along - along) + weight_b * (b.along - along)
+  spec y = weight_a * a.out + weight_b * b.out
+
+  require weight_a >= 0, weight_b >= 0, weight > 0
+  require x * x + y * y <= (500 * 500 - rise * rise) * weight * weight
+
+  claim side_comes_close(a, b, along, rise)
+
+  spec room = 500 * 500 - rise * rise
+  spec (to_a, to_b) = (a.along - along, b.along - along)
+  spec (run, slant) = (to_b - to_a, b.out - a.out)
+  if to_a * run + a.out * slant >= 0 {
+    end_is_nearest(to_a, a.out, run, slant, weight_b, weight, room)
+  } else if to_b * run + b.out * slant <= 0 {
+    end_is_nearest(to_b, b.out, -run, -slant, weight_a, weight, room)
+  } else {
+    square_on_is_nearest(to_a, a.out, run, slant, weight_b, weight, room)
+  }
+}
+
+// The point is `part / whole` of the way along the side.
+spec fn is_within(x: Int, y: Int, run: Int, slant: Int, part: Int, whole: Int, room: Int) -> Bool {
+  (near_x, near_y) = (whole * x + part * run, whole * y + part * slant)
+  part >= 0 and whole > 0 and near_x * near_x + near_y * near_y <= room * whole * whole
+}
+
+proof fn end_is_nearest(x: Int, y: Int, run: Int, slant: Int, part: Int, whole: Int, room: Int) {
+  require is_within(x, y, run, slant, part, whole, room), x * run + y * slant >= 0
+  claim 0 <= x * x + y * y <= room
+
+  mul_monotonic(0, x * run + y * slant, part * whole)
+  prove (x * x + y * y) * (whole * whole) <= room * (whole * whole)
+}
+
+proof fn square_on_is_nearest(
+  x: Int,
+  y: Int,
+  run: Int,
+  slant: Int,
+  part: Int,
+  whole: Int,
+  room: Int,
+) {
+  spec aside = x * slant - y * run
+
+  require is_within(x, y, run, slant, part, whole, room), room <= 500 * 500
+
+  claim room >= 0 and aside * aside <= room * (run * run + slant * slant)
+  claim aside.abs() <= 500 * (run.abs() + slant.abs())
+
+  spec (near_x, near_y) = (whole * x + part * run, whole * y + part * slant)
+  spec (length, ahead) = (run * run + slant * slant, near_x * run + near_y * slant)
+  spec distance = near_x * near_x + near_y * near_y
+  prove aside * aside * (whole * whole) + ahead * ahead == distance * length
+  unscaled(aside * aside, whole * whole, ahead, distance, length, room)
+  mul_monotonic(room, 500 * 500, length)
+  spec bound = 500 * (run.abs() + slant.abs())
+  prove aside * aside <= bound * bound
+  root_is_within(aside, bound)
+}
+
+proof fn root_is_within(root: Int, bound: Int) {
+  require bound >= 0, root * root <= bound * bound
+  claim root.abs() <= bound
+}
+
+proof fn unscaled(square: Int, scale: Int, ahead: Int, distance: Int, length: Int, room: Int) {
+  require scale > 0, length >= 0, 0 <= distance <= room * scale
+  require square * scale + ahead * ahead == distance * length
+  claim room >= 0 and square <= room * length
+
+  mul_monotonic(distance, room * scale, length)
 }
 
 // It neither carries the column nor counts as a low wall there.

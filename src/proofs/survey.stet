@@ -163,6 +163,22 @@ proof fn same_backing(
   } by {
     outside_work_is_harmless(mural, area, :build(building), sample)
   }
+
+  spec (wall, found) = (mural.wall, rules.backing(mural.wall, near, sample.along))
+  spec standing = buildings.map(building => Block(wall, building))
+  prove every block in near.map(building => Block(wall, building)) { standing.has(block) }
+  prove every block in standing {
+    near.map(building => Block(wall, building)).has(block) or block.is_off_wall(sample.along)
+  }
+
+  prove rules.is_backing(found, wall, standing, sample.along)
+  rules.backing_is_unique(
+    found,
+    rules.backing(wall, buildings, sample.along),
+    wall,
+    standing,
+    sample.along,
+  )
 }
 
 proof fn views_need_no_more(
@@ -214,6 +230,7 @@ proof fn outside_project_is_harmless(
   require surrounds(area, mural), is_all_outside(project, area)
   claim rules.worst_harm(mural, buildings, project) is none
   claim not rules.is_close_demolition(mural, buildings, project)
+  claim not rules.is_close_resurfacing(mural, buildings, project)
   claim every spot in mural.spots {
     every sample in rules.samples(mural.wall, buildings) {
       not rules.takes(mural.wall, project, spot.eye, sample)
@@ -298,7 +315,10 @@ proof fn doubts_need_no_more(
   spec mural = found.mural
   near_buildings_suffice(mural, area, near, buildings)
   prove every project: Project {
-    if is_all_outside(project, area) { not rules.is_close_demolition(mural, buildings, project) }
+    if is_all_outside(project, area) {
+      not rules.is_close_demolition(mural, buildings, project)
+        and not rules.is_close_resurfacing(mural, buildings, project)
+    }
   } by {
     outside_project_is_harmless(mural, area, buildings, project)
   }
@@ -313,6 +333,24 @@ proof fn doubts_need_no_more(
     projects,
     project => not is_all_outside(project, area),
     project => rules.is_close_demolition(mural, buildings, project),
+  )
+
+  prove every project: Project {
+    rules.worst_harm(mural, near, project) == rules.worst_harm(mural, buildings, project)
+  } by {
+    same_harm(mural, near, buildings, project)
+  }
+
+  filter_same(
+    near_projects,
+    project => rules.is_close_resurfacing(mural, near, project),
+    project => rules.is_close_resurfacing(mural, buildings, project),
+  )
+  same_finds(
+    near_projects,
+    projects,
+    project => not is_all_outside(project, area),
+    project => rules.is_close_resurfacing(mural, buildings, project),
   )
 }
 
