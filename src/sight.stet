@@ -131,6 +131,16 @@ pub spec fn Block.reaches_in_front(self, column: Column, age: Age) -> Bool {
 
 // A new building that's behind the painted wall is let off, even where it crosses a sight line.
 fn Block.is_let_off(self, column: Column, age: Age) -> Bool {
+  // Nothing that reaches past the tolerance is, unless it's behind a face that's askew.
+  claim if result {
+    age is :planned and column.backing.carrier is some(carrier) and every corner in @corners {
+      corner.out <= min(carrier.face + 5, 500)
+        or (carrier.tilt != 0
+          and corner.out
+            <= carrier.face + 5 + carrier.tilt * (corner.along - column.along) / 1_000_000)
+    }
+  }
+
   age is :planned and @is_behind_face(column)
 }
 
@@ -383,6 +393,8 @@ const kilometer = 1_000_000
 // painting's ends, as a bay's does, isn't the painted face. That's then taken to be untilted.
 fn Block.tilt(self, wall: Wall, along: Offset, face: Offset) -> i32 {
   claim never panics
+  claim result == 0
+    or every end in [0, wall.length] { (face + result * (end - along) / 1_000_000).abs() <= 505 }
 
   var previous = @corners.last() else return 0
   for corner in @corners {
@@ -481,8 +493,8 @@ fn stretch_inside(corners: [Place], start: Place, along: Offset, end: Offset) ->
   require end < start.out
   claim never panics
   claim if result is some(inside) { end <= inside.near <= inside.far <= start.out }
-  claim if result is not none {
-    any corner in corners { corner.out > end }
+  claim if result is some(inside) {
+    any corner in corners { corner.out > end and corner.out >= inside.far }
   }
 
   claim every at in 0..corners.size {
@@ -505,6 +517,14 @@ fn stretch_inside(corners: [Place], start: Place, along: Offset, end: Offset) ->
       if edge_crossing(corners, done, start, along) is some(out) and end < out <= start.out {
         crossed is some(so_far) and so_far.near <= out <= so_far.far
       }
+    }
+
+    invariant if crossed is some(so_far) {
+      any other in corners { other.out > end and other.out >= so_far.far }
+    }
+
+    invariant if starts_inside {
+      any other in corners { other.out > start.out }
     }
 
     invariant if crosses_only(corners, start, along, out => out <= end) {

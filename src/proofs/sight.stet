@@ -102,6 +102,18 @@ proof fn side_is_crossed_further_out(
   prove to_foot * ahead + to_tip * behind <= to_eye * (behind + ahead)
 }
 
+// A new wall in front of every standing one takes the points below its roof from every spot, even
+// if it touches the face, and wherever the register puts the painting.
+pub proof fn new_wall_covers_the_face(block: Block, eye: Eye, sample: Sample) {
+  require sample.backing.carrier is some(carrier)
+    and sample.backing.foremost_face is some(face)
+    and block.close_part(sample.along) is some(inside)
+    and carrier.face <= face <= inside.near
+    and face < inside.far
+  require sample.height < block.roof
+  claim block.walls_in(sample, :planned) and block.hides(eye, sample, :planned)
+}
+
 // This covers a building behind the viewer, behind the wall or off to one side.
 pub proof fn fenced_off_hides_nothing(
   fence: Fence,
