@@ -1,7 +1,8 @@
 # Notes
 
 ## Open questions
-- Should `--until` ever fall back on an earlier revision? Its ticket says to skip every revision whose work starts after DATE. If a permit's latest active revision is one of those, and an older active one starts by DATE, that could be read as letting the older one count. Rule 1 forbids it, so the whole permit is left out. In the demo, `--until 2027-04-01` doesn't name P-101, whose revision 2 moved its start from February to May.
+- Should the face also move the point itself? The ticket says to judge new buildings by the face. Here that decides what's behind the painted wall and what may be that wall. Sight lines still end on the register's line, and the meter for *covered* is measured from there, so that other counts stay as they were. The cost is that a shallow new building beside the painting hides nothing if it's wholly behind that line.
+- Should a wall that ends exactly half a meter behind the register's line carry the painting? Rule 14 says "up to half a meter", but such a wall has always been too far. It still is, so a new wall against it may go unnamed, and the mural gets `is on no standing wall`.
 
 ## Rules that must always hold
 1. Only a permit's latest active revision counts. `--until` never brings back an earlier one.
@@ -17,7 +18,7 @@
 11. With the lines that `--breakdown` adds taken out, the output is exactly the plain report, for the same `--until` date if there is one.
 12. No work that starts after the `--until` date is named, counted or warned of.
 13. If no work starts after the `--until` date, the output is the same as without the option, but for the date in the count's line.
-14. A new wall that's built against the face of the painted building is named for the points that it covers, even if the servers differ by up to half a meter.
+14. A new wall that's built against the face of the painted building is named for the points that it covers, even if the servers differ by up to half a meter. Where several walls could carry a point, that's the foremost one's face.
 
 ## Other rules
 - A permit counts before it's approved, since that's when the mural program can still object.
@@ -47,7 +48,6 @@
 - In the breakdown, all of a permit's work counts from its start date. A date only gets a line if the view's loss grows on it, so a view's first date can be later than its mural's.
 - Stopping a permit stops all of its work, and no earlier revision comes back. It saves no point that another permit takes, however late that other starts, unless `--until` leaves that other out.
 - A pending permit is to be objected to if it's named for any mural, even if stopping it saves nothing or no spot sees its harm. One that's only warned of isn't. Those that start on the same day keep the applications' order.
-- If `--until` is given twice, only the last is read.
 - One bad record stops the run. That includes a repeated id or revision number, an unknown status or kind, a revision with no application, and a spot that isn't over half a meter in front of its mural.
 - Positions and heights are rounded to millimeters, and have to be within 100,000 km of zero. A mural's ends can't be over 1,000 km apart, east or north.
 - A call gets 30 seconds, and up to four tries. If the server asks for a wait between them, that can take minutes. A list whose `version` or `total` changes while it's being read gets three tries, a second apart.

@@ -95,7 +95,7 @@ A permit goes by its latest active revision. If that starts after the date, the 
 
 With `--breakdown`, in either order, the added lines and the permits to object to come from that same work. So a saving is what's saved by the date, and later work may still take those points.
 
-A date that's missing, or isn't a real date in that form, is a bad setting, and no server is asked. All records are still read, and a bad one stops the run whatever its date.
+A date that's missing, or isn't a real date in that form, is a bad setting, and no server is asked. If the option is given twice, only the last is read. All records are still read, and a bad one stops the run whatever its date.
 
 ## Warnings
 A mural that the records aren't enough to judge may only seem safe, so it's worth a visit. Warnings about it go to standard error, after `murals: warning: `, whether or not it's listed. They change neither the report nor the exit code. Murals keep the register's order, and each one's warnings come in this order:
@@ -110,6 +110,24 @@ A mural that the records aren't enough to judge may only seem safe, so it's wort
 | `permit P has a resurfacing within half a meter of mural M` | A resurfaced face comes that close to a point, heights included, but the permit isn't named for the mural at all. It's given in the same way. |
 
 The records can't always tell a thin wall from what touches it. The two servers may differ by half a meter, so a painted garden wall with a shed behind it looks the same as a painted shed with a hoarding in front. That's why a close demolition or resurfacing is always either named or warned of, unless `--until` leaves it out.
+
+## Limits
+These may pass as safe:
+- **A new wall that isn't wholly in front of what stands.** One that overlaps the painted building by over 5 mm, or is filed in that building's outline, may be taken for the painted wall if it stays within half a meter of the register's line. So may one that goes up behind another wall that close, such as a hoarding or a planter. A new building that swallows a painted garden wall can go unsaid in the same way.
+- **A shallow new building beside the painting,** if the servers differ so that it's wholly behind the register's line. It hides nothing, even from a view along the wall.
+- **A curved painting that's registered in one piece.** Threats to the part that leaves the straight line are missed or undercounted, with only the warning that it's partly on a wall.
+- **A mural that no spot seems to see.** A tower in front of it isn't listed, and the warning names no permit. That happens to a spot at a window or a door, or under a bridge, and can happen to a thin painted wall with a shed behind it.
+- **A narrow new building between the sample points,** which are up to 25 cm apart.
+- **An open application with no active revision,** such as one whose plans are still a draft.
+
+These may be blamed or warned of, though they do no harm:
+- **Clearing or cladding next door** gets a warning if it comes within half a meter of a point. If the party wall slants behind the painting, or the neighbor seems to overlap it, clearing it may be said to demolish the mural.
+- **Demolishing a low wall** is said to demolish a painting above it, if nothing else carries that.
+- **A new building behind the wall** goes by the register's line at points that nothing carries, such as an end that seems to overhang.
+- **A new building in front of a wall that already covers the mural,** if that wall stands so close to the register's line that it's taken for the painted one. The points behind it count as in sight today.
+- **A painting that spans a gap,** such as an archway between two buildings, is said to be only partly on a standing wall.
+
+Long outlines are slow. One work of 2,000 corners that curves round 1,000 murals took 90 seconds, though it was far from all of them, and under a second when it was filed in pieces.
 
 ## What the servers send
 Each list is read by `GET`, a page at a time. A page may have up to 16 MiB, and unknown fields are ignored.
@@ -131,10 +149,10 @@ Each list is read by `GET`, a page at a time. A page may have up to 16 MiB, and 
 | resurface | `start`, `end`, `bottom` and `top`, of a face that's clad or painted over |
 | build | `outline` and `height` |
 
-A position is `[east, north]`, in meters on a flat grid that both servers share, such as UTM. An outline is three or more positions. All heights, including an eye's, are meters above one shared level. `left` and `right` are a painting's ends as someone who faces it sees them. A painting is taken to be flat between them, so register a curved one in flat pieces. A building is solid from the ground to a flat roof, so one with several heights or an inner court is sent in parts.
+A position is `[east, north]`, in meters on a flat grid that both servers share, such as UTM. An outline is three or more positions. All heights, including an eye's, are meters above one shared level. `left` and `right` are a painting's ends as someone who faces it sees them. A painting is taken to be flat between them, so register a curved one in flat pieces. A building is solid from the ground to a flat roof, so one with several heights or an inner court is sent in parts, each with its own id.
 
 ## What's proved, and what's tested
-The proofs show that the survey counts, names and sorts rightly, given what each building or work does to each sample point. **Whether it really hides, covers or demolishes that point is mostly only tested,** and REVIEWS.md has cases close to the wall where it's wrong.
+The proofs show that the survey counts, names and sorts rightly, given what each building or work does to each sample point. **Whether it really hides, covers or demolishes that point is mostly only tested,** and the limits above are cases where it's wrong.
 
 src/rules.stet states what a mural's assessment has to say. The survey is proved against it for every mural, over all of the city's buildings and projects, so the search for what's nearby never changes an answer. A *project* is a permit that counts, with the work of its latest active revision.
 
@@ -149,12 +167,15 @@ What's lost, and who's named:
 - A project is named if it demolishes or covers a sample point, whether or not a spot sees the wall, or if it hides a point that a spot sees today. It's named once, for the worst of those, and no other project is named.
 - A demolition that's found to be close to a sample point gets its project either named as demolishing the mural or picked for a warning. A resurfacing that's found to be close gets its project either named or picked for one. No other project is picked.
 - A mural is marked as on no standing wall just if no building is found to carry any of its points. It's marked as only partly on one just if some point is found to be carried, and another isn't that's over half a meter from both ends.
+- Work is found to be close to a point if any part of a demolition's sides is within half a meter of it on the ground, or any part of a resurfaced face is, heights included.
 
-What blocks a view. Here the *wall's line* is where the register puts the painting, which may be half a meter from where the permit office has its wall:
-- A building with no corner in front of the wall's line neither hides nor covers the painting. That's the part of "a building behind the wall is never blamed" that's proved. It doesn't cover one that a surveying error puts in front of the line.
-- A building doesn't hide a point if a straight line on the ground separates it from both the sight line and the half meter in front of that point, as when it's behind the viewer.
+What blocks a view. Here the *wall's line* is where the register puts the painting, which may be half a meter from where the permit office has its wall. The *face* is where the wall that's found to carry a point ends:
+- A new building neither hides nor covers a point if it has no corner further out than that point's face, or than the wall's line where nothing carries it. A standing building with no corner in front of the wall's line hides nothing. That's the part of "a building behind the wall is never blamed" that's proved. Finding the face is only tested, and so is following one that's askew.
+- A new wall takes a point that's below its roof from every spot, if what's found of it in line with that point is wholly in front of the foremost face. It covers the point unless a standing building already does.
+- A building doesn't hide a point if a straight line on the ground separates it from both the sight line and the ground around that point, as when it's behind the viewer. That ground reaches a meter in front, behind and to each side.
 - A sight line is blocked if it crosses a building's side below the roof, more than half a meter in front of the wall's line. That holds right up to the line if the building is all in front of it, and isn't taken for the painted wall.
 - A wing that stands between a point and the eye, and is taller than both, hides that point, whatever else is in its outline. That's proved for a wing with a straight side that starts within half a meter of the wall's line, and reaches out past both that half meter and the sight line.
+- Those last two leave out a new building that's wholly behind the face, give or take 5 mm. One that reaches past the half meter can only be that if the face is askew.
 
 The report:
 - The list that the report is written from has every mural with a named project once, and no other. Each is dated by the earliest of their starts, they're in date order, and ties keep the register's order. A line is made for every project that's named.
@@ -169,11 +190,11 @@ Reading:
 - If reading fails, nothing goes to standard output and the exit code is 1. If a survey exits with 0, what it printed is the report on the lists that it read.
 
 ### Only tested
-- **What one building or work does to one point,** beyond the four facts on what blocks a view. That's whether the point is hidden, covered or demolished, and which building carries it. It's also whether a demolition is close, which is only proved to be found where its outline crosses the line straight through the point, within half a meter. So it isn't proved that clearing a whole lot around a mural is noticed.
-  - The code is compared with a separate model on random towns, which have concave outlines, hoardings, every kind of work, and two murals with up to three spots each. That model follows the same rules, and leaves out the warnings.
-  - Other tests check what would really be lost or in doubt. They draw thin walls, extensions, wings and cleared lots with surveying errors, and screens without.
+- **What one building or work does to one point,** beyond the facts on what blocks a view. That's whether the point is hidden, covered or demolished, and which building carries it. It's also that work further off than half a meter isn't called close. A demolition is only proved to be found by its sides, so it isn't proved that clearing a whole lot around a mural is noticed.
+  - The code is compared with a separate model on random towns, which have concave outlines, hoardings, low walls, every kind of work, and two murals with up to three spots each. That model follows the same rules, and leaves out the warnings.
+  - Other tests check what would really be lost or in doubt. They draw thin walls, low walls, extensions, wings and cleared lots with surveying errors, and bent screens without. New walls in front of the face and behind it are drawn on turned sites, with a different error at each end of the painting.
 - **Getting the records.** That's reading the options, asking for the right pages, retrying, starting again when a list changes, accepting a good list and refusing a repeated id. It's also reading each record's dates, statuses, works and numbers as they were sent, for which drawn records are written out and read back. The program has to take a server's word for `version` and `total`.
 - **Wording.** That's what each line says, putting the lines in order and joining them into the report, and writing the warnings. It includes that `--breakdown` only adds lines, and that `--until` changes only the count's line if no work is later. In the list to object to, it includes the order of ties, and each permit's murals and other threats.
-- **Speed.** A made-up city of 250,000 buildings, 25,000 permits and 2,500 threatened murals takes about 12 seconds, with or without `--breakdown` or `--until`. The breakdown of a view with a million points and 300 permits takes about 2 in its test, but about 25 if each is a new building that hides a little. Work that's far from a mural adds little, even in a permit that also has work beside it.
+- **Speed.** A made-up city of 250,000 buildings, 25,000 permits and 2,500 threatened murals takes about 12 seconds, with or without `--breakdown` or `--until`. The breakdown of a view with a million points and 300 permits takes about 5 in its test, but about 25 if each is a new building that hides a little. Work that's off to one side of a mural and its views adds little, even in a permit that also has work beside it.
 
 Two things are checked at run time, as records are read: the ranges of numbers, and that each spot's eye is measured from its own mural's wall.
