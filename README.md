@@ -195,6 +195,6 @@ Reading:
   - Other tests check what would really be lost or in doubt. They draw thin walls, low walls, extensions, wings and cleared lots with surveying errors, and bent screens without. New walls in front of the face and behind it are drawn on turned sites, with a different error at each end of the painting.
 - **Getting the records.** That's reading the options, asking for the right pages, retrying, starting again when a list changes, accepting a good list and refusing a repeated id. It's also reading each record's dates, statuses, works and numbers as they were sent, for which drawn records are written out and read back. The program has to take a server's word for `version` and `total`.
 - **Wording.** That's what each line says, putting the lines in order and joining them into the report, and writing the warnings. It includes that `--breakdown` only adds lines, and that `--until` changes only the count's line if no work is later. In the list to object to, it includes the order of ties, and each permit's murals and other threats.
-- **Speed.** A made-up city of 250,000 buildings, 25,000 permits and 2,500 threatened murals takes about 12 seconds, with or without `--breakdown` or `--until`. The breakdown of a view with a million points and 300 permits takes about 5 in its test, but about 25 if each is a new building that hides a little. Work that's off to one side of a mural and its views adds little, even in a permit that also has work beside it.
+- **Speed.** A made-up city of 250,000 buildings, 25,000 permits and 2,500 threatened murals takes about 12 seconds, with or without `--breakdown` or `--until`. The breakdown of a view with a million points and 300 permits takes 2 to 6 in its test, but about 25 if each is a new building that hides a little. Work that's off to one side of a mural and its views adds little, even in a permit that also has work beside it.
 
 Two things are checked at run time, as records are read: the ranges of numbers, and that each spot's eye is measured from its own mural's wall.

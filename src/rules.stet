@@ -566,7 +566,7 @@ proof fn harm_is_counted(
 }
 
 // The prover's own version of this doesn't go through for a type that holds a Frozen.
-pub proof fn filter_keeps(projects: [Project], keep: fn(Project) -> Bool) {
+proof fn filter_keeps(projects: [Project], keep: fn(Project) -> Bool) {
   claim every project in projects.filter(keep) { projects.has(project) and keep(project) }
   claim every project in projects { projects.filter(keep).has(project) or not keep(project) }
   decreases projects.size

@@ -283,15 +283,11 @@ fn Scene.close_resurfacings(self, projects: [Project], threats: [Threat]) -> Lis
   claim result
     == projects.filter(project => rules.is_close_resurfacing(@mural, @buildings, project))
 
-  proof rules.filter_keeps(
+  proof rules.named_are_kept(
+    threats,
     projects,
     project => rules.worst_harm(@mural, @buildings, project) is not none,
   )
-  prove every project in projects {
-    (any threat in threats { threat.project == project })
-      == (rules.worst_harm(@mural, @buildings, project) is not none)
-  }
-
   projects.filter(project => {
     not threats.any(threat => threat.project == project)
       and project.revision.works.any(work => @is_near_resurfacing(work))

@@ -87,6 +87,49 @@ proof fn same_breakdown(
   }
 
   filter_twice(projects, keep, project => any point in points { takes(wall, project, eye, point) })
+
+  // The search only finds the counts' equality by luck, so each is spelled out.
+  prove every taker in parts.takers {
+    taker.saves == points.count(point => {
+      takes(wall, taker.project, eye, point) and taker_count(wall, projects, eye, point) == 1
+    })
+  } by {
+    // Each point has as many takers in either list.
+    count_same(
+      points,
+      point => takes(wall, taker.project, eye, point) and taker_count(wall, kept, eye, point) == 1,
+      point => takes(wall, taker.project, eye, point)
+        and taker_count(wall, projects, eye, point) == 1,
+    )
+  }
+
+  // The same points are lost by each date.
+  prove every step in parts.by_date {
+    step.lost == points.count(point => is_lost_by(wall, projects, eye, point, step.date))
+  } by {
+    // So there are as many of them.
+    count_same(
+      points,
+      point => is_lost_by(wall, kept, eye, point, step.date),
+      point => is_lost_by(wall, projects, eye, point, step.date),
+    )
+  }
+
+  // And the same points are lost to pending permits.
+  count_same(
+    points,
+    point => is_lost_to_pending(wall, kept, eye, point),
+    point => is_lost_to_pending(wall, projects, eye, point),
+  )
+}
+
+pub proof fn named_are_kept(threats: [Threat], projects: [Project], keep: fn(Project) -> Bool) {
+  require named(threats) == projects.filter(keep)
+  claim every project in projects {
+    (any threat in threats { threat.project == project }) == keep(project)
+  }
+
+  filter_keeps(projects, keep)
 }
 
 // ## Stopping projects
