@@ -359,7 +359,6 @@ pub proof fn no_threat_is_missed(found: Assessment, buildings: [Building], proje
     every seen in found.views { seen.view.lost == 0 }
   }
 
-  filter_keeps(projects, project => worst_harm(found.mural, buildings, project) is not none)
   prove every project in projects {
     if worst_harm(found.mural, buildings, project) is not none { is_named(project, found) }
   }
@@ -387,7 +386,6 @@ pub proof fn no_false_alarm(found: Assessment, buildings: [Building], projects: 
     }
   }
 
-  filter_keeps(projects, project => worst_harm(found.mural, buildings, project) is not none)
   spec wall = found.mural.wall
   prove every project in projects {
     every work in project.revision.works {
@@ -415,9 +413,7 @@ pub proof fn no_close_demolition_goes_unsaid(
   claim found.close_demolitions.has(project)
     != any threat in found.threats { threat.project == project and threat.harm is :demolished }
 
-  filter_keeps(projects, other => worst_harm(found.mural, buildings, other) is not none)
   filter_keeps(projects, other => is_close_demolition(found.mural, buildings, other))
-  prove found.close_demolitions.has(project) == is_close_demolition(found.mural, buildings, project)
 }
 
 // A project that resurfaces something within half a meter of a point is either named, or warned of.

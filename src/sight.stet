@@ -523,10 +523,6 @@ fn stretch_inside(corners: [Place], start: Place, along: Offset, end: Offset) ->
       any other in corners { other.out > end and other.out >= so_far.far }
     }
 
-    invariant if starts_inside {
-      any other in corners { other.out > start.out }
-    }
-
     invariant if crosses_only(corners, start, along, out => out <= end) {
       crossed is none and not starts_inside
     }

@@ -89,6 +89,8 @@ pub proof fn fenced_off_takes_nothing(fence: Fence, change: Change, eye: Eye, sa
   fenced_off_spares_wall(fence, change, sample)
   if change is :building(block) {
     sight.fenced_off_hides_nothing(fence, block, eye, sample, :standing)
+
+    // A new building is judged by other rules, which need the ground behind the column too.
     sight.fenced_off_hides_nothing(fence, block, eye, sample, :planned)
   }
 }

@@ -69,6 +69,8 @@ proof fn same_breakdown(
 
   spec kept = projects.filter(keep)
   filter_keeps(projects, keep)
+
+  // No project that takes a point was left out.
   prove every point in points {
     taker_count(wall, kept, eye, point) == taker_count(wall, projects, eye, point)
   } by {

@@ -17,8 +17,6 @@ pub proof fn wing_blocks_the_view(block: Block, at: Size, eye: Eye, sample: Samp
 
   if is_wing_side(ends.0, ends.1, eye, sample) or is_wing_side(ends.1, ends.0, eye, sample) {
     wing_side_is_crossed(ends.0, ends.1, eye, sample)
-    prove block.stretch_in_line(eye, sample.column(), age) is some(inside)
-      and 0 <= inside.near <= eye.place.out
   }
 }
 
@@ -239,9 +237,10 @@ proof fn middle_is_far(per_x: Int, per_y: Int, room: Int, x: Int, y: Int, run: I
   // The weights blend the two ends into the point that's square on to the column.
   spec aside = x * slant - y * run
   spec weight = run * run + slant * slant
+
+  // Both ends are outside the fence, so their blend is too.
   mul_monotonic(room + 1, per_x * x + per_y * y, weight_a)
   mul_monotonic(room + 1, per_x * (x + run) + per_y * (y + slant), weight_b)
-  prove per_x * (slant * aside) + per_y * (-run * aside) > room * weight
   beyond_diamond(per_x, per_y, room, slant * aside, -run * aside, weight)
   longer_than_both(aside, run, slant)
 }
@@ -259,9 +258,6 @@ proof fn beyond_diamond(per_x: Int, per_y: Int, room: Int, x: Int, y: Int, scale
   require 1_000 * per_x.abs() <= room, 1_000 * per_y.abs() <= room, scale > 0
   require per_x * x + per_y * y > room * scale
   claim x.abs() + y.abs() > 1_000 * scale
-
-  walls.product_within(1_000 * per_x, x, room, x.abs())
-  walls.product_within(1_000 * per_y, y, room, y.abs())
 }
 
 // No part of a side is overlooked. The weights pick any point between its two ends.
@@ -304,7 +300,6 @@ proof fn end_is_nearest(x: Int, y: Int, run: Int, slant: Int, part: Int, whole: 
   require is_within(x, y, run, slant, part, whole, room), x * run + y * slant >= 0
   claim 0 <= x * x + y * y <= room
 
-  mul_monotonic(0, x * run + y * slant, part * whole)
   prove (x * x + y * y) * (whole * whole) <= room * (whole * whole)
 }
 
@@ -327,11 +322,11 @@ proof fn square_on_is_nearest(
   spec (near_x, near_y) = (whole * x + part * run, whole * y + part * slant)
   spec (length, ahead) = (run * run + slant * slant, near_x * run + near_y * slant)
   spec distance = near_x * near_x + near_y * near_y
+
+  // This is Pythagoras, across the side and along it.
   prove aside * aside * (whole * whole) + ahead * ahead == distance * length
   unscaled(aside * aside, whole * whole, ahead, distance, length, room)
-  mul_monotonic(room, 500 * 500, length)
   spec bound = 500 * (run.abs() + slant.abs())
-  prove aside * aside <= bound * bound
   root_is_within(aside, bound)
 }
 
@@ -344,8 +339,6 @@ proof fn unscaled(square: Int, scale: Int, ahead: Int, distance: Int, length: In
   require scale > 0, length >= 0, 0 <= distance <= room * scale
   require square * scale + ahead * ahead == distance * length
   claim room >= 0 and square <= room * length
-
-  mul_monotonic(distance, room * scale, length)
 }
 
 // It neither carries the column nor counts as a low wall there.

@@ -172,6 +172,8 @@ proof fn same_backing(
   }
 
   prove rules.is_backing(found, wall, standing, sample.along)
+
+  // The rearmost and the foremost don't depend on the buildings' order.
   rules.backing_is_unique(
     found,
     rules.backing(wall, buildings, sample.along),
