@@ -28,6 +28,8 @@ It prints:
 
 It exits with 0 after a report, whether or not anything is threatened. It exits with 1, and prints no report, if a server fails or sends records that make no sense. A bad setting gives 2, and a report that couldn't be written gives 3. NOTES.md has the finer rules, such as what counts as covered.
 
+A permit counts while it's pending or approved, since a pending one can still be objected to. It goes by its active revision with the highest number, so a later draft, or one that's rejected or withdrawn, changes nothing. Work whose start date has passed counts too, since it may be under way. A view's loss is a share of the points that its spot sees today, and not of the whole painting. Work on the wall itself is listed even if no spot sees it.
+
 ## The breakdown
 `tmp/main --breakdown` adds what's lost when, and which permits are worth an objection. The rest of the report, the warnings and the exit codes stay the same. For the demo, it prints:
 
@@ -117,12 +119,15 @@ These may pass as safe:
 - **A shallow new building beside the painting,** if the servers differ so that it's wholly behind the register's line. It hides nothing, even from a view along the wall.
 - **A curved painting that's registered in one piece.** Threats to the part that leaves the straight line are missed or undercounted, with only the warning that it's partly on a wall.
 - **A mural that no spot seems to see.** A tower in front of it isn't listed, and the warning names no permit. That happens to a spot at a window or a door, or under a bridge, and can happen to a thin painted wall with a shed behind it.
+- **A hoarding in front of a thin painted wall that's missing from /buildings.** The hoarding is taken for the wall, so there's no warning.
 - **A narrow new building between the sample points,** which are up to 25 cm apart.
 - **An open application with no active revision,** such as one whose plans are still a draft.
 
 These may be blamed or warned of, though they do no harm:
 - **Clearing or cladding next door** gets a warning if it comes within half a meter of a point. If the party wall slants behind the painting, or the neighbor seems to overlap it, clearing it may be said to demolish the mural.
 - **Demolishing a low wall** is said to demolish a painting above it, if nothing else carries that.
+- **Resurfacing the back of a thin wall** is said to cover its front.
+- **A kiosk beside the painting** blocks a view along the wall, even if there's a real passage behind it of up to half a meter.
 - **A new building behind the wall** goes by the register's line at points that nothing carries, such as an end that seems to overhang.
 - **A new building in front of a wall that already covers the mural,** if that wall stands so close to the register's line that it's taken for the painted one. The points behind it count as in sight today.
 - **A painting that spans a gap,** such as an archway between two buildings, is said to be only partly on a standing wall.
