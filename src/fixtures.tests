@@ -10,6 +10,8 @@ pub fn mm(meters: F64) -> Millimeters {
   Millimeters((meters * 1000.0).round().to_int() else panic("a test's lengths are small"))
 }
 
+pub fn meters(millimeters: Int) -> F64 { F64(millimeters) / 1000.0 }
+
 // A painting that's 10 m wide and 5 m high. It faces south, so `out` is -y.
 pub fn south_wall() -> Wall { Wall(at(0.0, 0.0), at(10.0, 0.0), 0, 5_000) }
 
@@ -22,6 +24,14 @@ pub fn rectangle(along: (F64, F64), out: (F64, F64)) -> Outline {
 
 pub fn box(along: (F64, F64), out: (F64, F64), height: F64) -> Building {
   Building { outline: rectangle(along, out), height: mm(height) }
+}
+
+// The painted building, with its face this far out from `south_wall`.
+pub fn host(face: F64 = 0.0) -> Building { box((0, 10), (-12, face), 8) }
+
+// It runs past both ends of `south_wall`. Its depths and its height are in millimeters.
+pub fn slab(back: Int, front: Int, height: Int) -> Building {
+  box((-1, 11), (meters(back), meters(front)), meters(height))
 }
 
 // Resurfaces this stretch of `south_wall`'s line.
@@ -41,6 +51,11 @@ pub fn spot_at(wall: Wall, name: Str, point: Point, eye_height: Millimeters) -> 
 // A mural on `south_wall`, which is seen from 20 m in front of its middle.
 pub fn heron() -> Mural {
   Mural { id: "M1", title: "Heron", wall: south_wall(), spots: [spot("Square", 5, 20)] }
+}
+
+// The same mural, painted from 6 m up to 11 m.
+pub fn high_up(mural: Mural = heron()) -> Mural {
+  Mural { ..mural, wall: Wall(mural.wall.left, mural.wall.right, 6_000, 11_000) }
 }
 
 // An approved project that starts on this day of 2027.

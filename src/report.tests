@@ -1,4 +1,4 @@
-import ./fixtures { box, cladding, heron, pending, project, rectangle, spot }
+import ./fixtures { box, cladding, heron, host, meters, pending, project, rectangle, slab, spot }
 import ./map { Building, Point }
 import ./permits { Face, Work }
 import ./survey { survey }
@@ -77,10 +77,6 @@ test "a name can't add a line or steer the terminal" {
 data Depths { back: Near, front: Near } where back < front
 type Near = Int where -1_200 <= it <= 1_200
 
-fn Depths.slab(self) -> Building {
-  box((-1, 11), (F64(@back) / 1000.0, F64(@front) / 1000.0), 5)
-}
-
 test "whatever stands there, a demolition within half a meter is named or warned of, just once" (
   standing: List<Depths>,
   plans: List<List<Depths>>,
@@ -90,10 +86,14 @@ test "whatever stands there, a demolition within half a meter is named or warned
 
   // The permits' numbers run backward, so that they aren't in the applications' order.
   projects = List.filled_by(plans.size, at => {
-    project("P{plans.size - at}", other_work + plans[at].map(lot => :demolish(lot.slab().outline)))
+    project(
+      "P{plans.size - at}",
+      other_work + plans[at].map(lot => :demolish(slab(lot.back, lot.front, 0).outline)),
+    )
   })
 
-  assessments = survey([heron()], standing.map(building => building.slab()), projects)
+  assessments =
+    survey([heron()], standing.map(wall => slab(wall.back, wall.front, 5_000)), projects)
   text = report(assessments)
   var doubts = List<Text>()
   for at, plan in plans {
@@ -122,7 +122,7 @@ test "half a meter from a point is close, and any further isn't" {
     ((-10.0, 0.125), (0.3, 5.0), 1),
   )
   demolition = project("P", [:demolish(rectangle(along, out))])
-  expect warnings(survey([heron()], [box((0, 10), (-12, 0), 8)], [demolition])).size == count
+  expect warnings(survey([heron()], [host()], [demolition])).size == count
 }
 
 // A painting that's 40 cm square, and work around it. These are in millimeters.
@@ -175,7 +175,8 @@ test "a demolition within half a meter of a point, in any direction, is named or
     else panic("there are samples")
 
   demolition = project("P", [:demolish(corners.map(corner => corner.point()))])
-  assessments = survey([mosaic()], standing.map(building => building.slab()), [demolition])
+  assessments =
+    survey([mosaic()], standing.map(wall => slab(wall.back, wall.front, 5_000)), [demolition])
   mentions = Int(report(assessments).contains("demolishes it")) + warnings(assessments)
     .count(line => line == "permit P has a demolition within half a meter of mural M1")
 
@@ -225,8 +226,7 @@ test "half a meter is measured straight to the work, and not one axis at a time"
   }
 
   work = each(Work.resurface(face), Work.demolish(rectangle((10.175, 20), (0.4 + nudge, 9))))
-  expect warnings(survey([heron()], [box((0, 10), (-12, 0), 8)], [project("P", [work])])).size
-    == count
+  expect warnings(survey([heron()], [host()], [project("P", [work])])).size == count
 }
 
 type Columns = Int where 0 <= it <= 40
@@ -240,7 +240,7 @@ test "a mural only goes without a warning if it has a spot, and a wall under all
 ) {
   // The wall is too low to hide the painting, and has a gap at some of its 40 columns.
   gap_end = min(gap_start + gap_size, 40)
-  depths = (F64(wall.back) / 1000.0, F64(wall.front) / 1000.0)
+  depths = (meters(wall.back), meters(wall.front))
   standing =
     [(-1.0, 0.25 * F64(gap_start)), (0.25 * F64(gap_end), 11.0)].map(along => box(along, depths, 1))
   mural = if has_spot { heron() } else { Mural { ..heron(), spots: [] } }
@@ -340,7 +340,7 @@ test "each pending permit that's named is listed once, with its murals and their
 
 test "a pending permit that's only warned of isn't one to object to" {
   projects = [pending(project("P", [:demolish(rectangle((0, 10), (0.2, 9)))]))]
-  assessments = survey([heron()], [box((0, 10), (-12, 0), 8)], projects)
+  assessments = survey([heron()], [host()], projects)
   expect warnings(assessments).size == 1
   expect objections(assessments, projects) == "\nPending permits to object to: 0.\n"
 }

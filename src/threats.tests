@@ -1,4 +1,6 @@
-import ./fixtures { at, box, heron, mm, project, rectangle, spot, spot_at }
+import ./fixtures {
+  at, box, heron, high_up, host, meters, mm, project, rectangle, slab, spot, spot_at,
+}
 import ./map { Outline, Point }
 import ./permits { Face, Work }
 
@@ -10,7 +12,6 @@ fn outcome(standing: [Building], projects: [Project], mural: Mural = heron()) ->
   (blamed + losses).join("; ")
 }
 
-fn host() -> Building { box((0, 10), (-12, 0), 8) }
 fn left_half() -> Building { box((-9, 5), (8, 12), 9) }
 
 test "two projects that block the same points are both named, and the points count once" {
@@ -28,10 +29,30 @@ test "a tower behind the wall isn't blamed, even if it's built up to the wall" {
   expect outcome([], [tower]) == "0 of 800"
 }
 
+type Corner = Int where 45 <= it <= 135   // In degrees.
+type Along = Int where 0 <= it <= 10_000  // In millimeters.
+
+test "a building behind the wall isn't blamed for a corner that the surveys put in front" (
+  angle: Corner,
+  tip: Along,
+  error: SurveyError,
+) {
+  (along, out, turn) = (meters(tip), meters(error), F64(angle).to_radians())
+  rear = at(along + 20.0 * turn.cos(), out - 20.0 * turn.sin())
+  tower = Building { outline: [at(along, out), at(along + 40.0, out), rear], height: 90_000 }
+  mural = Mural { ..heron(), spots: [spot("Pavement", each(-30.0, 5.0, 40.0), 2)] }
+  expect outcome([], [project("a", [:build(tower)])], mural) == "0 of 800"
+}
+
 test "each spot has its own loss" {
   mural = Mural { ..heron(), spots: [spot("Square", 5, 20), spot("Bus stop", 30, 6)] }
   expect outcome([host()], [project("a", [:build(left_half())])], mural)
     == "a hidden; 400 of 800; 0 of 800"
+}
+
+test "a project is named once, for its worst harm" {
+  expect outcome([], [project("a", [:build(left_half()), :demolish(host().outline)])])
+    == "a demolished; 800 of 800"
 }
 
 // ## Work on the wall itself
@@ -75,7 +96,7 @@ test "a painting stands and falls with its wall, however thick it is and however
   thickness: Thickness,
   error: SurveyError,
 ) {
-  (back, face) = (F64(error - thickness) / 1000.0, F64(error) / 1000.0)
+  (back, face) = (meters(error - thickness), meters(error))
   wall = box((-1, 11), (back, face), 5)
   expect alone(:build(left_half()), [wall]) == "a hidden; 400 of 800"
 
@@ -88,16 +109,6 @@ test "a painting stands and falls with its wall, however thick it is and however
     cleared = box((-1, 11), depths, 0)
     expect alone(:demolish(cleared.outline), [cleared, wall]) == "0 of 800"
   }
-}
-
-// The painting runs from 6 m up to 11 m.
-fn high_up() -> Mural {
-  Mural { ..heron(), wall: Wall(at(0, 0), at(10, 0), 6_000, 11_000) }
-}
-
-// It runs past both ends of the painting. Its depths and its height are in millimeters.
-fn slab(back: Int, front: Int, height: Int) -> Building {
-  box((-1, 11), (F64(back) / 1000.0, F64(front) / 1000.0), F64(height) / 1000.0)
 }
 
 type Low = Int where 0 <= it < 5_500
@@ -210,9 +221,21 @@ test "resurfacing another wall of the building doesn't" {
   expect alone(resurface(at(10, 0), at(20, 0))) == "0 of 800"
 }
 
+test "resurfacing is reported even where a shed stands close to the wall" {
+  shed = box((0, 10), (0.8, 3), 9)
+  along_the_gap = Mural { ..heron(), spots: [spot("Passage", 30, 0.6)] }
+  expect outcome([shed], [project("a", [resurface(at(0, 0), at(10, 0))])], along_the_gap)
+    == "a covered; 800 of 800"
+}
+
 test "a building within a meter of the wall covers it, and one further off hides it" {
   expect alone(:build(box((0, 10), (each(-0.2, 0.0, 0.99), 9), 9))) == "a covered; 800 of 800"
   expect alone(:build(box((0, 10), (1.01, 9), 9))) == "a hidden; 800 of 800"
+}
+
+test "replacing a shed that stands against the wall is no new loss" {
+  shed = box((0, 10), (0, 3), 2)
+  expect outcome([shed], [project("a", [:demolish(shed.outline), :build(shed)])]) == "0 of 480"
 }
 
 test "a hoarding covers the painting, though it turns a corner or drifts away from the wall" {
@@ -251,8 +274,8 @@ test "a screen covers the painting, wherever its two ends go on to" (
   right: Bend,
 ) {
   path = [(-3.0, F64(left)), (-1.0, 0.0), (11.0, 0.0), (13.0, F64(right))]
-  back = path.map(((along, out)) => at(along, out + F64(gap) / 1000.0))
-  front = path.map(((along, out)) => at(along, out + F64(gap + thickness) / 1000.0))
+  back = path.map(((along, out)) => at(along, out + meters(gap)))
+  front = path.map(((along, out)) => at(along, out + meters(gap + thickness)))
   screen = Building { outline: back + front.reversed(), height: 9_000 }
   expect alone(:build(screen), [host()]) == "a covered; 800 of 800"
   expect alone(:build(left_half()), [host(), screen]) == "0 of 0"
@@ -267,7 +290,7 @@ test "an extension takes just the points behind it, from every spot on its open 
   beyond: Reach,
   out: Reach,
 ) {
-  face = F64(error) / 1000.0
+  face = meters(error)
   painted = box((0, 10), (-12, face), 9)
   wing = box((0, F64(width)), (face, F64(depth)), 9)
   both = [at(0, -12), at(10, -12), at(10, face), at(F64(width), face)] + wing.outline[2..]
@@ -288,7 +311,7 @@ type EndError = Int where -495 <= it <= 495  // Turning the site rounds every po
 
 // This takes a point that's measured from the real face.
 fn Survey.turned(self, point: Point) -> Point {
-  (angle, x, y) = (F64(@turn).to_radians(), F64(point.x) / 1000.0, F64(point.y) / 1000.0)
+  (angle, x, y) = (F64(@turn).to_radians(), meters(point.x), meters(point.y))
   Point { x: mm(x * angle.cos() - y * angle.sin()), y: mm(x * angle.sin() + y * angle.cos()) }
 }
 
@@ -328,7 +351,7 @@ test "a new wall against the painted face covers just what's behind it, however 
   rows: Rows,
 ) {
   wall = slab(-painted, 0, 5_000)
-  screen = box((-3, 14), (0, F64(new) / 1000.0), 0.25 * F64(rows))
+  screen = box((-3, 14), (0, meters(new)), 0.25 * F64(rows))
 
   // From this far off, no sight line dips below the roof on its way to a point that's above it.
   expect survey.outcome([wall], screen, [(5, 200)]) == "a covered; {40 * rows} of 800"
@@ -355,9 +378,9 @@ test "nothing that's built behind the painted face is blamed, however it's surve
   left: Overrun,
   right: Overrun,
 ) {
-  back = -F64(painted + gap) / 1000.0
-  fence = box((-F64(left), 10.0 + F64(right)), (back - F64(new) / 1000.0, back), 9)
-  in_line = box((11, 14), (-F64(new) / 1000.0, 0), 9)
+  back = -meters(painted + gap)
+  fence = box((-F64(left), 10.0 + F64(right)), (back - meters(new), back), 9)
+  in_line = box((11, 14), (-meters(new), 0), 9)
   spots = [(5.0, 20.0), (60.0, 8.0), (-50.0, 8.0), (15.0, 1.6)]
   wall = slab(-painted, 0, 5_000)
   today = outcome([survey.building(wall)], [], survey.mural(spots))
@@ -419,8 +442,8 @@ test "a tall wing hides the painting from beyond it, and not from its open side,
   error: SurveyError,
   far: Reach,
 ) {
-  (foot, face) = (12.0 + F64(gap) / 1000.0, F64(error) / 1000.0)
-  (tip, across, out) = (foot + F64(lean) / 1000.0, F64(width) / 1000.0, 0.501 + F64(depth) / 1000.0)
+  (foot, face) = (12.0 + meters(gap), meters(error))
+  (tip, across, out) = (foot + meters(lean), meters(width), 0.501 + meters(depth))
   wing = [at(foot, face), at(tip, out), at(tip + across, out), at(foot + across, face)]
 
   // Both spots are closer to the wall's line than the wing's tip is.
@@ -447,45 +470,12 @@ test "a wing of any height takes as much of a view, however it's filed" (
   far: Reach,
   out: Reach,
 ) {
-  (foot, face) = (10.0 + F64(gap) / 1000.0, F64(error) / 1000.0)
-  wing = rectangle((foot, foot + F64(width) / 1000.0), (face, 0.5 + F64(depth) / 1000.0))
+  (foot, face) = (10.0 + meters(gap), meters(error))
+  wing = rectangle((foot, foot + meters(width)), (face, 0.5 + meters(depth)))
   mural = Mural { ..heron(), spots: [spot("Pavement", F64(30 * far), F64(out))] }
-  outcomes = filings([wing[0], wing[3], wing[2], wing[1]], face, F64(height) / 1000.0)
-    .map(filed => {
-      outcome([box((0, 10), (-12, face), 9)], [project("a", [:build(filed)])], mural)
-    })
+  outcomes = filings([wing[0], wing[3], wing[2], wing[1]], face, meters(height)).map(filed => {
+    outcome([box((0, 10), (-12, face), 9)], [project("a", [:build(filed)])], mural)
+  })
 
   expect outcomes[1] == outcomes[0] and outcomes[2] == outcomes[0]
-}
-
-type Corner = Int where 45 <= it <= 135   // In degrees.
-type Along = Int where 0 <= it <= 10_000  // In millimeters.
-
-test "a building behind the wall isn't blamed for a corner that the surveys put in front" (
-  angle: Corner,
-  tip: Along,
-  error: SurveyError,
-) {
-  (along, out, turn) = (F64(tip) / 1000.0, F64(error) / 1000.0, F64(angle).to_radians())
-  rear = at(along + 20.0 * turn.cos(), out - 20.0 * turn.sin())
-  tower = Building { outline: [at(along, out), at(along + 40.0, out), rear], height: 90_000 }
-  mural = Mural { ..heron(), spots: [spot("Pavement", each(-30.0, 5.0, 40.0), 2)] }
-  expect outcome([], [project("a", [:build(tower)])], mural) == "0 of 800"
-}
-
-test "replacing a shed that stands against the wall is no new loss" {
-  shed = box((0, 10), (0, 3), 2)
-  expect outcome([shed], [project("a", [:demolish(shed.outline), :build(shed)])]) == "0 of 480"
-}
-
-test "resurfacing is reported even where a shed stands close to the wall" {
-  shed = box((0, 10), (0.8, 3), 9)
-  along_the_gap = Mural { ..heron(), spots: [spot("Passage", 30, 0.6)] }
-  expect outcome([shed], [project("a", [resurface(at(0, 0), at(10, 0))])], along_the_gap)
-    == "a covered; 800 of 800"
-}
-
-test "a project is named once, for its worst harm" {
-  expect outcome([], [project("a", [:build(left_half()), :demolish(host().outline)])])
-    == "a demolished; 800 of 800"
 }
