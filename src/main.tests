@@ -6,9 +6,11 @@ import server/scenarios {
   set_peer_behavior,
 }
 import time
-import ./fixtures { at, box, cladding, heron, pending, project, rectangle, spot, spot_at }
+import ./fixtures {
+  at, box, cladding, high_up, host, pending, rectangle, south_wall, spot, spot_at,
+}
 import ./map { Building, Point }
-import ./permits { Face, Project, Revision, Work }
+import ./permits { Project, Revision, Work }
 import ./records
 import ./threats { Mural, Spot }
 import ./walls { Wall }
@@ -165,39 +167,60 @@ test "it needs both addresses, and takes no arguments" {
 // ## Small towns, with one mural
 
 fn street() -> Spot { spot("Street", 5, 20, eye_height: 1.6) }
-fn host() -> Building { box((0, 10), (-12, 0), 8) }
+fn tower() -> Work { :build(box((-5, 15), (8, 12), 20)) }
 
-fn seen_from(spots: [Spot]) -> Mural { Mural { ..heron(), id: "M", spots } }
-
-fn permit(work: Work) -> Project { project("P0", [work], month: 5) }
-
-fn run_town(
-  projects: [Project],
-  standing: [Building] = [host()],
-  mural: Mural = seen_from([street()]),
-) -> CommandResult {
-  set_town([mural], standing, projects)
-  run_command("")
+fn mural_m(spots: [Spot] = [street()]) -> Mural {
+  Mural { id: "M", title: "Mural M", wall: south_wall(), spots }
 }
 
-fn set_town(register: [Mural], standing: [Building], projects: [Project]) {
+// Permit Pn, which is approved.
+fn filed(works: [Work], n: Int = 0, starts: Str = "2027-05-01", number: Int = 1) -> Project {
+  work_starts = time.Date.parse(starts) else panic("a test's dates exist")
+  revision = Revision { permit: "P{n}", number, status: :active, work_starts, works }
+  Project { title: "Work {n}", status: :approved, revision: Frozen.of(revision) }
+}
+
+fn set_town(projects: [Project], standing: [Building] = [host()], register: [Mural] = [mural_m()]) {
   Peers.set_list("murals", records.murals(register))
   Peers.set_list("buildings", records.buildings(standing))
   Peers.set_list("applications", records.applications(projects))
   Peers.set_list("revisions", records.revisions(projects))
 }
 
+// Runs the plain report on a town where P0 does this work.
+fn run_town(
+  works: [Work],
+  standing: [Building] = [host()],
+  mural: Mural = mural_m(),
+) -> CommandResult {
+  set_town([filed(works)], standing, [mural])
+  run_command("")
+}
+
 const unlisted: Str = "Murals threatened: 0 of 1.\n"
+const close_demolition: Str = "permit P0 has a demolition within half a meter of mural M"
 
 // The report, if P0 is the one threat.
 fn listed(verb: Str, views: [Str]) -> Text {
-  "2027-05-01  Heron (M)\n  Permit P0, revision 1, {verb} it from 2027-05-01: Work\n"
+  "2027-05-01  Mural M (M)\n  Permit P0, revision 1, {verb} it from 2027-05-01: Work 0\n"
     + views.map(view => "  View from {view}\n").join("")
     + "\nMurals threatened: 1 of 1.\n"
 }
 
 fn warned(warnings: [Str]) -> Text {
   warnings.map(warning => "murals: warning: {warning}\n").join("")
+}
+
+// P0 is the one threat, and takes this much of the view from the street.
+fn taken(verb: Str, share: Str = "100% lost (800 of 800 points)") -> CommandResult {
+  CommandResult { stdout: listed(verb, ["Street: {share}"]) }
+}
+
+// M is neither listed nor warned of.
+fn safe() -> CommandResult { CommandResult { stdout: unlisted } }
+
+fn only_warned(warnings: [Str]) -> CommandResult {
+  CommandResult { stdout: unlisted, stderr: warned(warnings) }
 }
 
 // The host, enlarged to the right and with a wing there. Its painted face is `out` from the mural.
@@ -207,23 +230,21 @@ fn winged(out: F64 = 0.0) -> Building {
 }
 
 fn with_pavement(along: F64) -> Mural {
-  seen_from([street(), spot("Pavement", along, 2, eye_height: 1.6)])
+  mural_m([street(), spot("Pavement", along, 2, eye_height: 1.6)])
 }
 
 test "a new wing in the painted building's outline hides the mural from that side" {
   with_city(() => {
     views: [Str] = ["Street: 0% lost (0 of 800 points)", "Pavement: 100% lost (800 of 800 points)"]
-    expect run_town([permit(:build(winged()))], mural: with_pavement(60))
+    expect run_town([:build(winged())], mural: with_pavement(60))
       == CommandResult { stdout: listed("hides", views) }
-    expect run_town([permit(:build(winged(out: 0.3)))], mural: with_pavement(-50))
-      == CommandResult { stdout: unlisted }
+    expect run_town([:build(winged(out: 0.3))], mural: with_pavement(-50)) == safe()
   })
 }
 
 test "what a standing wing hides is no new loss" {
   with_city(() => {
-    cladding = permit(:resurface(Face { start: at(0, 0), end: at(10, 0), bottom: 0, top: 8_000 }))
-    expect run_town([cladding], [winged()], with_pavement(60)) == CommandResult {
+    expect run_town([cladding(0, 10)], [winged()], with_pavement(60)) == CommandResult {
       stdout: listed("covers", [
         "Street: 100% lost (800 of 800 points)",
         "Pavement: already hidden",
@@ -234,7 +255,7 @@ test "what a standing wing hides is no new loss" {
 }
 
 // The lot in front is cleared, as far as `back` out from the mural.
-fn clearing(back: F64) -> Project { permit(:demolish(rectangle((-5, 15), (back, 30)))) }
+fn clearing(back: F64) -> Work { :demolish(rectangle((-5, 15), (back, 30))) }
 
 test "a painting inside a cleared lot is demolished, though its wall isn't listed" {
   with_city(() => {
@@ -247,11 +268,7 @@ test "a painting inside a cleared lot is demolished, though its wall isn't liste
 
 test "a demolition that may or may not take the painted wall gets a warning" {
   with_city(() => {
-    doubt = CommandResult {
-      stdout: unlisted,
-      stderr: warned(["permit P0 has a demolition within half a meter of mural M"]),
-    }
-
+    doubt = only_warned([close_demolition])
     expect run_town([clearing(-0.3)]) == doubt
 
     (wall, shed) = (box((0, 10), (-0.25, 0), 5), box((0, 10), (-5, -0.25), 3))
@@ -259,20 +276,11 @@ test "a demolition that may or may not take the painted wall gets a warning" {
   })
 }
 
-fn tower() -> Work { :build(box((-5, 15), (8, 12), 20)) }
-
 test "a mural with no spots and no wall gets a warning for each" {
   with_city(() => {
-    expect run_town([permit(tower())], [box((0, 10), (-12, -0.7), 8)], seen_from([]))
-      == CommandResult {
-        stdout: unlisted,
-        stderr: warned(["mural M has no viewing spots", "mural M is on no standing wall"]),
-      }
+    expect run_town([tower()], [host(-0.7)], mural_m([]))
+      == only_warned(["mural M has no viewing spots", "mural M is on no standing wall"])
   })
-}
-
-fn hidden_from_street() -> CommandResult {
-  CommandResult { stdout: listed("hides", ["Street: 100% lost (800 of 800 points)"]) }
 }
 
 fn moved(point: Point) -> Point {
@@ -286,23 +294,19 @@ fn moved_building(building: Building) -> Building {
 test "a centimeter still tells hidden from covered, far out on a national grid" {
   with_city(() => {
     wall = Wall(moved(at(0, 0)), moved(at(10, 0)), 0, 5_000)
-    mural = Mural {
-      ..seen_from([]),
-      wall,
-      spots: [spot_at(wall, "Street", moved(at(5, 20)), 1_600)],
-    }
+    mural = Mural { ..mural_m([]), wall, spots: [spot_at(wall, "Street", moved(at(5, 20)), 1_600)] }
 
     work = Work.build(moved_building(box((0, 10), (1.01, 3), 8)))
-    expect run_town([permit(work)], [moved_building(host())], mural) == hidden_from_street()
+    expect run_town([work], [moved_building(host())], mural) == taken("hides")
   })
 }
 
 test "heights may be below the shared level" {
   with_city(() => {
     wall = Wall(at(0, 0), at(10, 0), -10_000, -5_000)
-    mural = Mural { ..seen_from([spot("Street", 5, 20, eye_height: -8.4)]), wall }
+    mural = Mural { ..mural_m([spot("Street", 5, 20, eye_height: -8.4)]), wall }
     standing = [box((0, 10), (-12, 0), -2), box((-5, 15), (14, 16), -9)]
-    expect run_town([permit(tower())], standing, mural) == hidden_from_street()
+    expect run_town([tower()], standing, mural) == taken("hides")
   })
 }
 
@@ -314,7 +318,7 @@ test "a mural's fourth spot counts, and so does an outline's tenth corner" {
     corners = far_end[..] + [(5, 12), (-5, 12), (-5, 8), (5, 8)]
     outline = corners.map(corner => at(F64(corner.0), F64(corner.1)))
     work = Work.build(Building { outline, height: 20_000 })
-    expect run_town([permit(work)], mural: seen_from(close_up + [street()])) == CommandResult {
+    expect run_town([work], mural: mural_m(close_up + [street()])) == CommandResult {
       stdout: listed("hides", [
         "A: 0% lost (0 of 800 points)",
         "B: 0% lost (0 of 800 points)",
@@ -327,15 +331,15 @@ test "a mural's fourth spot counts, and so does an outline's tenth corner" {
 
 test "all four permits that hide a mural are printed, by date" {
   with_city(() => {
-    starts = [("P0", 7), ("P1", 5), ("P2", 8), ("P3", 6)]
-    projects = starts.map(((id, month)) => project(id, [tower()], month: month))
-    expect run_town(projects) == CommandResult {
+    months = [7, 5, 8, 6]
+    set_town(List.filled_by(4, n => filed([tower()], n, "2027-0{months[n]}-01")))
+    expect run_command("") == CommandResult {
       stdout: """
-        2027-05-01  Heron (M)
-          Permit P1, revision 1, hides it from 2027-05-01: Work
-          Permit P3, revision 1, hides it from 2027-06-01: Work
-          Permit P0, revision 1, hides it from 2027-07-01: Work
-          Permit P2, revision 1, hides it from 2027-08-01: Work
+        2027-05-01  Mural M (M)
+          Permit P1, revision 1, hides it from 2027-05-01: Work 1
+          Permit P3, revision 1, hides it from 2027-06-01: Work 3
+          Permit P0, revision 1, hides it from 2027-07-01: Work 0
+          Permit P2, revision 1, hides it from 2027-08-01: Work 2
           View from Street: 100% lost (800 of 800 points)
 
         Murals threatened: 1 of 1.
@@ -347,15 +351,6 @@ test "all four permits that hide a mural are printed, by date" {
 
 // ## Close to the painted wall
 
-// P0 is the one threat, and takes this much of the view from the street.
-fn taken(verb: Str, share: Str = "100% lost (800 of 800 points)") -> CommandResult {
-  CommandResult { stdout: listed(verb, ["Street: {share}"]) }
-}
-
-fn only_warned(warnings: [Str]) -> CommandResult {
-  CommandResult { stdout: unlisted, stderr: warned(warnings) }
-}
-
 // The host, with the middle of its front this far out from the mural.
 fn bowed(out: F64) -> Building {
   outline = [at(0, 0), at(3, out), at(7, out), at(10, 0), at(10, -12), at(0, -12)]
@@ -365,31 +360,25 @@ fn bowed(out: F64) -> Building {
 test "a mural that's only partly on a standing wall gets a warning" {
   with_city(() => {
     partly = only_warned(["mural M is only partly on a standing wall"])
-    expect run_town([permit(:build(box((3.5, 6.5), (4, 6), 8)))], [bowed(0.7)]) == partly
-    expect run_town([permit(:demolish(bowed(-0.7).outline))], [bowed(-0.7)]) == CommandResult {
+    expect run_town([:build(box((3.5, 6.5), (4, 6), 8))], [bowed(0.7)]) == partly
+    expect run_town([:demolish(bowed(-0.7).outline)], [bowed(-0.7)]) == CommandResult {
       ..taken("demolishes", "45% lost (360 of 800 points)"),
       stderr: partly.stderr,
     }
 
-    (set_back, side_fence) = (box((0, 10), (-12, -1), 8), box((9.8, 10), (-1, 0.3), 2))
-    expect run_town([permit(:demolish(set_back.outline))], [set_back, side_fence]) == partly
-    expect run_town([], [box((0.4, 10.4), (-12, 0), 8)]) == CommandResult { stdout: unlisted }
+    (set_back, side_fence) = (host(-1), box((9.8, 10), (-1, 0.3), 2))
+    expect run_town([:demolish(set_back.outline)], [set_back, side_fence]) == partly
+    expect run_town([], [box((0.4, 10.4), (-12, 0), 8)]) == safe()
   })
 }
-
-fn high_up() -> Mural {
-  Mural { ..seen_from([street()]), wall: Wall(at(0, 0), at(10, 0), 6_000, 11_000) }
-}
-
-const close_demolition: Str = "permit P0 has a demolition within half a meter of mural M"
 
 test "a garden wall doesn't carry a painting that's far above it" {
   with_city(() => {
     (building, garden_wall) = (box((0, 10), (-12, -1), 15), box((0, 10), (-0.2, 0), 1))
     no_wall = only_warned(["mural M is on no standing wall"])
-    expect run_town([permit(:demolish(building.outline))], [building, garden_wall], high_up())
+    expect run_town([:demolish(building.outline)], [building, garden_wall], high_up(mural_m()))
       == no_wall
-    expect run_town([permit(:demolish(garden_wall.outline))], [building, garden_wall], high_up())
+    expect run_town([:demolish(garden_wall.outline)], [building, garden_wall], high_up(mural_m()))
       == CommandResult { ..taken("demolishes"), stderr: no_wall.stderr }
   })
 }
@@ -397,21 +386,23 @@ test "a garden wall doesn't carry a painting that's far above it" {
 test "a shed's demolition isn't blamed for a painting that's on the wall above it" {
   with_city(() => {
     (wall, shed) = (box((0, 10), (-0.2, 0), 12), box((0, 10), (-5, -0.2), 3))
-    expect run_town([permit(:demolish(shed.outline))], [wall, shed], high_up())
+    expect run_town([:demolish(shed.outline)], [wall, shed], high_up(mural_m()))
       == only_warned([close_demolition])
-    expect run_town([permit(:demolish(rectangle((0, 10), (-5, 0))))], [wall, shed], high_up())
+    expect run_town([:demolish(rectangle((0, 10), (-5, 0)))], [wall, shed], high_up(mural_m()))
       == taken("demolishes")
-    expect run_town([permit(:demolish(host().outline))], [host()], high_up()) == taken("demolishes")
+    expect run_town([:demolish(host().outline)], [host()], high_up(mural_m()))
+      == taken("demolishes")
   })
 }
 
 test "work on the building under a small mosaic gets a warning, if the servers differ along the wall" {
   with_city(() => {
     wall = Wall(at(0, 0), at(0.4, 0), 1_000, 1_400)
-    mosaic = Mural { ..seen_from([]), wall, spots: [spot_at(wall, "Street", at(0.2, 5), 1_600)] }
+    mosaic = Mural { ..mural_m([]), wall, spots: [spot_at(wall, "Street", at(0.2, 5), 1_600)] }
     (building, neighbor) = (box((0.4, 10.4), (-12, 0), 8), box((-9.6, 0.4), (-12, 0), 8))
-    projects = [permit(cladding(0.4, 10.4)), project("P1", [:demolish(building.outline)], month: 5)]
-    expect run_town(projects, [building, neighbor], mosaic) == only_warned([
+    projects = [filed([cladding(0.4, 10.4)]), filed([:demolish(building.outline)], 1)]
+    set_town(projects, [building, neighbor], [mosaic])
+    expect run_command("") == only_warned([
       "permit P1 has a demolition within half a meter of mural M",
       "permit P0 has a resurfacing within half a meter of mural M",
     ])
@@ -422,47 +413,37 @@ test "work on the building under a small mosaic gets a warning, if the servers d
 
 test "clearing a neighbor that touches the painting gets a warning, and work further off doesn't" {
   with_city(() => {
-    expect run_town([permit(:demolish(rectangle((10, 20), (-12, 0))))])
-      == only_warned([close_demolition])
-    expect run_town([permit(:demolish(rectangle((10.5, 20), (-12, 0))))]) == only_warned([])
-    expect run_town([permit(cladding(0, 10, bottom: 6))]) == only_warned([])
+    expect run_town([:demolish(rectangle((10, 20), (-12, 0)))]) == only_warned([close_demolition])
+    expect run_town([:demolish(rectangle((10.5, 20), (-12, 0)))]) == safe()
+    expect run_town([cladding(0, 10, bottom: 6)]) == safe()
   })
 }
 
-// The host, with its face this far out from the mural.
-fn host_at(face: F64) -> Building { box((0, 10), (-12, face), 8) }
-
 test "a wall that's built against the painted face covers it, though the servers differ" {
   with_city(() => {
-    expect run_town([permit(:build(box((0, 10), (-0.1, 0.1), 6)))], [host_at(-0.1)])
-      == taken("covers")
-    expect run_town([permit(:build(box((0, 10), (-0.4, 0.4), 6)))], [host_at(-0.4)])
-      == taken("covers")
-    expect run_town([permit(:build(box((0, 5), (-0.4, -0.2), 6)))], [host_at(-0.4)])
+    expect run_town([:build(box((0, 10), (-0.1, 0.1), 6))], [host(-0.1)]) == taken("covers")
+    expect run_town([:build(box((0, 10), (-0.4, 0.4), 6))], [host(-0.4)]) == taken("covers")
+    expect run_town([:build(box((0, 5), (-0.4, -0.2), 6))], [host(-0.4)])
       == taken("covers", "50% lost (400 of 800 points)")
   })
 }
 
 test "added stories, a standing wall and a raised one keep their allowance" {
   with_city(() => {
-    expect run_town([permit(:build(box((0, 10), (-12, 0.1), 20)))], [host_at(-0.1)])
-      == only_warned([])
-    expect run_town([permit(tower())], [host_at(-0.1), box((0, 10), (-0.1, 0.1), 6)])
-      == taken("hides")
+    expect run_town([:build(box((0, 10), (-12, 0.1), 20))], [host(-0.1)]) == safe()
+    expect run_town([tower()], [host(-0.1), box((0, 10), (-0.1, 0.1), 6)]) == taken("hides")
 
     (wall, shed) = (box((0, 10), (-0.25, 0), 5), box((0, 10), (-5, -0.25), 3))
-    expect run_town([permit(:build(Building { ..wall, height: 7_000 }))], [wall, shed])
-      == only_warned([])
+    expect run_town([:build(Building { ..wall, height: 7_000 })], [wall, shed]) == safe()
   })
 }
 
 test "a fence behind the painted wall isn't blamed, though it's in front of the register's line" {
   with_city(() => {
     wall = box((0, 10), (0.1, 0.3), 5)
-    expect run_town([permit(:build(box((0, 10), (0, 0.1), 6)))], [wall]) == only_warned([])
-    expect run_town([permit(:build(box((-20, 30), (0, 0.1), 6)))], [wall], with_pavement(60))
-      == only_warned([])
-    expect run_town([permit(:build(box((0, 10), (0.3, 0.4), 6)))], [wall]) == taken("covers")
+    expect run_town([:build(box((0, 10), (0, 0.1), 6))], [wall]) == safe()
+    expect run_town([:build(box((-20, 30), (0, 0.1), 6))], [wall], with_pavement(60)) == safe()
+    expect run_town([:build(box((0, 10), (0.3, 0.4), 6))], [wall]) == taken("covers")
   })
 }
 
@@ -478,24 +459,6 @@ test "it breaks down the demo city's losses" {
   })
 }
 
-fn mural_m(spots: [Spot] = [street()]) -> Mural { Mural { ..seen_from(spots), title: "Mural M" } }
-
-// Permit Pn, which is approved.
-fn filed(n: Int, starts: Str, works: [Work], number: Int = 1) -> Project {
-  work_starts = time.Date.parse(starts) else panic("a test's dates exist")
-  revision = Revision { permit: "P{n}", number, status: :active, work_starts, works }
-  Project { title: "Work {n}", status: :approved, revision: Frozen.of(revision) }
-}
-
-fn break_down(
-  projects: [Project],
-  standing: [Building] = [host()],
-  register: [Mural] = [mural_m()],
-) -> CommandResult {
-  set_town(register, standing, projects)
-  run_breakdown()
-}
-
 // This also checks that the option does nothing but add its lines.
 fn run_breakdown() -> CommandResult {
   run = run_command("--breakdown")
@@ -507,8 +470,8 @@ fn run_breakdown() -> CommandResult {
 
 test "a small patch and a later demolition each have their own date" {
   with_city(() => {
-    patch = filed(0, "2027-02-01", [cladding(0, 1, top: 1)])
-    demolition = filed(1, "2029-01-01", [:demolish(host().outline)])
+    patch = filed([cladding(0, 1, top: 1)], starts: "2027-02-01")
+    demolition = filed([:demolish(host().outline)], 1, "2029-01-01")
     both = """
       2027-02-01  Mural M (M)
         Permit P0, revision 1, covers it from 2027-02-01: Work 0
@@ -518,7 +481,8 @@ test "a small patch and a later demolition each have their own date" {
           Lost by 2029-01-01: 100% (800 of 800)
           Permit P0 (approved) takes 2% (16 of 800), and stopping it saves 0% (0 of 800)
       """
-    expect break_down([patch, pending(demolition)]) == CommandResult {
+    set_town([patch, pending(demolition)])
+    expect run_breakdown() == CommandResult {
       stdout: """
         {both}
             Permit P1 (pending) takes 100% (800 of 800), and stopping it saves 98% (784 of 800)
@@ -533,7 +497,8 @@ test "a small patch and a later demolition each have their own date" {
         """,
     }
 
-    expect break_down([patch, demolition]) == CommandResult {
+    set_town([patch, demolition])
+    expect run_breakdown() == CommandResult {
       stdout: """
         {both}
             Permit P1 (approved) takes 100% (800 of 800), and stopping it saves 98% (784 of 800)
@@ -549,40 +514,41 @@ test "a small patch and a later demolition each have their own date" {
 
 test "of two towers, stopping either saves nothing, and stopping both saves everything" {
   with_city(() => {
-    expect break_down([0, 1].map(n => pending(filed(n, "2027-05-01", [tower()]))))
-      == CommandResult {
-        stdout: """
-          2027-05-01  Mural M (M)
-            Permit P0, revision 1, hides it from 2027-05-01: Work 0
-            Permit P1, revision 1, hides it from 2027-05-01: Work 1
-            View from Street: 100% lost (800 of 800 points)
-              Lost by 2027-05-01: 100% (800 of 800)
-              Permit P0 (pending) takes 100% (800 of 800), and stopping it saves 0% (0 of 800)
-              Permit P1 (pending) takes 100% (800 of 800), and stopping it saves 0% (0 of 800)
-              Stopping every pending permit saves 100% (800 of 800)
+    set_town([0, 1].map(n => pending(filed([tower()], n))))
+    expect run_breakdown() == CommandResult {
+      stdout: """
+        2027-05-01  Mural M (M)
+          Permit P0, revision 1, hides it from 2027-05-01: Work 0
+          Permit P1, revision 1, hides it from 2027-05-01: Work 1
+          View from Street: 100% lost (800 of 800 points)
+            Lost by 2027-05-01: 100% (800 of 800)
+            Permit P0 (pending) takes 100% (800 of 800), and stopping it saves 0% (0 of 800)
+            Permit P1 (pending) takes 100% (800 of 800), and stopping it saves 0% (0 of 800)
+            Stopping every pending permit saves 100% (800 of 800)
 
-          Murals threatened: 1 of 1.
+        Murals threatened: 1 of 1.
 
-          Pending permits to object to: 2.
-          2027-05-01  Permit P0, revision 1: Work 0
-            hides Mural M (M); other threats: 0 approved, 1 pending
-          2027-05-01  Permit P1, revision 1: Work 1
-            hides Mural M (M); other threats: 0 approved, 1 pending
+        Pending permits to object to: 2.
+        2027-05-01  Permit P0, revision 1: Work 0
+          hides Mural M (M); other threats: 0 approved, 1 pending
+        2027-05-01  Permit P1, revision 1: Work 1
+          hides Mural M (M); other threats: 0 approved, 1 pending
 
-          """,
-      }
+        """,
+    }
   })
 }
 
 test "overlapping permits come by date, and a date has a line only if the loss grows" {
   with_city(() => {
     projects = [
-      pending(filed(0, "2027-09-01", [cladding(0, 1)])),
-      pending(filed(1, "2027-05-01", [cladding(5, 9)])),
-      filed(2, "2027-03-01", [cladding(0, 4)]),
-      pending(filed(3, "2027-05-01", [cladding(3, 7)])),
+      pending(filed([cladding(0, 1)], starts: "2027-09-01")),
+      pending(filed([cladding(5, 9)], 1)),
+      filed([cladding(0, 4)], 2, "2027-03-01"),
+      pending(filed([cladding(3, 7)], 3)),
     ]
-    expect break_down(projects) == CommandResult {
+    set_town(projects)
+    expect run_breakdown() == CommandResult {
       stdout: """
         2027-03-01  Mural M (M)
           Permit P2, revision 1, covers it from 2027-03-01: Work 2
@@ -615,10 +581,10 @@ test "overlapping permits come by date, and a date has a line only if the loss g
 
 test "stopping a permit stops all of its work, and brings back no earlier revision" {
   with_city(() => {
-    earlier = pending(filed(0, "2027-02-01", [tower()]))
-    latest = pending(filed(0, "2027-05-01", [cladding(0, 4), cladding(2, 5)], number: 2))
-    denied = filed(1, "2027-05-01", [tower()])
-    set_town([mural_m()], [host()], [earlier, latest, denied])
+    earlier = pending(filed([tower()], starts: "2027-02-01"))
+    latest = pending(filed([cladding(0, 4), cladding(2, 5)], number: 2))
+    denied = filed([tower()], 1)
+    set_town([earlier, latest, denied])
     Peers.set_list(
       "applications",
       records.applications([latest, denied]).replace("approved", "denied"),
@@ -646,11 +612,12 @@ test "stopping a permit stops all of its work, and brings back no earlier revisi
 test "a permit whose harm no spot sees is under no view, but is still one to object to" {
   with_city(() => {
     projects = [
-      pending(filed(0, "2027-03-01", [cladding(0, 5)])),
-      filed(1, "2027-05-01", [cladding(2.5, 7.5)]),
+      pending(filed([cladding(0, 5)], starts: "2027-03-01")),
+      filed([cladding(2.5, 7.5)], 1),
     ]
     mural = mural_m([street(), spot("Yard", 2, 11, eye_height: 1.6)])
-    expect break_down(projects, [host(), box((-5, 5), (10, 12), 20)], [mural]) == CommandResult {
+    set_town(projects, [host(), box((-5, 5), (10, 12), 20)], [mural])
+    expect run_breakdown() == CommandResult {
       stdout: """
         2027-03-01  Mural M (M)
           Permit P0, revision 1, covers it from 2027-03-01: Work 0
@@ -675,10 +642,11 @@ test "a permit whose harm no spot sees is under no view, but is still one to obj
 test "one point is never rounded away, whether it's left or saved" {
   with_city(() => {
     projects = [
-      filed(0, "2027-05-01", [cladding(0.25, 10), cladding(0, 0.25, bottom: 0.25)]),
-      pending(filed(1, "2027-06-01", [tower()])),
+      filed([cladding(0.25, 10), cladding(0, 0.25, bottom: 0.25)]),
+      pending(filed([tower()], 1, "2027-06-01")),
     ]
-    expect break_down(projects) == CommandResult {
+    set_town(projects)
+    expect run_breakdown() == CommandResult {
       stdout: """
         2027-05-01  Mural M (M)
           Permit P0, revision 1, covers it from 2027-05-01: Work 0
@@ -707,10 +675,11 @@ test "a permit's murals come in the report's order, each with its own other thre
     wall = Wall(at(20, 0), at(30, 0), 0, 5_000)
     register = [mural_m(), Mural { id: "N", title: "Mural N", wall, spots: [] }]
     projects = [
-      pending(filed(0, "2027-06-01", [:demolish(terrace.outline)])),
-      pending(filed(1, "2027-04-01", [cladding(20, 22)])),
+      pending(filed([:demolish(terrace.outline)], starts: "2027-06-01")),
+      pending(filed([cladding(20, 22)], 1, "2027-04-01")),
     ]
-    expect break_down(projects, [terrace], register) == CommandResult {
+    set_town(projects, [terrace], register)
+    expect run_breakdown() == CommandResult {
       stdout: """
         2027-04-01  Mural N (N)
           Permit P1, revision 1, covers it from 2027-04-01: Work 1
@@ -752,14 +721,7 @@ test "it reports on the demo city as far as the end of June" {
 
 test "work that starts on the date counts, and the next day's doesn't" {
   with_city(() => {
-    set_town(
-      [mural_m()],
-      [host()],
-      [
-        filed(0, "2027-05-01", [cladding(0, 4)]),
-        filed(1, "2027-05-02", [:demolish(host().outline)]),
-      ],
-    )
+    set_town([filed([cladding(0, 4)]), filed([:demolish(host().outline)], 1, "2027-05-02")])
     expect run_command("--until 2027-04-30")
       == CommandResult { stdout: "Murals threatened by 2027-04-30: 0 of 1.\n" }
     expect run_command("--until 2027-05-01") == CommandResult {
@@ -789,15 +751,11 @@ test "work that starts on the date counts, and the next day's doesn't" {
 
 test "savings and objections come from the work that starts by the date" {
   with_city(() => {
-    set_town(
-      [mural_m()],
-      [host()],
-      [
-        pending(filed(0, "2027-03-01", [cladding(0, 5)])),
-        filed(1, "2027-04-01", [cladding(4, 6)]),
-        pending(filed(2, "2028-03-01", [tower()])),
-      ],
-    )
+    set_town([
+      pending(filed([cladding(0, 5)], starts: "2027-03-01")),
+      filed([cladding(4, 6)], 1, "2027-04-01"),
+      pending(filed([tower()], 2, "2028-03-01")),
+    ])
     options = each("--until 2028-02-29 --breakdown", "--breakdown --until 2028-02-29")
     expect run_command(options) == CommandResult {
       stdout: """
@@ -824,8 +782,8 @@ test "savings and objections come from the work that starts by the date" {
 
 test "a later demolition gets no warning, but the mural's own warnings stay" {
   with_city(() => {
-    demolition = filed(0, "2027-05-01", [:demolish(rectangle((0, 10), (0.3, 5)))])
-    set_town([mural_m([])], [host()], [demolition])
+    demolition = filed([:demolish(rectangle((0, 10), (0.3, 5)))])
+    set_town([demolition], register: [mural_m([])])
     expect run_command("--until 2027-04-30") == CommandResult {
       stdout: "Murals threatened by 2027-04-30: 0 of 1.\n",
       stderr: warned(["mural M has no viewing spots"]),
@@ -833,13 +791,10 @@ test "a later demolition gets no warning, but the mural's own warnings stay" {
 
     expect run_command("--until 2027-05-01") == CommandResult {
       stdout: "Murals threatened by 2027-05-01: 0 of 1.\n",
-      stderr: warned([
-        "mural M has no viewing spots",
-        "permit P0 has a demolition within half a meter of mural M",
-      ]),
+      stderr: warned(["mural M has no viewing spots", close_demolition]),
     }
 
-    set_town([mural_m()], [box((-5, 15), (8, 12), 20)], [demolition])
+    set_town([demolition], [box((-5, 15), (8, 12), 20)])
     expect run_command("--until 2027-04-30").stderr
       == warned(["mural M can't be seen from Street today", "mural M is on no standing wall"])
   })
@@ -847,7 +802,7 @@ test "a later demolition gets no warning, but the mural's own warnings stay" {
 
 test "the date may be in the past" {
   with_city(() => {
-    set_town([mural_m()], [host()], [filed(0, "2020-01-01", [tower()])])
+    set_town([filed([tower()], starts: "2020-01-01")])
     expect run_command("--until 2020-06-30") == CommandResult {
       stdout: """
         2020-01-01  Mural M (M)
@@ -897,13 +852,13 @@ test "of two dates, the last is used" {
 
 test "a bad record stops the run, however late its work starts" {
   with_city(() => {
-    projects = [filed(0, "2030-01-01", [tower()])]
-    set_town([mural_m()], [host()], projects)
+    projects = [filed([tower()], starts: "2030-01-01")]
+    set_town(projects)
     Peers.set_list("revisions", records.revisions(projects).replace("build", "excavate"))
     run = run_command("--until 2027-06-30")
     expect run.exit_code == 1 and run.stdout == "" and run.stderr.contains("works[0]")
 
-    set_town([mural_m()], [host()], projects)
+    set_town(projects)
     Peers.set_list("applications", records.applications([]))
     expect run_command("--until 2027-06-30") == CommandResult {
       exit_code: 1,
@@ -928,7 +883,7 @@ fn Permit.revised(self, n: Int, filing: Filing, number: Int) -> Project {
     :clear_lot => Work.demolish(rectangle((0, 10), (0.3, 5)))
   }
 
-  approved = filed(n, "2027-05-0{filing.day}", [work], number)
+  approved = filed([work], n, "2027-05-0{filing.day}", number)
   if @is_pending { pending(approved) } else { approved }
 }
 
@@ -946,11 +901,11 @@ test "a date gives what the whole report would, if the later permits had never b
 
   (date, options) = ("2027-05-0{last_day}", if with_breakdown { "--breakdown" } else { "" })
   with_city(() => {
-    set_town([mural_m()], [host()], in_time)
+    set_town(in_time)
     whole = run_command(options)
     expect whole.exit_code == 0
 
-    set_town([mural_m()], [host()], latest)
+    set_town(latest)
     Peers.set_list("revisions", records.revisions(replaced + latest))
     expect run_command("--until {date} {options}") == CommandResult {
       ..whole,
