@@ -198,6 +198,8 @@ fn run_town(
 }
 
 const unlisted: Str = "Murals threatened: 0 of 1.\n"
+const no_wall: Str = "mural M is on no standing wall"
+const close_resurfacing: Str = "permit P0 has a resurfacing within half a meter of mural M"
 const close_demolition: Str = "permit P0 has a demolition within half a meter of mural M"
 
 // The report, if P0 is the one threat.
@@ -261,7 +263,7 @@ test "a painting inside a cleared lot is demolished, though its wall isn't liste
   with_city(() => {
     expect run_town([clearing(-0.3)], standing: []) == CommandResult {
       stdout: listed("demolishes", ["Street: 100% lost (800 of 800 points)"]),
-      stderr: warned(["mural M is on no standing wall"]),
+      stderr: warned([no_wall]),
     }
   })
 }
@@ -279,7 +281,7 @@ test "a demolition that may or may not take the painted wall gets a warning" {
 test "a mural with no spots and no wall gets a warning for each" {
   with_city(() => {
     expect run_town([tower()], [host(-0.7)], mural_m([]))
-      == only_warned(["mural M has no viewing spots", "mural M is on no standing wall"])
+      == only_warned(["mural M has no viewing spots", no_wall])
   })
 }
 
@@ -349,6 +351,17 @@ test "all four permits that hide a mural are printed, by date" {
   })
 }
 
+test "a building's id can't be used twice" {
+  with_city(() => {
+    set_town([])
+    Peers.set_list("buildings", records.buildings([host(), host()]).replace("B1", "B0"))
+    expect run_command("") == CommandResult {
+      exit_code: 1,
+      stderr: "murals: the permit office: /buildings has B0 twice\n",
+    }
+  })
+}
+
 // ## Close to the painted wall
 
 // The host, with the middle of its front this far out from the mural.
@@ -375,11 +388,10 @@ test "a mural that's only partly on a standing wall gets a warning" {
 test "a garden wall doesn't carry a painting that's far above it" {
   with_city(() => {
     (building, garden_wall) = (box((0, 10), (-12, -1), 15), box((0, 10), (-0.2, 0), 1))
-    no_wall = only_warned(["mural M is on no standing wall"])
     expect run_town([:demolish(building.outline)], [building, garden_wall], high_up(mural_m()))
-      == no_wall
+      == only_warned([no_wall])
     expect run_town([:demolish(garden_wall.outline)], [building, garden_wall], high_up(mural_m()))
-      == CommandResult { ..taken("demolishes"), stderr: no_wall.stderr }
+      == CommandResult { ..taken("demolishes"), stderr: warned([no_wall]) }
   })
 }
 
@@ -404,7 +416,7 @@ test "work on the building under a small mosaic gets a warning, if the servers d
     set_town(projects, [building, neighbor], [mosaic])
     expect run_command("") == only_warned([
       "permit P1 has a demolition within half a meter of mural M",
-      "permit P0 has a resurfacing within half a meter of mural M",
+      close_resurfacing,
     ])
     expect run_command("--until 2027-04-30")
       == CommandResult { stdout: "Murals threatened by 2027-04-30: 0 of 1.\n" }
@@ -444,6 +456,57 @@ test "a fence behind the painted wall isn't blamed, though it's in front of the 
     expect run_town([:build(box((0, 10), (0, 0.1), 6))], [wall]) == safe()
     expect run_town([:build(box((-20, 30), (0, 0.1), 6))], [wall], with_pavement(60)) == safe()
     expect run_town([:build(box((0, 10), (0.3, 0.4), 6))], [wall]) == taken("covers")
+  })
+}
+
+test "a wall that ends exactly half a meter behind the register's line carries nothing" {
+  with_city(() => {
+    expect run_town([:build(box((0, 10), (-0.5, -0.3), 6))], [host(-0.5)]) == only_warned([no_wall])
+    expect run_town([:build(box((0, 10), (-0.499, -0.3), 6))], [host(-0.499)]) == taken("covers")
+  })
+}
+
+test "the meter for covered goes by the register's line, and not by the face" {
+  with_city(() => {
+    expect run_town([:build(box((0, 10), (0.9, 3), 9))], [host(-0.4)]) == taken("covers")
+    expect run_town([:build(box((0, 10), (1.1, 3), 9))], [host(0.4)]) == taken("hides")
+  })
+}
+
+test "sight lines end on the register's line, and not on the face" {
+  with_city(() => {
+    terrace = box((0, 20), (-12, -0.4), 8)
+    mural = mural_m([spot("Pavement", 60, 2, eye_height: 1.6)])
+    expect run_town([:build(box((11, 14), (-0.4, -0.1), 9))], [terrace], mural) == safe()
+    expect run_town([:build(box((11, 14), (-0.4, 0.4), 9))], [terrace], mural)
+      == CommandResult { stdout: listed("hides", ["Pavement: 100% lost (800 of 800 points)"]) }
+  })
+}
+
+test "a wall carries a painting that starts up to half a meter above its roof" {
+  with_city(() => {
+    (height, outcome) = each((5_500, safe()), (5_499, only_warned([no_wall])))
+    set_town([], [Building { ..host(), height }], [high_up(mural_m())])
+    expect run_command("") == outcome
+  })
+}
+
+test "being named for hiding a mural settles a close resurfacing, but not a close demolition" {
+  with_city(() => {
+    next_door: [Work] = [:demolish(rectangle((10, 20), (-12, 0))), cladding(10, 20)]
+    expect run_town(next_door) == only_warned([close_demolition, close_resurfacing])
+    expect run_town(next_door + [tower()])
+      == CommandResult { ..taken("hides"), stderr: warned([close_demolition]) }
+  })
+}
+
+test "a painting that spans an archway loses just the part that's on the demolished side" {
+  with_city(() => {
+    (left, right) = (box((0, 4), (-12, 0), 8), box((6, 10), (-12, 0), 8))
+    expect run_town([:demolish(left.outline)], [left, right]) == CommandResult {
+      ..taken("demolishes", "40% lost (320 of 800 points)"),
+      stderr: warned(["mural M is only partly on a standing wall"]),
+    }
   })
 }
 
@@ -780,6 +843,15 @@ test "savings and objections come from the work that starts by the date" {
   })
 }
 
+test "an empty register has just the two counts" {
+  with_city(() => {
+    set_town([filed([tower()])], register: [])
+    expect run_command("--breakdown --until 2027-06-30") == CommandResult {
+      stdout: "Murals threatened by 2027-06-30: 0 of 0.\n\nPending permits to object to: 0.\n",
+    }
+  })
+}
+
 test "a later demolition gets no warning, but the mural's own warnings stay" {
   with_city(() => {
     demolition = filed([:demolish(rectangle((0, 10), (0.3, 5)))])
@@ -796,7 +868,7 @@ test "a later demolition gets no warning, but the mural's own warnings stay" {
 
     set_town([demolition], [box((-5, 15), (8, 12), 20)])
     expect run_command("--until 2027-04-30").stderr
-      == warned(["mural M can't be seen from Street today", "mural M is on no standing wall"])
+      == warned(["mural M can't be seen from Street today", no_wall])
   })
 }
 
