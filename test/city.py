@@ -2,17 +2,13 @@
 # Runs the built program on a large city: 250,000 buildings, 25,000 permits and 2,500 murals. Set
 # SIDE to try another number of lots along each side, in hundreds.
 import datetime
-import http.server
-import json
 import os
 import re
-import subprocess
-import threading
 import time
-import urllib.parse
+
+import harness
 
 SIDE = 100 * int(os.environ.get("SIDE", 5))
-PAGE = 1000
 LOTS = SIDE * SIDE
 
 
@@ -56,46 +52,23 @@ def revision(n):
             "works": [work]}
 
 
-LISTS = {
-    "/murals": (LOTS // 100, mural),
-    "/applications": (LOTS // 10, application),
-    "/revisions": (LOTS // 5, revision),
-    "/buildings": (LOTS, building),
-}
+city = harness.City()
+city.set_lists(
+    murals=map(mural, range(LOTS // 100)),
+    applications=map(application, range(LOTS // 10)),
+    revisions=map(revision, range(LOTS // 5)),
+    buildings=map(building, range(LOTS)),
+)
 
 
-class City(http.server.BaseHTTPRequestHandler):
-    def do_GET(self):
-        url = urllib.parse.urlsplit(self.path)
-        total, item = LISTS[url.path]
-        start = int(url.query.removeprefix("cursor=") or 0)
-        end = min(start + PAGE, total)
-        page = {"version": "1", "total": total, "items": [item(n) for n in range(start, end)],
-                "next": str(end) if end < total else None}
-        body = json.dumps(page).encode()
-        self.send_response(200)
-        self.send_header("Content-Length", str(len(body)))
-        self.end_headers()
-        self.wfile.write(body)
-
-    def log_message(self, *_):
-        pass
-
-
-server = http.server.ThreadingHTTPServer(("127.0.0.1", int(os.environ["PORT"])), City)
-threading.Thread(target=server.serve_forever, daemon=True).start()
-
-
-def run(*options):
-    url = f"http://127.0.0.1:{server.server_port}"
+def timed_report(*options):
     began = time.monotonic()
-    done = subprocess.run([os.environ["PROGRAM"], *options], env={**os.environ, "MURALS_URL": url, "PERMITS_URL": url},
-                          stdout=subprocess.PIPE, text=True, check=True)
+    text = city.report(*options)
     print(f"{LOTS:,} buildings took {time.monotonic() - began:.1f} s", *options)
-    return done.stdout
+    return text
 
 
-report = run()
+report = timed_report()
 *listings, summary = report.split("\n\n")
 assert summary == f"Murals threatened: {LOTS // 100} of {LOTS // 100}.\n", summary
 for listing, lot in zip(listings, sorted(range(0, LOTS, 100), key=work_starts), strict=True):
@@ -106,7 +79,7 @@ for listing, lot in zip(listings, sorted(range(0, LOTS, 100), key=work_starts), 
     ], listing
 
 # The breakdown only adds lines. Every other mural's permit is pending.
-listings, objections = run("--breakdown").split("\nPending permits to object to: ")
+listings, objections = timed_report("--breakdown").split("\nPending permits to object to: ")
 assert "".join(line for line in listings.splitlines(keepends=True) if not line.startswith("    ")) == report
 assert listings.count("takes 50% (1600 of 3200), and stopping it saves 50% (1600 of 3200)\n") == LOTS // 100
 assert objections == f"{LOTS // 200}.\n" + "".join(
@@ -118,7 +91,7 @@ UNTIL = "2027-12-31"
 due = [listing for listing in listings.split("\n\n")[:-1] if listing[:10] <= UNTIL]
 targets = [lines for lines in re.findall(r"(?m)^.*\n  hides .*\n", objections) if lines[:10] <= UNTIL]
 assert 0 < len(targets) < len(due) < LOTS // 100
-assert run("--until", UNTIL, "--breakdown") == "\n\n".join([
+assert timed_report("--until", UNTIL, "--breakdown") == "\n\n".join([
     *due,
     f"Murals threatened by {UNTIL}: {len(due)} of {LOTS // 100}.",
     f"Pending permits to object to: {len(targets)}.\n" + "".join(targets),

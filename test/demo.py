@@ -2,22 +2,17 @@
 # Runs the built program against the demo city, over a real socket, as README.md does.
 import functools
 import http.server
-import os
 import pathlib
 import subprocess
-import threading
+
+import harness
 
 demo = pathlib.Path(__file__).resolve().parent.parent / "demo"
-handler = functools.partial(http.server.SimpleHTTPRequestHandler, directory=demo)
-server = http.server.ThreadingHTTPServer(("127.0.0.1", int(os.environ["PORT"])), handler)
-threading.Thread(target=server.serve_forever, daemon=True).start()
+url = harness.serve(functools.partial(http.server.SimpleHTTPRequestHandler, directory=demo))
 
 
 def run(office="office", stdout=subprocess.PIPE, options=()):
-    url = f"http://127.0.0.1:{server.server_port}"
-    settings = {"MURALS_URL": f"{url}/register", "PERMITS_URL": f"{url}/{office}"}
-    done = subprocess.run([os.environ["PROGRAM"], *options], env={**os.environ, **settings}, stdout=stdout,
-                          text=True)
+    done = harness.run(f"{url}/register", f"{url}/{office}", *options, stdout=stdout)
     return done.returncode, done.stdout
 
 

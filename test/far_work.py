@@ -1,44 +1,22 @@
 #!/usr/bin/env python3
 # Runs the built program on work that's far from the murals, which mustn't slow it down.
-import http.server
-import json
 import os
-import subprocess
-import threading
 
-lists = {}
+import harness
 
-
-class City(http.server.BaseHTTPRequestHandler):
-    def do_GET(self):
-        items = lists[self.path]
-        body = json.dumps({"version": "1", "total": len(items), "items": items}).encode()
-        self.send_response(200)
-        self.send_header("Content-Length", str(len(body)))
-        self.end_headers()
-        self.wfile.write(body)
-
-    def log_message(self, *_):
-        pass
+city = harness.City()
 
 
-server = http.server.ThreadingHTTPServer(("127.0.0.1", int(os.environ["PORT"])), City)
-threading.Thread(target=server.serve_forever, daemon=True).start()
-
-
-def run(murals, plans):
+def count_line(murals, plans):
     """Returns the report's last line. Each plan is one permit's works."""
-    lists["/murals"] = murals
-    lists["/buildings"] = []
-    lists["/applications"] = [{"id": f"P{n}", "title": "Work", "status": "approved"} for n in range(len(plans))]
-    lists["/revisions"] = [
-        {"permit": f"P{n}", "number": 1, "status": "active", "work_starts": "2027-06-01", "works": works}
-        for n, works in enumerate(plans)
-    ]
-    url = f"http://127.0.0.1:{server.server_port}"
-    done = subprocess.run([os.environ["PROGRAM"]], env={**os.environ, "MURALS_URL": url, "PERMITS_URL": url},
-                          stdout=subprocess.PIPE, text=True, check=True, timeout=20)
-    return done.stdout.splitlines()[-1]
+    city.set_lists(
+        murals=murals,
+        buildings=[],
+        applications=[{"id": f"P{n}", "title": "Work", "status": "approved"} for n in range(len(plans))],
+        revisions=[{"permit": f"P{n}", "number": 1, "status": "active", "work_starts": "2027-06-01", "works": works}
+                   for n, works in enumerate(plans)],
+    )
+    return city.report(timeout=20).splitlines()[-1]
 
 
 def mural(x, width, height, spot):
@@ -66,13 +44,13 @@ def build(x, y):
 street = range(0, 50_000, 100)
 murals = [mural(x, 20, 10, [x + 10, -20]) for x in street]
 renewal = [work(x + 8, -10) for x in street for work in (demolish, build)]
-assert run(murals, [renewal]) == "Murals threatened: 500 of 500."
+assert count_line(murals, [renewal]) == "Murals threatened: 500 of 500."
 
 
 def seconds(murals, plans):
     """The processor time of a run that finds nothing."""
     began = os.times().children_user
-    assert run(murals, plans) == f"Murals threatened: 0 of {len(murals)}."
+    assert count_line(murals, plans) == f"Murals threatened: 0 of {len(murals)}."
     return os.times().children_user - began
 
 

@@ -1,13 +1,10 @@
 #!/usr/bin/env python3
 # Runs the built program's breakdown on a mural with the most points there can be, which 300 permits threaten.
 import datetime
-import http.server
-import json
 import math
-import os
-import subprocess
-import threading
 import time
+
+import harness
 
 SIZE, PERMITS = 250, 300
 POINTS = (4 * SIZE) ** 2
@@ -26,38 +23,20 @@ def work_starts(n):
     return str(datetime.date(2027, 2, 1) + datetime.timedelta(days=n))
 
 
-lists = {
-    "/murals": [{"id": "M", "title": "Mural", "left": [0, 0], "right": [SIZE, 0], "bottom": 0, "top": SIZE,
-                 "spots": [{"name": "Spot", "position": [SIZE / 2, -300], "eye_height": 2}]}],
-    "/buildings": [{"id": "B", "outline": [[0, 0], [SIZE, 0], [SIZE, 9], [0, 9]], "height": SIZE}],
-    "/applications": [{"id": f"P{n}", "title": "Work", "status": "approved" if n < 100 else "pending"}
-                      for n in range(PERMITS)],
-    "/revisions": [{"permit": f"P{n}", "number": 1, "status": "active", "work_starts": work_starts(n),
-                    "works": [work(n)]} for n in range(PERMITS)],
-}
+applications = [{"id": f"P{n}", "title": "Work", "status": "approved" if n < 100 else "pending"}
+                for n in range(PERMITS)]
+city = harness.City()
+city.set_lists(
+    murals=[{"id": "M", "title": "Mural", "left": [0, 0], "right": [SIZE, 0], "bottom": 0, "top": SIZE,
+             "spots": [{"name": "Spot", "position": [SIZE / 2, -300], "eye_height": 2}]}],
+    buildings=[{"id": "B", "outline": [[0, 0], [SIZE, 0], [SIZE, 9], [0, 9]], "height": SIZE}],
+    applications=applications,
+    revisions=[{"permit": f"P{n}", "number": 1, "status": "active", "work_starts": work_starts(n), "works": [work(n)]}
+               for n in range(PERMITS)],
+)
 
-
-class City(http.server.BaseHTTPRequestHandler):
-    def do_GET(self):
-        items = lists[self.path]
-        body = json.dumps({"version": "1", "total": len(items), "items": items}).encode()
-        self.send_response(200)
-        self.send_header("Content-Length", str(len(body)))
-        self.end_headers()
-        self.wfile.write(body)
-
-    def log_message(self, *_):
-        pass
-
-
-server = http.server.ThreadingHTTPServer(("127.0.0.1", int(os.environ["PORT"])), City)
-threading.Thread(target=server.serve_forever, daemon=True).start()
-
-url = f"http://127.0.0.1:{server.server_port}"
 began = time.monotonic()
-report = subprocess.run([os.environ["PROGRAM"], "--breakdown"],
-                        env={**os.environ, "MURALS_URL": url, "PERMITS_URL": url},
-                        stdout=subprocess.PIPE, text=True, check=True, timeout=20).stdout
+report = city.report("--breakdown", timeout=20)
 print(f"{PERMITS} permits on {POINTS:,} points took {time.monotonic() - began:.1f} s")
 
 
@@ -69,7 +48,7 @@ def share(meters):
 
 expected = [f"Lost by {work_starts(n)}: {share(n + 1 if n < 200 else SIZE)}" for n in range(201)]
 expected += [f"Permit P{n} ({application['status']}) takes {share(1 if n < 200 else SIZE)}, "
-             f"and stopping it saves {share(0)}" for n, application in enumerate(lists["/applications"])]
+             f"and stopping it saves {share(0)}" for n, application in enumerate(applications)]
 expected += [f"Stopping every pending permit saves {share(SIZE - 100)}"]
 assert [line[4:] for line in report.splitlines() if line.startswith("    ")] == expected
 assert report.count("; other threats: 100 approved, 199 pending\n") == 200
