@@ -3,8 +3,10 @@ part proofs/changes
 
 import ./fences { Fence }
 import ./map { Millimeters }
+import ./margins { tolerance, walled_in_gap }
 import ./permits { Work }
-import ./sight { Block, Eye, Shadow, tolerance }
+import ./plane
+import ./sight { Block, Eye, Shadow }
 import ./walls { Column, Offset, Place, Sample, Wall }
 
 // A piece of work, as it stands in relation to one wall.
@@ -130,7 +132,7 @@ fn Change.is_beyond(self, wall: Wall, viewer: Place, per_along: Int, per_out: In
 
   limit = max(
     max(i128(per_along) * wall.length, 0)
-      + max(i128(per_along).abs(), i128(per_out).abs()) * sight.walled_in_gap,
+      + max(i128(per_along).abs(), i128(per_out).abs()) * walled_in_gap,
     measure(viewer, per_along, per_out),
   )
   is_beyond = match self {
@@ -166,7 +168,7 @@ pub fn Surface.has(self, sample: Sample) -> Bool {
 fn Surface.comes_close(self, sample: Sample) -> Bool {
   claim never panics
 
-  sight.side_comes_close(@left, @right, sample.along, @rise(sample))
+  plane.side_comes_close(@left, @right, sample.along, @rise(sample))
 }
 
 // How far the face is above or below the sample.

@@ -4,14 +4,12 @@ part proofs/sight
 
 import ./fences { Fence }
 import ./map { Building, Millimeters, Outline, Point }
+import ./margins { rounding, tolerance, walled_in_gap }
+import ./plane {
+  Stretch, corner_before, crossing, edge_crossing, is_on_edge, joined, side_comes_close,
+  side_of_line, stretch_inside,
+}
 import ./walls { Backing, Carrier, Column, Depth, Offset, Place, Sample, Wall }
-
-// The two servers' surveys won't agree exactly, so the outline of the painted building may stick
-// out this far in front of its own painting.
-pub const tolerance = 500
-
-// Rounding to millimeters can put two sides that touch this far into each other, or apart.
-const rounding = 5
 
 pub data Eye { place: Place, height: Millimeters } where place.out > tolerance
 
@@ -59,11 +57,11 @@ fn Block.may_be_wall(self, column: Column, age: Age) -> Bool {
 fn Block.is_before_walls(self, column: Column) -> Bool {
   claim never panics
 
-  if @close_part(column.along) is some(inside) { return inside.is_before_walls(column) }
+  if @close_part(column.along) is some(inside) { return is_before_walls(inside, column) }
   outs = @corners.map(corner => corner.out)
   outs.min() is some(near)
     and outs.max() is some(far)
-    and Stretch { near, far }.is_before_walls(column)
+    and is_before_walls(Stretch { near, far }, column)
 }
 
 // Whether no part of it is in front of the face of the wall that carries the column.
@@ -81,7 +79,7 @@ fn Block.is_behind_face(self, column: Column) -> Bool {
       ))
 
   // What stands against the face is in front of it, however thin it is.
-  is_flush and not (@close_part(column.along) is some(inside) and inside.is_before_walls(column))
+  is_flush and not (@close_part(column.along) is some(inside) and is_before_walls(inside, column))
 }
 
 // Whether it stands in the half meter straight in front of the column, or is new and stands between
@@ -91,7 +89,7 @@ fn Block.is_right_over(self, column: Column, age: Age) -> Bool {
 
   along = column.along
   inside = @close_part(along) else return false
-  (age is :planned and inside.is_before_walls(column))
+  (age is :planned and is_before_walls(inside, column))
     or stretch_inside(@corners, Place { along, out: tolerance }, along, 0) is not none
 }
 
@@ -119,7 +117,7 @@ fn Block.is_screen_at(self, along: Offset) -> Bool {
 fn Block.overhangs(self, along: Int) -> Bool {
   Offset.of(along) is some(at)
     and cross_section(@corners, at) is some(inside)
-    and not inside.is_mostly_behind()
+    and not is_mostly_behind(inside)
 }
 
 // It has a corner in front of the painted wall. For a new building, that goes by the face of the
@@ -160,7 +158,7 @@ pub fn Block.hides(self, eye: Eye, sample: Sample, age: Age) -> Bool {
   claim every at in 0..@corners.size {
     if not @is_let_off(sample.column(), age)
         and edge_crossing(@corners, at, eye.place, sample.along) is some(out)
-        and (if is_all_in_front { 0 } else { tolerance }) < out <= eye.place.out
+        and (if is_all_in_front { 0 } else { 500 }) < out <= eye.place.out
         and sample.height * (eye.place.out - out) + eye.height * out < @roof * eye.place.out {
       result
     }
@@ -194,7 +192,7 @@ fn Block.stretch_in_line(self, eye: Eye, column: Column, age: Age) -> Stretch? {
   claim every at in 0..@corners.size {
     if not @is_let_off(column, age)
         and edge_crossing(@corners, at, eye.place, column.along) is some(out)
-        and (if @may_be_wall(column, age) { tolerance } else { 0 }) < out <= eye.place.out {
+        and (if @may_be_wall(column, age) { 500 } else { 0 }) < out <= eye.place.out {
       result is some(inside) and inside.near <= out <= inside.far
     }
   }
@@ -218,9 +216,9 @@ fn Block.stretch_in_line(self, eye: Eye, column: Column, age: Age) -> Stretch? {
 // wing gets no allowance, whatever else is in its outline.
 fn stretch_in_wings(corners: [Place], eye: Eye, along: Offset) -> Stretch? {
   claim never panics
-  claim if result is some(inside) { 0 <= inside.near <= inside.far <= tolerance }
+  claim if result is some(inside) { 0 <= inside.near <= inside.far <= 500 }
   claim if result is not none {
-    any corner in corners { corner.out > tolerance }
+    any corner in corners { corner.out > 500 }
   }
 
   claim (result is none) == every at in 0..corners.size {
@@ -247,7 +245,7 @@ fn stretch_in_wings(corners: [Place], eye: Eye, along: Offset) -> Stretch? {
 // Returns how far out from the wall the sight line crosses that side.
 fn wing_crossing(a: Place, b: Place, eye: Eye, along: Offset) -> Offset? {
   claim never panics
-  claim if result is some(out) { 0 <= out <= tolerance and max(a.out, b.out) > tolerance }
+  claim if result is some(out) { 0 <= out <= 500 and max(a.out, b.out) > 500 }
 
   if (a.out > tolerance) == (b.out > tolerance) { return none }
 
@@ -264,9 +262,6 @@ fn wing_crossing(a: Place, b: Place, eye: Eye, along: Offset) -> Offset? {
   Offset(-(-scaled_out).floor_div(to_eye.abs()))
 }
 
-// A painting is walled in if a building stands this close in front of it.
-pub const walled_in_gap = 1_000
-
 pub fn Block.walls_in(self, sample: Sample, age: Age) -> Bool {
   close_up = Eye { place: Place { along: sample.along, out: walled_in_gap }, height: sample.height }
   @hides(close_up, sample, age)
@@ -279,7 +274,7 @@ pub fn encloses_wall(corners: [Place], along: Offset, wall_middle: Depth?) -> Bo
   claim never panics
 
   inside = cross_section(corners, along) else return false
-  inside.is_mostly_behind() or (wall_middle is some(middle) and inside.near <= middle <= inside.far)
+  is_mostly_behind(inside) or (wall_middle is some(middle) and inside.near <= middle <= inside.far)
 }
 
 // Whether the footprint takes in a low wall, and misses the front half of the one that carries the
@@ -301,24 +296,6 @@ pub fn encloses_paint(corners: [Place], along: Offset) -> Bool {
 
   inside = stretch_inside(corners, Place { along, out: 1 }, along, 0) else return false
   inside.near == 0 and not is_on_edge(corners, along)
-}
-
-fn is_on_edge(corners: [Place], along: Offset) -> Bool {
-  claim never panics
-
-  var previous = corners.last() else return false
-  for corner in corners {
-    // The two corners are in line with the point, and aren't on the same side of it.
-    if side_of_line(previous, corner, along) == 0
-        and i128(previous.along - along) * (corner.along - along)
-          <= -i128(previous.out) * corner.out {
-      return true
-    }
-
-    previous = corner
-  }
-
-  false
 }
 
 // Whether any of the footprint is within the tolerance of a column, in any direction on the ground.
@@ -353,27 +330,6 @@ pub fn comes_close(corners: [Place], along: Offset) -> Bool {
   stretch_inside(corners, Place { along, out: tolerance }, along, -tolerance - 1) is not none
 }
 
-// Whether the line from a to b comes within the tolerance of the wall's point `along`, if it's
-// `rise` above or below that point.
-pub fn side_comes_close(a: Place, b: Place, along: Offset, rise: Offset = 0) -> Bool {
-  claim never panics
-
-  // This is the square of the distance that's left on the ground.
-  room = tolerance * tolerance - i128(rise) * rise
-  if room < 0 { return false }
-
-  // The nearest part is one of its ends, or else is square on to the point.
-  (to_a, to_b) = (i128(a.along - along), i128(b.along - along))
-  (run, slant) = (to_b - to_a, i128(b.out - a.out))
-  if to_a * run + a.out * slant >= 0 { return to_a * to_a + i128(a.out) * a.out <= room }
-  if to_b * run + b.out * slant <= 0 { return to_b * to_b + i128(b.out) * b.out <= room }
-
-  // This is the distance times the line's length. The first test keeps its square from overflowing.
-  aside = (to_a * slant - a.out * run).abs()
-  aside <= tolerance * (run.abs() + slant.abs())
-    and aside * aside <= room * (run * run + slant * slant)
-}
-
 // The block, if it could be the wall that carries this column.
 pub fn Block.carrier(self, wall: Wall, along: Offset) -> Carrier? {
   claim never panics
@@ -381,7 +337,7 @@ pub fn Block.carrier(self, wall: Wall, along: Offset) -> Carrier? {
   if @is_low(wall) { return none }
   inside = try @wall_section(along)
   Carrier {
-    middle: Depth(inside.middle()),
+    middle: Depth(middle_of(inside)),
     face: Depth(inside.far),
     tilt: @tilt(wall, along, inside.far),
   }
@@ -393,8 +349,9 @@ const kilometer = 1_000_000
 // painting's ends, as a bay's does, isn't the painted face. That's then taken to be untilted.
 fn Block.tilt(self, wall: Wall, along: Offset, face: Offset) -> i32 {
   claim never panics
-  claim result == 0
-    or every end in [0, wall.length] { (face + result * (end - along) / 1_000_000).abs() <= 505 }
+  claim result == 0 or every end in [0, wall.length] {
+    (face + result * (end - along) / 1_000_000).abs() <= 500 + 5
+  }
 
   var previous = @corners.last() else return 0
   for corner in @corners {
@@ -418,7 +375,7 @@ pub fn Block.low_middle(self, wall: Wall, along: Offset) -> Depth? {
   claim never panics
 
   if not @is_low(wall) { return none }
-  Depth((try @wall_section(along)).middle())
+  Depth(middle_of(try @wall_section(along)))
 }
 
 fn Block.is_low(self, wall: Wall) -> Bool { @roof < wall.bottom - tolerance }
@@ -440,150 +397,17 @@ fn passes_below(eye: Eye, sample: Sample, out: Offset, roof: Millimeters) -> Boo
   i128(eye.height - sample.height) * out < i128(roof - sample.height) * eye.place.out
 }
 
-// Two distances out from the wall.
-data Stretch { near: Offset, far: Offset }
-
-fn joined(a: Stretch?, b: Stretch?) -> Stretch? {
-  first = a else return b
-  second = b else return a
-  Stretch { near: min(first.near, second.near), far: max(first.far, second.far) }
-}
-
 // This only looks as far as the tolerance.
-fn Stretch.is_mostly_behind(self) -> Bool { @near + min(@far, tolerance) <= 0 }
+fn is_mostly_behind(inside: Stretch) -> Bool { inside.near + min(inside.far, tolerance) <= 0 }
 
 // It may touch the foremost face.
-fn Stretch.is_before_walls(self, column: Column) -> Bool {
-  column.backing.foremost_face is some(face) and @near >= face - rounding and @far > face
+fn is_before_walls(inside: Stretch, column: Column) -> Bool {
+  column.backing.foremost_face is some(face)
+    and inside.near >= face - rounding
+    and inside.far > face
 }
 
 // An `out` that's well inside a cross section, which may go on behind the tolerance.
-fn Stretch.middle(self) -> Offset {
-  if @near == -tolerance { @near } else { (@near + @far).floor_div(2) }
-}
-
-spec fn corner_before(corners: [Place], at: Int) -> Place {
-  require 0 <= at < corners.size
-
-  corners[if at == 0 { corners.size - 1 } else { at - 1 }]
-}
-
-// Where the edge that ends at this corner crosses the line.
-spec fn edge_crossing(corners: [Place], at: Int, start: Place, along: Offset) -> Offset? {
-  if not 0 <= at < corners.size { return none }
-  crossing(corner_before(corners, at), corners[at], start, along)
-}
-
-spec fn crosses_only(
-  corners: [Place],
-  start: Place,
-  along: Offset,
-  is_there: fn(Int) -> Bool,
-) -> Bool {
-  every a in corners {
-    every b in corners {
-      if crossing(a, b, start, along) is some(out) { is_there(out) }
-    }
-  }
-}
-
-// Follows a line on the ground from `start` toward the wall's point `along`, until it's `end` out
-// from the wall. Returns the first and last places where it's inside the outline, if it ever is.
-fn stretch_inside(corners: [Place], start: Place, along: Offset, end: Offset) -> Stretch? {
-  require end < start.out
-  claim never panics
-  claim if result is some(inside) { end <= inside.near <= inside.far <= start.out }
-  claim if result is some(inside) {
-    any corner in corners { corner.out > end and corner.out >= inside.far }
-  }
-
-  claim every at in 0..corners.size {
-    if edge_crossing(corners, at, start, along) is some(out) and end < out <= start.out {
-      result is some(inside) and inside.near <= out <= inside.far
-    }
-  }
-
-  // A line that only crosses the outline behind its start, or past its end, is never inside it.
-  claim if crosses_only(corners, start, along, out => out > start.out) { result is none }
-  claim if crosses_only(corners, start, along, out => out <= end) { result is none }
-
-  // Coming from far away, the line goes in or out at each edge that it crosses.
-  var starts_inside = false, ends_inside = false
-  var crossed: Stretch? = none
-  var previous = try corners.last()
-  for at, corner in corners {
-    invariant previous == corners[if at == 0 { corners.size - 1 } else { at - 1 }]
-    invariant every done in 0..at {
-      if edge_crossing(corners, done, start, along) is some(out) and end < out <= start.out {
-        crossed is some(so_far) and so_far.near <= out <= so_far.far
-      }
-    }
-
-    invariant if crossed is some(so_far) {
-      any other in corners { other.out > end and other.out >= so_far.far }
-    }
-
-    invariant if crosses_only(corners, start, along, out => out <= end) {
-      crossed is none and not starts_inside
-    }
-
-    // The outline is closed, so it crosses the line an even number of times.
-    invariant if crosses_only(corners, start, along, out => out > start.out) {
-      crossed is none
-        and starts_inside
-          == ((side_of_line(previous, start, along) > 0)
-            != (side_of_line(corners[corners.size - 1], start, along) > 0))
-    }
-
-    if crossing(previous, corner, start, along) is some(out) and out > end {
-      ends_inside = not ends_inside
-      if out > start.out {
-        starts_inside = not starts_inside
-      } else {
-        crossed = joined(crossed, Stretch { near: out, far: out })
-      }
-    }
-
-    previous = corner
-  }
-
-  edges = crossed
-    else return if starts_inside { Stretch { near: end, far: start.out } } else { none }
-  Stretch {
-    near: if ends_inside { end } else { edges.near },
-    far: if starts_inside { start.out } else { edges.far },
-  }
-}
-
-// Returns how far out from the wall the edge from a to b crosses the endless line through `start`
-// and the wall's point `along`. A corner that's exactly on the line always counts as being on the
-// same side of it, so no line slips between two edges, or between two buildings that touch.
-// Most of a run's time is spent here, and it's a quarter slower if this isn't inlined.
-inline fn crossing(a: Place, b: Place, start: Place, along: Offset) -> Offset? {
-  claim never panics
-  claim if result is some(out) { min(a.out, b.out) <= out <= max(a.out, b.out) }
-
-  // The crossing divides the edge in the ratio of its corners' distances from the line.
-  spec to_a = side_of_line(a, start, along)
-  spec to_b = side_of_line(b, start, along)
-  claim (result is none) == ((to_a > 0) == (to_b > 0))
-  claim if result is some(out) {
-    (out - 1) * (to_a.abs() + to_b.abs())
-      < a.out * to_b.abs() + b.out * to_a.abs()
-      <= out * (to_a.abs() + to_b.abs())
-  }
-
-  side_a = side_of_line(a, start, along)
-  side_b = side_of_line(b, start, along)
-  if (side_a > 0) == (side_b > 0) { return none }
-
-  // This rounds up, so that asking whether it's further out than a whole number gets the exact
-  // answer. On a view that grazes the wall, a millimeter out can be meters along the line.
-  nearer = (i128(a.out - b.out) * side_a.abs()).floor_div(side_a.abs() + side_b.abs())
-  Offset(a.out - nearer)
-}
-
-// The sign says which side the place is on, and the size is in proportion to its distance.
-fn side_of_line(place: Place, start: Place, along: Offset) -> i128 {
-  i128(place.along - along) * start.out - i128(start.along - along) * place.out
+fn middle_of(inside: Stretch) -> Offset {
+  if inside.near == -tolerance { inside.near } else { (inside.near + inside.far).floor_div(2) }
 }

@@ -4,6 +4,7 @@ part proofs/survey
 import ./changes { Change }
 import ./fences { Side }
 import ./map { Building, Point }
+import ./margins { walled_in_gap }
 import ./nearby { Bounds, Entry, Index, bounds_of }
 import ./permits { Project, Work }
 import ./rules
@@ -135,5 +136,5 @@ fn surroundings(mural: Mural) -> Bounds {
 
   var points = mural.spots.map(spot => spot.point)
   points.extend([mural.wall.left, mural.wall.right])
-  bounds_of(points).grown(2 * sight.walled_in_gap)
+  bounds_of(points).grown(2 * walled_in_gap)
 }

@@ -2,9 +2,10 @@
 import ./breakdown { Breakdown }
 import ./changes { Change }
 import ./map { Building, Point }
+import ./margins { tolerance }
 import ./permits { Project, Work }
 import ./rules
-import ./sight { Block, Eye, tolerance }
+import ./sight { Block, Eye }
 import ./views { Sight, View }
 import ./walls { Backing, Column, LowWalls, Offset, Sample, Wall }
 

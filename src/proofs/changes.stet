@@ -64,7 +64,7 @@ pub proof fn fenced_off_spares_wall(fence: Fence, change: Change, sample: Sample
     :demolition(corners) => sight.fenced_off_encloses_nothing(fence, corners, sample)
     :resurfacing(surface) => {
       fenced_off_resurfaces_nothing(fence, surface, sample)
-      sight.fenced_off_side_is_far(
+      plane.fenced_off_side_is_far(
         fence,
         surface.left,
         surface.right,
@@ -146,5 +146,5 @@ pub proof fn close_face_is_found(
   spec rise = surface.rise(sample)
   walls.product_within(rise, rise, z.abs(), z.abs())
   mul_monotonic(500 * 500 - z * z, 500 * 500 - rise * rise, weight * weight)
-  sight.close_side_is_found(left, right, sample.along, rise, weight_left, weight_right)
+  plane.close_side_is_found(left, right, sample.along, rise, weight_left, weight_right)
 }
