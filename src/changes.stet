@@ -1,13 +1,16 @@
 // What one piece of a permit's work does to the points of one painting.
 part proofs/changes
 
+import ./carriers
+import ./demolitions
 import ./fences { Fence }
 import ./map { Millimeters }
 import ./margins { tolerance, walled_in_gap }
 import ./permits { Work }
 import ./plane
 import ./sight { Block, Eye, Shadow }
-import ./walls { Column, Offset, Place, Sample, Wall }
+import ./strips { Strip }
+import ./walls { Column, Depth, Offset, Place, Sample, Wall }
 
 // A piece of work, as it stands in relation to one wall.
 pub type Change = demolition(List<Place>) | resurfacing(Surface) | building(Block)
@@ -29,18 +32,11 @@ pub fn Change.new(wall: Wall, work: Work) -> Change {
 }
 
 pub fn Change.demolishes(self, column: Column) -> Bool {
-  :demolition(corners) = self else return false
-  if sight.encloses_only_low_wall(corners, column) { return false }
-
-  // If nothing carries the column, it may be on an unlisted wall where a low one stands. Without
-  // that either, there's only the paint's own position to go by.
-  middle = column.backing.carrier?.middle else column.backing.low_walls?.rearmost
-  sight.encloses_wall(corners, column.along, middle)
-    or (middle is none and sight.encloses_paint(corners, column.along))
+  self is :demolition(corners) and demolitions.takes(corners, column)
 }
 
 pub fn Change.demolishes_near(self, column: Column) -> Bool {
-  self is :demolition(corners) and sight.comes_close(corners, column.along)
+  self is :demolition(corners) and demolitions.comes_close(corners, column.along)
 }
 
 pub fn Change.resurfaces_near(self, sample: Sample) -> Bool {

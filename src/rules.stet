@@ -4,6 +4,7 @@ part proofs/rules
 
 import time
 import ./breakdown { Breakdown, DatedLoss, Taker }
+import ./carriers { as_carrier, low_middle }
 import ./changes { Change }
 import ./map { Building }
 import ./permits { Project, Work }
@@ -14,17 +15,17 @@ import ./walls { Backing, LowWalls, Offset, Sample, Wall }
 // The wall that carries a column is the rearmost building that could.
 pub spec fn is_backing(found: Backing, wall: Wall, standing: [Block], along: Offset) -> Bool {
   (if found.carrier is some(carrier) {
-    any block in standing { block.carrier(wall, along) == carrier }
+    any block in standing { as_carrier(block, wall, along) == carrier }
   })
     and (if found.foremost_face is some(face) {
-      any block in standing { block.carrier(wall, along)?.face == face }
+      any block in standing { as_carrier(block, wall, along)?.face == face }
     })
     and (if found.low_walls is some(low) {
-      (any block in standing { block.low_middle(wall, along) == low.rearmost })
-        and any block in standing { block.low_middle(wall, along) == low.foremost }
+      (any block in standing { low_middle(block, wall, along) == low.rearmost })
+        and any block in standing { low_middle(block, wall, along) == low.foremost }
     })
     and (every block in standing {
-      if block.carrier(wall, along) is some(other) {
+      if as_carrier(block, wall, along) is some(other) {
         found.carrier is some(carrier)
           and carrier <= other
           and found.foremost_face is some(face)
@@ -32,7 +33,7 @@ pub spec fn is_backing(found: Backing, wall: Wall, standing: [Block], along: Off
       }
     })
     and every block in standing {
-      if block.low_middle(wall, along) is some(middle) {
+      if low_middle(block, wall, along) is some(middle) {
         found.low_walls is some(low) and low.rearmost <= middle <= low.foremost
       }
     }
@@ -41,11 +42,11 @@ pub spec fn is_backing(found: Backing, wall: Wall, standing: [Block], along: Off
 pub spec fn backing(wall: Wall, buildings: [Building], along: Offset) -> Backing {
   claim is_backing(result, wall, buildings.map(building => Block(wall, building)), along)
 
-  carriers = buildings.filter_map(building => Block(wall, building).carrier(wall, along))
-  lows = buildings.filter_map(building => Block(wall, building).low_middle(wall, along))
+  candidates = buildings.filter_map(building => as_carrier(Block(wall, building), wall, along))
+  lows = buildings.filter_map(building => low_middle(Block(wall, building), wall, along))
   Backing {
-    carrier: carriers.min(),
-    foremost_face: carriers.map(carrier => carrier.face).max(),
+    carrier: candidates.min(),
+    foremost_face: candidates.map(carrier => carrier.face).max(),
     low_walls: if lows.min() is some(rearmost) and lows.max() is some(foremost) {
       LowWalls { rearmost, foremost }
     } else {

@@ -2,14 +2,15 @@
 // measured from the painted wall.
 part proofs/sight
 
+import ./carriers { drift }
 import ./fences { Fence }
 import ./map { Building, Millimeters, Outline, Point }
 import ./margins { rounding, tolerance, walled_in_gap }
 import ./plane {
-  Stretch, corner_before, crossing, edge_crossing, is_on_edge, joined, side_comes_close,
-  side_of_line, stretch_inside,
+  Stretch, corner_before, crossing, edge_crossing, joined, side_of_line, stretch_inside,
 }
-import ./walls { Backing, Carrier, Column, Depth, Offset, Place, Sample, Wall }
+import ./strips { Strip, encloses_wall, is_mostly_behind }
+import ./walls { Carrier, Column, Offset, Place, Sample, Wall }
 
 pub data Eye { place: Place, height: Millimeters } where place.out > tolerance
 
@@ -43,7 +44,7 @@ pub type Age = standing | planned
 fn Block.may_be_wall(self, column: Column, age: Age) -> Bool {
   claim never panics
 
-  if cross_section(@corners, column.along) is some(inside) and inside.far > tolerance {
+  if Strip.walls.cut(@corners, column.along) is some(inside) and inside.far > tolerance {
     return false
   }
 
@@ -57,7 +58,10 @@ fn Block.may_be_wall(self, column: Column, age: Age) -> Bool {
 fn Block.is_before_walls(self, column: Column) -> Bool {
   claim never panics
 
-  if @close_part(column.along) is some(inside) { return is_before_walls(inside, column) }
+  if Strip.faces.cut(@corners, column.along) is some(inside) {
+    return is_before_walls(inside, column)
+  }
+
   outs = @corners.map(corner => corner.out)
   outs.min() is some(near)
     and outs.max() is some(far)
@@ -79,7 +83,9 @@ fn Block.is_behind_face(self, column: Column) -> Bool {
       ))
 
   // What stands against the face is in front of it, however thin it is.
-  is_flush and not (@close_part(column.along) is some(inside) and is_before_walls(inside, column))
+  is_flush
+    and not (Strip.faces.cut(@corners, column.along) is some(inside)
+      and is_before_walls(inside, column))
 }
 
 // Whether it stands in the half meter straight in front of the column, or is new and stands between
@@ -88,15 +94,9 @@ fn Block.is_right_over(self, column: Column, age: Age) -> Bool {
   claim never panics
 
   along = column.along
-  inside = @close_part(along) else return false
+  inside = Strip.faces.cut(@corners, along) else return false
   (age is :planned and is_before_walls(inside, column))
-    or stretch_inside(@corners, Place { along, out: tolerance }, along, 0) is not none
-}
-
-// This looks a little further back than any wall's face can be, to see whether the block stops
-// there.
-fn Block.close_part(self, along: Offset) -> Stretch? {
-  stretch_inside(@corners, Place { along, out: tolerance }, along, -tolerance - rounding)
+    or Strip.in_front.cut(@corners, along) is not none
 }
 
 // Whether it's mostly in front of the wall's line, and less than the tolerance behind it.
@@ -116,7 +116,7 @@ fn Block.is_screen_at(self, along: Offset) -> Bool {
 
 fn Block.overhangs(self, along: Int) -> Bool {
   Offset.of(along) is some(at)
-    and cross_section(@corners, at) is some(inside)
+    and Strip.walls.cut(@corners, at) is some(inside)
     and not is_mostly_behind(inside)
 }
 
@@ -267,147 +267,14 @@ pub fn Block.walls_in(self, sample: Sample, age: Age) -> Bool {
   @hides(close_up, sample, age)
 }
 
-// Whether the wall that carries the column is inside this footprint. A neighbor that only touches
-// the wall from the front doesn't count, since it's mostly on the wrong side of the paint. But a
-// thin wall may be mostly on that side too, so it's known by its middle.
-pub fn encloses_wall(corners: [Place], along: Offset, wall_middle: Depth?) -> Bool {
-  claim never panics
-
-  inside = cross_section(corners, along) else return false
-  is_mostly_behind(inside) or (wall_middle is some(middle) and inside.near <= middle <= inside.far)
-}
-
-// Whether the footprint takes in a low wall, and misses the front half of the one that carries the
-// column.
-pub fn encloses_only_low_wall(corners: [Place], column: Column) -> Bool {
-  claim never panics
-
-  Backing { carrier: some(carrier), low_walls: some(low), .. } = column.backing else return false
-  inside = cross_section(corners, column.along) else return false
-  has_low_wall = inside.near <= low.foremost and low.rearmost <= inside.far
-  has_carrier = inside.far > carrier.middle
-    and (inside.near <= carrier.middle or inside.near < carrier.face - rounding)
-  has_low_wall and not has_carrier
-}
-
-// Whether the wall's point `along` is inside this footprint, and not just on its edge.
-pub fn encloses_paint(corners: [Place], along: Offset) -> Bool {
-  claim never panics
-
-  inside = stretch_inside(corners, Place { along, out: 1 }, along, 0) else return false
-  inside.near == 0 and not is_on_edge(corners, along)
-}
-
-// Whether any of the footprint is within the tolerance of a column, in any direction on the ground.
-pub fn comes_close(corners: [Place], along: Offset) -> Bool {
-  claim never panics
-  claim every at in 0..corners.size {
-    if edge_crossing(corners, at, Place { along, out: 500 }, along) is some(out)
-        and out.abs() <= 500 {
-      result
-    }
-  }
-
-  claim every at in 0..corners.size {
-    if side_comes_close(corner_before(corners, at), corners[at], along) { result }
-  }
-
-  claim if result and stretch_inside(corners, Place { along, out: 500 }, along, -501) is none {
-    any a in corners {
-      any b in corners { side_comes_close(a, b, along) }
-    }
-  }
-
-  var previous = corners.last() else return false
-  for at, corner in corners {
-    invariant previous == corners[if at == 0 { corners.size - 1 } else { at - 1 }]
-
-    if side_comes_close(previous, corner, along) { return true }
-    previous = corner
-  }
-
-  // The column may be deep inside it.
-  stretch_inside(corners, Place { along, out: tolerance }, along, -tolerance - 1) is not none
-}
-
-// The block, if it could be the wall that carries this column.
-pub fn Block.carrier(self, wall: Wall, along: Offset) -> Carrier? {
-  claim never panics
-
-  if @is_low(wall) { return none }
-  inside = try @wall_section(along)
-  Carrier {
-    middle: Depth(middle_of(inside)),
-    face: Depth(inside.far),
-    tilt: @tilt(wall, along, inside.far),
-  }
-}
-
-const kilometer = 1_000_000
-
-// The tilt of the side that's `face` out at this column. A side whose line misses one of the
-// painting's ends, as a bay's does, isn't the painted face. That's then taken to be untilted.
-fn Block.tilt(self, wall: Wall, along: Offset, face: Offset) -> i32 {
-  claim never panics
-  claim result == 0 or every end in [0, wall.length] {
-    (face + result * (end - along) / 1_000_000).abs() <= 500 + 5
-  }
-
-  var previous = @corners.last() else return 0
-  for corner in @corners {
-    if crossing(previous, corner, Place { along, out: tolerance + 1 }, along) == face {
-      tilt = (corner.out - previous.out) * kilometer / (corner.along - previous.along)
-      ends = [0, wall.length].map(end => face + drift(tilt, end - along))
-      if ends.all(out => out.abs() <= tolerance + rounding) { return i32(tilt) }
-    }
-
-    previous = corner
-  }
-
-  0
-}
-
-// How far a tilted face moves out, in this distance along the painting.
-fn drift(tilt: Int, distance: Int) -> i128 { i128(tilt) * distance / kilometer }
-
-// The block's middle, if only its height keeps it from carrying this column.
-pub fn Block.low_middle(self, wall: Wall, along: Offset) -> Depth? {
-  claim never panics
-
-  if not @is_low(wall) { return none }
-  Depth(middle_of(try @wall_section(along)))
-}
-
-fn Block.is_low(self, wall: Wall) -> Bool { @roof < wall.bottom - tolerance }
-
-// The block's cross section, if it ends within the tolerance.
-fn Block.wall_section(self, along: Offset) -> Stretch? {
-  inside = try cross_section(@corners, along)
-  if inside.far > tolerance { none } else { inside }
-}
-
-// The part of a footprint that's straight in front of a column or behind it, within the tolerance.
-// If the footprint goes on past that in front, `far` is over the tolerance.
-fn cross_section(corners: [Place], along: Offset) -> Stretch? {
-  stretch_inside(corners, Place { along, out: tolerance + 1 }, along, -tolerance)
-}
-
 // Whether the sight line is lower than `roof` when it's `out` from the wall.
 fn passes_below(eye: Eye, sample: Sample, out: Offset, roof: Millimeters) -> Bool {
   i128(eye.height - sample.height) * out < i128(roof - sample.height) * eye.place.out
 }
-
-// This only looks as far as the tolerance.
-fn is_mostly_behind(inside: Stretch) -> Bool { inside.near + min(inside.far, tolerance) <= 0 }
 
 // It may touch the foremost face.
 fn is_before_walls(inside: Stretch, column: Column) -> Bool {
   column.backing.foremost_face is some(face)
     and inside.near >= face - rounding
     and inside.far > face
-}
-
-// An `out` that's well inside a cross section, which may go on behind the tolerance.
-fn middle_of(inside: Stretch) -> Offset {
-  if inside.near == -tolerance { inside.near } else { (inside.near + inside.far).floor_div(2) }
 }

@@ -1,6 +1,7 @@
 // Joins the mural register to the permits, by where things are.
 part proofs/survey
 
+import ./carriers { is_off_wall }
 import ./changes { Change }
 import ./fences { Side }
 import ./map { Building, Point }

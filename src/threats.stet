@@ -1,5 +1,6 @@
 // Works out which projects threaten one mural, and what each of its views would lose.
 import ./breakdown { Breakdown }
+import ./carriers { backing_at }
 import ./changes { Change }
 import ./map { Building, Point }
 import ./margins { tolerance }
@@ -7,7 +8,7 @@ import ./permits { Project, Work }
 import ./rules
 import ./sight { Block, Eye }
 import ./views { Sight, View }
-import ./walls { Backing, Column, LowWalls, Offset, Sample, Wall }
+import ./walls { Backing, Column, Offset, Sample, Wall }
 
 // `point` is on the map, and `eye` is the same place as measured from the wall.
 pub data Spot { name: Text, point: Point, eye: Eye }
@@ -163,23 +164,6 @@ fn with_backing(wall: Wall, samples: [Sample], standing: [Block]) -> List<Sample
   }
 
   found
-}
-
-fn backing_at(wall: Wall, standing: [Block], along: Offset) -> Backing {
-  claim never panics
-  claim rules.is_backing(result, wall, standing, along)
-
-  carriers = standing.filter_map(block => block.carrier(wall, along))
-  lows = standing.filter_map(block => block.low_middle(wall, along))
-  Backing {
-    carrier: carriers.min(),
-    foremost_face: carriers.map(carrier => carrier.face).max(),
-    low_walls: if lows.min() is some(rearmost) and lows.max() is some(foremost) {
-      LowWalls { rearmost, foremost }
-    } else {
-      none
-    },
-  }
 }
 
 fn Scene.support(self) -> Support {

@@ -15,7 +15,7 @@ pub spec fn Change.spares_wall(self, sample: Sample) -> Bool {
     :resurfacing(surface) => not surface.has(sample) and not surface.comes_close(sample)
     :building(block) => not block.walls_in(sample, :planned)
       and not block.walls_in(sample, :standing)
-      and block.is_off_wall(sample.along)
+      and carriers.is_off_wall(block, sample.along)
   }
 }
 
@@ -61,7 +61,7 @@ pub proof fn fenced_off_spares_wall(fence: Fence, change: Change, sample: Sample
   claim change.spares_wall(sample)
 
   match change {
-    :demolition(corners) => sight.fenced_off_encloses_nothing(fence, corners, sample)
+    :demolition(corners) => fenced_off_demolishes_nothing(fence, corners, sample.along)
     :resurfacing(surface) => {
       fenced_off_resurfaces_nothing(fence, surface, sample)
       plane.fenced_off_side_is_far(
@@ -76,7 +76,7 @@ pub proof fn fenced_off_spares_wall(fence: Fence, change: Change, sample: Sample
       sight.fenced_off_walls_in_nothing(fence, block, sample)
 
       // Nor can it be the painted wall, if it's standing today.
-      sight.fenced_off_carries_nothing(fence, block, sample.along)
+      fenced_off_misses(fence, block.corners, sample.along, :walls)
     }
   }
 }
@@ -93,6 +93,29 @@ pub proof fn fenced_off_takes_nothing(fence: Fence, change: Change, eye: Eye, sa
     // A new building is judged by other rules, which need the ground behind the column too.
     sight.fenced_off_hides_nothing(fence, block, eye, sample, :planned)
   }
+}
+
+proof fn fenced_off_demolishes_nothing(fence: Fence, corners: [Place], along: Offset) {
+  require fence.keeps_out(corners), fence.surrounds(along)
+  claim every middle: Depth? { not strips.encloses_wall(corners, along, middle) }
+  claim not demolitions.encloses_paint(corners, along)
+  claim not demolitions.comes_close(corners, along)
+
+  fenced_off_misses(fence, corners, along, :walls)
+  fenced_off_misses(fence, corners, along, :close)
+  plane.fenced_off_is_missed(fence, corners, Place { along, out: 1 }, along, 0)
+  prove every a in corners {
+    every b in corners { not plane.side_comes_close(a, b, along) }
+  } by {
+    plane.fenced_off_side_is_far(fence, a, b, along, 0)
+  }
+}
+
+proof fn fenced_off_misses(fence: Fence, corners: [Place], along: Offset, strip: Strip) {
+  require fence.keeps_out(corners), fence.surrounds(along)
+  claim strip.cut(corners, along) is none
+
+  plane.fenced_off_is_missed(fence, corners, strip.start(along), along, strip.back)
 }
 
 // The face is straight, so all of it is outside the fence if both of its ends are.

@@ -105,7 +105,7 @@ proof fn side_is_crossed_further_out(
 pub proof fn new_wall_covers_the_face(block: Block, eye: Eye, sample: Sample) {
   require sample.backing.carrier is some(carrier)
     and sample.backing.foremost_face is some(face)
-    and block.close_part(sample.along) is some(inside)
+    and Strip.faces.cut(block.corners, sample.along) is some(inside)
     and carrier.face <= face <= inside.near
     and face < inside.far
   require sample.height < block.roof
@@ -176,43 +176,4 @@ pub proof fn fenced_off_walls_in_nothing(fence: Fence, block: Block, sample: Sam
 
   fenced_off_hides_nothing(fence, block, close_up, sample, :standing)
   fenced_off_hides_nothing(fence, block, close_up, sample, :planned)
-}
-
-pub proof fn fenced_off_encloses_nothing(fence: Fence, corners: [Place], sample: Sample) {
-  require fence.keeps_out(corners), fence.surrounds(sample.along)
-  claim every middle: Depth? { not encloses_wall(corners, sample.along, middle) }
-  claim not encloses_paint(corners, sample.along)
-  claim not comes_close(corners, sample.along)
-
-  fenced_off_has_no_section(fence, corners, sample.along)
-  plane.fenced_off_is_missed(fence, corners, Place { along: sample.along, out: 1 }, sample.along, 0)
-  plane.fenced_off_is_missed(
-    fence,
-    corners,
-    Place { along: sample.along, out: 500 },
-    sample.along,
-    -500 - 1,
-  )
-  prove every a in corners {
-    every b in corners { not side_comes_close(a, b, sample.along) }
-  } by {
-    plane.fenced_off_side_is_far(fence, a, b, sample.along, 0)
-  }
-}
-
-// It neither carries the column nor counts as a low wall there.
-pub spec fn Block.is_off_wall(self, along: Offset) -> Bool { @wall_section(along) is none }
-
-pub proof fn fenced_off_carries_nothing(fence: Fence, block: Block, along: Offset) {
-  require fence.keeps_out(block.corners), fence.surrounds(along)
-  claim block.is_off_wall(along)
-
-  fenced_off_has_no_section(fence, block.corners, along)
-}
-
-proof fn fenced_off_has_no_section(fence: Fence, corners: [Place], along: Offset) {
-  require fence.keeps_out(corners), fence.surrounds(along)
-  claim cross_section(corners, along) is none
-
-  plane.fenced_off_is_missed(fence, corners, Place { along, out: 500 + 1 }, along, -500)
 }

@@ -159,7 +159,7 @@ proof fn same_backing(
     == rules.backing(mural.wall, buildings, sample.along)
 
   prove every building in buildings {
-    if not near.has(building) { Block(mural.wall, building).is_off_wall(sample.along) }
+    if not near.has(building) { is_off_wall(Block(mural.wall, building), sample.along) }
   } by {
     outside_work_is_harmless(mural, area, :build(building), sample)
   }
@@ -168,7 +168,7 @@ proof fn same_backing(
   spec standing = buildings.map(building => Block(wall, building))
   prove every block in near.map(building => Block(wall, building)) { standing.has(block) }
   prove every block in standing {
-    near.map(building => Block(wall, building)).has(block) or block.is_off_wall(sample.along)
+    near.map(building => Block(wall, building)).has(block) or is_off_wall(block, sample.along)
   }
 
   prove rules.is_backing(found, wall, standing, sample.along)
