@@ -6,14 +6,15 @@ import ./demolitions
 import ./fences { Fence }
 import ./map { Millimeters }
 import ./margins { tolerance, walled_in_gap }
+import ./new_buildings { NewBuilding }
 import ./permits { Work }
 import ./plane
 import ./sight { Block, Eye, Shadow }
-import ./strips { Strip }
+import ./strips
 import ./walls { Column, Depth, Offset, Place, Sample, Wall }
 
 // A piece of work, as it stands in relation to one wall.
-pub type Change = demolition(List<Place>) | resurfacing(Surface) | building(Block)
+pub type Change = demolition(List<Place>) | resurfacing(Surface) | building(NewBuilding)
 
 pub data Surface { left: Place, right: Place, bottom: Millimeters, top: Millimeters }
 
@@ -21,13 +22,13 @@ pub fn Change.new(wall: Wall, work: Work) -> Change {
   claim never panics
 
   match work {
-    :demolish(outline) => :demolition(sight.footprint(wall, outline))
+    :demolish(outline) => :demolition(wall.footprint(outline))
     :resurface(face) => {
       (start, end) = (wall.place(face.start), wall.place(face.end))
       (left, right) = if start.along <= end.along { (start, end) } else { (end, start) }
       :resurfacing(Surface { left, right, bottom: face.bottom, top: face.top })
     }
-    :build(building) => :building(Block(wall, building))
+    :build(building) => :building(NewBuilding { block: Block(wall, building) })
   }
 }
 
@@ -48,8 +49,7 @@ pub fn Change.covers(self, sample: Sample, standing: [Block]) -> Bool {
   match self {
     :demolition(_) => false
     :resurfacing(surface) => surface.has(sample)
-    :building(block) => block.walls_in(sample, :planned)
-      and not standing.any(other => other.walls_in(sample, :standing))
+    :building(new) => new.walls_in(sample) and not standing.any(other => other.walls_in(sample))
   }
 }
 
@@ -58,7 +58,7 @@ pub fn Change.takes(self, eye: Eye, sample: Sample) -> Bool {
   match self {
     :demolition(_) => @demolishes(sample.column())
     :resurfacing(surface) => surface.has(sample)
-    :building(block) => block.hides(eye, sample, :planned)
+    :building(new) => new.hides(eye, sample)
   }
 }
 
@@ -76,7 +76,7 @@ pub fn Change.portion(self, eye: Eye, column: Column) -> Portion? {
     :demolition(_) if @demolishes(column) => :whole
     :resurfacing(surface) if surface.has(Sample { along: column.along, height: surface.bottom }) =>
       :band(surface.bottom, surface.top)
-    :building(block) if block.shadow(eye, column, :planned) is some(shadow) => :shaded(shadow)
+    :building(new) if new.shadow(eye, column) is some(shadow) => :shaded(shadow)
     else => none
   }
 }
@@ -94,7 +94,7 @@ pub fn Change.is_in_line(self, eye: Eye, column: Column) -> Bool {
   match self {
     :demolition(_) => @demolishes(column)
     :resurfacing(_) => true
-    :building(block) => block.is_in_line(eye, column, :planned)
+    :building(new) => new.shadow(eye, column) is not none
   }
 }
 
@@ -135,7 +135,7 @@ fn Change.is_beyond(self, wall: Wall, viewer: Place, per_along: Int, per_out: In
     :demolition(corners) => corners.all(corner => measure(corner, per_along, per_out) > limit)
     :resurfacing(surface) =>
       [surface.left, surface.right].all(end => measure(end, per_along, per_out) > limit)
-    :building(block) => block.corners.all(corner => measure(corner, per_along, per_out) > limit)
+    :building(new) => new.block.corners.all(corner => measure(corner, per_along, per_out) > limit)
   }
 
   if is_beyond {

@@ -63,7 +63,7 @@ pub spec fn samples(wall: Wall, buildings: [Building]) -> [Sample] {
 }
 
 pub spec fn is_in_sight(wall: Wall, buildings: [Building], eye: Eye, sample: Sample) -> Bool {
-  every building in buildings { not Block(wall, building).hides(eye, sample, :standing) }
+  every building in buildings { not Block(wall, building).hides(eye, sample) }
 }
 
 pub spec fn takes(wall: Wall, project: Project, eye: Eye, sample: Sample) -> Bool {
@@ -100,15 +100,14 @@ pub spec fn demolishes(wall: Wall, buildings: [Building], work: Work) -> Bool {
 }
 
 pub spec fn is_walled_in(wall: Wall, buildings: [Building], sample: Sample) -> Bool {
-  any building in buildings { Block(wall, building).walls_in(sample, :standing) }
+  any building in buildings { Block(wall, building).walls_in(sample) }
 }
 
 pub spec fn covers_point(wall: Wall, buildings: [Building], work: Work, sample: Sample) -> Bool {
   match Change(wall, work) {
     :demolition(_) => false
     :resurfacing(surface) => surface.has(sample)
-    :building(block) =>
-      block.walls_in(sample, :planned) and not is_walled_in(wall, buildings, sample)
+    :building(new) => new.walls_in(sample) and not is_walled_in(wall, buildings, sample)
   }
 }
 

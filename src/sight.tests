@@ -1,10 +1,17 @@
 import ./fixtures { at, box, mm, south_wall }
+import ./new_buildings { NewBuilding }
+
+// Nothing carries these tests' samples, so each test has to hold for a new building too.
+fn Block.standing_or_new_hides(self, eye: Eye, sample: Sample) -> Bool {
+  is_new = each(false, true)
+  if is_new { NewBuilding { block: self }.hides(eye, sample) } else { @hides(eye, sample) }
+}
 
 // Looks from 20 m in front of the painting's middle, at a point above the middle.
 fn hides(building: Building, eye_height: F64 = 2.0, sample_height: F64 = 2.0) -> Bool {
   eye = Eye { place: Place { along: 5_000, out: 20_000 }, height: mm(eye_height) }
   Block(south_wall(), building)
-    .hides(eye, Sample { along: 5_000, height: mm(sample_height) }, each(Age.all))
+    .standing_or_new_hides(eye, Sample { along: 5_000, height: mm(sample_height) })
 }
 
 test "only a building between the eye and the wall hides the painting" {
@@ -45,7 +52,7 @@ test "you can see into a courtyard, but not through its wings" {
 
   from_the_side = Eye { place: Place { along: 30_000, out: 20_000 }, height: 2_000 }
   expect Block(south_wall(), courtyard)
-    .hides(from_the_side, Sample { along: 5_000, height: 2_000 }, each(Age.all))
+    .standing_or_new_hides(from_the_side, Sample { along: 5_000, height: 2_000 })
 }
 
 test "a facade keeps its allowance, though its building goes on round the far side of a yard" {
@@ -61,7 +68,7 @@ test "a facade keeps its allowance, though its building goes on round the far si
   ]
   in_the_yard = Eye { place: Place { along: 24_000, out: 600 }, height: 2_000 }
   block = Block(south_wall(), Building { outline, height: 9_000 })
-  expect not block.hides(in_the_yard, Sample { along: 5_000, height: 2_000 }, each(Age.all))
+  expect not block.standing_or_new_hides(in_the_yard, Sample { along: 5_000, height: 2_000 })
 }
 
 test "no line slips through a corner, or between buildings that touch" {
@@ -82,7 +89,7 @@ test "a building behind the viewer hides nothing, even on a view that grazes the
   behind = box((3_008, 3_020), (-5, 5), 9)
   outline = each(behind.outline, behind.outline.reversed())
   block = Block(south_wall(), Building { ..behind, outline })
-  expect not block.hides(eye, Sample { along: 5_000, height: 2_000 }, each(Age.all))
+  expect not block.standing_or_new_hides(eye, Sample { along: 5_000, height: 2_000 })
 }
 
 test "a viewing spot has to be clearly in front of the wall" {
@@ -91,5 +98,5 @@ test "a viewing spot has to be clearly in front of the wall" {
 }
 
 test "the arithmetic has room for the whole map" (corners: List<Place>, eye: Eye, sample: Sample) {
-  _ = Block { corners, roof: 100_000_000_000 }.hides(eye, sample, each(Age.all))
+  _ = Block { corners, roof: 100_000_000_000 }.standing_or_new_hides(eye, sample)
 }

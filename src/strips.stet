@@ -1,4 +1,7 @@
 // What an outline has straight in line with one column of the painting, close to the wall's line.
+part proofs/strips
+
+import ./fences { Fence }
 import ./margins { rounding, tolerance }
 import ./plane { Stretch }
 import ./walls { Depth, Offset, Place }

@@ -7,7 +7,7 @@ import ./walls { Column, Sample }
 pub data View { in_sight: Size, lost: Size } where lost <= in_sight
 
 pub spec fn is_hidden_today(standing: [Block], eye: Eye, sample: Sample) -> Bool {
-  any block in standing { block.hides(eye, sample, :standing) }
+  any block in standing { block.hides(eye, sample) }
 }
 
 // The samples that one eye can see today.
@@ -21,17 +21,16 @@ pub fn Sight.new(eye: Eye, samples: [Sample], standing: [Block]) -> Sight {
   var seen = List<Sample>(), column: Column? = none, in_line = List<Block>()
   for sample in samples {
     invariant if column is some(current) {
-      in_line == standing.filter(block => block.is_in_line(eye, current, :standing))
+      in_line == standing.filter(block => block.shadow(eye, current) is not none)
     }
 
     if column != sample.column() {
       column = sample.column()
-      in_line = standing.filter(block => block.is_in_line(eye, sample.column(), :standing))
+      in_line = standing.filter(block => block.shadow(eye, sample.column()) is not none)
     }
 
-    prove in_line.any(block => block.hides(eye, sample, :standing))
-      == is_hidden_today(standing, eye, sample)
-    if not in_line.any(block => block.hides(eye, sample, :standing)) { seen.push(sample) }
+    prove in_line.any(block => block.hides(eye, sample)) == is_hidden_today(standing, eye, sample)
+    if not in_line.any(block => block.hides(eye, sample)) { seen.push(sample) }
   }
 
   Sight { eye, samples: seen }

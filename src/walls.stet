@@ -1,6 +1,6 @@
 // The painted part of a wall. Everything near a mural is measured along its wall and out from it,
 // so the rest of the geometry doesn't depend on which way the wall faces.
-import ./map { Millimeters, Point }
+import ./map { Millimeters, Outline, Point }
 
 // This is wide enough for any point of the map, measured from any wall.
 pub type Offset = Int where -500_000_000_000 <= it <= 500_000_000_000
@@ -101,6 +101,10 @@ pub fn Wall.place(self, point: Point) -> Place {
     along: Offset((east * x + north * y) / @length),
     out: Offset((north * x - east * y) / @length),
   }
+}
+
+pub fn Wall.footprint(self, outline: Outline) -> List<Place> {
+  outline.map(corner => @place(corner))
 }
 
 // Cuts the painting into equal cells, and returns the center of each.

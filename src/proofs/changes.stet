@@ -5,7 +5,7 @@ pub spec fn Change.is_kept_out(self, fence: Fence) -> Bool {
   match self {
     :demolition(corners) => fence.keeps_out(corners)
     :resurfacing(surface) => fence.keeps_out([surface.left, surface.right])
-    :building(block) => fence.keeps_out(block.corners)
+    :building(new) => fence.keeps_out(new.block.corners)
   }
 }
 
@@ -13,15 +13,15 @@ pub spec fn Change.spares_wall(self, sample: Sample) -> Bool {
   match self {
     :demolition(_) => not @demolishes(sample.column()) and not @demolishes_near(sample.column())
     :resurfacing(surface) => not surface.has(sample) and not surface.comes_close(sample)
-    :building(block) => not block.walls_in(sample, :planned)
-      and not block.walls_in(sample, :standing)
-      and carriers.is_off_wall(block, sample.along)
+    :building(new) => not new.walls_in(sample)
+      and not new.block.walls_in(sample)
+      and carriers.is_off_wall(new.block, sample.along)
   }
 }
 
 // A building wouldn't hide the point if it were standing today either.
 pub spec fn Change.spares_view(self, eye: Eye, sample: Sample) -> Bool {
-  not @takes(eye, sample) and not (self is :building(block) and block.hides(eye, sample, :standing))
+  not @takes(eye, sample) and not (self is :building(new) and new.block.hides(eye, sample))
 }
 
 // The change does nothing to any point of the painting, or to a view of one from `viewer`.
@@ -72,11 +72,11 @@ pub proof fn fenced_off_spares_wall(fence: Fence, change: Change, sample: Sample
         surface.rise(sample),
       )
     }
-    :building(block) => {
-      sight.fenced_off_walls_in_nothing(fence, block, sample)
+    :building(new) => {
+      fenced_off_hides_nothing(fence, new, sight.close_up(sample), sample)
 
       // Nor can it be the painted wall, if it's standing today.
-      fenced_off_misses(fence, block.corners, sample.along, :walls)
+      strips.fenced_off_is_not_cut(fence, new.block.corners, sample.along, :walls)
     }
   }
 }
@@ -87,12 +87,16 @@ pub proof fn fenced_off_takes_nothing(fence: Fence, change: Change, eye: Eye, sa
   claim change.spares_view(eye, sample)
 
   fenced_off_spares_wall(fence, change, sample)
-  if change is :building(block) {
-    sight.fenced_off_hides_nothing(fence, block, eye, sample, :standing)
+  if change is :building(new) { fenced_off_hides_nothing(fence, new, eye, sample) }
+}
 
-    // A new building is judged by other rules, which need the ground behind the column too.
-    sight.fenced_off_hides_nothing(fence, block, eye, sample, :planned)
-  }
+proof fn fenced_off_hides_nothing(fence: Fence, new: NewBuilding, eye: Eye, sample: Sample) {
+  require fence.keeps_out(new.block.corners), fence.surrounds(sample.along)
+  require fence.keeps_in(eye.place.along, eye.place.out)
+  claim not new.hides(eye, sample) and not new.block.hides(eye, sample)
+
+  new_buildings.fenced_off_hides_nothing(fence, new, eye, sample)
+  sight.fenced_off_hides_nothing(fence, new.block, eye, sample)
 }
 
 proof fn fenced_off_demolishes_nothing(fence: Fence, corners: [Place], along: Offset) {
@@ -101,21 +105,14 @@ proof fn fenced_off_demolishes_nothing(fence: Fence, corners: [Place], along: Of
   claim not demolitions.encloses_paint(corners, along)
   claim not demolitions.comes_close(corners, along)
 
-  fenced_off_misses(fence, corners, along, :walls)
-  fenced_off_misses(fence, corners, along, :close)
+  strips.fenced_off_is_not_cut(fence, corners, along, :walls)
+  strips.fenced_off_is_not_cut(fence, corners, along, :close)
   plane.fenced_off_is_missed(fence, corners, Place { along, out: 1 }, along, 0)
   prove every a in corners {
     every b in corners { not plane.side_comes_close(a, b, along) }
   } by {
     plane.fenced_off_side_is_far(fence, a, b, along, 0)
   }
-}
-
-proof fn fenced_off_misses(fence: Fence, corners: [Place], along: Offset, strip: Strip) {
-  require fence.keeps_out(corners), fence.surrounds(along)
-  claim strip.cut(corners, along) is none
-
-  plane.fenced_off_is_missed(fence, corners, strip.start(along), along, strip.back)
 }
 
 // The face is straight, so all of it is outside the fence if both of its ends are.

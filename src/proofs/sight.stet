@@ -1,23 +1,43 @@
-// Why a wing always blocks a sight line, and a building that's fenced off from one never does.
+// Why a side or a wing that's in the way always blocks a sight line, and a building that's fenced
+// off from one never does.
 part of sight
+
+// The block hides the sample, whether or not it gets an allowance.
+pub spec fn Block.always_hides(self, eye: Eye, sample: Sample) -> Bool {
+  @hides(eye, sample) and every is_right_over: Bool {
+    @shadow_without_allowance(eye, sample.along, is_right_over) is some(shadow)
+      and shadow.has(eye, sample)
+  }
+}
+
+pub proof fn side_blocks_the_view(block: Block, at: Int, eye: Eye, sample: Sample) {
+  claim if block.is_side_in_way(at, eye, sample) { block.always_hides(eye, sample) }
+}
 
 // A wing's side runs from its foot, which is no more than half a meter in front of the wall's line,
 // to a tip that's further out than that and than the sight line. If it's between the point and the
 // eye, and taller than both, nobody sees past it. It makes no difference what else is in its
-// outline, so the wing may be filed alone or with the painted building. It mustn't be a new
-// building that's wholly behind the painted face.
-pub proof fn wing_blocks_the_view(block: Block, at: Size, eye: Eye, sample: Sample, age: Age) {
+// outline, so the wing may be filed alone or with the painted building.
+pub proof fn wing_blocks_the_view(block: Block, at: Size, eye: Eye, sample: Sample) {
   require at < block.corners.size, block.roof > max(eye.height, sample.height)
-  require not block.is_let_off(sample.column(), age)
+  claim if block.is_wing_in_way(at, eye, sample) { block.always_hides(eye, sample) }
 
-  spec ends = (corner_before(block.corners, at), block.corners[at])
-  claim if is_wing_side(ends.0, ends.1, eye, sample) or is_wing_side(ends.1, ends.0, eye, sample) {
-    block.hides(eye, sample, age)
+  if block.is_wing_in_way(at, eye, sample) {
+    wing_side_is_crossed(corner_before(block.corners, at), block.corners[at], eye, sample)
+    prove block.hides(eye, sample)
+    prove block.shadow_without_allowance(eye, sample.along, true) is some(shadow)
+      and shadow.has(eye, sample)
+    prove block.shadow_without_allowance(eye, sample.along, false) is some(shadow)
+      and shadow.has(eye, sample)
   }
+}
 
-  if is_wing_side(ends.0, ends.1, eye, sample) or is_wing_side(ends.1, ends.0, eye, sample) {
-    wing_side_is_crossed(ends.0, ends.1, eye, sample)
-  }
+// The side that ends at this corner is such a wing's, whichever way the outline runs.
+pub spec fn Block.is_wing_in_way(self, at: Size, eye: Eye, sample: Sample) -> Bool {
+  require at < @corners.size
+
+  (a, b) = (corner_before(@corners, at), @corners[at])
+  is_wing_side(a, b, eye, sample) or is_wing_side(b, a, eye, sample)
 }
 
 spec fn is_wing_side(foot: Place, tip: Place, eye: Eye, sample: Sample) -> Bool {
@@ -100,41 +120,22 @@ proof fn side_is_crossed_further_out(
   prove to_foot * ahead + to_tip * behind <= to_eye * (behind + ahead)
 }
 
-// A new wall in front of every standing one takes the points below its roof from every spot, even
-// if it touches the face, and wherever the register puts the painting.
-pub proof fn new_wall_covers_the_face(block: Block, eye: Eye, sample: Sample) {
-  require sample.backing.carrier is some(carrier)
-    and sample.backing.foremost_face is some(face)
-    and Strip.faces.cut(block.corners, sample.along) is some(inside)
-    and carrier.face <= face <= inside.near
-    and face < inside.far
-  require sample.height < block.roof
-  claim block.walls_in(sample, :planned) and block.hides(eye, sample, :planned)
-}
-
 // This covers a building behind the viewer, behind the wall or off to one side.
-pub proof fn fenced_off_hides_nothing(
-  fence: Fence,
-  block: Block,
-  eye: Eye,
-  sample: Sample,
-  age: Age,
-) {
+pub proof fn fenced_off_hides_nothing(fence: Fence, block: Block, eye: Eye, sample: Sample) {
   require fence.keeps_out(block.corners)
   require fence.keeps_in(eye.place.along, eye.place.out), fence.keeps_in(sample.along, 0)
   require fence.keeps_in(sample.along, 500)
+  claim not block.hides(eye, sample)
+  claim block.shadow_without_allowance(eye, sample.along, is_right_over: false) is none
 
-  // The painted face may be behind the wall's line, and a new building may stand against that.
-  require age is :standing or fence.surrounds(sample.along)
-  claim not block.hides(eye, sample, age)
-
-  spec close_up = Place { along: sample.along, out: 500 }
   plane.fenced_off_is_missed(fence, block.corners, eye.place, sample.along, 0)
-  plane.fenced_off_is_missed(fence, block.corners, close_up, sample.along, 0)
-  if age is :planned {
-    plane.fenced_off_is_missed(fence, block.corners, close_up, sample.along, -500 - 5)
-  }
-
+  plane.fenced_off_is_missed(
+    fence,
+    block.corners,
+    Strip.in_front.start(sample.along),
+    sample.along,
+    0,
+  )
   prove every a in block.corners {
     every b in block.corners { wing_crossing(a, b, eye, sample.along) is none }
   } by {
@@ -166,14 +167,4 @@ proof fn beyond_both_ends(slope: Int, room: Int, aside: Int, weight: Int, end: I
   require room >= 0, weight > 0, scale > 0
   require slope * aside > room * weight, slope * end <= room * scale
   claim (aside > 0) != (end > 0) or aside.abs() * scale > weight * end.abs()
-}
-
-pub proof fn fenced_off_walls_in_nothing(fence: Fence, block: Block, sample: Sample) {
-  require fence.keeps_out(block.corners), fence.surrounds(sample.along)
-  claim not block.walls_in(sample, :standing) and not block.walls_in(sample, :planned)
-
-  spec close_up = Eye { place: Place { along: sample.along, out: 1_000 }, height: sample.height }
-
-  fenced_off_hides_nothing(fence, block, close_up, sample, :standing)
-  fenced_off_hides_nothing(fence, block, close_up, sample, :planned)
 }

@@ -136,9 +136,8 @@ proof fn near_buildings_suffice(
   prove every building in buildings {
     every sample in rules.samples(mural.wall, buildings) {
       if not near.has(building) {
-        not Block(mural.wall, building).walls_in(sample, :standing) and every spot in mural.spots {
-          not Block(mural.wall, building).hides(spot.eye, sample, :standing)
-        }
+        not Block(mural.wall, building).walls_in(sample)
+          and every spot in mural.spots { not Block(mural.wall, building).hides(spot.eye, sample) }
       }
     }
   } by {
