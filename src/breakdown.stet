@@ -3,11 +3,12 @@ part proofs/breakdown
 
 import time
 import ./changes { Change }
+import ./columns { Sample }
 import ./permits { Project }
 import ./rules
 import ./sight { Eye }
 import ./views { Sight }
-import ./walls { Sample, Wall }
+import ./walls { Wall }
 
 // Every count is of points that are in sight today.
 pub data Breakdown {
@@ -29,18 +30,18 @@ data Loss { date: time.Date, sole_taker: Size?, is_all_pending: Bool }
 
 // Each project is tried on each point just once, so hundreds of them don't take long.
 pub fn Breakdown.new(wall: Wall, seen: Sight, projects: [Project]) -> Breakdown {
-  proved require every point in seen.samples { 0 <= point.along <= wall.length }
-  claim rules.is_breakdown(result, wall, projects, seen.eye, seen.samples)
+  proved require every point in seen.samples() { 0 <= point.column.along <= wall.length }
+  claim rules.is_breakdown(result, wall, projects, seen.eye, seen.samples())
 
-  var losses = List<Loss?>.filled(seen.samples.size, none), takes = List<Size>()
+  var losses = List<Loss?>.filled(columns.sample_count(seen.stacks), none), takes = List<Size>()
   for at, project in projects {
-    invariant are_losses(losses, wall, projects[..at], seen.eye, seen.samples)
+    invariant are_losses(losses, wall, projects[..at], seen.eye, seen.samples())
 
     taken = points_taken(wall, seen, project)
     takes.push(taken.count(is_taken => is_taken))
     spec before = losses
     add_taker(edit losses, taken, at, project)
-    proof losses_after(before, losses, taken, wall, projects, at, seen.eye, seen.samples)
+    proof losses_after(before, losses, taken, wall, projects, at, seen.eye, seen.samples())
   }
 
   takers = List.filled_by(projects.size, at => Taker {
@@ -55,12 +56,12 @@ pub fn Breakdown.new(wall: Wall, seen: Sight, projects: [Project]) -> Breakdown 
     pending_saves: losses.count(loss => loss is some(found) and found.is_all_pending),
   }
 
-  proof dates_are_right(whole.by_date, losses, wall, projects, seen.eye, seen.samples)
-  proof takers_are_right(takers, losses, wall, projects, seen.eye, seen.samples)
+  proof dates_are_right(whole.by_date, losses, wall, projects, seen.eye, seen.samples())
+  proof takers_are_right(takers, losses, wall, projects, seen.eye, seen.samples())
   proof counts_match(
     losses,
     loss => loss is some(found) and found.is_all_pending,
-    seen.samples,
+    seen.samples(),
     point => rules.is_lost_to_pending(wall, projects, seen.eye, point),
   )
   whole
@@ -68,9 +69,9 @@ pub fn Breakdown.new(wall: Wall, seen: Sight, projects: [Project]) -> Breakdown 
 
 // Whether the project takes each of the points in sight.
 fn points_taken(wall: Wall, seen: Sight, project: Project) -> List<Bool> {
-  proved require every point in seen.samples { 0 <= point.along <= wall.length }
-  claim result.size == seen.samples.size
-  claim every at, point in seen.samples {
+  proved require every point in seen.samples() { 0 <= point.column.along <= wall.length }
+  claim result.size == seen.samples().size
+  claim every at, point in seen.samples() {
     result[at] == rules.takes(wall, project, seen.eye, point)
   }
 

@@ -1,3 +1,4 @@
+import ./carriers { stacks_on }
 import ./fixtures { box, cladding, heron, pending, project, rectangle }
 import ./permits { Work }
 import ./sight { Block }
@@ -5,7 +6,7 @@ import ./sight { Block }
 // Sums up the breakdown of the view from the square, as in "by 1: 80; a takes 80, saves 0; all 0".
 fn outcome(projects: [Project], standing: [Block] = []) -> Text {
   mural = heron()
-  today = Sight(mural.spots[0].eye, mural.wall.samples(), standing)
+  today = Sight(mural.spots[0].eye, stacks_on(mural.wall, []), standing)
   found = Breakdown(mural.wall, today, projects)
   dates = found.by_date.map(step => "by {step.date.day}: {step.lost}")
   takers = found.takers.map(taker => {

@@ -1,12 +1,25 @@
 // Finds the standing wall that carries each column of a painting.
+import ./columns { Backing, Carrier, Column, Depth, LowWalls, Stack }
 import ./margins { rounding, tolerance }
 import ./plane { Stretch, crossing }
 import ./rules
 import ./sight { Block }
 import ./strips { Strip }
-import ./walls { Backing, Carrier, Depth, LowWalls, Offset, Wall }
+import ./walls { Offset, Wall }
 
-pub fn backing_at(wall: Wall, standing: [Block], along: Offset) -> Backing {
+// All of the painting's samples, each with the walls that stand at its column.
+pub fn stacks_on(wall: Wall, standing: [Block]) -> List<Stack> {
+  claim never panics
+  claim rules.are_stacks(result, wall, standing)
+
+  heights = wall.heights()
+  wall.alongs().map(along => Stack {
+    column: Column { along, backing: backing_at(wall, standing, along) },
+    heights,
+  })
+}
+
+fn backing_at(wall: Wall, standing: [Block], along: Offset) -> Backing {
   claim never panics
   claim rules.is_backing(result, wall, standing, along)
 

@@ -2,6 +2,7 @@
 part proofs/changes
 
 import ./carriers
+import ./columns { Column, Depth, Sample, Stack }
 import ./demolitions
 import ./fences { Fence }
 import ./map { Millimeters }
@@ -11,7 +12,7 @@ import ./permits { Work }
 import ./plane
 import ./sight { Block, Eye, Shadow }
 import ./strips
-import ./walls { Column, Depth, Offset, Place, Sample, Wall }
+import ./walls { Offset, Place, Wall }
 
 // A piece of work, as it stands in relation to one wall.
 pub type Change = demolition(List<Place>) | resurfacing(Surface) | building(NewBuilding)
@@ -45,7 +46,7 @@ pub fn Change.resurfaces_near(self, sample: Sample) -> Bool {
 }
 
 // A new building can't wall in a point that a standing one already does.
-pub fn Change.covers(self, sample: Sample, standing: [Block]) -> Bool {
+pub fn Change.covers_point(self, sample: Sample, standing: [Block]) -> Bool {
   match self {
     :demolition(_) => false
     :resurfacing(surface) => surface.has(sample)
@@ -53,10 +54,19 @@ pub fn Change.covers(self, sample: Sample, standing: [Block]) -> Bool {
   }
 }
 
-// Whether the change would keep this eye from seeing the sample.
-pub fn Change.takes(self, eye: Eye, sample: Sample) -> Bool {
+// Whether it covers any of the stack.
+pub fn Change.covers(self, stack: Stack, standing: [Block]) -> Bool {
+  claim result == any sample in stack.samples() { @covers_point(sample, standing) }
+
+  column = stack.column
+  if self is :building(new) and not new.may_wall_in(column) { return false }
+  stack.heights.any(height => @covers_point(Sample { column, height }, standing))
+}
+
+// Whether the change would keep this eye from seeing the sample. The survey goes by `portion`.
+pub spec fn Change.takes(self, eye: Eye, sample: Sample) -> Bool {
   match self {
-    :demolition(_) => @demolishes(sample.column())
+    :demolition(_) => @demolishes(sample.column)
     :resurfacing(surface) => surface.has(sample)
     :building(new) => new.hides(eye, sample)
   }
@@ -67,41 +77,31 @@ pub type Portion = whole | band(bottom: Millimeters, top: Millimeters) | shaded(
 
 pub fn Change.portion(self, eye: Eye, column: Column) -> Portion? {
   claim every sample: Sample {
-    if sample.column() == column {
-      @takes(eye, sample) == (result is some(portion) and portion.has(eye, sample))
+    if sample.column == column {
+      @takes(eye, sample) == (result is some(portion) and portion.has(eye, sample.height))
     }
   }
 
   match self {
     :demolition(_) if @demolishes(column) => :whole
-    :resurfacing(surface) if surface.has(Sample { along: column.along, height: surface.bottom }) =>
-      :band(surface.bottom, surface.top)
+    :resurfacing(surface) if surface.lies_over(column.along) => :band(surface.bottom, surface.top)
     :building(new) if new.shadow(eye, column) is some(shadow) => :shaded(shadow)
     else => none
   }
 }
 
-pub fn Portion.has(self, eye: Eye, sample: Sample) -> Bool {
+pub fn Portion.has(self, eye: Eye, height: Millimeters) -> Bool {
   match self {
     :whole => true
-    :band(bottom, top) => bottom <= sample.height <= top
-    :shaded(shadow) => shadow.has(eye, sample)
-  }
-}
-
-// A quick test, which is false if the change can take nothing in this column of the painting.
-pub fn Change.is_in_line(self, eye: Eye, column: Column) -> Bool {
-  match self {
-    :demolition(_) => @demolishes(column)
-    :resurfacing(_) => true
-    :building(new) => new.shadow(eye, column) is not none
+    :band(bottom, top) => bottom <= height <= top
+    :shaded(shadow) => shadow.has(eye, height)
   }
 }
 
 // Whether the change could take any of the painting from this eye.
 pub fn Change.may_take(self, wall: Wall, eye: Eye) -> Bool {
   claim every sample: Sample {
-    if not result and 0 <= sample.along <= wall.length { not @takes(eye, sample) }
+    if not result and 0 <= sample.column.along <= wall.length { not @takes(eye, sample) }
   }
 
   not if self is :building(_) { @is_clear_of(wall, eye.place) } else { @is_clear_of(wall) }
@@ -152,19 +152,24 @@ fn measure(place: Place, per_along: Int, per_out: Int) -> i128 {
 pub fn Surface.has(self, sample: Sample) -> Bool {
   claim never panics
 
+  @lies_over(sample.column.along) and @bottom <= sample.height <= @top
+}
+
+// Whether it's on the painted wall at this column, as seen from above.
+fn Surface.lies_over(self, along: Offset) -> Bool {
   run = @right.along - @left.along
   slant = @right.out - @left.out
   if slant.abs() >= run { return false }  // It's a wall around the corner.
-  if not @left.along <= sample.along <= @right.along { return false }
+  if not @left.along <= along <= @right.along { return false }
 
-  out = @left.out + i128(slant) * (sample.along - @left.along) / run
-  out.abs() <= tolerance and @bottom <= sample.height <= @top
+  out = @left.out + i128(slant) * (along - @left.along) / run
+  out.abs() <= tolerance
 }
 
 fn Surface.comes_close(self, sample: Sample) -> Bool {
   claim never panics
 
-  plane.side_comes_close(@left, @right, sample.along, @rise(sample))
+  plane.side_comes_close(@left, @right, sample.column.along, @rise(sample))
 }
 
 // How far the face is above or below the sample.

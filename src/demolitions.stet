@@ -1,8 +1,9 @@
 // Says whether a demolition takes in a column of the painting, or comes close to it.
+import ./columns { Backing, Column }
 import ./margins { rounding }
 import ./plane { corner_before, edge_crossing, is_on_edge, side_comes_close, stretch_inside }
 import ./strips { Strip, encloses_wall }
-import ./walls { Backing, Column, Offset, Place }
+import ./walls { Offset, Place }
 
 // Whether the column comes down with all that's inside this footprint.
 pub fn takes(corners: [Place], column: Column) -> Bool {

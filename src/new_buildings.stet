@@ -3,12 +3,14 @@
 part proofs/new_buildings
 
 import ./carriers { drift }
+import ./columns { Carrier, Column, Depth, Sample }
 import ./fences { Fence }
+import ./map { Millimeters }
 import ./margins { rounding, tolerance }
 import ./plane { Stretch }
 import ./sight { Block, Eye, Shadow }
 import ./strips { Strip }
-import ./walls { Carrier, Column, Depth, Offset, Sample }
+import ./walls { Offset }
 
 // `block`'s own methods say what it would do if it were standing today.
 pub data NewBuilding { block: Block }
@@ -35,7 +37,7 @@ pub fn NewBuilding.hides(self, eye: Eye, sample: Sample) -> Bool {
 
   // A building that's behind the wall hides nothing, and nor does one that you look over. Where
   // nothing carries the point, the wall is its line.
-  spec face = sample.backing.carrier?.face else 0
+  spec face = sample.column.backing.carrier?.face else 0
   claim if result {
     any corner in @block.corners { corner.out > face }
   }
@@ -44,17 +46,27 @@ pub fn NewBuilding.hides(self, eye: Eye, sample: Sample) -> Bool {
 
   // Nobody sees through the side of any other.
   claim every at in 0..@block.corners.size {
-    if @position(sample.column()) is not :behind_face and @block.is_side_in_way(at, eye, sample) {
+    if @position(sample.column) is not :behind_face and @block.is_side_in_way(at, eye, sample) {
       result
     }
   } by {
     sight.side_blocks_the_view(@block, at, eye, sample)
   }
 
-  @shadow(eye, sample.column()) is some(shadow) and shadow.has(eye, sample)
+  @shadow(eye, sample.column) is some(shadow) and shadow.has(eye, sample.height)
 }
 
-pub fn NewBuilding.walls_in(self, sample: Sample) -> Bool { @hides(sight.close_up(sample), sample) }
+pub fn NewBuilding.walls_in(self, sample: Sample) -> Bool {
+  @hides(sight.close_up(sample.column.along, sample.height), sample)
+}
+
+// Whether it's close in front of the column, as seen from above.
+pub fn NewBuilding.may_wall_in(self, column: Column) -> Bool {
+  claim result or every height: Millimeters { not @walls_in(Sample { column, height }) }
+
+  // Any height will do, since a shadow only depends on where the eye stands.
+  @shadow(sight.close_up(column.along, height: 0), column) is not none
+}
 
 fn NewBuilding.position(self, column: Column) -> Position {
   claim never panics

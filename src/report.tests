@@ -162,14 +162,12 @@ test "a demolition within half a meter of a point, in any direction, is named or
   standing: List<Depths>,
 ) {
   gap = mosaic().wall
-      .samples()
-      .map(sample => {
+      .alongs()
+      .map(along => {
         sides = List.filled_by(3, n => (corners[n], corners[(n + 1) % 3]))
-        turns =
-          sides.map(((a, b)) => ((a.x - sample.along) * b.y - (b.x - sample.along) * a.y).sign())
+        turns = sides.map(((a, b)) => ((a.x - along) * b.y - (b.x - along) * a.y).sign())
         if turns.sum().abs() == 3 { return 0.0 }
-        sides.map(((a, b)) => distance(sample.along, a, b)).min()
-          else panic("there are three sides")
+        sides.map(((a, b)) => distance(along, a, b)).min() else panic("there are three sides")
       })
       .min()
     else panic("there are samples")
@@ -198,9 +196,11 @@ test "a resurfacing within half a meter of a point, heights included, is named o
       top: heights.top,
     }))
 
-    for sample in mosaic().wall.samples() {
-      rise = sample.height.clamp(heights.bottom, heights.top) - sample.height
-      if distance(sample.along, start, end).hypot(F64(rise)) <= reach { is_close = true }
+    for along in mosaic().wall.alongs() {
+      for height in mosaic().wall.heights() {
+        rise = height.clamp(heights.bottom, heights.top) - height
+        if distance(along, start, end).hypot(F64(rise)) <= reach { is_close = true }
+      }
     }
   }
 

@@ -6,11 +6,12 @@ import time
 import ./breakdown { Breakdown, DatedLoss, Taker }
 import ./carriers { as_carrier, low_middle }
 import ./changes { Change }
+import ./columns { Backing, Column, LowWalls, Sample, Stack }
 import ./map { Building }
 import ./permits { Project, Work }
 import ./sight { Block, Eye }
 import ./threats { Assessment, Harm, Mural, Support, Threat }
-import ./walls { Backing, LowWalls, Offset, Sample, Wall }
+import ./walls { Offset, Wall }
 
 // The wall that carries a column is the rearmost building that could.
 pub spec fn is_backing(found: Backing, wall: Wall, standing: [Block], along: Offset) -> Bool {
@@ -57,9 +58,16 @@ pub spec fn backing(wall: Wall, buildings: [Building], along: Offset) -> Backing
 
 // The painting's sample points, each on the wall that carries it today.
 pub spec fn samples(wall: Wall, buildings: [Building]) -> [Sample] {
-  claim every sample in result { 0 <= sample.along <= wall.length }
+  claim every sample in result {
+    0 <= sample.column.along <= wall.length and wall.bottom <= sample.height <= wall.top
+  }
 
-  wall.samples().map(sample => Sample { ..sample, backing: backing(wall, buildings, sample.along) })
+  wall.alongs().flat_map(along => samples_at(wall, buildings, along))
+}
+
+pub spec fn samples_at(wall: Wall, buildings: [Building], along: Offset) -> [Sample] {
+  column = Column { along, backing: backing(wall, buildings, along) }
+  wall.heights().map(height => Sample { column, height })
 }
 
 pub spec fn is_in_sight(wall: Wall, buildings: [Building], eye: Eye, sample: Sample) -> Bool {
@@ -96,7 +104,7 @@ pub spec fn has_right_views(found: Assessment, buildings: [Building], projects: 
 
 // Work on the wall itself doesn't depend on the spots.
 pub spec fn demolishes(wall: Wall, buildings: [Building], work: Work) -> Bool {
-  any sample in samples(wall, buildings) { Change(wall, work).demolishes(sample.column()) }
+  any sample in samples(wall, buildings) { Change(wall, work).demolishes(sample.column) }
 }
 
 pub spec fn is_walled_in(wall: Wall, buildings: [Building], sample: Sample) -> Bool {
@@ -147,7 +155,7 @@ pub spec fn has_right_threats(
 }
 
 pub spec fn demolishes_near(wall: Wall, buildings: [Building], work: Work) -> Bool {
-  any sample in samples(wall, buildings) { Change(wall, work).demolishes_near(sample.column()) }
+  any sample in samples(wall, buildings) { Change(wall, work).demolishes_near(sample.column) }
 }
 
 pub spec fn is_close_demolition(mural: Mural, buildings: [Building], project: Project) -> Bool {
@@ -167,9 +175,10 @@ pub spec fn is_close_resurfacing(mural: Mural, buildings: [Building], project: P
 // A point needs no wall if it's within half a meter of one of the painting's ends.
 pub spec fn support(wall: Wall, buildings: [Building]) -> Support {
   points = samples(wall, buildings)
-  if every point in points { point.backing.carrier is none } { return :missing }
+  if every point in points { point.column.backing.carrier is none } { return :missing }
   if every point in points {
-    point.backing.carrier is not none or min(point.along, wall.length - point.along) <= 500
+    point.column.backing.carrier is not none
+      or min(point.column.along, wall.length - point.column.along) <= 500
   } {
     :whole
   } else {
@@ -193,7 +202,7 @@ pub spec fn has_right_doubts(
 // Where a building carries the point, this goes by that building's face.
 pub spec fn is_in_front(building: Building, wall: Wall, sample: Sample) -> Bool {
   any corner in building.outline {
-    match sample.backing.carrier {
+    match sample.column.backing.carrier {
       some(carrier) => wall.place(corner).out > carrier.face
       none => walls.is_in_front(wall, corner)
     }
@@ -326,6 +335,25 @@ pub spec fn has_right_breakdowns(found: Assessment, buildings: [Building], is_as
 
 spec fn is_named(project: Project, found: Assessment) -> Bool {
   any threat in found.threats { threat.project == project }
+}
+
+// No part of the painting goes without a sample, unless it's over 250 m long or high.
+pub proof fn no_part_is_unsampled(wall: Wall, buildings: [Building], along: Int, height: Int) {
+  require 0 <= along <= wall.length <= 250_000
+  require wall.bottom <= height <= wall.top, wall.top - wall.bottom <= 250_000
+  claim any sample in samples(wall, buildings) {
+    (sample.column.along - along).abs() <= 125 and (sample.height - height).abs() <= 125
+  }
+
+  prove every x in wall.alongs() {
+    every y in wall.heights() {
+      any sample in samples(wall, buildings) { sample.column.along == x and sample.height == y }
+    }
+  } by {
+    prove any sample in samples_at(wall, buildings, x) {
+      sample.column.along == x and sample.height == y
+    }
+  }
 }
 
 pub proof fn no_threat_is_missed(found: Assessment, buildings: [Building], projects: [Project]) {

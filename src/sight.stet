@@ -2,6 +2,7 @@
 // measured from the painted wall. new_buildings.stet adds the rules for one that's only planned.
 part proofs/sight
 
+import ./columns { Column, Sample }
 import ./fences { Fence }
 import ./map { Building, Millimeters, Point }
 import ./margins { tolerance, walled_in_gap }
@@ -9,7 +10,7 @@ import ./plane {
   Stretch, corner_before, crossing, edge_crossing, joined, side_of_line, stretch_inside,
 }
 import ./strips { Strip, encloses_wall, is_mostly_behind }
-import ./walls { Column, Offset, Place, Sample, Wall }
+import ./walls { Offset, Place, Wall }
 
 pub data Eye { place: Place, height: Millimeters } where place.out > tolerance
 
@@ -50,24 +51,29 @@ pub fn Block.hides(self, eye: Eye, sample: Sample) -> Bool {
     if @is_side_in_way(at, eye, sample) { result }
   }
 
-  @shadow(eye, sample.column()) is some(shadow) and shadow.has(eye, sample)
+  @shadow(eye, sample.column) is some(shadow) and shadow.has(eye, sample.height)
 }
 
 // The sight line crosses the side that ends at this corner, below the roof. The last half meter
 // only counts if the block neither reaches behind the wall nor is the wall.
 pub spec fn Block.is_side_in_way(self, at: Int, eye: Eye, sample: Sample) -> Bool {
-  is_all_in_front = not encloses_wall(@corners, sample.along, sample.backing.carrier?.middle)
-    and every corner in @corners { corner.out >= 0 }
-  edge_crossing(@corners, at, eye.place, sample.along) is some(out)
+  is_all_in_front = not encloses_wall(
+    @corners,
+    sample.column.along,
+    sample.column.backing.carrier?.middle,
+  ) and every corner in @corners { corner.out >= 0 }
+  edge_crossing(@corners, at, eye.place, sample.column.along) is some(out)
     and (if is_all_in_front { 0 } else { 500 }) < out <= eye.place.out
     and sample.height * (eye.place.out - out) + eye.height * out < @roof * eye.place.out
 }
 
-pub fn Block.walls_in(self, sample: Sample) -> Bool { @hides(close_up(sample), sample) }
+pub fn Block.walls_in(self, sample: Sample) -> Bool {
+  @hides(close_up(sample.column.along, sample.height), sample)
+}
 
-// A sample is walled in if it's hidden from this eye, which is straight in front of it.
-pub fn close_up(sample: Sample) -> Eye {
-  Eye { place: Place { along: sample.along, out: walled_in_gap }, height: sample.height }
+// A point is walled in if it's hidden from this eye, which is straight in front of it.
+pub fn close_up(along: Offset, height: Millimeters) -> Eye {
+  Eye { place: Place { along, out: walled_in_gap }, height }
 }
 
 // ## Shadows
@@ -76,14 +82,15 @@ pub fn close_up(sample: Sample) -> Eye {
 // `inside` is the part of the way from the eye to the column that the block takes up.
 pub type Shadow { inside: Stretch, roof: Millimeters }
 
-pub fn Shadow.has(self, eye: Eye, sample: Sample) -> Bool {
+pub fn Shadow.has(self, eye: Eye, height: Millimeters) -> Bool {
   // The line is straight, so it's lowest at one end of the stretch or the other.
-  passes_below(eye, sample, @inside.near, @roof) or passes_below(eye, sample, @inside.far, @roof)
+  passes_below(eye, height, @inside.near, @roof) or passes_below(eye, height, @inside.far, @roof)
 }
 
-// Whether the sight line is lower than `roof` when it's `out` from the wall.
-fn passes_below(eye: Eye, sample: Sample, out: Offset, roof: Millimeters) -> Bool {
-  i128(eye.height - sample.height) * out < i128(roof - sample.height) * eye.place.out
+// Whether the sight line to a point at this height is lower than `roof` when it's `out` from the
+// wall.
+fn passes_below(eye: Eye, height: Millimeters, out: Offset, roof: Millimeters) -> Bool {
+  i128(eye.height - height) * out < i128(roof - height) * eye.place.out
 }
 
 pub fn Block.shadow(self, eye: Eye, column: Column) -> Shadow? {

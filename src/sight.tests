@@ -1,7 +1,14 @@
+import ./columns { Backing }
 import ./fixtures { at, box, mm, south_wall }
 import ./new_buildings { NewBuilding }
 
-// Nothing carries these tests' samples, so each test has to hold for a new building too.
+// A point above the painting's middle, which nothing carries.
+fn mid_sample(height: Millimeters) -> Sample {
+  backing = Backing { carrier: none, foremost_face: none, low_walls: none }
+  Sample { column: Column { along: 5_000, backing }, height }
+}
+
+// Where nothing carries a sample, each test has to hold for a new building too.
 fn Block.standing_or_new_hides(self, eye: Eye, sample: Sample) -> Bool {
   is_new = each(false, true)
   if is_new { NewBuilding { block: self }.hides(eye, sample) } else { @hides(eye, sample) }
@@ -10,8 +17,7 @@ fn Block.standing_or_new_hides(self, eye: Eye, sample: Sample) -> Bool {
 // Looks from 20 m in front of the painting's middle, at a point above the middle.
 fn hides(building: Building, eye_height: F64 = 2.0, sample_height: F64 = 2.0) -> Bool {
   eye = Eye { place: Place { along: 5_000, out: 20_000 }, height: mm(eye_height) }
-  Block(south_wall(), building)
-    .standing_or_new_hides(eye, Sample { along: 5_000, height: mm(sample_height) })
+  Block(south_wall(), building).standing_or_new_hides(eye, mid_sample(mm(sample_height)))
 }
 
 test "only a building between the eye and the wall hides the painting" {
@@ -51,8 +57,7 @@ test "you can see into a courtyard, but not through its wings" {
   expect not hides(courtyard)
 
   from_the_side = Eye { place: Place { along: 30_000, out: 20_000 }, height: 2_000 }
-  expect Block(south_wall(), courtyard)
-    .standing_or_new_hides(from_the_side, Sample { along: 5_000, height: 2_000 })
+  expect Block(south_wall(), courtyard).standing_or_new_hides(from_the_side, mid_sample(2_000))
 }
 
 test "a facade keeps its allowance, though its building goes on round the far side of a yard" {
@@ -68,7 +73,7 @@ test "a facade keeps its allowance, though its building goes on round the far si
   ]
   in_the_yard = Eye { place: Place { along: 24_000, out: 600 }, height: 2_000 }
   block = Block(south_wall(), Building { outline, height: 9_000 })
-  expect not block.standing_or_new_hides(in_the_yard, Sample { along: 5_000, height: 2_000 })
+  expect not block.standing_or_new_hides(in_the_yard, mid_sample(2_000))
 }
 
 test "no line slips through a corner, or between buildings that touch" {
@@ -89,7 +94,7 @@ test "a building behind the viewer hides nothing, even on a view that grazes the
   behind = box((3_008, 3_020), (-5, 5), 9)
   outline = each(behind.outline, behind.outline.reversed())
   block = Block(south_wall(), Building { ..behind, outline })
-  expect not block.standing_or_new_hides(eye, Sample { along: 5_000, height: 2_000 })
+  expect not block.standing_or_new_hides(eye, mid_sample(2_000))
 }
 
 test "a viewing spot has to be clearly in front of the wall" {

@@ -1,10 +1,11 @@
 // What an outline has straight in line with one column of the painting, close to the wall's line.
 part proofs/strips
 
+import ./columns { Depth }
 import ./fences { Fence }
 import ./margins { rounding, tolerance }
 import ./plane { Stretch }
-import ./walls { Depth, Offset, Place }
+import ./walls { Offset, Place }
 
 // The strips that the rules look at. Each takes in its `front`, and stops just short of its `back`.
 pub table Strip | front: Offset | back: Offset {

@@ -3,6 +3,7 @@ part proofs/survey
 
 import ./carriers { is_off_wall }
 import ./changes { Change }
+import ./columns { Column, Sample }
 import ./fences { Side }
 import ./map { Building, Point }
 import ./margins { walled_in_gap }
@@ -11,7 +12,7 @@ import ./permits { Project, Work }
 import ./rules
 import ./sight { Block }
 import ./threats { Assessment, Mural }
-import ./walls { Sample }
+import ./walls { Offset }
 
 // Assesses each mural against the buildings and projects that are near enough to matter.
 pub fn survey(

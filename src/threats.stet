@@ -1,14 +1,15 @@
 // Works out which projects threaten one mural, and what each of its views would lose.
 import ./breakdown { Breakdown }
-import ./carriers { backing_at }
+import ./carriers
 import ./changes { Change }
+import ./columns { Column, Sample, Stack }
 import ./map { Building, Point }
 import ./margins { tolerance }
 import ./permits { Project, Work }
 import ./rules
 import ./sight { Block, Eye }
 import ./views { Sight, View }
-import ./walls { Backing, Column, Offset, Sample, Wall }
+import ./walls { Wall }
 
 // `point` is on the map, and `eye` is the same place as measured from the wall.
 pub data Spot { name: Text, point: Point, eye: Eye }
@@ -47,19 +48,17 @@ pub data Assessment {
 type Scene {
   mural: read Mural,
   buildings: [Building],
-  samples: List<Sample>,
-  columns: List<Column>,
+  stacks: List<Stack>,
   standing: List<Block>,
   sights: List<Sight>,
 }
-  claim @samples == rules.samples(@mural.wall, @buildings)
-  claim are_columns_of(@columns, @samples)
+  claim columns.samples_in(@stacks) == rules.samples(@mural.wall, @buildings)
+  claim every stack in @stacks { not stack.heights.is_empty() }
   claim @standing.size == @buildings.size
     and every at, building in @buildings { @standing[at] == Block(@mural.wall, building) }
   claim @sights.size == @mural.spots.size and every at, spot in @mural.spots {
     @sights[at].eye == spot.eye
-      and @sights[at].samples
-        == @samples.filter(sample => rules.is_in_sight(@mural.wall, @buildings, spot.eye, sample))
+      and @sights[at].samples() == rules.seen_today(@mural.wall, @buildings, spot.eye)
   }
 
 pub fn assess(
@@ -86,7 +85,7 @@ pub fn assess(
 
   Assessment {
     mural,
-    sample_count: scene.samples.size,
+    sample_count: columns.sample_count(scene.stacks),
     threats,
     views: spot_views,
     support: scene.support(),
@@ -99,80 +98,37 @@ fn Scene.new(mural: Mural, buildings: [Building]) -> Scene {
   claim result.mural == mural and result.buildings == buildings
 
   standing = buildings.map(building => Block(mural.wall, building))
-  samples = with_backing(mural.wall, mural.wall.samples(), standing)
-  prove every sample in mural.wall.samples() {
-    backing_at(mural.wall, standing, sample.along)
-      == rules.backing(mural.wall, buildings, sample.along)
-  } by {
-    rules.backing_is_unique(
-      backing_at(mural.wall, standing, sample.along),
-      rules.backing(mural.wall, buildings, sample.along),
-      mural.wall,
-      standing,
-      sample.along,
-    )
-  }
-
-  sights = mural.spots.map(spot => Sight(spot.eye, samples, standing))
+  stacks = carriers.stacks_on(mural.wall, standing)
+  sights = mural.spots.map(spot => Sight(spot.eye, stacks, standing))
+  proof rules.stacks_are_samples(stacks, mural.wall, buildings)
   prove every at, spot in mural.spots {
-    sights[at].samples
-      == samples.filter(sample => rules.is_in_sight(mural.wall, buildings, spot.eye, sample))
+    sights[at].samples() == rules.seen_today(mural.wall, buildings, spot.eye)
   } by {
     filter_same(
-      samples,
+      columns.samples_in(stacks),
       sample => not views.is_hidden_today(standing, spot.eye, sample),
       sample => rules.is_in_sight(mural.wall, buildings, spot.eye, sample),
     )
   }
 
-  Scene { mural, buildings, samples, columns: columns_of(samples), standing, sights }
+  Scene { mural, buildings, stacks, standing, sights }
 }
 
-spec fn are_columns_of(columns: [Column], samples: [Sample]) -> Bool {
-  (every sample in samples { columns.has(sample.column()) }) and every column in columns {
-    any sample in samples { sample.column() == column }
-  }
-}
+// Whether any of the painting's columns passes the test.
+fn Scene.any_column(self, test: fn(Column) -> Bool) -> Bool {
+  claim result == any sample in rules.samples(@mural.wall, @buildings) { test(sample.column) }
 
-// A demolition takes all of a column or none of it, so it needn't be tried on every sample.
-fn columns_of(samples: [Sample]) -> List<Column> {
-  claim are_columns_of(result, samples)
-
-  var columns = List<Column>()
-  for sample in samples {
-    if columns.last() != sample.column() { columns.push(sample.column()) }
-  }
-
-  columns
-}
-
-// Finds the walls at each sample. They come a column at a time, so it looks once for each column.
-fn with_backing(wall: Wall, samples: [Sample], standing: [Block]) -> List<Sample> {
-  claim result
-    == samples.map(sample => Sample { ..sample, backing: backing_at(wall, standing, sample.along) })
-
-  var found = List<Sample>(), along: Offset? = none, backing = Backing {}
-  for sample in samples {
-    invariant if along is some(current) { backing == backing_at(wall, standing, current) }
-
-    if along != sample.along {
-      along = sample.along
-      backing = backing_at(wall, standing, sample.along)
-    }
-
-    found.push(Sample { ..sample, backing })
-  }
-
-  found
+  proof columns.columns_suffice(@stacks, test)
+  @stacks.any(stack => test(stack.column))
 }
 
 fn Scene.support(self) -> Support {
   claim result == rules.support(@mural.wall, @buildings)
 
-  if @columns.all(column => column.backing.carrier is none) { return :missing }
+  if not @any_column(column => column.backing.carrier is not none) { return :missing }
 
   // The servers may differ along the wall too, so the painting's ends may seem to overhang it.
-  has_gap = @columns.any(column => {
+  has_gap = @any_column(column => {
     column.backing.carrier is none and tolerance < column.along < @mural.wall.length - tolerance
   })
 
@@ -183,13 +139,18 @@ fn Scene.view_after(self, at: Size, planned: [Change]) -> View {
   require at < @sights.size
   spec eye = @mural.spots[at].eye
   claim result.in_sight == rules.points_in_sight(@mural.wall, @buildings, eye)
-  claim result.lost == @samples.count(sample => {
-    rules.is_in_sight(@mural.wall, @buildings, eye, sample)
-      and any change in planned { change.takes(eye, sample) }
-  })
+  claim result.lost == rules.seen_today(@mural.wall, @buildings, eye)
+    .count(sample => views.is_taken(planned, eye, sample))
 
   seen = @sights[at]
-  seen.view_after(planned.filter(change => change.may_take(@mural.wall, seen.eye)))
+  in_reach = planned.filter(change => change.may_take(@mural.wall, seen.eye))
+  prove every sample in seen.samples() { 0 <= sample.column.along <= @mural.wall.length }
+  proof count_same(
+    seen.samples(),
+    sample => views.is_taken(in_reach, eye, sample),
+    sample => views.is_taken(planned, eye, sample),
+  )
+  seen.view_after(in_reach)
 }
 
 // No project takes a point without being named, so the threats are all that it needs.
@@ -243,7 +204,7 @@ fn Scene.is_demolished_by(self, work: Work) -> Bool {
   claim result == rules.demolishes(@mural.wall, @buildings, work)
 
   change = Change(@mural.wall, work)
-  not change.is_clear_of(@mural.wall) and @columns.any(column => change.demolishes(column))
+  not change.is_clear_of(@mural.wall) and @any_column(column => change.demolishes(column))
 }
 
 fn Scene.is_close_demolition(self, project: Project) -> Bool {
@@ -258,7 +219,7 @@ fn Scene.is_near_demolition(self, work: Work) -> Bool {
 
   if work is not :demolish(_) { return false }
   change = Change(@mural.wall, work)
-  not change.is_clear_of(@mural.wall) and @columns.any(column => change.demolishes_near(column))
+  not change.is_clear_of(@mural.wall) and @any_column(column => change.demolishes_near(column))
 }
 
 // `threats` say which of the projects are named, which would be slow to work out again.
@@ -284,18 +245,23 @@ fn Scene.is_near_resurfacing(self, work: Work) -> Bool {
 
   if work is not :resurface(_) { return false }
   change = Change(@mural.wall, work)
-  not change.is_clear_of(@mural.wall) and @samples.any(sample => change.resurfaces_near(sample))
+  not change.is_clear_of(@mural.wall)
+    and @stacks.any(stack => stack.heights.any(height => change.resurfaces_near(Sample {
+      column: stack.column,
+      height,
+    })))
 }
 
 fn Scene.is_covered_by(self, work: Work) -> Bool {
   claim result == rules.covers(@mural.wall, @buildings, work)
 
   change = Change(@mural.wall, work)
-  prove every sample in @samples {
-    change.covers(sample, @standing) == rules.covers_point(@mural.wall, @buildings, work, sample)
+  prove every sample in rules.samples(@mural.wall, @buildings) {
+    change.covers_point(sample, @standing)
+      == rules.covers_point(@mural.wall, @buildings, work, sample)
   }
 
-  not change.is_clear_of(@mural.wall) and @samples.any(sample => change.covers(sample, @standing))
+  not change.is_clear_of(@mural.wall) and @stacks.any(stack => change.covers(stack, @standing))
 }
 
 fn Scene.is_hidden_by(self, work: Work) -> Bool {
@@ -306,7 +272,7 @@ fn Scene.is_hidden_by(self, work: Work) -> Bool {
     @sights[at].is_harmed_by(change) == rules.harms_view(@mural.wall, @buildings, work, spot.eye)
   } by {
     any_after_filter(
-      @samples,
+      rules.samples(@mural.wall, @buildings),
       sample => rules.is_in_sight(@mural.wall, @buildings, spot.eye, sample),
       sample => change.takes(spot.eye, sample),
     )

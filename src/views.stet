@@ -1,7 +1,7 @@
 // Counts what can be seen of a painting from one spot, today and once the work is done.
-import ./changes { Change, Portion }
+import ./changes { Change }
+import ./columns { Sample, Stack }
 import ./sight { Block, Eye }
-import ./walls { Column, Sample }
 
 // How many of the painting's samples are in sight today, and how many of those would be lost.
 pub data View { in_sight: Size, lost: Size } where lost <= in_sight
@@ -10,87 +10,117 @@ pub spec fn is_hidden_today(standing: [Block], eye: Eye, sample: Sample) -> Bool
   any block in standing { block.hides(eye, sample) }
 }
 
-// The samples that one eye can see today.
-pub type Sight { pub readonly eye: Eye, pub readonly samples: List<Sample> }
+// The samples that one eye can see today. A column that's all hidden has an empty stack.
+pub type Sight { pub readonly eye: Eye, pub readonly stacks: List<Stack> }
 
-pub fn Sight.new(eye: Eye, samples: [Sample], standing: [Block]) -> Sight {
+pub spec fn Sight.samples(self) -> [Sample] { columns.samples_in(@stacks) }
+
+pub fn Sight.new(eye: Eye, stacks: [Stack], standing: [Block]) -> Sight {
   claim result.eye == eye
-  claim result.samples == samples.filter(sample => not is_hidden_today(standing, eye, sample))
+  claim result.samples()
+    == columns.samples_in(stacks).filter(sample => not is_hidden_today(standing, eye, sample))
 
-  // Samples come a column at a time, and few buildings are in line with any one column.
-  var seen = List<Sample>(), column: Column? = none, in_line = List<Block>()
-  for sample in samples {
-    invariant if column is some(current) {
-      in_line == standing.filter(block => block.shadow(eye, current) is not none)
-    }
+  var seen = List<Stack>()
+  for at, stack in stacks {
+    invariant columns.samples_in(seen) == columns.samples_in(stacks[..at])
+      .filter(sample => not is_hidden_today(standing, eye, sample))
 
-    if column != sample.column() {
-      column = sample.column()
-      in_line = standing.filter(block => block.shadow(eye, sample.column()) is not none)
-    }
-
-    prove in_line.any(block => block.hides(eye, sample)) == is_hidden_today(standing, eye, sample)
-    if not in_line.any(block => block.hides(eye, sample)) { seen.push(sample) }
+    seen.push(part_in_sight(stack, eye, standing))
   }
 
-  Sight { eye, samples: seen }
+  Sight { eye, stacks: seen }
+}
+
+fn part_in_sight(stack: Stack, eye: Eye, standing: [Block]) -> Stack {
+  claim result.samples()
+    == stack.samples().filter(sample => not is_hidden_today(standing, eye, sample))
+
+  shadows = standing.filter_map(block => block.shadow(eye, stack.column))
+  heights = stack.heights.filter(height => not shadows.any(shadow => shadow.has(eye, height)))
+  prove every height in stack.heights {
+    shadows.any(shadow => shadow.has(eye, height))
+      == is_hidden_today(standing, eye, Sample { column: stack.column, height })
+  }
+
+  proof filter_before_map(
+    stack.heights,
+    height => not shadows.any(shadow => shadow.has(eye, height)),
+    height => Sample { column: stack.column, height },
+    sample => not is_hidden_today(standing, eye, sample),
+  )
+  Stack { column: stack.column, heights }
+}
+
+proof fn filter_before_map<A: Exact, B: Exact>(
+  items: [A],
+  keep: fn(A) -> Bool,
+  convert: fn(A) -> B,
+  keep_converted: fn(B) -> Bool,
+) {
+  require every item in items { keep(item) == keep_converted(convert(item)) }
+  claim identical(items.filter(keep).map(convert), items.map(convert).filter(keep_converted))
+  decreases items.size
+
+  if items.size > 0 {
+    filter_before_map(items[..items.size - 1], keep, convert, keep_converted)
+  }
 }
 
 pub fn Sight.is_harmed_by(self, change: Change) -> Bool {
-  claim result == any sample in @samples { change.takes(@eye, sample) }
+  claim result == any sample in @samples() { change.takes(@eye, sample) }
 
-  var clear_column: Column? = none
-  for sample in @samples {
-    invariant if clear_column is some(current) { not change.is_in_line(@eye, current) }
-
-    if clear_column == sample.column() { continue }
-    if change.takes(@eye, sample) { return true }
-    if not change.is_in_line(@eye, sample.column()) { clear_column = sample.column() }
-  }
-
-  false
+  @stacks.any(stack => {
+    not stack.heights.is_empty()
+      and change.portion(@eye, stack.column) is some(portion)
+      and stack.heights.any(height => portion.has(@eye, height))
+  })
 }
 
-// Whether the changes take each of the samples. Each change is tried once for each column.
+pub spec fn is_taken(changes: [Change], eye: Eye, sample: Sample) -> Bool {
+  any change in changes { change.takes(eye, sample) }
+}
+
+// Whether the changes take each of the samples.
 pub fn Sight.taken_by(self, changes: [Change]) -> List<Bool> {
-  claim result.size == @samples.size
-  claim every at, sample in @samples {
-    result[at] == any change in changes { change.takes(@eye, sample) }
+  claim result == @samples().map(sample => is_taken(changes, @eye, sample))
+
+  var taken = List<Bool>()
+  for at, stack in @stacks {
+    invariant taken
+      == columns.samples_in(@stacks[..at]).map(sample => is_taken(changes, @eye, sample))
+
+    taken.append(taken_from(stack, @eye, changes))
   }
 
-  var taken = List<Bool>(), column: Column? = none, portions = List<Portion>()
-  for at, sample in @samples {
-    invariant if column is some(current) {
-      portions == changes.filter_map(change => change.portion(@eye, current))
+  taken
+}
+
+// Each change is tried once for the whole stack, and only while some of that is left.
+fn taken_from(stack: Stack, eye: Eye, changes: [Change]) -> List<Bool> {
+  claim result == stack.samples().map(sample => is_taken(changes, eye, sample))
+
+  var taken = List.filled(stack.heights.size, false)
+  for at, change in changes {
+    invariant taken.size == stack.heights.size and every row, sample in stack.samples() {
+      taken[row] == is_taken(changes[..at], eye, sample)
     }
 
-    invariant taken.size == at and every done in 0..at {
-      taken[done] == any change in changes { change.takes(@eye, @samples[done]) }
-    }
-
-    if column != sample.column() {
-      column = sample.column()
-      portions = changes.filter_map(change => change.portion(@eye, sample.column()))
-    }
-
-    taken.push(portions.any(portion => portion.has(@eye, sample)))
+    if not taken.has(false) { break }
+    portion = change.portion(eye, stack.column) else continue
+    taken = List.filled_by(taken.size, row => taken[row] or portion.has(eye, stack.heights[row]))
   }
 
   taken
 }
 
 pub fn Sight.view_after(self, changes: [Change]) -> View {
-  claim result.in_sight == @samples.size
+  claim result.in_sight == @samples().size
 
   // A point counts once, however many changes take it.
-  claim result.lost
-    == @samples.count(sample => any change in changes { change.takes(@eye, sample) })
+  claim result.lost == @samples().count(sample => is_taken(changes, @eye, sample))
 
-  harmful = changes.filter(change => @is_harmed_by(change))
-  View {
-    in_sight: @samples.size,
-    lost: @samples.count(sample => harmful.any(change => change.takes(@eye, sample))),
-  }
+  taken = @taken_by(changes)
+  View { in_sight: taken.size, lost: taken.count(is_lost => is_lost) }
 }
 
 // The share of today's view that would be lost, or none if there's no view to lose.

@@ -1,3 +1,4 @@
+import ./carriers { stacks_on }
 import ./fixtures { box, south_wall }
 import ./map { Building }
 import ./walls { Place }
@@ -9,7 +10,7 @@ fn middle_half() -> Building { box((3.75, 6.25), (10, 10.01), 9) }
 fn view(standing: [Building], planned: [Building]) -> View {
   wall = south_wall()
   eye = Eye { place: Place { along: 5_000, out: 20_000 }, height: 2_000 }
-  today = Sight(eye, wall.samples(), standing.map(building => Block(wall, building)))
+  today = Sight(eye, stacks_on(wall, []), standing.map(building => Block(wall, building)))
   today.view_after(planned.map(building => Change(wall, :build(building))))
 }
 

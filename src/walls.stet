@@ -9,35 +9,6 @@ pub type Offset = Int where -500_000_000_000 <= it <= 500_000_000_000
 // positive in front of the painting and negative behind it.
 pub data Place { along: Offset, out: Offset }
 
-// A sample point on the painting.
-pub data Sample { along: Offset, height: Millimeters, backing: Backing = Backing {} }
-
-// What the samples that are above one another have in common.
-pub data Column { along: Offset, backing: Backing }
-
-pub fn Sample.column(self) -> Column { Column { along: @along, backing: @backing } }
-
-// An `out` that's within half a meter. It's narrow because a painting may have a million samples.
-pub type Depth = i16 where -500 <= it <= 500
-
-// The standing walls that end close to a column, straight in front of it or behind it. Of those
-// that could carry it, `carrier` is the rearmost, and `foremost_face` is the `out` where the last
-// one ends.
-pub data Backing {
-  carrier: Carrier? = none,
-  foremost_face: Depth? = none,
-  low_walls: LowWalls? = none,
-} where (carrier is none) == (foremost_face is none)
-
-// A wall that could carry a column. `middle` is an `out` that's well inside it, and `face` is the
-// `out` where it ends. The face moves out by `tilt` millimeters in each kilometer along the
-// painting, if the servers differ on which way the wall runs. The rearmost comes first.
-pub data Carrier { middle: Depth, face: Depth, tilt: i32 }
-pub Carrier is Ordered
-
-// The middles of the walls that are too low to carry the painting.
-pub data LowWalls { rearmost: Depth, foremost: Depth }
-
 // Squaring anything much longer would overflow.
 const max_length = 1_000_000_000
 
@@ -107,36 +78,32 @@ pub fn Wall.footprint(self, outline: Outline) -> List<Place> {
   outline.map(corner => @place(corner))
 }
 
-// Cuts the painting into equal cells, and returns the center of each.
-pub fn Wall.samples(self) -> List<Sample> {
+// The painting is cut into equal cells, and sampled at the center of each. These are how far along
+// the columns of cells are.
+pub fn Wall.alongs(self) -> List<Offset> {
   claim never panics
-  claim every sample in result {
-    0 <= sample.along <= @length and @bottom <= sample.height <= @top
-  }
+  claim are_centers(result, 0, @length)
 
-  // No part of the painting goes without a sample, unless it's over 250 m long or high.
-  claim every along in 0..=@length {
-    every height in @bottom..=@top {
-      if @length <= 250_000 and @top - @bottom <= 250_000 {
-        any sample in result {
-          (sample.along - along).abs() <= 125 and (sample.height - height).abs() <= 125
-        }
+  cell_centers(0, @length).map(center => Offset(center))
+}
+
+// These are how high the rows are.
+pub fn Wall.heights(self) -> List<Millimeters> {
+  claim never panics
+  claim are_centers(result, @bottom, @top)
+
+  cell_centers(@bottom, @top).map(center => Millimeters(center))
+}
+
+// No part of the range goes without a center, unless it's over 250 m long.
+pub spec fn are_centers(centers: [Int], start: Int, end: Int) -> Bool {
+  20 <= centers.size <= 1_000
+    and (every center in centers { start <= center <= end })
+    and every at in start..=end {
+      if end - start <= 250_000 {
+        any center in centers { (center - at).abs() <= 125 }
       }
     }
-  }
-
-  columns = cell_centers(0, @length)
-  heights = cell_centers(@bottom, @top)
-  var samples = List<Sample>()
-  for column, along in columns {
-    invariant every done in columns[..column] {
-      every height in heights { samples.has(Sample { along: Offset(done), height }) }
-    }
-
-    samples.append(heights.map(height => Sample { along, height }))
-  }
-
-  samples
 }
 
 // Cells are this size or smaller. But even a small painting gets enough of them to measure a share,
@@ -148,13 +115,7 @@ const max_cells = 1_000
 fn cell_centers(start: Int, end: Int) -> List<Int> {
   require -100_000_000_000 <= start < end <= 300_000_000_000
   claim never panics
-  claim 20 <= result.size <= 1_000
-  claim every center in result { start <= center <= end }
-  claim every at in start..=end {
-    if end - start <= 250_000 {
-      any center in result { (center - at).abs() <= 125 }
-    }
-  }
+  claim are_centers(result, start, end)
 
   cells = (end - start).ceil_div(cell_size).clamp(min_cells, max_cells)
   centers = List.filled_by(cells, cell => start + (end - start) * (2 * cell + 1) / (2 * cells))

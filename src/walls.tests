@@ -34,12 +34,12 @@ test "a wall needs a width and a height" {
 }
 
 test "samples are the centers of equal cells" {
-  samples = Wall(origin, Point { x: 10_000, y: 0 }, 1_000, 3_000).samples()
-  expect samples.size == 40 * 20
-  expect samples.first() == Sample { along: 125, height: 1_050 }
-  expect samples.last() == Sample { along: 9_875, height: 2_950 }
+  wall = Wall(origin, Point { x: 10_000, y: 0 }, 1_000, 3_000)
+  expect wall.alongs() == List.filled_by(40, column => 125 + 250 * column)
+  expect wall.heights() == List.filled_by(20, row => 1_050 + 100 * row)
 }
 
 test "a very long painting gets larger cells" {
-  expect Wall(origin, Point { x: 800_000, y: 0 }, 0, 4_000).samples().size == 1_000 * 20
+  wall = Wall(origin, Point { x: 800_000, y: 0 }, 0, 4_000)
+  expect wall.alongs().size == 1_000 and wall.heights().size == 20
 }

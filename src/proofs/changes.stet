@@ -11,11 +11,11 @@ pub spec fn Change.is_kept_out(self, fence: Fence) -> Bool {
 
 pub spec fn Change.spares_wall(self, sample: Sample) -> Bool {
   match self {
-    :demolition(_) => not @demolishes(sample.column()) and not @demolishes_near(sample.column())
+    :demolition(_) => not @demolishes(sample.column) and not @demolishes_near(sample.column)
     :resurfacing(surface) => not surface.has(sample) and not surface.comes_close(sample)
     :building(new) => not new.walls_in(sample)
       and not new.block.walls_in(sample)
-      and carriers.is_off_wall(new.block, sample.along)
+      and carriers.is_off_wall(new.block, sample.column.along)
   }
 }
 
@@ -27,7 +27,7 @@ pub spec fn Change.spares_view(self, eye: Eye, sample: Sample) -> Bool {
 // The change does nothing to any point of the painting, or to a view of one from `viewer`.
 pub spec fn Change.spares(self, wall: Wall, viewer: Place) -> Bool {
   every sample: Sample {
-    if 0 <= sample.along <= wall.length {
+    if 0 <= sample.column.along <= wall.length {
       @spares_wall(sample) and every eye: Eye { eye.place != viewer or not @takes(eye, sample) }
     }
   }
@@ -39,13 +39,13 @@ proof fn fenced_off_spares(fence: Fence, change: Change, wall: Wall, viewer: Pla
   claim change.spares(wall, viewer)
 
   prove every sample: Sample {
-    if 0 <= sample.along <= wall.length {
+    if 0 <= sample.column.along <= wall.length {
       change.spares_wall(sample)
         and every eye: Eye { eye.place != viewer or not change.takes(eye, sample) }
     }
   } by {
     // The fence is straight, so it surrounds every column between the painting's two ends.
-    prove fence.surrounds(sample.along)
+    prove fence.surrounds(sample.column.along)
     fenced_off_spares_wall(fence, change, sample)
     prove every eye: Eye {
       if eye.place == viewer { not change.takes(eye, sample) }
@@ -57,32 +57,37 @@ proof fn fenced_off_spares(fence: Fence, change: Change, wall: Wall, viewer: Pla
 }
 
 pub proof fn fenced_off_spares_wall(fence: Fence, change: Change, sample: Sample) {
-  require change.is_kept_out(fence), fence.surrounds(sample.along)
+  require change.is_kept_out(fence), fence.surrounds(sample.column.along)
   claim change.spares_wall(sample)
 
   match change {
-    :demolition(corners) => fenced_off_demolishes_nothing(fence, corners, sample.along)
+    :demolition(corners) => fenced_off_demolishes_nothing(fence, corners, sample.column.along)
     :resurfacing(surface) => {
       fenced_off_resurfaces_nothing(fence, surface, sample)
       plane.fenced_off_side_is_far(
         fence,
         surface.left,
         surface.right,
-        sample.along,
+        sample.column.along,
         surface.rise(sample),
       )
     }
     :building(new) => {
-      fenced_off_hides_nothing(fence, new, sight.close_up(sample), sample)
+      fenced_off_hides_nothing(
+        fence,
+        new,
+        sight.close_up(sample.column.along, sample.height),
+        sample,
+      )
 
       // Nor can it be the painted wall, if it's standing today.
-      strips.fenced_off_is_not_cut(fence, new.block.corners, sample.along, :walls)
+      strips.fenced_off_is_not_cut(fence, new.block.corners, sample.column.along, :walls)
     }
   }
 }
 
 pub proof fn fenced_off_takes_nothing(fence: Fence, change: Change, eye: Eye, sample: Sample) {
-  require change.is_kept_out(fence), fence.surrounds(sample.along)
+  require change.is_kept_out(fence), fence.surrounds(sample.column.along)
   require fence.keeps_in(eye.place.along, eye.place.out)
   claim change.spares_view(eye, sample)
 
@@ -91,7 +96,7 @@ pub proof fn fenced_off_takes_nothing(fence: Fence, change: Change, eye: Eye, sa
 }
 
 proof fn fenced_off_hides_nothing(fence: Fence, new: NewBuilding, eye: Eye, sample: Sample) {
-  require fence.keeps_out(new.block.corners), fence.surrounds(sample.along)
+  require fence.keeps_out(new.block.corners), fence.surrounds(sample.column.along)
   require fence.keeps_in(eye.place.along, eye.place.out)
   claim not new.hides(eye, sample) and not new.block.hides(eye, sample)
 
@@ -119,26 +124,35 @@ proof fn fenced_off_demolishes_nothing(fence: Fence, corners: [Place], along: Of
 proof fn fenced_off_resurfaces_nothing(fence: Fence, surface: Surface, sample: Sample) {
   require not fence.keeps_in(surface.left.along, surface.left.out)
   require not fence.keeps_in(surface.right.along, surface.right.out)
-  require fence.surrounds(sample.along)
+  require fence.surrounds(sample.column.along)
   claim not surface.has(sample)
 
   if surface.has(sample) {
     spec (left, right) = (surface.left, surface.right)
     spec run = right.along - left.along
-    spec scaled_out = left.out * run + (right.out - left.out) * (sample.along - left.along)
-    mul_monotonic(fence.limit + 1, fence.measure(left.along, left.out), right.along - sample.along)
-    mul_monotonic(fence.limit + 1, fence.measure(right.along, right.out), sample.along - left.along)
+    spec scaled_out = left.out * run + (right.out - left.out) * (sample.column.along - left.along)
+    mul_monotonic(
+      fence.limit + 1,
+      fence.measure(left.along, left.out),
+      right.along - sample.column.along,
+    )
+    mul_monotonic(
+      fence.limit + 1,
+      fence.measure(right.along, right.out),
+      sample.column.along - left.along,
+    )
 
     // The point of the face that's in front of the sample is outside the fence.
-    prove fence.per_along * sample.along * run + fence.per_out * scaled_out > fence.limit * run
+    prove fence.per_along * sample.column.along * run + fence.per_out * scaled_out
+      > fence.limit * run
 
     // But that point of the face is within a meter of the wall, and so inside the fence.
     prove -1_000 * run <= scaled_out <= 1_000 * run
     if fence.per_out >= 0 {
-      mul_monotonic(fence.measure(sample.along, 1_000), fence.limit, run)
+      mul_monotonic(fence.measure(sample.column.along, 1_000), fence.limit, run)
       mul_monotonic(scaled_out, 1_000 * run, fence.per_out)  // It's at most a meter in front.
     } else {
-      mul_monotonic(fence.measure(sample.along, -1_000), fence.limit, run)
+      mul_monotonic(fence.measure(sample.column.along, -1_000), fence.limit, run)
       mul_monotonic(-1_000 * run, scaled_out, -fence.per_out)
     }
   }
@@ -154,7 +168,8 @@ pub proof fn close_face_is_found(
   height: Int,
 ) {
   spec (left, right, weight) = (surface.left, surface.right, weight_left + weight_right)
-  spec x = weight_left * (left.along - sample.along) + weight_right * (right.along - sample.along)
+  spec x = weight_left * (left.along - sample.column.along)
+    + weight_right * (right.along - sample.column.along)
   spec y = weight_left * left.out + weight_right * right.out
   spec z = height - sample.height
 
@@ -166,5 +181,5 @@ pub proof fn close_face_is_found(
   spec rise = surface.rise(sample)
   walls.product_within(rise, rise, z.abs(), z.abs())
   mul_monotonic(500 * 500 - z * z, 500 * 500 - rise * rise, weight * weight)
-  plane.close_side_is_found(left, right, sample.along, rise, weight_left, weight_right)
+  plane.close_side_is_found(left, right, sample.column.along, rise, weight_left, weight_right)
 }

@@ -12,6 +12,37 @@ pub proof fn backing_is_unique(
   claim a == b
 }
 
+// Each of the painting's columns has one stack, with every height.
+pub spec fn are_stacks(stacks: [Stack], wall: Wall, standing: [Block]) -> Bool {
+  stacks.size == wall.alongs().size and every at, stack in stacks {
+    stack.column.along == wall.alongs()[at]
+      and is_backing(stack.column.backing, wall, standing, stack.column.along)
+      and stack.heights == wall.heights()
+  }
+}
+
+pub proof fn stacks_are_samples(stacks: [Stack], wall: Wall, buildings: [Building]) {
+  spec standing = buildings.map(building => Block(wall, building))
+
+  require are_stacks(stacks, wall, standing)
+
+  claim columns.samples_in(stacks) == samples(wall, buildings)
+
+  prove every at, stack in stacks {
+    stack.samples() == samples_at(wall, buildings, wall.alongs()[at])
+  } by {
+    spec along = stack.column.along
+    backing_is_unique(stack.column.backing, backing(wall, buildings, along), wall, standing, along)
+  }
+
+  flat_map_same(
+    stacks,
+    stack => stack.samples(),
+    wall.alongs(),
+    along => samples_at(wall, buildings, along),
+  )
+}
+
 spec fn is_taken(wall: Wall, projects: [Project], eye: Eye, point: Sample) -> Bool {
   any project in projects { takes(wall, project, eye, point) }
 }

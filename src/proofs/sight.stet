@@ -5,8 +5,8 @@ part of sight
 // The block hides the sample, whether or not it gets an allowance.
 pub spec fn Block.always_hides(self, eye: Eye, sample: Sample) -> Bool {
   @hides(eye, sample) and every is_right_over: Bool {
-    @shadow_without_allowance(eye, sample.along, is_right_over) is some(shadow)
-      and shadow.has(eye, sample)
+    @shadow_without_allowance(eye, sample.column.along, is_right_over) is some(shadow)
+      and shadow.has(eye, sample.height)
   }
 }
 
@@ -25,10 +25,10 @@ pub proof fn wing_blocks_the_view(block: Block, at: Size, eye: Eye, sample: Samp
   if block.is_wing_in_way(at, eye, sample) {
     wing_side_is_crossed(corner_before(block.corners, at), block.corners[at], eye, sample)
     prove block.hides(eye, sample)
-    prove block.shadow_without_allowance(eye, sample.along, true) is some(shadow)
-      and shadow.has(eye, sample)
-    prove block.shadow_without_allowance(eye, sample.along, false) is some(shadow)
-      and shadow.has(eye, sample)
+    prove block.shadow_without_allowance(eye, sample.column.along, true) is some(shadow)
+      and shadow.has(eye, sample.height)
+    prove block.shadow_without_allowance(eye, sample.column.along, false) is some(shadow)
+      and shadow.has(eye, sample.height)
   }
 }
 
@@ -41,30 +41,32 @@ pub spec fn Block.is_wing_in_way(self, at: Size, eye: Eye, sample: Sample) -> Bo
 }
 
 spec fn is_wing_side(foot: Place, tip: Place, eye: Eye, sample: Sample) -> Bool {
-  (left, right) = (min(sample.along, eye.place.along), max(sample.along, eye.place.along))
+  (left, right) =
+    (min(sample.column.along, eye.place.along), max(sample.column.along, eye.place.along))
   left < foot.along < right
     and left < tip.along < right
     and foot.out <= 500 < tip.out
-    and tip.out * (right - left) > eye.place.out * (tip.along - sample.along).abs()
+    and tip.out * (right - left) > eye.place.out * (tip.along - sample.column.along).abs()
 }
 
 // The sight line meets the side within the tolerance, or else between there and the eye.
 proof fn wing_side_is_crossed(a: Place, b: Place, eye: Eye, sample: Sample) {
   require is_wing_side(a, b, eye, sample) or is_wing_side(b, a, eye, sample)
-  claim wing_crossing(a, b, eye, sample.along) is not none
-    or (crossing(a, b, eye.place, sample.along) is some(out) and 500 < out <= eye.place.out)
+  claim wing_crossing(a, b, eye, sample.column.along) is not none
+    or (crossing(a, b, eye.place, sample.column.along) is some(out) and 500 < out <= eye.place.out)
 
-  if wing_crossing(a, b, eye, sample.along) is none {
-    wing_is_passed_by(a, b, eye, sample.along)
+  if wing_crossing(a, b, eye, sample.column.along) is none {
+    wing_is_passed_by(a, b, eye, sample.column.along)
     spec (foot, tip) = if a.out < b.out { (a, b) } else { (b, a) }
-    spec (to_foot, to_tip) = ((foot.along - sample.along).abs(), (tip.along - sample.along).abs())
-    spec to_eye = (eye.place.along - sample.along).abs()
+    spec (to_foot, to_tip) =
+      ((foot.along - sample.column.along).abs(), (tip.along - sample.column.along).abs())
+    spec to_eye = (eye.place.along - sample.column.along).abs()
     side_is_crossed_further_out(to_foot, foot.out, to_tip, tip.out, to_eye, eye.place.out)
 
     // The foot is behind the sight line, and the tip is ahead of it.
     spec behind = to_foot * eye.place.out - to_eye * foot.out
     spec ahead = to_eye * tip.out - to_tip * eye.place.out
-    crossing_is_between(foot, tip, eye.place, sample.along, behind, ahead)
+    crossing_is_between(foot, tip, eye.place, sample.column.along, behind, ahead)
   }
 }
 
@@ -123,23 +125,23 @@ proof fn side_is_crossed_further_out(
 // This covers a building behind the viewer, behind the wall or off to one side.
 pub proof fn fenced_off_hides_nothing(fence: Fence, block: Block, eye: Eye, sample: Sample) {
   require fence.keeps_out(block.corners)
-  require fence.keeps_in(eye.place.along, eye.place.out), fence.keeps_in(sample.along, 0)
-  require fence.keeps_in(sample.along, 500)
+  require fence.keeps_in(eye.place.along, eye.place.out), fence.keeps_in(sample.column.along, 0)
+  require fence.keeps_in(sample.column.along, 500)
   claim not block.hides(eye, sample)
-  claim block.shadow_without_allowance(eye, sample.along, is_right_over: false) is none
+  claim block.shadow_without_allowance(eye, sample.column.along, is_right_over: false) is none
 
-  plane.fenced_off_is_missed(fence, block.corners, eye.place, sample.along, 0)
+  plane.fenced_off_is_missed(fence, block.corners, eye.place, sample.column.along, 0)
   plane.fenced_off_is_missed(
     fence,
     block.corners,
-    Strip.in_front.start(sample.along),
-    sample.along,
+    Strip.in_front.start(sample.column.along),
+    sample.column.along,
     0,
   )
   prove every a in block.corners {
-    every b in block.corners { wing_crossing(a, b, eye, sample.along) is none }
+    every b in block.corners { wing_crossing(a, b, eye, sample.column.along) is none }
   } by {
-    fenced_off_is_no_wing(fence, a, b, eye, sample.along)
+    fenced_off_is_no_wing(fence, a, b, eye, sample.column.along)
   }
 }
 

@@ -72,7 +72,7 @@ spec fn has_projects_in(near: [Project], projects: [Project], area: Bounds) -> B
 // A fence half a meter inside the area's edge has the mural on one side, and the work on the other.
 proof fn outside_work_is_harmless(mural: Mural, area: Bounds, work: Work, sample: Sample) {
   require surrounds(area, mural), is_outside(corners_of(work), area)
-  require 0 <= sample.along <= mural.wall.length
+  require 0 <= sample.column.along <= mural.wall.length
 
   spec change = Change(mural.wall, work)
   claim change.spares_wall(sample)
@@ -94,7 +94,7 @@ proof fn outside_work_is_harmless(mural: Mural, area: Bounds, work: Work, sample
       fences.point_keeps_its_side(mural.wall, side, limit, spot.point)
     }
 
-    fences.wall_is_surrounded(mural.wall, side, limit, sample.along)
+    fences.wall_is_surrounded(mural.wall, side, limit, sample.column.along)
     changes.fenced_off_spares_wall(fence, change, sample)
     prove every spot in mural.spots { change.spares_view(spot.eye, sample) } by {
       changes.fenced_off_takes_nothing(fence, change, spot.eye, sample)
@@ -126,12 +126,18 @@ proof fn near_buildings_suffice(
   require surrounds(area, mural), has_buildings_in(near, buildings, area)
   claim look_alike(mural, near, buildings)
 
-  prove every sample in mural.wall.samples() {
-    rules.backing(mural.wall, near, sample.along)
-      == rules.backing(mural.wall, buildings, sample.along)
+  prove every along in mural.wall.alongs() {
+    rules.samples_at(mural.wall, near, along) == rules.samples_at(mural.wall, buildings, along)
   } by {
-    same_backing(mural, area, near, buildings, sample)
+    same_backing(mural, area, near, buildings, along)
   }
+
+  flat_map_same(
+    mural.wall.alongs(),
+    along => rules.samples_at(mural.wall, near, along),
+    mural.wall.alongs(),
+    along => rules.samples_at(mural.wall, buildings, along),
+  )
 
   prove every building in buildings {
     every sample in rules.samples(mural.wall, buildings) {
@@ -150,36 +156,34 @@ proof fn same_backing(
   area: Bounds,
   near: [Building],
   buildings: [Building],
-  sample: Sample,
+  along: Offset,
 ) {
   require surrounds(area, mural), has_buildings_in(near, buildings, area)
-  require 0 <= sample.along <= mural.wall.length
-  claim rules.backing(mural.wall, near, sample.along)
-    == rules.backing(mural.wall, buildings, sample.along)
+  require 0 <= along <= mural.wall.length
+  claim rules.backing(mural.wall, near, along) == rules.backing(mural.wall, buildings, along)
 
   prove every building in buildings {
-    if not near.has(building) { is_off_wall(Block(mural.wall, building), sample.along) }
+    if not near.has(building) { is_off_wall(Block(mural.wall, building), along) }
   } by {
-    outside_work_is_harmless(mural, area, :build(building), sample)
+    // Any sample in the column will do.
+    spec column = Column { along, backing: rules.backing(mural.wall, near, along) }
+    outside_work_is_harmless(mural, area, :build(building), Sample {
+      column,
+      height: mural.wall.bottom,
+    })
   }
 
-  spec (wall, found) = (mural.wall, rules.backing(mural.wall, near, sample.along))
+  spec (wall, found) = (mural.wall, rules.backing(mural.wall, near, along))
   spec standing = buildings.map(building => Block(wall, building))
   prove every block in near.map(building => Block(wall, building)) { standing.has(block) }
   prove every block in standing {
-    near.map(building => Block(wall, building)).has(block) or is_off_wall(block, sample.along)
+    near.map(building => Block(wall, building)).has(block) or is_off_wall(block, along)
   }
 
-  prove rules.is_backing(found, wall, standing, sample.along)
+  prove rules.is_backing(found, wall, standing, along)
 
   // The rearmost and the foremost don't depend on the buildings' order.
-  rules.backing_is_unique(
-    found,
-    rules.backing(wall, buildings, sample.along),
-    wall,
-    standing,
-    sample.along,
-  )
+  rules.backing_is_unique(found, rules.backing(wall, buildings, along), wall, standing, along)
 }
 
 proof fn views_need_no_more(
