@@ -37,12 +37,22 @@ pub fn Change.demolishes(self, column: Column) -> Bool {
   self is :demolition(corners) and demolitions.takes(corners, column)
 }
 
-pub fn Change.demolishes_near(self, column: Column) -> Bool {
-  self is :demolition(corners) and demolitions.comes_close(corners, column.along)
+// Whether it demolishes or resurfaces something within half a meter of the sample.
+pub fn Change.is_close_to_point(self, sample: Sample) -> Bool {
+  match self {
+    :demolition(corners) => demolitions.comes_close(corners, sample.column.along)
+    :resurfacing(surface) => surface.comes_close(sample)
+    :building(_) => false
+  }
 }
 
-pub fn Change.resurfaces_near(self, sample: Sample) -> Bool {
-  self is :resurfacing(surface) and surface.comes_close(sample)
+// Whether it's close to any of the stack.
+pub fn Change.is_close_to(self, stack: Stack) -> Bool {
+  claim result == any sample in stack.samples() { @is_close_to_point(sample) }
+
+  // A demolition is measured on the ground, so one height will do for them all.
+  heights = if self is :demolition(_) { stack.heights.first_items(1) } else { stack.heights[..] }
+  heights.any(height => @is_close_to_point(Sample { column: stack.column, height }))
 }
 
 // A new building can't wall in a point that a standing one already does.

@@ -216,11 +216,11 @@ fn warnings_about(assessment: Assessment) -> List<Text> {
     :missing => lines.push("{mural} is on no standing wall")
   }
 
-  for project in assessment.close_demolitions {
+  for project in assessment.doubtful_demolitions {
     lines.push("permit {project.revision.permit} has a demolition within half a meter of {mural}")
   }
 
-  for project in assessment.close_resurfacings {
+  for project in assessment.doubtful_resurfacings {
     lines.push("permit {project.revision.permit} has a resurfacing within half a meter of {mural}")
   }
 

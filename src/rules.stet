@@ -10,7 +10,7 @@ import ./columns { Backing, Column, LowWalls, Sample, Stack }
 import ./map { Building }
 import ./permits { Project, Work }
 import ./sight { Block, Eye }
-import ./threats { Assessment, Harm, Mural, Support, Threat }
+import ./threats { Assessment, Harm, Mural, Support, Threat, WallWork }
 import ./walls { Offset, Wall }
 
 // The wall that carries a column is the rearmost building that could.
@@ -154,22 +154,28 @@ pub spec fn has_right_threats(
     }
 }
 
-pub spec fn demolishes_near(wall: Wall, buildings: [Building], work: Work) -> Bool {
-  any sample in samples(wall, buildings) { Change(wall, work).demolishes_near(sample.column) }
+// It demolishes or resurfaces something within half a meter of a point.
+pub spec fn is_close(wall: Wall, buildings: [Building], work: Work) -> Bool {
+  any sample in samples(wall, buildings) { Change(wall, work).is_close_to_point(sample) }
 }
 
-pub spec fn is_close_demolition(mural: Mural, buildings: [Building], project: Project) -> Bool {
-  (any work in project.revision.works { demolishes_near(mural.wall, buildings, work) })
-    and worst_harm(mural, buildings, project) != :demolished
-}
-
-pub spec fn resurfaces_near(wall: Wall, buildings: [Building], work: Work) -> Bool {
-  any sample in samples(wall, buildings) { Change(wall, work).resurfaces_near(sample) }
-}
-
-pub spec fn is_close_resurfacing(mural: Mural, buildings: [Building], project: Project) -> Bool {
-  (any work in project.revision.works { resurfaces_near(mural.wall, buildings, work) })
-    and worst_harm(mural, buildings, project) is none
+// A close demolition is in doubt unless its project is named as demolishing the mural. A close
+// resurfacing is unless its project is named at all.
+pub spec fn is_in_doubt(
+  kind: WallWork,
+  mural: Mural,
+  buildings: [Building],
+  project: Project,
+) -> Bool {
+  (works, harm) = (project.revision.works, worst_harm(mural, buildings, project))
+  match kind {
+    :demolition => harm != :demolished and any work in works {
+      work is :demolish(_) and is_close(mural.wall, buildings, work)
+    }
+    :resurfacing => harm is none and any work in works {
+      work is :resurface(_) and is_close(mural.wall, buildings, work)
+    }
+  }
 }
 
 // A point needs no wall if it's within half a meter of one of the painting's ends.
@@ -186,17 +192,18 @@ pub spec fn support(wall: Wall, buildings: [Building]) -> Support {
   }
 }
 
-// What the records leave in doubt. Each close call is there once, in the projects' order.
+// What the warnings are made from. Each project that's in doubt for a kind of work is there once,
+// in the projects' order.
 pub spec fn has_right_doubts(
   found: Assessment,
   buildings: [Building],
   projects: [Project],
 ) -> Bool {
   found.support == support(found.mural.wall, buildings)
-    and found.close_demolitions
-      == projects.filter(project => is_close_demolition(found.mural, buildings, project))
-    and found.close_resurfacings
-      == projects.filter(project => is_close_resurfacing(found.mural, buildings, project))
+    and found.doubtful_demolitions
+      == projects.filter(project => is_in_doubt(:demolition, found.mural, buildings, project))
+    and found.doubtful_resurfacings
+      == projects.filter(project => is_in_doubt(:resurfacing, found.mural, buildings, project))
 }
 
 // Where a building carries the point, this goes by that building's face.
@@ -437,11 +444,14 @@ pub proof fn no_close_demolition_goes_unsaid(
   require has_right_threats(found, buildings, projects),
     has_right_doubts(found, buildings, projects)
   require projects.has(project)
-  require any work in project.revision.works { demolishes_near(found.mural.wall, buildings, work) }
-  claim found.close_demolitions.has(project)
+  require any work in project.revision.works {
+    work is :demolish(_) and is_close(found.mural.wall, buildings, work)
+  }
+
+  claim found.doubtful_demolitions.has(project)
     != any threat in found.threats { threat.project == project and threat.harm is :demolished }
 
-  filter_keeps(projects, other => is_close_demolition(found.mural, buildings, other))
+  filter_keeps(projects, other => is_in_doubt(:demolition, found.mural, buildings, other))
 }
 
 // A project that resurfaces something within half a meter of a point is either named, or warned of.
@@ -454,13 +464,16 @@ pub proof fn no_close_resurfacing_goes_unsaid(
   require has_right_threats(found, buildings, projects),
     has_right_doubts(found, buildings, projects)
   require projects.has(project)
-  require any work in project.revision.works { resurfaces_near(found.mural.wall, buildings, work) }
-  claim found.close_resurfacings.has(project) != is_named(project, found)
+  require any work in project.revision.works {
+    work is :resurface(_) and is_close(found.mural.wall, buildings, work)
+  }
+
+  claim found.doubtful_resurfacings.has(project) != is_named(project, found)
 
   filter_keeps(projects, other => worst_harm(found.mural, buildings, other) is not none)
-  filter_keeps(projects, other => is_close_resurfacing(found.mural, buildings, other))
-  prove found.close_resurfacings.has(project)
-    == is_close_resurfacing(found.mural, buildings, project)
+  filter_keeps(projects, other => is_in_doubt(:resurfacing, found.mural, buildings, other))
+  prove found.doubtful_resurfacings.has(project)
+    == is_in_doubt(:resurfacing, found.mural, buildings, project)
 }
 
 // `parts` is the breakdown of the view at this position, in a right assessment.
@@ -606,8 +619,8 @@ proof fn filter_keeps(projects: [Project], keep: fn(Project) -> Bool) {
 // Every project that's named or is in doubt starts by `last_day`.
 pub spec fn has_nothing_after(found: Assessment, last_day: time.Date) -> Bool {
   (every threat in found.threats { threat.project.revision.work_starts <= last_day })
-    and (every project in found.close_demolitions { project.revision.work_starts <= last_day })
-    and every project in found.close_resurfacings { project.revision.work_starts <= last_day }
+    and (every project in found.doubtful_demolitions { project.revision.work_starts <= last_day })
+    and every project in found.doubtful_resurfacings { project.revision.work_starts <= last_day }
 }
 
 pub proof fn later_work_is_unsaid(
@@ -622,6 +635,6 @@ pub proof fn later_work_is_unsaid(
   claim has_nothing_after(found, last_day)
 
   filter_keeps(projects, project => worst_harm(found.mural, buildings, project) is not none)
-  filter_keeps(projects, project => is_close_demolition(found.mural, buildings, project))
-  filter_keeps(projects, project => is_close_resurfacing(found.mural, buildings, project))
+  filter_keeps(projects, project => is_in_doubt(:demolition, found.mural, buildings, project))
+  filter_keeps(projects, project => is_in_doubt(:resurfacing, found.mural, buildings, project))
 }

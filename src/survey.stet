@@ -11,7 +11,7 @@ import ./nearby { Bounds, Entry, Index, bounds_of }
 import ./permits { Project, Work }
 import ./rules
 import ./sight { Block }
-import ./threats { Assessment, Mural }
+import ./threats { Assessment, Mural, WallWork }
 import ./walls { Offset }
 
 // Assesses each mural against the buildings and projects that are near enough to matter.

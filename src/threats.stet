@@ -38,10 +38,10 @@ pub data Assessment {
   threats: List<Threat>,
   views: List<SpotView>,
   support: Support,
-  // These demolish something so close that the records may be wrong to say that the mural stays.
-  close_demolitions: List<Project>,
-  // These resurface something that close, and aren't among the threats.
-  close_resurfacings: List<Project>,
+  // Work is *close* if it's within half a meter of a sample. It's *in doubt* if it's close and its
+  // project isn't named for that, since the records may be wrong to say that the mural stays.
+  doubtful_demolitions: List<Project>,
+  doubtful_resurfacings: List<Project>,
 }
 
 // A mural's surroundings today. `standing` has the same buildings, as measured from its wall.
@@ -75,7 +75,10 @@ pub fn assess(
 
   scene = Scene(mural, buildings)
   planned = all_changes(mural.wall, projects)
-  threats = scene.threats(projects)
+
+  // Each project is judged alone, so two that block the same point are both named.
+  harms = projects.map(project => scene.worst_harm(project))
+  threats = scene.threats(projects, harms)
   spot_views = List.filled_by(mural.spots.size, at => {
     view = scene.view_after(at, planned)
     prove view.lost == rules.points_lost(mural.wall, buildings, projects, mural.spots[at].eye)
@@ -89,8 +92,8 @@ pub fn assess(
     threats,
     views: spot_views,
     support: scene.support(),
-    close_demolitions: projects.filter(project => scene.is_close_demolition(project)),
-    close_resurfacings: scene.close_resurfacings(projects, threats),
+    doubtful_demolitions: scene.in_doubt(:demolition, projects, harms),
+    doubtful_resurfacings: scene.in_doubt(:resurfacing, projects, harms),
   }
 }
 
@@ -174,8 +177,14 @@ fn all_changes(wall: Wall, projects: [Project]) -> List<Change> {
   projects.flat_map(project => project.revision.works.map(work => Change(wall, work)))
 }
 
-// Each project is judged alone, so two that block the same point are both named.
-fn Scene.threats(self, projects: [Project]) -> List<Threat> {
+// Each project has its worst harm at the same position.
+spec fn Scene.are_harms(self, harms: [Harm?], projects: [Project]) -> Bool {
+  harms.size == projects.size
+    and every at, project in projects { harms[at] == rules.worst_harm(@mural, @buildings, project) }
+}
+
+fn Scene.threats(self, projects: [Project], harms: [Harm?]) -> List<Threat> {
+  proved require @are_harms(harms, projects)
   claim result.map(threat => threat.project)
     == projects.filter(project => rules.worst_harm(@mural, @buildings, project) is not none)
   claim every threat in result {
@@ -183,8 +192,8 @@ fn Scene.threats(self, projects: [Project]) -> List<Threat> {
   }
 
   var threats = List<Threat>()
-  for project in projects {
-    if @worst_harm(project) is some(harm) { threats.push(Threat { project, harm }) }
+  for at, project in projects {
+    if harms[at] is some(harm) { threats.push(Threat { project, harm }) }
   }
 
   threats
@@ -205,51 +214,6 @@ fn Scene.is_demolished_by(self, work: Work) -> Bool {
 
   change = Change(@mural.wall, work)
   not change.is_clear_of(@mural.wall) and @any_column(column => change.demolishes(column))
-}
-
-fn Scene.is_close_demolition(self, project: Project) -> Bool {
-  claim result == rules.is_close_demolition(@mural, @buildings, project)
-
-  works = project.revision.works
-  works.any(work => @is_near_demolition(work)) and not works.any(work => @is_demolished_by(work))
-}
-
-fn Scene.is_near_demolition(self, work: Work) -> Bool {
-  claim result == rules.demolishes_near(@mural.wall, @buildings, work)
-
-  if work is not :demolish(_) { return false }
-  change = Change(@mural.wall, work)
-  not change.is_clear_of(@mural.wall) and @any_column(column => change.demolishes_near(column))
-}
-
-// `threats` say which of the projects are named, which would be slow to work out again.
-fn Scene.close_resurfacings(self, projects: [Project], threats: [Threat]) -> List<Project> {
-  proved require rules.named(threats)
-    == projects.filter(project => rules.worst_harm(@mural, @buildings, project) is not none)
-  claim result
-    == projects.filter(project => rules.is_close_resurfacing(@mural, @buildings, project))
-
-  proof rules.named_are_kept(
-    threats,
-    projects,
-    project => rules.worst_harm(@mural, @buildings, project) is not none,
-  )
-  projects.filter(project => {
-    not threats.any(threat => threat.project == project)
-      and project.revision.works.any(work => @is_near_resurfacing(work))
-  })
-}
-
-fn Scene.is_near_resurfacing(self, work: Work) -> Bool {
-  claim result == rules.resurfaces_near(@mural.wall, @buildings, work)
-
-  if work is not :resurface(_) { return false }
-  change = Change(@mural.wall, work)
-  not change.is_clear_of(@mural.wall)
-    and @stacks.any(stack => stack.heights.any(height => change.resurfaces_near(Sample {
-      column: stack.column,
-      height,
-    })))
 }
 
 fn Scene.is_covered_by(self, work: Work) -> Bool {
@@ -280,6 +244,48 @@ fn Scene.is_hidden_by(self, work: Work) -> Bool {
 
   change is :building(_)
     and @sights.any(seen => change.may_take(@mural.wall, seen.eye) and seen.is_harmed_by(change))
+}
+
+// ## Work that's in doubt
+
+// The kinds of work that are done to a wall.
+pub type WallWork = demolition | resurfacing
+
+fn WallWork.includes(self, work: Work) -> Bool {
+  match self {
+    :demolition => work is :demolish(_)
+    :resurfacing => work is :resurface(_)
+  }
+}
+
+// Whether a project that's named for this harm needs no warning about its close work.
+fn WallWork.is_settled_by(self, harm: Harm?) -> Bool {
+  match self {
+    :demolition => harm == :demolished
+    :resurfacing => harm is not none
+  }
+}
+
+fn Scene.in_doubt(self, kind: WallWork, projects: [Project], harms: [Harm?]) -> List<Project> {
+  proved require @are_harms(harms, projects)
+  claim result == projects.filter(project => rules.is_in_doubt(kind, @mural, @buildings, project))
+
+  var doubtful = List<Project>()
+  for at, project in projects {
+    if kind.is_settled_by(harms[at]) { continue }
+    if project.revision.works.any(work => kind.includes(work) and @is_close(work)) {
+      doubtful.push(project)
+    }
+  }
+
+  doubtful
+}
+
+fn Scene.is_close(self, work: Work) -> Bool {
+  claim result == rules.is_close(@mural.wall, @buildings, work)
+
+  change = Change(@mural.wall, work)
+  not change.is_clear_of(@mural.wall) and @stacks.any(stack => change.is_close_to(stack))
 }
 
 proof fn any_after_filter(samples: [Sample], keep: fn(Sample) -> Bool, test: fn(Sample) -> Bool) {

@@ -10,9 +10,9 @@ pub spec fn Change.is_kept_out(self, fence: Fence) -> Bool {
 }
 
 pub spec fn Change.spares_wall(self, sample: Sample) -> Bool {
-  match self {
-    :demolition(_) => not @demolishes(sample.column) and not @demolishes_near(sample.column)
-    :resurfacing(surface) => not surface.has(sample) and not surface.comes_close(sample)
+  not @is_close_to_point(sample) and match self {
+    :demolition(_) => not @demolishes(sample.column)
+    :resurfacing(surface) => not surface.has(sample)
     :building(new) => not new.walls_in(sample)
       and not new.block.walls_in(sample)
       and carriers.is_off_wall(new.block, sample.column.along)
@@ -176,7 +176,7 @@ pub proof fn close_face_is_found(
   require weight_left >= 0, weight_right >= 0, weight > 0, surface.bottom <= height <= surface.top
   require x * x + y * y <= (500 * 500 - z * z) * weight * weight
 
-  claim Change.resurfacing(surface).resurfaces_near(sample)
+  claim Change.resurfacing(surface).is_close_to_point(sample)
 
   spec rise = surface.rise(sample)
   walls.product_within(rise, rise, z.abs(), z.abs())

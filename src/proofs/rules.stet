@@ -156,15 +156,6 @@ proof fn same_breakdown(
   )
 }
 
-pub proof fn named_are_kept(threats: [Threat], projects: [Project], keep: fn(Project) -> Bool) {
-  require named(threats) == projects.filter(keep)
-  claim every project in projects {
-    (any threat in threats { threat.project == project }) == keep(project)
-  }
-
-  filter_keeps(projects, keep)
-}
-
 // ## Stopping projects
 
 proof fn stopping_pending(wall: Wall, buildings: [Building], projects: [Project], eye: Eye) {

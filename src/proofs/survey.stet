@@ -234,8 +234,7 @@ proof fn outside_project_is_harmless(
 ) {
   require surrounds(area, mural), is_all_outside(project, area)
   claim rules.worst_harm(mural, buildings, project) is none
-  claim not rules.is_close_demolition(mural, buildings, project)
-  claim not rules.is_close_resurfacing(mural, buildings, project)
+  claim every kind: WallWork { not rules.is_in_doubt(kind, mural, buildings, project) }
   claim every spot in mural.spots {
     every sample in rules.samples(mural.wall, buildings) {
       not rules.takes(mural.wall, project, spot.eye, sample)
@@ -319,43 +318,47 @@ proof fn doubts_need_no_more(
 
   spec mural = found.mural
   near_buildings_suffice(mural, area, near, buildings)
+  same_doubts(:demolition, mural, area, near, buildings, near_projects, projects)
+  same_doubts(:resurfacing, mural, area, near, buildings, near_projects, projects)
+}
+
+proof fn same_doubts(
+  kind: WallWork,
+  mural: Mural,
+  area: Bounds,
+  near: [Building],
+  buildings: [Building],
+  near_projects: [Project],
+  projects: [Project],
+) {
+  require surrounds(area, mural), look_alike(mural, near, buildings)
+  require has_projects_in(near_projects, projects, area)
+  claim near_projects.filter(project => rules.is_in_doubt(kind, mural, near, project))
+    == projects.filter(project => rules.is_in_doubt(kind, mural, buildings, project))
+
   prove every project: Project {
-    if is_all_outside(project, area) {
-      not rules.is_close_demolition(mural, buildings, project)
-        and not rules.is_close_resurfacing(mural, buildings, project)
-    }
+    if is_all_outside(project, area) { not rules.is_in_doubt(kind, mural, buildings, project) }
   } by {
     outside_project_is_harmless(mural, area, buildings, project)
   }
 
-  filter_same(
-    near_projects,
-    project => rules.is_close_demolition(mural, near, project),
-    project => rules.is_close_demolition(mural, buildings, project),
-  )
-  same_finds(
-    near_projects,
-    projects,
-    project => not is_all_outside(project, area),
-    project => rules.is_close_demolition(mural, buildings, project),
-  )
-
   prove every project: Project {
-    rules.worst_harm(mural, near, project) == rules.worst_harm(mural, buildings, project)
+    rules.is_in_doubt(kind, mural, near, project)
+      == rules.is_in_doubt(kind, mural, buildings, project)
   } by {
     same_harm(mural, near, buildings, project)
   }
 
   filter_same(
     near_projects,
-    project => rules.is_close_resurfacing(mural, near, project),
-    project => rules.is_close_resurfacing(mural, buildings, project),
+    project => rules.is_in_doubt(kind, mural, near, project),
+    project => rules.is_in_doubt(kind, mural, buildings, project),
   )
   same_finds(
     near_projects,
     projects,
     project => not is_all_outside(project, area),
-    project => rules.is_close_resurfacing(mural, buildings, project),
+    project => rules.is_in_doubt(kind, mural, buildings, project),
   )
 }
 
