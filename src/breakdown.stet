@@ -5,6 +5,7 @@ import time
 import ./changes { Change }
 import ./columns { Sample }
 import ./permits { Project }
+import ./proofs/lists
 import ./rules
 import ./sight { Eye }
 import ./views { Sight }
@@ -58,7 +59,7 @@ pub fn Breakdown.new(wall: Wall, seen: Sight, projects: [Project]) -> Breakdown 
 
   proof dates_are_right(whole.by_date, losses, wall, projects, seen.eye, seen.samples())
   proof takers_are_right(takers, losses, wall, projects, seen.eye, seen.samples())
-  proof counts_match(
+  proof lists.counts_match(
     losses,
     loss => loss is some(found) and found.is_all_pending,
     seen.samples(),

@@ -4,7 +4,7 @@ part proofs/changes
 import ./carriers
 import ./columns { Column, Depth, Sample, Stack }
 import ./demolitions
-import ./fences { Fence }
+import ./proofs/fences { Fence }
 import ./map { Millimeters }
 import ./margins { tolerance, walled_in_gap }
 import ./new_buildings { NewBuilding }

@@ -4,7 +4,7 @@ part proofs/new_buildings
 
 import ./carriers { drift }
 import ./columns { Carrier, Column, Depth, Sample }
-import ./fences { Fence }
+import ./proofs/fences { Fence }
 import ./map { Millimeters }
 import ./margins { rounding, tolerance }
 import ./plane { Stretch }

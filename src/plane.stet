@@ -2,7 +2,7 @@
 part proofs/plane
 
 import ./margins { tolerance }
-import ./fences { Fence }
+import ./proofs/fences { Fence }
 import ./walls { Offset, Place }
 
 // Two distances out from the wall.

@@ -9,6 +9,7 @@ import ./changes { Change }
 import ./columns { Backing, Column, LowWalls, Sample, Stack }
 import ./map { Building }
 import ./permits { Project, Work }
+import ./proofs/lists
 import ./sight { Block, Eye }
 import ./threats { Assessment, Harm, Mural, Support, Threat, WallWork }
 import ./walls { Offset, Wall }
@@ -451,7 +452,7 @@ pub proof fn no_close_demolition_goes_unsaid(
   claim found.doubtful_demolitions.has(project)
     != any threat in found.threats { threat.project == project and threat.harm is :demolished }
 
-  filter_keeps(projects, other => is_in_doubt(:demolition, found.mural, buildings, other))
+  lists.filter_keeps(projects, other => is_in_doubt(:demolition, found.mural, buildings, other))
 }
 
 // A project that resurfaces something within half a meter of a point is either named, or warned of.
@@ -470,8 +471,8 @@ pub proof fn no_close_resurfacing_goes_unsaid(
 
   claim found.doubtful_resurfacings.has(project) != is_named(project, found)
 
-  filter_keeps(projects, other => worst_harm(found.mural, buildings, other) is not none)
-  filter_keeps(projects, other => is_in_doubt(:resurfacing, found.mural, buildings, other))
+  lists.filter_keeps(projects, other => worst_harm(found.mural, buildings, other) is not none)
+  lists.filter_keeps(projects, other => is_in_doubt(:resurfacing, found.mural, buildings, other))
   prove found.doubtful_resurfacings.has(project)
     == is_in_doubt(:resurfacing, found.mural, buildings, project)
 }
@@ -602,18 +603,6 @@ proof fn harm_is_counted(
   }
 }
 
-// The prover's own version of this doesn't go through for a type that holds a Frozen.
-proof fn filter_keeps(projects: [Project], keep: fn(Project) -> Bool) {
-  claim every project in projects.filter(keep) { projects.has(project) and keep(project) }
-  claim every project in projects { projects.filter(keep).has(project) or not keep(project) }
-  decreases projects.size
-
-  if projects.last() is some(last) {
-    spec rest = projects[..projects.size - 1]
-    filter_keeps(rest, keep)
-  }
-}
-
 // ## Looking only as far as a date
 
 // Every project that's named or is in doubt starts by `last_day`.
@@ -634,7 +623,10 @@ pub proof fn later_work_is_unsaid(
   require every project in projects { project.revision.work_starts <= last_day }
   claim has_nothing_after(found, last_day)
 
-  filter_keeps(projects, project => worst_harm(found.mural, buildings, project) is not none)
-  filter_keeps(projects, project => is_in_doubt(:demolition, found.mural, buildings, project))
-  filter_keeps(projects, project => is_in_doubt(:resurfacing, found.mural, buildings, project))
+  lists.filter_keeps(projects, project => worst_harm(found.mural, buildings, project) is not none)
+  lists.filter_keeps(projects, project => is_in_doubt(:demolition, found.mural, buildings, project))
+  lists.filter_keeps(
+    projects,
+    project => is_in_doubt(:resurfacing, found.mural, buildings, project),
+  )
 }

@@ -3,7 +3,7 @@
 part proofs/sight
 
 import ./columns { Column, Sample }
-import ./fences { Fence }
+import ./proofs/fences { Fence }
 import ./map { Building, Millimeters, Point }
 import ./margins { tolerance, walled_in_gap }
 import ./plane {

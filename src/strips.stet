@@ -2,7 +2,7 @@
 part proofs/strips
 
 import ./columns { Depth }
-import ./fences { Fence }
+import ./proofs/fences { Fence }
 import ./margins { rounding, tolerance }
 import ./plane { Stretch }
 import ./walls { Offset, Place }

@@ -4,11 +4,12 @@ part proofs/survey
 import ./carriers { is_off_wall }
 import ./changes { Change }
 import ./columns { Column, Sample }
-import ./fences { Side }
+import ./proofs/fences { Side }
 import ./map { Building, Point }
 import ./margins { walled_in_gap }
 import ./nearby { Bounds, Entry, Index, bounds_of }
 import ./permits { Project, Work }
+import ./proofs/lists
 import ./rules
 import ./sight { Block }
 import ./threats { Assessment, Mural, WallWork }
@@ -117,7 +118,7 @@ fn City.projects_in(self, area: Bounds) -> List<Project> {
   claim has_projects_in(result, @projects, area)
 
   items = @planned.search(area)
-  proof picks_keep_order(items, @projects, project => not is_all_outside(project, area))
+  proof lists.picks_keep_order(items, @projects, project => not is_all_outside(project, area))
   items.map(item => @projects[item])
 }
 

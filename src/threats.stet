@@ -6,6 +6,7 @@ import ./columns { Column, Sample, Stack }
 import ./map { Building, Point }
 import ./margins { tolerance }
 import ./permits { Project, Work }
+import ./proofs/lists
 import ./rules
 import ./sight { Block, Eye }
 import ./views { Sight, View }
@@ -235,7 +236,7 @@ fn Scene.is_hidden_by(self, work: Work) -> Bool {
   prove every at, spot in @mural.spots {
     @sights[at].is_harmed_by(change) == rules.harms_view(@mural.wall, @buildings, work, spot.eye)
   } by {
-    any_after_filter(
+    lists.any_after_filter(
       rules.samples(@mural.wall, @buildings),
       sample => rules.is_in_sight(@mural.wall, @buildings, spot.eye, sample),
       sample => change.takes(spot.eye, sample),
@@ -286,9 +287,4 @@ fn Scene.is_close(self, work: Work) -> Bool {
 
   change = Change(@mural.wall, work)
   not change.is_clear_of(@mural.wall) and @stacks.any(stack => change.is_close_to(stack))
-}
-
-proof fn any_after_filter(samples: [Sample], keep: fn(Sample) -> Bool, test: fn(Sample) -> Bool) {
-  claim (any sample in samples.filter(keep) { test(sample) })
-    == any sample in samples { keep(sample) and test(sample) }
 }

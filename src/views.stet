@@ -1,6 +1,7 @@
 // Counts what can be seen of a painting from one spot, today and once the work is done.
 import ./changes { Change }
 import ./columns { Sample, Stack }
+import ./proofs/lists
 import ./sight { Block, Eye }
 
 // How many of the painting's samples are in sight today, and how many of those would be lost.
@@ -42,28 +43,13 @@ fn part_in_sight(stack: Stack, eye: Eye, standing: [Block]) -> Stack {
       == is_hidden_today(standing, eye, Sample { column: stack.column, height })
   }
 
-  proof filter_before_map(
+  proof lists.filter_before_map(
     stack.heights,
     height => not shadows.any(shadow => shadow.has(eye, height)),
     height => Sample { column: stack.column, height },
     sample => not is_hidden_today(standing, eye, sample),
   )
   Stack { column: stack.column, heights }
-}
-
-proof fn filter_before_map<A: Exact, B: Exact>(
-  items: [A],
-  keep: fn(A) -> Bool,
-  convert: fn(A) -> B,
-  keep_converted: fn(B) -> Bool,
-) {
-  require every item in items { keep(item) == keep_converted(convert(item)) }
-  claim identical(items.filter(keep).map(convert), items.map(convert).filter(keep_converted))
-  decreases items.size
-
-  if items.size > 0 {
-    filter_before_map(items[..items.size - 1], keep, convert, keep_converted)
-  }
 }
 
 pub fn Sight.is_harmed_by(self, change: Change) -> Bool {

@@ -107,42 +107,22 @@ proof fn takers_are_right(
         and rules.taker_count(wall, projects, eye, point) == 1
     })
   } by {
-    counts_match(losses, loss => loss is some(found) and found.sole_taker == at, points, point => {
-      rules.takes(wall, taker.project, eye, point)
-        and rules.taker_count(wall, projects, eye, point) == 1
-    })
+    lists.counts_match(
+      losses,
+      loss => loss is some(found) and found.sole_taker == at,
+      points,
+      point => {
+        rules.takes(wall, taker.project, eye, point)
+          and rules.taker_count(wall, projects, eye, point) == 1
+      },
+    )
   }
 
-  filters_match(takers, projects, project => any point in points {
-    rules.takes(wall, project, eye, point)
-  })
-}
-
-// ## Lists that are side by side
-
-proof fn counts_match<A: Exact, B: Exact>(
-  a: [A],
-  in_a: fn(A) -> Bool,
-  b: [B],
-  in_b: fn(B) -> Bool,
-) {
-  require a.size == b.size, every i in 0..a.size { in_a(a[i]) == in_b(b[i]) }
-  claim a.count(in_a) == b.count(in_b)
-  decreases a.size
-
-  if a.size > 0 { counts_match(a[..a.size - 1], in_a, b[..b.size - 1], in_b) }
-}
-
-proof fn filters_match(takers: [Taker], projects: [Project], keep: fn(Project) -> Bool) {
-  require takers.size == projects.size
-  require every at, taker in takers {
-    taker.project == projects[at] and (taker.takes > 0) == keep(projects[at])
-  }
-
-  claim takers.filter(taker => taker.takes > 0).map(taker => taker.project) == projects.filter(keep)
-  decreases takers.size
-
-  if takers.size > 0 {
-    filters_match(takers[..takers.size - 1], projects[..projects.size - 1], keep)
-  }
+  lists.filters_match(
+    takers,
+    taker => taker.takes > 0,
+    taker => taker.project,
+    projects,
+    project => any point in points { rules.takes(wall, project, eye, point) },
+  )
 }

@@ -99,13 +99,13 @@ proof fn same_breakdown(
   claim is_breakdown(parts, wall, projects, eye, points)
 
   spec kept = projects.filter(keep)
-  filter_keeps(projects, keep)
+  lists.filter_keeps(projects, keep)
 
   // No project that takes a point was left out.
   prove every point in points {
     taker_count(wall, kept, eye, point) == taker_count(wall, projects, eye, point)
   } by {
-    filter_twice(projects, keep, project => takes(wall, project, eye, point))
+    lists.filter_twice(projects, keep, project => takes(wall, project, eye, point))
   }
 
   prove every point in points {
@@ -119,7 +119,9 @@ proof fn same_breakdown(
     }
   }
 
-  filter_twice(projects, keep, project => any point in points { takes(wall, project, eye, point) })
+  lists.filter_twice(projects, keep, project => any point in points {
+    takes(wall, project, eye, point)
+  })
 
   // The search only finds the counts' equality by luck, so each is spelled out.
   prove every taker in parts.takers {
@@ -165,7 +167,7 @@ proof fn stopping_pending(wall: Wall, buildings: [Building], projects: [Project]
     == points_lost(wall, buildings, projects, eye) - points_lost(wall, buildings, approved, eye)
 
   lost_among_seen(wall, buildings, projects, eye)
-  count_splits(
+  lists.count_splits(
     points,
     point => is_taken(wall, projects, eye, point),
     point => is_taken(wall, approved, eye, point),
@@ -230,7 +232,7 @@ proof fn stopping_one(
 
   lost_among_seen(wall, buildings, projects, eye)
   lost_among_seen(wall, buildings, rest, eye)
-  count_splits(
+  lists.count_splits(
     points,
     point => is_taken(wall, projects, eye, point),
     point => is_taken(wall, rest, eye, point),
@@ -285,7 +287,7 @@ proof fn dates_grow(
 
   prove every i in 1..steps.size { steps[i - 1].lost < steps[i].lost } by {
     spec (earlier, later) = (steps[i - 1].date, steps[i].date)
-    count_grows(
+    lists.count_grows(
       points,
       point => is_lost_by(wall, projects, eye, point, earlier),
       point => is_lost_by(wall, projects, eye, point, later),
@@ -304,7 +306,10 @@ proof fn dates_end_at_whole(
   claim points.count(point => is_taken(wall, projects, eye, point))
     == if steps.last() is some(last) { last.lost } else { 0 }
 
-  prove every step in steps { step.date <= steps[steps.size - 1].date } by { last_is_latest(steps) }
+  prove every step in steps { step.date <= steps[steps.size - 1].date } by {
+    lists.last_is_latest(steps, other => other.date)
+  }
+
   prove every point in points {
     if is_taken(wall, projects, eye, point) {
       steps.last() is some(last) and is_lost_by(wall, projects, eye, point, last.date)
@@ -329,39 +334,4 @@ spec fn first_taken(wall: Wall, projects: [Project], eye: Eye, point: Sample) ->
   } else {
     last.revision.work_starts
   }
-}
-
-proof fn last_is_latest(steps: [DatedLoss]) {
-  require every i in 1..steps.size { steps[i - 1].date < steps[i].date }
-  claim every step in steps { step.date <= steps[steps.size - 1].date }
-  decreases steps.size
-
-  if steps.size > 1 { last_is_latest(steps[..steps.size - 1]) }
-}
-
-// ## Lists
-
-proof fn count_splits(
-  points: [Sample],
-  whole: fn(Sample) -> Bool,
-  a: fn(Sample) -> Bool,
-  b: fn(Sample) -> Bool,
-) {
-  require every point in points { Int(whole(point)) == Int(a(point)) + Int(b(point)) }
-  claim points.count(whole) == points.count(a) + points.count(b)
-}
-
-proof fn count_grows(points: [Sample], narrow: fn(Sample) -> Bool, wide: fn(Sample) -> Bool) {
-  require every point in points { wide(point) or not narrow(point) }
-  require any point in points { wide(point) and not narrow(point) }
-  claim points.count(narrow) < points.count(wide)
-}
-
-pub proof fn filter_twice(
-  projects: [Project],
-  wide: fn(Project) -> Bool,
-  narrow: fn(Project) -> Bool,
-) {
-  require every project in projects { wide(project) or not narrow(project) }
-  claim projects.filter(wide).filter(narrow) == projects.filter(narrow)
 }

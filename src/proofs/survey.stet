@@ -216,7 +216,7 @@ proof fn views_need_no_more(
         outside_project_is_harmless(found.mural, area, buildings, project)
       }
 
-      same_finds(
+      lists.same_finds(
         near_projects,
         projects,
         project => not is_all_outside(project, area),
@@ -295,7 +295,7 @@ proof fn threats_need_no_more(
     project => rules.worst_harm(mural, near, project) is not none,
     project => rules.worst_harm(mural, buildings, project) is not none,
   )
-  same_finds(
+  lists.same_finds(
     near_projects,
     projects,
     project => not is_all_outside(project, area),
@@ -354,7 +354,7 @@ proof fn same_doubts(
     project => rules.is_in_doubt(kind, mural, near, project),
     project => rules.is_in_doubt(kind, mural, buildings, project),
   )
-  same_finds(
+  lists.same_finds(
     near_projects,
     projects,
     project => not is_all_outside(project, area),
@@ -383,45 +383,5 @@ proof fn breakdowns_need_no_more(
       sample => rules.is_in_sight(wall, near, spot.eye, sample),
       sample => rules.is_in_sight(wall, buildings, spot.eye, sample),
     )
-  }
-}
-
-// ## Lists
-
-// Lists that agree on a wide filter agree on a narrower one.
-proof fn same_finds(
-  a: [Project],
-  b: [Project],
-  wide: fn(Project) -> Bool,
-  narrow: fn(Project) -> Bool,
-) {
-  require a.filter(wide) == b.filter(wide)
-  require every project in a { wide(project) or not narrow(project) }
-  require every project in b { wide(project) or not narrow(project) }
-  claim a.filter(narrow) == b.filter(narrow)
-  claim (any project in a { narrow(project) }) == any project in b { narrow(project) }
-
-  rules.filter_twice(a, wide, narrow)
-  rules.filter_twice(b, wide, narrow)
-}
-
-// Picking by rising positions leaves a filter alone, if all that it wants are picked.
-proof fn picks_keep_order(items: [Size], projects: [Project], is_wanted: fn(Project) -> Bool) {
-  require every item in items { item < projects.size }
-  require every i in 0..items.size {
-    every j in 0..i { items[j] < items[i] }
-  }
-
-  require every item, project in projects { items.has(item) or not is_wanted(project) }
-  claim items.map(item => projects[item]).filter(is_wanted) == projects.filter(is_wanted)
-  decreases items.size
-
-  if items.last() is some(last) {
-    spec rest = items[..items.size - 1]
-    picks_keep_order(rest, projects[..last], is_wanted)
-    prove items.map(item => projects[item])
-      == rest.map(item => projects[..last][item]) + [projects[last]]
-    prove projects == projects[..last] + [projects[last]] + projects[last + 1..]
-    filter_none(projects[last + 1..], is_wanted)
   }
 }

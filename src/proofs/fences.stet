@@ -1,7 +1,7 @@
 // For proofs only. A fence is an endless straight line on the ground. If one can be drawn between a
 // building and a view, that building has no bearing on the view.
-import ./map { Point }
-import ./walls { Place, Wall }
+import ../map { Point }
+import ../walls { Place, Wall }
 
 // The far side is where `per_along * along + per_out * out` is over the limit.
 pub spec data Fence { per_along: Int, per_out: Int, limit: Int }
