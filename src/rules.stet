@@ -1,6 +1,6 @@
 // What a mural's assessment has to say, stated one point and one building at a time. None of this
 // runs. The survey is proved against it, so it mustn't borrow the survey's shortcuts.
-part proofs/rules
+part proofs/losses, proofs/rules
 
 import time
 import ./breakdown { Breakdown, DatedLoss, Taker }
@@ -13,6 +13,8 @@ import ./proofs/lists
 import ./sight { Block, Eye }
 import ./threats { Assessment, Harm, Mural, Support, Threat, WallWork }
 import ./walls { Offset, Wall }
+
+// ## The sample points
 
 // The wall that carries a column is the rearmost building that could.
 pub spec fn is_backing(found: Backing, wall: Wall, standing: [Block], along: Offset) -> Bool {
@@ -71,6 +73,17 @@ pub spec fn samples_at(wall: Wall, buildings: [Building], along: Offset) -> [Sam
   wall.heights().map(height => Sample { column, height })
 }
 
+// Each of the painting's columns has one stack, with every height.
+pub spec fn are_stacks(stacks: [Stack], wall: Wall, standing: [Block]) -> Bool {
+  stacks.size == wall.alongs().size and every at, stack in stacks {
+    stack.column.along == wall.alongs()[at]
+      and is_backing(stack.column.backing, wall, standing, stack.column.along)
+      and stack.heights == wall.heights()
+  }
+}
+
+// ## What a view loses
+
 pub spec fn is_in_sight(wall: Wall, buildings: [Building], eye: Eye, sample: Sample) -> Bool {
   every building in buildings { not Block(wall, building).hides(eye, sample) }
 }
@@ -102,6 +115,8 @@ pub spec fn has_right_views(found: Assessment, buildings: [Building], projects: 
         and found.views[at].view.lost == points_lost(wall, buildings, projects, spot.eye)
     }
 }
+
+// ## Who's named
 
 // Work on the wall itself doesn't depend on the spots.
 pub spec fn demolishes(wall: Wall, buildings: [Building], work: Work) -> Bool {
@@ -155,6 +170,29 @@ pub spec fn has_right_threats(
     }
 }
 
+// Where a building carries the point, this goes by that building's face.
+pub spec fn is_in_front(building: Building, wall: Wall, sample: Sample) -> Bool {
+  any corner in building.outline {
+    match sample.column.backing.carrier {
+      some(carrier) => wall.place(corner).out > carrier.face
+      none => walls.is_in_front(wall, corner)
+    }
+  }
+}
+
+// To hide a mural, a project has to build something with a corner in front of the painted wall. Any
+// other harm takes that too, or else a demolition or a resurfacing.
+pub spec fn may_blame(threat: Threat, wall: Wall, buildings: [Building]) -> Bool {
+  any work in threat.project.revision.works {
+    match work {
+      :build(new) => any sample in samples(wall, buildings) { is_in_front(new, wall, sample) }
+      :demolish(_) | :resurface(_) => threat.harm is not :hidden
+    }
+  }
+}
+
+// ## What's left in doubt
+
 // It demolishes or resurfaces something within half a meter of a point.
 pub spec fn is_close(wall: Wall, buildings: [Building], work: Work) -> Bool {
   any sample in samples(wall, buildings) { Change(wall, work).is_close_to_point(sample) }
@@ -205,27 +243,6 @@ pub spec fn has_right_doubts(
       == projects.filter(project => is_in_doubt(:demolition, found.mural, buildings, project))
     and found.doubtful_resurfacings
       == projects.filter(project => is_in_doubt(:resurfacing, found.mural, buildings, project))
-}
-
-// Where a building carries the point, this goes by that building's face.
-pub spec fn is_in_front(building: Building, wall: Wall, sample: Sample) -> Bool {
-  any corner in building.outline {
-    match sample.column.backing.carrier {
-      some(carrier) => wall.place(corner).out > carrier.face
-      none => walls.is_in_front(wall, corner)
-    }
-  }
-}
-
-// To hide a mural, a project has to build something with a corner in front of the painted wall. Any
-// other harm takes that too, or else a demolition or a resurfacing.
-pub spec fn may_blame(threat: Threat, wall: Wall, buildings: [Building]) -> Bool {
-  any work in threat.project.revision.works {
-    match work {
-      :build(new) => any sample in samples(wall, buildings) { is_in_front(new, wall, sample) }
-      :demolish(_) | :resurface(_) => threat.harm is not :hidden
-    }
-  }
 }
 
 // ## A view's breakdown
@@ -353,15 +370,7 @@ pub proof fn no_part_is_unsampled(wall: Wall, buildings: [Building], along: Int,
     (sample.column.along - along).abs() <= 125 and (sample.height - height).abs() <= 125
   }
 
-  prove every x in wall.alongs() {
-    every y in wall.heights() {
-      any sample in samples(wall, buildings) { sample.column.along == x and sample.height == y }
-    }
-  } by {
-    prove any sample in samples_at(wall, buildings, x) {
-      sample.column.along == x and sample.height == y
-    }
-  }
+  every_cell_is_sampled(wall, buildings)
 }
 
 pub proof fn no_threat_is_missed(found: Assessment, buildings: [Building], projects: [Project]) {
@@ -395,20 +404,7 @@ pub proof fn no_threat_is_missed(found: Assessment, buildings: [Building], proje
     every seen in found.views { seen.view.lost == 0 }
   }
 
-  prove every project in projects {
-    if worst_harm(found.mural, buildings, project) is not none { is_named(project, found) }
-  }
-
-  prove every spot in found.mural.spots {
-    if found.threats.is_empty() { points_lost(wall, buildings, projects, spot.eye) == 0 }
-  } by {
-    prove every sample in samples(wall, buildings) {
-      every project in projects {
-        not (is_in_sight(wall, buildings, spot.eye, sample)
-          and takes(wall, project, spot.eye, sample))
-      }
-    }
-  }
+  harm_is_named(found, buildings, projects)
 }
 
 pub proof fn no_false_alarm(found: Assessment, buildings: [Building], projects: [Project]) {
@@ -422,16 +418,7 @@ pub proof fn no_false_alarm(found: Assessment, buildings: [Building], projects: 
     }
   }
 
-  spec wall = found.mural.wall
-  prove every project in projects {
-    every work in project.revision.works {
-      every at, spot in found.mural.spots {
-        if harms_view(wall, buildings, work, spot.eye) { found.views[at].view.lost > 0 }
-      }
-    }
-  } by {
-    harm_is_counted(wall, buildings, projects, project, work, spot.eye)
-  }
+  harm_shows_in_views(found, buildings, projects)
 }
 
 // A project that demolishes something within half a meter of a point is either named as demolishing
@@ -570,36 +557,8 @@ pub proof fn nothing_behind_is_blamed(
   projects: [Project],
 ) {
   require has_right_threats(found, buildings, projects)
-  claim every threat in found.threats { may_blame(threat, found.mural.wall, buildings) }
-
-  spec wall = found.mural.wall
-  prove every threat in found.threats { may_blame(threat, wall, buildings) } by {
-    prove every work in threat.project.revision.works {
-      every sample in samples(wall, buildings) {
-        if work is :build(new) and not is_in_front(new, wall, sample) {
-          not covers_point(wall, buildings, work, sample)
-            and every eye: Eye { not Change(wall, work).takes(eye, sample) }
-        }
-      }
-    } by {
-      if work is :build(new) and not is_in_front(new, wall, sample) {
-        behind_the_wall_is_harmless(wall, buildings, new, sample)
-      }
-    }
-  }
-}
-
-proof fn harm_is_counted(
-  wall: Wall,
-  buildings: [Building],
-  projects: [Project],
-  project: Project,
-  work: Work,
-  eye: Eye,
-) {
-  require projects.has(project), project.revision.works.has(work)
-  claim if harms_view(wall, buildings, work, eye) {
-    points_lost(wall, buildings, projects, eye) > 0
+  claim every threat in found.threats { may_blame(threat, found.mural.wall, buildings) } by {
+    work_behind_is_harmless(found.mural.wall, buildings, threat.project)
   }
 }
 
