@@ -54,29 +54,13 @@ spec fn has_active(permit: Text, revisions: [Revision]) -> Bool {
 
 // Returns a project for each open application that has an active revision.
 pub fn projects(applications: [Application], revisions: [Revision]) -> List<Project> {
-  // Only a permit's latest active revision counts, and only while the application is open.
+  // Only a permit's latest active revision counts.
   claim every project in result {
     revisions.has(project.revision.value) and is_latest_active(project.revision.value, revisions)
   }
 
-  claim every project in result {
-    any application in applications {
-      application.id == project.revision.permit and application.status is :pending | :approved
-    }
-  }
-
-  // No open application with an active revision is overlooked.
-  claim every application in applications {
-    every revision in revisions {
-      if application.status is :pending | :approved
-          and revision.permit == application.id
-          and revision.status is :active {
-        any project in result { project.revision.permit == application.id }
-      }
-    }
-  }
-
-  // Each is there once, so it's never judged by two of its revisions.
+  // Just the open applications that have one are there, and each is there once. So none is
+  // overlooked, or judged by two of its revisions.
   claim result.map(project => (project.revision.permit, project.title, project.status))
     == applications
       .filter(
