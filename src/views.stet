@@ -81,19 +81,28 @@ pub fn Sight.taken_by(self, changes: [Change]) -> List<Bool> {
   taken
 }
 
-// Each change is tried once for the whole stack, and only while some of that is left.
+// Each change is only tried on the rows that the earlier ones have left.
 fn taken_from(stack: Stack, eye: Eye, changes: [Change]) -> List<Bool> {
   claim result == stack.samples().map(sample => is_taken(changes, eye, sample))
 
-  var taken = List.filled(stack.heights.size, false)
+  var rows_left = List.filled_by(stack.heights.size, row => row)
   for at, change in changes {
-    invariant taken.size == stack.heights.size and every row, sample in stack.samples() {
-      taken[row] == is_taken(changes[..at], eye, sample)
+    invariant every row in rows_left { 0 <= row < stack.heights.size }
+    invariant every row, sample in stack.samples() {
+      rows_left.has(row) != is_taken(changes[..at], eye, sample)
     }
 
-    if not taken.has(false) { break }
+    if rows_left.is_empty() { break }
     portion = change.portion(eye, stack.column) else continue
-    taken = List.filled_by(taken.size, row => taken[row] or portion.has(eye, stack.heights[row]))
+    rows_left.retain(row => not portion.has(eye, stack.heights[row]))
+  }
+
+  var taken = List.filled(stack.heights.size, true)
+  for at, row in rows_left {
+    invariant taken.size == stack.heights.size
+      and every other, is_lost in taken { is_lost != rows_left[..at].has(other) }
+
+    taken[row] = false
   }
 
   taken
