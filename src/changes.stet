@@ -4,12 +4,12 @@ part proofs/changes
 import ./carriers
 import ./columns { Column, Depth, Sample, Stack }
 import ./demolitions
-import ./proofs/fences { Fence }
 import ./map { Millimeters }
 import ./margins { tolerance, walled_in_gap }
 import ./new_buildings { NewBuilding }
 import ./permits { Work }
 import ./plane
+import ./proofs/fences { Fence }
 import ./sight { Block, Eye, Shadow }
 import ./strips
 import ./walls { Offset, Place, Wall }
@@ -117,7 +117,7 @@ pub fn Change.may_take(self, wall: Wall, eye: Eye) -> Bool {
   not if self is :building(_) { @is_clear_of(wall, eye.place) } else { @is_clear_of(wall) }
 }
 
-// A quicker test still, for the whole painting. It's true if a straight line on the ground has the
+// A quick test, for the whole painting. It's true if a straight line on the ground has the
 // change on one side, and the painting and the way to `viewer` on the other.
 pub fn Change.is_clear_of(self, wall: Wall, viewer: Place = Place { along: 0, out: 0 }) -> Bool {
   claim if result { @spares(wall, viewer) }

@@ -4,10 +4,10 @@ part proofs/new_buildings
 
 import ./carriers { drift }
 import ./columns { Carrier, Column, Depth, Sample }
-import ./proofs/fences { Fence }
 import ./map { Millimeters }
 import ./margins { rounding, tolerance }
 import ./plane { Stretch }
+import ./proofs/fences { Fence }
 import ./sight { Block, Eye, Shadow }
 import ./strips { Strip }
 import ./walls { Offset }
@@ -15,7 +15,7 @@ import ./walls { Offset }
 // `block`'s own methods say what it would do if it were standing today.
 pub data NewBuilding { block: Block }
 
-// Where a new building stands, as against the walls that could carry one column.
+// Where a new building stands, in relation to the walls that could carry one column.
 type Position =
   | behind_face   // It's behind the painted wall, even if it crosses a sight line.
   | over_face     // What it has in line with the column is wholly in front of those walls.

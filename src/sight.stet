@@ -3,12 +3,12 @@
 part proofs/sight
 
 import ./columns { Column, Sample }
-import ./proofs/fences { Fence }
 import ./map { Building, Millimeters, Point }
 import ./margins { tolerance, walled_in_gap }
 import ./plane {
   Stretch, corner_before, crossing, edge_crossing, joined, side_of_line, stretch_inside,
 }
+import ./proofs/fences { Fence }
 import ./strips { Strip, encloses_wall, is_mostly_behind }
 import ./walls { Offset, Place, Wall }
 
@@ -57,12 +57,10 @@ pub fn Block.hides(self, eye: Eye, sample: Sample) -> Bool {
 // The sight line crosses the side that ends at this corner, below the roof. The last half meter
 // only counts if the block neither reaches behind the wall nor is the wall.
 pub spec fn Block.is_side_in_way(self, at: Int, eye: Eye, sample: Sample) -> Bool {
-  is_all_in_front = not encloses_wall(
-    @corners,
-    sample.column.along,
-    sample.column.backing.carrier?.middle,
-  ) and every corner in @corners { corner.out >= 0 }
-  edge_crossing(@corners, at, eye.place, sample.column.along) is some(out)
+  Column { along, backing } = sample.column
+  is_all_in_front = not encloses_wall(@corners, along, backing.carrier?.middle)
+    and every corner in @corners { corner.out >= 0 }
+  edge_crossing(@corners, at, eye.place, along) is some(out)
     and (if is_all_in_front { 0 } else { 500 }) < out <= eye.place.out
     and sample.height * (eye.place.out - out) + eye.height * out < @roof * eye.place.out
 }

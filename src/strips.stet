@@ -2,9 +2,9 @@
 part proofs/strips
 
 import ./columns { Depth }
-import ./proofs/fences { Fence }
 import ./margins { rounding, tolerance }
 import ./plane { Stretch }
+import ./proofs/fences { Fence }
 import ./walls { Offset, Place }
 
 // The strips that the rules look at. Each takes in its `front`, and stops just short of its `back`.

@@ -4,11 +4,11 @@ part proofs/survey
 import ./carriers { is_off_wall }
 import ./changes { Change }
 import ./columns { Column, Sample }
-import ./proofs/fences { Side }
 import ./map { Building, Point }
 import ./margins { walled_in_gap }
 import ./nearby { Bounds, Entry, Index, bounds_of }
 import ./permits { Project, Work }
+import ./proofs/fences { Side }
 import ./proofs/lists
 import ./rules
 import ./sight { Block }

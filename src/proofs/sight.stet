@@ -24,6 +24,8 @@ pub proof fn wing_blocks_the_view(block: Block, at: Size, eye: Eye, sample: Samp
 
   if block.is_wing_in_way(at, eye, sample) {
     wing_side_is_crossed(corner_before(block.corners, at), block.corners[at], eye, sample)
+
+    // A wing's side is part of each kind of shadow.
     prove block.hides(eye, sample)
     prove block.shadow_without_allowance(eye, sample.column.along, true) is some(shadow)
       and shadow.has(eye, sample.height)
