@@ -46,6 +46,7 @@ pub fn stretch_inside(corners: [Place], start: Place, along: Offset, end: Offset
       }
     }
 
+    // No crossing is further out than the outline reaches.
     invariant if crossed is some(so_far) {
       any other in corners { other.out > end and other.out >= so_far.far }
     }

@@ -21,15 +21,7 @@ pub fn Sight.new(eye: Eye, stacks: [Stack], standing: [Block]) -> Sight {
   claim result.samples()
     == columns.samples_in(stacks).filter(sample => not is_hidden_today(standing, eye, sample))
 
-  var seen = List<Stack>()
-  for at, stack in stacks {
-    invariant columns.samples_in(seen) == columns.samples_in(stacks[..at])
-      .filter(sample => not is_hidden_today(standing, eye, sample))
-
-    seen.push(part_in_sight(stack, eye, standing))
-  }
-
-  Sight { eye, stacks: seen }
+  Sight { eye, stacks: stacks.map(stack => part_in_sight(stack, eye, standing)) }
 }
 
 fn part_in_sight(stack: Stack, eye: Eye, standing: [Block]) -> Stack {
@@ -38,11 +30,6 @@ fn part_in_sight(stack: Stack, eye: Eye, standing: [Block]) -> Stack {
 
   shadows = standing.filter_map(block => block.shadow(eye, stack.column))
   heights = stack.heights.filter(height => not shadows.any(shadow => shadow.has(eye, height)))
-  prove every height in stack.heights {
-    shadows.any(shadow => shadow.has(eye, height))
-      == is_hidden_today(standing, eye, Sample { column: stack.column, height })
-  }
-
   proof lists.filter_before_map(
     stack.heights,
     height => not shadows.any(shadow => shadow.has(eye, height)),
@@ -70,15 +57,7 @@ pub spec fn is_taken(changes: [Change], eye: Eye, sample: Sample) -> Bool {
 pub fn Sight.taken_by(self, changes: [Change]) -> List<Bool> {
   claim result == @samples().map(sample => is_taken(changes, @eye, sample))
 
-  var taken = List<Bool>()
-  for at, stack in @stacks {
-    invariant taken
-      == columns.samples_in(@stacks[..at]).map(sample => is_taken(changes, @eye, sample))
-
-    taken.append(taken_from(stack, @eye, changes))
-  }
-
-  taken
+  @stacks.flat_map(stack => taken_from(stack, @eye, changes))
 }
 
 // Each change is only tried on the rows that the earlier ones have left.

@@ -110,6 +110,7 @@ proof fn fenced_off_demolishes_nothing(fence: Fence, corners: [Place], along: Of
   claim not demolitions.encloses_paint(corners, along)
   claim not demolitions.comes_close(corners, along)
 
+  // It has nothing in line with the column.
   strips.fenced_off_is_not_cut(fence, corners, along, :walls)
   strips.fenced_off_is_not_cut(fence, corners, along, :close)
   plane.fenced_off_is_missed(fence, corners, Place { along, out: 1 }, along, 0)
@@ -149,6 +150,7 @@ proof fn fenced_off_resurfaces_nothing(fence: Fence, surface: Surface, sample: S
     // But that point of the face is within a meter of the wall, and so inside the fence.
     prove -1_000 * run <= scaled_out <= 1_000 * run
     if fence.per_out >= 0 {
+      // The fence keeps in the ground a meter in front.
       mul_monotonic(fence.measure(sample.column.along, 1_000), fence.limit, run)
       mul_monotonic(scaled_out, 1_000 * run, fence.per_out)  // It's at most a meter in front.
     } else {

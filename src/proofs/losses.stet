@@ -57,12 +57,13 @@ proof fn same_breakdown(
   claim is_breakdown(parts, wall, projects, eye, points)
 
   spec kept = projects.filter(keep)
-  lists.filter_keeps(projects, keep)
+  lists.filter_keeps(projects, keep)  // Those are just the ones that pass `keep`.
 
   // No project that takes a point was left out.
   prove every point in points {
     taker_count(wall, kept, eye, point) == taker_count(wall, projects, eye, point)
   } by {
+    // So the same projects take it in either list.
     lists.filter_twice(projects, keep, project => takes(wall, project, eye, point))
   }
 
@@ -189,7 +190,7 @@ proof fn stopping_one(
   }
 
   lost_among_seen(wall, buildings, projects, eye)
-  lost_among_seen(wall, buildings, rest, eye)
+  lost_among_seen(wall, buildings, rest, eye)  // Both losses are among the same points.
   lists.count_splits(
     points,
     point => is_taken(wall, projects, eye, point),

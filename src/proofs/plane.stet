@@ -148,7 +148,7 @@ proof fn middle_is_far(per_x: Int, per_y: Int, room: Int, x: Int, y: Int, run: I
 
   // Both ends are outside the fence, so their blend is too.
   mul_monotonic(room + 1, per_x * x + per_y * y, weight_a)
-  mul_monotonic(room + 1, per_x * (x + run) + per_y * (y + slant), weight_b)
+  mul_monotonic(room + 1, per_x * (x + run) + per_y * (y + slant), weight_b)  // The other end.
   beyond_diamond(per_x, per_y, room, slant * aside, -run * aside, weight)
   longer_than_both(aside, run, slant)
 }

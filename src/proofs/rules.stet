@@ -22,6 +22,7 @@ pub proof fn stacks_are_samples(stacks: [Stack], wall: Wall, buildings: [Buildin
 
   claim columns.samples_in(stacks) == samples(wall, buildings)
 
+  // Each stack has the one backing that its column can have.
   prove every at, stack in stacks {
     stack.samples() == samples_at(wall, buildings, wall.alongs()[at])
   } by {
@@ -41,10 +42,6 @@ proof fn every_cell_is_sampled(wall: Wall, buildings: [Building]) {
   claim every x in wall.alongs() {
     every y in wall.heights() {
       any sample in samples(wall, buildings) { sample.column.along == x and sample.height == y }
-    }
-  } by {
-    prove any sample in samples_at(wall, buildings, x) {
-      sample.column.along == x and sample.height == y
     }
   }
 }
@@ -81,22 +78,6 @@ proof fn harm_shows_in_views(found: Assessment, buildings: [Building], projects:
         if harms_view(wall, buildings, work, spot.eye) { found.views[at].view.lost > 0 }
       }
     }
-  } by {
-    harm_is_counted(wall, buildings, projects, project, work, spot.eye)
-  }
-}
-
-proof fn harm_is_counted(
-  wall: Wall,
-  buildings: [Building],
-  projects: [Project],
-  project: Project,
-  work: Work,
-  eye: Eye,
-) {
-  require projects.has(project), project.revision.works.has(work)
-  claim if harms_view(wall, buildings, work, eye) {
-    points_lost(wall, buildings, projects, eye) > 0
   }
 }
 

@@ -25,8 +25,10 @@ pub proof fn wing_blocks_the_view(block: Block, at: Size, eye: Eye, sample: Samp
   if block.is_wing_in_way(at, eye, sample) {
     wing_side_is_crossed(corner_before(block.corners, at), block.corners[at], eye, sample)
 
-    // A wing's side is part of each kind of shadow.
+    // A wing gets no allowance.
     prove block.hides(eye, sample)
+
+    // Its side is part of the other two kinds of shadow as well.
     prove block.shadow_without_allowance(eye, sample.column.along, true) is some(shadow)
       and shadow.has(eye, sample.height)
     prove block.shadow_without_allowance(eye, sample.column.along, false) is some(shadow)

@@ -290,11 +290,6 @@ proof fn threats_need_no_more(
     outside_project_is_harmless(mural, area, buildings, project)
   }
 
-  filter_same(
-    near_projects,
-    project => rules.worst_harm(mural, near, project) is not none,
-    project => rules.worst_harm(mural, buildings, project) is not none,
-  )
   lists.same_finds(
     near_projects,
     projects,
