@@ -92,6 +92,10 @@ pub spec fn takes(wall: Wall, project: Project, eye: Eye, sample: Sample) -> Boo
   any work in project.revision.works { Change(wall, work).takes(eye, sample) }
 }
 
+pub spec fn is_taken(wall: Wall, projects: [Project], eye: Eye, point: Sample) -> Bool {
+  any project in projects { takes(wall, project, eye, point) }
+}
+
 pub spec fn points_in_sight(wall: Wall, buildings: [Building], eye: Eye) -> Int {
   samples(wall, buildings).count(sample => is_in_sight(wall, buildings, eye, sample))
 }
@@ -217,6 +221,15 @@ pub spec fn is_in_doubt(
   }
 }
 
+pub spec fn doubtful(
+  kind: WallWork,
+  mural: Mural,
+  buildings: [Building],
+  projects: [Project],
+) -> [Project] {
+  projects.filter(project => is_in_doubt(kind, mural, buildings, project))
+}
+
 // A point needs no wall if it's within half a meter of one of the painting's ends.
 pub spec fn support(wall: Wall, buildings: [Building]) -> Support {
   points = samples(wall, buildings)
@@ -239,10 +252,8 @@ pub spec fn has_right_doubts(
   projects: [Project],
 ) -> Bool {
   found.support == support(found.mural.wall, buildings)
-    and found.doubtful_demolitions
-      == projects.filter(project => is_in_doubt(:demolition, found.mural, buildings, project))
-    and found.doubtful_resurfacings
-      == projects.filter(project => is_in_doubt(:resurfacing, found.mural, buildings, project))
+    and found.doubtful_demolitions == doubtful(:demolition, found.mural, buildings, projects)
+    and found.doubtful_resurfacings == doubtful(:resurfacing, found.mural, buildings, projects)
 }
 
 // ## A view's breakdown

@@ -1,4 +1,6 @@
 // Works out which projects threaten one mural, and what each of its views would lose.
+part proofs/threats
+
 import ./breakdown { Breakdown }
 import ./carriers
 import ./changes { Change }
@@ -82,7 +84,7 @@ pub fn assess(
   threats = scene.threats(projects, harms)
   spot_views = List.filled_by(mural.spots.size, at => {
     view = scene.view_after(at, planned)
-    prove view.lost == rules.points_lost(mural.wall, buildings, projects, mural.spots[at].eye)
+    proof changes_take_as_much(mural.wall, buildings, projects, planned, mural.spots[at].eye)
     breakdown: Breakdown? = if with_breakdown { scene.breakdown(at, threats) } else { none }
     SpotView { spot: mural.spots[at].name, view, breakdown }
   })
@@ -99,7 +101,7 @@ pub fn assess(
 }
 
 fn Scene.new(mural: Mural, buildings: [Building]) -> Scene {
-  claim result.mural == mural and result.buildings == buildings
+  claim identical(result.mural, mural) and identical(result.buildings, buildings)
 
   standing = buildings.map(building => Block(mural.wall, building))
   stacks = carriers.stacks_on(mural.wall, standing)
@@ -167,13 +169,16 @@ fn Scene.breakdown(self, at: Size, threats: [Threat]) -> Breakdown {
   Breakdown(@mural.wall, @sights[at], threats.map(threat => threat.project))
 }
 
-fn all_changes(wall: Wall, projects: [Project]) -> List<Change> {
-  claim every eye: Eye {
+spec fn are_changes_of(planned: [Change], wall: Wall, projects: [Project]) -> Bool {
+  every eye: Eye {
     every sample: Sample {
-      (any change in result { change.takes(eye, sample) })
-        == any project in projects { rules.takes(wall, project, eye, sample) }
+      views.is_taken(planned, eye, sample) == rules.is_taken(wall, projects, eye, sample)
     }
   }
+}
+
+fn all_changes(wall: Wall, projects: [Project]) -> List<Change> {
+  claim are_changes_of(result, wall, projects)
 
   projects.flat_map(project => project.revision.works.map(work => Change(wall, work)))
 }
@@ -269,7 +274,7 @@ fn WallWork.is_settled_by(self, harm: Harm?) -> Bool {
 
 fn Scene.in_doubt(self, kind: WallWork, projects: [Project], harms: [Harm?]) -> List<Project> {
   proved require @are_harms(harms, projects)
-  claim result == projects.filter(project => rules.is_in_doubt(kind, @mural, @buildings, project))
+  claim result == rules.doubtful(kind, @mural, @buildings, projects)
 
   var doubtful = List<Project>()
   for at, project in projects {

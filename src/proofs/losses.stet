@@ -1,11 +1,7 @@
 // Why a right breakdown's savings are real, and its loss by date adds up.
 part of rules
 
-spec fn is_taken(wall: Wall, projects: [Project], eye: Eye, point: Sample) -> Bool {
-  any project in projects { takes(wall, project, eye, point) }
-}
-
-proof fn lost_among_seen(wall: Wall, buildings: [Building], projects: [Project], eye: Eye) {
+pub proof fn lost_among_seen(wall: Wall, buildings: [Building], projects: [Project], eye: Eye) {
   claim points_lost(wall, buildings, projects, eye)
     == seen_today(wall, buildings, eye).count(point => is_taken(wall, projects, eye, point))
 }
