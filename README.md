@@ -1,14 +1,18 @@
 # Murals About to Vanish
-Joins a city's mural register to its building permits, and lists the murals that would be demolished, covered or hidden, by earliest work date. It casts sight lines from each mural's viewing spots to points on the painting, and says what share of each view would be lost.
+A mural program often learns too late that a wall is coming down, or that a new building will hide it. This command gives warning in time. It reads a city's mural register from one server, and its building permits from another. It then lists the murals that would be demolished, covered or hidden, starting with the one whose work begins first.
+
+The register gives each mural some *spots* that people see it from. The command spreads a grid of *points* over the painting, and follows the line of sight from each spot to each point. That tells it what share of each view would be lost.
 
 ## Running it
-Build it with `stet build`, which writes tmp/main. MURALS_URL and PERMITS_URL say where the two servers are. To try it on the small city in demo/:
+The settings MURALS_URL and PERMITS_URL say where the two servers are. These commands build the program, serve the small city in demo/ for a minute, and report on it:
 
-    timeout 10 python3 -m http.server 8123 --bind 127.0.0.1 --directory demo >/dev/null 2>&1 &
+    stet build
+    timeout 60 python3 -m http.server 8123 --bind 127.0.0.1 --directory demo >/dev/null 2>&1 &
     sleep 1
-    MURALS_URL=http://127.0.0.1:8123/register PERMITS_URL=http://127.0.0.1:8123/office tmp/main
+    export MURALS_URL=http://127.0.0.1:8123/register PERMITS_URL=http://127.0.0.1:8123/office
+    tmp/main
 
-It prints:
+The last one prints:
 
     2027-03-15  Night Shift (M-2)
       Permit P-103, revision 1, demolishes it from 2027-03-15: Clear the old cannery
@@ -26,9 +30,11 @@ It prints:
 
     Murals threatened: 3 of 4.
 
-It exits with 0 after a report, whether or not anything is threatened. It exits with 1, and prints no report, if a server fails or sends records that make no sense. A bad setting gives 2, and a report that couldn't be written gives 3. NOTES.md has the finer rules, such as what counts as covered.
+A permit counts while it's pending or approved, since a pending one can still be objected to. It goes by its active revision with the highest number, so a later draft, or one that's rejected or withdrawn, changes nothing. Work whose start date has passed counts too, since it may be under way.
 
-A permit counts while it's pending or approved, since a pending one can still be objected to. It goes by its active revision with the highest number, so a later draft, or one that's rejected or withdrawn, changes nothing. Work whose start date has passed counts too, since it may be under way. A view's loss is a share of the points that its spot sees today, and not of the whole painting. Work on the wall itself is listed even if no spot sees it.
+A view's loss is a share of the points that its spot sees today, and not of the whole painting. Work on the wall itself is listed even if no spot sees it. NOTES.md has the finer rules, such as what counts as covered.
+
+The program exits with 0 after a report, whether or not anything is threatened. It exits with 1, and prints no report, if a server fails or sends records that make no sense. A bad setting gives 2, and a report that couldn't be written gives 3.
 
 ## The breakdown
 `tmp/main --breakdown` adds what's lost when, and which permits are worth an objection. The rest of the report, the warnings and the exit codes stay the same. For the demo, it prints:
@@ -69,13 +75,13 @@ A view that loses something gets up to three kinds of line. Each share is out of
 
 | Line | What it counts |
 |-|-|
-| `Lost by DATE` | The loss from all work that starts on or before that date. There's a line for each date on which it grows. |
+| `Lost by DATE` | The loss from all work that starts on or before that date. There's a line for each date on which it grows, so the first may be later than the mural's own date. |
 | `Permit ID (STATUS) takes …, and stopping it saves …` | It *takes* what the view would lose if it were the only permit. Stopping it *saves* the points that no other permit takes, however late that other starts, unless `--until` leaves it out. |
 | `Stopping every pending permit saves` | The lost points that no approved permit takes. It's there if a pending permit takes any of this view. |
 
 **The savings needn't add up to the loss,** because a point that two permits take isn't saved by stopping either one. The flats and the market hall both hide 720 of The Heron's points. So stopping the flats saves 880, and stopping the hall saves 620, but the loss is 880 + 620 + 720 = 2220. For the same reason, stopping every pending permit can save more than the sum of their own savings. If two of them each hide a whole view, stopping either saves nothing, and stopping both saves it all.
 
-The list at the end has every pending permit that's named for a mural, by start date, even if stopping it saves nothing or no spot sees its harm. Under each are its murals, with how many other permits are named for them.
+The list at the end has every pending permit that's named for a mural, by start date, even if stopping it saves nothing or no spot sees its harm. One that's only warned of isn't there. Under each are its murals, with how many other permits are named for them.
 
 ## Only as far as a date
 `tmp/main --until 2027-06-30` leaves out all work that starts after that date. Work that starts on it still counts, and so does work that's under way. The date may be in the past. For the demo, it prints:
@@ -114,25 +120,33 @@ A mural that the records aren't enough to judge may only seem safe, so it's wort
 The records can't always tell a thin wall from what touches it. The two servers may differ by half a meter, so a painted garden wall with a shed behind it looks the same as a painted shed with a hoarding in front. That's why a close demolition or resurfacing is always either named or warned of, unless `--until` leaves it out.
 
 ## Limits
+The register's *line* is the straight line between a painting's two ends. The permit office may have the wall up to half a meter from it.
+
 These may pass as safe:
 - **A new wall that isn't wholly in front of what stands.** One that overlaps the painted building by over 5 mm, or is filed in that building's outline, may be taken for the painted wall if it stays within half a meter of the register's line. So may one that goes up behind another wall that close, such as a hoarding or a planter. A new building that swallows a painted garden wall can go unsaid in the same way.
 - **A shallow new building beside the painting,** if the servers differ so that it's wholly behind the register's line. It hides nothing, even from a view along the wall.
 - **A curved painting that's registered in one piece.** Threats to the part that leaves the straight line are missed or undercounted, with only the warning that it's partly on a wall.
 - **A mural that no spot seems to see.** A tower in front of it isn't listed, and the warning names no permit. That happens to a spot at a window or a door, or under a bridge, and can happen to a thin painted wall with a shed behind it.
-- **A hoarding in front of a thin painted wall that's missing from /buildings.** The hoarding is taken for the wall, so there's no warning.
-- **A narrow new building between the sample points,** which are up to 25 cm apart.
+- **A narrow new building between the sample points,** which are up to 25 cm apart. On a painting that's over 250 m long or high they're further apart, and other work can fall between them too.
 - **An open application with no active revision,** such as one whose plans are still a draft.
+- **With `--until`, a permit whose latest revision starts after the date,** even if an older active one starts in time.
 
 These may be blamed or warned of, though they do no harm:
 - **Clearing or cladding next door** gets a warning if it comes within half a meter of a point. If the party wall slants behind the painting, or the neighbor seems to overlap it, clearing it may be said to demolish the mural.
 - **Demolishing a low wall** is said to demolish a painting above it, if nothing else carries that.
+- **Demolishing a hoarding** is said to demolish the mural, if the thin painted wall behind it is missing from /buildings. The hoarding is taken for that wall.
 - **Resurfacing the back of a thin wall** is said to cover its front.
 - **A kiosk beside the painting** blocks a view along the wall, even if there's a real passage behind it of up to half a meter.
 - **A new building behind the wall** goes by the register's line at points that nothing carries, such as an end that seems to overhang.
 - **A new building in front of a wall that already covers the mural,** if that wall stands so close to the register's line that it's taken for the painted one. The points behind it count as in sight today.
 - **A painting that spans a gap,** such as an archway between two buildings, is said to be only partly on a standing wall.
 
-Long outlines are slow. One work of 2,000 corners that curves round 1,000 murals took 90 seconds, though it was far from all of them, and under a second when it was filed in pieces.
+These can trouble a run:
+- **A redirect isn't followed,** so it stops the run.
+- **A server that keeps failing stops the run,** even if each call works on its second try. One that failed every other call was given up on after about 20 seconds.
+- **Warnings are lost if standard error is closed or full,** and the exit code is still 0.
+- **A bad `--until` date goes unnoticed** if a good one follows it.
+- **Long outlines are slow.** One work of 2,000 corners that curves round 1,000 murals took about 10 seconds, though it was far from all of them. It's much quicker if it's filed in pieces.
 
 ## What the servers send
 Each list is read by `GET`, a page at a time. A page may have up to 16 MiB, and unknown fields are ignored.
@@ -157,49 +171,52 @@ Each list is read by `GET`, a page at a time. A page may have up to 16 MiB, and 
 A position is `[east, north]`, in meters on a flat grid that both servers share, such as UTM. An outline is three or more positions. All heights, including an eye's, are meters above one shared level. `left` and `right` are a painting's ends as someone who faces it sees them. A painting is taken to be flat between them, so register a curved one in flat pieces. A building is solid from the ground to a flat roof, so one with several heights or an inner court is sent in parts, each with its own id.
 
 ## What's proved, and what's tested
-The proofs show that the survey counts, names and sorts rightly, given what each building or work does to each sample point. **Whether it really hides, covers or demolishes that point is mostly only tested,** and the limits above are cases where it's wrong.
+Stet's compiler proves some of the program's rules for every possible input, and the rest are tested on examples. `stet prove --thorough` checks the proofs, and `stet test --thorough --scripts` runs the tests.
 
-src/rules.stet states what a mural's assessment has to say. The survey is proved against it for every mural, over all of the city's buildings and projects, so the search for what's nearby never changes an answer. A *project* is a permit that counts, with the work of its latest active revision.
+In short, the counting, naming and sorting are proved. They start from what each building or piece of work does to each point. **Whether it really hides, covers or demolishes that point is mostly only tested,** and the limits above are cases where that's wrong. Below, "found" marks where a proof relies on that tested step. src/rules.stet has the exact statements about a mural's threats and losses.
 
 ### Proved
-Which permits count:
-- Each pending or approved application that has an active revision counts once, by its highest-numbered active one and with its own status. No other application counts.
-- `--until` leaves out just the projects that start after its date, and no earlier revision comes back. Everything below is about the projects that are left, so no later work is named, counted in a loss or picked for a warning. If nothing starts after the date, the same projects are surveyed as without it.
+The right permits count.
+- Each pending or approved application that has an active revision counts once, by its latest active one. No other counts.
+- `--until` leaves out just the permits that start after its date, and brings back no earlier revision. No later work is named, counted or picked for a warning.
 
-What's lost, and who's named:
-- Every part of a painting is within 12.5 cm of a sample point each way, unless the painting is over 250 m long or high.
-- A view's points in sight are exactly the sample points that no building hides today. Its loss is exactly those of them that some work takes. So a point that's found to be hidden is never a new loss, and a point that two projects block counts once.
-- A project is named if it demolishes or covers a sample point, whether or not a spot sees the wall, or if it hides a point that a spot sees today. It's named once, for the worst of those, and no other project is named.
-- A demolition that's found to be close to a sample point gets its project either named as demolishing the mural or picked for a warning. A resurfacing that's found to be close gets its project either named or picked for one. No other project is picked.
-- A mural is marked as on no standing wall just if no building is found to carry any of its points. It's marked as only partly on one just if some point is found to be carried, and another isn't that's over half a meter from both ends.
-- Work is found to be close to a point if any part of a demolition's sides is within half a meter of it on the ground, or any part of a resurfaced face is, heights included.
+The losses and the names are right.
+- Every part of a painting is within 12.5 cm of a point, across and up, unless the painting is over 250 m long or high.
+- A view loses exactly the points that its spot is found to see today, and that some work is found to take. So a point that's already hidden is never a new loss, and a point that two permits block counts once.
+- A permit is named for a mural just if it's found to demolish or cover a point, or to hide one that a spot sees today. It's named once, for the worst of those.
+- The program saves time by looking only near each mural, and that never changes an answer.
 
-What blocks a view. Here the *wall's line* is where the register puts the painting, which may be half a meter from where the permit office has its wall. The *face* is where the wall that's found to carry a point ends:
-- A new building neither hides nor covers a point if it has no corner further out than that point's face, or than the wall's line where nothing carries it. A standing building with no corner in front of the wall's line hides nothing. That's the part of "a building behind the wall is never blamed" that's proved. Finding the face is only tested, and so is following one that's askew.
-- A new wall takes a point that's below its roof from every spot, if what's found of it in line with that point is wholly in front of the foremost face. It covers the point unless a standing building already does.
-- A building doesn't hide a point if a straight line on the ground separates it from both the sight line and the ground around that point, as when it's behind the viewer. That ground reaches a meter in front, behind and to each side.
-- A sight line is blocked if it crosses a building's side below the roof, more than half a meter in front of the wall's line. That holds right up to the line if the building is all in front of it, and isn't taken for the painted wall.
-- A wing that stands between a point and the eye, and is taller than both, hides that point, whatever else is in its outline. That's proved for a wing with a straight side that starts within half a meter of the wall's line, and reaches out past both that half meter and the sight line.
-- Those last two leave out a new building that's wholly behind the face, give or take 5 mm. One that reaches past the half meter can only be that if the face is askew.
+Doubts are raised.
+- If a side of a demolition comes within half a meter of a point, its permit is either named as demolishing the mural or picked for a warning. If a resurfacing comes that close, its permit is either named or picked for one. Only work that's found to be close gets such a warning.
+- A mural is marked as on no standing wall just if no wall is found under any of its points. It's marked as only partly on one just if a wall is found under some, and none under a point that's over half a meter from both ends.
 
-The report:
-- The list that the report is written from has every mural with a named project once, and no other. Each is dated by the earliest of their starts, they're in date order, and ties keep the register's order. A line is made for every project that's named.
-- A percentage is within one point of the exact ratio of its two counts. It's 0% only if nothing is lost, and 100% only if everything is.
-- In a view's breakdown, what stopping a permit saves is exactly how much less the view would lose without it. The same goes for stopping every pending one. The breakdown's permits are just those that would cost the view something alone, and that's what each is said to take.
-- A breakdown has each date on which a point is first lost, in order, with all that's lost by then. That loss only grows, and ends at the view's whole loss. Asking for a breakdown changes none of the counts or threats above.
+Some buildings never block a view.
+- A new building neither hides nor covers a point if it's wholly behind the face of the wall that's found there. Where no wall is found, and for buildings that stand today, that goes by the register's line. Finding the face is only tested, and so is following one that's askew.
+- A building doesn't hide a point if it's well out of the way, as when it's behind the viewer. That means that a straight line on the ground separates it from the line of sight, and from the ground a meter in front of the point, behind it and to each side.
+
+Others always do. The last two of these leave out a new building that's behind the wall's face, give or take 5 mm.
+- A new wall takes a point below its roof from every spot, if it's found in line with that point, within half a meter, and wholly in front of every wall that could carry it. It covers the point, unless a standing building already does.
+- Nobody sees through the side of a building below its roof, where that side is over half a meter in front of the register's line. That holds right up to the line if the building is all in front of it, and isn't taken for the painted wall.
+- A wing that stands between a spot and a point, and is taller than both, hides the point, whichever building's outline it's filed in. That's proved for a wing with a straight side that starts no more than half a meter in front of the register's line, and reaches out past both that half meter and the line of sight.
+
+The report's figures and order are right.
+- Every mural with a named permit is put in the list once, and no other is. The list is in order of each mural's earliest work, and ties keep the register's order. A line is made for every permit that's named.
+- A percentage is less than one away from the exact share. It's 0% only if nothing is lost, and 100% only if everything is.
+- The breakdown has just the permits that would cost a view something alone, and that's what each is said to take. What stopping one is said to save, or stopping every pending one, is exactly how much less the view would lose.
+- A view's loss by date has each date on which a point is first lost. It only grows, and ends at the view's whole loss. Asking for a breakdown changes no other figure.
 - The permits that are gathered for objections are just the pending ones that are named for a mural. Sorting them by date loses none.
 
-Reading:
-- A list is only accepted with every item of the pages that were read, as many as each of those pages promised, and all of one version. The applications and revisions that are used share theirs.
-- Turning an outline into millimeters keeps every corner, and turning a record into a mural keeps every spot.
-- If reading fails, nothing goes to standard output and the exit code is 1. If a survey exits with 0, what it printed is the report on the lists that it read.
+No report comes from part of the records.
+- A list is only accepted if its pages share one version, and together have as many items as each of them promised. The applications and the revisions share their version too.
+- No corner of an outline, and no spot of a mural, is dropped when it's converted from the servers' form.
+- If reading fails, nothing goes to standard output and the exit code is 1. If the program reads the records and exits with 0, it has printed the whole report on them.
+
+Two more things are checked each time that a record is read: that its numbers are in range, and that each spot is measured from its own mural's wall.
 
 ### Only tested
-- **What one building or work does to one point,** beyond the facts on what blocks a view. That's whether the point is hidden, covered or demolished, and which building carries it. It's also that work further off than half a meter isn't called close. A demolition is only proved to be found by its sides, so it isn't proved that clearing a whole lot around a mural is noticed.
-  - The code is compared with a separate model on random towns, which have concave outlines, hoardings, low walls, every kind of work, and two murals with up to three spots each. That model follows the same rules, and leaves out the warnings.
-  - Other tests check what would really be lost or in doubt. They draw thin walls, low walls, extensions, wings and cleared lots with surveying errors, and bent screens without. New walls in front of the face and behind it are drawn on turned sites, with a different error at each end of the painting.
-- **Getting the records.** That's reading the options, asking for the right pages, retrying, starting again when a list changes, accepting a good list and refusing a repeated id. It's also reading each record's dates, statuses, works and numbers as they were sent, for which drawn records are written out and read back. The program has to take a server's word for `version` and `total`.
-- **Wording.** That's what each line says, putting the lines in order and joining them into the report, and writing the warnings. It includes that `--breakdown` only adds lines, and that `--until` changes only the count's line if no work is later. In the list to object to, it includes the order of ties, and each permit's murals and other threats.
-- **Speed.** A made-up city of 250,000 buildings, 25,000 permits and 2,500 threatened murals takes about 12 seconds, with or without `--breakdown` or `--until`. The breakdown of a view with a million points and 300 permits takes 2 to 6 in its test, but about 25 if each is a new building that hides a little. Work that's off to one side of a mural and its views adds little, even in a permit that also has work beside it.
-
-Two things are checked at run time, as records are read: the ranges of numbers, and that each spot's eye is measured from its own mural's wall.
+- **What one building or piece of work does to one point** is only tested, beyond the facts above. So is finding the wall under a point, noticing that a whole lot is cleared around a mural, and giving no warning about work that's further off than half a meter.
+  - The program is compared with a separate model on random towns, which have concave outlines, hoardings, low walls and every kind of work. That model follows the same rules, and leaves out the warnings.
+  - Other tests check what would really be lost or in doubt. They draw thin walls, low walls, extensions, wings, new walls and cleared lots with surveying errors, and bent screens without.
+- **Getting the records** is tested against fake servers. That includes reading the options, asking for the right pages, retrying, starting again when a list changes, accepting a good list, refusing a repeated id, and reading each field as it was sent. The program has to take a server's word for `version` and `total`.
+- **The wording** of the report and the warnings is tested, along with the order of their lines. That includes that `--breakdown` only adds lines, that `--until` changes only the count's line if no work is later, and what's said under each permit to object to.
+- **Speed** is tested on the built program. A made-up city of 250,000 buildings, 25,000 permits and 2,500 threatened murals takes about 5 seconds, with or without `--breakdown` or `--until`. The breakdown of a view with a million points and 300 permits takes about 3. Work that's off to one side of a mural and its views adds little.
