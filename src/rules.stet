@@ -469,8 +469,11 @@ pub proof fn no_close_resurfacing_goes_unsaid(
 
   claim found.doubtful_resurfacings.has(project) != is_named(project, found)
 
+  // It's named just if it does some harm.
   lists.filter_keeps(projects, other => worst_harm(found.mural, buildings, other) is not none)
   lists.filter_keeps(projects, other => is_in_doubt(:resurfacing, found.mural, buildings, other))
+
+  // It's warned of just if it does none.
   prove found.doubtful_resurfacings.has(project)
     == is_in_doubt(:resurfacing, found.mural, buildings, project)
 }

@@ -405,7 +405,7 @@ test "a low wall in front of the face doesn't excuse a new one that reaches the 
   expect outcome([building, garden_wall], [raised], high_up()) == "a covered; 800 of 800"
 }
 
-test "a new wall beside the painting isn't let off if it's all in front of the face" {
+test "a new wall beside the painting gets no allowance if it's all in front of the face" {
   mural = Mural { ..heron(), spots: [spot("Pavement", 60, 2)] }
   kiosk = project("a", [:build(box((11, 14), (-0.4, 0.4), 9))])
   expect outcome([box((0, 20), (-12, -0.4), 9)], [kiosk], mural) == "a hidden; 800 of 800"

@@ -179,6 +179,7 @@ proof fn stopping_one(
     point => takes(wall, project, eye, point) and taker_count(wall, projects, eye, point) == 1
   ) == points_lost(wall, buildings, projects, eye) - points_lost(wall, buildings, rest, eye)
 
+  // The two lists differ by just this project.
   prove projects == projects[..n] + [project] + projects[n + 1..]
   prove every point in points {
     taker_count(wall, projects, eye, point)

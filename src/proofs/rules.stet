@@ -27,6 +27,8 @@ pub proof fn stacks_are_samples(stacks: [Stack], wall: Wall, buildings: [Buildin
     stack.samples() == samples_at(wall, buildings, wall.alongs()[at])
   } by {
     spec along = stack.column.along
+
+    // Both the stack's backing and the rules' are right for this column.
     backing_is_unique(stack.column.backing, backing(wall, buildings, along), wall, standing, along)
   }
 
